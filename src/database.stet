@@ -1,0 +1,39 @@
+// The tables. Every statement in the program is checked against them.
+import server/db
+import server/idempotency_sql
+
+pub type Migrations {}
+
+// At startup the server runs any of these that it hasn't run before. To change a table, add a step
+// at the end, and never edit one that has run.
+pub Migrations is db.Schema {
+  steps = [
+    // Another app has another id, so neither starts on the other's database.
+    db.app_id("6aaa1862789d28c9"),
+    idempotency_sql.create_table,
+    db.step(
+      "create_account",
+      """
+        create table account (
+          id bigserial primary key,
+          name text not null,
+          role text not null,
+          token_hash bytea unique);
+        insert into account (name, role) values ('admin', 'staff')
+        """,
+    ),
+    db.step(
+      "create_product",
+      """
+        create table product (
+          id bigserial primary key,
+          sku text not null unique,
+          name text not null,
+          aisle text not null,
+          cost_cents bigint not null check (cost_cents >= 0),
+          notice_days integer not null check (notice_days >= 0));
+        create index product_by_aisle on product (aisle)
+        """,
+    ),
+  ]
+}
