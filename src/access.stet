@@ -1,23 +1,25 @@
 // Who is calling, and which rows they may reach. A statement takes each table from one of these
 // functions.
 
+import error
 import json { Json }
 import keys
 import sql { Row }
 import server/auth
-import server/http { Staff }
+import server/http { SignedIn, Staff }
 import server/row_ids
 import server/tables
+import server/verbs
 
 // ## Callers
 
-// In order of rank, since the library knows a role by its number.
-pub type Role = member | staff
+// The library knows a role by its position. A manager is its `Staff`, so that one comes last.
+pub type Role = till | stocker | receiver | manager
 pub Role is Json
 pub Role is Row
 
-// The first migration adds this account, which is staff.
-const admin_id: Str = "1"
+// The first migration adds this account, which is a manager.
+pub const admin_id = 1
 
 data TokenOwner is Row { id: Int, role: Role }
 
@@ -28,13 +30,30 @@ pub fn sign_in(request: http.SignInRequest, admin_token: keys.Key) -> auth.SignI
   }
 
   if proof is not none {
-    return auth.by_proof_lookup(proof, _ => :found(copy admin_id, Int(Role.staff)))
+    return auth.by_proof_lookup(proof, _ => :found("{admin_id}", Int(Role.manager)))
   }
 
   auth.by_hash(request.bearer(), hash => {
     owner = Accounts.whole().find_by_token<TokenOwner>("token_hash", hash) else return :unknown
     :found("{owner.id}", Int(owner.role))
   })
+}
+
+// Returns the caller's account, or fails with 403 if they have none of the roles.
+fn account_with_role(caller: SignedIn<Text>, roles: [Role]) -> Int {
+  if not roles.any(role => Int(role) == caller.role) { fail error.forbidden() }
+  caller.id.to_int() else panic("sign_in returns an account's number")
+}
+
+// Anyone who works in the store. A till isn't one, so its token can't read or correct the records.
+pub check Employee { pub readonly account_id: Int }
+
+pub Employee is verbs.Caller<Text> {
+  checks = ["not a till"]
+
+  fn admit(take by: SignedIn<Text>, _given: (), edit _tx: verbs.NoDatabase) -> Employee {
+    Employee { account_id: account_with_role(by, [:stocker, :receiver, :manager]) }
+  }
 }
 
 // ## Tables

@@ -35,5 +35,13 @@ pub Migrations is db.Schema {
         create index product_by_aisle on product (aisle)
         """,
     ),
+    db.step(
+      "give_accounts_store_roles",
+      """
+        update account set role = 'manager' where role = 'staff';
+        alter table account add is_closed boolean not null default false;
+        alter table account add check (token_hash is null or not is_closed)
+        """,
+    ),
   ]
 }

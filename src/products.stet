@@ -2,13 +2,19 @@
 import error
 import json { Json }
 import sql { Row }
-import server/db { Tx }
+import server/db { Page, Tx }
 import server/http { Created, Staff }
+import server/owned
 import server/row_ids { Id }
 import server/verbs { Verbs }
-import ./access { Products }
+import ./access { Employee, Products }
 
-pub fn add_routes(edit router: http.Router<Text>) { router.change("POST /products", add_product) }
+pub fn add_routes(edit router: http.Router<Text>) {
+  router.read("GET /products", list_products)
+  router.change("POST /products", add_product)
+  router.query("GET /products/:sku", show_product)
+  router.change("PATCH /products/:sku", change_product)
+}
 
 // SKUs and aisles are used in paths, so they're kept to characters that need no escaping.
 fn is_code(text: Str) -> Bool {
@@ -29,6 +35,20 @@ pub data Product is Json, Row {
   notice_days: NoticeDays,  // How long before its last selling date a batch is first listed.
 }
 
+data Filter is http.Query { aisle: Code? }
+
+fn list_products(_: Employee, filter: Filter, paging: owned.Wanted<200>) -> Page<Product> {
+  var rows = access.products()
+  if filter.aisle is some(aisle) { rows = rows.where("aisle = {aisle}") }
+  db.page<Product>(rows, "sku", paging.page())
+}
+
+pub fn find(edit tx: Tx, sku: Code) -> Product {
+  error.found(tx.one<Product>("select * from {access.products()} where sku = {sku}"))
+}
+
+fn show_product(_: Employee, edit tx: Tx, sku: Code) -> Product { find(edit tx, sku) }
+
 data NewProduct is Json {
   sku: Code,
   name: Name,
@@ -46,4 +66,15 @@ fn add_product(_: Staff<Text>, edit tx: Tx, new: NewProduct) -> Created<Product>
       """)
       else fail error.conflict("A product already has that SKU.", code: "sku_taken")
   )
+}
+
+// What a manager may change.
+data Details is Json, Row { name: Name, aisle: Code, cost_cents: Cents, notice_days: NoticeDays }
+data Editable is Row { id: Id<Products>, details: Details }
+
+fn change_product(_: Staff<Text>, edit tx: Tx, sku: Code, patch: http.Patch<Details>) -> Product {
+  rows = access.products()
+  was = error.found(tx.one<Editable>("select * from {rows} where sku = {sku} for update"))
+  tx.save(rows, was, Editable { id: was.id, details: patch.applied_to(was.details) })
+  find(edit tx, sku)
 }
