@@ -76,7 +76,24 @@ fn capped(lots: [Lot], limit: Count) -> List<Lot> {
   kept
 }
 
-pub fn Shelf.add(edit self, goods: Goods) {
+// Returns the lots once `units` of `date` are known to have outlasted every sale so far, and have
+// been set aside. They come from that date's latest lots, since the fewest sales could reach those.
+fn set_aside(lots: [Lot], date: Date, units: Count) -> List<Lot> {
+  last = lots.last() else return []
+  taken = if last.date == date { min(units, last.units) } else { 0 }
+  var kept = set_aside(lots[..lots.size - 1], date, units - taken)
+  kept.push(Lot { date: last.date, units: last.units - taken, ceiling: last.ceiling - units })
+  kept
+}
+
+// The lots of that date keep their ceilings, which still bind the earlier ones.
+fn emptied(lots: [Lot], date: Date) -> List<Lot> {
+  lots.map(lot => if lot.date == date { Lot { ..lot, units: 0 } } else { lot })
+}
+
+fn tidied(lots: [Lot]) -> List<Lot> { capped(lots, total_of(lots)) }
+
+fn Shelf.add(edit self, goods: Goods) {
   if goods.units == 0 { return }
   @lots.push(Lot { date: goods.date, units: goods.units, ceiling: @total() + goods.units })
 }
@@ -85,4 +102,49 @@ pub fn Shelf.sell(edit self, units: Count) {
   total = @total()
   if units > total { @needs_full_count = true }
   @lots = capped(@lots, total - min(units, total))
+}
+
+// These goods were still there, so the sales must have come from the others.
+fn Shelf.remove(edit self, goods: Goods) {
+  most = @limits(goods.date).most
+  if goods.units > most { @needs_full_count = true }
+  @lots = tidied(set_aside(@lots, goods.date, min(goods.units, most)))
+}
+
+// The counted goods become the newest lot, since no earlier sale took them.
+fn Shelf.count(edit self, found: Goods) {
+  @remove(found)
+  @lots = tidied(emptied(@lots, found.date))
+  @add(found)
+}
+
+fn Shelf.holding(found: [Goods]) -> Shelf {
+  var shelf = Shelf()
+  for goods in found { shelf.add(goods) }
+  shelf
+}
+
+// Everything that's on the shelf.
+pub data FullCount { found: List<Goods> }
+
+// What an employee recorded.
+pub type Event =
+  | delivered(Goods)
+  | returned(Goods)
+  | wasted(Goods)
+  | counted(Goods)
+  | fully_counted(FullCount)
+
+pub Event is Json {
+  tag = :member("kind")
+  is_saved = true
+}
+
+pub fn Shelf.apply(edit self, event: Event) {
+  match event {
+    :delivered(goods) | :returned(goods) => @add(goods)
+    :wasted(goods) => @remove(goods)
+    :counted(found) => @count(found)
+    :fully_counted(full) => self = Shelf.holding(full.found)
+  }
 }
