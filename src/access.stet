@@ -56,6 +56,17 @@ pub Employee is verbs.Caller<Text> {
   }
 }
 
+// Someone who may record deliveries.
+pub check Receiver { pub readonly account_id: Int }
+
+pub Receiver is verbs.Caller<Text> {
+  checks = ["not a till", "not a stocker"]
+
+  fn admit(take by: SignedIn<Text>, _given: (), edit _tx: verbs.NoDatabase) -> Receiver {
+    Receiver { account_id: account_with_role(by, [:receiver, :manager]) }
+  }
+}
+
 // ## Tables
 
 pub type Accounts {}
@@ -77,9 +88,25 @@ pub Products is row_ids.Table {
   fn column() -> row_ids.Column { Products.whole().ids_in("id") }
 }
 
+pub type Batches {}
+
+Batches is tables.Shared {
+  name = "batch"
+  fixed = ["product_id", "date"]
+}
+
+pub type Entries {}
+
+Entries is tables.Shared {
+  name = "entry"
+  fixed = ["product_id", "at", "account_id", "event"]
+}
+
 pub fn accounts_for_staff(staff: Staff<Text>) -> sql.Writable<Accounts, sql.Everyone> {
   Accounts.whole().for_staff(staff)
 }
 
-// The store has one catalog, which all of its accounts share.
+// There's one store, so all of its accounts share these.
 pub fn products() -> sql.Writable<Products, sql.Everyone> { Products.rows() }
+pub fn batches() -> sql.Writable<Batches, sql.Everyone> { Batches.rows() }
+pub fn entries() -> sql.Writable<Entries, sql.Everyone> { Entries.rows() }

@@ -43,5 +43,28 @@ pub Migrations is db.Schema {
         alter table account add check (token_hash is null or not is_closed)
         """,
     ),
+    db.step(
+      "create_batch_and_entry",
+      """
+        alter table product add shelf jsonb not null default '\{}';
+        create table batch (
+          id bigserial primary key,
+          product_id bigint not null references product,
+          date date not null,
+          delivered bigint not null default 0 check (delivered >= 0),
+          confirmed_gone_at timestamptz);
+        create index batch_by_date on batch (product_id, date, id);
+        create unique index one_open_batch on batch (product_id, date)
+          where confirmed_gone_at is null;
+        create table entry (
+          id bigserial primary key,
+          product_id bigint not null references product,
+          at timestamptz not null,
+          account_id bigint not null references account,
+          event jsonb not null,
+          shelf jsonb not null);
+        create index entry_by_product on entry (product_id, id)
+        """,
+    ),
   ]
 }

@@ -2,8 +2,9 @@
 // The clock starts on 2027-03-01, just after 09:00 UTC.
 import json
 import keys { FakeKeys }
+import tasks
 import server/db { Schema }
-import server/scenarios { Reply, TestClient, anonymous, as_user }
+import server/scenarios { Reply, TestClient, anonymous, as_user, kill, start }
 import server/test_db
 
 with scenarios
@@ -92,5 +93,82 @@ test "a manager moves a product, and employees find it by its aisle" {
     expect ann.get("/products/milk").text_at("aisle") == "dairy"
     expect ann.get("/products/ham").status() == 404
     expect till.get("/products").status() == 403
+  })
+}
+
+// ## Deliveries
+
+fn march(day: Int) -> Text { "2027-03-{day.zero_pad(2)}" }
+
+fn goods(day: Int, units: Int) -> Text {
+  json.object().put("date", march(day)).put("units", units).finish()
+}
+
+fn deliver(sku: Str, day: Int, units: Int) {
+  expect admin().post("/products/{sku}/deliveries", goods(day, units)).status() == 201
+}
+
+// Shows each batch as its day in March and its limits, as in "3:0-10".
+fn limits_in(reply: Reply, path: Str) -> Text {
+  List
+    .filled_by(reply.int_at("{path}.size"), i => {
+      day = reply.text_at("{path}.{i}.date").trim_prefix("2027-03-").trim_prefix("0")
+      "{day}:{reply.int_at("{path}.{i}.least")}-{reply.int_at("{path}.{i}.most")}"
+    })
+    .join(" ")
+}
+
+fn stock_of(sku: Str) -> Text { limits_in(admin().get("/products/{sku}/stock"), "batches") }
+fn batches_of(sku: Str) -> Text { limits_in(admin().get("/products/{sku}/batches"), "items") }
+
+fn with_milk(scene: fn()) {
+  with_server(() => {
+    expect post_product(admin(), "milk").status() == 201
+    scene()
+  })
+}
+
+test "deliveries with the same date are one batch, which outlasts a restart" {
+  with_milk(() => {
+    for (day, units) in [(5, 10), (3, 6), (5, 2)] { deliver("milk", day, units) }
+    kill()
+    start([])
+    expect stock_of("milk") == "3:6-6 5:12-12" and batches_of("milk") == "5:12-12 3:6-6"
+    expect admin().get("/products/milk/batches").int_at("items.0.delivered") == 12
+  })
+}
+
+test "a delivery needs a receiver, a product, a real date and whole units" {
+  with_milk(() => {
+    (ann, rae) = (add_account("ann", :stocker).client, add_account("rae", :receiver).client)
+    expect ann.post("/products/milk/deliveries", goods(3, 1)).status() == 403
+    expect rae.post("/products/ham/deliveries", goods(3, 1)).status() == 404
+    for body in [
+      goods(32, 1),
+      goods(3, 0),
+      goods(3, 100_001),
+      `{"date":"2027-03-03","units":1.5}`,
+    ] {
+      expect rae.post("/products/milk/deliveries", body).status() == 400
+    }
+
+    expect limits_in(rae.post("/products/milk/deliveries", goods(3, 1)), "batches") == "3:1-1"
+  })
+}
+
+test "deliveries that are recorded at once all count" {
+  with_milk(() => {
+    _ = tasks.map_index(4, i => deliver("milk", 3 + i % 2, 5))
+    expect stock_of("milk") == "3:10-10 4:10-10"
+  })
+}
+
+// This runs many times, and loses a different reply each time.
+test "a delivery that's retried under its key counts once" {
+  with_milk(() => {
+    client = admin().with_header("idempotency-key", "k")
+    _ = simulate(only: [:lost_reply], () => client.post("/products/milk/deliveries", goods(3, 5)))
+    expect client.post("/products/milk/deliveries", goods(3, 5)).status() == 201
+    expect stock_of("milk") == "3:5-5"
   })
 }

@@ -28,6 +28,8 @@ pub Shelf is Json { is_saved = true }
 
 pub fn Shelf.new() -> Shelf { Shelf {} }
 
+pub fn Shelf.lot_count(self) -> Int { @lots.size }
+
 // ## Limits
 
 pub data Limits { least: Count, most: Count }
@@ -56,6 +58,13 @@ pub fn Shelf.limits_of(self, is_chosen: fn(Date) -> Bool) -> Limits {
 }
 
 pub fn Shelf.limits(self, date: Date) -> Limits { @limits_of(each => each == date) }
+
+pub data DatedLimits is Json { date: Date, least: Count, most: Count }
+
+pub fn Shelf.dated_limits(self, date: Date) -> DatedLimits {
+  limits = @limits(date)
+  DatedLimits { date, least: limits.least, most: limits.most }
+}
 
 // The dates that could still be on the shelf, earliest first.
 pub fn Shelf.dates(self) -> List<Date> {

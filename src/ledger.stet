@@ -1,0 +1,54 @@
+// Saves each product's shelf, and the history that led to it.
+//
+// Transactions are read committed, so every change to a product's stock begins by locking its row.
+import error
+import json { AsText }
+import sql { Row }
+import server/db { Tx }
+import server/row_ids { Id }
+import ./access { Products }
+import ./shelf { Event, Shelf }
+
+// A product whose row this transaction has locked.
+pub type Locked { pub readonly id: Id<Products>, pub readonly shelf: Shelf }
+
+data Saved is Row { id: Id<Products>, shelf: AsText<Shelf> }
+
+pub fn lock(edit tx: Tx, sku: Str) -> Locked {
+  saved = error.found(
+    tx.one<Saved>("select id, shelf from {access.products()} where sku = {sku} for update")
+  )
+  Locked { id: saved.id, shelf: saved.shelf.value }
+}
+
+pub fn shelf_of(edit tx: Tx, id: Id<Products>) -> Shelf {
+  error.found(tx.find<Saved>(access.products(), id)).shelf.value
+}
+
+fn Locked.save(self, edit tx: Tx) {
+  tx.must_change("update {access.products()} set shelf = {AsText(@shelf)} where id = {@id}")
+}
+
+// A quota, which a daily delivery would take years to reach even if nobody ever checked the shelf.
+const max_lots = 1000
+
+pub fn Locked.record(edit self, edit tx: Tx, account_id: Int, events: [Event]) {
+  now = Clock.now()
+  lots_before = @shelf.lot_count()
+  for event in events {
+    @shelf.apply(event)
+    tx.execute("""
+      insert into {access.entries()} (product_id, at, account_id, event, shelf)
+      values ({@id}, {now}, {account_id}, {AsText(event)}, {AsText(copy @shelf)})
+      """)
+  }
+
+  if @shelf.lot_count() > max(max_lots, lots_before) {
+    fail error.conflict(
+      "Too many arrivals of this product could still be on the shelf. Count all of it first.",
+      code: "too_many_arrivals",
+    )
+  }
+
+  @save(edit tx)
+}
