@@ -67,6 +67,18 @@ pub Receiver is verbs.Caller<Text> {
   }
 }
 
+// Someone who may record sales.
+pub check Till {}
+
+pub Till is verbs.Caller<Text> {
+  checks = ["not a stocker", "not a receiver"]
+
+  fn admit(take by: SignedIn<Text>, _given: (), edit _tx: verbs.NoDatabase) -> Till {
+    _ = account_with_role(by, [:till, :manager])
+    Till {}
+  }
+}
+
 // ## Tables
 
 pub type Accounts {}
@@ -102,6 +114,9 @@ Entries is tables.Shared {
   fixed = ["product_id", "at", "account_id", "event"]
 }
 
+pub type Receipts {}
+Receipts is tables.Shared { name = "receipt" }
+
 pub fn accounts_for_staff(staff: Staff<Text>) -> sql.Writable<Accounts, sql.Everyone> {
   Accounts.whole().for_staff(staff)
 }
@@ -110,3 +125,4 @@ pub fn accounts_for_staff(staff: Staff<Text>) -> sql.Writable<Accounts, sql.Ever
 pub fn products() -> sql.Writable<Products, sql.Everyone> { Products.rows() }
 pub fn batches() -> sql.Writable<Batches, sql.Everyone> { Batches.rows() }
 pub fn entries() -> sql.Writable<Entries, sql.Everyone> { Entries.rows() }
+pub fn receipts() -> sql.Writable<Receipts, sql.Everyone> { Receipts.rows() }

@@ -66,5 +66,9 @@ pub Migrations is db.Schema {
         create index entry_by_product on entry (product_id, id)
         """,
     ),
+    db.step(
+      "create_receipt",
+      "create table receipt (number text primary key, digest bytea not null)",
+    ),
   ]
 }

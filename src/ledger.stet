@@ -7,18 +7,25 @@ import sql { Row }
 import server/db { Tx }
 import server/row_ids { Id }
 import ./access { Products }
-import ./shelf { Event, Shelf }
+import ./shelf { Count, Event, Shelf }
 
 // A product whose row this transaction has locked.
 pub type Locked { pub readonly id: Id<Products>, pub readonly shelf: Shelf }
 
-data Saved is Row { id: Id<Products>, shelf: AsText<Shelf> }
+data Saved is Row { id: Id<Products>, sku: Text, shelf: AsText<Shelf> }
 
-pub fn lock(edit tx: Tx, sku: Str) -> Locked {
-  saved = error.found(
-    tx.one<Saved>("select id, shelf from {access.products()} where sku = {sku} for update")
-  )
-  Locked { id: saved.id, shelf: saved.shelf.value }
+// Returns those that are in the catalog. They're locked in order, so that two receipts can't
+// deadlock.
+pub fn lock_all(edit tx: Tx, skus: [Text]) -> Map<Text, Locked> {
+  rows = tx.all<Saved>("""
+    select id, sku, shelf from {access.products()} where sku = any({skus}) order by id for update
+    """)
+  Map.of(rows, row => (row.sku, Locked { id: row.id, shelf: row.shelf.value }))
+}
+
+pub fn lock(edit tx: Tx, sku: Text) -> Locked {
+  var found = lock_all(edit tx, [sku])
+  error.found(found.swap_remove(sku))
 }
 
 pub fn shelf_of(edit tx: Tx, id: Id<Products>) -> Shelf {
@@ -50,5 +57,10 @@ pub fn Locked.record(edit self, edit tx: Tx, account_id: Int, events: [Event]) {
     )
   }
 
+  @save(edit tx)
+}
+
+pub fn Locked.sell(edit self, edit tx: Tx, units: Count) {
+  @shelf.sell(units)
   @save(edit tx)
 }

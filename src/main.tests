@@ -4,7 +4,7 @@ import json
 import keys { FakeKeys }
 import tasks
 import server/db { Schema }
-import server/scenarios { Reply, TestClient, anonymous, as_user, kill, start }
+import server/scenarios { Reply, TestClient, anonymous, as_user, kill, start, wait }
 import server/test_db
 
 with scenarios
@@ -170,5 +170,57 @@ test "a delivery that's retried under its key counts once" {
     _ = simulate(only: [:lost_reply], () => client.post("/products/milk/deliveries", goods(3, 5)))
     expect client.post("/products/milk/deliveries", goods(3, 5)).status() == 201
     expect stock_of("milk") == "3:5-5"
+  })
+}
+
+// ## Sales
+
+fn sale(receipt: Str, lines: [(Str, Int)]) -> Text {
+  items = lines.map(((sku, units)) => json.object().put("sku", sku).put("units", units).finish())
+  "\{\"receipt\":{json.quote(receipt)},\"lines\":[{items.join(",")}]}"
+}
+
+fn sell(receipt: Str, sku: Str, units: Int) {
+  expect admin().post("/sales", sale(receipt, [(sku, units)])).status() == 200
+}
+
+test "a receipt's lines are added up, and those that aren't in the catalog are passed over" {
+  with_milk(() => {
+    (ann, till) = (add_account("ann", :stocker).client, add_account("till", :till).client)
+    for day in [3, 5] { deliver("milk", day, 10) }
+    body = sale("r1", [("milk", 3), ("light bulb", 1), ("milk", 1)])
+    expect ann.post("/sales", body).status() == 403
+    expect till.post("/sales", body).json_at("untracked") == "[1]"
+    expect till.post("/sales", sale("r2", [("milk", -1)])).status() == 400
+    expect stock_of("milk") == "3:6-10 5:6-10"
+  })
+}
+
+test "a receipt counts once, even if its reply is lost and it's sent again days later" {
+  with_milk(() => {
+    deliver("milk", 3, 10)
+    _ = simulate(only: [:lost_reply], () => admin().post("/sales", sale("r1", [("milk", 4)])))
+    sell("r1", "milk", 4)
+    kill()
+    wait(72h)
+    start([])
+    expect admin().post("/sales", sale("r1", [("milk", 4)])).json_at("is_repeat") == "true"
+    expect admin().post("/sales", sale("r1", [("milk", 5)])).status() == 409
+    expect stock_of("milk") == "3:6-6"
+  })
+}
+
+test "tills that sell at once lose no sale, and repeat none" {
+  with_milk(() => {
+    _ = post_product(admin(), "eggs")
+    for sku in ["milk", "eggs"] { deliver(sku, 3, 20) }
+    statuses = tasks.map_index(6, i => {
+      number = i / 2  // Each receipt is sent twice.
+      lines = if number == 1 { [("eggs", 2), ("milk", 1)] } else { [("milk", 1), ("eggs", 2)] }
+      admin().post("/sales", sale("r{number}", lines)).status()
+    })
+
+    expect statuses.all(status => status == 200)
+    expect stock_of("milk") == "3:17-17" and stock_of("eggs") == "3:14-14"
   })
 }

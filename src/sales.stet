@@ -1,0 +1,61 @@
+// Tills send each receipt, whose lines name a product but no date.
+import error
+import json { Json }
+import sha256
+import server/db { Tx }
+import server/http
+import server/verbs { Verbs }
+import ./access { Till }
+import ./ledger
+import ./stock { Units }
+
+pub fn add_routes(edit router: http.Router<Text>) {
+  // A receipt's number stops it from counting twice, for longer than an idempotency key would.
+  router.change("POST /sales", record_sale, key: :ignored)
+}
+
+// A receipt has all that the shopper bought, so its codes needn't be in the catalog, or fit it.
+type TillCode = Text where 1 <= it.size <= 100
+data Line is Json { sku: TillCode, units: Units }
+type Lines = List<Line> where 1 <= it.size <= 1000
+data Sale is Json { receipt: TillCode, lines: Lines }
+
+// `untracked` has the positions of the lines whose products aren't in the catalog.
+data Recorded is Json { is_repeat: Bool, untracked: List<Int> }
+
+fn record_sale(_: Till, edit tx: Tx, sale: Sale) -> Recorded {
+  if not add_receipt(edit tx, sale) { return Recorded { is_repeat: true, untracked: [] } }
+
+  var sold = Map<Text, Int>()
+  for line in sale.lines { sold.get_or_insert(line.sku, 0) += line.units }
+
+  var products = ledger.lock_all(edit tx, sold.keys())
+  for sku, edit product in products {
+    product.sell(edit tx, sold.get(sku) else panic("only these products were locked"))
+  }
+
+  var untracked = List<Int>()
+  for at, line in sale.lines {
+    if not products.has(line.sku) { untracked.push(at) }
+  }
+
+  Recorded { is_repeat: false, untracked }
+}
+
+// Returns false if this sale has been recorded before. If a twin is running, it waits for that.
+fn add_receipt(edit tx: Tx, sale: Sale) -> Bool {
+  digest = sha256.sha256(json.encode(sale))
+  added = tx.execute_and_count("""
+    insert into {access.receipts()} (number, digest) values ({sale.receipt}, {digest})
+    on conflict (number) do nothing
+    """)
+  if added == 1 { return true }
+
+  is_same =
+    tx.one<Bool>("select digest = {digest} from {access.receipts()} where number = {sale.receipt}")
+  if is_same != some(true) {
+    fail error.conflict("Another sale has that receipt number.", code: "receipt_reused")
+  }
+
+  false
+}
