@@ -1,5 +1,6 @@
 // The tables. Every statement in the program is checked against them.
 import server/db
+import server/db_rules
 import server/idempotency_sql
 
 pub type Migrations {}
@@ -69,6 +70,21 @@ pub Migrations is db.Schema {
     db.step(
       "create_receipt",
       "create table receipt (number text primary key, digest bytea not null)",
+    ),
+    db.step(
+      "add_returns_and_checks",
+      """
+        alter table batch add returned bigint not null default 0 check (returned >= 0);
+        alter table product add last_checked_at timestamptz
+        """,
+    ),
+    db_rules.on_update(
+      "gone_stays_gone_unless_returned",
+      "batch",
+      """
+        old.confirmed_gone_at is null or new.returned > old.returned
+          or (new.confirmed_gone_at is not null and new.delivered = old.delivered)
+        """,
     ),
   ]
 }

@@ -60,6 +60,10 @@ pub fn Locked.record(edit self, edit tx: Tx, account_id: Int, events: [Event]) {
   @save(edit tx)
 }
 
+pub fn Locked.mark_checked(self, edit tx: Tx) {
+  tx.must_change("update {access.products()} set last_checked_at = {Clock.now()} where id = {@id}")
+}
+
 pub fn Locked.sell(edit self, edit tx: Tx, units: Count) {
   @shelf.sell(units)
   @save(edit tx)

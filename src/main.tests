@@ -224,3 +224,91 @@ test "tills that sell at once lose no sale, and repeat none" {
     expect stock_of("milk") == "3:17-17" and stock_of("eggs") == "3:14-14"
   })
 }
+
+// ## Checks, waste and returns
+
+fn post_check(sku: Str, counts: [(Int, Int)], is_full: Bool = false) -> Reply {
+  items = counts.map(((day, units)) => goods(day, units)).join(",")
+  admin().post("/products/{sku}/checks", "\{\"is_full\":{is_full},\"counts\":[{items}]}")
+}
+
+fn needs_full_count(sku: Str) -> Bool {
+  admin().get("/products/{sku}/stock").json_at("needs_full_count") == "true"
+}
+
+test "waste and a check tighten the limits of the other dates" {
+  with_milk(() => {
+    ann = add_account("ann", :stocker).client
+    for day in [3, 5] { deliver("milk", day, 10) }
+    sell("r1", "milk", 8)
+    expect limits_in(ann.post("/products/milk/waste", goods(3, 4)), "batches") == "3:0-6 5:2-8"
+    pulled = `{"counts":[{"date":"2027-03-03","units":0,"wasted":5}]}`
+    expect limits_in(ann.post("/products/milk/checks", pulled), "batches") == "5:3-3"
+    expect batches_of("milk") == "5:3-3 3:0-0" and not needs_full_count("milk")
+  })
+}
+
+test "a batch that's confirmed gone comes back only by a return" {
+  with_milk(() => {
+    deliver("milk", 3, 10)
+    _ = post_check("milk", [(3, 0)])
+    refused = post_check("milk", [(5, 4), (3, 2)], is_full: each(false, true))
+    expect refused.status() == 409 and refused.text_at("code") == "confirmed_gone"
+    expect refused.text_at("field") == "2027-03-03" and batches_of("milk") == "3:0-0"
+
+    expect admin().post("/products/milk/returns", goods(3, 2)).status() == 201
+    expect batches_of("milk") == "3:2-2"
+    expect post_check("milk", [(3, 2)]).status() == 201
+  })
+}
+
+test "a delivery with the date of a batch that's gone is a new batch, which takes any return" {
+  with_milk(() => {
+    deliver("milk", 3, 10)
+    _ = post_check("milk", [(3, 0)])
+    deliver("milk", 3, 6)
+    _ = admin().post("/products/milk/returns", goods(3, 1))
+    expect batches_of("milk") == "3:7-7 3:0-0"
+  })
+}
+
+test "the database itself refuses to bring a batch back without a return" {
+  with_milk(() => {
+    deliver("milk", 3, 10)
+    _ = post_check("milk", [(3, 0)])
+    with db.Pool = db.new_pool(), db.Db = test_db.of_scene() {
+      expect db.execute("update {access.batches()} set confirmed_gone_at = null") fails _
+      expect db.execute("update {access.batches()} set delivered = 11") fails _
+      expect db.execute("update {access.batches()} set confirmed_gone_at = null, returned = 1") == 1
+    }
+  })
+}
+
+test "a batch that only seemed sold out can still be found" {
+  with_milk(() => {
+    deliver("milk", 3, 10)
+    sell("r1", "milk", 10)
+    expect post_check("milk", [(3, 2)]).status() == 201
+    expect batches_of("milk") == "3:2-2" and needs_full_count("milk")
+  })
+}
+
+test "a full check finds new dates, and confirms that the rest are gone" {
+  with_milk(() => {
+    deliver("milk", 3, 10)
+    _ = admin().post("/products/milk/waste", goods(4, 1))
+    expect needs_full_count("milk")
+    _ = post_check("milk", [(5, 7)], is_full: true)
+    expect batches_of("milk") == "5:7-7 3:0-0" and not needs_full_count("milk")
+    expect post_check("milk", [(3, 1)]).status() == 409
+    expect limits_in(post_check("milk", [], is_full: true), "batches") == ""
+  })
+}
+
+test "a check counts some date, and none twice" {
+  with_milk(() => {
+    expect post_check("milk", []).status() == 400
+    expect post_check("milk", [(3, 1), (3, 2)]).status() == 400
+    expect post_check("milk", [(3, -1)]).status() == 400
+  })
+}

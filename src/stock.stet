@@ -1,4 +1,5 @@
 // The routes by which employees record and read a product's stock.
+import error
 import json { Json }
 import time { Date }
 import server/db { Page, Tx }
@@ -10,12 +11,15 @@ import ./access { Employee, Products, Receiver }
 import ./batches { Batch }
 import ./ledger
 import ./products { Code }
-import ./shelf { Count, DatedLimits, Goods, Shelf }
+import ./shelf { Count, DatedLimits, Event, FullCount, Goods, Shelf }
 
 pub fn add_routes(edit router: http.Router<Text>) {
   router.query("GET /products/:sku/stock", show_stock)
   router.query("GET /products/:sku/batches", list_batches)
   router.change("POST /products/:sku/deliveries", deliver)
+  router.change("POST /products/:sku/returns", take_back)
+  router.change("POST /products/:sku/waste", waste)
+  router.change("POST /products/:sku/checks", check_shelf)
 }
 
 data Stock is Json {
@@ -48,9 +52,55 @@ data SentGoods is Json { date: Date, units: Units }
 
 fn SentGoods.goods(self) -> Goods { Goods { date: @date, units: @units } }
 
-fn deliver(by: Receiver, edit tx: Tx, sku: Code, sent: SentGoods) -> Created<Stock> {
+fn record(edit tx: Tx, sku: Code, by: Int, events: [Event]) -> Created<Stock> {
   var product = ledger.lock(edit tx, sku)
-  batches.deliver(edit tx, product, sent.goods())
-  product.record(edit tx, by.account_id, [:delivered(sent.goods())])
+  batches.record(edit tx, edit product, by, events)
+  if events.any(event => event is :counted(_) | :fully_counted(_)) { product.mark_checked(edit tx) }
   Created(Stock.of(product.id, product.shelf))
+}
+
+fn deliver(by: Receiver, edit tx: Tx, sku: Code, sent: SentGoods) -> Created<Stock> {
+  record(edit tx, sku, by.account_id, [:delivered(sent.goods())])
+}
+
+fn take_back(by: Employee, edit tx: Tx, sku: Code, sent: SentGoods) -> Created<Stock> {
+  record(edit tx, sku, by.account_id, [:returned(sent.goods())])
+}
+
+fn waste(by: Employee, edit tx: Tx, sku: Code, sent: SentGoods) -> Created<Stock> {
+  record(edit tx, sku, by.account_id, [:wasted(sent.goods())])
+}
+
+type UnitsOrNone = Int where 0 <= it <= 100_000
+
+// `units` are left on the shelf, after the stocker took off those that are `wasted`.
+data DateCount is Json { date: Date, units: UnitsOrNone, wasted: UnitsOrNone = 0 }
+type DateCounts = List<DateCount> where it.size <= 500
+
+// A full check says that no other date is on the shelf.
+data Check is Json { counts: DateCounts, is_full: Bool = false }
+
+fn Check.events(self) -> List<Event> {
+  var events = List<Event>()
+  for count in @counts {
+    if count.wasted > 0 {
+      events.push(:wasted(Goods { date: count.date, units: count.wasted }))
+    }
+  }
+
+  found = @counts.map(count => Goods { date: count.date, units: count.units })
+  if @is_full {
+    events.push(:fully_counted(FullCount { found }))
+  } else {
+    for goods in found { events.push(:counted(goods)) }
+  }
+
+  events
+}
+
+fn check_shelf(by: Employee, edit tx: Tx, sku: Code, sent: Check) -> Created<Stock> {
+  error.check(sent.is_full or not sent.counts.is_empty(), "A check has to count some date.")
+  dates = Set.of(sent.counts.map(count => count.date))
+  error.check(dates.size == sent.counts.size, "A check can only count each date once.")
+  record(edit tx, sku, by.account_id, sent.events())
 }
