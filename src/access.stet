@@ -39,10 +39,14 @@ pub fn sign_in(request: http.SignInRequest, admin_token: keys.Key) -> auth.SignI
   })
 }
 
+pub fn account_number(caller_id: Str) -> Int {
+  caller_id.to_int() else panic("sign_in returns an account's number")
+}
+
 // Returns the caller's account, or fails with 403 if they have none of the roles.
 fn account_with_role(caller: SignedIn<Text>, roles: [Role]) -> Int {
   if not roles.any(role => Int(role) == caller.role) { fail error.forbidden() }
-  caller.id.to_int() else panic("sign_in returns an account's number")
+  account_number(caller.id)
 }
 
 // Anyone who works in the store. A till isn't one, so its token can't read or correct the records.

@@ -27,7 +27,7 @@ pub fn record(edit tx: Tx, edit product: Locked, by: Int, events: [Event]) {
     match event {
       :delivered(goods) => deliver(edit tx, product.id, goods)
       :returned(goods) => take_back(edit tx, product.id, goods)
-      :wasted(_) => {}
+      :added | :wasted(_) => {}
       :counted(found) => confirm(edit tx, product.id, found)
       :fully_counted(full) => {
         for found in full.found { confirm(edit tx, product.id, found) }

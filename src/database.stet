@@ -86,5 +86,9 @@ pub Migrations is db.Schema {
           or (new.confirmed_gone_at is not null and new.delivered = old.delivered)
         """,
     ),
+    db.step(
+      "add_sales_to_entry",
+      "alter table entry add sold_after bigint not null default 0 check (sold_after >= 0)",
+    ),
   ]
 }

@@ -1,10 +1,13 @@
 // Saves each product's shelf, and the history that led to it.
 //
+// The history has an entry for each event, with the shelf as the event left it, and the units that
+// were sold before the next one. So a sale that arrives late can be put where it belongs.
+//
 // Transactions are read committed, so every change to a product's stock begins by locking its row.
 import error
-import json { AsText }
+import json { AsText, Json }
 import sql { Row }
-import server/db { Tx }
+import server/db { Page, Tx }
 import server/row_ids { Id }
 import ./access { Products }
 import ./shelf { Count, Event, Shelf }
@@ -64,7 +67,55 @@ pub fn Locked.mark_checked(self, edit tx: Tx) {
   tx.must_change("update {access.products()} set last_checked_at = {Clock.now()} where id = {@id}")
 }
 
-pub fn Locked.sell(edit self, edit tx: Tx, units: Count) {
-  @shelf.sell(units)
+data Entry is Row { id: Int, event: AsText<Event>, shelf: AsText<Shelf>, sold_after: Count }
+
+// Takes a sale off the shelf as it was at `sold_at`, or else now, and goes through what has
+// happened since again. Returns false if the product wasn't in the catalog then.
+pub fn Locked.sell(edit self, edit tx: Tx, units: Count, sold_at: Moment?) -> Bool {
+  entries = access.entries().where("product_id = {@id}")
+  since = tx.all<Entry>("""
+    select * from {entries} where id >= (
+      select id from {entries} where {sold_at}::timestamptz is null or at <= {sold_at}
+      order by id desc limit 1)
+    order by id
+    """)
+  first = since.first() else return false
+  tx.must_change("update {entries} set sold_after = sold_after + {units} where id = {first.id}")
+
+  @shelf = first.shelf.value
+  @shelf.sell(first.sold_after + units)
+  for entry in since[1..] {
+    @shelf.apply(entry.event.value)
+    if @shelf != entry.shelf.value {
+      tx.must_change("update {entries} set shelf = {AsText(copy @shelf)} where id = {entry.id}")
+    }
+
+    @shelf.sell(entry.sold_after)
+  }
+
   @save(edit tx)
+  true
+}
+
+data SavedHappening is Row {
+  id: Int,
+  at: Moment,
+  account_id: Int,
+  event: AsText<Event>,
+  sold_after: Count,
+}
+
+pub data Happening is Json { at: Moment, account_id: Int, event: Event, sold_after: Count }
+
+// The latest come first.
+pub fn history(edit tx: Tx, id: Id<Products>, wanted: db.PageRequest) -> Page<Happening> {
+  saved = tx.page<SavedHappening>(access.entries().where("product_id = {id}"), "id desc", wanted)
+  items = saved.items.map(each => Happening {
+    at: each.at,
+    account_id: each.account_id,
+    event: each.event.value,
+    sold_after: each.sold_after,
+  })
+
+  Page { items, next: saved.next }
 }

@@ -312,3 +312,56 @@ test "a check counts some date, and none twice" {
     expect post_check("milk", [(3, -1)]).status() == 400
   })
 }
+
+// ## Late sales
+
+fn post_sale_at(receipt: Str, sold_at: Moment, units: Int) -> Reply {
+  body = sale(receipt, [("milk", units)]).trim_suffix("}")
+  admin().post("/sales", "{body},\"sold_at\":\"{sold_at}\"}")
+}
+
+// A moment that's after all that has been recorded, and before what comes next.
+fn quiet_moment() -> Moment {
+  wait(2s)
+  Clock.now() - 1s
+}
+
+test "a late sale isn't taken off a count that already missed its goods" {
+  with_milk(() => {
+    deliver("milk", 3, 10)
+    before_count = quiet_moment()
+    _ = post_check("milk", [(3, 5)], is_full: each(false, true))
+    expect post_sale_at("r1", before_count, 5).json_at("untracked") == "[]"
+    expect stock_of("milk") == "3:5-5"
+    _ = post_sale_at("r2", quiet_moment(), 1)
+    expect stock_of("milk") == "3:4-4"
+  })
+}
+
+test "a late sale can't have come from a later delivery, and later sales still count" {
+  with_milk(() => {
+    deliver("milk", 3, 10)
+    before_delivery = quiet_moment()
+    deliver("milk", 5, 10)
+    sell("r1", "milk", 1)
+    _ = post_sale_at("r2", before_delivery, 8)
+    expect stock_of("milk") == "3:1-2 5:9-10"
+    sell("r3", "milk", 1)
+    expect stock_of("milk") == "3:0-2 5:8-10"
+
+    history = admin().get("/products/milk/history")
+    expect history.json_at("items.0.event") == `{"kind":"delivered","date":"2027-03-05","units":10}`
+    expect history.int_at("items.0.sold_after") == 2 and history.int_at("items.1.sold_after") == 8
+    expect history.text_at("items.2.event.kind") == "added"
+  })
+}
+
+test "a sale can't be in the future, and one from before the product was added is passed over" {
+  with_milk(() => {
+    deliver("milk", 3, 10)
+    expect post_sale_at("r1", Clock.now() + 6m, 1).status() == 400
+    expect post_sale_at("r1", Clock.now() - 1h, 1).json_at("untracked") == "[0]"
+    expect post_sale_at("r2", Clock.now() + 4m, 2).status() == 200
+    expect stock_of("milk") == "3:8-8"
+  })
+}

@@ -8,6 +8,8 @@ import server/owned
 import server/row_ids { Id }
 import server/verbs { Verbs }
 import ./access { Employee, Products }
+import ./batches
+import ./ledger
 
 pub fn add_routes(edit router: http.Router<Text>) {
   router.read("GET /products", list_products)
@@ -57,15 +59,17 @@ data NewProduct is Json {
   notice_days: NoticeDays = 1,
 }
 
-fn add_product(_: Staff<Text>, edit tx: Tx, new: NewProduct) -> Created<Product> {
-  Created(
-    tx.execute_one<Product>("""
-      insert into {access.products()} (sku, name, aisle, cost_cents, notice_days)
-      values ({new.sku}, {new.name}, {new.aisle}, {new.cost_cents}, {new.notice_days})
-      on conflict (sku) do nothing returning *
-      """)
-      else fail error.conflict("A product already has that SKU.", code: "sku_taken")
-  )
+fn add_product(staff: Staff<Text>, edit tx: Tx, new: NewProduct) -> Created<Product> {
+  added = tx.execute_one<Product>("""
+    insert into {access.products()} (sku, name, aisle, cost_cents, notice_days)
+    values ({new.sku}, {new.name}, {new.aisle}, {new.cost_cents}, {new.notice_days})
+    on conflict (sku) do nothing returning *
+    """)
+    else fail error.conflict("A product already has that SKU.", code: "sku_taken")
+
+  var product = ledger.lock(edit tx, added.sku)
+  batches.record(edit tx, edit product, access.account_number(staff.id), [:added])
+  Created(added)
 }
 
 // What a manager may change.

@@ -10,33 +10,44 @@ import ./ledger
 import ./stock { Units }
 
 pub fn add_routes(edit router: http.Router<Text>) {
-  // A receipt's number stops it from counting twice, for longer than an idempotency key would.
-  router.change("POST /sales", record_sale, key: :ignored)
+  // A long receipt that comes late has many histories to go through again.
+  router.with(http.Options { cpu: 10s }, group => {
+    // A receipt's number stops it from counting twice, for longer than an idempotency key would.
+    group.change("POST /sales", record_sale, key: :ignored)
+  })
 }
 
 // A receipt has all that the shopper bought, so its codes needn't be in the catalog, or fit it.
 type TillCode = Text where 1 <= it.size <= 100
 data Line is Json { sku: TillCode, units: Units }
 type Lines = List<Line> where 1 <= it.size <= 1000
-data Sale is Json { receipt: TillCode, lines: Lines }
+data Sale is Json { receipt: TillCode, sold_at: Moment? = none, lines: Lines }
 
-// `untracked` has the positions of the lines whose products aren't in the catalog.
+// How far ahead a till's clock may be.
+const clock_tolerance = 5m
+
+// `untracked` has the positions of the lines whose products weren't in the catalog at the time.
 data Recorded is Json { is_repeat: Bool, untracked: List<Int> }
 
 fn record_sale(_: Till, edit tx: Tx, sale: Sale) -> Recorded {
+  if sale.sold_at is some(at) and at > Clock.now() + clock_tolerance {
+    fail error.with_field(error.bad_request("is in the future"), "sold_at")
+  }
+
   if not add_receipt(edit tx, sale) { return Recorded { is_repeat: true, untracked: [] } }
 
   var sold = Map<Text, Int>()
   for line in sale.lines { sold.get_or_insert(line.sku, 0) += line.units }
 
-  var products = ledger.lock_all(edit tx, sold.keys())
+  var tracked = Set<Text>(), products = ledger.lock_all(edit tx, sold.keys())
   for sku, edit product in products {
-    product.sell(edit tx, sold.get(sku) else panic("only these products were locked"))
+    units = sold.get(sku) else panic("only these products were locked")
+    if product.sell(edit tx, units, sale.sold_at) { tracked.add(sku) }
   }
 
   var untracked = List<Int>()
   for at, line in sale.lines {
-    if not products.has(line.sku) { untracked.push(at) }
+    if not tracked.has(line.sku) { untracked.push(at) }
   }
 
   Recorded { is_repeat: false, untracked }

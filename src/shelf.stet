@@ -138,6 +138,7 @@ pub data FullCount { found: List<Goods> }
 
 // What an employee recorded.
 pub type Event =
+  | added  // The product was put in the catalog.
   | delivered(Goods)
   | returned(Goods)
   | wasted(Goods)
@@ -151,6 +152,7 @@ pub Event is Json {
 
 pub fn Shelf.apply(edit self, event: Event) {
   match event {
+    :added => {}
     :delivered(goods) | :returned(goods) => @add(goods)
     :wasted(goods) => @remove(goods)
     :counted(found) => @count(found)

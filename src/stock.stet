@@ -9,13 +9,14 @@ import server/row_ids { Id }
 import server/verbs { Verbs }
 import ./access { Employee, Products, Receiver }
 import ./batches { Batch }
-import ./ledger
+import ./ledger { Happening }
 import ./products { Code }
 import ./shelf { Count, DatedLimits, Event, FullCount, Goods, Shelf }
 
 pub fn add_routes(edit router: http.Router<Text>) {
   router.query("GET /products/:sku/stock", show_stock)
   router.query("GET /products/:sku/batches", list_batches)
+  router.query("GET /products/:sku/history", show_history)
   router.change("POST /products/:sku/deliveries", deliver)
   router.change("POST /products/:sku/returns", take_back)
   router.change("POST /products/:sku/waste", waste)
@@ -45,6 +46,10 @@ fn show_stock(_: Employee, edit tx: Tx, sku: Code) -> Stock {
 
 fn list_batches(_: Employee, edit tx: Tx, sku: Code, paging: owned.Wanted<200>) -> Page<Batch> {
   batches.page(edit tx, products.find(edit tx, sku).id, paging.page())
+}
+
+fn show_history(_: Employee, edit tx: Tx, sku: Code, paging: owned.Wanted<200>) -> Page<Happening> {
+  ledger.history(edit tx, products.find(edit tx, sku).id, paging.page())
 }
 
 pub type Units = Int where 1 <= it <= 100_000
