@@ -90,5 +90,13 @@ pub Migrations is db.Schema {
       "add_sales_to_entry",
       "alter table entry add sold_after bigint not null default 0 check (sold_after >= 0)",
     ),
+    db.step(
+      "summarize_shelf",
+      """
+        alter table product
+          add first_date date,
+          add needs_full_count boolean not null default false
+        """,
+    ),
   ]
 }

@@ -35,8 +35,14 @@ pub fn shelf_of(edit tx: Tx, id: Id<Products>) -> Shelf {
   error.found(tx.find<Saved>(access.products(), id)).shelf.value
 }
 
+// The other two columns are for finding the products that may be due.
 fn Locked.save(self, edit tx: Tx) {
-  tx.must_change("update {access.products()} set shelf = {AsText(@shelf)} where id = {@id}")
+  tx.must_change("""
+    update {access.products()}
+    set shelf = {AsText(@shelf)}, first_date = {@shelf.dates().min()},
+      needs_full_count = {@shelf.needs_full_count}
+    where id = {@id}
+    """)
 }
 
 // A quota, which a daily delivery would take years to reach even if nobody ever checked the shelf.

@@ -6,11 +6,14 @@ import cores
 import keys
 import settings
 import system
+import tzdata
+import zone { Zone }
 import server/config
 import server/db { Db, Tx }
 import server/http
 import ./access { Role }
 import ./accounts
+import ./aisles
 import ./database
 import ./products
 import ./sales
@@ -21,6 +24,7 @@ fn add_routes(edit router: http.Router<Text>) {
   products.add_routes(edit router)
   stock.add_routes(edit router)
   sales.add_routes(edit router)
+  aisles.add_routes(edit router)
   router.health("/healthz", () => true)
 }
 
@@ -33,6 +37,9 @@ fn main() {
   if not keys.has_min_size(admin_token, 16) {
     fail config.invalid("ADMIN_TOKEN", "it's under 16 bytes, so it could be guessed")
   }
+
+  store_zone = settings.parsed("TIME_ZONE", tzdata.load, "a time zone, such as Europe/London")
+    else Zone.new_utc()
 
   http_config = http.Config { max_body: 262_144, staff_role: Int(Role.manager) }
 
@@ -47,7 +54,7 @@ fn main() {
   // Up to four cores serve requests. They share what's created above, and the database's
   // connections. Each has its own copy of anything that's created inside this call.
   cores.each(config.core_count(port), _ => {
-    with Db = opened {
+    with Db = opened, settings.Given = settings.give(copy store_zone) {
       http.serve(
         host,
         port,

@@ -201,9 +201,7 @@ test "a receipt counts once, even if its reply is lost and it's sent again days 
     deliver("milk", 3, 10)
     _ = simulate(only: [:lost_reply], () => admin().post("/sales", sale("r1", [("milk", 4)])))
     sell("r1", "milk", 4)
-    kill()
-    wait(72h)
-    start([])
+    skip(72h)
     expect admin().post("/sales", sale("r1", [("milk", 4)])).json_at("is_repeat") == "true"
     expect admin().post("/sales", sale("r1", [("milk", 5)])).status() == 409
     expect stock_of("milk") == "3:6-6"
@@ -363,5 +361,81 @@ test "a sale can't be in the future, and one from before the product was added i
     expect post_sale_at("r1", Clock.now() - 1h, 1).json_at("untracked") == "[0]"
     expect post_sale_at("r2", Clock.now() + 4m, 2).status() == 200
     expect stock_of("milk") == "3:8-8"
+  })
+}
+
+// ## Check lists
+
+// Shows each product and its batches, as in "milk 3:0-10, eggs 2:4-4".
+fn products_in(reply: Reply, path: Str) -> Text {
+  List
+    .filled_by(reply.int_at("{path}.size"), i => {
+      "{reply.text_at("{path}.{i}.sku")} {limits_in(reply, "{path}.{i}.batches")}"
+    })
+    .join(", ")
+}
+
+fn dairy_list() -> Text {
+  products_in(admin().get("/aisles/dairy/checklist"), "products")
+}
+
+// Time passes quickest while the server is off.
+fn skip(time: Duration) {
+  kill()
+  wait(time)
+  start([])
+}
+
+test "a batch is on its aisle's list from the day before its date until it's gone" {
+  with_milk(() => {
+    _ = post_product(admin(), "cheese", cost_cents: 900)
+    _ = post_product(admin(), "bread", aisle: "bakery")
+    for (sku, day, units) in [
+      ("milk", 3, 10),
+      ("milk", 20, 10),
+      ("cheese", 4, 2),
+      ("bread", 3, 1),
+    ] {
+      deliver(sku, day, units)
+    }
+
+    sell("r1", "milk", 12)
+    expect dairy_list() == ""
+    skip(24h)
+    expect dairy_list() == "milk 3:0-8"
+    skip(24h * 7)
+    expect dairy_list() == "cheese 4:2-2, milk 3:0-8"
+
+    _ = post_check("milk", [(3, 1)])
+    expect dairy_list() == "cheese 4:2-2, milk 3:1-1"
+    expect admin()
+      .get("/aisles/dairy/checklist")
+      .text_at("products.1.last_checked_at")
+      .starts_with("2027-03-09")
+    _ = post_check("milk", [(3, 0)])
+    expect dairy_list() == "cheese 4:2-2"
+    expect admin().get("/aisles/diary/checklist").status() == 404
+  })
+}
+
+test "a product that sold more than was delivered is listed until all of it is counted" {
+  with_milk(() => {
+    sell("r1", "milk", 1)
+    _ = post_check("milk", [(3, 0)])
+    expect dairy_list() == "milk "
+    _ = post_check("milk", [(20, 4)], is_full: true)
+    expect dairy_list() == ""
+    _ = admin().patch("/products/milk", `{"notice_days":19}`)
+    expect dairy_list() == "milk 20:4-4"
+  })
+}
+
+test "today is the store's date" {
+  test_db.run(main, database.Migrations.steps, settings: ["TIME_ZONE=Pacific/Auckland"], () => {
+    _ = post_product(admin(), "milk")
+    deliver("milk", 3, 1)
+    expect dairy_list() == ""
+    skip(2h)  // It's just after midnight there.
+    expect dairy_list() == "milk 3:1-1"
   })
 }
