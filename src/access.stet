@@ -121,6 +121,9 @@ Entries is tables.Shared {
 pub type Receipts {}
 Receipts is tables.Shared { name = "receipt" }
 
+pub type Assignments {}
+Assignments is tables.Shared { name = "assignment" }
+
 pub fn accounts_for_staff(staff: Staff<Text>) -> sql.Writable<Accounts, sql.Everyone> {
   Accounts.whole().for_staff(staff)
 }
@@ -130,3 +133,8 @@ pub fn products() -> sql.Writable<Products, sql.Everyone> { Products.rows() }
 pub fn batches() -> sql.Writable<Batches, sql.Everyone> { Batches.rows() }
 pub fn entries() -> sql.Writable<Entries, sql.Everyone> { Entries.rows() }
 pub fn receipts() -> sql.Writable<Receipts, sql.Everyone> { Receipts.rows() }
+pub fn assignments() -> sql.Rows<Assignments> { Assignments.rows().read_only() }
+
+pub fn assignments_for_staff(_: Staff<Text>) -> sql.Writable<Assignments, sql.Everyone> {
+  Assignments.rows()
+}

@@ -47,11 +47,14 @@ fn replace_token(staff: Staff<Text>, edit tx: Tx, id: Int) -> http.Response {
   http.json_with_token(201, "token", token)
 }
 
-// The row is kept, since it says who made the account's records.
+// The row is kept, since it says who made the account's records. Its aisles go on everyone's list.
 fn close_account(staff: Staff<Text>, edit tx: Tx, id: Int) {
   if id == access.admin_id { fail error.conflict("The admin's account can't be closed.") }
   tx.must_change("""
     update {access.accounts_for_staff(staff)} set is_closed = true, token_hash = null
     where id = {id}
     """)
+
+  // This comes second, since giving out an aisle waits for the lock that the update took.
+  tx.execute("delete from {access.assignments_for_staff(staff)} where account_id = {id}")
 }

@@ -1,12 +1,13 @@
-// The routes for tonight's check lists.
+// The routes for who checks each aisle, and for tonight's check lists.
 import error
 import json { AsText, Json }
 import settings
 import sql { Row }
 import time { Date }
 import zone { Zone }
-import server/db { Tx }
-import server/http
+import server/db { Page, Tx }
+import server/http { Staff }
+import server/owned
 import server/verbs { Verbs }
 import ./access { Employee }
 import ./checklist { Item, Watched }
@@ -14,11 +15,60 @@ import ./products { Code }
 import ./shelf { Count, Shelf }
 
 pub fn add_routes(edit router: http.Router<Text>) {
+  router.read("GET /aisles", list_aisles)
+  router.change("PUT /aisles/:aisle/stocker", assign)
+  router.change("DELETE /aisles/:aisle/stocker", unassign)
+
   // A list is never cut short, however many products are due.
   router.with(http.Options { cpu: 10s }, group => {
+    group.query("GET /checklist", show_own_lists)
     group.query("GET /aisles/:aisle/checklist", show_aisle_list)
   })
 }
+
+// ## Aisles
+// An aisle is whatever its products call it.
+
+data Aisle is Row { aisle: Text, account_id: Int? }
+Aisle is Json { writes_null = true }
+
+fn aisles() -> sql.Rows<Aisle> {
+  """
+    select named.aisle, assignment.account_id
+    from (select distinct aisle from {access.products()}) named
+    left join {access.assignments()} on assignment.aisle = named.aisle
+    """
+}
+
+fn list_aisles(_: Employee, paging: owned.Wanted<200>) -> Page<Aisle> {
+  db.page<Aisle>(aisles(), "aisle", paging.page())
+}
+
+fn check_exists(edit tx: Tx, aisle: Code) {
+  _ = error.found(tx.one<Int>("select id from {access.products()} where aisle = {aisle} limit 1"))
+}
+
+data Stocker is Json { account_id: Int }
+
+fn assign(staff: Staff<Text>, edit tx: Tx, aisle: Code, stocker: Stocker) {
+  check_exists(edit tx, aisle)
+  _ = error.found(
+    tx.one<Int>(
+      "select id from {access.accounts_for_staff(staff)} where id = {stocker.account_id} for update"
+    )
+  )
+  tx.execute("""
+    insert into {access.assignments_for_staff(staff)} (aisle, account_id)
+    values ({aisle}, {stocker.account_id})
+    on conflict (aisle) do update set account_id = excluded.account_id
+    """)
+}
+
+fn unassign(staff: Staff<Text>, edit tx: Tx, aisle: Code) {
+  tx.must_change("delete from {access.assignments_for_staff(staff)} where aisle = {aisle}")
+}
+
+// ## Check lists
 
 fn store_date() -> Date { settings.Given<Zone>.get().to_local(Clock.now()).date }
 
@@ -62,7 +112,20 @@ fn aisle_list(edit tx: Tx, aisle: Str, today: Date) -> AisleList {
 }
 
 fn show_aisle_list(_: Employee, edit tx: Tx, aisle: Code) -> AisleList {
-  // A mistyped aisle mustn't look like one with nothing to check.
-  _ = error.found(tx.one<Int>("select id from {access.products()} where aisle = {aisle} limit 1"))
+  check_exists(edit tx, aisle)  // A mistyped aisle mustn't look like one with nothing to check.
   aisle_list(edit tx, aisle, store_date())
+}
+
+data Lists is Json { aisles: List<AisleList> }
+
+// An aisle that has no stocker is on everyone's list, so that none is ever left off all of them.
+fn show_own_lists(me: Employee, edit tx: Tx) -> Lists {
+  today = store_date()
+  mine = tx.all<Text>("""
+    select distinct aisle from {candidates(today)}
+    where aisle not in (
+      select assignment.aisle from {access.assignments()} where assignment.account_id <> {me.account_id})
+    order by aisle
+    """)
+  Lists { aisles: mine.map(aisle => aisle_list(edit tx, aisle, today)) }
 }

@@ -98,5 +98,25 @@ pub Migrations is db.Schema {
           add needs_full_count boolean not null default false
         """,
     ),
+    db.step(
+      "create_assignment",
+      """
+        create table assignment (
+          aisle text primary key,
+          account_id bigint not null references account);
+        create index assignment_by_account on assignment (account_id)
+        """,
+    ),
+    // Otherwise an aisle would be on the list of someone who can't read it.
+    db_rules.always(
+      "aisle_has_an_employee",
+      "assignment",
+      """
+        exists (
+          select 1 from account
+          where account.id = assignment.account_id and not is_closed and role <> 'till')
+        """,
+      message: "An aisle can't be given to a till or a closed account.",
+    ),
   ]
 }

@@ -439,3 +439,58 @@ test "today is the store's date" {
     expect dairy_list() == "milk 3:1-1"
   })
 }
+
+// ## Aisles
+
+fn assign(aisle: Str, account_id: Int) -> Int {
+  admin()
+    .put("/aisles/{aisle}/stocker", json.object().put("account_id", account_id).finish())
+    .status()
+}
+
+fn own_list(client: TestClient) -> Text {
+  reply = client.get("/checklist")
+  List
+    .filled_by(reply.int_at("aisles.size"), i => products_in(reply, "aisles.{i}.products"))
+    .join("; ")
+}
+
+test "a stocker's list has their own aisles, and any that nobody has" {
+  with_milk(() => {
+    (ann, bo) = (add_account("ann", :stocker), add_account("bo", :stocker))
+    _ = post_product(admin(), "bread", aisle: "bakery")
+    for sku in ["milk", "bread"] { deliver(sku, 1, 2) }
+    expect assign("dairy", ann.id) == 204
+    expect own_list(ann.client) == "bread 1:2-2; milk 1:2-2"
+    expect own_list(bo.client) == "bread 1:2-2"
+
+    aisles = `[{"aisle":"bakery","account_id":null},{"aisle":"dairy","account_id":2}]`
+    expect bo.client.get("/aisles").json_at("items") == aisles
+
+    path = each("/accounts/{ann.id}", "/aisles/dairy/stocker")
+    expect admin().delete(path).status() == 204
+    expect own_list(bo.client) == "bread 1:2-2; milk 1:2-2"
+  })
+}
+
+test "an aisle can only be given to someone who can read its list" {
+  with_milk(() => {
+    (ann, till) = (add_account("ann", :stocker), add_account("till", :till))
+    expect assign("dairy", till.id) == 409 and assign("dairy", 99) == 404
+    expect assign("diary", ann.id) == 404
+    _ = admin().delete("/accounts/{ann.id}")
+    expect assign("dairy", ann.id) == 409
+  })
+}
+
+test "an aisle isn't lost if its stocker leaves just as it's given to them" {
+  with_milk(() => {
+    ann = add_account("ann", :stocker)
+    deliver("milk", 1, 2)
+    statuses = tasks.map_index(2, i => {
+      if i == 0 { assign("dairy", ann.id) } else { admin().delete("/accounts/{ann.id}").status() }
+    })
+
+    expect statuses[1] == 204 and own_list(admin()) == "milk 1:2-2"
+  })
+}
