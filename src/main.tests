@@ -494,3 +494,161 @@ test "an aisle isn't lost if its stocker leaves just as it's given to them" {
     expect statuses[1] == 204 and own_list(admin()) == "milk 1:2-2"
   })
 }
+
+// ## Who may do what
+
+test "each route lets in just the roles whose job it is" {
+  employees: List<Role> = [:stocker, :receiver, :manager]
+  routes: List<(Str, Str, List<Role>)> = [
+    ("GET", "/accounts", [:manager]),
+    ("POST", "/accounts", [:manager]),
+    ("DELETE", "/accounts/99", [:manager]),
+    ("POST", "/accounts/99/token", [:manager]),
+    ("POST", "/products", [:manager]),
+    ("PATCH", "/products/milk", [:manager]),
+    ("PUT", "/aisles/dairy/stocker", [:manager]),
+    ("DELETE", "/aisles/dairy/stocker", [:manager]),
+    ("POST", "/sales", [:till, :manager]),
+    ("POST", "/products/milk/deliveries", [:receiver, :manager]),
+    ("POST", "/products/milk/returns", employees),
+    ("POST", "/products/milk/waste", employees),
+    ("POST", "/products/milk/checks", employees),
+    ("GET", "/products", employees),
+    ("GET", "/products/milk", employees),
+    ("GET", "/products/milk/stock", employees),
+    ("GET", "/products/milk/batches", employees),
+    ("GET", "/products/milk/history", employees),
+    ("GET", "/aisles", employees),
+    ("GET", "/aisles/dairy/checklist", employees),
+    ("GET", "/checklist", employees),
+  ]
+
+  with_milk(() => {
+    clients = Role.all.map(role => add_account(role.name, role).client)
+    for (method, path, allowed) in routes {
+      body = if method is "GET" | "DELETE" { "" } else { "\{}" }
+      for stranger in [anonymous(), with_token("eve", "a token that nobody was given")] {
+        expect stranger.call(method, path, body).status() == 401
+      }
+
+      for role in Role.all {
+        status = clients[Int(role)].call(method, path, body).status()
+        expect (status == 403) == not allowed.has(role) and status != 401 and status < 500
+      }
+    }
+  })
+}
+
+// ## A real shelf
+// The test knows what's really on the shelf, and tells the server only what a store would.
+
+type Day = Int where 1 <= it <= 3
+type Few = Int where 1 <= it <= 4
+
+type Action =
+  | deliver(Day, Few)
+  | buy(Day, Few)
+  | buy_at_offline_till(Day, Few)
+  | reconnect_till
+  | steal(Day)
+  | waste(Day, Few)
+  | give_back(Day)
+  | count(Day)
+  | count_all
+
+type Actions = List<Action> where it.size <= 14
+
+data Store {
+  units: [Int; 4] = [0; 4],  // By day of March.
+  unsent: List<(Moment, Int)> = [],
+  receipts: Int = 0,
+  has_thief: Bool = false,
+}
+
+fn Store.take_up_to(edit self, day: Day, wanted: Int) -> Int {
+  taken = min(wanted, @units[day])
+  @units[day] -= taken
+  taken
+}
+
+fn Store.send_sale(edit self, sold_at: Moment, units: Int) {
+  @receipts += 1
+  if units > 0 {
+    expect post_sale_at("r{@receipts}", sold_at, units).status() == 200
+  }
+}
+
+fn Store.act(edit self, action: Action) {
+  match action {
+    :deliver(day, units) => {
+      @units[day] += units
+      deliver("milk", day, units)
+    }
+    :buy(day, wanted) => {
+      units = @take_up_to(day, wanted)
+      @send_sale(quiet_moment(), units)
+    }
+    :buy_at_offline_till(day, wanted) => {
+      units = @take_up_to(day, wanted)
+      @unsent.push((quiet_moment(), units))
+    }
+    :reconnect_till => while @unsent.pop() is some((sold_at, units)) { @send_sale(sold_at, units) }
+    :steal(day) => if @take_up_to(day, 1) == 1 { @has_thief = true }
+    :waste(day, wanted) => {
+      units = @take_up_to(day, wanted)
+      if units > 0 {
+        expect admin().post("/products/milk/waste", goods(day, units)).status() == 201
+      }
+    }
+    :give_back(day) => {
+      @units[day] += 1
+      expect admin().post("/products/milk/returns", goods(day, 1)).status() == 201
+    }
+    :count(day) => expect post_check("milk", [(day, @units[day])]).status() == 201
+    :count_all => {
+      counts = [1, 2, 3].map(day => (day, @units[day])).filter(((_, units)) => units > 0)
+      expect post_check("milk", counts, is_full: true).status() == 201
+    }
+  }
+}
+
+// `gone` has the batches that were confirmed gone, and haven't had a return since.
+fn Store.expect_records_fit(self, edit gone: Set<Int>, action: Action) {
+  batches = admin().get("/products/milk/batches")
+  var least = [0; 4], most = [0; 4]
+  for i in 0..batches.int_at("items.size") {
+    id = batches.int_at("items.{i}.id")
+    day = batches.text_at("items.{i}.date").last_bytes(2).to_int() else panic("it's a date")
+    is_gone = batches.json_at("items.{i}.confirmed_gone_at") != "null"
+    if action == :give_back(day) { _ = gone.swap_remove(id) }
+    if action == :count(day) or action == :count_all {
+      if @units[day] == 0 { gone.add(id) }
+    }
+
+    if is_gone { gone.add(id) }
+    if gone.has(id) { expect is_gone and batches.int_at("items.{i}.most") == 0 }
+    least[day] += batches.int_at("items.{i}.least")
+    most[day] += batches.int_at("items.{i}.most")
+  }
+
+  list = dairy_list()
+  for day in 1..=3 {
+    expect least[day] <= most[day] and @units[day] <= most[day]
+    if @unsent.is_empty() and not @has_thief { expect least[day] <= @units[day] }
+    expect list.contains(" {day}:") == (day <= 2 and most[day] > 0)  // Today is the 1st.
+  }
+
+  expect not needs_full_count("milk")
+}
+
+test "the limits hold what's really there, and what's due is listed" (actions: Actions) {
+  set_time_limit(5m)
+  with_milk(() => {
+    var store = Store {}, gone = Set<Int>()
+    start_of_day: List<Action> = [:deliver(1, 4), :deliver(2, 4)]
+    for action in start_of_day + actions + [:reconnect_till] {
+      store.act(action)
+      store.expect_records_fit(edit gone, action)
+    }
+  })
+}
