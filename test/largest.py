@@ -1,0 +1,125 @@
+#!/usr/bin/env python3
+"""Runs two copies of the built server on one database, with racing tills and the largest requests."""
+import datetime
+import http.client
+import json
+import os
+import subprocess
+import time
+from concurrent.futures import ThreadPoolExecutor
+
+TOKEN = "the admin's token for this script"
+PORTS = [int(os.environ["PORT"]), int(os.environ["PORT"]) + 1]
+MOST_UNITS, MOST_CENTS = 100_000, 10_000_000
+
+
+def call(method, path, body=None, status=200, copy=0):
+    connection = http.client.HTTPConnection("127.0.0.1", PORTS[copy], timeout=60)
+    headers = {"authorization": f"Bearer {TOKEN}", "content-type": "application/json"}
+    connection.request(method, path, None if body is None else json.dumps(body), headers)
+    response = connection.getresponse()
+    text = response.read()
+    connection.close()
+    assert response.status == status, (method, path, response.status, text[:300])
+    return json.loads(text)
+
+
+def start(copy):
+    settings = {**os.environ, "PORT": str(PORTS[copy]), "ADMIN_TOKEN": TOKEN}
+    return subprocess.Popen([os.environ["PROGRAM"]], env=settings, stderr=open(f"log{copy}", "w"))
+
+
+def wait_for(copy):
+    for _ in range(600):
+        try:
+            return call("GET", "/products", copy=copy)
+        except ConnectionRefusedError:
+            time.sleep(0.1)
+    raise SystemExit(open(f"log{copy}").read())
+
+
+def past_date(number):
+    return str(datetime.date(2020, 1, 1) + datetime.timedelta(days=number))
+
+
+def now():
+    time.sleep(0.01)
+    moment = datetime.datetime.now(datetime.timezone.utc).isoformat(timespec="milliseconds")
+    time.sleep(0.01)
+    return moment
+
+
+def add_product(sku, aisle):
+    product = {"sku": sku, "name": "é" * 200, "aisle": aisle, "cost_cents": MOST_CENTS}
+    call("POST", "/products", product, 201)
+
+
+def deliver(sku, day, status=201):
+    return call("POST", f"/products/{sku}/deliveries", {"date": past_date(day), "units": MOST_UNITS}, status)
+
+
+def racing_tills(pool):
+    skus = ["milk", "eggs", "bread"]
+    for sku in skus:
+        add_product(sku, "fresh")
+        deliver(sku, 0)
+
+    def send(turn):  # Each receipt goes to both copies.
+        lines = [{"sku": sku, "units": 1} for sku in (skus if turn % 4 < 2 else skus[::-1])]
+        return call("POST", "/sales", {"receipt": f"r{turn // 2}", "lines": lines}, copy=turn % 2)
+
+    assert sum(reply["is_repeat"] for reply in pool.map(send, range(400))) == 200
+    for sku in skus:
+        assert call("GET", f"/products/{sku}/stock")["total"] == MOST_UNITS - 200
+
+
+def longest_receipt(pool):
+    skus = [str(number).zfill(64) for number in range(1000)]
+    list(pool.map(lambda sku: (add_product(sku, "long"), deliver(sku, 0)), skus))
+    lines = [{"sku": sku, "units": number + 1} for number, sku in enumerate(skus)]
+    assert call("POST", "/sales", {"receipt": "long", "lines": lines})["untracked"] == []
+
+    listed = call("GET", "/aisles/long/checklist")["products"]
+    assert [item["sku"] for item in listed] == skus
+    assert listed[0]["likely_waste_cents"] == (MOST_UNITS - 1) * MOST_CENTS
+
+
+def most_dates():
+    add_product("tins", "tins")
+    deliver("tins", 0)
+    long_ago = now()
+    for day in range(1, 1000):
+        deliver("tins", day)
+    assert deliver("tins", 1000, 409)["code"] == "too_many_arrivals"
+
+    # Every later entry has to be worked out again.
+    call("POST", "/sales", {"receipt": "late", "sold_at": long_ago, "lines": [{"sku": "tins", "units": 7}]})
+    batches = call("GET", "/aisles/tins/checklist")["products"][0]["batches"]
+    assert [batch["most"] for batch in batches] == [MOST_UNITS - 7] + [MOST_UNITS] * 999
+
+    counts = [{"date": past_date(day), "units": 1, "wasted": 1} for day in range(500)]
+    stock = call("POST", "/products/tins/checks", {"counts": counts}, 201)
+    assert stock["total"] == 500 + 500 * MOST_UNITS
+    stock = call("POST", "/products/tins/checks", {"counts": counts, "is_full": True}, 201)
+    assert stock["total"] == 500 and not stock["needs_full_count"]
+
+
+def timed(name, work):
+    began = time.monotonic()
+    work()
+    print(f"{name}: {time.monotonic() - began:.1f} s")
+
+
+servers = [start(0), start(1)]
+try:
+    wait_for(0)
+    wait_for(1)
+    with ThreadPoolExecutor(8) as pool:
+        timed("racing tills", lambda: racing_tills(pool))
+        timed("longest receipt", lambda: longest_receipt(pool))
+    timed("most dates", most_dates)
+    assert [each["aisle"] for each in call("GET", "/checklist")["aisles"]] == ["fresh", "long", "tins"]
+finally:
+    for server in servers:
+        server.terminate()
+        server.wait()
