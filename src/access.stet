@@ -115,7 +115,7 @@ pub type Entries {}
 
 Entries is tables.Shared {
   name = "entry"
-  fixed = ["product_id", "at", "account_id", "event"]
+  fixed = ["product_id", "at", "account_id", "events"]
 }
 
 pub type Receipts {}

@@ -62,7 +62,7 @@ pub Migrations is db.Schema {
           product_id bigint not null references product,
           at timestamptz not null,
           account_id bigint not null references account,
-          event jsonb not null,
+          events jsonb not null,
           shelf jsonb not null);
         create index entry_by_product on entry (product_id, id)
         """,

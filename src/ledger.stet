@@ -1,7 +1,8 @@
 // Saves each product's shelf, and the history that led to it.
 //
-// The history has an entry for each event, with the shelf as the event left it, and the units that
-// were sold before the next one. So a sale that arrives late can be put where it belongs.
+// The history has an entry for each thing that an employee recorded, with the shelf as that left
+// it, and the units that were sold before the next. So a sale that arrives late can be put where it
+// belongs.
 //
 // Transactions are read committed, so every change to a product's stock begins by locking its row.
 import error
@@ -48,17 +49,13 @@ fn Locked.save(self, edit tx: Tx) {
 // A quota, which a daily delivery would take years to reach even if nobody ever checked the shelf.
 const max_lots = 1000
 
-pub fn Locked.record(edit self, edit tx: Tx, account_id: Int, events: [Event]) {
-  now = Clock.now()
-  lots_before = @shelf.lot_count()
-  for event in events {
-    @shelf.apply(event)
-    tx.execute("""
-      insert into {access.entries()} (product_id, at, account_id, event, shelf)
-      values ({@id}, {now}, {account_id}, {AsText(event)}, {AsText(copy @shelf)})
-      """)
-  }
+// The events of one entry happen at one moment, so no sale comes between them.
+data Events { list: List<Event> }
+Events is Json { is_saved = true }
 
+pub fn Locked.record(edit self, edit tx: Tx, account_id: Int, events: [Event]) {
+  lots_before = @shelf.lot_count()
+  for event in events { @shelf.apply(event) }
   if @shelf.lot_count() > max(max_lots, lots_before) {
     fail error.conflict(
       "Too many arrivals of this product could still be on the shelf. Count all of it first.",
@@ -66,6 +63,10 @@ pub fn Locked.record(edit self, edit tx: Tx, account_id: Int, events: [Event]) {
     )
   }
 
+  tx.execute("""
+    insert into {access.entries()} (product_id, at, account_id, events, shelf)
+    values ({@id}, {Clock.now()}, {account_id}, {AsText(Events { list: events })}, {AsText(@shelf)})
+    """)
   @save(edit tx)
 }
 
@@ -73,7 +74,7 @@ pub fn Locked.mark_checked(self, edit tx: Tx) {
   tx.must_change("update {access.products()} set last_checked_at = {Clock.now()} where id = {@id}")
 }
 
-data Entry is Row { id: Int, event: AsText<Event>, shelf: AsText<Shelf>, sold_after: Count }
+data Entry is Row { id: Int, events: AsText<Events>, shelf: AsText<Shelf>, sold_after: Count }
 
 // Takes a sale off the shelf as it was at `sold_at`, or else now, and goes through what has
 // happened since again. Returns false if the product wasn't in the catalog then.
@@ -91,7 +92,7 @@ pub fn Locked.sell(edit self, edit tx: Tx, units: Count, sold_at: Moment?) -> Bo
   @shelf = first.shelf.value
   @shelf.sell(first.sold_after + units)
   for entry in since[1..] {
-    @shelf.apply(entry.event.value)
+    for event in entry.events.value.list { @shelf.apply(event) }
     if @shelf != entry.shelf.value {
       tx.must_change("update {entries} set shelf = {AsText(copy @shelf)} where id = {entry.id}")
     }
@@ -107,11 +108,11 @@ data SavedHappening is Row {
   id: Int,
   at: Moment,
   account_id: Int,
-  event: AsText<Event>,
+  events: AsText<Events>,
   sold_after: Count,
 }
 
-pub data Happening is Json { at: Moment, account_id: Int, event: Event, sold_after: Count }
+pub data Happening is Json { at: Moment, account_id: Int, events: List<Event>, sold_after: Count }
 
 // The latest come first.
 pub fn history(edit tx: Tx, id: Id<Products>, wanted: db.PageRequest) -> Page<Happening> {
@@ -119,7 +120,7 @@ pub fn history(edit tx: Tx, id: Id<Products>, wanted: db.PageRequest) -> Page<Ha
   items = saved.items.map(each => Happening {
     at: each.at,
     account_id: each.account_id,
-    event: each.event.value,
+    events: each.events.value.list,
     sold_after: each.sold_after,
   })
 

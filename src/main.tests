@@ -348,9 +348,10 @@ test "a late sale can't have come from a later delivery, and later sales still c
     expect stock_of("milk") == "3:0-2 5:8-10"
 
     history = admin().get("/products/milk/history")
-    expect history.json_at("items.0.event") == `{"kind":"delivered","date":"2027-03-05","units":10}`
+    expect history.json_at("items.0.events.0")
+      == `{"kind":"delivered","date":"2027-03-05","units":10}`
     expect history.int_at("items.0.sold_after") == 2 and history.int_at("items.1.sold_after") == 8
-    expect history.text_at("items.2.event.kind") == "added"
+    expect history.text_at("items.2.events.0.kind") == "added"
   })
 }
 

@@ -14,13 +14,16 @@ import ./products { Code }
 import ./shelf { Count, DatedLimits, Event, FullCount, Goods, Shelf }
 
 pub fn add_routes(edit router: http.Router<Text>) {
-  router.query("GET /products/:sku/stock", show_stock)
-  router.query("GET /products/:sku/batches", list_batches)
-  router.query("GET /products/:sku/history", show_history)
-  router.change("POST /products/:sku/deliveries", deliver)
-  router.change("POST /products/:sku/returns", take_back)
-  router.change("POST /products/:sku/waste", waste)
-  router.change("POST /products/:sku/checks", check_shelf)
+  // The work grows with the square of a product's dates, and there may be a thousand.
+  router.with(http.Options { cpu: 10s }, group => {
+    group.query("GET /products/:sku/stock", show_stock)
+    group.query("GET /products/:sku/batches", list_batches)
+    group.query("GET /products/:sku/history", show_history)
+    group.change("POST /products/:sku/deliveries", deliver)
+    group.change("POST /products/:sku/returns", take_back)
+    group.change("POST /products/:sku/waste", waste)
+    group.change("POST /products/:sku/checks", check_shelf)
+  })
 }
 
 data Stock is Json {
