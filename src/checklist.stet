@@ -30,15 +30,39 @@ fn is_due(date: Date, today: Date, notice_days: Count) -> Bool {
 }
 
 // Shoppers often reach past the older goods, so the guess is two thirds of the way to the most.
-fn likely_units(limits: Limits) -> Count { (limits.least + 2 * limits.most).ceil_div(3) }
+fn likely_units(limits: Limits) -> Count {
+  claim if limits.least <= limits.most { limits.least <= result <= limits.most }
+
+  (limits.least + 2 * limits.most).ceil_div(3)
+}
+
+// The item names the product, and each of its batches that could expire.
+spec fn Item.warns_of(self, product: Watched, today: Date) -> Bool {
+  @sku == product.sku and @needs_full_count == product.shelf.needs_full_count and every date: Date {
+    if could_expire(product, date, today) {
+      any batch in @batches { batch.date == date }
+    }
+  }
+}
+
+// The batch could be on the shelf, and its date is within the notice or has passed.
+spec fn could_expire(product: Watched, date: Date, today: Date) -> Bool {
+  product.shelf.most(date) > 0 and date.day_number() <= today.day_number() + product.notice_days
+}
+
+spec fn needs_checking(product: Watched, today: Date) -> Bool {
+  product.shelf.needs_full_count or any date: Date { could_expire(product, date, today) }
+}
 
 fn item_for(product: Watched, today: Date) -> Item? {
+  claim if needs_checking(product, today) { result is some(item) and item.warns_of(product, today) }
+
   stock = product.shelf
   due = stock.dates().filter(date => is_due(date, today, product.notice_days))
   if due.is_empty() and not stock.needs_full_count { return none }
 
   // Adding up each date's own limits would count units that can only be one date or the other.
-  units = likely_units(stock.limits_of(date => is_due(date, today, product.notice_days)))
+  units = likely_units(stock.limits_of(due))
   Item {
     sku: product.sku,
     name: product.name,
@@ -52,6 +76,16 @@ fn item_for(product: Watched, today: Date) -> Item? {
 
 // Products whose likely waste is the same stay in the order that they came in.
 pub fn worth_checking(products: [Watched], today: Date) -> List<Item> {
+  claim every product in products {
+    if needs_checking(product, today) {
+      any item in result { item.warns_of(product, today) }
+    }
+  }
+
+  claim every i in 1..result.size {
+    result[i - 1].likely_waste_cents >= result[i].likely_waste_cents
+  }
+
   products
     .filter_map(product => item_for(product, today))
     .sorted_by(item => -item.likely_waste_cents)

@@ -6,6 +6,8 @@
 import json { Json }
 import time { Date }
 
+part proofs/rank
+
 pub type Count = Int where 0 <= it
 
 // Some packages that have the same last selling date.
@@ -36,38 +38,74 @@ pub data Limits { least: Count, most: Count }
 
 // What remains of the chosen dates if shoppers took them only when there was nothing else.
 fn most_of(lots: [Lot], is_chosen: fn(Date) -> Bool) -> Count {
+  claim every choice: Choice {
+    if every date: Date { is_chosen(date) == choice.has(date) } { result == rank(lots, choice) }
+  }
+
   var most: Count = 0
-  for lot in lots {
+  for at, lot in lots {
+    invariant every choice: Choice {
+      if every date: Date { is_chosen(date) == choice.has(date) } {
+        most == rank(lots[..at], choice)
+      }
+    }
+
     most = min(if is_chosen(lot.date) { most + lot.units } else { most }, lot.ceiling)
   }
 
   most
 }
 
-fn total_of(lots: [Lot]) -> Count { most_of(lots, _ => true) }
+fn total_of(lots: [Lot]) -> Count {
+  claim result == rank(lots, all_dates())
+
+  most_of(lots, _ => true)
+}
 
 // The units of all dates that the records say are left.
 pub fn Shelf.total(self) -> Count { total_of(@lots) }
 
-// The limits of the chosen dates together.
-pub fn Shelf.limits_of(self, is_chosen: fn(Date) -> Bool) -> Limits {
+// The limits of these dates together.
+pub fn Shelf.limits_of(self, dates: [Date]) -> Limits {
+  claim result.least <= result.most
+  claim result.most == rank(@lots, among(dates))
+  claim result.least == rank(@lots, all_dates()) - rank(@lots, among(dates).others())
+
+  proof rank_splits(@lots, among(dates))
   Limits {
-    least: @total() - most_of(@lots, date => not is_chosen(date)),
-    most: most_of(@lots, is_chosen),
+    least: @total() - most_of(@lots, date => not dates.has(date)),
+    most: most_of(@lots, date => dates.has(date)),
   }
 }
 
-pub fn Shelf.limits(self, date: Date) -> Limits { @limits_of(each => each == date) }
+pub fn Shelf.limits(self, date: Date) -> Limits { @limits_of([date]) }
+
+// The most that could remain of a date, for claims.
+pub spec fn Shelf.most(self, date: Date) -> Int { rank(@lots, among([date])) }
 
 pub data DatedLimits is Json { date: Date, least: Count, most: Count }
 
 pub fn Shelf.dated_limits(self, date: Date) -> DatedLimits {
+  claim result.date == date and result.least <= result.most and result.most == @most(date)
+
   limits = @limits(date)
   DatedLimits { date, least: limits.least, most: limits.most }
 }
 
 // The dates that could still be on the shelf, earliest first.
 pub fn Shelf.dates(self) -> List<Date> {
+  claim every date: Date {
+    if @most(date) > 0 { result.has(date) }
+  }
+
+  prove every date: Date {
+    if @most(date) > 0 {
+      any lot in @lots { lot.date == date }
+    }
+  } by {
+    rank_needs_a_lot(@lots, date)
+  }
+
   var dates = List<Date>()
   for lot in @lots { dates.push_unique(lot.date) }
   dates.sorted()
@@ -78,8 +116,12 @@ pub fn Shelf.dates(self) -> List<Date> {
 // Returns the lots once it's known that they hold no more than `limit` in all. Those that have to
 // be empty are dropped.
 fn capped(lots: [Lot], limit: Count) -> List<Lot> {
+  claim terminates
+
   last = lots.last() else return []
   ceiling = min(last.ceiling, limit)
+
+  // allow(deep-input): It goes one deep for each lot, and the ledger has a quota on those.
   var kept = capped(lots[..lots.size - 1], ceiling)
   if last.units > 0 and ceiling > 0 { kept.push(Lot { ..last, ceiling }) }
   kept
@@ -88,8 +130,12 @@ fn capped(lots: [Lot], limit: Count) -> List<Lot> {
 // Returns the lots once `units` of `date` are known to have outlasted every sale so far, and have
 // been set aside. They come from that date's latest lots, since the fewest sales could reach those.
 fn set_aside(lots: [Lot], date: Date, units: Count) -> List<Lot> {
+  claim terminates
+
   last = lots.last() else return []
   taken = if last.date == date { min(units, last.units) } else { 0 }
+
+  // allow(deep-input): It goes one deep for each lot, and the ledger has a quota on those.
   var kept = set_aside(lots[..lots.size - 1], date, units - taken)
   kept.push(Lot { date: last.date, units: last.units - taken, ceiling: last.ceiling - units })
   kept

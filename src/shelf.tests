@@ -94,7 +94,7 @@ fn expect_limits_of_worlds(shelf: Shelf, worlds: Set<World>) {
   choices: List<List<Int>> = [[0], [1], [2], [0, 1], [0, 2], [1, 2], [0, 1, 2]]
   for chosen in choices {
     sums = worlds.map(world => chosen.sum(which => world[which]))
-    limits = shelf.limits_of(date => chosen.has(date.day - 1))
+    limits = shelf.limits_of(chosen.map(which => date_of(which)))
     expect sums.min() == some(limits.least) and sums.max() == some(limits.most)
   }
 
