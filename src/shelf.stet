@@ -117,6 +117,7 @@ pub fn Shelf.dates(self) -> List<Date> {
 // be empty are dropped.
 fn capped(lots: [Lot], limit: Count) -> List<Lot> {
   claim terminates
+  claim every choice: Choice { rank(result, choice) == min(rank(lots, choice), limit) }
 
   last = lots.last() else return []
   ceiling = min(last.ceiling, limit)
@@ -130,9 +131,14 @@ fn capped(lots: [Lot], limit: Count) -> List<Lot> {
 // Returns the lots once `units` of `date` are known to have outlasted every sale so far, and have
 // been set aside. They come from that date's latest lots, since the fewest sales could reach those.
 fn set_aside(lots: [Lot], date: Date, units: Count) -> List<Lot> {
+  proved require units <= rank(lots, among([date]))
   claim terminates
+  claim every choice: Choice {
+    rank(result, choice) == rank_without(lots, choice, date, units)
+  }
 
   last = lots.last() else return []
+  proof plus_grows(lots[..lots.size - 1], date)
   taken = if last.date == date { min(units, last.units) } else { 0 }
 
   // allow(deep-input): It goes one deep for each lot, and the ledger has a quota on those.
@@ -143,17 +149,38 @@ fn set_aside(lots: [Lot], date: Date, units: Count) -> List<Lot> {
 
 // The lots of that date keep their ceilings, which still bind the earlier ones.
 fn emptied(lots: [Lot], date: Date) -> List<Lot> {
+  claim every choice: Choice { rank(result, choice) == rank(lots, choice.minus(date)) } by {
+    rank_of_emptied(lots, result, date, choice)
+  }
+
   lots.map(lot => if lot.date == date { Lot { ..lot, units: 0 } } else { lot })
 }
 
-fn tidied(lots: [Lot]) -> List<Lot> { capped(lots, total_of(lots)) }
+fn tidied(lots: [Lot]) -> List<Lot> {
+  claim every choice: Choice { rank(result, choice) == rank(lots, choice) }
+
+  proof rank_is_within_total(lots)
+  capped(lots, total_of(lots))
+}
 
 fn Shelf.add(edit self, goods: Goods) {
+  claim @needs_full_count == old @needs_full_count
+  claim every choice: Choice {
+    rank(@lots, choice) == rank(old @lots, choice) + units_in(goods, choice)
+  }
+
   if goods.units == 0 { return }
+  proof rank_is_within_total(@lots)
   @lots.push(Lot { date: goods.date, units: goods.units, ceiling: @total() + goods.units })
 }
 
 pub fn Shelf.sell(edit self, units: Count) {
+  claim @needs_full_count == (old @needs_full_count or units > rank(old @lots, all_dates()))
+  claim every choice: Choice {
+    rank(@lots, choice)
+      == min(rank(old @lots, choice), max(rank(old @lots, all_dates()) - units, 0))
+  }
+
   total = @total()
   if units > total { @needs_full_count = true }
   @lots = capped(@lots, total - min(units, total))
@@ -161,6 +188,12 @@ pub fn Shelf.sell(edit self, units: Count) {
 
 // These goods were still there, so the sales must have come from the others.
 fn Shelf.remove(edit self, goods: Goods) {
+  spec known = min(goods.units, (old self).most(goods.date))
+  claim @needs_full_count == (old @needs_full_count or goods.units > known)
+  claim every choice: Choice {
+    rank(@lots, choice) == rank_without(old @lots, choice, goods.date, known)
+  }
+
   most = @limits(goods.date).most
   if goods.units > most { @needs_full_count = true }
   @lots = tidied(set_aside(@lots, goods.date, min(goods.units, most)))
@@ -168,14 +201,33 @@ fn Shelf.remove(edit self, goods: Goods) {
 
 // The counted goods become the newest lot, since no earlier sale took them.
 fn Shelf.count(edit self, found: Goods) {
+  spec known = min(found.units, (old self).most(found.date))
+  claim @needs_full_count == (old @needs_full_count or found.units > known)
+  claim every choice: Choice {
+    rank(@lots, choice)
+      == rank_without(old @lots, choice.minus(found.date), found.date, known)
+        + units_in(found, choice)
+  }
+
   @remove(found)
   @lots = tidied(emptied(@lots, found.date))
   @add(found)
 }
 
 fn Shelf.holding(found: [Goods]) -> Shelf {
+  claim every choice: Choice {
+    rank(result.lots, choice) == found.sum(goods => units_in(goods, choice))
+  }
+
   var shelf = Shelf()
-  for goods in found { shelf.add(goods) }
+  for at, goods in found {
+    invariant every choice: Choice {
+      rank(shelf.lots, choice) == found[..at].sum(each => units_in(each, choice))
+    }
+
+    shelf.add(goods)
+  }
+
   shelf
 }
 
