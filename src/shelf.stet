@@ -6,7 +6,7 @@
 import json { Json }
 import time { Date }
 
-part proofs/rank
+part proofs/rank, proofs/packages
 
 pub type Count = Int where 0 <= it
 

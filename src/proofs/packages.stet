@@ -1,0 +1,213 @@
+// The limits hold what's really on the shelf. A real shelf is a list of packages, each of which is
+// just its date. The lemmas follow it through all that can happen, starting from an empty one.
+part of shelf
+
+spec fn held(packages: [Date], choice: Choice) -> Int { packages.count(date => choice.has(date)) }
+
+// There's no more of any choice of dates than the records allow.
+spec fn Shelf.covers(self, packages: [Date]) -> Bool {
+  every choice: Choice { held(packages, choice) <= rank(@lots, choice) }
+}
+
+// And no package is missing.
+spec fn Shelf.accounts_for(self, packages: [Date]) -> Bool {
+  @covers(packages) and packages.size == rank(@lots, all_dates())
+}
+
+pub proof fn limits_hold_the_truth(shelf: Shelf, packages: [Date], date: Date) {
+  require shelf.covers(packages)
+  claim packages.count(each => each == date) <= shelf.limits(date).most
+  claim if shelf.accounts_for(packages) {
+    shelf.limits(date).least <= packages.count(each => each == date)
+  }
+
+  held_of_one(packages, date)
+  held_splits(packages, among([date]))
+}
+
+pub proof fn a_new_shelf_is_empty() { claim Shelf().accounts_for([]) }
+
+// ## Sales and theft
+
+fn after_sale(shelf: Shelf, units: Count) -> Shelf {
+  var next = copy shelf
+  next.sell(units)
+  next
+}
+
+// Shoppers may take any packages at all.
+pub proof fn a_sale_keeps_the_truth(
+  shelf: Shelf,
+  before: [Date],
+  after: [Date],
+  sold: [Date],
+  units: Count,
+) {
+  require shelf.covers(before), is_permutation(before, after + sold), sold.size == units
+  claim after_sale(shelf, units).covers(after)
+  claim if shelf.accounts_for(before) { after_sale(shelf, units).accounts_for(after) }
+
+  held_of_parts(before, after, sold)
+  held_of_all(before)
+}
+
+pub proof fn theft_keeps_the_upper_limits(
+  shelf: Shelf,
+  before: [Date],
+  after: [Date],
+  stolen: [Date],
+) {
+  require shelf.covers(before), is_permutation(before, after + stolen)
+  claim shelf.covers(after)
+
+  held_of_parts(before, after, stolen)
+}
+
+// ## What employees record
+
+fn after_event(shelf: Shelf, event: Event) -> Shelf {
+  var next = copy shelf
+  next.apply(event)
+  next
+}
+
+spec fn copies(date: Date, units: Int) -> [Date] {
+  if units <= 0 { [] } else { copies(date, units - 1) + [date] }
+}
+
+spec fn packages_of(found: [Goods]) -> [Date] {
+  last = found.last() else return []
+  packages_of(found[..found.size - 1]) + copies(last.date, last.units)
+}
+
+spec fn Event.is_true_of(self, before: [Date], after: [Date]) -> Bool {
+  match self {
+    :added => after == before
+    :delivered(goods) | :returned(goods) =>
+      is_permutation(after, before + copies(goods.date, goods.units))
+    :wasted(goods) => is_permutation(before, after + copies(goods.date, goods.units))
+    :counted(found) => after == before and before.count(date => date == found.date) == found.units
+    :fully_counted(full) => after == before and is_permutation(before, packages_of(full.found))
+  }
+}
+
+// A full count puts the records right, whatever was wrong with them.
+pub proof fn an_event_keeps_the_truth(shelf: Shelf, event: Event, before: [Date], after: [Date]) {
+  require event.is_true_of(before, after), event is :fully_counted(_) or shelf.covers(before)
+  claim after_event(shelf, event).covers(after)
+  claim if event is :fully_counted(_) or shelf.accounts_for(before) {
+    after_event(shelf, event).accounts_for(after)
+  }
+
+  held_of_all(before)
+  held_of_all(after)
+  match event {
+    :added => {}
+    :delivered(goods) | :returned(goods) => {
+      held_of_parts(after, before, copies(goods.date, goods.units))
+      held_of_copies(goods.date, goods.units)
+    }
+    :wasted(goods) => waste_fits(shelf, goods, before, after)
+    :counted(found) => count_fits(shelf, found, before)
+    :fully_counted(full) => {
+      held_of_parts(before, packages_of(full.found), [])
+      prove every choice: Choice {
+        held(before, choice) == full.found.sum(goods => units_in(goods, choice))
+      } by {
+        held_of_found(full.found, choice)
+      }
+    }
+  }
+}
+
+proof fn waste_fits(shelf: Shelf, goods: Goods, before: [Date], after: [Date]) {
+  require shelf.covers(before), is_permutation(before, after + copies(goods.date, goods.units))
+  claim goods.units <= shelf.most(goods.date) and after.size == before.size - goods.units
+  claim every choice: Choice {
+    held(after, choice) <= rank_without(shelf.lots, choice, goods.date, goods.units)
+  } by {
+    held_grows(after, choice, choice.plus(goods.date))
+  }
+
+  claim rank_without(shelf.lots, all_dates(), goods.date, goods.units)
+    == rank(shelf.lots, all_dates()) - goods.units
+
+  held_of_parts(before, after, copies(goods.date, goods.units))
+  held_of_copies(goods.date, goods.units)
+  plus_grows(shelf.lots, goods.date)
+}
+
+proof fn count_fits(shelf: Shelf, found: Goods, packages: [Date]) {
+  require shelf.covers(packages), packages.count(date => date == found.date) == found.units
+  claim found.units <= shelf.most(found.date)
+  claim every choice: Choice {
+    held(packages, choice)
+      <= rank_without(shelf.lots, choice.minus(found.date), found.date, found.units)
+        + units_in(found, choice)
+  } by {
+    held_around(packages, choice, found.date)
+  }
+
+  claim rank(shelf.lots, all_dates().minus(found.date).plus(found.date))
+    <= rank(shelf.lots, all_dates())
+
+  held_of_one(packages, found.date)
+  rank_is_within_total(shelf.lots)
+}
+
+// ## Counting packages
+
+proof fn held_of_all(packages: [Date]) { claim held(packages, all_dates()) == packages.size }
+
+proof fn held_of_one(packages: [Date], date: Date) {
+  claim held(packages, among([date])) == packages.count(each => each == date)
+}
+
+proof fn held_splits(packages: [Date], choice: Choice) {
+  claim held(packages, choice) + held(packages, choice.others()) == packages.size
+}
+
+proof fn held_grows(packages: [Date], fewer: Choice, more: Choice) {
+  require every date: Date {
+    if fewer.has(date) { more.has(date) }
+  }
+
+  claim held(packages, fewer) <= held(packages, more)
+}
+
+proof fn held_around(packages: [Date], choice: Choice, date: Date) {
+  spec units = packages.count(each => each == date)
+  spec rest = held(packages, choice.minus(date))
+  claim held(packages, choice) == rest + if choice.has(date) { units } else { 0 }
+  claim held(packages, choice.minus(date).plus(date)) == rest + units
+}
+
+proof fn held_of_parts(whole: [Date], one: [Date], other: [Date]) {
+  require is_permutation(whole, one + other)
+  claim whole.size == one.size + other.size
+  claim every choice: Choice {
+    held(whole, choice) == held(one, choice) + held(other, choice)
+      and 0 <= held(one, choice) <= one.size
+      and 0 <= held(other, choice)
+  }
+}
+
+proof fn held_of_copies(date: Date, units: Int) {
+  require units >= 0
+  claim every choice: Choice {
+    held(copies(date, units), choice) == if choice.has(date) { units } else { 0 }
+  }
+
+  claim copies(date, units).size == units
+
+  if units > 0 { held_of_copies(date, units - 1) }
+}
+
+proof fn held_of_found(found: [Goods], choice: Choice) {
+  claim held(packages_of(found), choice) == found.sum(goods => units_in(goods, choice))
+
+  if found.last() is some(last) {
+    held_of_found(found[..found.size - 1], choice)
+    held_of_copies(last.date, last.units)
+  }
+}
