@@ -175,6 +175,7 @@ fn Shelf.add(edit self, goods: Goods) {
 }
 
 pub fn Shelf.sell(edit self, units: Count) {
+  claim every date: Date { @most(date) <= (old self).most(date) }
   claim @needs_full_count == (old @needs_full_count or units > rank(old @lots, all_dates()))
   claim every choice: Choice {
     rank(@lots, choice)
@@ -202,6 +203,7 @@ fn Shelf.remove(edit self, goods: Goods) {
 // The counted goods become the newest lot, since no earlier sale took them.
 fn Shelf.count(edit self, found: Goods) {
   spec known = min(found.units, (old self).most(found.date))
+  claim @most(found.date) == found.units
   claim @needs_full_count == (old @needs_full_count or found.units > known)
   claim every choice: Choice {
     rank(@lots, choice)
@@ -210,6 +212,7 @@ fn Shelf.count(edit self, found: Goods) {
   }
 
   @remove(found)
+  proof rank_of_nothing(@lots, among([found.date]).minus(found.date))
   @lots = tidied(emptied(@lots, found.date))
   @add(found)
 }
@@ -248,7 +251,24 @@ pub Event is Json {
   is_saved = true
 }
 
+// The event says that goods of this date are on the shelf.
+spec fn Event.shows(self, date: Date) -> Bool {
+  match self {
+    :added | :wasted(_) => false
+    :delivered(goods) | :returned(goods) | :counted(goods) => goods.date == date and goods.units > 0
+    :fully_counted(full) => any goods in full.found { goods.date == date and goods.units > 0 }
+  }
+}
+
 pub fn Shelf.apply(edit self, event: Event) {
+  claim if event is :counted(found) { @most(found.date) == found.units }
+  claim if old @needs_full_count and event is not :fully_counted(_) { @needs_full_count }
+
+  // No arithmetic brings a date back. Someone has to see its goods.
+  claim every date: Date {
+    if not event.shows(date) { @most(date) <= (old self).most(date) }
+  }
+
   match event {
     :added => {}
     :delivered(goods) | :returned(goods) => @add(goods)

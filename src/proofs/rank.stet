@@ -53,6 +53,11 @@ proof fn rank_grows(lots: [Lot], fewer: Choice, more: Choice) {
   claim rank(lots, fewer) <= rank(lots, more)
 }
 
+proof fn rank_of_nothing(lots: [Lot], choice: Choice) {
+  require every date: Date { not choice.has(date) }
+  claim rank(lots, choice) == 0
+}
+
 proof fn rank_is_within_total(lots: [Lot]) {
   claim every choice: Choice { rank(lots, choice) <= rank(lots, all_dates()) } by {
     rank_grows(lots, choice, all_dates())
