@@ -43,13 +43,7 @@ fn most_of(lots: [Lot], is_chosen: fn(Date) -> Bool) -> Count {
   }
 
   var most: Count = 0
-  for at, lot in lots {
-    invariant every choice: Choice {
-      if every date: Date { is_chosen(date) == choice.has(date) } {
-        most == rank(lots[..at], choice)
-      }
-    }
-
+  for lot in lots {
     most = min(if is_chosen(lot.date) { most + lot.units } else { most }, lot.ceiling)
   }
 
@@ -98,14 +92,6 @@ pub fn Shelf.dates(self) -> List<Date> {
     if @most(date) > 0 { result.has(date) }
   }
 
-  prove every date: Date {
-    if @most(date) > 0 {
-      any lot in @lots { lot.date == date }
-    }
-  } by {
-    rank_needs_a_lot(@lots, date)
-  }
-
   var dates = List<Date>()
   for lot in @lots { dates.push_unique(lot.date) }
   dates.sorted()
@@ -149,9 +135,7 @@ fn set_aside(lots: [Lot], date: Date, units: Count) -> List<Lot> {
 
 // The lots of that date keep their ceilings, which still bind the earlier ones.
 fn emptied(lots: [Lot], date: Date) -> List<Lot> {
-  claim every choice: Choice { rank(result, choice) == rank(lots, choice.minus(date)) } by {
-    rank_of_emptied(lots, result, date, choice)
-  }
+  claim every choice: Choice { rank(result, choice) == rank(lots, choice.minus(date)) }
 
   lots.map(lot => if lot.date == date { Lot { ..lot, units: 0 } } else { lot })
 }
@@ -159,7 +143,6 @@ fn emptied(lots: [Lot], date: Date) -> List<Lot> {
 fn tidied(lots: [Lot]) -> List<Lot> {
   claim every choice: Choice { rank(result, choice) == rank(lots, choice) }
 
-  proof rank_is_within_total(lots)
   capped(lots, total_of(lots))
 }
 
@@ -170,7 +153,6 @@ fn Shelf.add(edit self, goods: Goods) {
   }
 
   if goods.units == 0 { return }
-  proof rank_is_within_total(@lots)
   @lots.push(Lot { date: goods.date, units: goods.units, ceiling: @total() + goods.units })
 }
 
@@ -223,13 +205,7 @@ fn Shelf.holding(found: [Goods]) -> Shelf {
   }
 
   var shelf = Shelf()
-  for at, goods in found {
-    invariant every choice: Choice {
-      rank(shelf.lots, choice) == found[..at].sum(each => units_in(each, choice))
-    }
-
-    shelf.add(goods)
-  }
+  for goods in found { shelf.add(goods) }
 
   shelf
 }

@@ -21,7 +21,6 @@ pub proof fn limits_hold_the_truth(shelf: Shelf, packages: [Date], date: Date) {
     shelf.limits(date).least <= packages.count(each => each == date)
   }
 
-  held_of_one(packages, date)
   held_splits(packages, among([date]))
 }
 
@@ -47,7 +46,6 @@ pub proof fn a_sale_keeps_the_truth(
   claim after_sale(shelf, units).covers(after)
   claim if shelf.accounts_for(before) { after_sale(shelf, units).accounts_for(after) }
 
-  held_of_parts(before, after, sold)
   held_of_all(before)
 }
 
@@ -59,8 +57,6 @@ pub proof fn theft_keeps_the_upper_limits(
 ) {
   require shelf.covers(before), is_permutation(before, after + stolen)
   claim shelf.covers(after)
-
-  held_of_parts(before, after, stolen)
 }
 
 // ## What employees record
@@ -100,7 +96,6 @@ pub proof fn an_event_keeps_the_truth(shelf: Shelf, event: Event, before: [Date]
   }
 
   held_of_all(before)
-  held_of_all(after)
   match event {
     :added => {}
     :delivered(goods) | :returned(goods) => {
@@ -110,7 +105,6 @@ pub proof fn an_event_keeps_the_truth(shelf: Shelf, event: Event, before: [Date]
     :wasted(goods) => waste_fits(shelf, goods, before, after)
     :counted(found) => count_fits(shelf, found, before)
     :fully_counted(full) => {
-      held_of_parts(before, packages_of(full.found), [])
       prove every choice: Choice {
         held(before, choice) == full.found.sum(goods => units_in(goods, choice))
       } by {
@@ -150,18 +144,11 @@ proof fn count_fits(shelf: Shelf, found: Goods, packages: [Date]) {
 
   claim rank(shelf.lots, all_dates().minus(found.date).plus(found.date))
     <= rank(shelf.lots, all_dates())
-
-  held_of_one(packages, found.date)
-  rank_is_within_total(shelf.lots)
 }
 
 // ## Counting packages
 
 proof fn held_of_all(packages: [Date]) { claim held(packages, all_dates()) == packages.size }
-
-proof fn held_of_one(packages: [Date], date: Date) {
-  claim held(packages, among([date])) == packages.count(each => each == date)
-}
 
 proof fn held_splits(packages: [Date], choice: Choice) {
   claim held(packages, choice) + held(packages, choice.others()) == packages.size

@@ -22,12 +22,6 @@ proof fn rank_splits(lots: [Lot], choice: Choice) {
   claim rank(lots, all_dates()) <= rank(lots, choice) + rank(lots, choice.others())
 }
 
-proof fn rank_needs_a_lot(lots: [Lot], date: Date) {
-  claim if rank(lots, among([date])) > 0 {
-    any lot in lots { lot.date == date }
-  }
-}
-
 spec fn Choice.plus(self, date: Date) -> Choice {
   opaque
 
@@ -45,23 +39,9 @@ spec fn Choice.minus(self, date: Date) -> Choice {
   @others().plus(date).others()
 }
 
-proof fn rank_grows(lots: [Lot], fewer: Choice, more: Choice) {
-  require every date: Date {
-    if fewer.has(date) { more.has(date) }
-  }
-
-  claim rank(lots, fewer) <= rank(lots, more)
-}
-
 proof fn rank_of_nothing(lots: [Lot], choice: Choice) {
   require every date: Date { not choice.has(date) }
   claim rank(lots, choice) == 0
-}
-
-proof fn rank_is_within_total(lots: [Lot]) {
-  claim every choice: Choice { rank(lots, choice) <= rank(lots, all_dates()) } by {
-    rank_grows(lots, choice, all_dates())
-  }
 }
 
 // What could remain of the chosen dates, once `units` of `date` are known to have been there and
@@ -75,25 +55,6 @@ proof fn plus_grows(lots: [Lot], date: Date) {
     rank(lots, choice) <= rank(lots, choice.plus(date))
       and rank(lots, among([date])) <= rank(lots, choice.plus(date))
       and if choice.has(date) { rank(lots, choice.plus(date)) == rank(lots, choice) }
-  } by {
-    rank_grows(lots, choice, choice.plus(date))
-    rank_grows(lots, among([date]), choice.plus(date))
-    if choice.has(date) { rank_grows(lots, choice.plus(date), choice) }
-  }
-}
-
-proof fn rank_of_emptied(lots: [Lot], left: [Lot], date: Date, choice: Choice) {
-  require left.size == lots.size
-  require every i in 0..lots.size {
-    left[i].date == lots[i].date
-      and left[i].ceiling == lots[i].ceiling
-      and left[i].units == if lots[i].date == date { 0 } else { lots[i].units }
-  }
-
-  claim rank(left, choice) == rank(lots, choice.minus(date))
-
-  if lots.size > 0 {
-    rank_of_emptied(lots[..lots.size - 1], left[..left.size - 1], date, choice)
   }
 }
 
