@@ -3,7 +3,9 @@
 import json
 import keys { FakeKeys }
 import tasks
+import server/access_test { Customer }
 import server/db { Schema }
+import server/request_search
 import server/scenarios { Reply, TestClient, anonymous, as_user, kill, start, wait }
 import server/test_db
 
@@ -112,7 +114,7 @@ fn deliver(sku: Str, day: Int, units: Int) {
 fn limits_in(reply: Reply, path: Str) -> Text {
   List
     .filled_by(reply.int_at("{path}.size"), i => {
-      day = reply.text_at("{path}.{i}.date").trim_prefix("2027-03-").trim_prefix("0")
+      day = reply.text_at("{path}.{i}.date").trim_prefix("2027-03-0").trim_prefix("2027-03-")
       "{day}:{reply.int_at("{path}.{i}.least")}-{reply.int_at("{path}.{i}.most")}"
     })
     .join(" ")
@@ -652,4 +654,37 @@ test "the limits hold what's really there, and what's due is listed" (actions: A
       store.expect_records_fit(edit gone, action)
     }
   })
+}
+
+// ## Odd input
+
+test "dates at the ends of the calendar are kept or refused, and never break a list" {
+  with_milk(() => {
+    for (date, status) in [("0000-01-01", 400), ("0001-01-01", 201), ("9999-12-31", 201)] {
+      body = json.object().put("date", date).put("units", 1).finish()
+      for path in ["deliveries", "returns", "waste"] {
+        expect admin().post("/products/milk/{path}", body).status() == status
+      }
+
+      expect admin().post("/products/milk/checks", "\{\"counts\":[{body}]}").status() == status
+    }
+
+    expect dairy_list() == "milk 0001-01-01:1-1"
+  })
+}
+
+fn set_up_store(name: Str) -> Customer {
+  ann = add_account(name, :stocker)
+  _ = post_product(admin(), name)
+  _ = assign("dairy", ann.id)
+  for day in [1, 3] { deliver(name, day, 2) }
+  sell(name, name, 1)
+  _ = post_check(name, [(1, 0)])
+  for path in ["returns", "waste"] { _ = ann.client.post("/products/{name}/{path}", goods(1, 1)) }
+  Customer { people: [admin(), ann.client] }
+}
+
+test "no generated request breaks a rule or gets a 500" (seed: request_search.Seed) {
+  set_time_limit(10m)
+  request_search.run(with_server, seed, set_up_store)
 }

@@ -56,7 +56,8 @@ fn show_history(_: Employee, edit tx: Tx, sku: Code, paging: owned.Wanted<200>) 
 }
 
 pub type Units = Int where 1 <= it <= 100_000
-data SentGoods is Json { date: Date, units: Units }
+type SellingDate = Date where it.year >= 1, "can't be in the year 0"  // Postgres has no such year.
+data SentGoods is Json { date: SellingDate, units: Units }
 
 fn SentGoods.goods(self) -> Goods { Goods { date: @date, units: @units } }
 
@@ -82,7 +83,7 @@ fn waste(by: Employee, edit tx: Tx, sku: Code, sent: SentGoods) -> Created<Stock
 type UnitsOrNone = Int where 0 <= it <= 100_000
 
 // `units` are left on the shelf, after the stocker took off those that are `wasted`.
-data DateCount is Json { date: Date, units: UnitsOrNone, wasted: UnitsOrNone = 0 }
+data DateCount is Json { date: SellingDate, units: UnitsOrNone, wasted: UnitsOrNone = 0 }
 type DateCounts = List<DateCount> where it.size <= 500
 
 // A full check says that no other date is on the shelf.
