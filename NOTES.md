@@ -15,3 +15,18 @@
 5. No sale is taken off twice, even if it's sent again, or arrives after a count that already missed its goods.
 6. A list has the most likely waste first.
 7. Only those whose job it is can change the records.
+
+## Other rules
+- One database is one store.
+- Deliveries of a product with the same date are one batch. If that batch was confirmed gone, a new delivery begins another, and a return goes to the latest.
+- Only a count of 0, or a full check that leaves the date out, confirms a batch gone. One whose upper limit fell to 0 by sales or waste leaves the list, but a count can still find it.
+- A count is believed over the records. If it's too low, the difference is taken to be lost or stolen. If it's too high, the product needs a full count.
+- A return or a count with a date that was never delivered begins a batch.
+- Waste is always accepted, even of a batch that's gone. If it's more than could have remained, the product needs a full count.
+- A batch that was checked and is still there stays on the list, which shows when its product was last checked.
+- Products with the same likely waste are listed by their earliest date, and then by SKU. A stocker's aisles are in order of name, and those with nothing to check are left out.
+- Receipt numbers are unique across the store, for good. The same number on a different sale gets 409.
+- A sale may be any amount late, and up to 5 minutes ahead. One from before its product was in the catalog is untracked.
+- Closing an account puts its aisles on everyone's list. The admin's account can't be closed.
+- A SKU or an aisle is 1 to 64 letters, digits, dashes or underscores. A line has up to 100,000 units, a receipt 1,000 lines, and a check 500 dates. A cost is up to 10,000,000 cents, and a notice up to 365 days.
+- Once 1,000 separate arrivals of a product could all still be on the shelf, another gets 409 until a check has cleared some.
