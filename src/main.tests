@@ -686,5 +686,5 @@ fn set_up_store(name: Str) -> Customer {
 
 test "no generated request breaks a rule or gets a 500" (seed: request_search.Seed) {
   set_time_limit(10m)
-  request_search.run(with_server, seed, set_up_store)
+  request_search.run(with_server, seed, set_up_store, requests: 200)
 }
