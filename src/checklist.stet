@@ -54,12 +54,43 @@ spec fn needs_checking(product: Watched, today: Date) -> Bool {
   product.shelf.needs_full_count or any date: Date { could_expire(product, date, today) }
 }
 
+// All that the item says is true of the product. It has each batch once, and only if it could
+// expire.
+spec fn Item.describes(self, product: Watched, today: Date) -> Bool {
+  dates = @batches.map(batch => batch.date)
+  thirds = product.shelf.least_among(dates) + 2 * product.shelf.most_among(dates)
+  @name == product.name
+    and @last_checked_at == product.last_checked_at
+    and @likely_waste_units == thirds.ceil_div(3)
+    and @likely_waste_cents == @likely_waste_units * product.cost_cents
+    and shelf.are_rising(dates)
+    and every batch in @batches {
+      could_expire(product, batch.date, today)
+        and batch.least == product.shelf.least(batch.date)
+        and batch.most == product.shelf.most(batch.date)
+    }
+}
+
+// Whatever the guess is, it never hides goods that could be wasted, or some that are sure to be.
+spec fn Item.admits_its_waste(self) -> Bool {
+  every batch in @batches {
+    @likely_waste_units > 0 and @likely_waste_units >= batch.least
+  }
+}
+
 fn item_for(product: Watched, today: Date) -> Item? {
-  claim if needs_checking(product, today) { result is some(item) and item.warns_of(product, today) }
+  claim (result is not none) == needs_checking(product, today)
+  claim if result is some(item) {
+    item.warns_of(product, today) and item.describes(product, today) and item.admits_its_waste()
+  }
 
   stock = product.shelf
   due = stock.dates().filter(date => is_due(date, today, product.notice_days))
   if due.is_empty() and not stock.needs_full_count { return none }
+
+  prove shelf.are_rising(due)
+  batches = due.map(date => stock.dated_limits(date))
+  prove batches.map(batch => batch.date) == due
 
   // Adding up each date's own limits would count units that can only be one date or the other.
   units = likely_units(stock.limits_of(due))
@@ -70,7 +101,7 @@ fn item_for(product: Watched, today: Date) -> Item? {
     likely_waste_cents: units * product.cost_cents,
     needs_full_count: stock.needs_full_count,
     last_checked_at: product.last_checked_at,
-    batches: due.map(date => stock.dated_limits(date)),
+    batches,
   }
 }
 
@@ -82,6 +113,17 @@ pub fn worth_checking(products: [Watched], today: Date) -> List<Item> {
     }
   }
 
+  // Nothing else is listed, and nothing twice.
+  claim result.size == products.count(product => needs_checking(product, today))
+  claim every item in result {
+    any product in products {
+      needs_checking(product, today)
+        and item.warns_of(product, today)
+        and item.describes(product, today)
+    }
+  }
+
+  claim every item in result { item.admits_its_waste() }
   claim every i in 1..result.size {
     result[i - 1].likely_waste_cents >= result[i].likely_waste_cents
   }

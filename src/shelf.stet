@@ -25,6 +25,8 @@ pub type Shelf {
   // More was sold or seen than the records allow, so there may be goods that they don't know of.
   pub readonly needs_full_count: Bool = false,
 }
+  // A lot is dropped once it has to be empty, so a date has a lot just if some of it could remain.
+  claim every lot in @lots { lot.units > 0 and lot.ceiling > 0 }
 
 pub Shelf is Json { is_saved = true }
 
@@ -59,11 +61,24 @@ fn total_of(lots: [Lot]) -> Count {
 // The units of all dates that the records say are left.
 pub fn Shelf.total(self) -> Count { total_of(@lots) }
 
+// The limits of some dates together, and of one date, for claims.
+pub spec fn Shelf.most_among(self, dates: [Date]) -> Int { rank(@lots, among(dates)) }
+
+pub spec fn Shelf.least_among(self, dates: [Date]) -> Int {
+  rank(@lots, all_dates()) - rank(@lots, among(dates).others())
+}
+
+pub spec fn Shelf.most(self, date: Date) -> Int { @most_among([date]) }
+pub spec fn Shelf.least(self, date: Date) -> Int { @least_among([date]) }
+
 // The limits of these dates together.
 pub fn Shelf.limits_of(self, dates: [Date]) -> Limits {
   claim result.least <= result.most
-  claim result.most == rank(@lots, among(dates))
-  claim result.least == rank(@lots, all_dates()) - rank(@lots, among(dates).others())
+  claim result.most == @most_among(dates) and result.least == @least_among(dates)
+  claim every date in dates { @least(date) <= result.least and @most(date) <= result.most } by {
+    rank_grows(@lots, among([date]), among(dates))
+    rank_grows(@lots, among(dates).others(), among([date]).others())
+  }
 
   proof rank_splits(@lots, among(dates))
   Limits {
@@ -74,26 +89,36 @@ pub fn Shelf.limits_of(self, dates: [Date]) -> Limits {
 
 pub fn Shelf.limits(self, date: Date) -> Limits { @limits_of([date]) }
 
-// The most that could remain of a date, for claims.
-pub spec fn Shelf.most(self, date: Date) -> Int { rank(@lots, among([date])) }
-
 pub data DatedLimits is Json { date: Date, least: Count, most: Count }
 
 pub fn Shelf.dated_limits(self, date: Date) -> DatedLimits {
-  claim result.date == date and result.least <= result.most and result.most == @most(date)
+  claim result.date == date and result.least <= result.most
+  claim result.least == @least(date) and result.most == @most(date)
 
   limits = @limits(date)
   DatedLimits { date, least: limits.least, most: limits.most }
 }
 
+pub spec fn are_rising(dates: [Date]) -> Bool {
+  every j in 0..dates.size {
+    every i in 0..j { dates[i] < dates[j] }
+  }
+}
+
 // The dates that could still be on the shelf, earliest first.
 pub fn Shelf.dates(self) -> List<Date> {
-  claim every date: Date {
-    if @most(date) > 0 { result.has(date) }
-  }
+  claim every date: Date { result.has(date) == (@most(date) > 0) } by { lots_remain(@lots, date) }
+  claim are_rising(result)
 
   var dates = List<Date>()
-  for lot in @lots { dates.push_unique(lot.date) }
+  for lot in @lots {
+    invariant every j in 0..dates.size {
+      every i in 0..j { dates[i] != dates[j] }
+    }
+
+    dates.push_unique(lot.date)
+  }
+
   dates.sorted()
 }
 
@@ -104,6 +129,7 @@ pub fn Shelf.dates(self) -> List<Date> {
 fn capped(lots: [Lot], limit: Count) -> List<Lot> {
   claim terminates
   claim every choice: Choice { rank(result, choice) == min(rank(lots, choice), limit) }
+  claim every lot in result { lot.units > 0 and lot.ceiling > 0 }
 
   last = lots.last() else return []
   ceiling = min(last.ceiling, limit)

@@ -61,3 +61,16 @@ proof fn plus_grows(lots: [Lot], date: Date) {
 spec fn units_in(goods: Goods, choice: Choice) -> Int {
   if choice.has(goods.date) { goods.units } else { 0 }
 }
+
+proof fn rank_grows(lots: [Lot], fewer: Choice, more: Choice) {
+  require every date: Date {
+    if fewer.has(date) { more.has(date) }
+  }
+
+  claim rank(lots, fewer) <= rank(lots, more)
+}
+
+proof fn lots_remain(lots: [Lot], date: Date) {
+  require every lot in lots { lot.units > 0 and lot.ceiling > 0 }
+  claim (rank(lots, among([date])) > 0) == any lot in lots { lot.date == date }
+}
