@@ -11,6 +11,7 @@ import sql { Row }
 import server/db { Page, Tx }
 import server/row_ids { Id }
 import ./access { Products }
+import ./replay
 import ./shelf { Count, Event, Shelf }
 
 // A product whose row this transaction has locked.
@@ -54,20 +55,34 @@ data Events { list: List<Event> }
 Events is Json { is_saved = true }
 
 pub fn Locked.record(edit self, edit tx: Tx, account_id: Int, events: [Event]) {
-  lots_before = @shelf.lot_count()
-  for event in events { @shelf.apply(event) }
-  if @shelf.lot_count() > max(max_lots, lots_before) {
+  // The new entry and the product both get the shelf that the events lead to.
+  claim if succeeds { Locked.add_entry returned _ and Locked.save returned _ }
+  claim before Locked.add_entry(_, _, _, entry) {
+    entry.events == events and entry.shelf == (old @shelf).after_events(events)
+  }
+
+  claim before Locked.save(saved, _) { saved.shelf == (old @shelf).after_events(events) }
+
+  entry = replay.next_entry(@shelf, events)
+  if entry.shelf.lot_count() > max(max_lots, @shelf.lot_count()) {
     fail error.conflict(
       "Too many arrivals of this product could still be on the shelf. Count all of it first.",
       code: "too_many_arrivals",
     )
   }
 
+  @add_entry(edit tx, account_id, entry)
+  @shelf = entry.final_shelf()
+  @save(edit tx)
+}
+
+fn Locked.add_entry(self, edit tx: Tx, account_id: Int, entry: replay.Entry) {
   tx.execute("""
     insert into {access.entries()} (product_id, at, account_id, events, shelf)
-    values ({@id}, {Clock.now()}, {account_id}, {AsText(Events { list: events })}, {AsText(@shelf)})
+    values (
+      {@id}, {Clock.now()}, {account_id}, {AsText(Events { list: entry.events })},
+      {AsText(entry.shelf)})
     """)
-  @save(edit tx)
 }
 
 pub fn Locked.mark_checked(self, edit tx: Tx) {
@@ -76,30 +91,66 @@ pub fn Locked.mark_checked(self, edit tx: Tx) {
 
 data Entry is Row { id: Int, events: AsText<Events>, shelf: AsText<Shelf>, sold_after: Count }
 
-// Takes a sale off the shelf as it was at `sold_at`, or else now, and goes through what has
-// happened since again. Returns false if the product wasn't in the catalog then.
-pub fn Locked.sell(edit self, edit tx: Tx, units: Count, sold_at: Moment?) -> Bool {
+// The end of a product's history, with the id of each entry's row.
+data Recent { ids: List<Int> = [], entries: List<replay.Entry> = [] }
+
+// The last entry that was made by `moment`, or else by now, and all that came after it.
+fn Locked.entries_since(self, edit tx: Tx, moment: Moment?) -> Recent {
   entries = access.entries().where("product_id = {@id}")
-  since = tx.all<Entry>("""
+  rows = tx.all<Entry>("""
     select * from {entries} where id >= (
-      select id from {entries} where {sold_at}::timestamptz is null or at <= {sold_at}
+      select id from {entries} where {moment}::timestamptz is null or at <= {moment}
       order by id desc limit 1)
     order by id
     """)
-  first = since.first() else return false
-  tx.must_change("update {entries} set sold_after = sold_after + {units} where id = {first.id}")
 
-  @shelf = first.shelf.value
-  @shelf.sell(first.sold_after + units)
-  for entry in since[1..] {
-    for event in entry.events.value.list { @shelf.apply(event) }
-    if @shelf != entry.shelf.value {
-      tx.must_change("update {entries} set shelf = {AsText(copy @shelf)} where id = {entry.id}")
-    }
-
-    @shelf.sell(entry.sold_after)
+  var recent = Recent {}
+  for row in take rows {
+    recent.ids.push(row.id)
+    recent.entries.push(replay.Entry {
+      events: take row.events.value.list,
+      shelf: take row.shelf.value,
+      sold_after: row.sold_after,
+    })
   }
 
+  recent
+}
+
+fn save_entry(edit tx: Tx, id: Int, was: replay.Entry, now: replay.Entry) {
+  entries = access.entries()
+  if now.sold_after != was.sold_after {
+    tx.must_change("update {entries} set sold_after = {now.sold_after} where id = {id}")
+  }
+
+  if now.shelf != was.shelf {
+    tx.must_change("update {entries} set shelf = {AsText(now.shelf)} where id = {id}")
+  }
+}
+
+// Takes a sale off the shelf as it was at `sold_at`, or else now, and goes through what has
+// happened since again. Returns false if the product wasn't in the catalog then.
+pub fn Locked.sell(edit self, edit tx: Tx, units: Count, sold_at: Moment?) -> Bool {
+  // The whole sale is added to the entries that were read, once.
+  claim replay.with_sale.calls.size <= 1
+  claim before replay.with_sale(entries, sold) {
+    any Locked.entries_since(_, _, moment) returned recent {
+      moment == sold_at and entries == recent.entries and sold == units
+    }
+  }
+
+  // The product is saved with the shelf that they end in.
+  claim if succeeds and result { Locked.save returned _ }
+  claim before Locked.save(saved, _) {
+    any replay.with_sale returned redone { saved.shelf == redone[redone.size - 1].final_shelf() }
+  }
+
+  recent = @entries_since(edit tx, sold_at)
+  if recent.entries.is_empty() { return false }
+
+  redone = replay.with_sale(recent.entries, units)
+  for i, id in recent.ids { save_entry(edit tx, id, recent.entries[i], redone[i]) }
+  @shelf = redone[redone.size - 1].final_shelf()
   @save(edit tx)
   true
 }

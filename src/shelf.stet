@@ -279,3 +279,36 @@ pub fn Shelf.apply(edit self, event: Event) {
     :fully_counted(full) => self = Shelf.holding(full.found)
   }
 }
+
+// ## Steps of a history
+// proofs/packages.stet says what these claims mean for the limits.
+
+pub fn Shelf.after_sale(self, units: Count) -> Shelf {
+  claim every date: Date { result.most(date) <= @most(date) }
+  claim result.is_right_after_sale(self, units)
+
+  proof held_is_at_most_all()
+  var next = copy self
+  if units > 0 { next.sell(units) }
+  next
+}
+
+fn Shelf.after_event(self, event: Event) -> Shelf {
+  var next = copy self
+  next.apply(event)
+  next
+}
+
+pub fn Shelf.after_events(self, events: [Event]) -> Shelf {
+  claim result.is_right_after_events(self, events, events.size)
+
+  var next = copy self
+  for at, event in events {
+    invariant next.is_right_after_events(self, events, at)
+
+    proof one_more_event(self, events, at, next)
+    next = next.after_event(event)
+  }
+
+  next
+}

@@ -5,12 +5,12 @@ part of shelf
 spec fn held(packages: [Date], choice: Choice) -> Int { packages.count(date => choice.has(date)) }
 
 // There's no more of any choice of dates than the records allow.
-spec fn Shelf.covers(self, packages: [Date]) -> Bool {
+pub spec fn Shelf.covers(self, packages: [Date]) -> Bool {
   every choice: Choice { held(packages, choice) <= rank(@lots, choice) }
 }
 
 // And no package is missing.
-spec fn Shelf.accounts_for(self, packages: [Date]) -> Bool {
+pub spec fn Shelf.accounts_for(self, packages: [Date]) -> Bool {
   @covers(packages) and packages.size == rank(@lots, all_dates())
 }
 
@@ -28,10 +28,27 @@ pub proof fn a_new_shelf_is_empty() { claim Shelf().accounts_for([]) }
 
 // ## Sales and theft
 
-fn after_sale(shelf: Shelf, units: Count) -> Shelf {
-  var next = copy shelf
-  next.sell(units)
-  next
+pub spec data Packages { dates: List<Date> }
+
+// Nothing came, and at least this many packages left.
+pub spec fn lost_at_least(before: [Date], after: [Date], units: Int) -> Bool {
+  after.size <= before.size - units
+    and every choice: Choice { held(after, choice) <= held(before, choice) }
+}
+
+// Whatever `earlier` was right about, this shelf is right about what a sale left of it.
+spec fn Shelf.is_right_after_sale(self, earlier: Shelf, units: Int) -> Bool {
+  every before: Packages {
+    every after: Packages {
+      if earlier.covers(before.dates) and lost_at_least(before.dates, after.dates, units) {
+        @covers(after.dates)
+          and if earlier.accounts_for(before.dates)
+              and before.dates.size - after.dates.size == units {
+                @accounts_for(after.dates)
+              }
+      }
+    }
+  }
 }
 
 // Shoppers may take any packages at all.
@@ -43,8 +60,9 @@ pub proof fn a_sale_keeps_the_truth(
   units: Count,
 ) {
   require shelf.covers(before), is_permutation(before, after + sold), sold.size == units
-  claim after_sale(shelf, units).covers(after)
-  claim if shelf.accounts_for(before) { after_sale(shelf, units).accounts_for(after) }
+  claim lost_at_least(before, after, units)
+  claim shelf.after_sale(units).covers(after)
+  claim if shelf.accounts_for(before) { shelf.after_sale(units).accounts_for(after) }
 
   held_of_all(before)
 }
@@ -60,12 +78,6 @@ pub proof fn theft_keeps_the_upper_limits(
 }
 
 // ## What employees record
-
-fn after_event(shelf: Shelf, event: Event) -> Shelf {
-  var next = copy shelf
-  next.apply(event)
-  next
-}
 
 spec fn copies(date: Date, units: Int) -> [Date] {
   if units <= 0 { [] } else { copies(date, units - 1) + [date] }
@@ -90,9 +102,9 @@ spec fn Event.is_true_of(self, before: [Date], after: [Date]) -> Bool {
 // A full count puts the records right, whatever was wrong with them.
 pub proof fn an_event_keeps_the_truth(shelf: Shelf, event: Event, before: [Date], after: [Date]) {
   require event.is_true_of(before, after), event is :fully_counted(_) or shelf.covers(before)
-  claim after_event(shelf, event).covers(after)
+  claim shelf.after_event(event).covers(after)
   claim if event is :fully_counted(_) or shelf.accounts_for(before) {
-    after_event(shelf, event).accounts_for(after)
+    shelf.after_event(event).accounts_for(after)
   }
 
   held_of_all(before)
@@ -111,6 +123,46 @@ pub proof fn an_event_keeps_the_truth(shelf: Shelf, event: Event, before: [Date]
         held_of_found(full.found, choice)
       }
     }
+  }
+}
+
+// What was really on the shelf before some events, and after each of them.
+pub spec data Course { stages: List<List<Date>> }
+
+spec fn Course.fits(self, events: [Event]) -> Bool {
+  @stages.size == events.size + 1
+    and every i in 0..events.size { events[i].is_true_of(@stages[i], @stages[i + 1]) }
+}
+
+// The events, one after another, are true of a shelf that went from `before` to `after`.
+pub spec fn leads_to(events: [Event], before: [Date], after: [Date]) -> Bool {
+  any course: Course {
+    course.fits(events) and course.stages[0] == before and course.stages[events.size] == after
+  }
+}
+
+// Whatever `earlier` was right about, this shelf is right about once `done` of the events are.
+spec fn Shelf.is_right_after_events(self, earlier: Shelf, events: [Event], done: Int) -> Bool {
+  0 <= done <= events.size and every course: Course {
+    if course.fits(events) and earlier.covers(course.stages[0]) {
+      @covers(course.stages[done])
+        and if earlier.accounts_for(course.stages[0]) { @accounts_for(course.stages[done]) }
+    }
+  }
+}
+
+proof fn one_more_event(first: Shelf, events: [Event], at: Int, shelf: Shelf) {
+  require at < events.size, shelf.is_right_after_events(first, events, at)
+  claim shelf.after_event(events[at]).is_right_after_events(first, events, at + 1)
+
+  spec next = shelf.after_event(events[at])
+  prove every course: Course {
+    if course.fits(events) and shelf.covers(course.stages[at]) {
+      next.covers(course.stages[at + 1])
+        and if shelf.accounts_for(course.stages[at]) { next.accounts_for(course.stages[at + 1]) }
+    }
+  } by {
+    an_event_keeps_the_truth(shelf, events[at], course.stages[at], course.stages[at + 1])
   }
 }
 
@@ -149,6 +201,15 @@ proof fn count_fits(shelf: Shelf, found: Goods, packages: [Date]) {
 // ## Counting packages
 
 proof fn held_of_all(packages: [Date]) { claim held(packages, all_dates()) == packages.size }
+
+proof fn held_is_at_most_all() {
+  claim every packages: Packages {
+    held(packages.dates, all_dates()) == packages.dates.size
+      and every choice: Choice { held(packages.dates, choice) <= packages.dates.size }
+  } by {
+    held_of_all(packages.dates)
+  }
+}
 
 proof fn held_splits(packages: [Date], choice: Choice) {
   claim held(packages, choice) + held(packages, choice.others()) == packages.size

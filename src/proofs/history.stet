@@ -1,0 +1,91 @@
+// What's true of any history that's in step.
+part of replay
+
+// The packages that were really on the shelf just after an entry, and just before the next.
+pub spec data Period { start: List<Date>, end: List<Date> }
+
+// The events are true, and so are the sales that have arrived. Others may be missing, and goods may
+// have been stolen.
+spec fn is_true_of(entries: [Entry], periods: [Period]) -> Bool {
+  periods.size == entries.size and every i in 0..entries.size {
+    shelf.lost_at_least(periods[i].start, periods[i].end, entries[i].sold_after)
+      and if i > 0 {
+        shelf.leads_to(entries[i].events, periods[i - 1].end, periods[i].start)
+      }
+  }
+}
+
+// Every sale has arrived, and nothing was stolen.
+spec fn is_complete(entries: [Entry], periods: [Period]) -> Bool {
+  periods.size == entries.size and every i in 0..entries.size {
+    periods[i].start.size - periods[i].end.size == entries[i].sold_after
+  }
+}
+
+pub proof fn a_history_keeps_the_truth(entries: [Entry], periods: [Period], at: Int) {
+  require is_in_step(entries), is_true_of(entries, periods), 0 <= at < entries.size
+  require entries[0].shelf.covers(periods[0].start)
+  claim entries[at].final_shelf().covers(periods[at].end)
+  claim if is_complete(entries, periods) and entries[0].shelf.accounts_for(periods[0].start) {
+    entries[at].final_shelf().accounts_for(periods[at].end)
+  }
+
+  an_entry_keeps_the_truth(entries, periods, at)
+  sales_keep_the_truth(entries[at], periods[at])
+}
+
+proof fn an_entry_keeps_the_truth(entries: [Entry], periods: [Period], at: Int) {
+  require is_in_step(entries), is_true_of(entries, periods), 0 <= at < entries.size
+  require entries[0].shelf.covers(periods[0].start)
+  claim entries[at].shelf.covers(periods[at].start)
+  claim if is_complete(entries, periods) and entries[0].shelf.accounts_for(periods[0].start) {
+    entries[at].shelf.accounts_for(periods[at].start)
+  }
+
+  if at > 0 {
+    an_entry_keeps_the_truth(entries, periods, at - 1)
+    prove entries[at].follows(entries[at - 1])
+    sales_keep_the_truth(entries[at - 1], periods[at - 1])
+    events_keep_the_truth(
+      entries[at - 1].final_shelf(),
+      entries[at].events,
+      periods[at - 1].end,
+      periods[at].start,
+    )
+  }
+}
+
+proof fn sales_keep_the_truth(entry: Entry, period: Period) {
+  require entry.shelf.covers(period.start),
+    shelf.lost_at_least(period.start, period.end, entry.sold_after)
+  claim entry.final_shelf().covers(period.end)
+  claim if entry.shelf.accounts_for(period.start)
+      and period.start.size - period.end.size == entry.sold_after {
+    entry.final_shelf().accounts_for(period.end)
+  }
+
+  spec before = shelf.Packages { dates: period.start }
+  spec after = shelf.Packages { dates: period.end }
+  prove entry.shelf.covers(before.dates)
+    and shelf.lost_at_least(before.dates, after.dates, entry.sold_after)
+}
+
+proof fn events_keep_the_truth(stock: Shelf, events: [Event], before: [Date], after: [Date]) {
+  require stock.covers(before), shelf.leads_to(events, before, after)
+  claim stock.after_events(events).covers(after)
+  claim if stock.accounts_for(before) { stock.after_events(events).accounts_for(after) }
+}
+
+// ## Staying in step
+
+// The sale leaves the earlier entries alone, so it's enough to read and save the later ones.
+pub proof fn a_sale_keeps_it_in_step(entries: [Entry], at: Int, units: Count) {
+  require is_in_step(entries), 0 <= at < entries.size
+  require entries[at].sold_after + units <= Int.max_value()
+  claim is_in_step(entries[..at] + with_sale(entries[at..], units))
+}
+
+pub proof fn an_entry_keeps_it_in_step(entries: [Entry], events: [Event]) {
+  require is_in_step(entries), not entries.is_empty()
+  claim is_in_step(entries + [next_entry(entries[entries.size - 1].final_shelf(), events)])
+}

@@ -1,0 +1,48 @@
+// Works out a product's shelves from its history, so that a sale counts the same however late it
+// arrives.
+import time { Date }
+import ./shelf { Count, Event, Shelf }
+
+part proofs/history
+
+// One thing that an employee recorded, the shelf as that left it, and the units that were sold
+// before the next.
+pub data Entry { events: List<Event>, shelf: Shelf, sold_after: Count }
+
+// The shelf once the entry's sales are taken off. The latest entry's is the product's shelf.
+pub fn Entry.final_shelf(self) -> Shelf { @shelf.after_sale(@sold_after) }
+
+// The entry that comes after one whose final shelf is `before`.
+pub fn next_entry(before: Shelf, events: [Event], sold_after: Count = 0) -> Entry {
+  Entry { events, shelf: before.after_events(events), sold_after }
+}
+
+pub spec fn Entry.follows(self, previous: Entry) -> Bool {
+  previous.final_shelf() returns _
+    and previous.final_shelf().after_events(@events) returns _
+    and @shelf == previous.final_shelf().after_events(@events)
+}
+
+// No shelf is out of date. So each depends on what happened before it, and not on when it was told.
+pub spec fn is_in_step(entries: [Entry]) -> Bool {
+  every i in 1..entries.size { entries[i].follows(entries[i - 1]) }
+}
+
+// Returns the entries once a sale that came between the first and the second is added.
+pub fn with_sale(entries: [Entry], units: Count) -> List<Entry> {
+  require not entries.is_empty()
+  claim result.size == entries.size and result[0].shelf == entries[0].shelf
+  claim every i in 0..entries.size {
+    result[i].events == entries[i].events
+      and result[i].sold_after == entries[i].sold_after + if i == 0 { units } else { 0 }
+  }
+
+  claim is_in_step(result)
+
+  var redone: List<Entry> = [Entry { ..entries[0], sold_after: entries[0].sold_after + units }]
+  for i in 1..entries.size {
+    redone.push(next_entry(redone[i - 1].final_shelf(), entries[i].events, entries[i].sold_after))
+  }
+
+  redone
+}
