@@ -262,7 +262,27 @@ spec fn Event.shows(self, date: Date) -> Bool {
   }
 }
 
+// The event says that no goods of this date are on the shelf.
+spec fn Event.rules_out(self, date: Date) -> Bool {
+  match self {
+    :added | :delivered(_) | :returned(_) | :wasted(_) => false
+    :counted(found) => found.date == date and found.units == 0
+    :fully_counted(_) => not @shows(date)
+  }
+}
+
+// The date was gone before the events, or one of them ruled it out, and none has shown it since.
+pub spec fn is_gone_after(events: [Event], date: Date, was_gone: Bool) -> Bool {
+  last = events.last() else return was_gone
+  last.rules_out(date)
+    or (not last.shows(date) and is_gone_after(events[..events.size - 1], date, was_gone))
+}
+
 pub fn Shelf.apply(edit self, event: Event) {
+  claim every date: Date {
+    if event.rules_out(date) { @most(date) == 0 }
+  }
+
   claim if event is :counted(found) { @most(found.date) == found.units }
   claim if old @needs_full_count and event is not :fully_counted(_) { @needs_full_count }
 
@@ -301,10 +321,16 @@ fn Shelf.after_event(self, event: Event) -> Shelf {
 
 pub fn Shelf.after_events(self, events: [Event]) -> Shelf {
   claim result.is_right_after_events(self, events, events.size)
+  claim every date: Date {
+    if is_gone_after(events, date, @most(date) == 0) { result.most(date) == 0 }
+  }
 
   var next = copy self
   for at, event in events {
     invariant next.is_right_after_events(self, events, at)
+    invariant every date: Date {
+      if is_gone_after(events[..at], date, @most(date) == 0) { next.most(date) == 0 }
+    }
 
     proof one_more_event(self, events, at, next)
     next = next.after_event(event)

@@ -76,6 +76,38 @@ proof fn events_keep_the_truth(stock: Shelf, events: [Event], before: [Date], af
   claim if stock.accounts_for(before) { stock.after_events(events).accounts_for(after) }
 }
 
+// ## Gone stays gone
+
+// A check ruled the date out, or the first shelf had none, and nobody has seen its goods since.
+// Sales play no part in this.
+spec fn is_gone_by(entries: [Entry], at: Int, date: Date) -> Bool {
+  if not 0 <= at < entries.size { return false }
+  if at == 0 { return entries[0].shelf.most(date) == 0 }
+  shelf.is_gone_after(entries[at].events, date, is_gone_by(entries, at - 1, date))
+}
+
+pub proof fn no_sale_brings_a_date_back(entries: [Entry], at: Int, date: Date) {
+  require is_in_step(entries), 0 <= at < entries.size, is_gone_by(entries, at, date)
+  claim entries[at].final_shelf().most(date) == 0
+
+  an_entry_keeps_it_gone(entries, at, date)
+}
+
+proof fn an_entry_keeps_it_gone(entries: [Entry], at: Int, date: Date) {
+  require is_in_step(entries), 0 <= at < entries.size
+  claim if is_gone_by(entries, at, date) { entries[at].shelf.most(date) == 0 }
+
+  if at > 0 {
+    an_entry_keeps_it_gone(entries, at - 1, date)
+    prove entries[at].follows(entries[at - 1])
+    being_gone_before_only_helps(entries[at].events, date)
+  }
+}
+
+proof fn being_gone_before_only_helps(events: [Event], date: Date) {
+  claim if shelf.is_gone_after(events, date, false) { shelf.is_gone_after(events, date, true) }
+}
+
 // ## Staying in step
 
 // The sale leaves the earlier entries alone, so it's enough to read and save the later ones.
