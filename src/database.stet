@@ -118,5 +118,46 @@ pub Migrations is db.Schema {
         """,
       message: "An aisle can't be given to a till or a closed account.",
     ),
+    // Limits and lists come from the shelf, so it mustn't have a date whose batches are all gone.
+    // As a db_rules step this would run for every sale, and double its time. These triggers skip a
+    // write that leaves the dates alone, and rely on writers to hold the product's lock.
+    db.step(
+      "shelf_holds_only_open_batches",
+      """
+        create function require_open_batches() returns trigger language plpgsql as $$
+        declare changed bigint;
+        begin
+          if tg_table_name = 'batch' then changed := old.product_id; else changed := new.id; end if;
+          if exists (
+            select (lot ->> 'date')::date
+            from product, jsonb_array_elements(shelf -> 'lots') lot where id = changed
+            except select date from batch where product_id = changed and confirmed_gone_at is null)
+          then
+            raise check_violation using constraint = 'shelf_holds_only_open_batches';
+          end if;
+          return null;
+        end $$;
+        create constraint trigger shelf_holds_only_open_batches after update on product
+          initially deferred for each row
+          when (jsonb_path_query_array(old.shelf, '$.lots[*].date')
+            <> jsonb_path_query_array(new.shelf, '$.lots[*].date'))
+          execute function require_open_batches();
+        create constraint trigger shelf_holds_only_open_batches after update on batch
+          initially deferred for each row
+          when (old.confirmed_gone_at is null and new.confirmed_gone_at is not null)
+          execute function require_open_batches()
+        """,
+    ),
+    // These two stop a batch that's gone from coming back as a new row.
+    db_rules.on_insert(
+      "only_a_delivery_repeats_a_date",
+      "batch",
+      """
+        new.delivered > 0 or not exists (
+          select 1 from batch other
+          where other.product_id = new.product_id and other.date = new.date and other.id <> new.id)
+        """,
+    ),
+    db_rules.on_delete("batches_are_kept", "batch", "false"),
   ]
 }

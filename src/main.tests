@@ -2,6 +2,7 @@
 // The clock starts on 2027-03-01, just after 09:00 UTC.
 import json
 import keys { FakeKeys }
+import sql
 import tasks
 import server/access_test { Customer }
 import server/db { Schema }
@@ -280,6 +281,49 @@ test "the database itself refuses to bring a batch back without a return" {
       expect db.execute("update {access.batches()} set confirmed_gone_at = null") fails _
       expect db.execute("update {access.batches()} set delivered = 11") fails _
       expect db.execute("update {access.batches()} set confirmed_gone_at = null, returned = 1") == 1
+    }
+  })
+}
+
+// Says whether the database lets a statement through, as a faulty route might send it.
+fn is_allowed(statement: sql.Statement) -> Bool {
+  with db.Pool = db.new_pool(), db.Db = test_db.of_scene() {
+    _ = db.execute(statement) catch _ { return false }
+  }
+
+  true
+}
+
+test "the database itself refuses a shelf that holds a batch that's gone" {
+  with_milk(() => {
+    _ = post_product(admin(), "eggs")
+    for (sku, day) in [("milk", 3), ("milk", 5), ("eggs", 5)] { deliver(sku, day, 10) }
+    (products, batches) = (access.products(), access.batches())
+    expect not is_allowed("update {batches} set confirmed_gone_at = now() where id = 2")
+
+    // This puts back the shelf that milk's second delivery left.
+    restore: sql.Statement = """
+      update {products} set shelf = (select shelf from {access.entries()} where id = 4)
+      where sku = 'milk'
+      """
+    _ = post_check("milk", [(3, 10), (5, 0)], is_full: each(false, true))
+    expect not is_allowed(restore) and stock_of("milk") == "3:10-10"
+    _ = admin().post("/products/milk/returns", goods(5, 1))
+    expect is_allowed(restore) and stock_of("milk") == "3:10-10 5:10-10"
+  })
+}
+
+test "the database itself refuses to replace a batch that's gone, unless by a delivery" {
+  with_milk(() => {
+    deliver("milk", 3, 10)
+    _ = post_check("milk", [(3, 0)])
+    batches = access.batches()
+    expect not is_allowed("delete from {batches}")
+    for delivered in [0, 1] {
+      expect is_allowed("""
+        insert into {batches} (product_id, date, delivered) values (1, '2027-03-03', {delivered})
+        """)
+        == (delivered > 0)
     }
   })
 }
