@@ -78,6 +78,14 @@ spec fn Item.admits_its_waste(self) -> Bool {
   }
 }
 
+// So a search by these two facts finds just the products that need checking, as aisles.stet's does.
+pub proof fn the_first_date_decides(product: Watched, today: Date) {
+  claim needs_checking(product, today)
+    == (product.shelf.needs_full_count
+      or (product.shelf.first_date() is some(first)
+        and first.day_number() <= today.day_number() + product.notice_days))
+}
+
 fn item_for(product: Watched, today: Date) -> Item? {
   claim (result is not none) == needs_checking(product, today)
   claim if result is some(item) {

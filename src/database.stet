@@ -159,5 +159,18 @@ pub Migrations is db.Schema {
         """,
     ),
     db_rules.on_delete("batches_are_kept", "batch", "false"),
+    // The check lists find products by these two columns.
+    db.step(
+      "summary_agrees_with_shelf",
+      """
+        alter table product
+          add constraint flag_agrees_with_shelf check (
+            needs_full_count = (shelf @> '\{"needs_full_count": true}')),
+          add constraint no_date_is_before_first_date check (
+            not jsonb_path_exists(
+              shelf, '$.lots[*] ? ($first == null || @.date < $first)',
+              jsonb_build_object('first', first_date)))
+        """,
+    ),
   ]
 }

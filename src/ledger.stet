@@ -41,7 +41,7 @@ pub fn shelf_of(edit tx: Tx, id: Id<Products>) -> Shelf {
 fn Locked.save(self, edit tx: Tx) {
   tx.must_change("""
     update {access.products()}
-    set shelf = {AsText(@shelf)}, first_date = {@shelf.dates().min()},
+    set shelf = {AsText(@shelf)}, first_date = {@shelf.first_date()},
       needs_full_count = {@shelf.needs_full_count}
     where id = {@id}
     """)

@@ -477,6 +477,18 @@ test "a product that sold more than was delivered is listed until all of it is c
   })
 }
 
+test "the database itself refuses a summary that would keep a product off its list" {
+  with_milk(() => {
+    for day in [20, 3] { deliver("milk", day, 10) }
+    _ = admin().post("/products/milk/waste", goods(4, 1))
+    products = access.products()
+    expect not is_allowed("update {products} set first_date = '2027-03-04'")
+    expect not is_allowed("update {products} set first_date = null")
+    expect not is_allowed("update {products} set needs_full_count = false")
+    expect is_allowed("update {products} set first_date = '2027-03-03', needs_full_count = true")
+  })
+}
+
 test "today is the store's date" {
   test_db.run(main, database.Migrations.steps, settings: ["TIME_ZONE=Pacific/Auckland"], () => {
     _ = post_product(admin(), "milk")

@@ -122,6 +122,18 @@ pub fn Shelf.dates(self) -> List<Date> {
   dates.sorted()
 }
 
+// The earliest date that could still be on the shelf.
+pub fn Shelf.first_date(self) -> Date? {
+  claim if result is some(first) { @most(first) > 0 }
+  claim every date: Date {
+    if @most(date) > 0 {
+      result is some(first) and first.day_number() <= date.day_number()
+    }
+  }
+
+  @dates().first()
+}
+
 // ## Changes
 
 // Returns the lots once it's known that they hold no more than `limit` in all. Those that have to
