@@ -10,6 +10,9 @@ part proofs/rank, proofs/packages
 
 pub type Count = Int where 0 <= it
 
+// Postgres has no year 0.
+pub type SellingDate = Date where it.year >= 1, "can't be in the year 0"
+
 // Some packages that have the same last selling date.
 pub data Goods { date: Date, units: Count }
 

@@ -1,7 +1,6 @@
 // The routes by which employees record and read a product's stock.
 import error
 import json { Json }
-import time { Date }
 import server/db { Page, Tx }
 import server/http { Created }
 import server/owned
@@ -11,7 +10,8 @@ import ./access { Employee, Products, Receiver }
 import ./batches { Batch }
 import ./ledger { Happening }
 import ./products { Code }
-import ./shelf { Count, DatedLimits, Event, FullCount, Goods, Shelf }
+import ./shelf { Count, DatedLimits, Event, Goods, SellingDate, Shelf }
+import ./shelf_check { Check }
 
 pub fn add_routes(edit router: http.Router<Text>) {
   // The work grows with the square of a product's dates, and there may be a thousand.
@@ -56,7 +56,6 @@ fn show_history(_: Employee, edit tx: Tx, sku: Code, paging: owned.Wanted<200>) 
 }
 
 pub type Units = Int where 1 <= it <= 100_000
-type SellingDate = Date where it.year >= 1, "can't be in the year 0"  // Postgres has no such year.
 data SentGoods is Json { date: SellingDate, units: Units }
 
 fn SentGoods.goods(self) -> Goods { Goods { date: @date, units: @units } }
@@ -80,36 +79,8 @@ fn waste(by: Employee, edit tx: Tx, sku: Code, sent: SentGoods) -> Created<Stock
   record(edit tx, sku, by.account_id, [:wasted(sent.goods())])
 }
 
-type UnitsOrNone = Int where 0 <= it <= 100_000
-
-// `units` are left on the shelf, after the stocker took off those that are `wasted`.
-data DateCount is Json { date: SellingDate, units: UnitsOrNone, wasted: UnitsOrNone = 0 }
-type DateCounts = List<DateCount> where it.size <= 500
-
-// A full check says that no other date is on the shelf.
-data Check is Json { counts: DateCounts, is_full: Bool = false }
-
-fn Check.events(self) -> List<Event> {
-  var events = List<Event>()
-  for count in @counts {
-    if count.wasted > 0 {
-      events.push(:wasted(Goods { date: count.date, units: count.wasted }))
-    }
-  }
-
-  found = @counts.map(count => Goods { date: count.date, units: count.units })
-  if @is_full {
-    events.push(:fully_counted(FullCount { found }))
-  } else {
-    for goods in found { events.push(:counted(goods)) }
-  }
-
-  events
-}
-
 fn check_shelf(by: Employee, edit tx: Tx, sku: Code, sent: Check) -> Created<Stock> {
   error.check(sent.is_full or not sent.counts.is_empty(), "A check has to count some date.")
-  dates = Set.of(sent.counts.map(count => count.date))
-  error.check(dates.size == sent.counts.size, "A check can only count each date once.")
+  error.check(not sent.repeats_a_date(), "A check can only count each date once.")
   record(edit tx, sku, by.account_id, sent.events())
 }

@@ -79,16 +79,16 @@ pub proof fn theft_keeps_the_upper_limits(
 
 // ## What employees record
 
-spec fn copies(date: Date, units: Int) -> [Date] {
+pub spec fn copies(date: Date, units: Int) -> [Date] {
   if units <= 0 { [] } else { copies(date, units - 1) + [date] }
 }
 
-spec fn packages_of(found: [Goods]) -> [Date] {
+pub spec fn packages_of(found: [Goods]) -> [Date] {
   last = found.last() else return []
   packages_of(found[..found.size - 1]) + copies(last.date, last.units)
 }
 
-spec fn Event.is_true_of(self, before: [Date], after: [Date]) -> Bool {
+pub spec fn Event.is_true_of(self, before: [Date], after: [Date]) -> Bool {
   match self {
     :added => after == before
     :delivered(goods) | :returned(goods) =>
@@ -138,6 +138,47 @@ spec fn Course.fits(self, events: [Event]) -> Bool {
 pub spec fn leads_to(events: [Event], before: [Date], after: [Date]) -> Bool {
   any course: Course {
     course.fits(events) and course.stages[0] == before and course.stages[events.size] == after
+  }
+}
+
+proof fn course_leads(course: Course, events: [Event], before: [Date], after: [Date]) {
+  require course.fits(events), course.stages[0] == before, course.stages[events.size] == after
+  claim leads_to(events, before, after)
+}
+
+pub proof fn nothing_leads_nowhere(packages: [Date]) {
+  claim leads_to([], packages, packages)
+
+  course_leads(Course { stages: [packages] }, [], packages, packages)
+}
+
+pub proof fn leads_on(
+  events: [Event],
+  event: Event,
+  before: [Date],
+  middle: [Date],
+  after: [Date],
+) {
+  require leads_to(events, before, middle), event.is_true_of(middle, after)
+  claim leads_to(events + [event], before, after)
+
+  prove every course: Course {
+    if course.fits(events) and course.stages[0] == before and course.stages[events.size] == middle {
+      leads_to(events + [event], before, after)
+    }
+  } by {
+    course_leads(Course { stages: course.stages + [after] }, events + [event], before, after)
+  }
+}
+
+pub proof fn leads_on_in_place(events: [Event], more: [Event], before: [Date], after: [Date]) {
+  require leads_to(events, before, after), every event in more { event.is_true_of(after, after) }
+  claim leads_to(events + more, before, after)
+
+  if more.last() is some(last) {
+    leads_on_in_place(events, more[..more.size - 1], before, after)
+    leads_on(events + more[..more.size - 1], last, before, after, after)
+    prove events + more[..more.size - 1] + [last] == events + more
   }
 }
 
@@ -249,6 +290,13 @@ proof fn held_of_copies(date: Date, units: Int) {
   claim copies(date, units).size == units
 
   if units > 0 { held_of_copies(date, units - 1) }
+}
+
+pub proof fn count_of_copies(date: Date, units: Int, other: Date) {
+  require units >= 0
+  claim copies(date, units).count_of(other) == if other == date { units } else { 0 }
+
+  if units > 0 { count_of_copies(date, units - 1, other) }
 }
 
 proof fn held_of_found(found: [Goods], choice: Choice) {

@@ -1,0 +1,92 @@
+// A check's events say what the stocker saw and did.
+part of shelf_check
+
+spec fn waste_events(counts: [DateCount]) -> [Event] {
+  last = counts.last() else return []
+  earlier = waste_events(counts[..counts.size - 1])
+  if last.wasted == 0 {
+    earlier
+  } else {
+    earlier + [Event.wasted(Goods { date: last.date, units: last.wasted })]
+  }
+}
+
+spec fn count_events(check: Check) -> [Event] {
+  if check.is_full {
+    [Event.fully_counted(FullCount { found: check.counts.map(count => count.found()) })]
+  } else {
+    check.counts.map(count => Event.counted(count.found()))
+  }
+}
+
+spec fn thrown_away(counts: [DateCount]) -> [Date] {
+  last = counts.last() else return []
+  shelf.copies(last.date, last.wasted) + thrown_away(counts[..counts.size - 1])
+}
+
+// These are the packages that the stocker left on the shelf.
+spec fn Check.is_true_of(self, left: [Date]) -> Bool {
+  (every count in @counts { left.count(date => date == count.date) == count.units })
+    and if @is_full {
+      every date in left {
+        any count in @counts { count.date == date }
+      }
+    }
+}
+
+// So the limits go on holding what's really there, by `a_history_keeps_the_truth`.
+pub proof fn a_true_check_has_true_events(check: Check, left: [Date]) {
+  require are_distinct(check.counts), check.is_true_of(left)
+  claim shelf.leads_to(check.events(), left + thrown_away(check.counts), left)
+
+  spec before = left + thrown_away(check.counts)
+  waste_is_true(check.counts, left)
+  if check.is_full { all_is_counted(check, left) }
+  prove every event in count_events(check) { event.is_true_of(left, left) }
+  shelf.leads_on_in_place(waste_events(check.counts), count_events(check), before, left)
+}
+
+proof fn waste_is_true(counts: [DateCount], left: [Date]) {
+  claim shelf.leads_to(waste_events(counts), left + thrown_away(counts), left)
+
+  if counts.last() is some(last) {
+    spec earlier = counts[..counts.size - 1]
+    spec middle = left + shelf.copies(last.date, last.wasted)
+    waste_is_true(earlier, middle)
+    prove left + thrown_away(counts) == middle + thrown_away(earlier)
+    if last.wasted > 0 {
+      spec event = Event.wasted(Goods { date: last.date, units: last.wasted })
+      shelf.leads_on(waste_events(earlier), event, left + thrown_away(counts), middle, left)
+    }
+  } else {
+    shelf.nothing_leads_nowhere(left)
+  }
+}
+
+proof fn all_is_counted(check: Check, left: [Date]) {
+  require are_distinct(check.counts), check.is_true_of(left), check.is_full
+  claim is_permutation(left, shelf.packages_of(check.counts.map(count => count.found())))
+
+  spec packages = shelf.packages_of(check.counts.map(count => count.found()))
+  prove every date: Date { left.count_of(date) == packages.count_of(date) } by {
+    found_once(check.counts, date)
+  }
+}
+
+proof fn found_once(counts: [DateCount], date: Date) {
+  require are_distinct(counts)
+
+  spec units = shelf.packages_of(counts.map(count => count.found())).count_of(date)
+  claim every count in counts {
+    if count.date == date { units == count.units }
+  }
+
+  claim units == 0 or any count in counts { count.date == date }
+
+  if counts.last() is some(last) {
+    found_once(counts[..counts.size - 1], date)
+    shelf.count_of_copies(last.date, last.units, date)
+    prove counts.map(count => count.found())[..counts.size - 1]
+      == counts[..counts.size - 1].map(count => count.found())
+  }
+}
