@@ -6,7 +6,7 @@
 import json { Json }
 import time { Date }
 
-part proofs/rank, proofs/packages
+part proofs/rank, proofs/packages, proofs/counts
 
 pub type Count = Int where 0 <= it
 
@@ -340,6 +340,8 @@ pub fn Shelf.after_events(self, events: [Event]) -> Shelf {
     if is_gone_after(events, date, @most(date) == 0) { result.most(date) == 0 }
   }
 
+  claim result.believes(events)
+
   var next = copy self
   for at, event in events {
     invariant next.is_right_after_events(self, events, at)
@@ -347,7 +349,10 @@ pub fn Shelf.after_events(self, events: [Event]) -> Shelf {
       if is_gone_after(events[..at], date, @most(date) == 0) { next.most(date) == 0 }
     }
 
+    invariant next.believes(events[..at])
+
     proof one_more_event(self, events, at, next)
+    proof one_more_belief(events[..at + 1], next)
     next = next.after_event(event)
   }
 

@@ -46,6 +46,62 @@ pub proof fn a_true_check_has_true_events(check: Check, left: [Date]) {
   shelf.leads_on_in_place(waste_events(check.counts), count_events(check), before, left)
 }
 
+// True or not, a check is believed. No date's count or waste undoes another's.
+pub proof fn a_check_sets_its_dates(check: Check, stock: Shelf, count: DateCount) {
+  require are_distinct(check.counts), check.counts.has(count)
+
+  spec after = stock.after_events(check.events())
+  claim after.least(count.date) == count.units and after.most(count.date) == count.units
+
+  spec events = check.events()
+  if check.is_full {
+    counted_once(check.counts, count.date)
+    prove shelf.last_count(events, count.date) is some(units) and units == count.units
+  } else {
+    last_count_is_its_own(waste_events(check.counts), check.counts, count)
+  }
+
+  shelf.belief_sets_limits(after, events, count.date)
+}
+
+pub proof fn a_full_check_leaves_nothing_else(check: Check, stock: Shelf, date: Date) {
+  require are_distinct(check.counts),
+    check.is_full,
+    every count in check.counts { count.date != date }
+  claim stock.after_events(check.events()).most(date) == 0
+
+  counted_once(check.counts, date)
+  shelf.belief_sets_limits(stock.after_events(check.events()), check.events(), date)
+}
+
+proof fn last_count_is_its_own(earlier: [Event], counts: [DateCount], count: DateCount) {
+  require are_distinct(counts), counts.has(count)
+
+  spec events = earlier + counts.map(each => Event.counted(each.found()))
+  claim shelf.last_count(events, count.date) is some(units) and units == count.units
+
+  spec rest = counts[..counts.size - 1]
+  prove events[..events.size - 1] == earlier + rest.map(each => Event.counted(each.found()))
+  if counts[counts.size - 1] != count { last_count_is_its_own(earlier, rest, count) }
+}
+
+proof fn counted_once(counts: [DateCount], date: Date) {
+  require are_distinct(counts)
+
+  spec units = shelf.units_of(counts.map(count => count.found()), date)
+  claim every count in counts {
+    if count.date == date { units == count.units }
+  }
+
+  claim units == 0 or any count in counts { count.date == date }
+
+  if not counts.is_empty() {
+    counted_once(counts[..counts.size - 1], date)
+    prove counts.map(count => count.found())[..counts.size - 1]
+      == counts[..counts.size - 1].map(count => count.found())
+  }
+}
+
 proof fn waste_is_true(counts: [DateCount], left: [Date]) {
   claim shelf.leads_to(waste_events(counts), left + thrown_away(counts), left)
 
@@ -69,24 +125,7 @@ proof fn all_is_counted(check: Check, left: [Date]) {
 
   spec packages = shelf.packages_of(check.counts.map(count => count.found()))
   prove every date: Date { left.count_of(date) == packages.count_of(date) } by {
-    found_once(check.counts, date)
-  }
-}
-
-proof fn found_once(counts: [DateCount], date: Date) {
-  require are_distinct(counts)
-
-  spec units = shelf.packages_of(counts.map(count => count.found())).count_of(date)
-  claim every count in counts {
-    if count.date == date { units == count.units }
-  }
-
-  claim units == 0 or any count in counts { count.date == date }
-
-  if counts.last() is some(last) {
-    found_once(counts[..counts.size - 1], date)
-    shelf.count_of_copies(last.date, last.units, date)
-    prove counts.map(count => count.found())[..counts.size - 1]
-      == counts[..counts.size - 1].map(count => count.found())
+    counted_once(check.counts, date)
+    shelf.count_of_found(check.counts.map(count => count.found()), date)
   }
 }

@@ -292,11 +292,20 @@ proof fn held_of_copies(date: Date, units: Int) {
   if units > 0 { held_of_copies(date, units - 1) }
 }
 
-pub proof fn count_of_copies(date: Date, units: Int, other: Date) {
+proof fn count_of_copies(date: Date, units: Int, other: Date) {
   require units >= 0
   claim copies(date, units).count_of(other) == if other == date { units } else { 0 }
 
   if units > 0 { count_of_copies(date, units - 1, other) }
+}
+
+pub proof fn count_of_found(found: [Goods], date: Date) {
+  claim packages_of(found).count_of(date) == units_of(found, date)
+
+  if found.last() is some(last) {
+    count_of_found(found[..found.size - 1], date)
+    count_of_copies(last.date, last.units, date)
+  }
 }
 
 proof fn held_of_found(found: [Goods], choice: Choice) {
