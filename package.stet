@@ -8,4 +8,5 @@ limits src/main.stet
   // One file says which rows a statement can reach. Plain SQL can reach any.
   only src/access may use server/tables
   only src/batches may use src/ledger.Locked.record
+  only src/sales may use src/ledger.Locked.sell
   nobody may use db.unchecked

@@ -20,6 +20,11 @@ import ./sales
 import ./stock
 
 fn add_routes(edit router: http.Router<Text>) {
+  // No route lets a stranger write, including any that's added later.
+  claim before http.Router.adds(_, route, _) {
+    route.entry is :credential | :staff or not route.writes
+  }
+
   accounts.add_routes(edit router)
   products.add_routes(edit router)
   stock.add_routes(edit router)

@@ -30,6 +30,11 @@ const clock_tolerance = 5m
 data Recorded is Json { is_repeat: Bool, untracked: List<Int> }
 
 fn record_sale(_: Till, edit tx: Tx, sale: Sale) -> Recorded {
+  // Goods are only taken off for a receipt that's new, and as of when they were sold.
+  claim before ledger.Locked.sell(_, _, _, sold_at) {
+    sold_at == sale.sold_at and any add_receipt(_, added) returned true { added == sale }
+  }
+
   if sale.sold_at is some(at) and at > Clock.now() + clock_tolerance {
     fail error.with_field(error.bad_request("is in the future"), "sold_at")
   }
