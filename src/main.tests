@@ -4,11 +4,13 @@ import json
 import keys { FakeKeys }
 import sql
 import tasks
+import time
 import server/access_test { Customer }
 import server/db { Schema }
 import server/request_search
-import server/scenarios { Reply, TestClient, anonymous, as_user, kill, start, wait }
+import server/scenarios { Reply, TestClient, anonymous, as_user, kill, move_clock, start, wait }
 import server/test_db
+import ./shelf { Event, FullCount, Goods, Shelf }
 
 with scenarios
 
@@ -233,6 +235,15 @@ fn post_check(sku: Str, counts: [(Int, Int)], is_full: Bool = false) -> Reply {
   admin().post("/products/{sku}/checks", "\{\"is_full\":{is_full},\"counts\":[{items}]}")
 }
 
+// Each count is a day, the units that are left, and the units that were wasted.
+fn post_check_with_waste(sku: Str, counts: [(Int, Int, Int)], is_full: Bool) -> Reply {
+  items = counts.map(((day, units, wasted)) => {
+    json.object().put("date", march(day)).put("units", units).put("wasted", wasted).finish()
+  })
+
+  admin().post("/products/{sku}/checks", "\{\"is_full\":{is_full},\"counts\":[{items.join(",")}]}")
+}
+
 fn needs_full_count(sku: Str) -> Bool {
   admin().get("/products/{sku}/stock").json_at("needs_full_count") == "true"
 }
@@ -359,9 +370,13 @@ test "a check counts some date, and none twice" {
 
 // ## Late sales
 
-fn post_sale_at(receipt: Str, sold_at: Moment, units: Int) -> Reply {
-  body = sale(receipt, [("milk", units)]).trim_suffix("}")
+fn post_lines_at(receipt: Str, sold_at: Moment, lines: [(Str, Int)]) -> Reply {
+  body = sale(receipt, lines).trim_suffix("}")
   admin().post("/sales", "{body},\"sold_at\":\"{sold_at}\"}")
+}
+
+fn post_sale_at(receipt: Str, sold_at: Moment, units: Int) -> Reply {
+  post_lines_at(receipt, sold_at, [("milk", units)])
 }
 
 // A moment that's after all that has been recorded, and before what comes next.
@@ -614,6 +629,7 @@ type Action =
   | give_back(Day)
   | count(Day)
   | count_all
+  | waste_and_count(Day, Few, Day)
 
 type Actions = List<Action> where it.size <= 14
 
@@ -664,6 +680,12 @@ fn Store.act(edit self, action: Action) {
       expect admin().post("/products/milk/returns", goods(day, 1)).status() == 201
     }
     :count(day) => expect post_check("milk", [(day, @units[day])]).status() == 201
+    :waste_and_count(day, wanted, other) => {
+      wasted = @take_up_to(day, wanted)
+      var counts: List<(Int, Int, Int)> = [(day, @units[day], wasted)]
+      if other != day { counts.insert(0, (other, @units[other], 0)) }
+      expect post_check_with_waste("milk", counts, is_full: false).status() == 201
+    }
     :count_all => {
       counts = [1, 2, 3].map(day => (day, @units[day])).filter(((_, units)) => units > 0)
       expect post_check("milk", counts, is_full: true).status() == 201
@@ -680,7 +702,8 @@ fn Store.expect_records_fit(self, edit gone: Set<Int>, action: Action) {
     day = batches.text_at("items.{i}.date").last_bytes(2).to_int() else panic("it's a date")
     is_gone = batches.json_at("items.{i}.confirmed_gone_at") != "null"
     if action == :give_back(day) { _ = gone.swap_remove(id) }
-    if action == :count(day) or action == :count_all {
+    is_in_check = action is :waste_and_count(one, _, other) and (day == one or day == other)
+    if action == :count(day) or action == :count_all or is_in_check {
       if @units[day] == 0 { gone.add(id) }
     }
 
@@ -710,6 +733,380 @@ test "the limits hold what's really there, and what's due is listed" (actions: A
       store.expect_records_fit(edit gone, action)
     }
   })
+}
+
+// ## A whole store
+// Several products, aisles, stockers and days. The model gives a Shelf each thing in the order that
+// it really happened, and works out the batches and the lists from that, with no SQL or history.
+
+type Sku = eggs | ham | milk
+type AisleName = dairy | deli
+type Stocker = ann | bo
+type Notice = Int where 0 <= it <= 2
+
+// What a check does about one date. A full check counts those that it would skip, if any are there.
+type Look = skip | count | waste_one | waste_all
+
+type Step =
+  | deliver(Sku, Day, Few)
+  | deliver_unrecorded(Sku, Day)
+  | buy(Sku, Day, Few)
+  | buy_at_offline_till(Sku, Day, Few)
+  | buy_each_at_offline_till(Day)
+  | reconnect_till
+  | steal(Sku, Day)
+  | waste(Sku, Day, Few)
+  | give_back(Sku, Day)
+  | check(Sku, [Look; 3], Bool)
+  | next_day
+  | change(Sku, AisleName, Notice)
+  | assign(AisleName, Stocker?)
+
+type Steps = List<Step> where it.size <= 16
+
+// A sale has the number of its receipt.
+type Happening = recorded(Event) | sold(Int, shelf.Count)
+
+// The model's dates are the 2nd to the 4th of March, so none is due at first without notice.
+fn march_date(day: Day) -> time.Date { time.Date { year: 2027, month: 3, day: day + 1 } }
+fn dated(day: Day, units: shelf.Count) -> Goods { Goods { date: march_date(day), units } }
+
+data ModelBatch { day: Day, is_gone: Bool = false }
+
+data ModelProduct {
+  sku: Sku,
+  aisle: AisleName,
+  cost_cents: Int,
+  notice_days: Int = 1,
+  units: [Int; 4] = [0; 4],  // What's really there, by Day.
+  has_unrecorded_goods: Bool = false,
+  happenings: List<Happening> = [],
+  batches: List<ModelBatch> = [],
+}
+
+fn ModelProduct.take_up_to(edit self, day: Day, wanted: Int) -> shelf.Count {
+  taken = min(wanted, @units[day])
+  @units[day] -= taken
+  taken
+}
+
+fn ModelProduct.latest_batch(self, day: Day) -> Int? {
+  @batches.find_last_where(batch => batch.day == day)
+}
+
+fn ModelProduct.is_gone(self, day: Day) -> Bool {
+  @latest_batch(day) is some(at) and @batches[at].is_gone
+}
+
+fn ModelProduct.set_gone(edit self, day: Day, is_gone: Bool) {
+  if @latest_batch(day) is some(at) {
+    @batches[at].is_gone = is_gone
+  } else if not is_gone {
+    @batches.push(ModelBatch { day })
+  }
+}
+
+fn ModelProduct.record(edit self, path: Str, day: Day, units: Int, event: Event) {
+  expect admin().post("/products/{@sku}/{path}", goods(day + 1, units)).status() == 201
+  @happenings.push(:recorded(event))
+}
+
+fn ModelProduct.check(edit self, looks: [Look; 3], is_full: Bool) {
+  var counts = List<(Day, shelf.Count, shelf.Count)>()
+  for day in 1..=3 {
+    look = looks[day - 1]
+    wasted = @take_up_to(day, match look {
+      :skip | :count => 0
+      :waste_one => 1
+      :waste_all => 99
+    })
+
+    if look != :skip or (is_full and @units[day] > 0) { counts.push((day, @units[day], wasted)) }
+  }
+
+  if counts.is_empty() and not is_full { return }
+  sent: List<(Int, Int, Int)> = counts.map(((day, units, wasted)) => (day + 1, units, wasted))
+  is_refused = counts.any(((day, units, _)) => units > 0 and @is_gone(day))
+  expect post_check_with_waste(@sku.name, sent, is_full).status()
+    == if is_refused { 409 } else { 201 }
+  if is_refused { return }
+
+  for (day, _, wasted) in counts { @happenings.push(:recorded(:wasted(dated(day, wasted)))) }
+  found = counts.map(((day, units, _)) => dated(day, units))
+  if is_full {
+    @happenings.push(:recorded(:fully_counted(FullCount { found })))
+    @has_unrecorded_goods = false
+  } else {
+    for each in found { @happenings.push(:recorded(:counted(each))) }
+  }
+
+  for day in 1..=3 {
+    if is_full or looks[day - 1] != :skip { @set_gone(day, @units[day] == 0) }
+  }
+}
+
+data Receipt { number: Int, sold_at: Moment, lines: List<(Text, Int)> }
+
+data ModelStore {
+  products: List<ModelProduct>,  // By Sku.
+  accounts: List<Account>,       // By Stocker.
+  stockers: Map<AisleName, Stocker> = Map(),
+  today: Int = 1,
+  receipts: Int = 0,
+  unsent: List<Receipt> = [],
+}
+
+fn ModelStore.open() -> ModelStore {
+  var store = ModelStore {
+    products: [
+      ModelProduct { sku: :eggs, aisle: :dairy, cost_cents: 100 },
+      ModelProduct { sku: :ham, aisle: :deli, cost_cents: 250 },
+      ModelProduct { sku: :milk, aisle: :dairy, cost_cents: 100 },
+    ],
+    accounts: Stocker.all.map(stocker => add_account(stocker.name, :stocker)),
+  }
+
+  for each in store.products {
+    _ = post_product(admin(), each.sku.name, each.aisle.name, each.cost_cents)
+  }
+
+  deliveries: List<(Sku, Day)> = [
+    (:eggs, 3),
+    (:eggs, 2),
+    (:ham, 2),
+    (:ham, 3),
+    (:milk, 1),
+    (:milk, 2),
+  ]
+  for (sku, day) in deliveries { store.take_step(:deliver(sku, day, 3)) }
+  store
+}
+
+fn ModelStore.check_out(edit self, skus: [Sku], day: Day, wanted: Int) -> Receipt? {
+  @receipts += 1
+  var receipt = Receipt { number: @receipts, sold_at: quiet_moment(), lines: [] }
+  for sku in skus {
+    edit product = @products[Int(sku)]
+    units = product.take_up_to(day, wanted)
+    product.happenings.push(:sold(receipt.number, units))
+    if units > 0 { receipt.lines.push((sku.name, units)) }
+  }
+
+  if receipt.lines.is_empty() { none } else { receipt }
+}
+
+fn ModelStore.take_step(edit self, step: Step) {
+  match step {
+    :deliver(sku, day, units) => {
+      edit product = @products[Int(sku)]
+      product.units[day] += units
+      product.record("deliveries", day, units, :delivered(dated(day, units)))
+      if product.is_gone(day) { product.batches.push(ModelBatch { day }) }
+      product.set_gone(day, false)
+    }
+    :deliver_unrecorded(sku, day) => {
+      @products[Int(sku)].units[day] += 4
+      @products[Int(sku)].has_unrecorded_goods = true
+    }
+    :buy(sku, day, wanted) => if @check_out([sku], day, wanted) is some(receipt) {
+      sell("r{receipt.number}", sku.name, receipt.lines[0].1)
+    }
+    :buy_at_offline_till(sku, day, wanted) => if @check_out([sku], day, wanted) is some(receipt) {
+      @unsent.push(receipt)
+    }
+    :buy_each_at_offline_till(day) => if @check_out(Sku.all, day, 2) is some(receipt) {
+      @unsent.push(receipt)
+    }
+    :reconnect_till => while not @unsent.is_empty() {
+      receipt = @unsent.swap_remove(0)  // They arrive neither in order nor in reverse.
+      lines = receipt.lines.map(((sku, units)) => (sku[..], units))
+      expect post_lines_at("r{receipt.number}", receipt.sold_at, lines).json_at("untracked") == "[]"
+    }
+    :steal(sku, day) => _ = @products[Int(sku)].take_up_to(day, 1)
+    :waste(sku, day, wanted) => {
+      edit product = @products[Int(sku)]
+      units = product.take_up_to(day, wanted)
+      if units > 0 {
+        product.record("waste", day, units, :wasted(dated(day, units)))
+      }
+    }
+    :give_back(sku, day) => {
+      edit product = @products[Int(sku)]
+      product.units[day] += 1
+      product.record("returns", day, 1, :returned(dated(day, 1)))
+      product.set_gone(day, false)
+    }
+    :check(sku, looks, is_full) => @products[Int(sku)].check(looks, is_full)
+    :next_day => {
+      move_clock(24h)
+      @today += 1
+    }
+    :change(sku, aisle, notice_days) => {
+      edit product = @products[Int(sku)]
+      (product.aisle, product.notice_days) = (aisle, notice_days)
+      details = json.object().put("aisle", aisle.name).put("notice_days", notice_days).finish()
+      expect admin().patch("/products/{sku}", details).status() == 200
+    }
+    :assign(aisle, wanted) => if wanted is some(stocker) {
+      exists = @products.any(product => product.aisle == aisle)
+      expect assign(aisle.name, @accounts[Int(stocker)].id) == if exists { 204 } else { 404 }
+      if exists { @stockers[aisle] = stocker }
+    } else if @stockers.swap_remove(aisle) is not none {
+      expect admin().delete("/aisles/{aisle}/stocker").status() == 204
+    }
+  }
+}
+
+fn ModelStore.shelf_of(self, product: ModelProduct) -> Shelf {
+  var stock = Shelf()
+  for happening in product.happenings {
+    match happening {
+      :recorded(event) => stock.apply(event)
+      :sold(number, units) => if not @unsent.any(each => each.number == number) {
+        stock.sell(units)
+      }
+    }
+  }
+
+  stock
+}
+
+fn possible_days(stock: Shelf) -> List<Day> {
+  days: List<Day> = [1, 2, 3]
+  days.filter(day => stock.limits(march_date(day)).most > 0)
+}
+
+// As `limits_in` shows them.
+fn shown_limits(stock: Shelf, days: [Day]) -> Text {
+  days
+    .map(day => {
+      limits = stock.limits(march_date(day))
+      "{day + 1}:{limits.least}-{limits.most}"
+    })
+    .join(" ")
+}
+
+fn ModelStore.expect_stock(self, product: ModelProduct) {
+  stock = @shelf_of(product)
+  reply = admin().get("/products/{product.sku}/stock")
+  expect limits_in(reply, "batches") == shown_limits(stock, possible_days(stock))
+  expect reply.json_at("needs_full_count") == "{stock.needs_full_count}"
+
+  listed = admin().get("/products/{product.sku}/batches")
+  batches = product.batches.sorted_by(batch => batch.day).reversed()
+  expect limits_in(listed, "items")
+    == batches
+      .map(batch => shown_limits(if batch.is_gone { Shelf() } else { stock }, [batch.day]))
+      .join(" ")
+  for i, batch in batches {
+    expect (listed.json_at("items.{i}.confirmed_gone_at") != "null") == batch.is_gone
+  }
+
+  for day in 1..=3 {
+    most = stock.limits(march_date(day)).most
+    if product.is_gone(day) { expect most == 0 }
+    if not product.has_unrecorded_goods { expect product.units[day] <= most }
+  }
+}
+
+fn ModelStore.is_due(self, product: ModelProduct, day: Day) -> Bool {
+  day + 1 - product.notice_days <= @today
+}
+
+fn ModelStore.list_of(self, aisle: AisleName) -> List<Text> {
+  var items = List<(Int, Int, Text)>()  // They sort by waste, then first date, and then SKU.
+  for product in @products {
+    stock = @shelf_of(product)
+    due = possible_days(stock).filter(day => @is_due(product, day))
+    if product.aisle != aisle or (due.is_empty() and not stock.needs_full_count) { continue }
+
+    limits = stock.limits_of(due.map(day => march_date(day)))
+    cents = (limits.most - (limits.most - limits.least) / 3) * product.cost_cents
+    text = "{product.sku} {shown_limits(stock, due)} {cents} {stock.needs_full_count}"
+    items.push((-cents, possible_days(stock).first() else 99, text))
+  }
+
+  items.sorted().map(item => item.2)
+}
+
+fn items_in(reply: Reply, path: Str) -> List<Text> {
+  List.filled_by(reply.int_at("{path}.size"), i => {
+    field = "{path}.{i}"
+    cents = reply.int_at("{field}.likely_waste_cents")
+    limits = limits_in(reply, "{field}.batches")
+    "{reply.text_at("{field}.sku")} {limits} {cents} {reply.json_at("{field}.needs_full_count")}"
+  })
+}
+
+fn ModelStore.expect_lists(self) {
+  var everyones_items = List<Text>()
+  for stocker in Stocker.all {
+    reply = @accounts[Int(stocker)].client.get("/checklist")
+    aisles = AisleName.all.filter(aisle => {
+      (@stockers.get(aisle) else stocker) == stocker and not @list_of(aisle).is_empty()
+    })
+
+    expect reply.int_at("aisles.size") == aisles.size
+    for i, aisle in aisles {
+      items = items_in(reply, "aisles.{i}.products")
+      expect reply.text_at("aisles.{i}.aisle") == aisle.name and items == @list_of(aisle)
+      everyones_items.append(items)
+    }
+  }
+
+  // Whatever the model makes of the limits, someone is sent to look for goods that are really due.
+  for product in @products {
+    for day in 1..=3 {
+      if product.units[day] > 0 and @is_due(product, day) and not product.has_unrecorded_goods {
+        expect everyones_items.any(
+          item => item.starts_with(product.sku.name) and item.contains(" {day + 1}:")
+        )
+      }
+    }
+  }
+}
+
+fn run_store(steps: [Step]) {
+  with_server(() => {
+    var store = ModelStore.open()
+    for step in steps + [:reconnect_till] {
+      store.take_step(step)
+      store.expect_lists()
+    }
+
+    for product in store.products { store.expect_stock(product) }
+  })
+}
+
+test "a whole store's stock and lists agree with a plain model" (steps: Steps) {
+  set_time_limit(5m)
+  run_store(steps)
+}
+
+// Generated steps seldom put this much on one product.
+test "late sales on both sides of checks, waste and a return agree with the model" {
+  run_store([
+    :assign(:dairy, :ann),
+    :assign(:deli, :bo),
+    :buy_each_at_offline_till(2),
+    :deliver(:milk, 3, 4),
+    :buy_at_offline_till(:milk, 1, 1),
+    :check(:milk, [:waste_all, :count, :skip], false),
+    :buy_at_offline_till(:milk, 3, 2),
+    :next_day,
+    :buy(:milk, 3, 1),
+    :give_back(:milk, 1),
+    :buy_at_offline_till(:ham, 3, 1),
+    :waste(:ham, 2, 1),
+    :reconnect_till,
+    :buy(:milk, 2, 1),
+    :change(:eggs, :deli, 2),
+    :deliver_unrecorded(:ham, 1),
+    :buy(:ham, 1, 4),
+    :check(:eggs, [:skip, :waste_all, :waste_one], true),
+    :deliver(:eggs, 2, 1),
+    :assign(:deli, none),
+  ])
 }
 
 // ## Odd input
