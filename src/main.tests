@@ -416,6 +416,49 @@ test "a late sale can't have come from a later delivery, and later sales still c
   })
 }
 
+test "late sales that race with a check, a delivery and each other all land where they belong" {
+  with_milk(() => {
+    for day in [3, 5] { deliver("milk", day, 10) }
+    before_check = quiet_moment()
+    first = each(0..5)
+    statuses = simulate(only: [], () => tasks.map_index(5, i => {
+      reply = match (first + i) % 5 {
+        0 => post_sale_at("r1", before_check, 8)
+        1 => post_check_with_waste("milk", [(3, 0, 4)], is_full: false)
+        2 => post_sale_at("r2", before_check, 3)
+        3 => admin().post("/products/milk/deliveries", goods(7, 6))
+        else => post_sale_at("r1", before_check, 8)
+      }
+
+      reply.status()
+    }))
+
+    expect statuses.sorted() == [200, 200, 200, 201, 201]
+    expect batches_of("milk") == "7:6-6 5:5-5 3:0-0" and not needs_full_count("milk")
+  })
+}
+
+test "a return that races with a check leaves the batch and the shelf in agreement" {
+  with_milk(() => {
+    deliver("milk", 2, 10)
+    first = each(0, 1)
+    _ = simulate(only: [], () => tasks.map_index(2, i => {
+      reply = if i == first {
+        post_check("milk", [(2, 0)])
+      } else {
+        admin().post("/products/milk/returns", goods(2, 1))
+      }
+
+      expect reply.status() == 201
+    }))
+
+    is_back = admin().get("/products/milk/history").text_at("items.0.events.0.kind") == "returned"
+    expect dairy_list() == if is_back { "milk 2:1-1" } else { "" }
+    expect (admin().get("/products/milk/batches").json_at("items.0.confirmed_gone_at") == "null")
+      == is_back
+  })
+}
+
 test "a sale can't be in the future, and one from before the product was added is passed over" {
   with_milk(() => {
     deliver("milk", 3, 10)
@@ -1123,6 +1166,22 @@ test "dates at the ends of the calendar are kept or refused, and never break a l
     }
 
     expect dairy_list() == "milk 0001-01-01:1-1"
+  })
+}
+
+test "a sale from the start of the calendar is passed over, and one from its end is refused" {
+  with_milk(() => {
+    deliver("milk", 3, 10)
+    for (sold_at, status) in [
+      ("0000-01-01T00:00:00Z", 200),
+      ("0001-01-01T00:00:00+14:00", 200),
+      ("9999-12-31T23:59:59Z", 400),
+    ] {
+      body = sale(sold_at, [("milk", 1)]).trim_suffix("}")
+      expect admin().post("/sales", "{body},\"sold_at\":\"{sold_at}\"}").status() == status
+    }
+
+    expect stock_of("milk") == "3:10-10"
   })
 }
 
