@@ -344,11 +344,10 @@ pub fn Shelf.after_events(self, events: [Event]) -> Shelf {
 
   var next = copy self
   for at, event in events {
+    // The shelf is right about the events so far.
     invariant next.is_right_after_events(self, events, at)
-    invariant every date: Date {
-      if is_gone_after(events[..at], date, @most(date) == 0) { next.most(date) == 0 }
-    }
 
+    // It has each date that they counted at its last count.
     invariant next.believes(events[..at])
 
     proof one_more_event(self, events, at, next)

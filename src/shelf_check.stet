@@ -27,7 +27,6 @@ pub fn Check.repeats_a_date(self) -> Bool {
 
   var seen = Set<Date>()
   for at, count in @counts {
-    invariant are_distinct(@counts[..at])
     invariant every date: Date {
       seen.has(date) == any each in @counts[..at] { each.date == date }
     }

@@ -56,7 +56,6 @@ pub proof fn a_check_sets_its_dates(check: Check, stock: Shelf, count: DateCount
   spec events = check.events()
   if check.is_full {
     counted_once(check.counts, count.date)
-    prove shelf.last_count(events, count.date) is some(units) and units == count.units
   } else {
     last_count_is_its_own(waste_events(check.counts), check.counts, count)
   }
@@ -69,9 +68,6 @@ pub proof fn a_full_check_leaves_nothing_else(check: Check, stock: Shelf, date: 
     check.is_full,
     every count in check.counts { count.date != date }
   claim stock.after_events(check.events()).most(date) == 0
-
-  counted_once(check.counts, date)
-  shelf.belief_sets_limits(stock.after_events(check.events()), check.events(), date)
 }
 
 proof fn last_count_is_its_own(earlier: [Event], counts: [DateCount], count: DateCount) {
@@ -81,7 +77,6 @@ proof fn last_count_is_its_own(earlier: [Event], counts: [DateCount], count: Dat
   claim shelf.last_count(events, count.date) is some(units) and units == count.units
 
   spec rest = counts[..counts.size - 1]
-  prove events[..events.size - 1] == earlier + rest.map(each => Event.counted(each.found()))
   if counts[counts.size - 1] != count { last_count_is_its_own(earlier, rest, count) }
 }
 
@@ -95,11 +90,7 @@ proof fn counted_once(counts: [DateCount], date: Date) {
 
   claim units == 0 or any count in counts { count.date == date }
 
-  if not counts.is_empty() {
-    counted_once(counts[..counts.size - 1], date)
-    prove counts.map(count => count.found())[..counts.size - 1]
-      == counts[..counts.size - 1].map(count => count.found())
-  }
+  if not counts.is_empty() { counted_once(counts[..counts.size - 1], date) }
 }
 
 proof fn waste_is_true(counts: [DateCount], left: [Date]) {
@@ -109,7 +100,6 @@ proof fn waste_is_true(counts: [DateCount], left: [Date]) {
     spec earlier = counts[..counts.size - 1]
     spec middle = left + shelf.copies(last.date, last.wasted)
     waste_is_true(earlier, middle)
-    prove left + thrown_away(counts) == middle + thrown_away(earlier)
     if last.wasted > 0 {
       spec event = Event.wasted(Goods { date: last.date, units: last.wasted })
       shelf.leads_on(waste_events(earlier), event, left + thrown_away(counts), middle, left)

@@ -31,7 +31,6 @@ pub proof fn a_history_keeps_the_truth(entries: [Entry], periods: [Period], at: 
   }
 
   an_entry_keeps_the_truth(entries, periods, at)
-  sales_keep_the_truth(entries[at], periods[at])
 }
 
 proof fn an_entry_keeps_the_truth(entries: [Entry], periods: [Period], at: Int) {
@@ -45,35 +44,7 @@ proof fn an_entry_keeps_the_truth(entries: [Entry], periods: [Period], at: Int) 
   if at > 0 {
     an_entry_keeps_the_truth(entries, periods, at - 1)
     prove entries[at].follows(entries[at - 1])
-    sales_keep_the_truth(entries[at - 1], periods[at - 1])
-    events_keep_the_truth(
-      entries[at - 1].final_shelf(),
-      entries[at].events,
-      periods[at - 1].end,
-      periods[at].start,
-    )
   }
-}
-
-proof fn sales_keep_the_truth(entry: Entry, period: Period) {
-  require entry.shelf.covers(period.start),
-    shelf.lost_at_least(period.start, period.end, entry.sold_after)
-  claim entry.final_shelf().covers(period.end)
-  claim if entry.shelf.accounts_for(period.start)
-      and period.start.size - period.end.size == entry.sold_after {
-    entry.final_shelf().accounts_for(period.end)
-  }
-
-  spec before = shelf.Packages { dates: period.start }
-  spec after = shelf.Packages { dates: period.end }
-  prove entry.shelf.covers(before.dates)
-    and shelf.lost_at_least(before.dates, after.dates, entry.sold_after)
-}
-
-proof fn events_keep_the_truth(stock: Shelf, events: [Event], before: [Date], after: [Date]) {
-  require stock.covers(before), shelf.leads_to(events, before, after)
-  claim stock.after_events(events).covers(after)
-  claim if stock.accounts_for(before) { stock.after_events(events).accounts_for(after) }
 }
 
 // ## Gone stays gone
@@ -99,7 +70,6 @@ proof fn an_entry_keeps_it_gone(entries: [Entry], at: Int, date: Date) {
 
   if at > 0 {
     an_entry_keeps_it_gone(entries, at - 1, date)
-    prove entries[at].follows(entries[at - 1])
     being_gone_before_only_helps(entries[at].events, date)
   }
 }

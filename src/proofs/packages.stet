@@ -63,8 +63,6 @@ pub proof fn a_sale_keeps_the_truth(
   claim lost_at_least(before, after, units)
   claim shelf.after_sale(units).covers(after)
   claim if shelf.accounts_for(before) { shelf.after_sale(units).accounts_for(after) }
-
-  held_of_all(before)
 }
 
 pub proof fn theft_keeps_the_upper_limits(
@@ -178,7 +176,6 @@ pub proof fn leads_on_in_place(events: [Event], more: [Event], before: [Date], a
   if more.last() is some(last) {
     leads_on_in_place(events, more[..more.size - 1], before, after)
     leads_on(events + more[..more.size - 1], last, before, after, after)
-    prove events + more[..more.size - 1] + [last] == events + more
   }
 }
 
@@ -247,8 +244,6 @@ proof fn held_is_at_most_all() {
   claim every packages: Packages {
     held(packages.dates, all_dates()) == packages.dates.size
       and every choice: Choice { held(packages.dates, choice) <= packages.dates.size }
-  } by {
-    held_of_all(packages.dates)
   }
 }
 
