@@ -57,15 +57,38 @@ Bodies are JSON, and a `date` is a last selling date. Each account is a `till`, 
 - **Other lists come in pages,** as `{items, next}`. Pass `next` as `?after=`. A check list is always whole.
 
 ## What's proved, and what's tested
-These are proved of the code that works out one product's limits and one aisle's list:
+### Proved
+The proofs are about the code that works out limits and lists, for calls that return. They stop at the database: they don't say what a SQL statement reads or writes.
+
+**One product's limits** (src/shelf.stet, src/replay.stet)
 - A batch's lower limit never exceeds its upper limit, and both are whole numbers that aren't negative.
-- If deliveries, returns, sales, waste and counts are true and in order, there's never more of a date than its upper limit, whichever packages were bought or stolen. If none was stolen, there's never less than its lower limit. A true full count puts both right, whatever came before.
-- A date's upper limit only rises when its goods are delivered, returned or counted, and a count sets it to what was counted.
-- Of the products that were found for an aisle, every batch whose upper limit is above 0, and whose date is within its notice or has passed, is on the list. So is each product that needs a full count. The list is in order of its likely waste.
+- If what was recorded is true, there's never more of a date than its upper limit, through a history of any length. That holds whichever packages were bought or stolen, and while some sales haven't arrived. Once all have, and if nothing was stolen, there's never less than its lower limit. A true full count puts both right, whatever came before.
+- A sale is added once, to the entry of the history that it follows, and each later shelf is worked out again. So it leaves the same limits however late it is. Finding that entry, and saving the later ones, are only tested.
+- A date's upper limit only rises when its goods are delivered, returned or counted. Once a check has found none, it stays at 0 until one of those happens, whatever sales arrive.
+- A sale or an employee's record saves the shelf that this code worked out (src/ledger.stet).
 
-The database checks on every write that a batch confirmed gone only comes back with a return, and that an aisle's stocker is a current employee.
+**A check** (src/shelf_check.stet)
+- A true check, with any waste and any number of dates, is a true record in the sense above.
+- True or not, a check that's accepted sets both limits of each of its dates to what was counted. A full check sets every other date's upper limit to 0.
 
-The rest is only tested:
-- That the limits are the tightest possible, against a model that lists every shelf that could have come about.
-- Saving shelves, finding an aisle's products and a stocker's aisles, showing a gone batch as empty, and putting late sales in order. One test does those against a shelf whose real contents it knows.
-- The estimate of likely waste, the roles, retries, restarts and races. test/largest.py runs two copies of the built server, with racing tills and the largest requests.
+**One aisle's list,** of the products that were found for it (src/checklist.stet)
+- It has every batch whose upper limit is above 0, and whose date is within its notice or has passed, and each product that needs a full count. It has nothing else, and has each of those once.
+- Each batch has its shelf's limits. A product's likely waste is two thirds of the way from the least to the most of its listed batches together, rounded up and valued at cost. If it has a batch, that's at least one unit, and at least as many as are sure to be there.
+- The most likely waste comes first.
+- A product's earliest date and `needs_full_count` are enough to say whether it belongs on a list. The query that searches by them is only tested.
+
+**Routes**
+- A sale only takes goods off after its receipt was found to be new. The statement that finds that out is only tested.
+- Every route that writes needs a signed-in caller. Which roles it lets in is only tested.
+
+### Checked by the database, on each write
+- A batch that was confirmed gone only comes back with a return. It can't be deleted, and only a delivery can begin another with its date.
+- A shelf never holds a date whose batches are all gone. So stock and check lists can't show one, and the 0 that's shown for a gone batch hides nothing. This relies on each writer locking the product first.
+- The two columns by which a list finds a product never hide its earliest date, or that it needs a full count.
+- An aisle's stocker is a current employee.
+
+### Only tested
+- That the limits are the tightest possible, and when a product comes to need a full count. A model lists every shelf that could have come about.
+- The SQL: saving shelves and batches, marking a batch gone, placing a late sale, and finding an aisle's products and a stocker's aisles. One test does those for a shelf whose real contents it knows. Another compares the stock and the stockers' lists with a plain model, for a store with several products, aisles, notices, stockers and days.
+- Adding up a receipt's lines, today's date, the order of products whose likely waste is the same, and copying limits into the replies for stock and batches.
+- The roles, retries, restarts and races. test/largest.py runs two copies of the built server, with racing tills and the largest requests.
