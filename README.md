@@ -64,7 +64,7 @@ The proofs are about the code that works out limits and lists, for calls that re
 - A batch's lower limit never exceeds its upper limit, and both are whole numbers that aren't negative.
 - If what was recorded is true, there's never more of a date than its upper limit, through a history of any length. That holds whichever packages were bought or stolen, and while some sales haven't arrived. Once all have, and if nothing was stolen, there's never less than its lower limit. A true full count puts both right, whatever came before.
 - A sale is added once, to the entry of the history that it follows, and each later shelf is worked out again. So it leaves the same limits however late it is. Finding that entry, and saving the later ones, are only tested.
-- A date's upper limit only rises when its goods are delivered, returned or counted. Once a check has found none, it stays at 0 until one of those happens, whatever sales arrive.
+- From one step of a history to the next, a date's upper limit only rises when its goods are delivered, returned or counted. Once a check has found none, it stays at 0 until one of those happens, whatever sales arrive.
 - A sale or an employee's record saves the shelf that this code worked out (src/ledger.stet).
 
 **A check** (src/shelf_check.stet)
