@@ -63,6 +63,19 @@ test "a closed account can't sign in or get a token, and the admin's can't be cl
   })
 }
 
+test "a manager who has left can't come back as the admin" {
+  with_server(() => {
+    mia = add_account("mia", :manager)
+    reply = mia.client.post("/accounts/{access.admin_id}/token", "")
+    expect admin().delete("/accounts/{mia.id}").status() == 204
+    if reply.status() == 201 {
+      expect with_token("mia", reply.text_at("token")).get("/accounts").status() == 401
+    }
+
+    expect reply.status() == 409 and admin().get("/accounts").status() == 200
+  })
+}
+
 // ## Products
 
 fn post_product(
