@@ -76,6 +76,48 @@ test "a manager who has left can't come back as the admin" {
   })
 }
 
+// The first account is the admin's.
+type Holder = Int where 0 <= it <= 2
+type AccountStep = replace_token(Holder) | close(Holder)
+type AccountSteps = List<AccountStep> where it.size <= 6
+
+test "an open account has just one token that works, and a closed one has none" (
+  steps: AccountSteps,
+) {
+  with_server(() => {
+    var accounts = [
+      Account { id: access.admin_id, client: admin() },
+      add_account("mia", :manager),
+      add_account("ann", :stocker),
+    ]
+    var ended = List<TestClient>(), closed = Set<Holder>()
+    for step in steps {
+      match step {
+        :replace_token(holder) => {
+          edit account = accounts[holder]
+          reply = admin().post("/accounts/{account.id}/token", "")
+          if holder > 0 {
+            expect reply.status() == if closed.has(holder) { 404 } else { 201 }
+          }
+
+          if reply.status() == 201 {
+            ended.push(replace(edit account.client, with_token("new", reply.text_at("token"))))
+          }
+        }
+        :close(holder) => if admin().delete("/accounts/{accounts[holder].id}").status() == 204 {
+          closed.add(holder)
+        }
+      }
+
+      for client in ended { expect client.get("/products").status() == 401 }
+      for holder, account in accounts {
+        expect account.client.get("/products").status()
+          == if closed.has(holder) { 401 } else { 200 }
+      }
+    }
+  })
+}
+
 // ## Products
 
 fn post_product(
