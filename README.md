@@ -47,7 +47,7 @@ Bodies are JSON, and a `date` is a last selling date. Each account is a `till`, 
 | `POST /products`, `PATCH /products/:sku` | manager | `{sku, name, aisle, cost_cents, notice_days?}`. The SKU can't be changed |
 | `PUT`, `DELETE /aisles/:aisle/stocker` | manager | `{account_id}` |
 | `GET`, `POST /accounts`, `DELETE /accounts/:id` | manager | `{name, role}` |
-| `POST /accounts/:id/token` | manager | Makes a token, and ends the last one |
+| `POST /accounts/:id/token` | manager | Makes a token, and ends the last one. The admin's is only changed by `ADMIN_TOKEN` |
 | `GET /healthz` | anyone | |
 
 - **A batch is listed** from `notice_days` (1 by default) before its date, for as long as any of it could remain.
@@ -86,6 +86,7 @@ The proofs are about the code that works out limits and lists, for calls that re
 - A shelf never holds a date whose batches are all gone. So stock and check lists can't show one, and the 0 that's shown for a gone batch hides nothing. This relies on each writer locking the product first.
 - The two columns by which a list finds a product never hide its earliest date, or that it needs a full count.
 - An aisle's stocker is a current employee.
+- No token is stored for the admin or a closed account.
 
 ### Only tested
 - That the limits are the tightest possible, and when a product comes to need a full count. A model lists every shelf that could have come about.

@@ -172,5 +172,14 @@ pub Migrations is db.Schema {
               jsonb_build_object('first', first_date)))
         """,
     ),
+    // The admin's account can't be closed, so changing ADMIN_TOKEN has to end all access to it.
+    db.step(
+      "admin_has_no_stored_token",
+      """
+        update account set token_hash = null where id = 1;
+        alter table account
+          add constraint admin_has_no_stored_token check (id <> 1 or token_hash is null)
+        """,
+    ),
   ]
 }

@@ -66,13 +66,20 @@ test "a closed account can't sign in or get a token, and the admin's can't be cl
 test "a manager who has left can't come back as the admin" {
   with_server(() => {
     mia = add_account("mia", :manager)
-    reply = mia.client.post("/accounts/{access.admin_id}/token", "")
+    expect mia.client.post("/accounts/{access.admin_id}/token", "").status() == 409
     expect admin().delete("/accounts/{mia.id}").status() == 204
-    if reply.status() == 201 {
-      expect with_token("mia", reply.text_at("token")).get("/accounts").status() == 401
-    }
+    expect mia.client.get("/accounts").status() == 401 and admin().get("/accounts").status() == 200
+  })
+}
 
-    expect reply.status() == 409 and admin().get("/accounts").status() == 200
+test "the database drops a token that was stored for the admin, and refuses another" {
+  old_tokens: Sql = """
+    update account set token_hash = 'one';
+    insert into account (name, role, token_hash) values ('mia', 'manager', 'two')
+    """
+  test_db.run(main, database.Migrations.steps[..17], inserts: [old_tokens], () => {
+    expect test_db.rows("select name from account where token_hash is not null") == [["mia"]]
+    expect not is_allowed("update account set token_hash = 'three' where id = 1")
   })
 }
 
