@@ -531,6 +531,62 @@ test "a sale can't be in the future, and one from before the product was added i
   })
 }
 
+// ## Requests that wait
+
+// Holds a product's lock for two seconds, as a long receipt might, and meanwhile sends two
+// requests, half a second apart.
+fn while_locked(sku: Text, first: concurrent fn(), second: concurrent fn()) {
+  _ = tasks.map_index(3, i => {
+    _ = tasks.sleep(500ms * i)
+    match i {
+      0 => with db.Pool = db.new_pool(), db.Db = test_db.of_scene() {
+        db.transaction_no_retry(tx => {
+          _ = tx.one<Int>("select id from {access.products()} where sku = {sku} for update")
+          _ = tasks.sleep(2s)
+        })
+      }
+      1 => first()
+      else => second()
+    }
+  })
+}
+
+// A receipt locks its products in the order that they were added, so it gets to eggs first.
+fn with_eggs_and_milk(scene: fn()) {
+  with_server(() => {
+    for sku in ["eggs", "milk"] { _ = post_product(admin(), sku) }
+    deliver("eggs", 20, 10)
+    scene()
+  })
+}
+
+test "a sale that waits isn't taken off a count that came after it" {
+  with_eggs_and_milk(() => {
+    deliver("milk", 1, 2)
+    while_locked(
+      "eggs",
+      () => {
+        expect admin().post("/sales", sale("r1", [("eggs", 1), ("milk", 1)])).status() == 200
+      },
+      () => { expect post_check("milk", [(1, 1)]).status() == 201 },
+    )
+    expect dairy_list() == "milk 1:1-1"
+  })
+}
+
+test "a count that waits isn't taken to include a sale that came after it" {
+  with_milk(() => {
+    for day in [1, 20] { deliver("milk", day, 10) }
+    sell("r1", "milk", 10)
+    while_locked(
+      "milk",
+      () => { expect post_check("milk", [(20, 9)]).status() == 201 },
+      () => { expect post_sale_at("r2", Clock.now(), 1).status() == 200 },
+    )
+    expect dairy_list() == "milk 1:0-1"
+  })
+}
+
 // ## Check lists
 
 // Shows each product and its batches, as in "milk 3:0-10, eggs 2:4-4".
