@@ -587,6 +587,65 @@ test "a count that waits isn't taken to include a sale that came after it" {
   })
 }
 
+fn record_for_milk(event: Event) {
+  reply = match event {
+    :delivered(sent) => admin().post("/products/milk/deliveries", goods(sent.date.day, sent.units))
+    :returned(sent) => admin().post("/products/milk/returns", goods(sent.date.day, sent.units))
+    :wasted(sent) => admin().post("/products/milk/waste", goods(sent.date.day, sent.units))
+    :counted(found) => post_check("milk", [(found.date.day, found.units)])
+    :fully_counted(full) =>
+      post_check("milk", full.found.map(found => (found.date.day, found.units)), is_full: true)
+    :added => panic("milk is already in the catalog")
+  }
+
+  expect reply.status() == 201
+}
+
+type TillClock = unsent | accurate | fast
+
+fn sell_eggs_and_milk(clock: TillClock) {
+  lines: List<(Str, Int)> = [("eggs", 1), ("milk", 2)]
+  reply = match clock {
+    :unsent => admin().post("/sales", sale("both", lines))
+    :accurate => post_lines_at("both", Clock.now(), lines)
+    :fast => post_lines_at("both", Clock.now() + 4m, lines)
+  }
+
+  expect reply.status() == 200
+}
+
+test "a sale and an employee's record count in the order that they came, whichever has to wait" {
+  set_time_limit(5m)
+  with_eggs_and_milk(() => {
+    var model = Shelf()
+    for day in [1, 2] {
+      deliver("milk", day + 1, 4)
+      model.apply(:delivered(dated(day, 4)))
+    }
+
+    event: Event = each(
+      Event.delivered(dated(3, 2)),
+      Event.returned(dated(1, 2)),
+      Event.wasted(dated(1, 3)),
+      Event.counted(dated(2, 3)),
+      Event.fully_counted(FullCount { found: [dated(1, 3), dated(2, 3)] }),
+    )
+    (clock, locked) = (each(TillClock.all), each("eggs", "milk"))
+    is_sale_first = each(false, true)
+    if is_sale_first {
+      while_locked(locked, () => sell_eggs_and_milk(clock), () => record_for_milk(event))
+      model = model.after_sale(2).after_events([event])
+    } else {
+      while_locked(locked, () => record_for_milk(event), () => sell_eggs_and_milk(clock))
+      model = model.after_events([event]).after_sale(2)
+    }
+
+    sold_since = admin().get("/products/milk/history").int_at("items.0.sold_after")
+    expect sold_since == if is_sale_first { 0 } else { 2 }
+    expect stock_of("milk") == shown_limits(model, possible_days(model))
+  })
+}
+
 // ## Check lists
 
 // Shows each product and its batches, as in "milk 3:0-10, eggs 2:4-4".
