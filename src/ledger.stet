@@ -5,6 +5,8 @@
 // belongs.
 //
 // Transactions are read committed, so every change to a product's stock begins by locking its row.
+// That can mean a wait, which mustn't put a sale on the wrong side of a count. So the history goes
+// by SQL's `now()`, which is when the transaction began, by the one clock that all copies share.
 import error
 import json { AsText, Json }
 import sql { Row }
@@ -80,8 +82,7 @@ fn Locked.add_entry(self, edit tx: Tx, account_id: Int, entry: replay.Entry) {
   tx.execute("""
     insert into {access.entries()} (product_id, at, account_id, events, shelf)
     values (
-      {@id}, {Clock.now()}, {account_id}, {AsText(Events { list: entry.events })},
-      {AsText(entry.shelf)})
+      {@id}, now(), {account_id}, {AsText(Events { list: entry.events })}, {AsText(entry.shelf)})
     """)
 }
 
@@ -94,12 +95,12 @@ data Entry is Row { id: Int, events: AsText<Events>, shelf: AsText<Shelf>, sold_
 // The end of a product's history, with the id of each entry's row.
 data Recent { ids: List<Int> = [], entries: List<replay.Entry> = [] }
 
-// The last entry that was made by `moment`, or else by now, and all that came after it.
+// The last entry that was made by now, and by `moment` if there is one, and all that came after it.
 fn Locked.entries_since(self, edit tx: Tx, moment: Moment?) -> Recent {
   entries = access.entries().where("product_id = {@id}")
   rows = tx.all<Entry>("""
     select * from {entries} where id >= (
-      select id from {entries} where {moment}::timestamptz is null or at <= {moment}
+      select id from {entries} where at <= least({moment}::timestamptz, now())
       order by id desc limit 1)
     order by id
     """)
@@ -128,8 +129,8 @@ fn save_entry(edit tx: Tx, id: Int, was: replay.Entry, now: replay.Entry) {
   }
 }
 
-// Takes a sale off the shelf as it was at `sold_at`, or else now, and goes through what has
-// happened since again. Returns false if the product wasn't in the catalog then.
+// Takes a sale off the shelf as it was at `sold_at`, or at the latest when it came here, and goes
+// through what has happened since again. Returns false if the product wasn't in the catalog then.
 pub fn Locked.sell(edit self, edit tx: Tx, units: Count, sold_at: Moment?) -> Bool {
   // The whole sale is added to the entries that were read, once.
   claim replay.with_sale.calls.size <= 1
