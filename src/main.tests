@@ -275,6 +275,14 @@ test "a receipt counts once, even if its reply is lost and it's sent again days 
   })
 }
 
+test "a till whose first reply was lost is still told which lines were passed over" {
+  with_milk(() => {
+    body = sale("r1", [("milk", 1), ("light bulb", 1)])
+    _ = admin().post("/sales", body)
+    expect admin().post("/sales", body).body == `{"is_repeat":true,"untracked":[1]}`
+  })
+}
+
 test "tills that sell at once lose no sale, and repeat none" {
   with_milk(() => {
     _ = post_product(admin(), "eggs")
