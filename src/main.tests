@@ -283,6 +283,32 @@ test "a till whose first reply was lost is still told which lines were passed ov
   })
 }
 
+type Basket = List<Sku> where 1 <= it.size <= 5
+
+test "each copy of a receipt is told what the first passed over, whatever has been added since" (
+  basket: Basket,
+  is_stocked: [Bool; 3],
+) {
+  with_server(() => {
+    for sku in Sku.all {
+      if is_stocked[Int(sku)] { _ = post_product(admin(), sku.name) }
+    }
+
+    var untracked = List<Int>()
+    for at, sku in basket {
+      if not is_stocked[Int(sku)] { untracked.push(at) }
+    }
+
+    body = sale("r1", basket.map(sku => (sku.name, 1)))
+    var replies = tasks.map_index(2, _ => admin().post("/sales", body))
+    for sku in Sku.all { _ = post_product(admin(), sku.name) }
+    replies.push(admin().post("/sales", body))
+
+    expect replies.count(reply => reply.json_at("is_repeat") == "false") == 1
+    for reply in replies { expect reply.json_at("untracked") == json.encode(untracked) }
+  })
+}
+
 test "tills that sell at once lose no sale, and repeat none" {
   with_milk(() => {
     _ = post_product(admin(), "eggs")
