@@ -25,7 +25,7 @@
 - Waste is always accepted, even of a batch that's gone. If it's more than could have remained, the product needs a full count.
 - A batch that was checked and is still there stays on the list, which shows when its product was last checked.
 - Products with the same likely waste are listed by their earliest date, and then by SKU. A stocker's aisles are in order of name, and those with nothing to check are left out.
-- Receipt numbers are unique across the store, for good. The same number on a different sale gets 409. A repeat's `untracked` is always empty.
+- Receipt numbers are unique across the store, for good. The same number on a different sale gets 409. A repeat gets the first reply's `untracked`.
 - A sale may be any amount late, and up to 5 minutes ahead. One from before its product was in the catalog is untracked. One that's ahead, or has no `sold_at`, counts from when it's received here, by the database's clock.
 - Closing an account puts its aisles on everyone's list. The admin's account can't be closed.
 - A SKU or an aisle is 1 to 64 letters, digits, dashes or underscores. A line has up to 100,000 units, a receipt 1,000 lines, and a check 500 dates. A cost is up to 10,000,000 cents, and a notice up to 365 days.

@@ -181,5 +181,9 @@ pub Migrations is db.Schema {
           add constraint admin_has_no_stored_token check (id <> 1 or token_hash is null)
         """,
     ),
+    db.step(
+      "add_untracked_to_receipt",
+      "alter table receipt add untracked bigint[] not null default '\{}'",
+    ),
   ]
 }

@@ -2,6 +2,7 @@
 import error
 import json { Json }
 import sha256
+import sql { Row }
 import server/db { Tx }
 import server/http
 import server/verbs { Verbs }
@@ -39,7 +40,7 @@ fn record_sale(_: Till, edit tx: Tx, sale: Sale) -> Recorded {
     fail error.with_field(error.bad_request("is in the future"), "sold_at")
   }
 
-  if not add_receipt(edit tx, sale) { return Recorded { is_repeat: true, untracked: [] } }
+  if not add_receipt(edit tx, sale) { return reply_to_repeat(edit tx, sale) }
 
   var sold = Map<Text, Int>()
   for line in sale.lines { sold.get_or_insert(line.sku, 0) += line.units }
@@ -55,23 +56,35 @@ fn record_sale(_: Till, edit tx: Tx, sale: Sale) -> Recorded {
     if not tracked.has(line.sku) { untracked.push(at) }
   }
 
+  // A repeat is told the same, even if the catalog has changed by then.
+  if not untracked.is_empty() {
+    tx.must_change(
+      "update {access.receipts()} set untracked = {untracked}::bigint[] where number = {sale.receipt}"
+    )
+  }
+
   Recorded { is_repeat: false, untracked }
 }
 
-// Returns false if this sale has been recorded before. If a twin is running, it waits for that.
+fn Sale.digest(self) -> [u8; 32] { sha256.sha256(json.encode(self)) }
+
+// Returns false if its number has been recorded before. If a twin is running, it waits for that.
 fn add_receipt(edit tx: Tx, sale: Sale) -> Bool {
-  digest = sha256.sha256(json.encode(sale))
   added = tx.execute_and_count("""
-    insert into {access.receipts()} (number, digest) values ({sale.receipt}, {digest})
+    insert into {access.receipts()} (number, digest) values ({sale.receipt}, {sale.digest()})
     on conflict (number) do nothing
     """)
-  if added == 1 { return true }
+  added == 1
+}
 
-  is_same =
-    tx.one<Bool>("select digest = {digest} from {access.receipts()} where number = {sale.receipt}")
-  if is_same != some(true) {
-    fail error.conflict("Another sale has that receipt number.", code: "receipt_reused")
-  }
+data Receipt is Row { untracked: List<Int> }
 
-  false
+fn reply_to_repeat(edit tx: Tx, sale: Sale) -> Recorded {
+  first = tx.one<Receipt>("""
+    select untracked from {access.receipts()}
+    where number = {sale.receipt} and digest = {sale.digest()}
+    """)
+    else fail error.conflict("Another sale has that receipt number.", code: "receipt_reused")
+
+  Recorded { is_repeat: true, untracked: first.untracked }
 }
