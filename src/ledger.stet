@@ -140,6 +140,13 @@ pub fn Locked.sell(edit self, edit tx: Tx, units: Count, sold_at: Moment?) -> Bo
     }
   }
 
+  // It's only passed over if no entry came before it.
+  claim if succeeds and not result {
+    any Locked.entries_since(_, _, moment) returned recent {
+      moment == sold_at and recent.entries.is_empty()
+    }
+  }
+
   // The product is saved with the shelf that they end in.
   claim if succeeds and result { Locked.save returned _ }
   claim before Locked.save(saved, _) {
