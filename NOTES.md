@@ -1,10 +1,14 @@
 # Notes
 
 ## Open questions
-- **Is the back room part of "the shelf"?** We assume so. A count has to include every unit of that date in the store, since deliveries and sales don't say where goods are.
-- **What if a stocker finds goods of a batch that was confirmed gone?** The spec says that it stays gone unless goods are returned. So the count is refused, and the reply says to record a return first.
+- **Should a batch leave the list without anyone looking for it?** We assume so, once its upper limit is 0. That trusts the records, and each of the next five cases can take goods that are still there off the list, with no warning. The alternative is to list each such batch once at its date, until a check confirms it gone. That would cover all but a mistaken count of 0 or full check, and make the lists longer.
+- **Must a till say when it sold?** Not at present. If 2 are delivered, 1 is sold and 1 is counted, and only then does the sale arrive with no `sold_at`, it's taken off twice and the batch leaves the list. A slow clock also does harm, by putting a sale of fresh goods before their delivery. We could require `sold_at`, but can't tell a slow clock from a late sale.
 - **What about goods in a trolley during a count?** We take a unit to leave the shelf when it's scanned. One that's picked up before a count and scanned after it is taken off twice, so count when the aisle's shoppers have paid.
-- **Can staff record things late?** No. A delivery, a return, waste or a check counts from when it's received here, so a delivery has to be recorded before its goods go on sale. Only a sale can say when it happened.
+- **Can staff record things late?** No. A delivery, a return, waste or a check counts from when it's received here, so a delivery has to be recorded before its goods go on sale, and a check sent before any more are sold. Otherwise sales are put down to the wrong date. A full check also confirms gone a delivery that was recorded while the stocker counted. The alternative is for these to say when they happened, as a sale can.
+- **Can a mistyped count be taken back?** Not fully. Say 10 old and 10 fresh are delivered, 10 are sold, and 10 fresh are counted by mistake for 1. The old batch leaves the list, and counting 1 fresh doesn't bring it back, since the other 9 are taken to be stolen. Only a count of the old date, or a full check, does. The alternative is to ask for a full count whenever a count is below the lower limit, which every theft would also set off.
+- **Is the back room part of "the shelf"?** We assume so. A count has to include every unit of that date in the store, since deliveries and sales don't say where goods are. A full check that misses a pallet confirms it gone.
+- **What if a stocker finds goods of a batch that was confirmed gone?** The spec says that it stays gone unless goods are returned. So the count is refused, and the reply says to record a return first.
+- **Do receivers record each case by itself?** We assume not. Arrivals with the same date count separately toward the quota of 1,000, so a long-dated product that comes in 10 cases a day, and never sells out, would need a count every 100 days.
 - **How likely is "likely waste"?** The spec only says that shoppers often reach for the freshest. We guess two thirds of the way from the least to the most, and value that at cost. The guess only orders a list, and never keeps anything off it.
 
 ## Rules that must always hold
@@ -12,21 +16,22 @@
 2. There's never more of a batch on the shelf than its upper limit, whichever packages shoppers took, and even if some were stolen.
 3. A batch's lower limit never exceeds its upper limit, and both are whole units.
 4. A batch confirmed gone stays gone unless goods are returned.
-5. No sale is taken off twice, even if it's sent again, or arrives after a count that already missed its goods.
+5. No sale is taken off twice, even if it's sent again, or arrives with its `sold_at` after a count that already missed its goods.
 6. A list has the most likely waste first.
-7. Only those whose job it is can change the records.
+7. Only those whose job it is can change the records. An open account has at most one token that works, and a closed one has none.
 
 ## Other rules
 - One database is one store.
 - Deliveries of a product with the same date are one batch. If that batch was confirmed gone, a new delivery begins another, and a return goes to the latest.
 - Only a count of 0, or a full check that leaves the date out, confirms a batch gone. One whose upper limit fell to 0 by sales or waste leaves the list, but a count can still find it.
 - A count is believed over the records. If it's too low, the difference is taken to be lost or stolen. If it's too high, the product needs a full count.
-- A return or a count with a date that was never delivered begins a batch.
+- A return, or a count above 0, with a date that was never delivered begins a batch.
 - Waste is always accepted, even of a batch that's gone. If it's more than could have remained, the product needs a full count.
 - A batch that was checked and is still there stays on the list, which shows when its product was last checked.
 - Products with the same likely waste are listed by their earliest date, and then by SKU. A stocker's aisles are in order of name, and those with nothing to check are left out.
 - Receipt numbers are unique across the store, for good. The same number on a different sale gets 409. A repeat gets the first reply's `untracked`.
-- A sale may be any amount late, and up to 5 minutes ahead. One from before its product was in the catalog is untracked. One that's ahead, or has no `sold_at`, counts from when it's received here, by the database's clock.
-- Closing an account puts its aisles on everyone's list. The admin's account can't be closed.
+- A sale's `sold_at` may be any time in the past, or up to 5 minutes ahead. One from before its product was in the catalog is untracked. One that's ahead, or has no `sold_at`, counts from when it's received here, by the database's clock.
+- A late sale gets 500, and isn't saved, if the history since is too large to go through again. That takes a few thousand later records of a product that's at its quota of arrivals.
+- Closing an account puts its aisles on everyone's list. The admin's account can't be closed. Closing a manager's doesn't end the tokens that they made for others.
 - A SKU or an aisle is 1 to 64 letters, digits, dashes or underscores. A line has up to 100,000 units, a receipt 1,000 lines, and a check 500 dates. A cost is up to 10,000,000 cents, and a notice up to 365 days.
 - Once 1,000 separate arrivals of a product could all still be on the shelf, another gets 409 until a check has cleared some.
