@@ -58,9 +58,10 @@ fn record_sale(_: Till, edit tx: Tx, sale: Sale) -> Recorded {
 
   // A repeat is told the same, even if the catalog has changed by then.
   if not untracked.is_empty() {
-    tx.must_change(
-      "update {access.receipts()} set untracked = {untracked}::bigint[] where number = {sale.receipt}"
-    )
+    tx.must_change("""
+      update {access.receipts()} set untracked = {untracked}::bigint[]
+      where number = {sale.receipt}
+      """)
   }
 
   Recorded { is_repeat: false, untracked }
