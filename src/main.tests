@@ -565,6 +565,77 @@ test "a sale can't be in the future, and one from before the product was added i
   })
 }
 
+// ## Checks that find too few
+
+const today = 1
+const next_week = 8
+
+fn with_old_and_fresh_milk(sold: Int, scene: fn()) {
+  with_milk(() => {
+    for day in [today, next_week] { deliver("milk", day, 10) }
+    sell("r1", "milk", sold)
+    scene()
+  })
+}
+
+fn is_listed_for_a_full_count() -> Bool {
+  list = admin().get("/aisles/dairy/checklist")
+  list.int_at("products.size") == 1 and list.json_at("products.0.needs_full_count") == "true"
+}
+
+test "a recount that finds too few lists the product until a full check" {
+  with_old_and_fresh_milk(10, () => {
+    _ = post_check("milk", [(next_week, 10)])
+    expect not needs_full_count("milk") and dairy_list() == ""
+
+    expect post_check("milk", [(next_week, 1)]).status() == 201
+    expect stock_of("milk") == "8:1-1" and is_listed_for_a_full_count()
+
+    _ = post_check("milk", [(today, 9), (next_week, 1)], is_full: true)
+    expect not needs_full_count("milk") and dairy_list() == "milk 1:9-9"
+  })
+}
+
+test "wasted units count as found, and finding just the lower limit is enough" {
+  with_old_and_fresh_milk(8, () => {
+    expect stock_of("milk") == "1:2-10 8:2-10"
+    _ = post_check_with_waste("milk", [(today, 0, 2)], is_full: false)
+    expect stock_of("milk") == "8:10-10" and not needs_full_count("milk") and dairy_list() == ""
+  })
+}
+
+test "a check that finds too few is still believed" {
+  with_old_and_fresh_milk(8, () => {
+    _ = post_check_with_waste("milk", [(today, 0, 1)], is_full: false)
+    expect admin().get("/products/milk/batches").json_at("items.1.confirmed_gone_at") != "null"
+    expect batches_of("milk") == "8:10-10 1:0-0" and is_listed_for_a_full_count()
+  })
+}
+
+test "a check's dates are judged together, in either order" {
+  with_old_and_fresh_milk(10, () => {
+    expect stock_of("milk") == "1:0-10 8:0-10"
+    (fresh, is_full, is_short) = each((5, false, true), (6, false, false), (5, true, false))
+    var counts: List<(Int, Int)> = [(today, 4), (next_week, fresh)]
+    if each(false, true) { counts.reverse() }
+    expect post_check("milk", counts, is_full).status() == 201
+    expect needs_full_count("milk") == is_short and is_listed_for_a_full_count() == is_short
+  })
+}
+
+test "late sales end the need for a full count once they explain all that was missing" {
+  with_milk(() => {
+    deliver("milk", next_week, 10)
+    before_count = quiet_moment()
+    _ = post_check("milk", [(next_week, 7)])
+    expect is_listed_for_a_full_count()
+    _ = post_sale_at("r1", before_count, 2)
+    expect is_listed_for_a_full_count()
+    _ = post_sale_at("r2", before_count, 1)
+    expect not needs_full_count("milk") and dairy_list() == "" and stock_of("milk") == "8:7-7"
+  })
+}
+
 // ## Requests that wait
 
 // Holds a product's lock for two seconds, as a long receipt might, and meanwhile sends two
