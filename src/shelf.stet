@@ -6,7 +6,7 @@
 import json { Json }
 import time { Date }
 
-part proofs/rank, proofs/packages, proofs/counts
+part proofs/rank, proofs/packages, proofs/counts, proofs/shortfalls
 
 pub type Count = Int where 0 <= it
 
@@ -227,7 +227,9 @@ fn Shelf.remove(edit self, goods: Goods) {
 fn Shelf.count(edit self, found: Goods) {
   spec known = min(found.units, (old self).most(found.date))
   claim @most(found.date) == found.units
-  claim @needs_full_count == (old @needs_full_count or found.units > known)
+  claim @needs_full_count
+    == (old @needs_full_count
+      or not (old self).least(found.date) <= found.units <= (old self).most(found.date))
   claim every choice: Choice {
     rank(@lots, choice)
       == rank_without(old @lots, choice.minus(found.date), found.date, known)
@@ -241,6 +243,7 @@ fn Shelf.count(edit self, found: Goods) {
 }
 
 fn Shelf.holding(found: [Goods]) -> Shelf {
+  claim not result.needs_full_count
   claim every choice: Choice {
     rank(result.lots, choice) == found.sum(goods => units_in(goods, choice))
   }
@@ -321,6 +324,7 @@ pub fn Shelf.apply(edit self, event: Event) {
 pub fn Shelf.after_sale(self, units: Count) -> Shelf {
   claim every date: Date { result.most(date) <= @most(date) }
   claim result.is_right_after_sale(self, units)
+  claim if @needs_full_count { result.needs_full_count }
 
   proof held_is_at_most_all()
   var next = copy self
@@ -341,6 +345,8 @@ pub fn Shelf.after_events(self, events: [Event]) -> Shelf {
   }
 
   claim result.believes(events)
+  claim result.loses_nothing_quietly(self, events)
+  claim if events.last() is some(:fully_counted(_)) { not result.needs_full_count }
 
   var next = copy self
   for at, event in events {
@@ -350,8 +356,12 @@ pub fn Shelf.after_events(self, events: [Event]) -> Shelf {
     // It has each date that they counted at its last count.
     invariant next.believes(events[..at])
 
+    // It has lost nothing without asking for a full count.
+    invariant next.loses_nothing_quietly(self, events[..at])
+
     proof one_more_event(self, events, at, next)
     proof one_more_belief(events[..at + 1], next)
+    proof one_more_balance(self, events[..at + 1], next)
     next = next.after_event(event)
   }
 

@@ -1,3 +1,5 @@
+import ./shelf_check { Check, DateCount }
+
 fn march(day: time.Day) -> Date { Date { year: 2027, month: 3, day } }
 
 fn Shelf.range(self, day: time.Day) -> (Int, Int) {
@@ -47,12 +49,11 @@ test "waste shows that its goods weren't sold" {
   expect shelf.range(1) == (0, 3) and shelf.range(2) == (0, 3)
 }
 
-test "a count is believed over the records, and a surplus calls for a full count" {
+test "a count is believed over the records, and too few or too many call for a full count" {
   var shelf = Shelf.holding([goods(1, 10), goods(2, 10)])
-  shelf.apply(:counted(goods(1, 4)))
-  expect shelf.range(1) == (4, 4) and shelf.range(2) == (10, 10) and not shelf.needs_full_count
-  shelf.apply(:counted(goods(1, 5)))
-  expect shelf.range(1) == (5, 5) and shelf.needs_full_count
+  units = each(9, 11)
+  shelf.apply(:counted(goods(1, units)))
+  expect shelf.range(1) == (units, units) and shelf.range(2) == (10, 10) and shelf.needs_full_count
   shelf.apply(:fully_counted(FullCount { found: [goods(2, 12)] }))
   expect shelf.range(1) == (0, 0) and shelf.range(2) == (12, 12) and not shelf.needs_full_count
 }
@@ -125,7 +126,7 @@ test "the limits are exactly the least and the most of all possible shelves" (ac
       }
       :count(which, units) => {
         shelf.apply(:counted(Goods { date: date_of(which), units }))
-        if worlds.all(world => world[which] < units) { is_unexplained = true }
+        if worlds.all(world => world[which] != units) { is_unexplained = true }
         fitting = closest(worlds, world => (units - world[which]).abs())
         worlds = Set.of(fitting.map(world => changed(world, which, units - world[which])))
       }
@@ -133,5 +134,48 @@ test "the limits are exactly the least and the most of all possible shelves" (ac
 
     expect_limits_of_worlds(shelf, worlds)
     expect shelf.needs_full_count == is_unexplained
+  }
+}
+
+// Each is a delivery, and then the units that were sold before the next.
+type Trading = List<(Which, Few, Few)> where it.size <= 5
+
+const orders: List<[Which; 3]> = [[0, 1, 2], [0, 2, 1], [1, 0, 2], [1, 2, 0], [2, 0, 1], [2, 1, 0]]
+
+test "a check asks for a full count just if it isn't full, and no possible shelf fits it" (
+  trading: Trading,
+  is_counted: [Bool; 3],
+  wasted: [Few; 3],
+) {
+  var shelf = Shelf(), worlds: Set<World> = Set.of([[0, 0, 0]])
+  for (which, units, wanted) in trading {
+    shelf.apply(:delivered(Goods { date: date_of(which), units }))
+    worlds = Set.of(worlds.map(world => changed(world, which, units)))
+    sold = min(wanted, shelf.total())
+    shelf.sell(sold)
+    for _ in 0..sold { worlds = after_one_sale(worlds) }
+  }
+
+  // These are all the possible shelves, and those that are a unit away from one.
+  var findings = copy worlds
+  for world in worlds {
+    for which in 0..3 {
+      findings.add(changed(world, which, 1))
+      if world[which] > 0 { findings.add(changed(world, which, -1)) }
+    }
+  }
+
+  for found in findings {
+    for order in orders {
+      counted = order.filter(which => is_counted[which])
+      counts = counted.map(which => {
+        taken_off = min(wasted[which], found[which])
+        DateCount { date: date_of(which), units: found[which] - taken_off, wasted: taken_off }
+      })
+
+      fits = worlds.any(world => counted.all(which => world[which] == found[which]))
+      expect shelf.after_events(Check { counts }.events()).needs_full_count == not fits
+      expect not shelf.after_events(Check { counts, is_full: true }.events()).needs_full_count
+    }
   }
 }

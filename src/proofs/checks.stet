@@ -70,6 +70,83 @@ pub proof fn a_full_check_leaves_nothing_else(check: Check, stock: Shelf, date: 
   claim stock.after_events(check.events()).most(date) == 0
 }
 
+// `few` is any of the check's counts, so it's enough for a few of its dates to be short together.
+pub proof fn a_short_check_asks_for_a_full_count(check: Check, stock: Shelf, few: [DateCount]) {
+  require are_distinct(check.counts), not check.is_full
+  require are_distinct(few), every count in few { check.counts.has(count) }
+
+  spec dates = few.map(count => count.date)
+  spec after = stock.after_events(check.events())
+  claim if few.sum(count => count.units + count.wasted) < stock.least_among(dates) {
+    after.needs_full_count
+  }
+
+  prove every count in few { after.most(count.date) == count.units } by {
+    a_check_sets_its_dates(check, stock, count)
+  }
+
+  units_are_counted(after, few)
+  shelf.least_is_within_each_most(after, dates)
+  waste_moves(check.counts, dates)
+  waste_of_few(check.counts, few)
+  counts_move_nothing(check.counts, dates)
+  prove not shelf.has_full_count(check.events())
+  spec chosen = shelf.Dates { list: dates }
+  prove check.events().sum(event => event.moves(chosen.list)) == -few.sum(count => count.wasted)
+}
+
+pub proof fn a_full_check_never_asks_for_another(check: Check, stock: Shelf) {
+  require are_distinct(check.counts), check.is_full
+  claim not stock.after_events(check.events()).needs_full_count
+}
+
+proof fn units_are_counted(after: Shelf, few: [DateCount]) {
+  require every count in few { after.most(count.date) == count.units }
+  claim few.map(count => count.date).sum(date => after.most(date)) + few.sum(count => count.wasted)
+    == few.sum(count => count.units + count.wasted)
+
+  if not few.is_empty() { units_are_counted(after, few[..few.size - 1]) }
+}
+
+spec fn wasted_among(counts: [DateCount], dates: [Date]) -> Int {
+  counts.sum(count => if dates.has(count.date) { count.wasted } else { 0 })
+}
+
+proof fn waste_moves(counts: [DateCount], dates: [Date]) {
+  claim waste_events(counts).sum(event => event.moves(dates)) == -wasted_among(counts, dates)
+  claim not shelf.has_full_count(waste_events(counts))
+
+  if not counts.is_empty() { waste_moves(counts[..counts.size - 1], dates) }
+}
+
+proof fn counts_move_nothing(counts: [DateCount], dates: [Date]) {
+  claim counts.map(count => Event.counted(count.found())).sum(event => event.moves(dates)) == 0
+}
+
+proof fn waste_of_few(counts: [DateCount], few: [DateCount]) {
+  require are_distinct(counts), are_distinct(few), every count in few { counts.has(count) }
+  claim wasted_among(counts, few.map(count => count.date)) == few.sum(count => count.wasted)
+
+  if few.last() is some(last) {
+    spec rest = few[..few.size - 1]
+    waste_of_few(counts, rest)
+    waste_of_one_more(counts, rest.map(count => count.date), last)
+    prove few.map(count => count.date) == rest.map(count => count.date) + [last.date]
+  }
+}
+
+proof fn waste_of_one_more(counts: [DateCount], dates: [Date], one: DateCount) {
+  require are_distinct(counts), not dates.has(one.date)
+  require every count in counts {
+    if count.date == one.date { count == one }
+  }
+
+  claim wasted_among(counts, dates + [one.date])
+    == wasted_among(counts, dates) + if counts.has(one) { one.wasted } else { 0 }
+
+  if not counts.is_empty() { waste_of_one_more(counts[..counts.size - 1], dates, one) }
+}
+
 proof fn last_count_is_its_own(earlier: [Event], counts: [DateCount], count: DateCount) {
   require are_distinct(counts), counts.has(count)
 

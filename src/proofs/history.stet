@@ -28,6 +28,7 @@ pub proof fn a_history_keeps_the_truth(entries: [Entry], periods: [Period], at: 
   claim entries[at].final_shelf().covers(periods[at].end)
   claim if is_complete(entries, periods) and entries[0].shelf.accounts_for(periods[0].start) {
     entries[at].final_shelf().accounts_for(periods[at].end)
+      and entries[at].final_shelf().asks_no_more_than(entries[0].shelf)
   }
 
   an_entry_keeps_the_truth(entries, periods, at)
@@ -39,6 +40,7 @@ proof fn an_entry_keeps_the_truth(entries: [Entry], periods: [Period], at: Int) 
   claim entries[at].shelf.covers(periods[at].start)
   claim if is_complete(entries, periods) and entries[0].shelf.accounts_for(periods[0].start) {
     entries[at].shelf.accounts_for(periods[at].start)
+      and entries[at].shelf.asks_no_more_than(entries[0].shelf)
   }
 
   if at > 0 {
@@ -76,6 +78,30 @@ proof fn an_entry_keeps_it_gone(entries: [Entry], at: Int, date: Date) {
 
 proof fn being_gone_before_only_helps(events: [Event], date: Date) {
   claim if shelf.is_gone_after(events, date, false) { shelf.is_gone_after(events, date, true) }
+}
+
+// ## Needing a full count
+
+// A late sale leaves the history in step, so it only ends the need by changing the first shelf.
+pub proof fn only_a_full_count_ends_the_need(entries: [Entry], from: Int, at: Int) {
+  require is_in_step(entries), 0 <= from <= at < entries.size
+  require entries[from].shelf.needs_full_count
+  require every i in from + 1..=at { not shelf.has_full_count(entries[i].events) }
+  claim entries[at].final_shelf().needs_full_count
+
+  an_entry_keeps_the_need(entries, from, at)
+}
+
+proof fn an_entry_keeps_the_need(entries: [Entry], from: Int, at: Int) {
+  require is_in_step(entries), 0 <= from <= at < entries.size
+  require entries[from].shelf.needs_full_count
+  require every i in from + 1..=at { not shelf.has_full_count(entries[i].events) }
+  claim entries[at].shelf.needs_full_count
+
+  if at > from {
+    an_entry_keeps_the_need(entries, from, at - 1)
+    prove entries[at].follows(entries[at - 1])
+  }
 }
 
 // ## Staying in step

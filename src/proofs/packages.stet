@@ -14,6 +14,11 @@ pub spec fn Shelf.accounts_for(self, packages: [Date]) -> Bool {
   @covers(packages) and packages.size == rank(@lots, all_dates())
 }
 
+// It only needs a full count if the earlier shelf already did.
+pub spec fn Shelf.asks_no_more_than(self, earlier: Shelf) -> Bool {
+  earlier.needs_full_count or not @needs_full_count
+}
+
 pub proof fn limits_hold_the_truth(shelf: Shelf, packages: [Date], date: Date) {
   require shelf.covers(packages)
   claim packages.count(each => each == date) <= shelf.limits(date).most
@@ -24,7 +29,9 @@ pub proof fn limits_hold_the_truth(shelf: Shelf, packages: [Date], date: Date) {
   held_splits(packages, among([date]))
 }
 
-pub proof fn a_new_shelf_is_empty() { claim Shelf().accounts_for([]) }
+pub proof fn a_new_shelf_is_empty() {
+  claim Shelf().accounts_for([]) and not Shelf().needs_full_count
+}
 
 // ## Sales and theft
 
@@ -44,7 +51,7 @@ spec fn Shelf.is_right_after_sale(self, earlier: Shelf, units: Int) -> Bool {
         @covers(after.dates)
           and if earlier.accounts_for(before.dates)
               and before.dates.size - after.dates.size == units {
-                @accounts_for(after.dates)
+                @accounts_for(after.dates) and @asks_no_more_than(earlier)
               }
       }
     }
@@ -103,6 +110,7 @@ pub proof fn an_event_keeps_the_truth(shelf: Shelf, event: Event, before: [Date]
   claim shelf.after_event(event).covers(after)
   claim if event is :fully_counted(_) or shelf.accounts_for(before) {
     shelf.after_event(event).accounts_for(after)
+      and shelf.after_event(event).asks_no_more_than(shelf)
   }
 
   held_of_all(before)
@@ -113,7 +121,10 @@ pub proof fn an_event_keeps_the_truth(shelf: Shelf, event: Event, before: [Date]
       held_of_copies(goods.date, goods.units)
     }
     :wasted(goods) => waste_fits(shelf, goods, before, after)
-    :counted(found) => count_fits(shelf, found, before)
+    :counted(found) => {
+      count_fits(shelf, found, before)
+      held_splits(before, among([found.date]))
+    }
     :fully_counted(full) => {
       prove every choice: Choice {
         held(before, choice) == full.found.sum(goods => units_in(goods, choice))
@@ -184,7 +195,9 @@ spec fn Shelf.is_right_after_events(self, earlier: Shelf, events: [Event], done:
   0 <= done <= events.size and every course: Course {
     if course.fits(events) and earlier.covers(course.stages[0]) {
       @covers(course.stages[done])
-        and if earlier.accounts_for(course.stages[0]) { @accounts_for(course.stages[done]) }
+        and if earlier.accounts_for(course.stages[0]) {
+          @accounts_for(course.stages[done]) and @asks_no_more_than(earlier)
+        }
     }
   }
 }
@@ -197,7 +210,9 @@ proof fn one_more_event(first: Shelf, events: [Event], at: Int, shelf: Shelf) {
   prove every course: Course {
     if course.fits(events) and shelf.covers(course.stages[at]) {
       next.covers(course.stages[at + 1])
-        and if shelf.accounts_for(course.stages[at]) { next.accounts_for(course.stages[at + 1]) }
+        and if shelf.accounts_for(course.stages[at]) {
+          next.accounts_for(course.stages[at + 1]) and next.asks_no_more_than(shelf)
+        }
     }
   } by {
     an_event_keeps_the_truth(shelf, events[at], course.stages[at], course.stages[at + 1])
