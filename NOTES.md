@@ -1,11 +1,10 @@
 # Notes
 
 ## Open questions
-- **Should a batch leave the list without anyone looking for it?** We assume so, once its upper limit is 0. That trusts the records, and each of the next five cases can take goods that are still there off the list, with no warning. The alternative is to list each such batch once at its date, until a check confirms it gone. That would cover all but a mistaken count of 0 or full check, and make the lists longer.
+- **Should a batch leave the list without anyone looking for it?** We assume so, once its upper limit is 0. That trusts the records, and each of the next four cases can take goods that are still there off the list, with no warning. The alternative is to list each such batch once at its date, until a check confirms it gone. That would cover all but a mistaken count of 0 or full check, and make the lists longer.
 - **Must a till say when it sold?** Not at present. If 2 are delivered, 1 is sold and 1 is counted, and only then does the sale arrive with no `sold_at`, it's taken off twice and the batch leaves the list. A slow clock also does harm, by putting a sale of fresh goods before their delivery. We could require `sold_at`, but can't tell a slow clock from a late sale.
 - **What about goods in a trolley during a count?** We take a unit to leave the shelf when it's scanned. One that's picked up before a count and scanned after it is taken off twice, so count when the aisle's shoppers have paid.
 - **Can staff record things late?** No. A delivery, a return, waste or a check counts from when it's received here, so a delivery has to be recorded before its goods go on sale, and a check sent before any more are sold. Otherwise sales are put down to the wrong date. A full check also confirms gone a delivery that was recorded while the stocker counted. The alternative is for these to say when they happened, as a sale can.
-- **Can a mistyped count be taken back?** Not fully. Say 10 old and 10 fresh are delivered, 10 are sold, and 10 fresh are counted by mistake for 1. The old batch leaves the list, and counting 1 fresh doesn't bring it back, since the other 9 are taken to be stolen. Only a count of the old date, or a full check, does. The alternative is to ask for a full count whenever a count is below the lower limit, which every theft would also set off.
 - **Is the back room part of "the shelf"?** We assume so. A count has to include every unit of that date in the store, since deliveries and sales don't say where goods are. A full check that misses a pallet confirms it gone.
 - **What if a stocker finds goods of a batch that was confirmed gone?** The spec says that it stays gone unless goods are returned. So the count is refused, and the reply says to record a return first.
 - **Do receivers record each case by itself?** We assume not. Arrivals with the same date count separately toward the quota of 1,000, so a long-dated product that comes in 10 cases a day, and never sells out, would need a count every 100 days.
@@ -19,12 +18,16 @@
 5. No sale is taken off twice, even if it's sent again, or arrives with its `sold_at` after a count that already missed its goods.
 6. A list has the most likely waste first.
 7. Only those whose job it is can change the records. An open account has at most one token that works, and a closed one has none.
+8. A check that isn't full, and finds too few, keeps its product on a list until a full check is made or a late sale explains it.
+9. If everything was recorded truly and in order, every sale was taken off and nothing was stolen, no check asks for a full count.
 
 ## Other rules
 - One database is one store.
 - Deliveries of a product with the same date are one batch. If that batch was confirmed gone, a new delivery begins another, and a return goes to the latest.
 - Only a count of 0, or a full check that leaves the date out, confirms a batch gone. One whose upper limit fell to 0 by sales or waste leaves the list, but a count can still find it.
-- A count is believed over the records. If it's too low, the difference is taken to be lost or stolen. If it's too high, the product needs a full count.
+- A check is accepted and believed over the records, even if it finds too few or too many. Either way the product then needs a full count, unless the check was full. Theft can set that off.
+- Units given as `wasted` count as found, and finding just the lower limit is enough. A check's dates are judged together, in any order: it finds too few if no way of sharing the sales among the dates fits them all.
+- A late sale has each later check judged again, as if the sale had come in time. Nothing else looks at a saved check again.
 - A return, or a count above 0, with a date that was never delivered begins a batch.
 - Waste is always accepted, even of a batch that's gone. If it's more than could have remained, the product needs a full count.
 - A batch that was checked and is still there stays on the list, which shows when its product was last checked.

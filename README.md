@@ -51,7 +51,8 @@ Bodies are JSON, and a `date` is a last selling date. Each account is a `till`, 
 | `GET /healthz` | anyone | |
 
 - **A batch is listed** from `notice_days` (1 by default) before its date, for as long as any of it could remain.
-- **A product is also listed** with `needs_full_count` if more was sold or seen than the records allow. A full check clears that.
+- **A product is also listed** with `needs_full_count` if more was sold or seen than the records allow, or a check that isn't full found fewer. A full check clears that, and so does a late sale that explains it.
+- **Stockers should give `wasted` for whatever they take off** during a check. Those units count as found. Without it they seem to be missing, and the product may need a full count.
 - **A new product starts empty.** If some is already in the store, begin with a full check.
 - **To retry a write safely,** send an `idempotency-key` header, which is remembered for a day. A sale needs none, since its receipt number only counts once. A till that sends sales late has to give `sold_at`, in RFC 3339, by a clock that agrees with the database's.
 - **Other lists come in pages,** as `{items, next}`. Pass `next` as `?after=`. A check list is always whole.
@@ -63,6 +64,7 @@ The proofs are about the code that works out limits and lists, for calls that re
 **One product's limits** (src/shelf.stet, src/replay.stet)
 - A batch's lower limit never exceeds its upper limit, and both are whole numbers that aren't negative.
 - If what was recorded is true, and in the order that it happened, there's never more of a date than its upper limit, through a history of any length. That holds whichever packages were bought or stolen, and while some sales haven't arrived. Once all have, and if nothing was stolen, there's never less than its lower limit. A true full count puts both right, whatever came before.
+- If it's all true and in order, every sale was taken off and nothing was stolen, the product never comes to need a full count. Once it does need one, no later sale or record but a full check ends that.
 - A sale is added once, to the entry of the history that it follows, and each later shelf is worked out again. So it leaves the same limits however late it is. Finding that entry, and saving the later ones, are only tested.
 - From one step of a history to the next, a date's upper limit only rises when its goods are delivered, returned or counted. Once a check has found none, it stays at 0 until one of those happens, whatever sales arrive.
 - A sale or an employee's record saves the shelf that this code worked out (src/ledger.stet). A product's sale is only passed over if no entry was found before it.
@@ -70,6 +72,7 @@ The proofs are about the code that works out limits and lists, for calls that re
 **A check** (src/shelf_check.stet)
 - A true check, with any waste and any number of dates, is a true record in the sense above.
 - True or not, a check that's accepted sets both limits of each of its dates to what was counted. A full check sets every other date's upper limit to 0.
+- A check that isn't full asks for a full count if, for any of its dates together, its `units` and `wasted` add up to less than those dates' lower limit together. A full check never leaves the product needing another.
 
 **One aisle's list,** of the products that were found for it (src/checklist.stet)
 - It has every batch whose upper limit is above 0, and whose date is within its notice or has passed, and each product that needs a full count. It has nothing else, and has each of those once.
@@ -89,7 +92,7 @@ The proofs are about the code that works out limits and lists, for calls that re
 - No token is stored for the admin or a closed account.
 
 ### Only tested
-- That the limits are the tightest possible, and when a product comes to need a full count. A model lists every shelf that could have come about.
+- That the limits are the tightest possible, and that a check asks for a full count just when no possible shelf fits it. A model lists every shelf that could have come about.
 - The SQL: saving shelves and batches, marking a batch gone, placing a late sale, and finding an aisle's products and a stocker's aisles. One test does those for a shelf whose real contents it knows. Another compares the stock and the stockers' lists with a plain model, for a store with several products, aisles, notices, stockers and days.
 - Turning a request into its record, adding up a receipt's lines and taking each product's off, today's date, the order of products whose likely waste is the same, and copying limits into the replies for stock and batches.
 - That a sale and an employee's record count in the order that they came, even if they wait for a lock. If both wait for the same one, that relies on Postgres giving it to the first, which it usually does.

@@ -410,7 +410,8 @@ test "the database itself refuses a shelf that holds a batch that's gone" {
 
     // This puts back the shelf that milk's second delivery left.
     restore: sql.Statement = """
-      update {products} set shelf = (select shelf from {access.entries()} where id = 4)
+      update {products}
+      set shelf = (select shelf from {access.entries()} where id = 4), needs_full_count = false
       where sku = 'milk'
       """
     _ = post_check("milk", [(3, 10), (5, 0)], is_full: each(false, true))
@@ -549,7 +550,8 @@ test "a return that races with a check leaves the batch and the shelf in agreeme
     }))
 
     is_back = admin().get("/products/milk/history").text_at("items.0.events.0.kind") == "returned"
-    expect dairy_list() == if is_back { "milk 2:1-1" } else { "" }
+    expect dairy_list() == if is_back { "milk 2:1-1" } else { "milk " }
+    expect needs_full_count("milk")  // The check found too few either way.
     expect (admin().get("/products/milk/batches").json_at("items.0.confirmed_gone_at") == "null")
       == is_back
   })
@@ -799,7 +801,7 @@ test "a batch is on its aisle's list from the day before its date until it's gon
       .get("/aisles/dairy/checklist")
       .text_at("products.1.last_checked_at")
       .starts_with("2027-03-09")
-    _ = post_check("milk", [(3, 0)])
+    _ = post_check_with_waste("milk", [(3, 0, 1)], is_full: false)
     expect dairy_list() == "cheese 4:2-2"
     expect admin().get("/aisles/diary/checklist").status() == 404
   })
@@ -958,11 +960,20 @@ type Action =
 
 type Actions = List<Action> where it.size <= 14
 
+// A check can only find too few if it follows a loss that the server doesn't know of.
+type Note = theft | unsent_sale | check
+
 data Store {
   units: [Int; 4] = [0; 4],  // By day of March.
   unsent: List<(Moment, Int)> = [],
   receipts: Int = 0,
   has_thief: Bool = false,
+  since_full_check: List<Note> = [],
+}
+
+fn Store.has_checked_after_a_loss(self) -> Bool {
+  first_loss = @since_full_check.find_where(note => note != :check) else return false
+  @since_full_check[first_loss..].has(:check)
 }
 
 fn Store.take_up_to(edit self, day: Day, wanted: Int) -> Int {
@@ -991,9 +1002,16 @@ fn Store.act(edit self, action: Action) {
     :buy_at_offline_till(day, wanted) => {
       units = @take_up_to(day, wanted)
       @unsent.push((quiet_moment(), units))
+      if units > 0 { @since_full_check.push(:unsent_sale) }
     }
-    :reconnect_till => while @unsent.pop() is some((sold_at, units)) { @send_sale(sold_at, units) }
-    :steal(day) => if @take_up_to(day, 1) == 1 { @has_thief = true }
+    :reconnect_till => {
+      while @unsent.pop() is some((sold_at, units)) { @send_sale(sold_at, units) }
+      @since_full_check.retain(note => note != :unsent_sale)
+    }
+    :steal(day) => if @take_up_to(day, 1) == 1 {
+      @has_thief = true
+      @since_full_check.push(:theft)
+    }
     :waste(day, wanted) => {
       units = @take_up_to(day, wanted)
       if units > 0 {
@@ -1004,16 +1022,21 @@ fn Store.act(edit self, action: Action) {
       @units[day] += 1
       expect admin().post("/products/milk/returns", goods(day, 1)).status() == 201
     }
-    :count(day) => expect post_check("milk", [(day, @units[day])]).status() == 201
+    :count(day) => {
+      expect post_check("milk", [(day, @units[day])]).status() == 201
+      @since_full_check.push(:check)
+    }
     :waste_and_count(day, wanted, other) => {
       wasted = @take_up_to(day, wanted)
       var counts: List<(Int, Int, Int)> = [(day, @units[day], wasted)]
       if other != day { counts.insert(0, (other, @units[other], 0)) }
       expect post_check_with_waste("milk", counts, is_full: false).status() == 201
+      @since_full_check.push(:check)
     }
     :count_all => {
       counts = [1, 2, 3].map(day => (day, @units[day])).filter(((_, units)) => units > 0)
       expect post_check("milk", counts, is_full: true).status() == 201
+      @since_full_check.clear()
     }
   }
 }
@@ -1045,7 +1068,7 @@ fn Store.expect_records_fit(self, edit gone: Set<Int>, action: Action) {
     expect list.contains(" {day}:") == (day <= 2 and most[day] > 0)  // Today is the 1st.
   }
 
-  expect not needs_full_count("milk")
+  if not @has_checked_after_a_loss() { expect not needs_full_count("milk") }
 }
 
 test "the limits hold what's really there, and what's due is listed" (actions: Actions) {

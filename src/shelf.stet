@@ -25,7 +25,7 @@ data Lot {
 pub type Shelf {
   lots: List<Lot> = [],
 
-  // More was sold or seen than the records allow, so there may be goods that they don't know of.
+  // A sale, waste or a count didn't fit the records, so there may be goods that they don't know of.
   pub readonly needs_full_count: Bool = false,
 }
   // A lot is dropped once it has to be empty, so a date has a lot just if some of it could remain.
@@ -236,6 +236,9 @@ fn Shelf.count(edit self, found: Goods) {
         + units_in(found, choice)
   }
 
+  // What's missing may have been sold, in place of goods of another date that are still there. Each
+  // count narrows the limits for the next, so this also finds dates that are only short together.
+  if found.units < @limits(found.date).least { @needs_full_count = true }
   @remove(found)
   proof rank_of_nothing(@lots, among([found.date]).minus(found.date))
   @lots = tidied(emptied(@lots, found.date))
