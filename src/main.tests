@@ -638,6 +638,27 @@ test "late sales end the need for a full count once they explain all that was mi
   })
 }
 
+// ## Sales that are very late
+
+test "a product's lines are passed over once more than 1,000 records have followed their sale" {
+  set_time_limit(5m)
+  with_milk(() => {
+    _ = post_product(admin(), "eggs")
+    for (sku, units) in [("milk", 50), ("eggs", 5)] { deliver(sku, next_week, units) }
+    sold_at = quiet_moment()
+    (checks, untracked, milk) = each((1001, "[0]", "8:50-50"), (1000, "[]", "8:49-49"))
+    for _ in 0..checks { expect post_check("milk", [(20, 0)]).status() == 201 }
+
+    for is_repeat in [false, true] {
+      reply = post_lines_at("r1", sold_at, [("milk", 1), ("eggs", 1)])
+      expect reply.status() == 200
+      expect reply.body == "\{\"is_repeat\":{is_repeat},\"untracked\":{untracked}}"
+      expect stock_of("milk") == milk and stock_of("eggs") == "8:4-4"
+      expect not needs_full_count("milk")
+    }
+  })
+}
+
 // ## Requests that wait
 
 // Holds a product's lock for two seconds, as a long receipt might, and meanwhile sends two

@@ -110,16 +110,17 @@ def timed(name, work):
     print(f"{name}: {time.monotonic() - began:.1f} s")
 
 
-servers = [start(0), start(1)]
-try:
-    wait_for(0)
-    wait_for(1)
-    with ThreadPoolExecutor(8) as pool:
-        timed("racing tills", lambda: racing_tills(pool))
-        timed("longest receipt", lambda: longest_receipt(pool))
-    timed("most dates", most_dates)
-    assert [each["aisle"] for each in call("GET", "/checklist")["aisles"]] == ["fresh", "long", "tins"]
-finally:
-    for server in servers:
-        server.terminate()
-        server.wait()
+if __name__ == "__main__":
+    servers = [start(0), start(1)]
+    try:
+        wait_for(0)
+        wait_for(1)
+        with ThreadPoolExecutor(8) as pool:
+            timed("racing tills", lambda: racing_tills(pool))
+            timed("longest receipt", lambda: longest_receipt(pool))
+        timed("most dates", most_dates)
+        assert [each["aisle"] for each in call("GET", "/checklist")["aisles"]] == ["fresh", "long", "tins"]
+    finally:
+        for server in servers:
+            server.terminate()
+            server.wait()
