@@ -147,6 +147,11 @@ pub fn Locked.sell(edit self, edit tx: Tx, units: Count, sold_at: Moment?) -> Bo
     }
   }
 
+  // Then nothing is saved, so no limit falls.
+  claim if succeeds and not result {
+    save_entry never called and Locked.save never called and @shelf == old @shelf
+  }
+
   // The product is saved with the shelf that they end in.
   claim if succeeds and result { Locked.save returned _ }
   claim before Locked.save(saved, _) {

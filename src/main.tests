@@ -659,6 +659,78 @@ test "a product's lines are passed over once more than 1,000 records have follow
   })
 }
 
+// Saves checks that count 0 of a date that was never delivered. It's quicker than sending them.
+fn add_empty_checks(sku: Str, checks: Int) {
+  events = `{"list":[{"kind":"counted","date":"2027-03-20","units":0}]}`
+  expect is_allowed("""
+    insert into {access.entries()} (product_id, at, account_id, events, shelf)
+    select product.id, now(), {access.admin_id}, {events}::text::jsonb, product.shelf
+    from {access.products()}, generate_series(1, {checks}::int) where sku = {sku}
+    """)
+}
+
+// Each is one record, however many dates it has.
+type Record = delivery | giving_back | waste | check | full_check
+
+fn send_record(sku: Str, record: Record) {
+  counts: List<(Int, Int, Int)> = [(3, 1, 1), (4, 2, 1)]
+  reply = match record {
+    :delivery => admin().post("/products/{sku}/deliveries", goods(3, 2))
+    :giving_back => admin().post("/products/{sku}/returns", goods(3, 2))
+    :waste => admin().post("/products/{sku}/waste", goods(3, 1))
+    :check | :full_check => post_check_with_waste(sku, counts, is_full: record == :full_check)
+  }
+
+  expect reply.status() == 201
+}
+
+table Backlog | records: Int {
+  short       | 1
+  just_under  | 999
+  at_limit    | 1000
+  just_over   | 1001
+  far_over    | 5000
+}
+
+test "a late receipt takes off just the products with at most 1,000 later records, of any kind" (
+  backlogs: [(Backlog, Record); 3],
+  basket: Basket,
+) {
+  set_time_limit(5m)
+  with_server(() => {
+    for sku in Sku.all {
+      _ = post_product(admin(), sku.name)
+      deliver(sku.name, next_week, 50)
+      add_empty_checks(sku.name, 2)  // Earlier records don't count, and nor do later sales.
+    }
+
+    sold_at = quiet_moment()
+    for sku in Sku.all {
+      (backlog, last) = backlogs[Int(sku)]
+      add_empty_checks(sku.name, backlog.records - 1)
+      send_record(sku.name, last)
+      sell("later {sku}", sku.name, 1)
+    }
+
+    too_late = Sku.all.filter(sku => backlogs[Int(sku)].0.records > 1000)
+    var untracked = List<Int>()
+    for at, sku in basket {
+      if too_late.has(sku) { untracked.push(at) }
+    }
+
+    stock_before = too_late.map(sku => stock_of(sku.name))
+    reply = post_lines_at("late", sold_at, basket.map(sku => (sku.name, 1)))
+    expect reply.status() == 200 and reply.json_at("untracked") == json.encode(untracked)
+    expect too_late.map(sku => stock_of(sku.name)) == stock_before
+
+    sold = test_db.rows("select sum(sold_after) from entry group by product_id order by product_id")
+    for sku in Sku.all {
+      taken_off = if too_late.has(sku) { 0 } else { basket.count(each => each == sku) }
+      expect sold[Int(sku)] == ["{1 + taken_off}"]
+    }
+  })
+}
+
 // ## Requests that wait
 
 // Holds a product's lock for two seconds, as a long receipt might, and meanwhile sends two
