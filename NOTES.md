@@ -20,6 +20,7 @@
 7. Only those whose job it is can change the records. An open account has at most one token that works, and a closed one has none.
 8. A check that isn't full, and finds too few, keeps its product on a list until a full check is made or a late sale explains it.
 9. If everything was recorded truly and in order, every sale was taken off and nothing was stolen, no check asks for a full count.
+10. A sale that's passed over never lowers an upper limit.
 
 ## Other rules
 - One database is one store.
@@ -34,7 +35,7 @@
 - Products with the same likely waste are listed by their earliest date, and then by SKU. A stocker's aisles are in order of name, and those with nothing to check are left out.
 - Receipt numbers are unique across the store, for good. The same number on a different sale gets 409. A repeat gets the first reply's `untracked`.
 - A sale's `sold_at` may be any time in the past, or up to 5 minutes ahead. One from before its product was in the catalog is untracked. One that's ahead, or has no `sold_at`, counts from when it's received here, by the database's clock.
-- A late sale gets 500, and isn't saved, if the history since is too large to go through again. That takes a few thousand later records of a product that's at its quota of arrivals.
+- A sale that was passed over is never taken off later, and explains no shortfall. So a check may then find too few, as it would after a theft.
 - Closing an account puts its aisles on everyone's list. The admin's account can't be closed. Closing a manager's doesn't end the tokens that they made for others.
 - A SKU or an aisle is 1 to 64 letters, digits, dashes or underscores. A line has up to 100,000 units, a receipt 1,000 lines, and a check 500 dates. A cost is up to 10,000,000 cents, and a notice up to 365 days.
 - Once 1,000 separate arrivals of a product could all still be on the shelf, another gets 409 until a check has cleared some.

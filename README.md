@@ -37,7 +37,7 @@ Bodies are JSON, and a `date` is a last selling date. Each account is a `till`, 
 | `GET /checklist` | employee | The lists of your aisles, and of any that have no stocker |
 | `GET /aisles/:aisle/checklist` | employee | One aisle's list |
 | `POST /products/:sku/deliveries` | receiver | `{date, units}` |
-| `POST /sales` | till | `{receipt, sold_at?, lines: [{sku, units}]}`. The reply's `untracked` has the positions of lines that aren't in the catalog |
+| `POST /sales` | till | `{receipt, sold_at?, lines: [{sku, units}]}`. The reply's `untracked` has the positions of lines that were passed over, because they weren't in the catalog or came too late |
 | `POST /products/:sku/checks` | employee | `{counts: [{date, units, wasted?}], is_full?}`. `units` are left after `wasted` were taken off, and 0 confirms the batch gone. A full check also confirms that every other date is gone |
 | `POST /products/:sku/waste` | employee | `{date, units}` that were thrown away, and aren't in a check |
 | `POST /products/:sku/returns` | employee | `{date, units}` that were put back on the shelf |
@@ -55,6 +55,11 @@ Bodies are JSON, and a `date` is a last selling date. Each account is a `till`, 
 - **Stockers should give `wasted` for whatever they take off** during a check. Those units count as found. Without it they seem to be missing, and the product may need a full count.
 - **A new product starts empty.** If some is already in the store, begin with a full check.
 - **To retry a write safely,** send an `idempotency-key` header, which is remembered for a day. A sale needs none, since its receipt number only counts once. A till that sends sales late has to give `sold_at`, in RFC 3339, by a clock that agrees with the database's.
+- **A sale can be up to 1,000 records late.** If a product has more than 1,000 staff records after `sold_at`, its lines are passed over and given in `untracked`, like those from before it was in the catalog. Each delivery, return, waste record or check is one record. The receipt is saved, and its other lines are taken off as usual.
+- **A late receipt also has to fit in one request,** since it goes through its products' later records again. It gets 3 s of computing for each product, and 30 s and 256 MiB in all. Past that it gets 503 or 500, none of it is saved, and retrying is unlikely to help. On four cores, these were about the limits:
+  - 100 products with 1,000 later records each took 5 s, and 1,000 such products failed.
+  - A product with 1,000 arrivals on the shelf and 1,000 later checks took 3.5 s, so a receipt can have about eight of those.
+  - Such a product failed if its later checks had 25,000 dates in all, each with waste. 10,000 worked.
 - **Other lists come in pages,** as `{items, next}`. Pass `next` as `?after=`. A check list is always whole.
 
 ## What's proved, and what's tested
@@ -67,7 +72,7 @@ The proofs are about the code that works out limits and lists, for calls that re
 - If it's all true and in order, every sale was taken off and nothing was stolen, the product never comes to need a full count. Once it does need one, no later sale or record but a full check ends that.
 - A sale is added once, to the entry of the history that it follows, and each later shelf is worked out again. So it leaves the same limits however late it is. Finding that entry, and saving the later ones, are only tested.
 - From one step of a history to the next, a date's upper limit only rises when its goods are delivered, returned or counted. Once a check has found none, it stays at 0 until one of those happens, whatever sales arrive.
-- A sale or an employee's record saves the shelf that this code worked out (src/ledger.stet). A product's sale is only passed over if no entry was found before it.
+- A sale or an employee's record saves the shelf that this code worked out (src/ledger.stet). A product's sale is only passed over if the search for its place in the history found none, and then no shelf or entry is saved, so no limit falls. That search, with its limit of 1,000 records, is only tested.
 
 **A check** (src/shelf_check.stet)
 - A true check, with any waste and any number of dates, is a true record in the sense above.
@@ -96,4 +101,4 @@ The proofs are about the code that works out limits and lists, for calls that re
 - The SQL: saving shelves and batches, marking a batch gone, placing a late sale, and finding an aisle's products and a stocker's aisles. One test does those for a shelf whose real contents it knows. Another compares the stock and the stockers' lists with a plain model, for a store with several products, aisles, notices, stockers and days.
 - Turning a request into its record, adding up a receipt's lines and taking each product's off, today's date, the order of products whose likely waste is the same, and copying limits into the replies for stock and batches.
 - That a sale and an employee's record count in the order that they came, even if they wait for a lock. If both wait for the same one, that relies on Postgres giving it to the first, which it usually does.
-- The roles, tokens, retries, restarts and races. test/largest.py runs two copies of the built server, with racing tills and the largest requests.
+- The roles, tokens, retries, restarts and races. test/largest.py runs two copies of the built server, with racing tills and the largest requests. slow/long_history.py, which is run by hand, sends late sales of a product with about 4,000 records.

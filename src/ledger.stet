@@ -95,13 +95,19 @@ data Entry is Row { id: Int, events: AsText<Events>, shelf: AsText<Shelf>, sold_
 // The end of a product's history, with the id of each entry's row.
 data Recent { ids: List<Int> = [], entries: List<replay.Entry> = [] }
 
+// A late sale has to go through each later entry again, within one request.
+const max_later_entries = 1000
+
 // The last entry that was made by now, and by `moment` if there is one, and all that came after it.
+// Returns no entries if there's no such one, or if too many came after it to read.
 fn Locked.entries_since(self, edit tx: Tx, moment: Moment?) -> Recent {
   entries = access.entries().where("product_id = {@id}")
   rows = tx.all<Entry>("""
     select * from {entries} where id >= (
-      select id from {entries} where at <= least({moment}::timestamptz, now())
-      order by id desc limit 1)
+      select place.id from (
+        select id from {entries} where at <= least({moment}::timestamptz, now())
+        order by id desc limit 1) place
+      where (select count(*) from {entries} where id > place.id) <= {max_later_entries})
     order by id
     """)
 
@@ -130,7 +136,8 @@ fn save_entry(edit tx: Tx, id: Int, was: replay.Entry, now: replay.Entry) {
 }
 
 // Takes a sale off the shelf as it was at `sold_at`, or at the latest when it came here, and goes
-// through what has happened since again. Returns false if the product wasn't in the catalog then.
+// through what has happened since again. Returns false if the product wasn't in the catalog then,
+// or has had too many records since.
 pub fn Locked.sell(edit self, edit tx: Tx, units: Count, sold_at: Moment?) -> Bool {
   // The whole sale is added to the entries that were read, once.
   claim replay.with_sale.calls.size <= 1
@@ -140,7 +147,7 @@ pub fn Locked.sell(edit self, edit tx: Tx, units: Count, sold_at: Moment?) -> Bo
     }
   }
 
-  // It's only passed over if no entry came before it.
+  // It's only passed over if none were read.
   claim if succeeds and not result {
     any Locked.entries_since(_, _, moment) returned recent {
       moment == sold_at and recent.entries.is_empty()

@@ -27,7 +27,8 @@ data Sale is Json { receipt: TillCode, sold_at: Moment? = none, lines: Lines }
 // How far ahead a till's clock may be.
 const clock_tolerance = 5m
 
-// `untracked` has the positions of the lines whose products weren't in the catalog at the time.
+// `untracked` has the positions of the lines whose products weren't in the catalog at the time, or
+// have had too many records since.
 data Recorded is Json { is_repeat: Bool, untracked: List<Int> }
 
 fn record_sale(_: Till, edit tx: Tx, sale: Sale) -> Recorded {
