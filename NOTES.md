@@ -1,14 +1,7 @@
 # Notes
 
 ## Open questions
-- **Should a batch leave the list without anyone looking for it?** We assume so, once its upper limit is 0. That trusts the records, and each of the next four cases can take goods that are still there off the list, with no warning. The alternative is to list each such batch once at its date, until a check confirms it gone. That would cover all but a mistaken count of 0 or full check, and make the lists longer.
-- **Must a till say when it sold?** Not at present. If 2 are delivered, 1 is sold and 1 is counted, and only then does the sale arrive with no `sold_at`, it's taken off twice and the batch leaves the list. A slow clock also does harm, by putting a sale of fresh goods before their delivery. We could require `sold_at`, but can't tell a slow clock from a late sale.
-- **What about goods in a trolley during a count?** We take a unit to leave the shelf when it's scanned. One that's picked up before a count and scanned after it is taken off twice, so count when the aisle's shoppers have paid.
-- **Can staff record things late?** No. A delivery, a return, waste or a check counts from when it's received here, so a delivery has to be recorded before its goods go on sale, and a check sent before any more are sold. Otherwise sales are put down to the wrong date. A full check also confirms gone a delivery that was recorded while the stocker counted. The alternative is for these to say when they happened, as a sale can.
-- **Is the back room part of "the shelf"?** We assume so. A count has to include every unit of that date in the store, since deliveries and sales don't say where goods are. A full check that misses a pallet confirms it gone.
-- **What if a stocker finds goods of a batch that was confirmed gone?** The spec says that it stays gone unless goods are returned. So the count is refused, and the reply says to record a return first.
-- **Do receivers record each case by itself?** We assume not. Arrivals with the same date count separately toward the quota of 1,000, so a long-dated product that comes in 10 cases a day, and never sells out, would need a count every 100 days.
-- **How likely is "likely waste"?** The spec only says that shoppers often reach for the freshest. We guess two thirds of the way from the least to the most, and value that at cost. The guess only orders a list, and never keeps anything off it.
+- **Should a late receipt that's too much work be passed over too?** We assume not, since the rule is just a count of records. So one that's within 1,000 records can still run past a request's limits, which README.md gives, and then none of its lines are taken off. That takes hundreds of products with long histories, or products near their quota of arrivals. The alternative is a limit on a whole receipt's work.
 
 ## Rules that must always hold
 1. A batch that could still be on the shelf at its last selling date is on a check list, and stays there until it can't be.
@@ -24,6 +17,11 @@
 
 ## Other rules
 - One database is one store.
+- A batch leaves the list when its upper limit is 0, without anyone looking for it.
+- A unit leaves the shelf when it's scanned. So one that's in a trolley during a count, and is scanned after it, is taken off twice.
+- A delivery, a return, waste or a check counts from when it's received here. So a delivery has to be recorded before its goods go on sale, and a check sent before any more are sold.
+- The back room is part of the shelf, so a count has to include every unit of its date in the store.
+- Goods of a batch that was confirmed gone need a return before they can be counted. Until then the check gets 409.
 - Deliveries of a product with the same date are one batch. If that batch was confirmed gone, a new delivery begins another, and a return goes to the latest.
 - Only a count of 0, or a full check that leaves the date out, confirms a batch gone. One whose upper limit fell to 0 by sales or waste leaves the list, but a count can still find it.
 - A check is accepted and believed over the records, even if it finds too few or too many. Either way the product then needs a full count, unless the check was full. Theft can set that off.
@@ -32,10 +30,11 @@
 - A return, or a count above 0, with a date that was never delivered begins a batch.
 - Waste is always accepted, even of a batch that's gone. If it's more than could have remained, the product needs a full count.
 - A batch that was checked and is still there stays on the list, which shows when its product was last checked.
+- Likely waste is a guess, two thirds of the way from the least to the most, and valued at cost. It only orders a list, and never keeps anything off it.
 - Products with the same likely waste are listed by their earliest date, and then by SKU. A stocker's aisles are in order of name, and those with nothing to check are left out.
 - Receipt numbers are unique across the store, for good. The same number on a different sale gets 409. A repeat gets the first reply's `untracked`.
-- A sale's `sold_at` may be any time in the past, or up to 5 minutes ahead. One from before its product was in the catalog is untracked. One that's ahead, or has no `sold_at`, counts from when it's received here, by the database's clock.
+- A sale's `sold_at` is optional. It may be any time in the past, or up to 5 minutes ahead. One from before its product was in the catalog is untracked. One that's ahead, or has no `sold_at`, counts from when it's received here, by the database's clock.
 - A sale that was passed over is never taken off later, and explains no shortfall. So a check may then find too few, as it would after a theft.
-- Closing an account puts its aisles on everyone's list. The admin's account can't be closed. Closing a manager's doesn't end the tokens that they made for others.
+- Closing an account puts its aisles on everyone's list. The admin's account can't be closed. Closing a manager's doesn't end the tokens that they made for others, since that would stop the tills.
 - A SKU or an aisle is 1 to 64 letters, digits, dashes or underscores. A line has up to 100,000 units, a receipt 1,000 lines, and a check 500 dates. A cost is up to 10,000,000 cents, and a notice up to 365 days.
-- Once 1,000 separate arrivals of a product could all still be on the shelf, another gets 409 until a check has cleared some.
+- Receivers book a delivery whole, and not case by case. Once 1,000 separate arrivals of a product could all still be on the shelf, even with one date, another gets 409 until a check has cleared some.

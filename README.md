@@ -60,6 +60,7 @@ Bodies are JSON, and a `date` is a last selling date. Each account is a `till`, 
   - 100 products with 1,000 later records each took 5 s, and 1,000 such products failed.
   - A product with 1,000 arrivals on the shelf and 1,000 later checks took 3.5 s, so a receipt can have about eight of those.
   - Such a product failed if its later checks had 25,000 dates in all, each with waste. 10,000 worked.
+- **When a manager leaves, replace the tokens that they made** for others, by `POST /accounts/:id/token`. Closing their account doesn't end those, since that would stop the tills.
 - **Other lists come in pages,** as `{items, next}`. Pass `next` as `?after=`. A check list is always whole.
 
 ## What's proved, and what's tested
