@@ -90,9 +90,6 @@ pub proof fn a_short_check_asks_for_a_full_count(check: Check, stock: Shelf, few
   waste_moves(check.counts, dates)
   waste_of_few(check.counts, few)
   counts_move_nothing(check.counts, dates)
-  prove not shelf.has_full_count(check.events())
-  spec chosen = shelf.Dates { list: dates }
-  prove check.events().sum(event => event.moves(chosen.list)) == -few.sum(count => count.wasted)
 }
 
 pub proof fn a_full_check_never_asks_for_another(check: Check, stock: Shelf) {
@@ -131,7 +128,6 @@ proof fn waste_of_few(counts: [DateCount], few: [DateCount]) {
     spec rest = few[..few.size - 1]
     waste_of_few(counts, rest)
     waste_of_one_more(counts, rest.map(count => count.date), last)
-    prove few.map(count => count.date) == rest.map(count => count.date) + [last.date]
   }
 }
 

@@ -98,10 +98,7 @@ proof fn an_entry_keeps_the_need(entries: [Entry], from: Int, at: Int) {
   require every i in from + 1..=at { not shelf.has_full_count(entries[i].events) }
   claim entries[at].shelf.needs_full_count
 
-  if at > from {
-    an_entry_keeps_the_need(entries, from, at - 1)
-    prove entries[at].follows(entries[at - 1])
-  }
+  if at > from { an_entry_keeps_the_need(entries, from, at - 1) }
 }
 
 // ## Staying in step

@@ -64,7 +64,6 @@ proof fn an_event_loses_nothing_quietly(shelf: Shelf, event: Event, dates: [Date
 pub proof fn least_is_within_each_most(shelf: Shelf, dates: [Date]) {
   claim shelf.least_among(dates) <= dates.sum(date => shelf.most(date))
 
-  rank_splits(shelf.lots, among(dates))
   most_is_within_each_most(shelf, dates)
 }
 
@@ -75,8 +74,6 @@ proof fn most_is_within_each_most(shelf: Shelf, dates: [Date]) {
     spec earlier = dates[..dates.size - 1]
     most_is_within_each_most(shelf, earlier)
     rank_of_union(shelf.lots, among(dates), among(earlier), among([last]))
-  } else {
-    rank_of_nothing(shelf.lots, among(dates))
   }
 }
 
