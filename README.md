@@ -70,7 +70,7 @@ The proofs are about the code that works out limits and lists, for calls that re
 **One product's limits** (src/shelf.stet, src/replay.stet)
 - A batch's lower limit never exceeds its upper limit, and both are whole numbers that aren't negative.
 - If what was recorded is true, and in the order that it happened, there's never more of a date than its upper limit, through a history of any length. That holds whichever packages were bought or stolen, and while some sales haven't arrived. Once all have, and if nothing was stolen, there's never less than its lower limit. A true full count puts both right, whatever came before.
-- If it's all true and in order, every sale was taken off and nothing was stolen, the product never comes to need a full count. Once it does need one, no later sale or record but a full check ends that.
+- If it's all true and in order, every sale was taken off and nothing was stolen, the product never comes to need a full count. Once a record has left it needing one, nothing that follows in the history but a full check ends that. A late sale is put earlier in the history, so it can.
 - A sale is added once, to the entry of the history that it follows, and each later shelf is worked out again. So it leaves the same limits however late it is. Finding that entry, and saving the later ones, are only tested.
 - From one step of a history to the next, a date's upper limit only rises when its goods are delivered, returned or counted. Once a check has found none, it stays at 0 until one of those happens, whatever sales arrive.
 - A sale or an employee's record saves the shelf that this code worked out (src/ledger.stet). A product's sale is only passed over if the search for its place in the history found none, and then no shelf or entry is saved, so no limit falls. That search, with its limit of 1,000 records, is only tested.
