@@ -185,5 +185,17 @@ pub Migrations is db.Schema {
       "add_untracked_to_receipt",
       "alter table receipt add untracked bigint[] not null default '\{}'",
     ),
+    // An older build would take sales off without saving their times.
+    db.step(
+      "create_sale",
+      """
+        create table sale (
+          product_id bigint not null references product,
+          at timestamptz not null,
+          units bigint not null check (units >= 0));
+        create index sale_by_time on sale (product_id, at);
+        alter table product add sales_timed_from timestamptz not null default now()
+        """,
+    ).block_rollback(),
   ]
 }

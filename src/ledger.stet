@@ -2,7 +2,7 @@
 //
 // The history has an entry for each thing that an employee recorded, with the shelf as that left
 // it, and the units that were sold before the next. So a sale that arrives late can be put where it
-// belongs.
+// belongs. Each sale's time is saved too, so that a record can be put among them.
 //
 // Transactions are read committed, so every change to a product's stock begins by locking its row.
 // That can mean a wait, which mustn't put a sale on the wrong side of a count. So the history goes
@@ -135,6 +135,13 @@ fn save_entry(edit tx: Tx, id: Int, was: replay.Entry, now: replay.Entry) {
   }
 }
 
+fn Locked.add_sale(self, edit tx: Tx, units: Count, sold_at: Moment?) {
+  tx.execute("""
+    insert into {access.sales()} (product_id, at, units)
+    values ({@id}, least({sold_at}::timestamptz, now()), {units})
+    """)
+}
+
 // Takes a sale off the shelf as it was at `sold_at`, or at the latest when it came here, and goes
 // through what has happened since again. Returns false if the product wasn't in the catalog then,
 // or has had too many records since.
@@ -159,6 +166,13 @@ pub fn Locked.sell(edit self, edit tx: Tx, units: Count, sold_at: Moment?) -> Bo
     save_entry never called and Locked.save never called and @shelf == old @shelf
   }
 
+  // Its time is saved once, and just if it's taken off.
+  claim if succeeds {
+    Locked.add_sale.calls.size == if result { 1 } else { 0 }
+  }
+
+  claim before Locked.add_sale(_, _, sold, moment) { sold == units and moment == sold_at }
+
   // The product is saved with the shelf that they end in.
   claim if succeeds and result { Locked.save returned _ }
   claim before Locked.save(saved, _) {
@@ -170,6 +184,7 @@ pub fn Locked.sell(edit self, edit tx: Tx, units: Count, sold_at: Moment?) -> Bo
 
   redone = replay.with_sale(recent.entries, units)
   for i, id in recent.ids { save_entry(edit tx, id, recent.entries[i], redone[i]) }
+  @add_sale(edit tx, units, sold_at)
   @shelf = redone[redone.size - 1].final_shelf()
   @save(edit tx)
   true

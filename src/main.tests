@@ -567,6 +567,21 @@ test "a sale can't be in the future, and one from before the product was added i
   })
 }
 
+test "a sale that's taken off is saved once, with the time that it counts from" {
+  with_milk(() => {
+    deliver("milk", 3, 10)
+    sold_at = quiet_moment()
+    for _ in 0..2 { _ = post_sale_at("late", sold_at, 1) }
+    _ = post_sale_at("ahead", Clock.now() + 4m, 2)
+    _ = post_sale_at("passed over", Clock.now() - 1h, 3)
+    with db.Pool = db.new_pool(), db.Db = test_db.of_scene() {
+      expect db.all<Int>("select units from {access.sales()} order by at") == [1, 2]
+      times = db.all<Moment>("select at from {access.sales()} order by at")
+      expect times[0] == sold_at and times[1] <= Clock.now()
+    }
+  })
+}
+
 // ## Checks that find too few
 
 const today = 1
