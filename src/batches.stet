@@ -21,8 +21,8 @@ data Saved is Row {
 
 // ## Recording
 
-// Saves what an employee did, to the batches and to the shelf.
-pub fn record(edit tx: Tx, edit product: Locked, by: Int, events: [Event]) {
+// Saves what an employee did, to the batches and to the shelf. Returns the record's id.
+pub fn record(edit tx: Tx, edit product: Locked, by: Int, events: [Event]) -> Int {
   for event in events {
     match event {
       :delivered(goods) => deliver(edit tx, product.id, goods)

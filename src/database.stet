@@ -197,5 +197,18 @@ pub Migrations is db.Schema {
         alter table product add sales_timed_from timestamptz not null default now()
         """,
     ).block_rollback(),
+    // An entry that waited for a lock could be saved after a later one, which it then counted
+    // after. Moving that one's time back puts the times in order, and leaves each late sale's place
+    // alone.
+    db.step(
+      "add_received_at_to_entry",
+      """
+        alter table entry add received_at timestamptz not null default now();
+        update entry set received_at = entry.at, at = ordered.at
+        from (
+          select id, min(at) over (partition by product_id order by id desc) as at from entry) ordered
+        where ordered.id = entry.id
+        """,
+    ),
   ]
 }

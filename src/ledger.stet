@@ -11,6 +11,7 @@ import error
 import json { AsText, Json }
 import sql { Row }
 import server/db { Page, Tx }
+import server/row
 import server/row_ids { Id }
 import ./access { Products }
 import ./replay
@@ -56,7 +57,8 @@ const max_lots = 1000
 data Events { list: List<Event> }
 Events is Json { is_saved = true }
 
-pub fn Locked.record(edit self, edit tx: Tx, account_id: Int, events: [Event]) {
+// Returns the new entry's id.
+pub fn Locked.record(edit self, edit tx: Tx, account_id: Int, events: [Event]) -> Int {
   // The new entry and the product both get the shelf that the events lead to.
   claim if succeeds { Locked.add_entry returned _ and Locked.save returned _ }
   claim before Locked.add_entry(_, _, _, entry) {
@@ -73,17 +75,19 @@ pub fn Locked.record(edit self, edit tx: Tx, account_id: Int, events: [Event]) {
     )
   }
 
-  @add_entry(edit tx, account_id, entry)
+  id = @add_entry(edit tx, account_id, entry)
   @shelf = entry.final_shelf()
   @save(edit tx)
+  id
 }
 
-fn Locked.add_entry(self, edit tx: Tx, account_id: Int, entry: replay.Entry) {
-  tx.execute("""
+fn Locked.add_entry(self, edit tx: Tx, account_id: Int, entry: replay.Entry) -> Int {
+  row.required(tx.execute_one<Int>("""
     insert into {access.entries()} (product_id, at, account_id, events, shelf)
     values (
       {@id}, now(), {account_id}, {AsText(Events { list: entry.events })}, {AsText(entry.shelf)})
-    """)
+    returning id
+    """))
 }
 
 pub fn Locked.mark_checked(self, edit tx: Tx) {
@@ -193,18 +197,28 @@ pub fn Locked.sell(edit self, edit tx: Tx, units: Count, sold_at: Moment?) -> Bo
 data SavedHappening is Row {
   id: Int,
   at: Moment,
+  received_at: Moment,
   account_id: Int,
   events: AsText<Events>,
   sold_after: Count,
 }
 
-pub data Happening is Json { at: Moment, account_id: Int, events: List<Event>, sold_after: Count }
+pub data Happening is Json {
+  id: Int,
+  at: Moment,
+  received_at: Moment,
+  account_id: Int,
+  events: List<Event>,
+  sold_after: Count,
+}
 
 // The latest come first.
 pub fn history(edit tx: Tx, id: Id<Products>, wanted: db.PageRequest) -> Page<Happening> {
   saved = tx.page<SavedHappening>(access.entries().where("product_id = {id}"), "id desc", wanted)
   items = saved.items.map(each => Happening {
+    id: each.id,
     at: each.at,
+    received_at: each.received_at,
     account_id: each.account_id,
     events: each.events.value.list,
     sold_after: each.sold_after,

@@ -746,6 +746,20 @@ test "a late receipt takes off just the products with at most 1,000 later record
   })
 }
 
+// ## History
+
+fn history_of(sku: Str) -> Reply { admin().get("/products/{sku}/history") }
+
+test "a record's reply has its id in the history, and so does a repeat's" {
+  with_milk(() => {
+    client = admin().with_header("idempotency-key", "k")
+    ids = [1, 2].map(_ => client.post("/products/milk/deliveries", goods(3, 5)).int_at("record_id"))
+    history = history_of("milk")
+    expect history.int_at("items.size") == 2 and ids.all(id => id == history.int_at("items.0.id"))
+    expect history.text_at("items.0.received_at") == history.text_at("items.0.at")
+  })
+}
+
 // ## Requests that wait
 
 // Holds a product's lock for two seconds, as a long receipt might, and meanwhile sends two

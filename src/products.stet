@@ -68,7 +68,7 @@ fn add_product(staff: Staff<Text>, edit tx: Tx, new: NewProduct) -> Created<Prod
     else fail error.conflict("A product already has that SKU.", code: "sku_taken")
 
   var product = ledger.lock(edit tx, added.sku)
-  batches.record(edit tx, edit product, access.account_number(staff.id), [:added])
+  _ = batches.record(edit tx, edit product, access.account_number(staff.id), [:added])
   Created(added)
 }
 

@@ -1,5 +1,6 @@
 // The routes by which employees record and read a product's stock.
 import error
+import format { Flat }
 import json { Json }
 import server/db { Page, Tx }
 import server/http { Created }
@@ -60,26 +61,28 @@ data SentGoods is Json { date: SellingDate, units: Units }
 
 fn SentGoods.goods(self) -> Goods { Goods { date: @date, units: @units } }
 
-fn record(edit tx: Tx, sku: Code, by: Int, events: [Event]) -> Created<Stock> {
+data Recorded is Json { record_id: Int, stock: Flat<Stock> }
+
+fn record(edit tx: Tx, sku: Code, by: Int, events: [Event]) -> Created<Recorded> {
   var product = ledger.lock(edit tx, sku)
-  batches.record(edit tx, edit product, by, events)
+  record_id = batches.record(edit tx, edit product, by, events)
   if events.any(event => event is :counted(_) | :fully_counted(_)) { product.mark_checked(edit tx) }
-  Created(Stock.of(product.id, product.shelf))
+  Created(Recorded { record_id, stock: Flat(Stock.of(product.id, product.shelf)) })
 }
 
-fn deliver(by: Receiver, edit tx: Tx, sku: Code, sent: SentGoods) -> Created<Stock> {
+fn deliver(by: Receiver, edit tx: Tx, sku: Code, sent: SentGoods) -> Created<Recorded> {
   record(edit tx, sku, by.account_id, [:delivered(sent.goods())])
 }
 
-fn take_back(by: Employee, edit tx: Tx, sku: Code, sent: SentGoods) -> Created<Stock> {
+fn take_back(by: Employee, edit tx: Tx, sku: Code, sent: SentGoods) -> Created<Recorded> {
   record(edit tx, sku, by.account_id, [:returned(sent.goods())])
 }
 
-fn waste(by: Employee, edit tx: Tx, sku: Code, sent: SentGoods) -> Created<Stock> {
+fn waste(by: Employee, edit tx: Tx, sku: Code, sent: SentGoods) -> Created<Recorded> {
   record(edit tx, sku, by.account_id, [:wasted(sent.goods())])
 }
 
-fn check_shelf(by: Employee, edit tx: Tx, sku: Code, sent: Check) -> Created<Stock> {
+fn check_shelf(by: Employee, edit tx: Tx, sku: Code, sent: Check) -> Created<Recorded> {
   error.check(sent.is_full or not sent.counts.is_empty(), "A check has to count some date.")
   error.check(not sent.repeats_a_date(), "A check can only count each date once.")
   record(edit tx, sku, by.account_id, sent.events())
