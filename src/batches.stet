@@ -1,15 +1,14 @@
-// A batch is all of a product's goods that have one last selling date. Once it's confirmed gone, a
-// later delivery with that date is a new batch, so at most one batch of a date is open.
+// Saves each product's batches, which tally.stet works out.
 import error
 import json { Json }
 import sql { Row }
 import time { Date }
 import server/db { Page, Tx }
-import server/row
 import server/row_ids { Id }
 import ./access { Products }
 import ./ledger { Locked }
-import ./shelf { Count, Event, Goods, Shelf }
+import ./shelf { Count, Event, Shelf }
+import ./tally { Tallies, Tally }
 
 data Saved is Row {
   id: Int,
@@ -19,75 +18,72 @@ data Saved is Row {
   confirmed_gone_at: Moment?,
 }
 
+fn Saved.tally(self) -> Tally {
+  Tally { delivered: @delivered, returned: @returned, confirmed_gone_at: @confirmed_gone_at }
+}
+
 // ## Recording
 
 // Saves what an employee did, to the batches and to the shelf. Returns the record's id.
 pub fn record(edit tx: Tx, edit product: Locked, by: Int, events: [Event]) -> Int {
-  for event in events {
-    match event {
-      :delivered(goods) => deliver(edit tx, product.id, goods)
-      :returned(goods) => take_back(edit tx, product.id, goods)
-      :added | :wasted(_) => {}
-      :counted(found) => confirm(edit tx, product.id, found)
-      :fully_counted(full) => {
-        for found in full.found { confirm(edit tx, product.id, found) }
-        dates = full.found.map(found => found.date)
-        confirm_gone(edit tx, product.id, "date <> all({dates}::date[])")
-      }
-    }
+  var dates = Set.of(tally.dates_in(events))
+  if events.any(event => event is :fully_counted(_)) {
+    dates.extend(open_dates(edit tx, product.id))
+  }
+
+  saved = latest_batches(edit tx, product.id, dates.keys(), 1)
+  var tallies = Tallies {}
+  for date, rows in saved { tallies.by_date[date] = rows.map(each => each.tally()) }
+  _ = tallies.add(events, product.now) catch e {
+    refusal = error.conflict(
+      "That batch was confirmed gone. Record these goods as a return, and send the check again.",
+      code: "confirmed_gone",
+    )
+    fail error.with_field(refusal, "{e.date}")
+  }
+
+  for date, batches in tallies.by_date {
+    save_date(edit tx, product.id, date, saved.get(date) else [], batches)
   }
 
   product.record(edit tx, by, events)
 }
 
-fn deliver(edit tx: Tx, product_id: Id<Products>, goods: Goods) {
-  tx.execute("""
-    insert into {access.batches()} (product_id, date, delivered)
-    values ({product_id}, {goods.date}, {goods.units})
-    on conflict (product_id, date) where confirmed_gone_at is null
-    do update set delivered = batch.delivered + excluded.delivered
+fn open_dates(edit tx: Tx, product_id: Id<Products>) -> List<Date> {
+  tx.all<Date>("""
+    select date from {access.batches()} where product_id = {product_id} and confirmed_gone_at is null
     """)
 }
 
-// The latest batch with this date, which is the open one if any is. Goods that turn up with a date
-// that was never delivered begin a batch.
-fn latest_or_new(edit tx: Tx, product_id: Id<Products>, date: Date) -> Saved {
-  latest = tx.one<Saved>("""
-    select * from {access.batches()} where product_id = {product_id} and date = {date}
-    order by id desc limit 1
+// The last `count` batches of each date, from the earliest.
+fn latest_batches(
+  edit tx: Tx,
+  product_id: Id<Products>,
+  dates: [Date],
+  count: Int,
+) -> Map<Date, List<Saved>> {
+  rows = tx.all<Saved>("""
+    select latest.* from unnest({dates}::date[]) wanted (date), lateral (
+      select * from {access.batches()} where product_id = {product_id} and date = wanted.date
+      order by id desc limit {count}) latest
+    order by latest.id
     """)
-  latest else row.required(
-    tx.execute_one<Saved>(
-      "insert into {access.batches()} (product_id, date) values ({product_id}, {date}) returning *"
-    )
-  )
+  rows.group_by(each => each.date)
 }
 
-fn take_back(edit tx: Tx, product_id: Id<Products>, goods: Goods) {
-  batch = latest_or_new(edit tx, product_id, goods.date)
-  reopened = Saved { ..batch, returned: batch.returned + goods.units, confirmed_gone_at: none }
-  tx.save(access.batches(), batch, reopened)
-}
-
-fn confirm(edit tx: Tx, product_id: Id<Products>, found: Goods) {
-  if found.units == 0 {
-    return confirm_gone(edit tx, product_id, "date = {found.date}")
+// A date's rows are in the order of its batches.
+fn save_date(edit tx: Tx, product_id: Id<Products>, date: Date, rows: [Saved], batches: [Tally]) {
+  for at, batch in batches {
+    Tally { delivered, returned, confirmed_gone_at } = batch
+    if rows.get(at) is some(was) {
+      tx.save(access.batches(), was, Saved { ..was, delivered, returned, confirmed_gone_at })
+    } else {
+      tx.execute("""
+        insert into {access.batches()} (product_id, date, delivered, returned, confirmed_gone_at)
+        values ({product_id}, {date}, {delivered}, {returned}, {confirmed_gone_at})
+        """)
+    }
   }
-
-  if latest_or_new(edit tx, product_id, found.date).confirmed_gone_at is not none {
-    refusal = error.conflict(
-      "That batch was confirmed gone. Record these goods as a return, and send the check again.",
-      code: "confirmed_gone",
-    )
-    fail error.with_field(refusal, "{found.date}")
-  }
-}
-
-fn confirm_gone(edit tx: Tx, product_id: Id<Products>, which: sql.Fragment<Saved>) {
-  tx.execute("""
-    update {access.batches()} set confirmed_gone_at = {Clock.now()}
-    where product_id = {product_id} and confirmed_gone_at is null and {which}
-    """)
 }
 
 // ## Reading

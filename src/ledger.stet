@@ -18,17 +18,28 @@ import ./replay
 import ./shelf { Count, Event, Shelf }
 
 // A product whose row this transaction has locked.
-pub type Locked { pub readonly id: Id<Products>, pub readonly shelf: Shelf }
+pub type Locked {
+  pub readonly id: Id<Products>,
+  pub readonly shelf: Shelf,
+  pub readonly now: Moment,  // When the request was received.
+}
 
 data Saved is Row { id: Id<Products>, sku: Text, shelf: AsText<Shelf> }
+data LockedRow is Row { product: Saved, now: Moment }
 
 // Returns those that are in the catalog. They're locked in order, so that two receipts can't
 // deadlock.
 pub fn lock_all(edit tx: Tx, skus: [Text]) -> Map<Text, Locked> {
-  rows = tx.all<Saved>("""
-    select id, sku, shelf from {access.products()} where sku = any({skus}) order by id for update
+  rows = tx.all<LockedRow>("""
+    select id, sku, shelf, now() from {access.products()} where sku = any({skus})
+    order by id for update
     """)
-  Map.of(rows, row => (row.sku, Locked { id: row.id, shelf: row.shelf.value }))
+  Map.of(rows, each => {
+    (
+      each.product.sku,
+      Locked { id: each.product.id, shelf: each.product.shelf.value, now: each.now },
+    )
+  })
 }
 
 pub fn lock(edit tx: Tx, sku: Text) -> Locked {

@@ -1,0 +1,103 @@
+// Works out a product's batches from its records.
+//
+// A batch is all of a product's goods that have one last selling date. Once it's confirmed gone, a
+// later delivery with that date is a new batch, so only the latest batch of a date can be open.
+import time { Date }
+import ./shelf { Count, Event, Goods }
+
+// What the records say of one batch.
+pub data Tally { delivered: Count = 0, returned: Count = 0, confirmed_gone_at: Moment? = none }
+
+pub fn Tally.is_gone(self) -> Bool { @confirmed_gone_at is not none }
+
+// ## One date
+// Its batches are listed from the earliest.
+
+// What a record says of one date.
+type Sighting = delivered(Count) | returned(Count) | found | ruled_out
+
+// What a record did to the latest batch of a date. `before` is none if it began that batch.
+pub data Effect { date: Date, before: Tally?, has_confirmed_gone: Bool = false }
+
+// A check counted goods of a batch that was gone.
+pub data WasGone { date: Date }
+
+// Returns none if the batches are as they were.
+fn apply(edit batches: List<Tally>, date: Date, sighting: Sighting, at: Moment) -> Effect? {
+  latest = batches.last()
+  is_open = latest is some(batch) and not batch.is_gone()
+
+  // Goods that turn up with a date that was never delivered begin a batch.
+  before: Tally? = if is_open or sighting is :returned(_) { latest } else { none }
+  var after: Tally = before else Tally {}
+  match sighting {
+    :delivered(units) => after.delivered += units
+    :returned(units) => {
+      after.returned += units
+      after.confirmed_gone_at = none
+    }
+    :found => {
+      if is_open { return none }
+      if latest is not none { fail WasGone { date } }
+    }
+    :ruled_out => {
+      if not is_open { return none }
+      after.confirmed_gone_at = at
+    }
+  }
+
+  if before is not none { _ = batches.pop() }
+  batches.push(after)
+  Effect { date, before, has_confirmed_gone: after.is_gone() }
+}
+
+pub fn undo(edit batches: List<Tally>, effect: Effect) {
+  _ = batches.pop() else panic("an effect leaves a batch")
+  if effect.before is some(batch) { batches.push(batch) }
+}
+
+// ## One product
+
+// The batches of each date. Those that the records in hand can't reach may be left out.
+pub data Tallies { by_date: Map<Date, List<Tally>> = Map() }
+
+fn counted(found: Goods) -> Sighting {
+  if found.units > 0 { :found } else { :ruled_out }
+}
+
+fn Tallies.sightings(self, events: [Event]) -> Map<Date, Sighting> {
+  var seen = Map<Date, Sighting>()
+  for event in events {
+    match event {
+      :added | :wasted(_) => {}
+      :delivered(goods) => seen[goods.date] = :delivered(goods.units)
+      :returned(goods) => seen[goods.date] = :returned(goods.units)
+      :counted(found) => seen[found.date] = counted(found)
+      :fully_counted(full) => {
+        for found in full.found { seen[found.date] = counted(found) }
+        for date, _ in @by_date { _ = seen.get_or_insert(date, :ruled_out) }
+      }
+    }
+  }
+
+  seen
+}
+
+// The dates that a record delivers, returns or counts.
+pub fn dates_in(events: [Event]) -> List<Date> { Tallies {}.sightings(events).keys() }
+
+// Adds one record, which says at most one thing of each date. Returns what it did.
+pub fn Tallies.add(edit self, events: [Event], at: Moment) -> List<Effect> {
+  var effects = List<Effect>()
+  for date, sighting in @sightings(events) {
+    edit batches = @by_date.get_or_insert(date, [])
+    if apply(edit batches, date, sighting, at) is some(effect) { effects.push(effect) }
+  }
+
+  effects
+}
+
+// Takes back what the last record did.
+pub fn Tallies.undo(edit self, effects: [Effect]) {
+  for effect in effects { undo(edit @by_date.get_or_insert(effect.date, []), effect) }
+}
