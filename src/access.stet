@@ -118,6 +118,9 @@ Entries is tables.Shared {
   fixed = ["product_id", "at", "received_at", "account_id", "events"]
 }
 
+pub type Effects {}
+Effects is tables.Shared { name = "effect" }
+
 pub type Sales {}
 
 Sales is tables.Shared {
@@ -139,6 +142,7 @@ pub fn accounts_for_staff(staff: Staff<Text>) -> sql.Writable<Accounts, sql.Ever
 pub fn products() -> sql.Writable<Products, sql.Everyone> { Products.rows() }
 pub fn batches() -> sql.Writable<Batches, sql.Everyone> { Batches.rows() }
 pub fn entries() -> sql.Writable<Entries, sql.Everyone> { Entries.rows() }
+pub fn effects() -> sql.Writable<Effects, sql.Everyone> { Effects.rows() }
 pub fn sales() -> sql.Writable<Sales, sql.Everyone> { Sales.rows() }
 pub fn receipts() -> sql.Writable<Receipts, sql.Everyone> { Receipts.rows() }
 pub fn assignments() -> sql.Rows<Assignments> { Assignments.rows().read_only() }

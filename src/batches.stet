@@ -1,4 +1,5 @@
-// Saves each product's batches, which tally.stet works out.
+// Saves each product's batches, which tally.stet works out. What each record did to them is saved
+// too, so that they can be taken back to any recent point without reading the history before it.
 import error
 import json { Json }
 import sql { Row }
@@ -8,18 +9,26 @@ import server/row_ids { Id }
 import ./access { Products }
 import ./ledger { Locked }
 import ./shelf { Count, Event, Shelf }
-import ./tally { Tallies, Tally }
+import ./tally { Effect, Tallies, Tally }
 
-data Saved is Row {
-  id: Int,
+data Saved is Row { id: Int, date: Date, tally: Tally }
+
+data SavedEffect is Row {
+  entry_id: Int,
   date: Date,
-  delivered: Count,
-  returned: Count,
-  confirmed_gone_at: Moment?,
+  has_begun: Bool,
+  has_confirmed_gone: Bool,
+  before: Tally,
 }
 
-fn Saved.tally(self) -> Tally {
-  Tally { delivered: @delivered, returned: @returned, confirmed_gone_at: @confirmed_gone_at }
+fn SavedEffect.of(entry_id: Int, effect: Effect) -> SavedEffect {
+  SavedEffect {
+    entry_id,
+    date: effect.date,
+    has_begun: effect.before is none,
+    has_confirmed_gone: effect.has_confirmed_gone,
+    before: effect.before else Tally {},
+  }
 }
 
 // ## Recording
@@ -33,8 +42,8 @@ pub fn record(edit tx: Tx, edit product: Locked, by: Int, events: [Event]) -> In
 
   saved = latest_batches(edit tx, product.id, dates.keys(), 1)
   var tallies = Tallies {}
-  for date, rows in saved { tallies.by_date[date] = rows.map(each => each.tally()) }
-  _ = tallies.add(events, product.now) catch e {
+  for date, rows in saved { tallies.by_date[date] = rows.map(each => each.tally) }
+  effects = tallies.add(events, product.now) catch e {
     refusal = error.conflict(
       "That batch was confirmed gone. Record these goods as a return, and send the check again.",
       code: "confirmed_gone",
@@ -46,7 +55,9 @@ pub fn record(edit tx: Tx, edit product: Locked, by: Int, events: [Event]) -> In
     save_date(edit tx, product.id, date, saved.get(date) else [], batches)
   }
 
-  product.record(edit tx, by, events)
+  id = product.record(edit tx, by, events)
+  _ = tx.insert_all(access.effects(), effects.map(effect => SavedEffect.of(id, effect)))
+  id
 }
 
 fn open_dates(edit tx: Tx, product_id: Id<Products>) -> List<Date> {
@@ -74,13 +85,12 @@ fn latest_batches(
 // A date's rows are in the order of its batches.
 fn save_date(edit tx: Tx, product_id: Id<Products>, date: Date, rows: [Saved], batches: [Tally]) {
   for at, batch in batches {
-    Tally { delivered, returned, confirmed_gone_at } = batch
     if rows.get(at) is some(was) {
-      tx.save(access.batches(), was, Saved { ..was, delivered, returned, confirmed_gone_at })
+      tx.save(access.batches(), was, Saved { ..was, tally: batch })
     } else {
       tx.execute("""
         insert into {access.batches()} (product_id, date, delivered, returned, confirmed_gone_at)
-        values ({product_id}, {date}, {delivered}, {returned}, {confirmed_gone_at})
+        values ({product_id}, {date}, {batch.delivered}, {batch.returned}, {batch.confirmed_gone_at})
         """)
     }
   }
@@ -102,7 +112,7 @@ pub Batch is Json { writes_null = true }
 
 fn Saved.with_limits(self, stock: Shelf) -> Batch {
   // What the shelf has of this date belongs to the open batch.
-  limits = if @confirmed_gone_at is none {
+  limits = if not @tally.is_gone() {
     stock.limits(@date)
   } else {
     shelf.Limits { least: 0, most: 0 }
@@ -113,9 +123,9 @@ fn Saved.with_limits(self, stock: Shelf) -> Batch {
     date: @date,
     least: limits.least,
     most: limits.most,
-    delivered: @delivered,
-    returned: @returned,
-    confirmed_gone_at: @confirmed_gone_at,
+    delivered: @tally.delivered,
+    returned: @tally.returned,
+    confirmed_gone_at: @tally.confirmed_gone_at,
   }
 }
 

@@ -1,9 +1,53 @@
 // The tables. Every statement in the program is checked against them.
+import sql
 import server/db
 import server/db_rules
 import server/idempotency_sql
 
 pub type Migrations {}
+
+// What each entry did to its batches, as tally.stet would have said, for histories that were saved
+// before effects were. It's part of a step, so never edit it.
+pub const old_effects: Sql = """
+  with record as (
+    select id, product_id, events,
+      min(id) filter (where events -> 'list' -> -1 ->> 'kind' = 'fully_counted') over (
+        partition by product_id order by id desc rows between unbounded preceding and 1 preceding)
+        as next_full_check
+    from entry),
+  sighting as (
+    select id, product_id, next_full_check, event ->> 'kind' as kind,
+      (goods ->> 'date')::date as date, (goods ->> 'units')::bigint as units
+    from record, jsonb_array_elements(events -> 'list') event,
+      jsonb_array_elements(coalesce(event -> 'found', jsonb_build_array(event))) goods
+    where event ->> 'kind' not in ('added', 'wasted')),
+  ended as (
+    select *, case
+        when next_full_check < lead(id) over same_date or lead(id) over same_date is null
+          then next_full_check
+        when lead(units) over same_date = 0 then lead(id) over same_date
+      end as confirmed_by
+    from sighting window same_date as (partition by product_id, date order by id)),
+  shown as (
+    select *, lag(confirmed_by) over same_date as was_confirmed_by,
+      lag(id) over same_date is null
+        or (kind = 'delivered' and lag(confirmed_by) over same_date is not null) as has_begun,
+      case kind when 'delivered' then units else 0 end as adds_delivered,
+      case kind when 'returned' then units else 0 end as adds_returned
+    from ended where units > 0 window same_date as (partition by product_id, date order by id)),
+  numbered as (
+    select *, count(*) filter (where has_begun) over (partition by product_id, date order by id) as batch
+    from shown),
+  tallied as (
+    select *, sum(adds_delivered) over same_batch as delivered, sum(adds_returned) over same_batch as returned
+    from numbered window same_batch as (partition by product_id, date, batch order by id))
+  select id, date, has_begun, false, delivered - adds_delivered, returned - adds_returned,
+    (select at from entry where entry.id = was_confirmed_by and not has_begun)
+  from tallied where (has_begun or kind in ('delivered', 'returned'))
+  union all
+  select confirmed_by, date, false, true, delivered, returned, null
+  from tallied where confirmed_by is not null
+  """
 
 // At startup the server runs any of these that it hasn't run before. To change a table, add a step
 // at the end, and never edit one that has run.
@@ -208,6 +252,22 @@ pub Migrations is db.Schema {
         from (
           select id, min(at) over (partition by product_id order by id desc) as at from entry) ordered
         where ordered.id = entry.id
+        """,
+    ),
+    // The last three columns are the batch as it was before the entry.
+    db.step(
+      "create_effect",
+      """
+        create table effect (
+          entry_id bigint not null references entry,
+          date date not null,
+          has_begun boolean not null,
+          has_confirmed_gone boolean not null,
+          delivered bigint not null check (delivered >= 0),
+          returned bigint not null check (returned >= 0),
+          confirmed_gone_at timestamptz,
+          primary key (entry_id, date));
+        insert into effect {old_effects}
         """,
     ),
   ]

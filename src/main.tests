@@ -1579,6 +1579,30 @@ test "late sales on both sides of checks, waste and a return agree with the mode
   ])
 }
 
+// ## Upgrading
+
+type Sent = deliver(Day) | give_back(Day) | count(Day, Bool, Bool) | count_two(Day, Bool)
+type Sendings = List<(Sent, Bool)> where it.size <= 20
+
+test "the upgrade finds the effects that old records had on their batches" (sendings: Sendings) {
+  set_time_limit(5m)
+  with_eggs_and_milk(() => {
+    for (sent, is_milk) in sendings {
+      sku = if is_milk { "milk" } else { "eggs" }
+      _ = match sent {
+        :deliver(day) => admin().post("/products/{sku}/deliveries", goods(day, 5))
+        :give_back(day) => admin().post("/products/{sku}/returns", goods(day, 2))
+        :count(day, is_there, is_full) =>
+          post_check_with_waste(sku, [(day, if is_there { 1 } else { 0 }, 1)], is_full)
+        :count_two(day, is_full) => post_check(sku, [(day, 0), (day % 3 + 1, 1)], is_full)
+      }
+    }
+
+    expect test_db.rows("{database.old_effects} order by 1, 2")
+      == test_db.rows("select * from effect order by 1, 2")
+  })
+}
+
 // ## Odd input
 
 test "dates at the ends of the calendar are kept or refused, and never break a list" {

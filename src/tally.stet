@@ -2,11 +2,13 @@
 //
 // A batch is all of a product's goods that have one last selling date. Once it's confirmed gone, a
 // later delivery with that date is a new batch, so only the latest batch of a date can be open.
+import sql { Row }
 import time { Date }
 import ./shelf { Count, Event, Goods }
 
 // What the records say of one batch.
 pub data Tally { delivered: Count = 0, returned: Count = 0, confirmed_gone_at: Moment? = none }
+pub Tally is Row
 
 pub fn Tally.is_gone(self) -> Bool { @confirmed_gone_at is not none }
 
