@@ -115,7 +115,7 @@ pub type Entries {}
 
 Entries is tables.Shared {
   name = "entry"
-  fixed = ["product_id", "at", "received_at", "account_id", "events"]
+  fixed = ["product_id", "at", "place", "received_at", "account_id", "events"]
 }
 
 pub type Effects {}

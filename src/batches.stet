@@ -7,8 +7,9 @@ import time { Date }
 import server/db { Page, Tx }
 import server/row_ids { Id }
 import ./access { Products }
-import ./ledger { Locked }
-import ./shelf { Count, Event, Shelf }
+import ./ledger { Locked, Plan }
+import ./replay { Record }
+import ./shelf { Count, Shelf }
 import ./tally { Effect, Tallies, Tally }
 
 data Saved is Row { id: Int, date: Date, tally: Tally }
@@ -31,33 +32,86 @@ fn SavedEffect.of(entry_id: Int, effect: Effect) -> SavedEffect {
   }
 }
 
+fn SavedEffect.effect(self) -> Effect {
+  Effect {
+    date: @date,
+    before: if @has_begun { none } else { @before },
+    has_confirmed_gone: @has_confirmed_gone,
+  }
+}
+
 // ## Recording
 
-// Saves what an employee did, to the batches and to the shelf. Returns the record's id.
-pub fn record(edit tx: Tx, edit product: Locked, by: Int, events: [Event]) -> Int {
-  var dates = Set.of(tally.dates_in(events))
-  if events.any(event => event is :fully_counted(_)) {
-    dates.extend(open_dates(edit tx, product.id))
-  }
+// Saves a change to the records, to the batches and to the shelf.
+pub fn record(edit tx: Tx, edit product: Locked, plan: Plan) {
+  (before, after) = (plan.before[1..], plan.after[1..])
+  undone = effects_of(edit tx, before)
+  saved = within_reach(edit tx, product.id, undone, after)
 
-  saved = latest_batches(edit tx, product.id, dates.keys(), 1)
   var tallies = Tallies {}
   for date, rows in saved { tallies.by_date[date] = rows.map(each => each.tally) }
-  effects = tallies.add(events, product.now) catch e {
-    refusal = error.conflict(
-      "That batch was confirmed gone. Record these goods as a return, and send the check again.",
-      code: "confirmed_gone",
-    )
-    fail error.with_field(refusal, "{e.date}")
+  for each in reverse before { tallies.undo(undone.get(each.id) else []) }
+
+  var effects = List<SavedEffect>()
+  for each in after {
+    done = tallies.add(each.events, each.at) catch e {
+      message: error.Sentence = if each.id == plan.added.id {
+        "That batch was confirmed gone. Record these goods as a return, and send the check again."
+      } else {
+        "A later check counted goods of a batch that would be gone by then."
+      }
+
+      fail confirmed_gone(message, e.date)
+    }
+
+    for effect in done { effects.push(SavedEffect.of(each.id, effect)) }
   }
 
+  product.record(edit tx, plan)
   for date, batches in tallies.by_date {
     save_date(edit tx, product.id, date, saved.get(date) else [], batches)
   }
 
-  id = product.record(edit tx, by, events)
-  _ = tx.insert_all(access.effects(), effects.map(effect => SavedEffect.of(id, effect)))
-  id
+  if not undone.is_empty() {
+    tx.execute("delete from {access.effects()} where entry_id = any({undone.keys()})")
+  }
+
+  _ = tx.insert_all(access.effects(), effects)
+}
+
+fn confirmed_gone(message: error.Sentence, date: Date) -> error.Error {
+  error.with_field(error.conflict(message, code: "confirmed_gone"), "{date}")
+}
+
+// By the id of each record that had any.
+fn effects_of(edit tx: Tx, records: [Record]) -> Map<Int, List<Effect>> {
+  var effects = Map<Int, List<Effect>>()
+  if records.is_empty() { return effects }
+
+  ids = records.map(each => each.id)
+  for row in tx.all<SavedEffect>("select * from {access.effects()} where entry_id = any({ids})") {
+    effects.get_or_insert(row.entry_id, []).push(row.effect())
+  }
+
+  effects
+}
+
+// The batches that can be reached by undoing these effects, and then adding these records.
+fn within_reach(
+  edit tx: Tx,
+  product_id: Id<Products>,
+  undone: Map<Int, List<Effect>>,
+  records: [Record],
+) -> Map<Date, List<Saved>> {
+  var dates = Set<Date>()
+  for _, effects in undone { dates.extend(effects.map(effect => effect.date)) }
+  for each in records { dates.extend(tally.dates_in(each.events)) }
+  if records.any(each => each.events.any(event => event is :fully_counted(_))) {
+    dates.extend(open_dates(edit tx, product_id))
+  }
+
+  // Each record that's undone takes at most one batch from a date.
+  latest_batches(edit tx, product_id, dates.keys(), undone.size + 1)
 }
 
 fn open_dates(edit tx: Tx, product_id: Id<Products>) -> List<Date> {
@@ -83,7 +137,18 @@ fn latest_batches(
 }
 
 // A date's rows are in the order of its batches.
-fn save_date(edit tx: Tx, product_id: Id<Products>, date: Date, rows: [Saved], batches: [Tally]) {
+fn save_date(edit tx: Tx, product_id: Id<Products>, date: Date, saved: [Saved], batches: [Tally]) {
+  // If there are fewer batches now, an open one keeps its row, so that none seems to have come
+  // back.
+  stays_open = saved.last() is some(row)
+    and not row.tally.is_gone()
+    and batches.last() is some(batch)
+    and not batch.is_gone()
+  var rows = copy saved
+  while rows.size > batches.size {
+    tx.delete(access.batches(), rows.remove(rows.size - if stays_open { 2 } else { 1 }))
+  }
+
   for at, batch in batches {
     if rows.get(at) is some(was) {
       tx.save(access.batches(), was, Saved { ..was, tally: batch })

@@ -270,5 +270,50 @@ pub Migrations is db.Schema {
         insert into effect {old_effects}
         """,
     ),
+    // Entries with the same time are in order of `place`.
+    db.step(
+      "order_entries_by_time",
+      """
+        alter table entry add place bigint;
+        update entry set place = id;
+        alter table entry alter place set not null;
+        drop index entry_by_product;
+        create index entry_by_time on entry (product_id, at, place, id)
+        """,
+    ),
+    // A change to the history can move goods into or out of a batch that's gone, split a batch,
+    // join two that a return now links, or leave one with nothing. So these replace three earlier
+    // rules.
+    db_rules.drop("gone_stays_gone_unless_returned"),
+    db_rules.on_update(
+      "only_a_return_ends_gone",
+      "batch",
+      """
+        old.confirmed_gone_at is null or new.confirmed_gone_at is not null
+          or new.returned > old.returned
+          or exists (
+            select 1 from entry
+            where entry.product_id = new.product_id and entry.at >= old.confirmed_gone_at
+              and entry.events -> 'list' -> 0 ->> 'kind' = 'returned'
+              and (entry.events -> 'list' -> 0 ->> 'date')::date = new.date)
+        """,
+    ),
+    db_rules.drop("batches_are_kept"),
+    db_rules.on_delete(
+      "only_a_return_joins_a_gone_batch",
+      "batch",
+      """
+        old.confirmed_gone_at is null or exists (
+          select 1 from batch other
+          where other.product_id = old.product_id and other.date = old.date and other.returned > 0)
+        """,
+    ),
+    db.step(
+      "shelf_holds_no_deleted_batch",
+      """
+        create constraint trigger shelf_holds_no_deleted_batch after delete on batch
+          initially deferred for each row execute function require_open_batches()
+        """,
+    ),
   ]
 }

@@ -14,7 +14,7 @@ import server/db { Page, Tx }
 import server/row
 import server/row_ids { Id }
 import ./access { Products }
-import ./replay
+import ./replay { Record }
 import ./shelf { Count, Event, Shelf }
 
 // A product whose row this transaction has locked.
@@ -22,22 +22,28 @@ pub type Locked {
   pub readonly id: Id<Products>,
   pub readonly shelf: Shelf,
   pub readonly now: Moment,  // When the request was received.
+  sales_timed_from: Moment,  // Earlier sales may have been saved without their times.
 }
 
 data Saved is Row { id: Id<Products>, sku: Text, shelf: AsText<Shelf> }
-data LockedRow is Row { product: Saved, now: Moment }
+data LockedRow is Row { product: Saved, sales_timed_from: Moment, now: Moment }
 
 // Returns those that are in the catalog. They're locked in order, so that two receipts can't
 // deadlock.
 pub fn lock_all(edit tx: Tx, skus: [Text]) -> Map<Text, Locked> {
   rows = tx.all<LockedRow>("""
-    select id, sku, shelf, now() from {access.products()} where sku = any({skus})
+    select id, sku, shelf, sales_timed_from, now() from {access.products()} where sku = any({skus})
     order by id for update
     """)
   Map.of(rows, each => {
     (
       each.product.sku,
-      Locked { id: each.product.id, shelf: each.product.shelf.value, now: each.now },
+      Locked {
+        id: each.product.id,
+        shelf: each.product.shelf.value,
+        now: each.now,
+        sales_timed_from: each.sales_timed_from,
+      },
     )
   })
 }
@@ -61,74 +67,59 @@ fn Locked.save(self, edit tx: Tx) {
     """)
 }
 
-// A quota, which a daily delivery would take years to reach even if nobody ever checked the shelf.
-const max_lots = 1000
+// ## Entries
 
 // The events of one entry happen at one moment, so no sale comes between them.
 data Events { list: List<Event> }
 Events is Json { is_saved = true }
 
-// Returns the new entry's id.
-pub fn Locked.record(edit self, edit tx: Tx, account_id: Int, events: [Event]) -> Int {
-  // The new entry and the product both get the shelf that the events lead to.
-  claim if succeeds { Locked.add_entry returned _ and Locked.save returned _ }
-  claim before Locked.add_entry(_, _, _, entry) {
-    entry.events == events and entry.shelf == (old @shelf).after_events(events)
-  }
+// Entries are in order of time, and then of `place`, which rises as they're received.
+pub data Position { at: Moment, place: Int }
 
-  claim before Locked.save(saved, _) { saved.shelf == (old @shelf).after_events(events) }
+// After all the entries that have this time.
+fn Position.at_end_of(at: Moment) -> Position { Position { at, place: Int.max_value() } }
 
-  entry = replay.next_entry(@shelf, events)
-  if entry.shelf.lot_count() > max(max_lots, @shelf.lot_count()) {
-    fail error.conflict(
-      "Too many arrivals of this product could still be on the shelf. Count all of it first.",
-      code: "too_many_arrivals",
-    )
-  }
-
-  id = @add_entry(edit tx, account_id, entry)
-  @shelf = entry.final_shelf()
-  @save(edit tx)
-  id
+data Entry is Row {
+  id: Int,
+  at: Moment,
+  events: AsText<Events>,
+  shelf: AsText<Shelf>,
+  sold_after: Count,
 }
 
-fn Locked.add_entry(self, edit tx: Tx, account_id: Int, entry: replay.Entry) -> Int {
-  row.required(tx.execute_one<Int>("""
-    insert into {access.entries()} (product_id, at, account_id, events, shelf)
-    values (
-      {@id}, now(), {account_id}, {AsText(Events { list: entry.events })}, {AsText(entry.shelf)})
-    returning id
-    """))
+// The end of a product's history, with the id and the time of each entry's row.
+data Recent { ids: List<Int> = [], times: List<Moment> = [], entries: List<replay.Entry> = [] }
+
+fn Recent.records(self) -> List<Record> {
+  List.filled_by(@entries.size, i => Record {
+    id: @ids[i],
+    at: @times[i],
+    events: @entries[i].events,
+    sold_after: @entries[i].sold_after,
+  })
 }
 
-pub fn Locked.mark_checked(self, edit tx: Tx) {
-  tx.must_change("update {access.products()} set last_checked_at = {Clock.now()} where id = {@id}")
-}
-
-data Entry is Row { id: Int, events: AsText<Events>, shelf: AsText<Shelf>, sold_after: Count }
-
-// The end of a product's history, with the id of each entry's row.
-data Recent { ids: List<Int> = [], entries: List<replay.Entry> = [] }
-
-// A late sale has to go through each later entry again, within one request.
+// Whatever comes late has to go through each later entry again, within one request.
 const max_later_entries = 1000
 
-// The last entry that was made by now, and by `moment` if there is one, and all that came after it.
-// Returns no entries if there's no such one, or if too many came after it to read.
-fn Locked.entries_since(self, edit tx: Tx, moment: Moment?) -> Recent {
+// The last entry before `position`, and all that came after it. Returns no entries if there's no
+// such one, or if too many came after it to read.
+fn Locked.entries_since(self, edit tx: Tx, position: Position) -> Recent {
   entries = access.entries().where("product_id = {@id}")
   rows = tx.all<Entry>("""
-    select * from {entries} where id >= (
-      select place.id from (
-        select id from {entries} where at <= least({moment}::timestamptz, now())
-        order by id desc limit 1) place
-      where (select count(*) from {entries} where id > place.id) <= {max_later_entries})
-    order by id
+    select * from {entries} where (at, place) >= (
+      select start.at, start.place from (
+        select at, place from {entries} where (at, place) < ({position.at}, {position.place})
+        order by at desc, place desc limit 1) start
+      where (select count(*) from {entries} where (at, place) > (start.at, start.place))
+        <= {max_later_entries})
+    order by at, place
     """)
 
   var recent = Recent {}
   for row in take rows {
     recent.ids.push(row.id)
+    recent.times.push(row.at)
     recent.entries.push(replay.Entry {
       events: take row.events.value.list,
       shelf: take row.shelf.value,
@@ -150,29 +141,44 @@ fn save_entry(edit tx: Tx, id: Int, was: replay.Entry, now: replay.Entry) {
   }
 }
 
-fn Locked.add_sale(self, edit tx: Tx, units: Count, sold_at: Moment?) {
-  tx.execute("""
-    insert into {access.sales()} (product_id, at, units)
-    values ({@id}, least({sold_at}::timestamptz, now()), {units})
-    """)
+// How far ahead a client's clock may be.
+const clock_tolerance = 5m
+
+pub fn refuse_if_in_future(moment: Moment?, field: Literal) {
+  if moment is some(at) and at > Clock.now() + clock_tolerance {
+    fail error.with_field(error.bad_request("is in the future"), field)
+  }
+}
+
+// A sale or a record counts from when it happened, or at the latest from when it came here.
+fn Locked.counts_from(self, happened_at: Moment?) -> Moment {
+  if happened_at is some(at) and at < @now { at } else { @now }
+}
+
+// ## Sales
+
+fn Locked.add_sale(self, edit tx: Tx, units: Count, at: Moment) {
+  tx.execute("insert into {access.sales()} (product_id, at, units) values ({@id}, {at}, {units})")
 }
 
 // Takes a sale off the shelf as it was at `sold_at`, or at the latest when it came here, and goes
 // through what has happened since again. Returns false if the product wasn't in the catalog then,
 // or has had too many records since.
 pub fn Locked.sell(edit self, edit tx: Tx, units: Count, sold_at: Moment?) -> Bool {
+  spec position = Position.at_end_of((old self).counts_from(sold_at))
+
   // The whole sale is added to the entries that were read, once.
   claim replay.with_sale.calls.size <= 1
   claim before replay.with_sale(entries, sold) {
-    any Locked.entries_since(_, _, moment) returned recent {
-      moment == sold_at and entries == recent.entries and sold == units
+    any Locked.entries_since(_, _, since) returned recent {
+      since == position and entries == recent.entries and sold == units
     }
   }
 
   // It's only passed over if none were read.
   claim if succeeds and not result {
-    any Locked.entries_since(_, _, moment) returned recent {
-      moment == sold_at and recent.entries.is_empty()
+    any Locked.entries_since(_, _, since) returned recent {
+      since == position and recent.entries.is_empty()
     }
   }
 
@@ -186,7 +192,7 @@ pub fn Locked.sell(edit self, edit tx: Tx, units: Count, sold_at: Moment?) -> Bo
     Locked.add_sale.calls.size == if result { 1 } else { 0 }
   }
 
-  claim before Locked.add_sale(_, _, sold, moment) { sold == units and moment == sold_at }
+  claim before Locked.add_sale(_, _, sold, moment) { sold == units and moment == position.at }
 
   // The product is saved with the shelf that they end in.
   claim if succeeds and result { Locked.save returned _ }
@@ -194,20 +200,137 @@ pub fn Locked.sell(edit self, edit tx: Tx, units: Count, sold_at: Moment?) -> Bo
     any replay.with_sale returned redone { saved.shelf == redone[redone.size - 1].final_shelf() }
   }
 
-  recent = @entries_since(edit tx, sold_at)
+  at = @counts_from(sold_at)
+  recent = @entries_since(edit tx, Position.at_end_of(at))
   if recent.entries.is_empty() { return false }
 
   redone = replay.with_sale(recent.entries, units)
   for i, id in recent.ids { save_entry(edit tx, id, recent.entries[i], redone[i]) }
-  @add_sale(edit tx, units, sold_at)
+  @add_sale(edit tx, units, at)
   @shelf = redone[redone.size - 1].final_shelf()
   @save(edit tx)
   true
 }
 
+// ## Records
+
+// Begins the history of a product that has just been added.
+pub fn Locked.begin(self, edit tx: Tx, account_id: Int) {
+  id = next_id(edit tx)
+  position = Position { at: @now, place: id }
+  @add_entry(edit tx, NewRow { id, position, account_id }, replay.next_entry(@shelf, [:added]))
+}
+
+fn next_id(edit tx: Tx) -> Int {
+  row.required(tx.execute_one<Int>("select nextval('entry_id_seq')"))
+}
+
+pub data NewRow { id: Int, position: Position, account_id: Int }
+
+fn Locked.add_entry(self, edit tx: Tx, new: NewRow, entry: replay.Entry) {
+  tx.execute("""
+    insert into {access.entries()} (id, product_id, at, place, account_id, events, shelf, sold_after)
+    values (
+      {new.id}, {@id}, {new.position.at}, {new.position.place}, {new.account_id},
+      {AsText(Events { list: entry.events })}, {AsText(entry.shelf)}, {entry.sold_after})
+    """)
+}
+
+// A record as an employee sent it.
+pub data Sent { events: List<Event>, happened_at: Moment? }
+
+// A change to the end of a product's history, which hasn't been saved yet. The first record of each
+// list is the last one that the change comes after.
+pub type Plan {
+  pub readonly before: List<Record>,
+  pub readonly after: List<Record>,
+  pub readonly added: NewRow,
+  saved: List<replay.Entry>,  // The entries of `before`.
+}
+
+fn too_late() -> error.Error {
+  error.conflict("That's too far back in this product's history to be changed.", code: "too_late")
+}
+
+fn Locked.units_sold(self, edit tx: Tx, from: Moment, until: Moment?) -> Count {
+  row.required(tx.one<Count>("""
+    select coalesce(sum(units), 0)::bigint from {access.sales()}
+    where product_id = {@id} and at >= {from} and at < coalesce({until}::timestamptz, 'infinity')
+    """))
+}
+
+pub fn Locked.plan(self, edit tx: Tx, account_id: Int, sent: Sent) -> Plan {
+  at = @counts_from(sent.happened_at)
+  if sent.happened_at is not none and at < @sales_timed_from { fail too_late() }
+
+  recent = @entries_since(edit tx, Position.at_end_of(at))
+  if recent.entries.is_empty() { fail too_late() }
+
+  before = recent.records()
+  id = next_id(edit tx)
+  sold_after = @units_sold(edit tx, at, before.get(1)?.at)
+  Plan {
+    after: replay.with_record(before, 1, Record { id, at, events: sent.events, sold_after }),
+    before,
+    added: NewRow { id, position: Position { at, place: id }, account_id },
+    saved: recent.entries,
+  }
+}
+
+// A quota, which a daily delivery would take years to reach even if nobody ever checked the shelf.
+const max_lots = 1000
+
+// Works out each shelf from the change on, and saves them.
+pub fn Locked.record(edit self, edit tx: Tx, plan: Plan) {
+  // The new entry and the product both get the shelves that the planned records lead to.
+  claim before replay.entries_from(first, records) {
+    first == plan.saved[0].shelf and records == plan.after
+  }
+
+  claim if succeeds { Locked.save returned _ }
+  claim before Locked.save(saved, _) {
+    any replay.entries_from returned redone { saved.shelf == redone[redone.size - 1].final_shelf() }
+  }
+
+  redone = replay.entries_from(plan.saved[0].shelf, plan.after)
+  result_shelf = redone[redone.size - 1].final_shelf()
+  if result_shelf.lot_count() > max(max_lots, @shelf.lot_count()) {
+    fail error.conflict(
+      "Too many arrivals of this product could still be on the shelf. Count all of it first.",
+      code: "too_many_arrivals",
+    )
+  }
+
+  for i, record in plan.after {
+    if plan.before.find_where(was => was.id == record.id) is some(j) {
+      save_entry(edit tx, record.id, plan.saved[j], redone[i])
+    } else {
+      @add_entry(edit tx, plan.added, redone[i])
+    }
+  }
+
+  @shelf = result_shelf
+  @save(edit tx)
+}
+
+// Sets `last_checked_at` from the history.
+pub fn Locked.mark_checked(self, edit tx: Tx) {
+  tx.must_change("""
+    update {access.products()} set last_checked_at = (
+      select entry.at from {access.entries()}
+      where entry.product_id = {@id}
+        and entry.events -> 'list' -> -1 ->> 'kind' in ('counted', 'fully_counted')
+      order by entry.at desc, entry.place desc limit 1)
+    where id = {@id}
+    """)
+}
+
+// ## Reading
+
 data SavedHappening is Row {
   id: Int,
   at: Moment,
+  place: Int,
   received_at: Moment,
   account_id: Int,
   events: AsText<Events>,
@@ -225,7 +348,11 @@ pub data Happening is Json {
 
 // The latest come first.
 pub fn history(edit tx: Tx, id: Id<Products>, wanted: db.PageRequest) -> Page<Happening> {
-  saved = tx.page<SavedHappening>(access.entries().where("product_id = {id}"), "id desc", wanted)
+  saved = tx.page<SavedHappening>(
+    access.entries().where("product_id = {id}"),
+    "at desc, place desc, id desc",
+    wanted,
+  )
   items = saved.items.map(each => Happening {
     id: each.id,
     at: each.at,

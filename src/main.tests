@@ -386,7 +386,6 @@ test "the database itself refuses to bring a batch back without a return" {
     _ = post_check("milk", [(3, 0)])
     with db.Pool = db.new_pool(), db.Db = test_db.of_scene() {
       expect db.execute("update {access.batches()} set confirmed_gone_at = null") fails _
-      expect db.execute("update {access.batches()} set delivered = 11") fails _
       expect db.execute("update {access.batches()} set confirmed_gone_at = null, returned = 1") == 1
     }
   })
@@ -678,8 +677,9 @@ test "a product's lines are passed over once more than 1,000 records have follow
 fn add_empty_checks(sku: Str, checks: Int) {
   events = `{"list":[{"kind":"counted","date":"2027-03-20","units":0}]}`
   expect is_allowed("""
-    insert into {access.entries()} (product_id, at, account_id, events, shelf)
-    select product.id, now(), {access.admin_id}, {events}::text::jsonb, product.shelf
+    insert into {access.entries()} (product_id, at, place, account_id, events, shelf)
+    select product.id, now(), nextval('entry_id_seq'), {access.admin_id},
+      {events}::text::jsonb, product.shelf
     from {access.products()}, generate_series(1, {checks}::int) where sku = {sku}
     """)
 }
@@ -757,6 +757,129 @@ test "a record's reply has its id in the history, and so does a repeat's" {
     history = history_of("milk")
     expect history.int_at("items.size") == 2 and ids.all(id => id == history.int_at("items.0.id"))
     expect history.text_at("items.0.received_at") == history.text_at("items.0.at")
+  })
+}
+
+// ## Late records
+
+fn as_of(body: Str, at: Moment?) -> Text {
+  if at is some(moment) { "{body.trim_suffix("}")},\"happened_at\":\"{moment}\"}" } else { body }
+}
+
+fn count_of(day: Int, units: Int, wasted: Int = 0, is_full: Bool = false) -> Text {
+  count = json.object().put("date", march(day)).put("units", units).put("wasted", wasted).finish()
+  "\{\"counts\":[{count}],\"is_full\":{is_full}}"
+}
+
+fn post_milk(path: Str, body: Str, at: Moment? = none) -> Reply {
+  admin().post("/products/milk/{path}", as_of(body, at))
+}
+
+// Returns the record's id.
+fn book(path: Str, body: Str, at: Moment? = none) -> Int {
+  reply = post_milk(path, body, at)
+  expect reply.status() == 201
+  reply.int_at("record_id")
+}
+
+fn is_refused(reply: Reply, code: Str) -> Bool {
+  reply.status() == 409 and reply.text_at("code") == code
+}
+
+// From the earliest item of milk's history.
+fn sold_after_each() -> List<Int> {
+  history = history_of("milk")
+  List
+    .filled_by(history.int_at("items.size"), i => history.int_at("items.{i}.sold_after"))
+    .reversed()
+}
+
+fn last_checked_at() -> Text {
+  admin().get("/aisles/dairy/checklist").json_at("products.0.last_checked_at")
+}
+
+test "a delivery that's booked late puts the older goods back on the list" {
+  with_milk(() => {
+    deliver("milk", today, 10)
+    at = quiet_moment()
+    sell("r1", "milk", 10)
+    expect dairy_list() == ""
+    reply = post_milk("deliveries", goods(next_week, 20), at)
+    expect reply.status() == 201 and limits_in(reply, "batches") == "1:0-10 8:10-20"
+    expect dairy_list() == "milk 1:0-10"
+  })
+}
+
+test "a late record takes over the later sales, and any at its very time" {
+  with_milk(() => {
+    deliver("milk", today, 10)
+    sell("r1", "milk", 3)
+    at = quiet_moment()
+    sell("r2", "milk", 4)
+    is_sale_first = each(false, true)
+    if is_sale_first { _ = post_sale_at("r3", at, 1) }
+    _ = book("deliveries", goods(next_week, 10), at)
+    if not is_sale_first {
+      expect stock_of("milk") == "1:3-7 8:6-10"
+      _ = post_sale_at("r3", at, 1)
+    }
+
+    expect stock_of("milk") == "1:2-7 8:5-10" and sold_after_each() == [0, 3, 5]
+  })
+}
+
+test "a late full check says nothing of goods that came after it" {
+  with_milk(() => {
+    deliver("milk", today, 10)
+    at = quiet_moment()
+    sell("r1", "milk", 2)
+    deliver("milk", next_week, 5)
+    _ = book("checks", count_of(today, 9, is_full: true), at)
+    expect batches_of("milk") == "8:5-5 1:7-7" and not needs_full_count("milk")
+    expect admin().get("/products/milk/batches").json_at("items.0.confirmed_gone_at") == "null"
+    expect last_checked_at() == json.encode(at)
+    expect history_of("milk").json_at("items.1.at") == json.encode(at)
+  })
+}
+
+test "a record can't be in the future, or from before its product was added" {
+  with_milk(() => {
+    path = each("deliveries", "returns", "waste", "checks")
+    body = if path == "checks" { count_of(3, 1) } else { goods(3, 1) }
+    expect post_milk(path, body, Clock.now() + 6m).text_at("field") == "happened_at"
+    expect post_milk(path, body, Clock.now() + 6m).status() == 400
+    for at in [Clock.now() - 1h, time.parse("0000-01-01T00:00:00Z") else panic("it's a time")] {
+      expect is_refused(post_milk(path, body, at), "too_late")
+    }
+
+    _ = book(path, body, Clock.now() + 4m)
+    history = history_of("milk")
+    expect history.int_at("items.size") == 2
+    expect history.text_at("items.0.at") == history.text_at("items.0.received_at")
+  })
+}
+
+test "a late check can't confirm a batch gone that was counted since" {
+  with_milk(() => {
+    deliver("milk", today, 10)
+    at = quiet_moment()
+    _ = post_check("milk", [(today, 10)])
+    history = history_of("milk").body
+    body = each(count_of(today, 0), count_of(next_week, 1, is_full: true))
+    expect is_refused(post_milk("checks", body, at), "confirmed_gone")
+    expect history_of("milk").body == history and batches_of("milk") == "1:10-10"
+  })
+}
+
+test "a late check splits a batch, and a return at the same time joins it again" {
+  with_milk(() => {
+    deliver("milk", today, 10)
+    at = quiet_moment()
+    deliver("milk", today, 6)
+    _ = book("checks", count_of(today, 0, wasted: 10), at)
+    expect batches_of("milk") == "1:6-6 1:0-0"
+    _ = book("returns", goods(today, 1), at)
+    expect batches_of("milk") == "1:7-7"
   })
 }
 

@@ -8,7 +8,6 @@ import server/owned
 import server/row_ids { Id }
 import server/verbs { Verbs }
 import ./access { Employee, Products }
-import ./batches
 import ./ledger
 
 pub fn add_routes(edit router: http.Router<Text>) {
@@ -67,8 +66,8 @@ fn add_product(staff: Staff<Text>, edit tx: Tx, new: NewProduct) -> Created<Prod
     """)
     else fail error.conflict("A product already has that SKU.", code: "sku_taken")
 
-  var product = ledger.lock(edit tx, added.sku)
-  _ = batches.record(edit tx, edit product, access.account_number(staff.id), [:added])
+  product = ledger.lock(edit tx, added.sku)
+  product.begin(edit tx, access.account_number(staff.id))
   Created(added)
 }
 

@@ -1,5 +1,5 @@
-// Works out a product's shelves from its history, so that a sale counts the same however late it
-// arrives.
+// Works out a product's shelves from its history, so that a sale or a record counts the same
+// however late it arrives.
 import time { Date }
 import ./shelf { Count, Event, Shelf }
 
@@ -45,4 +45,39 @@ pub fn with_sale(entries: [Entry], units: Count) -> List<Entry> {
   }
 
   redone
+}
+
+// ## Changing the records
+
+// An entry without its shelf. A list of these is in the order that they happened.
+pub data Record { id: Int, at: Moment, events: List<Event>, sold_after: Count }
+
+// The new record takes over some of the sales that followed the one before it.
+pub fn with_record(records: [Record], position: Int, new: Record) -> List<Record> {
+  require 1 <= position <= records.size, new.sold_after <= records[position - 1].sold_after
+
+  var changed = copy records
+  changed[position - 1].sold_after -= new.sold_after
+  changed.insert(position, new)
+  changed
+}
+
+// Returns the entries of these records, where `first` is the shelf that the first one left.
+pub fn entries_from(first: Shelf, records: [Record]) -> List<Entry> {
+  require not records.is_empty()
+  claim result.size == records.size and result[0].shelf == first
+  claim every i in 0..records.size {
+    result[i].events == records[i].events and result[i].sold_after == records[i].sold_after
+  }
+
+  claim is_in_step(result)
+
+  var entries: List<Entry> = [
+    Entry { events: records[0].events, shelf: first, sold_after: records[0].sold_after },
+  ]
+  for i in 1..records.size {
+    entries.push(next_entry(entries[i - 1].final_shelf(), records[i].events, records[i].sold_after))
+  }
+
+  entries
 }

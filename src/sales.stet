@@ -24,9 +24,6 @@ data Line is Json { sku: TillCode, units: Units }
 type Lines = List<Line> where 1 <= it.size <= 1000
 data Sale is Json { receipt: TillCode, sold_at: Moment? = none, lines: Lines }
 
-// How far ahead a till's clock may be.
-const clock_tolerance = 5m
-
 // `untracked` has the positions of the lines whose products weren't in the catalog at the time, or
 // have had too many records since.
 data Recorded is Json { is_repeat: Bool, untracked: List<Int> }
@@ -37,10 +34,7 @@ fn record_sale(_: Till, edit tx: Tx, sale: Sale) -> Recorded {
     sold_at == sale.sold_at and any add_receipt(_, added) returned true { added == sale }
   }
 
-  if sale.sold_at is some(at) and at > Clock.now() + clock_tolerance {
-    fail error.with_field(error.bad_request("is in the future"), "sold_at")
-  }
-
+  ledger.refuse_if_in_future(sale.sold_at, "sold_at")
   if not add_receipt(edit tx, sale) { return reply_to_repeat(edit tx, sale) }
 
   var sold = Map<Text, Int>()

@@ -12,7 +12,7 @@ pub data DateCount is Json { date: SellingDate, units: UnitsOrNone, wasted: Unit
 type DateCounts = List<DateCount> where it.size <= 500
 
 // A full check says that no other date is on the shelf.
-pub data Check is Json { counts: DateCounts, is_full: Bool = false }
+pub data Check is Json { counts: DateCounts, is_full: Bool = false, happened_at: Moment? = none }
 
 fn DateCount.found(self) -> Goods { Goods { date: @date, units: @units } }
 

@@ -9,7 +9,7 @@ import server/row_ids { Id }
 import server/verbs { Verbs }
 import ./access { Employee, Products, Receiver }
 import ./batches { Batch }
-import ./ledger { Happening }
+import ./ledger { Happening, Sent }
 import ./products { Code }
 import ./shelf { Count, DatedLimits, Event, Goods, SellingDate, Shelf }
 import ./shelf_check { Check }
@@ -57,33 +57,45 @@ fn show_history(_: Employee, edit tx: Tx, sku: Code, paging: owned.Wanted<200>) 
 }
 
 pub type Units = Int where 1 <= it <= 100_000
-data SentGoods is Json { date: SellingDate, units: Units }
+data SentGoods is Json { date: SellingDate, units: Units, happened_at: Moment? = none }
 
-fn SentGoods.goods(self) -> Goods { Goods { date: @date, units: @units } }
+fn SentGoods.as_record(self, event: fn(Goods) -> Event) -> Sent {
+  ledger.refuse_if_in_future(@happened_at, "happened_at")
+  Sent { events: [event(Goods { date: @date, units: @units })], happened_at: @happened_at }
+}
+
+fn check_as_record(check: Check) -> Sent {
+  error.check(check.is_full or not check.counts.is_empty(), "A check has to count some date.")
+  error.check(not check.repeats_a_date(), "A check can only count each date once.")
+  ledger.refuse_if_in_future(check.happened_at, "happened_at")
+  Sent { events: check.events(), happened_at: check.happened_at }
+}
 
 data Recorded is Json { record_id: Int, stock: Flat<Stock> }
 
-fn record(edit tx: Tx, sku: Code, by: Int, events: [Event]) -> Created<Recorded> {
+fn record(edit tx: Tx, sku: Code, by: Int, sent: Sent) -> Created<Recorded> {
   var product = ledger.lock(edit tx, sku)
-  record_id = batches.record(edit tx, edit product, by, events)
-  if events.any(event => event is :counted(_) | :fully_counted(_)) { product.mark_checked(edit tx) }
-  Created(Recorded { record_id, stock: Flat(Stock.of(product.id, product.shelf)) })
+  plan = product.plan(edit tx, by, sent)
+  batches.record(edit tx, edit product, plan)
+  if sent.events.any(event => event is :counted(_) | :fully_counted(_)) {
+    product.mark_checked(edit tx)
+  }
+
+  Created(Recorded { record_id: plan.added.id, stock: Flat(Stock.of(product.id, product.shelf)) })
 }
 
 fn deliver(by: Receiver, edit tx: Tx, sku: Code, sent: SentGoods) -> Created<Recorded> {
-  record(edit tx, sku, by.account_id, [:delivered(sent.goods())])
+  record(edit tx, sku, by.account_id, sent.as_record(goods => :delivered(goods)))
 }
 
 fn take_back(by: Employee, edit tx: Tx, sku: Code, sent: SentGoods) -> Created<Recorded> {
-  record(edit tx, sku, by.account_id, [:returned(sent.goods())])
+  record(edit tx, sku, by.account_id, sent.as_record(goods => :returned(goods)))
 }
 
 fn waste(by: Employee, edit tx: Tx, sku: Code, sent: SentGoods) -> Created<Recorded> {
-  record(edit tx, sku, by.account_id, [:wasted(sent.goods())])
+  record(edit tx, sku, by.account_id, sent.as_record(goods => :wasted(goods)))
 }
 
 fn check_shelf(by: Employee, edit tx: Tx, sku: Code, sent: Check) -> Created<Recorded> {
-  error.check(sent.is_full or not sent.counts.is_empty(), "A check has to count some date.")
-  error.check(not sent.repeats_a_date(), "A check can only count each date once.")
-  record(edit tx, sku, by.account_id, sent.events())
+  record(edit tx, sku, by.account_id, check_as_record(sent))
 }
