@@ -50,13 +50,20 @@ fn account_with_role(caller: SignedIn<Text>, roles: [Role]) -> Int {
 }
 
 // Anyone who works in the store. A till isn't one, so its token can't read or correct the records.
-pub check Employee { pub readonly account_id: Int }
+pub check Employee { pub readonly account_id: Int, is_manager: Bool }
+
+pub fn Employee.may_change_record_of(self, author_id: Int) -> Bool {
+  @is_manager or @account_id == author_id
+}
 
 pub Employee is verbs.Caller<Text> {
   checks = ["not a till"]
 
   fn admit(take by: SignedIn<Text>, _given: (), edit _tx: verbs.NoDatabase) -> Employee {
-    Employee { account_id: account_with_role(by, [:stocker, :receiver, :manager]) }
+    Employee {
+      account_id: account_with_role(by, [:stocker, :receiver, :manager]),
+      is_manager: by.role == Int(Role.manager),
+    }
   }
 }
 

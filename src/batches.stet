@@ -46,6 +46,7 @@ fn SavedEffect.effect(self) -> Effect {
 pub fn record(edit tx: Tx, edit product: Locked, plan: Plan) {
   (before, after) = (plan.before[1..], plan.after[1..])
   undone = effects_of(edit tx, before)
+  if plan.cancelled is some(cancelled) { refuse_to_undo_gone(undone.get(cancelled.id) else []) }
   saved = within_reach(edit tx, product.id, undone, after)
 
   var tallies = Tallies {}
@@ -54,8 +55,10 @@ pub fn record(edit tx: Tx, edit product: Locked, plan: Plan) {
 
   var effects = List<SavedEffect>()
   for each in after {
-    done = tallies.add(each.events, each.at) catch e {
-      message: error.Sentence = if each.id == plan.added.id {
+    kept_gone =
+      tallies.dates_to_keep_gone(undone.get(each.id) else [], plan.cancelled?.events else [])
+    done = tallies.add(each.events, each.at, kept_gone) catch e {
+      message: error.Sentence = if each.id == plan.added?.id {
         "That batch was confirmed gone. Record these goods as a return, and send the check again."
       } else {
         "A later check counted goods of a batch that would be gone by then."
@@ -81,6 +84,15 @@ pub fn record(edit tx: Tx, edit product: Locked, plan: Plan) {
 
 fn confirmed_gone(message: error.Sentence, date: Date) -> error.Error {
   error.with_field(error.conflict(message, code: "confirmed_gone"), "{date}")
+}
+
+fn refuse_to_undo_gone(effects: [Effect]) {
+  if effects.first_where(effect => effect.has_confirmed_gone) is some(effect) {
+    fail confirmed_gone(
+      "That check confirmed a batch gone, which can't be taken back.",
+      effect.date,
+    )
+  }
 }
 
 // By the id of each record that had any.

@@ -281,6 +281,19 @@ pub Migrations is db.Schema {
         create index entry_by_time on entry (product_id, at, place, id)
         """,
     ),
+    // Sales have their own index, so that they needn't step over entries that were cancelled.
+    db.step(
+      "cancel_entries",
+      """
+        alter table entry
+          add cancelled_at timestamptz,
+          add cancelled_by bigint references account,
+          add constraint cancelled_by_someone check ((cancelled_at is null) = (cancelled_by is null)),
+          add constraint cancelled_holds_no_sales check (cancelled_at is null or sold_after = 0);
+        create index standing_entry_by_time on entry (product_id, at, place) where cancelled_at is null
+        """,
+    ),
+    db_rules.on_delete("entries_are_kept", "entry", "false"),
     // A change to the history can move goods into or out of a batch that's gone, split a batch,
     // join two that a return now links, or leave one with nothing. So these replace three earlier
     // rules.
@@ -294,7 +307,7 @@ pub Migrations is db.Schema {
           or exists (
             select 1 from entry
             where entry.product_id = new.product_id and entry.at >= old.confirmed_gone_at
-              and entry.events -> 'list' -> 0 ->> 'kind' = 'returned'
+              and entry.cancelled_at is null and entry.events -> 'list' -> 0 ->> 'kind' = 'returned'
               and (entry.events -> 'list' -> 0 ->> 'date')::date = new.date)
         """,
     ),
@@ -313,6 +326,17 @@ pub Migrations is db.Schema {
       """
         create constraint trigger shelf_holds_no_deleted_batch after delete on batch
           initially deferred for each row execute function require_open_batches()
+        """,
+    ),
+    // A batch that was confirmed gone is kept, even once its deliveries have been cancelled.
+    db_rules.drop("only_a_delivery_repeats_a_date"),
+    db_rules.on_insert(
+      "only_goods_reopen_a_date",
+      "batch",
+      """
+        new.delivered > 0 or new.returned > 0 or new.confirmed_gone_at is not null or not exists (
+          select 1 from batch other
+          where other.product_id = new.product_id and other.date = new.date and other.id <> new.id)
         """,
     ),
   ]

@@ -13,7 +13,7 @@ import sql { Row }
 import server/db { Page, Tx }
 import server/row
 import server/row_ids { Id }
-import ./access { Products }
+import ./access { Employee, Products }
 import ./replay { Record }
 import ./shelf { Count, Event, Shelf }
 
@@ -74,7 +74,7 @@ data Events { list: List<Event> }
 Events is Json { is_saved = true }
 
 // Entries are in order of time, and then of `place`, which rises as they're received.
-pub data Position { at: Moment, place: Int }
+pub data Position is Row { at: Moment, place: Int }
 
 // After all the entries that have this time.
 fn Position.at_end_of(at: Moment) -> Position { Position { at, place: Int.max_value() } }
@@ -102,17 +102,17 @@ fn Recent.records(self) -> List<Record> {
 // Whatever comes late has to go through each later entry again, within one request.
 const max_later_entries = 1000
 
-// The last entry before `position`, and all that came after it. Returns no entries if there's no
-// such one, or if too many came after it to read.
-fn Locked.entries_since(self, edit tx: Tx, position: Position) -> Recent {
-  entries = access.entries().where("product_id = {@id}")
+// The last standing entry before `position`, and all that came after it. Returns no entries if
+// there's no such one, or if more than `most` came after it.
+fn Locked.entries_since(self, edit tx: Tx, position: Position, most: Int) -> Recent {
+  entries = access.entries().where("product_id = {@id} and cancelled_at is null")
   rows = tx.all<Entry>("""
     select * from {entries} where (at, place) >= (
       select start.at, start.place from (
         select at, place from {entries} where (at, place) < ({position.at}, {position.place})
         order by at desc, place desc limit 1) start
       where (select count(*) from {entries} where (at, place) > (start.at, start.place))
-        <= {max_later_entries})
+        <= {most})
     order by at, place
     """)
 
@@ -170,14 +170,14 @@ pub fn Locked.sell(edit self, edit tx: Tx, units: Count, sold_at: Moment?) -> Bo
   // The whole sale is added to the entries that were read, once.
   claim replay.with_sale.calls.size <= 1
   claim before replay.with_sale(entries, sold) {
-    any Locked.entries_since(_, _, since) returned recent {
+    any Locked.entries_since(_, _, since, _) returned recent {
       since == position and entries == recent.entries and sold == units
     }
   }
 
   // It's only passed over if none were read.
   claim if succeeds and not result {
-    any Locked.entries_since(_, _, since) returned recent {
+    any Locked.entries_since(_, _, since, _) returned recent {
       since == position and recent.entries.is_empty()
     }
   }
@@ -201,7 +201,7 @@ pub fn Locked.sell(edit self, edit tx: Tx, units: Count, sold_at: Moment?) -> Bo
   }
 
   at = @counts_from(sold_at)
-  recent = @entries_since(edit tx, Position.at_end_of(at))
+  recent = @entries_since(edit tx, Position.at_end_of(at), max_later_entries)
   if recent.entries.is_empty() { return false }
 
   redone = replay.with_sale(recent.entries, units)
@@ -239,12 +239,53 @@ fn Locked.add_entry(self, edit tx: Tx, new: NewRow, entry: replay.Entry) {
 // A record as an employee sent it.
 pub data Sent { events: List<Event>, happened_at: Moment? }
 
+// A record that hasn't been cancelled, and that the caller may cancel.
+pub type Standing {
+  pub readonly id: Int,
+  pub readonly events: List<Event>,
+  position: Position,
+  caller_id: Int,
+}
+
+data FoundRecord is Row {
+  account_id: Int,
+  events: AsText<Events>,
+  position: Position,
+  cancelled_at: Moment?,
+}
+
+pub fn Locked.find_to_cancel(self, edit tx: Tx, caller: Employee, id: Int) -> Standing {
+  found = error.found(tx.one<FoundRecord>("""
+    select * from {access.entries()}
+    where id = {id} and product_id = {@id} and events -> 'list' -> 0 ->> 'kind' <> 'added'
+    """))
+  if not caller.may_change_record_of(found.account_id) { fail error.forbidden() }
+  if found.cancelled_at is not none {
+    fail error.conflict("That record has already been cancelled.", code: "cancelled")
+  }
+
+  Standing {
+    id,
+    events: found.events.value.list,
+    position: found.position,
+    caller_id: caller.account_id,
+  }
+}
+
+fn save_cancellation(edit tx: Tx, record: Standing) {
+  tx.must_change("""
+    update {access.entries()} set cancelled_at = now(), cancelled_by = {record.caller_id}, sold_after = 0
+    where id = {record.id}
+    """)
+}
+
 // A change to the end of a product's history, which hasn't been saved yet. The first record of each
 // list is the last one that the change comes after.
 pub type Plan {
   pub readonly before: List<Record>,
   pub readonly after: List<Record>,
-  pub readonly added: NewRow,
+  pub readonly cancelled: Standing?,
+  pub readonly added: NewRow?,
   saved: List<replay.Entry>,  // The entries of `before`.
 }
 
@@ -259,22 +300,45 @@ fn Locked.units_sold(self, edit tx: Tx, from: Moment, until: Moment?) -> Count {
     """))
 }
 
-pub fn Locked.plan(self, edit tx: Tx, account_id: Int, sent: Sent) -> Plan {
+// A plan that changes nothing yet, and starts at the last entry before `position`.
+fn Locked.plan_from(self, edit tx: Tx, position: Position, most: Int) -> Plan {
+  recent = @entries_since(edit tx, position, most)
+  if recent.entries.is_empty() { fail too_late() }
+
+  records = recent.records()
+  Plan { before: records, after: records, cancelled: none, added: none, saved: recent.entries }
+}
+
+fn Plan.cancel(edit self, record: Standing) {
+  index = @after.find_where(each => each.id == record.id) else panic("the plan starts before it")
+  @after = replay.without_record(@after, index)
+  @cancelled = record
+}
+
+// Puts the record after all those that happened by its time.
+fn Locked.add_to(self, edit tx: Tx, edit plan: Plan, account_id: Int, sent: Sent) {
   at = @counts_from(sent.happened_at)
   if sent.happened_at is not none and at < @sales_timed_from { fail too_late() }
 
-  recent = @entries_since(edit tx, Position.at_end_of(at))
-  if recent.entries.is_empty() { fail too_late() }
-
-  before = recent.records()
   id = next_id(edit tx)
-  sold_after = @units_sold(edit tx, at, before.get(1)?.at)
-  Plan {
-    after: replay.with_record(before, 1, Record { id, at, events: sent.events, sold_after }),
-    before,
-    added: NewRow { id, position: Position { at, place: id }, account_id },
-    saved: recent.entries,
-  }
+  index = plan.after.count(each => each.at <= at)
+  sold_after = @units_sold(edit tx, at, plan.after.get(index)?.at)
+  plan.after =
+    replay.with_record(plan.after, index, Record { id, at, events: sent.events, sold_after })
+  plan.added = NewRow { id, position: Position { at, place: id }, account_id }
+}
+
+pub fn Locked.plan_to_add(self, edit tx: Tx, account_id: Int, sent: Sent) -> Plan {
+  position = Position.at_end_of(@counts_from(sent.happened_at))
+  var plan = @plan_from(edit tx, position, max_later_entries)
+  @add_to(edit tx, edit plan, account_id, sent)
+  plan
+}
+
+pub fn Locked.plan_to_cancel(self, edit tx: Tx, record: Standing) -> Plan {
+  var plan = @plan_from(edit tx, record.position, max_later_entries + 1)  // It's read too.
+  plan.cancel(record)
+  plan
 }
 
 // A quota, which a daily delivery would take years to reach even if nobody ever checked the shelf.
@@ -301,24 +365,30 @@ pub fn Locked.record(edit self, edit tx: Tx, plan: Plan) {
     )
   }
 
+  if plan.cancelled is some(record) { save_cancellation(edit tx, record) }
   for i, record in plan.after {
     if plan.before.find_where(was => was.id == record.id) is some(j) {
       save_entry(edit tx, record.id, plan.saved[j], redone[i])
     } else {
-      @add_entry(edit tx, plan.added, redone[i])
+      @add_entry(edit tx, plan.added else panic("only it is new"), redone[i])
     }
   }
 
   @shelf = result_shelf
   @save(edit tx)
+  if plan.before.any(each => is_check(each.events))
+      or plan.after.any(each => is_check(each.events)) {
+    @save_last_check(edit tx)
+  }
 }
 
-// Sets `last_checked_at` from the history.
-pub fn Locked.mark_checked(self, edit tx: Tx) {
+fn is_check(events: [Event]) -> Bool { events.last() is some(:counted(_) | :fully_counted(_)) }
+
+fn Locked.save_last_check(self, edit tx: Tx) {
   tx.must_change("""
     update {access.products()} set last_checked_at = (
       select entry.at from {access.entries()}
-      where entry.product_id = {@id}
+      where entry.product_id = {@id} and entry.cancelled_at is null
         and entry.events -> 'list' -> -1 ->> 'kind' in ('counted', 'fully_counted')
       order by entry.at desc, entry.place desc limit 1)
     where id = {@id}
@@ -335,16 +405,22 @@ data SavedHappening is Row {
   account_id: Int,
   events: AsText<Events>,
   sold_after: Count,
+  cancelled_at: Moment?,
+  cancelled_by: Int?,
 }
 
-pub data Happening is Json {
+pub data Happening {
   id: Int,
   at: Moment,
   received_at: Moment,
   account_id: Int,
   events: List<Event>,
   sold_after: Count,
+  cancelled_at: Moment?,
+  cancelled_by: Int?,
 }
+
+pub Happening is Json { writes_null = true }
 
 // The latest come first.
 pub fn history(edit tx: Tx, id: Id<Products>, wanted: db.PageRequest) -> Page<Happening> {
@@ -360,6 +436,8 @@ pub fn history(edit tx: Tx, id: Id<Products>, wanted: db.PageRequest) -> Page<Ha
     account_id: each.account_id,
     events: each.events.value.list,
     sold_after: each.sold_after,
+    cancelled_at: each.cancelled_at,
+    cancelled_by: each.cancelled_by,
   })
 
   Page { items, next: saved.next }

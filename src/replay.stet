@@ -62,6 +62,16 @@ pub fn with_record(records: [Record], position: Int, new: Record) -> List<Record
   changed
 }
 
+// The sales that followed the record then follow the one before it.
+pub fn without_record(records: [Record], position: Int) -> List<Record> {
+  require 1 <= position < records.size
+
+  var changed = copy records
+  changed[position - 1].sold_after += records[position].sold_after
+  _ = changed.remove(position)
+  changed
+}
+
 // Returns the entries of these records, where `first` is the shelf that the first one left.
 pub fn entries_from(first: Shelf, records: [Record]) -> List<Entry> {
   require not records.is_empty()

@@ -24,6 +24,7 @@ pub fn add_routes(edit router: http.Router<Text>) {
     group.change("POST /products/:sku/returns", take_back)
     group.change("POST /products/:sku/waste", waste)
     group.change("POST /products/:sku/checks", check_shelf)
+    group.change("POST /products/:sku/history/:id/cancel", cancel)
   })
 }
 
@@ -75,13 +76,10 @@ data Recorded is Json { record_id: Int, stock: Flat<Stock> }
 
 fn record(edit tx: Tx, sku: Code, by: Int, sent: Sent) -> Created<Recorded> {
   var product = ledger.lock(edit tx, sku)
-  plan = product.plan(edit tx, by, sent)
+  plan = product.plan_to_add(edit tx, by, sent)
   batches.record(edit tx, edit product, plan)
-  if sent.events.any(event => event is :counted(_) | :fully_counted(_)) {
-    product.mark_checked(edit tx)
-  }
-
-  Created(Recorded { record_id: plan.added.id, stock: Flat(Stock.of(product.id, product.shelf)) })
+  added = plan.added else panic("the plan adds a record")
+  Created(Recorded { record_id: added.id, stock: Flat(Stock.of(product.id, product.shelf)) })
 }
 
 fn deliver(by: Receiver, edit tx: Tx, sku: Code, sent: SentGoods) -> Created<Recorded> {
@@ -98,4 +96,11 @@ fn waste(by: Employee, edit tx: Tx, sku: Code, sent: SentGoods) -> Created<Recor
 
 fn check_shelf(by: Employee, edit tx: Tx, sku: Code, sent: Check) -> Created<Recorded> {
   record(edit tx, sku, by.account_id, check_as_record(sent))
+}
+
+fn cancel(by: Employee, edit tx: Tx, sku: Code, id: Int) -> Stock {
+  var product = ledger.lock(edit tx, sku)
+  plan = product.plan_to_cancel(edit tx, product.find_to_cancel(edit tx, by, id))
+  batches.record(edit tx, edit product, plan)
+  Stock.of(product.id, product.shelf)
 }

@@ -16,7 +16,12 @@ pub fn Tally.is_gone(self) -> Bool { @confirmed_gone_at is not none }
 // Its batches are listed from the earliest.
 
 // What a record says of one date.
-type Sighting = delivered(Count) | returned(Count) | found | ruled_out
+type Sighting =
+  | delivered(Count)
+  | returned(Count)
+  | found
+  | ruled_out
+  | kept_gone  // It's ruled out, and a batch is confirmed gone even if that has to be an empty one.
 
 // What a record did to the latest batch of a date. `before` is none if it began that batch.
 pub data Effect { date: Date, before: Tally?, has_confirmed_gone: Bool = false }
@@ -46,6 +51,7 @@ fn apply(edit batches: List<Tally>, date: Date, sighting: Sighting, at: Moment) 
       if not is_open { return none }
       after.confirmed_gone_at = at
     }
+    :kept_gone => after.confirmed_gone_at = at
   }
 
   if before is not none { _ = batches.pop() }
@@ -88,15 +94,32 @@ fn Tallies.sightings(self, events: [Event]) -> Map<Date, Sighting> {
 // The dates that a record delivers, returns or counts.
 pub fn dates_in(events: [Event]) -> List<Date> { Tallies {}.sightings(events).keys() }
 
-// Adds one record, which says at most one thing of each date. Returns what it did.
-pub fn Tallies.add(edit self, events: [Event], at: Moment) -> List<Effect> {
-  var effects = List<Effect>()
-  for date, sighting in @sightings(events) {
+// Adds one record, which says at most one thing of each date. Returns what it did. A check
+// confirms a batch of each date in `kept_gone` gone, whatever came before it.
+pub fn Tallies.add(edit self, events: [Event], at: Moment, kept_gone: [Date] = []) -> List<Effect> {
+  var seen = @sightings(events), effects = List<Effect>()
+  for date in kept_gone { seen[date] = :kept_gone }
+  for date, sighting in seen {
     edit batches = @by_date.get_or_insert(date, [])
     if apply(edit batches, date, sighting, at) is some(effect) { effects.push(effect) }
   }
 
   effects
+}
+
+// The dates of which a check has to confirm a batch gone again, given what it `did` before a change
+// that cancelled these events. Those are the batches that may have been left empty. Any other is
+// either still open, or has been confirmed gone by an earlier check.
+pub fn Tallies.dates_to_keep_gone(self, did: [Effect], cancelled: [Event]) -> List<Date> {
+  did
+    .filter(effect => {
+      was_empty = effect.before is none
+      has_batch = @by_date.get(effect.date) is some(batches) and not batches.is_empty()
+      has_lost_delivery =
+        cancelled.any(event => event is :delivered(goods) and goods.date == effect.date)
+      effect.has_confirmed_gone and (was_empty or has_lost_delivery or not has_batch)
+    })
+    .map(effect => effect.date)
 }
 
 // Takes back what the last record did.
