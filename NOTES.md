@@ -2,7 +2,7 @@
 
 ## Open questions
 - **Can a check be cancelled once an earlier one has confirmed its batch gone instead?** That happens if a count of 0 is put before it, or the return between two such counts is cancelled. We assume so, since it's judged again, and the earlier check then can't be cancelled. The alternative is that a check that ever confirmed a batch gone stays for good.
-- **Does a correction that repeats its record's time as `happened_at` keep its place?** We assume not: it comes after the other records of that very time, as the last received. It isn't "another time", so a check that confirmed a batch gone may do it.
+- **Does a correction that repeats its record's time as `happened_at` keep its place?** We assume not: it comes after the other records of that very time, as the last received. A check that confirmed a batch gone may do it, since it isn't "another time", but gets 409 if that would take it past such a record.
 
 ## Rules that must always hold
 1. A batch that could still be on the shelf at its last selling date is on a check list, and stays there until it can't be.

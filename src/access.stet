@@ -122,7 +122,7 @@ pub type Entries {}
 
 Entries is tables.Shared {
   name = "entry"
-  fixed = ["product_id", "at", "place", "received_at", "account_id", "events"]
+  fixed = ["product_id", "at", "place", "received_at", "account_id", "events", "replaces"]
 }
 
 pub type Effects {}

@@ -46,7 +46,10 @@ fn SavedEffect.effect(self) -> Effect {
 pub fn record(edit tx: Tx, edit product: Locked, plan: Plan) {
   (before, after) = (plan.before[1..], plan.after[1..])
   undone = effects_of(edit tx, before)
-  if plan.cancelled is some(cancelled) { refuse_to_undo_gone(undone.get(cancelled.id) else []) }
+  if plan.cancelled is some(cancelled) {
+    refuse_to_undo_gone(plan, undone.get(cancelled.id) else [])
+  }
+
   saved = within_reach(edit tx, product.id, undone, after)
 
   var tallies = Tallies {}
@@ -55,10 +58,12 @@ pub fn record(edit tx: Tx, edit product: Locked, plan: Plan) {
 
   var effects = List<SavedEffect>()
   for each in after {
-    kept_gone =
-      tallies.dates_to_keep_gone(undone.get(each.id) else [], plan.cancelled?.events else [])
+    // A correction answers for the batches that the record it replaces confirmed gone.
+    is_new = each.id == plan.added?.id
+    did = undone.get(if is_new { plan.cancelled?.id else each.id } else { each.id }) else []
+    kept_gone = tallies.dates_to_keep_gone(did, plan.cancelled?.events else [])
     done = tallies.add(each.events, each.at, kept_gone) catch e {
-      message: error.Sentence = if each.id == plan.added?.id {
+      message: error.Sentence = if is_new {
         "That batch was confirmed gone. Record these goods as a return, and send the check again."
       } else {
         "A later check counted goods of a batch that would be gone by then."
@@ -86,12 +91,10 @@ fn confirmed_gone(message: error.Sentence, date: Date) -> error.Error {
   error.with_field(error.conflict(message, code: "confirmed_gone"), "{date}")
 }
 
-fn refuse_to_undo_gone(effects: [Effect]) {
-  if effects.first_where(effect => effect.has_confirmed_gone) is some(effect) {
-    fail confirmed_gone(
-      "That check confirmed a batch gone, which can't be taken back.",
-      effect.date,
-    )
+// A check that confirmed a batch gone can only give its place to one that does too.
+fn refuse_to_undo_gone(plan: Plan, did: [Effect]) {
+  if tally.first_unconfirmed(did, plan.events_in_place()) is some(date) {
+    fail confirmed_gone("That check confirmed a batch gone, which can't be taken back.", date)
   }
 }
 
@@ -150,19 +153,15 @@ fn latest_batches(
 
 // A date's rows are in the order of its batches.
 fn save_date(edit tx: Tx, product_id: Id<Products>, date: Date, saved: [Saved], batches: [Tally]) {
-  // If there are fewer batches now, an open one keeps its row, so that none seems to have come
-  // back.
-  stays_open = saved.last() is some(row)
-    and not row.tally.is_gone()
-    and batches.last() is some(batch)
-    and not batch.is_gone()
-  var rows = copy saved
-  while rows.size > batches.size {
-    tx.delete(access.batches(), rows.remove(rows.size - if stays_open { 2 } else { 1 }))
+  // A row that's gone only opens again for a batch that has had a return. Any other gets a new one.
+  var kept = min(saved.size, batches.size)
+  if kept > 0 and saved[kept - 1].tally.is_gone() {
+    if not batches[kept - 1].is_gone() and batches[kept - 1].returned == 0 { kept -= 1 }
   }
 
+  for row in saved[kept..] { tx.delete(access.batches(), row) }
   for at, batch in batches {
-    if rows.get(at) is some(was) {
+    if saved[..kept].get(at) is some(was) {
       tx.save(access.batches(), was, Saved { ..was, tally: batch })
     } else {
       tx.execute("""

@@ -339,5 +339,12 @@ pub Migrations is db.Schema {
           where other.product_id = new.product_id and other.date = new.date and other.id <> new.id)
         """,
     ),
+    db.step(
+      "correct_entries",
+      """
+        alter table entry add replaces bigint references entry;
+        create unique index one_correction on entry (replaces) where replaces is not null
+        """,
+    ),
   ]
 }

@@ -73,7 +73,8 @@ fn Locked.save(self, edit tx: Tx) {
 data Events { list: List<Event> }
 Events is Json { is_saved = true }
 
-// Entries are in order of time, and then of `place`, which rises as they're received.
+// Entries are in order of time, and then of `place`. That's an entry's id, unless it has taken the
+// place of another.
 pub data Position is Row { at: Moment, place: Int }
 
 // After all the entries that have this time.
@@ -225,13 +226,14 @@ fn next_id(edit tx: Tx) -> Int {
   row.required(tx.execute_one<Int>("select nextval('entry_id_seq')"))
 }
 
-pub data NewRow { id: Int, position: Position, account_id: Int }
+pub data NewRow { id: Int, position: Position, account_id: Int, replaces: Int? = none }
 
 fn Locked.add_entry(self, edit tx: Tx, new: NewRow, entry: replay.Entry) {
   tx.execute("""
-    insert into {access.entries()} (id, product_id, at, place, account_id, events, shelf, sold_after)
+    insert into {access.entries()} (
+      id, product_id, at, place, account_id, replaces, events, shelf, sold_after)
     values (
-      {new.id}, {@id}, {new.position.at}, {new.position.place}, {new.account_id},
+      {new.id}, {@id}, {new.position.at}, {new.position.place}, {new.account_id}, {new.replaces},
       {AsText(Events { list: entry.events })}, {AsText(entry.shelf)}, {entry.sold_after})
     """)
 }
@@ -289,6 +291,13 @@ pub type Plan {
   saved: List<replay.Entry>,  // The entries of `before`.
 }
 
+// The new record's events, if it has the cancelled one's time and comes between the same records.
+pub fn Plan.events_in_place(self) -> [Event] {
+  index = @before.find_where(each => each.id == @cancelled?.id) else return []
+  new = @after.get(index) else return []
+  if new.id == @added?.id and new.at == @before[index].at { new.events } else { [] }
+}
+
 fn too_late() -> error.Error {
   error.conflict("That's too far back in this product's history to be changed.", code: "too_late")
 }
@@ -309,10 +318,26 @@ fn Locked.plan_from(self, edit tx: Tx, position: Position, most: Int) -> Plan {
   Plan { before: records, after: records, cancelled: none, added: none, saved: recent.entries }
 }
 
+fn Plan.index_of(self, record: Standing) -> Int {
+  @after.find_where(each => each.id == record.id) else panic("the plan starts before it")
+}
+
 fn Plan.cancel(edit self, record: Standing) {
-  index = @after.find_where(each => each.id == record.id) else panic("the plan starts before it")
-  @after = replay.without_record(@after, index)
+  @after = replay.without_record(@after, @index_of(record))
   @cancelled = record
+}
+
+// The new record gets the old one's position, and all of its sales.
+fn Plan.replace(edit self, record: Standing, id: Int, events: [Event]) {
+  index = @index_of(record)
+  @after[index] = Record { ..@after[index], id, events }
+  @cancelled = record
+  @added = NewRow {
+    id,
+    position: record.position,
+    account_id: record.caller_id,
+    replaces: record.id,
+  }
 }
 
 // Puts the record after all those that happened by its time.
@@ -325,7 +350,12 @@ fn Locked.add_to(self, edit tx: Tx, edit plan: Plan, account_id: Int, sent: Sent
   sold_after = @units_sold(edit tx, at, plan.after.get(index)?.at)
   plan.after =
     replay.with_record(plan.after, index, Record { id, at, events: sent.events, sold_after })
-  plan.added = NewRow { id, position: Position { at, place: id }, account_id }
+  plan.added = NewRow {
+    id,
+    position: Position { at, place: id },
+    account_id,
+    replaces: plan.cancelled?.id,
+  }
 }
 
 pub fn Locked.plan_to_add(self, edit tx: Tx, account_id: Int, sent: Sent) -> Plan {
@@ -338,6 +368,20 @@ pub fn Locked.plan_to_add(self, edit tx: Tx, account_id: Int, sent: Sent) -> Pla
 pub fn Locked.plan_to_cancel(self, edit tx: Tx, record: Standing) -> Plan {
   var plan = @plan_from(edit tx, record.position, max_later_entries + 1)  // It's read too.
   plan.cancel(record)
+  plan
+}
+
+pub fn Locked.plan_to_correct(self, edit tx: Tx, record: Standing, sent: Sent) -> Plan {
+  at = if sent.happened_at is none { record.position.at } else { @counts_from(sent.happened_at) }
+  start = if at < record.position.at { Position.at_end_of(at) } else { record.position }
+  var plan = @plan_from(edit tx, start, max_later_entries + 1)  // It's read too.
+  if sent.happened_at is none {
+    plan.replace(record, next_id(edit tx), sent.events)
+  } else {
+    plan.cancel(record)
+    @add_to(edit tx, edit plan, record.caller_id, sent)
+  }
+
   plan
 }
 
@@ -407,6 +451,7 @@ data SavedHappening is Row {
   sold_after: Count,
   cancelled_at: Moment?,
   cancelled_by: Int?,
+  replaces: Int?,
 }
 
 pub data Happening {
@@ -418,6 +463,7 @@ pub data Happening {
   sold_after: Count,
   cancelled_at: Moment?,
   cancelled_by: Int?,
+  replaces: Int?,
 }
 
 pub Happening is Json { writes_null = true }
@@ -438,6 +484,7 @@ pub fn history(edit tx: Tx, id: Id<Products>, wanted: db.PageRequest) -> Page<Ha
     sold_after: each.sold_after,
     cancelled_at: each.cancelled_at,
     cancelled_by: each.cancelled_by,
+    replaces: each.replaces,
   })
 
   Page { items, next: saved.next }

@@ -1013,6 +1013,153 @@ test "a change is too late once more than 1,000 standing records follow it" {
   })
 }
 
+// ## Correcting
+
+fn correct(id: Int, body: Str, at: Moment? = none) -> Reply {
+  post_milk("history/{id}/correct", body, at)
+}
+
+test "a delivery's date is corrected, and the history has both" {
+  with_milk(() => {
+    wrong = book("deliveries", goods(31, 10))
+    sell("r1", "milk", 4)
+    reply = correct(wrong, goods(today, 10))
+    expect reply.status() == 201 and limits_in(reply, "batches") == "1:6-6"
+    expect dairy_list() == "milk 1:6-6" and tallies() == "1:10+0"
+
+    history = history_of("milk")
+    expect history.int_at("items.0.id") == reply.int_at("record_id")
+    expect history.text_at("items.0.at") == history.text_at("items.1.at")
+    expect history.text_at("items.0.received_at") != history.text_at("items.1.received_at")
+    expect history.int_at("items.0.replaces") == wrong
+      and history.json_at("items.1.replaces") == "null"
+    expect history.json_at("items.1.cancelled_at") == history.json_at("items.0.received_at")
+    expect history.int_at("items.1.cancelled_by") == access.admin_id
+    expect history.text_at("items.1.events.0.date") == march(31) and sold_after_each() == [0, 0, 4]
+    expect is_refused(cancel(wrong), "cancelled")
+    expect is_refused(correct(wrong, goods(today, 10)), "cancelled")
+  })
+}
+
+test "a mistyped count is corrected, and the correction is cancelled" {
+  with_old_and_fresh_milk(10, () => {
+    wrong = book("checks", count_of(next_week, 10))
+    expect dairy_list() == ""
+    right = correct(wrong, count_of(next_week, 1)).int_at("record_id")
+    expect dairy_list() == "milk 1:9-9" and not needs_full_count("milk")
+    expect limits_in(cancel(right), "batches") == "1:0-10 8:0-10" and last_checked_at() == "null"
+  })
+}
+
+test "a check that confirmed a batch gone is only corrected in place, to one that still does" {
+  with_milk(() => {
+    delivery = book("deliveries", goods(today, 10))
+    check = book("checks", count_of(today, 0, wasted: 1))
+    expect needs_full_count("milk") and is_refused(cancel(check), "confirmed_gone")
+    for body in [count_of(today, 3), count_of(next_week, 0)] {
+      expect is_refused(correct(check, body), "confirmed_gone")
+    }
+
+    expect is_refused(correct(check, count_of(today, 0), quiet_moment()), "confirmed_gone")
+    right = correct(check, count_of(today, 0, wasted: 10)).int_at("record_id")
+    expect not needs_full_count("milk")
+
+    expect cancel(delivery).status() == 200 and needs_full_count("milk")
+    expect tallies() == "1:0+0 gone"
+      and is_refused(post_check("milk", [(today, 1)]), "confirmed_gone")
+    expect correct(right, count_of(next_week, 0, is_full: true)).status() == 201
+    expect tallies() == "1:0+0 gone" and not needs_full_count("milk")
+  })
+}
+
+test "a delivery that's moved to after its batch was gone begins another" {
+  with_milk(() => {
+    delivery = book("deliveries", goods(today, 10))
+    _ = book("checks", count_of(today, 0))
+    at = quiet_moment()
+    sell("r1", "milk", 3)
+    expect correct(delivery, goods(today, 10), at).status() == 201
+    expect tallies() == "1:10+0, 1:0+0 gone" and stock_of("milk") == "1:7-7"
+    expect not needs_full_count("milk")
+  })
+}
+
+test "a correction keeps its place among records of the same time, unless it gives that time" {
+  with_milk(() => {
+    at = quiet_moment()
+    delivery = book("deliveries", goods(today, 10), at)
+    _ = book("checks", count_of(today, 4), at)
+    in_place = correct(delivery, goods(today, 5)).int_at("record_id")
+    expect stock_of("milk") == "1:4-4"
+    expect limits_in(correct(in_place, goods(today, 5), at), "batches") == "1:9-9"
+  })
+}
+
+test "a check that confirmed a batch gone can repeat its time, unless it would lose its place" {
+  with_milk(() => {
+    deliver("milk", today, 10)
+    at = quiet_moment()
+    check =
+      correct(book("checks", count_of(today, 0), at), count_of(today, 0), at).int_at("record_id")
+    _ = book("deliveries", goods(today, 5), at)
+    expect is_refused(correct(check, count_of(today, 0), at), "confirmed_gone")
+    expect correct(check, count_of(today, 0)).status() == 201 and stock_of("milk") == "1:5-5"
+  })
+}
+
+test "a moved delivery leaves its batch's return to the batch before" {
+  with_milk(() => {
+    deliver("milk", today, 10)
+    _ = book("checks", count_of(today, 0))
+    second = book("deliveries", goods(today, 5))
+    _ = book("returns", goods(today, 1))
+    _ = book("checks", count_of(today, 0))
+    expect correct(second, goods(today, 5), quiet_moment()).status() == 201
+    expect tallies() == "1:5+0, 1:10+1 gone"
+  })
+}
+
+test "a correction has its record's kind, and belongs to whoever sent it" {
+  with_milk(() => {
+    (ann, bo) = (add_account("ann", :stocker).client, add_account("bo", :stocker).client)
+    deliver("milk", today, 10)
+    (path, body, other_body, left) = each(
+      ("waste", goods(today, 2), count_of(today, 2), "1:8-8"),
+      ("returns", goods(today, 2), count_of(today, 2), "1:12-12"),
+      ("checks", count_of(today, 2, wasted: 8), goods(today, 2), "1:2-2"),
+    )
+    id = ann.post("/products/milk/{path}", body).int_at("record_id")
+    expect bo.post("/products/milk/history/{id}/correct", body).status() == 403
+    expect correct(id, other_body).status() == 400
+      and correct(id, body, Clock.now() + 6m).status() == 400
+    expect is_refused(correct(id, body, Clock.now() - 1h), "too_late")
+
+    keyed = ann.with_header("idempotency-key", "k")
+    ids = [1, 2].map(
+      _ => keyed.post("/products/milk/history/{id}/correct", body).int_at("record_id")
+    )
+    expect ids[0] == ids[1] and stock_of("milk") == left
+    expect cancel(correct(ids[0], body).int_at("record_id"), ann).status() == 403
+  })
+}
+
+test "a record is only moved between places that at most 1,000 others follow" {
+  with_milk(() => {
+    too_early = quiet_moment()
+    first = book("deliveries", goods(next_week, 50))
+    just_in_time = quiet_moment()
+    add_empty_checks("milk", 1000)
+    last = book("waste", goods(next_week, 1))
+    expect is_refused(
+      correct(first, goods(next_week, 5), each<Moment?>(none, quiet_moment())),
+      "too_late",
+    )
+    expect is_refused(correct(last, goods(next_week, 2), too_early), "too_late")
+    moved = correct(last, goods(next_week, 2), just_in_time).int_at("record_id")
+    expect limits_in(correct(moved, goods(next_week, 3)), "batches") == "8:47-47"
+  })
+}
+
 // ## Requests that wait
 
 // Holds a product's lock for two seconds, as a long receipt might, and meanwhile sends two
@@ -1290,6 +1437,7 @@ test "each route lets in just the roles whose job it is" {
     ("POST", "/products/milk/waste", employees),
     ("POST", "/products/milk/checks", employees),
     ("POST", "/products/milk/history/99/cancel", employees),
+    ("POST", "/products/milk/history/99/correct", employees),
     ("GET", "/products", employees),
     ("GET", "/products/milk", employees),
     ("GET", "/products/milk/stock", employees),

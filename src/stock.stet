@@ -25,6 +25,7 @@ pub fn add_routes(edit router: http.Router<Text>) {
     group.change("POST /products/:sku/waste", waste)
     group.change("POST /products/:sku/checks", check_shelf)
     group.change("POST /products/:sku/history/:id/cancel", cancel)
+    group.change("POST /products/:sku/history/:id/correct", correct)
   })
 }
 
@@ -74,12 +75,16 @@ fn check_as_record(check: Check) -> Sent {
 
 data Recorded is Json { record_id: Int, stock: Flat<Stock> }
 
-fn record(edit tx: Tx, sku: Code, by: Int, sent: Sent) -> Created<Recorded> {
-  var product = ledger.lock(edit tx, sku)
-  plan = product.plan_to_add(edit tx, by, sent)
+fn add(edit tx: Tx, edit product: ledger.Locked, plan: ledger.Plan) -> Created<Recorded> {
   batches.record(edit tx, edit product, plan)
   added = plan.added else panic("the plan adds a record")
   Created(Recorded { record_id: added.id, stock: Flat(Stock.of(product.id, product.shelf)) })
+}
+
+fn record(edit tx: Tx, sku: Code, by: Int, sent: Sent) -> Created<Recorded> {
+  var product = ledger.lock(edit tx, sku)
+  plan = product.plan_to_add(edit tx, by, sent)
+  add(edit tx, edit product, plan)
 }
 
 fn deliver(by: Receiver, edit tx: Tx, sku: Code, sent: SentGoods) -> Created<Recorded> {
@@ -103,4 +108,27 @@ fn cancel(by: Employee, edit tx: Tx, sku: Code, id: Int) -> Stock {
   plan = product.plan_to_cancel(edit tx, product.find_to_cancel(edit tx, by, id))
   batches.record(edit tx, edit product, plan)
   Stock.of(product.id, product.shelf)
+}
+
+// The old record's kind says how to read the body.
+fn correct(
+  by: Employee,
+  edit tx: Tx,
+  sku: Code,
+  id: Int,
+  as_goods: http.Later<SentGoods>,
+  as_check: http.Later<Check>,
+) -> Created<Recorded> {
+  var product = ledger.lock(edit tx, sku)
+  wrong = product.find_to_cancel(edit tx, by, id)
+  sent = match wrong.events.last() else panic("a record has events") {
+    :delivered(_) => as_goods.read().as_record(goods => :delivered(goods))
+    :returned(_) => as_goods.read().as_record(goods => :returned(goods))
+    :wasted(_) => as_goods.read().as_record(goods => :wasted(goods))
+    :counted(_) | :fully_counted(_) => check_as_record(as_check.read())
+    :added => panic("that isn't a record")
+  }
+
+  plan = product.plan_to_correct(edit tx, wrong, sent)
+  add(edit tx, edit product, plan)
 }

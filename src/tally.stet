@@ -94,6 +94,13 @@ fn Tallies.sightings(self, events: [Event]) -> Map<Date, Sighting> {
 // The dates that a record delivers, returns or counts.
 pub fn dates_in(events: [Event]) -> List<Date> { Tallies {}.sightings(events).keys() }
 
+// The first batch that a check confirmed gone, by what it `did`, and that these events wouldn't.
+pub fn first_unconfirmed(did: [Effect], events: [Event]) -> Date? {
+  dates = did.filter(effect => effect.has_confirmed_gone).map(effect => effect.date).sorted()
+  seen = Tallies { by_date: Map.of(dates, date => (date, List<Tally>())) }.sightings(events)
+  dates.first_where(date => seen.get(date) is not some(:ruled_out))
+}
+
 // Adds one record, which says at most one thing of each date. Returns what it did. A check
 // confirms a batch of each date in `kept_gone` gone, whatever came before it.
 pub fn Tallies.add(edit self, events: [Event], at: Moment, kept_gone: [Date] = []) -> List<Effect> {
