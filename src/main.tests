@@ -1160,6 +1160,32 @@ test "a record is only moved between places that at most 1,000 others follow" {
   })
 }
 
+test "the quota of arrivals applies to the shelf that a change results in" {
+  with_milk(() => {
+    deliver("milk", today, 1)
+    early = quiet_moment()
+    count = book("checks", count_of(today, 1))
+    deliver("milk", today, 1)
+    waste = book("waste", goods(today, 1))
+    for from in [0, 500] {
+      dates = List.filled_by(
+        if from == 0 { 500 } else { 499 },
+        i => "\{\"date\":\"{3000 + from + i}-01-01\",\"units\":1}",
+      )
+      _ = book("checks", "\{\"counts\":[{dates.join(",")}]}")
+    }
+
+    history = history_of("milk").body
+    expect is_refused(cancel(waste), "too_many_arrivals")
+    expect is_refused(post_milk("deliveries", goods(2, 1), early), "too_many_arrivals")
+    expect history_of("milk").body == history
+
+    // The count makes one arrival of this and the first.
+    _ = book("deliveries", goods(today, 1), early)
+    expect is_refused(cancel(count), "too_many_arrivals")
+  })
+}
+
 // ## Requests that wait
 
 // Holds a product's lock for two seconds, as a long receipt might, and meanwhile sends two
@@ -2268,6 +2294,51 @@ test "the upgrade finds the effects that old records had on their batches" (send
 
     expect test_db.rows("{database.old_effects} order by 1, 2")
       == test_db.rows("select * from effect order by 1, 2")
+  })
+}
+
+// Milk had 10 old delivered, sold 3, had 5 fresh delivered, and sold 1. Then a count of fresh that
+// had waited for its lock was saved after a full check, which had confirmed old gone.
+const old_history: Sql = """
+  insert into product (sku, name, aisle, cost_cents, notice_days, first_date, last_checked_at, shelf)
+  values ('milk', 'Milk', 'dairy', 100, 9, '2027-03-08', now(),
+    '\{"lots":[\{"date":"2027-03-08","units":4,"ceiling":4}]}');
+  insert into batch (product_id, date, delivered, confirmed_gone_at)
+  values (1, '2027-03-01', 10, now()), (1, '2027-03-08', 5, null);
+  insert into entry (product_id, at, account_id, events, sold_after, shelf)
+  select 1, now() - minutes * interval '1 minute', 1, ('\{"list":[' || event || ']}')::jsonb, sold,
+    ('\{"lots":[' || lots || ']}')::jsonb
+  from (values
+    (9, '\{"kind":"added"}', 0, ''),
+    (8, '\{"kind":"delivered","date":"2027-03-01","units":10}', 3,
+      '\{"date":"2027-03-01","units":10,"ceiling":10}'),
+    (7, '\{"kind":"delivered","date":"2027-03-08","units":5}', 1,
+      '\{"date":"2027-03-01","units":10,"ceiling":7},\{"date":"2027-03-08","units":5,"ceiling":12}'),
+    (5, '\{"kind":"fully_counted","found":[\{"date":"2027-03-08","units":4}]}', 0,
+      '\{"date":"2027-03-08","units":4,"ceiling":4}'),
+    (6, '\{"kind":"counted","date":"2027-03-08","units":4}', 0,
+      '\{"date":"2027-03-08","units":4,"ceiling":4}')) old (minutes, event, sold, lots)
+  """
+
+test "records from before the upgrade are cancelled or corrected in place, but none is put among them" {
+  test_db.run(main, database.Migrations.steps[..19], inserts: [old_history], () => {
+    history = history_of("milk")
+    expect List.filled_by(5, i => history.int_at("items.{i}.id")) == [5, 4, 3, 2, 1]
+    expect history.text_at("items.1.at") < history.text_at("items.1.received_at")
+
+    before_upgrade = Clock.now() - 10m
+    expect is_refused(post_milk("waste", goods(next_week, 1), before_upgrade), "too_late")
+    expect is_refused(correct(3, goods(next_week, 5), before_upgrade), "too_late")
+    expect is_refused(cancel(4), "confirmed_gone")
+    expect post_sale_at("r1", before_upgrade, 1).json_at("untracked") == "[]"
+
+    at = quiet_moment()
+    sell("r2", "milk", 2)
+    _ = book("deliveries", goods(3, 2), at)
+    expect cancel(2).status() == 200 and correct(3, goods(next_week, 6)).status() == 201
+    expect cancel(5).status() == 200 and last_checked_at() == history.json_at("items.1.at")
+    expect tallies() == "8:6+0, 3:2+0, 1:0+0 gone" and stock_of("milk") == "3:0-2 8:1-3"
+    expect sold_after_each() == [3, 0, 0, 1, 1, 0, 2]
   })
 }
 
