@@ -420,8 +420,8 @@ pub fn Locked.record(edit self, edit tx: Tx, plan: Plan) {
 
   @shelf = result_shelf
   @save(edit tx)
-  if plan.before.any(each => is_check(each.events))
-      or plan.after.any(each => is_check(each.events)) {
+  if plan.before[1..].any(each => is_check(each.events))
+      or plan.after[1..].any(each => is_check(each.events)) {
     @save_last_check(edit tx)
   }
 }

@@ -104,6 +104,43 @@ def most_dates():
     assert stock["total"] == 500 and not stock["needs_full_count"]
 
 
+def latest_changes():
+    add_product("jars", "tins")
+    first = deliver("jars", 0)["record_id"]
+    long_ago = now()
+    for day in range(1, 999):
+        deliver("jars", day)
+    counts = [{"date": past_date(day), "units": 0, "wasted": MOST_UNITS} for day in range(1, 501)]
+    check = call("POST", "/products/jars/checks", {"counts": counts}, 201)["record_id"]
+    call("POST", "/sales", {"receipt": "jars", "lines": [{"sku": "jars", "units": 7}]})
+    call("POST", f"/products/jars/history/{check}/correct", {"counts": counts[::-1]}, 201)
+
+    # 999 records follow this one, and then 1,000 follow the first delivery.
+    late = {"date": past_date(2000), "units": 9, "happened_at": long_ago}
+    assert call("POST", "/products/jars/deliveries", late, 201)["total"] == 499 * MOST_UNITS + 2
+    stock = call("POST", f"/products/jars/history/{first}/correct", {"date": past_date(2001), "units": 5}, 201)
+    assert stock["total"] == 498 * MOST_UNITS + 7
+    stock = call("POST", f"/products/jars/history/{stock['record_id']}/cancel", copy=1)
+    assert stock["total"] == 498 * MOST_UNITS + 2 and not stock["needs_full_count"]
+
+
+def racing_changes(pool):
+    add_product("ham", "fresh")
+    deliver("ham", 0)
+
+    def send(turn):  # Each turn leaves one sale, and one unit of waste that was put among earlier sales.
+        waste = {"date": past_date(0), "units": 5, "happened_at": now()}
+        call("POST", "/sales", {"receipt": f"ham{turn}", "lines": [{"sku": "ham", "units": 1}]}, copy=turn % 2)
+        wrong, spare = (call("POST", "/products/ham/waste", waste, 201, copy)["record_id"] for copy in (0, 1))
+        call("POST", f"/products/ham/history/{wrong}/correct", {"date": past_date(0), "units": 1}, 201, turn % 2)
+        call("POST", f"/products/ham/history/{spare}/cancel", copy=turn % 2)
+
+    list(pool.map(send, range(60)))
+    assert call("GET", "/products/ham/stock")["total"] == MOST_UNITS - 120
+    history = call("GET", "/products/ham/history?limit=200")["items"]
+    assert len(history) == 182 and sum(item["sold_after"] for item in history) == 60
+
+
 def timed(name, work):
     began = time.monotonic()
     work()
@@ -117,8 +154,10 @@ if __name__ == "__main__":
         wait_for(1)
         with ThreadPoolExecutor(8) as pool:
             timed("racing tills", lambda: racing_tills(pool))
+            timed("racing changes", lambda: racing_changes(pool))
             timed("longest receipt", lambda: longest_receipt(pool))
         timed("most dates", most_dates)
+        timed("latest changes", latest_changes)
         assert [each["aisle"] for each in call("GET", "/checklist")["aisles"]] == ["fresh", "long", "tins"]
     finally:
         for server in servers:
