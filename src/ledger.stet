@@ -290,6 +290,19 @@ pub type Plan {
   pub readonly added: NewRow?,
   saved: List<replay.Entry>,  // The entries of `before`.
 }
+  // No sale is lost, or taken off twice.
+  claim replay.units_sold(@after) == replay.units_sold(@before)
+
+  // The entry that it starts from keeps its events, and so its shelf.
+  claim @before.size > 0 and @after.size > 0 and @after[0].alone() == @before[0].alone()
+
+spec fn Plan.is_new(self, record: Record) -> Bool {
+  every each in @before { each.id != record.id }
+}
+
+spec fn Plan.adds(self, events: [Event]) -> Bool {
+  @added is some(new) and any each in @after { each.id == new.id and each.events == events }
+}
 
 // The new record's events, if it has the cancelled one's time and comes between the same records.
 pub fn Plan.events_in_place(self) -> [Event] {
@@ -319,7 +332,7 @@ fn Locked.plan_from(self, edit tx: Tx, position: Position, most: Int) -> Plan {
 }
 
 fn Plan.index_of(self, record: Standing) -> Int {
-  @after.find_where(each => each.id == record.id) else panic("the plan starts before it")
+  1 + (@after[1..].find_where(each => each.id == record.id) else panic("the plan starts before it"))
 }
 
 fn Plan.cancel(edit self, record: Standing) {
@@ -359,6 +372,8 @@ fn Locked.add_to(self, edit tx: Tx, edit plan: Plan, account_id: Int, sent: Sent
 }
 
 pub fn Locked.plan_to_add(self, edit tx: Tx, account_id: Int, sent: Sent) -> Plan {
+  claim if succeeds { result.adds(sent.events) and result.cancelled is none }
+
   position = Position.at_end_of(@counts_from(sent.happened_at))
   var plan = @plan_from(edit tx, position, max_later_entries)
   @add_to(edit tx, edit plan, account_id, sent)
@@ -366,12 +381,16 @@ pub fn Locked.plan_to_add(self, edit tx: Tx, account_id: Int, sent: Sent) -> Pla
 }
 
 pub fn Locked.plan_to_cancel(self, edit tx: Tx, record: Standing) -> Plan {
+  claim if succeeds { result.added is none and result.cancelled == record }
+
   var plan = @plan_from(edit tx, record.position, max_later_entries + 1)  // It's read too.
   plan.cancel(record)
   plan
 }
 
 pub fn Locked.plan_to_correct(self, edit tx: Tx, record: Standing, sent: Sent) -> Plan {
+  claim if succeeds { result.adds(sent.events) and result.cancelled == record }
+
   at = if sent.happened_at is none { record.position.at } else { @counts_from(sent.happened_at) }
   start = if at < record.position.at { Position.at_end_of(at) } else { record.position }
   var plan = @plan_from(edit tx, start, max_later_entries + 1)  // It's read too.
@@ -390,11 +409,25 @@ const max_lots = 1000
 
 // Works out each shelf from the change on, and saves them.
 pub fn Locked.record(edit self, edit tx: Tx, plan: Plan) {
-  // The new entry and the product both get the shelves that the planned records lead to.
+  // The entries and the product all get the shelves that the planned records lead to.
   claim before replay.entries_from(first, records) {
     first == plan.saved[0].shelf and records == plan.after
   }
 
+  claim before Locked.add_entry(_, _, _, entry) {
+    any replay.entries_from returned redone {
+      any i in 0..redone.size { plan.is_new(plan.after[i]) and entry == redone[i] }
+    }
+  }
+
+  claim before save_entry(_, id, _, entry) {
+    any replay.entries_from returned redone {
+      any i in 0..redone.size { plan.after[i].id == id and entry == redone[i] }
+    }
+  }
+
+  claim if succeeds and plan.after.any(each => plan.is_new(each)) { Locked.add_entry returned _ }
+  claim if succeeds and plan.cancelled is not none { save_cancellation returned _ }
   claim if succeeds { Locked.save returned _ }
   claim before Locked.save(saved, _) {
     any replay.entries_from returned redone { saved.shelf == redone[redone.size - 1].final_shelf() }

@@ -52,9 +52,19 @@ pub fn with_sale(entries: [Entry], units: Count) -> List<Entry> {
 // An entry without its shelf. A list of these is in the order that they happened.
 pub data Record { id: Int, at: Moment, events: List<Event>, sold_after: Count }
 
+pub spec fn units_sold(records: [Record]) -> Int { records.sum(record => record.sold_after) }
+
+// The record without its sales.
+pub spec fn Record.alone(self) -> Record { Record { ..self, sold_after: 0 } }
+
 // The new record takes over some of the sales that followed the one before it.
 pub fn with_record(records: [Record], position: Int, new: Record) -> List<Record> {
   require 1 <= position <= records.size, new.sold_after <= records[position - 1].sold_after
+  claim units_sold(result) == units_sold(records)
+  claim result.size == records.size + 1 and result[position] == new
+  claim result[position - 1].alone() == records[position - 1].alone()
+  claim result[..position - 1] == records[..position - 1]
+    and result[position + 1..] == records[position..]
 
   var changed = copy records
   changed[position - 1].sold_after -= new.sold_after
@@ -65,6 +75,11 @@ pub fn with_record(records: [Record], position: Int, new: Record) -> List<Record
 // The sales that followed the record then follow the one before it.
 pub fn without_record(records: [Record], position: Int) -> List<Record> {
   require 1 <= position < records.size
+  claim units_sold(result) == units_sold(records)
+  claim result.size == records.size - 1
+  claim result[position - 1].alone() == records[position - 1].alone()
+  claim result[..position - 1] == records[..position - 1]
+    and result[position..] == records[position + 1..]
 
   var changed = copy records
   changed[position - 1].sold_after += records[position].sold_after

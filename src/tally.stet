@@ -31,6 +31,23 @@ pub data WasGone { date: Date }
 
 // Returns none if the batches are as they were.
 fn apply(edit batches: List<Tally>, date: Date, sighting: Sighting, at: Moment) -> Effect? {
+  // A batch that's gone is left as it was, unless it's the latest and goods are returned.
+  claim every i in 0..(old batches).size {
+    if (old batches)[i].is_gone()
+        and not (sighting is :returned(_) and i == (old batches).size - 1) {
+      i < batches.size and batches[i] == (old batches)[i]
+    }
+  }
+
+  claim fails == (sighting is :found and (old batches).last() is some(batch) and batch.is_gone())
+  claim if sighting is :ruled_out | :kept_gone and batches.last() is some(batch) { batch.is_gone() }
+  claim if sighting is :kept_gone { not batches.is_empty() }
+
+  // Its effect is enough to undo it.
+  claim if succeeds {
+    old batches == if result is some(effect) { undone(batches, effect) } else { batches }
+  }
+
   latest = batches.last()
   is_open = latest is some(batch) and not batch.is_gone()
 
@@ -59,7 +76,14 @@ fn apply(edit batches: List<Tally>, date: Date, sighting: Sighting, at: Moment) 
   Effect { date, before, has_confirmed_gone: after.is_gone() }
 }
 
-pub fn undo(edit batches: List<Tally>, effect: Effect) {
+spec fn undone(batches: [Tally], effect: Effect) -> [Tally] {
+  earlier = batches[..max(batches.size - 1, 0)]
+  if effect.before is some(batch) { earlier + [batch] } else { earlier }
+}
+
+fn undo(edit batches: List<Tally>, effect: Effect) {
+  claim batches == undone(old batches, effect)
+
   _ = batches.pop() else panic("an effect leaves a batch")
   if effect.before is some(batch) { batches.push(batch) }
 }

@@ -114,3 +114,26 @@ pub proof fn an_entry_keeps_it_in_step(entries: [Entry], events: [Event]) {
   require is_in_step(entries), not entries.is_empty()
   claim is_in_step(entries + [next_entry(entries[entries.size - 1].final_shelf(), events)])
 }
+
+// So does a change to the records, which starts from an entry whose events it leaves alone.
+pub proof fn a_change_keeps_it_in_step(entries: [Entry], at: Int, records: [Record]) {
+  require is_in_step(entries), 0 <= at < entries.size
+  require not records.is_empty(), records[0].events == entries[at].events
+  claim is_in_step(entries[..at] + entries_from(entries[at].shelf, records))
+}
+
+// Two histories with the same records and sales have the same shelves, however each was arrived at.
+pub proof fn only_what_stands_matters(one: [Entry], other: [Entry], at: Int) {
+  require is_in_step(one), is_in_step(other), one.size == other.size, 0 <= at < one.size
+  require one[0].shelf == other[0].shelf
+  require every i in 0..one.size {
+    one[i].events == other[i].events and one[i].sold_after == other[i].sold_after
+  }
+
+  claim one[at] == other[at]
+
+  if at > 0 {
+    only_what_stands_matters(one, other, at - 1)
+    prove one[at].follows(one[at - 1]) and other[at].follows(other[at - 1])
+  }
+}
