@@ -435,6 +435,16 @@ test "the database itself refuses to replace a batch that's gone, unless by a de
   })
 }
 
+test "the database itself keeps a batch that's on the shelf, and one whose return was cancelled gone" {
+  with_milk(() => {
+    deliver("milk", 3, 10)
+    expect not is_allowed("delete from {access.batches()}")
+    _ = post_check("milk", [(3, 0)])
+    expect cancel(book("returns", goods(3, 1))).status() == 200
+    expect not is_allowed("update {access.batches()} set confirmed_gone_at = null")
+  })
+}
+
 test "a batch that only seemed sold out can still be found" {
   with_milk(() => {
     deliver("milk", 3, 10)
@@ -1116,6 +1126,20 @@ test "a moved delivery leaves its batch's return to the batch before" {
     _ = book("checks", count_of(today, 0))
     expect correct(second, goods(today, 5), quiet_moment()).status() == 201
     expect tallies() == "1:5+0, 1:10+1 gone"
+  })
+}
+
+test "the history's pages miss nothing that has the same time" {
+  with_milk(() => {
+    at = quiet_moment()
+    ids = [1, 2].map(units => book("deliveries", goods(today, units), at))
+    correction = correct(ids[0], goods(today, 3)).int_at("record_id")
+    var after = ""
+    for id in [ids[1], correction, ids[0]] {
+      page = admin().get("/products/milk/history?limit=1&after={after}")
+      expect page.int_at("items.0.id") == id
+      after = page.text_at("next")
+    }
   })
 }
 
