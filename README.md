@@ -15,6 +15,8 @@ An HTTP service on Postgres that works out which of a supermarket's shelves coul
 | `TIME_ZONE` | The store's, which decides what today is. The default is UTC |
 | `HOST`, `PORT`, `HOSTS` | Where it listens (127.0.0.1:8080), and the names that it answers to |
 
+**Before you upgrade from a build that can't cancel records, stop all of its copies.** They'd go on taking sales off without saving their times. The upgrade goes through every saved record once, and an older build won't start afterwards.
+
 Once it's listening:
 
     api() { path=$1; shift; curl -s "127.0.0.1:8080$path" -H "Authorization: Bearer $ADMIN_TOKEN" "$@"; echo; }
@@ -36,13 +38,16 @@ Bodies are JSON, and a `date` is a last selling date. Each account is a `till`, 
 |-|-|-|
 | `GET /checklist` | employee | The lists of your aisles, and of any that have no stocker |
 | `GET /aisles/:aisle/checklist` | employee | One aisle's list |
-| `POST /products/:sku/deliveries` | receiver | `{date, units}` |
+| `POST /products/:sku/deliveries` | receiver | `{date, units, happened_at?}` |
 | `POST /sales` | till | `{receipt, sold_at?, lines: [{sku, units}]}`. The reply's `untracked` has the positions of lines that were passed over, because they weren't in the catalog or came too late |
-| `POST /products/:sku/checks` | employee | `{counts: [{date, units, wasted?}], is_full?}`. `units` are left after `wasted` were taken off, and 0 confirms the batch gone. A full check also confirms that every other date is gone |
-| `POST /products/:sku/waste` | employee | `{date, units}` that were thrown away, and aren't in a check |
-| `POST /products/:sku/returns` | employee | `{date, units}` that were put back on the shelf |
-| `GET /products/:sku/stock` | employee | The `least` and `most` of each batch that could remain. The four writes on a product reply with this too |
-| `GET /products/:sku/batches`, `…/history` | employee | Every batch, even those that are gone, and who recorded what |
+| `POST /products/:sku/checks` | employee | `{counts: [{date, units, wasted?}], is_full?, happened_at?}`. `units` are left after `wasted` were taken off, and 0 confirms the batch gone. A full check also confirms that every other date is gone |
+| `POST /products/:sku/waste` | employee | `{date, units, happened_at?}` that were thrown away, and aren't in a check |
+| `POST /products/:sku/returns` | employee | `{date, units, happened_at?}` that were put back on the shelf |
+| `POST /products/:sku/history/:id/cancel` | manager, or its author | Takes a record back, and replies with the stock |
+| `POST /products/:sku/history/:id/correct` | manager, or its author | Cancels a record and makes another of the same kind, with that kind's body and reply. It takes the old one's place, unless it gives `happened_at` |
+| `GET /products/:sku/stock` | employee | The `least` and `most` of each batch that could remain. A new record's reply has this too, and its `record_id` |
+| `GET /products/:sku/batches` | employee | Every batch, even those that are gone |
+| `GET /products/:sku/history` | employee | Every record, even those that were cancelled, from the latest to happen: `{id, at, received_at, account_id, events, sold_after, cancelled_at, cancelled_by, replaces}` |
 | `GET /products?aisle=`, `/products/:sku`, `/aisles` | employee | The catalog, and each aisle's stocker |
 | `POST /products`, `PATCH /products/:sku` | manager | `{sku, name, aisle, cost_cents, notice_days?}`. The SKU can't be changed |
 | `PUT`, `DELETE /aisles/:aisle/stocker` | manager | `{account_id}` |
@@ -51,11 +56,21 @@ Bodies are JSON, and a `date` is a last selling date. Each account is a `till`, 
 | `GET /healthz` | anyone | |
 
 - **A batch is listed** from `notice_days` (1 by default) before its date, for as long as any of it could remain.
-- **A product is also listed** with `needs_full_count` if more was sold or seen than the records allow, or a check that isn't full found fewer. A full check clears that, and so does a late sale that explains it.
+- **A product is also listed** with `needs_full_count` if more was sold or seen than the records allow, or a check that isn't full found fewer. A full check clears that, and so does a late sale or a change to the records that explains it.
 - **Stockers should give `wasted` for whatever they take off** during a check. Those units count as found. Without it they seem to be missing, and the product may need a full count.
 - **A new product starts empty.** If some is already in the store, begin with a full check.
 - **To retry a write safely,** send an `idempotency-key` header, which is remembered for a day. A sale needs none, since its receipt number only counts once. A till that sends sales late has to give `sold_at`, in RFC 3339, by a clock that agrees with the database's.
-- **A sale can be up to 1,000 records late.** If a product has more than 1,000 staff records after `sold_at`, its lines are passed over and given in `untracked`, like those from before it was in the catalog. Each delivery, return, waste record or check is one record. The receipt is saved, and its other lines are taken off as usual.
+- **A record can say when it happened.** A *record* is a delivery, a return, waste or a check. It counts from its `happened_at`, in RFC 3339, or else from when it's received. A time up to 5 minutes ahead counts as now, and one further ahead gets 400. After a late record, a correction or a cancellation, the limits, lists and batches are as if the records that stand had been sent on time, though batches' ids may differ.
+- **A change to the records can get 409,** and then changes nothing:
+  - `cancelled`: the record has already been cancelled or corrected.
+  - `confirmed_gone`: it would cancel or move a check that confirmed a batch gone, correct one so that it no longer does, or leave a count above 0 of a batch that was gone by then. If the goods are really there, record them as a return.
+  - `too_late`: more than 1,000 standing records follow it, or its `happened_at` is before the product was in the catalog, or before the upgrade that gave sales their times.
+  - `too_many_arrivals`: it would take the shelf past 1,000 arrivals.
+- **A change has to fit in one request,** since it goes through the later records again. It gets 3 s of computing, and 256 MiB. Past that it gets 503 or 500, nothing is saved, and retrying is unlikely to help. The product's sales wait for it meanwhile. On four cores, with 1,000 later checks:
+  - 3 arrivals on the shelf took 0.03 s, and 100 arrivals with 100 dates in each check took 1.3 s.
+  - 1,000 arrivals took 3 s with one date in each check, and 4.5 s with ten.
+  - 1,000 arrivals were too much if the later checks had 25,000 dates in all, each with waste, even in just 50 checks.
+- **A sale can be up to 1,000 records late.** If a product has more than 1,000 staff records after `sold_at`, its lines are passed over and given in `untracked`, like those from before it was in the catalog. Those that were cancelled don't count. The receipt is saved, and its other lines are taken off as usual.
 - **A late receipt also has to fit in one request,** since it goes through its products' later records again. It gets 3 s of computing for each product, and 30 s and 256 MiB in all. Past that it gets 503 or 500, none of it is saved, and retrying is unlikely to help. On four cores, these were about the limits:
   - 100 products with 1,000 later records each took 5 s, and 1,000 such products failed.
   - A product with 1,000 arrivals on the shelf and 1,000 later checks took 3.5 s, so a receipt can have about eight of those.
@@ -70,10 +85,14 @@ The proofs are about the code that works out limits and lists, for calls that re
 **One product's limits** (src/shelf.stet, src/replay.stet)
 - A batch's lower limit never exceeds its upper limit, and both are whole numbers that aren't negative.
 - If what was recorded is true, and in the order that it happened, there's never more of a date than its upper limit, through a history of any length. That holds whichever packages were bought or stolen, and while some sales haven't arrived. Once all have, and if nothing was stolen, there's never less than its lower limit. A true full count puts both right, whatever came before.
-- If it's all true and in order, every sale was taken off and nothing was stolen, the product never comes to need a full count. Once a record has left it needing one, nothing that follows in the history but a full check ends that. A late sale is put earlier in the history, so it can.
+- If it's all true and in order, every sale was taken off and nothing was stolen, the product never comes to need a full count. Once a record has left it needing one, nothing that follows in the history but a full check ends that. A late sale or a change to the records alters what came before, so it can.
 - A sale is added once, to the entry of the history that it follows, and each later shelf is worked out again. So it leaves the same limits however late it is. Finding that entry, and saving the later ones, are only tested.
+- A late record, a correction or a cancellation leaves the same number of units sold in the part of the history that it read, and each later shelf is worked out again. Two such histories with the same first shelf, and the same records and sales in the same order, have the same limits and the same need for a full count. Finding a record's place, sharing the sales by their times, and saving the later entries, are only tested.
 - From one step of a history to the next, a date's upper limit only rises when its goods are delivered, returned or counted. Once a check has found none, it stays at 0 until one of those happens, whatever sales arrive.
-- A sale or an employee's record saves the shelf that this code worked out (src/ledger.stet). A product's sale is only passed over if the search for its place in the history found none, and then no shelf or entry is saved, so no limit falls. That search, with its limit of 1,000 records, is only tested.
+- A sale or a change to the records saves the shelf that this code worked out (src/ledger.stet). A product's sale is only passed over if the search for its place in the history found none, and then no shelf or entry is saved, so no limit falls. That search, with its limit of 1,000 records, is only tested.
+
+**One date's batches** (src/tally.stet)
+- Adding a record leaves a batch that's gone as it was, unless it's the latest of its date and goods are returned. A count above 0 is refused just if the latest batch is gone. What a record did to a date can be undone exactly. Reading what a record says of each date, and keeping a batch gone when earlier records change, are only tested.
 
 **A check** (src/shelf_check.stet)
 - A true check, with any waste and any number of dates, is a true record in the sense above.
@@ -91,7 +110,8 @@ The proofs are about the code that works out limits and lists, for calls that re
 - Every route that writes needs a signed-in caller. Which roles it lets in is only tested.
 
 ### Checked by the database, on each write
-- A batch that was confirmed gone only comes back with a return. It can't be deleted, and only a delivery can begin another with its date.
+- A batch that was confirmed gone only comes back with a return, and its row can only be deleted if a batch of its date has had one. Only a delivery or a return can begin an open batch of a date that has another.
+- An entry of the history can't be deleted, or have two corrections. One that's cancelled says by whom, and holds no sales.
 - A shelf never holds a date whose batches are all gone. So stock and check lists can't show one, and the 0 that's shown for a gone batch hides nothing. This relies on each writer locking the product first.
 - The two columns by which a list finds a product never hide its earliest date, or that it needs a full count.
 - An aisle's stocker is a current employee.
@@ -100,6 +120,7 @@ The proofs are about the code that works out limits and lists, for calls that re
 ### Only tested
 - That the limits are the tightest possible, and that a check asks for a full count just when no possible shelf fits it. A model lists every shelf that could have come about.
 - The SQL: saving shelves and batches, marking a batch gone, placing a late sale, and finding an aisle's products and a stocker's aisles. One test does those for a shelf whose real contents it knows. Another compares the stock and the stockers' lists with a plain model, for a store with several products, aisles, notices, stockers and days.
+- Late records, corrections and cancellations as a whole, with who may make them, what's refused, `last_checked_at` and the history. A third model takes any mix of them and of late sales, and works everything out again from the start. Other tests upgrade an old database.
 - Turning a request into its record, adding up a receipt's lines and taking each product's off, today's date, the order of products whose likely waste is the same, and copying limits into the replies for stock and batches.
-- That a sale and an employee's record count in the order that they came, even if they wait for a lock. If both wait for the same one, that relies on Postgres giving it to the first, which it usually does.
-- The roles, tokens, retries, restarts and races. test/largest.py runs two copies of the built server, with racing tills and the largest requests. slow/long_history.py, which is run by hand, sends late sales of a product with about 4,000 records.
+- That a sale and an employee's record count in the order that they came, even if they wait for a lock.
+- The roles, tokens, retries, restarts and races. test/largest.py runs two copies of the built server, with racing tills and corrections, and the largest requests. slow/long_history.py, which is run by hand, sends late sales of a product with about 4,000 records.
