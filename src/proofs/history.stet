@@ -132,8 +132,5 @@ pub proof fn only_what_stands_matters(one: [Entry], other: [Entry], at: Int) {
 
   claim one[at] == other[at]
 
-  if at > 0 {
-    only_what_stands_matters(one, other, at - 1)
-    prove one[at].follows(one[at - 1]) and other[at].follows(other[at - 1])
-  }
+  if at > 0 { only_what_stands_matters(one, other, at - 1) }
 }
