@@ -153,6 +153,9 @@ pub fn refuse_if_in_future(moment: Moment?, field: Literal) {
 
 // A sale or a record counts from when it happened, or at the latest from when it came here.
 fn Locked.counts_from(self, happened_at: Moment?) -> Moment {
+  claim result <= @now and (result == @now or happened_at == result)
+  claim if happened_at is some(at) { result <= at }
+
   if happened_at is some(at) and at < @now { at } else { @now }
 }
 
