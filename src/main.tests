@@ -2407,6 +2407,10 @@ fn set_up_store(name: Str) -> Customer {
   sell(name, name, 1)
   _ = post_check(name, [(1, 0)])
   for path in ["returns", "waste"] { _ = ann.client.post("/products/{name}/{path}", goods(1, 1)) }
+  id = ann.client.post("/products/{name}/checks", count_of(3, 1)).int_at("record_id")
+  corrected = ann.client.post("/products/{name}/history/{id}/correct", count_of(3, 2))
+  _ = ann.client.post("/products/{name}/history/{corrected.int_at("record_id")}/cancel", "")
+  _ = ann.client.post("/products/{name}/checks", count_of(3, 1))
   Customer { people: [admin(), ann.client] }
 }
 
