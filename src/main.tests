@@ -2316,6 +2316,8 @@ test "the upgrade finds the effects that old records had on their batches" (send
       }
     }
 
+    // Postgres would otherwise expect many rows, and spend seconds compiling the query.
+    expect is_allowed("analyze")
     expect test_db.rows("{database.old_effects} order by 1, 2")
       == test_db.rows("select * from effect order by 1, 2")
   })
