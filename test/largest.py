@@ -86,7 +86,7 @@ def longest_receipt(pool):
 
 def most_dates():
     add_product("tins", "tins")
-    deliver("tins", 0)
+    first = deliver("tins", 0)["record_id"]
     long_ago = now()
     for day in range(1, 1000):
         deliver("tins", day)
@@ -97,31 +97,21 @@ def most_dates():
     batches = call("GET", "/aisles/tins/checklist")["products"][0]["batches"]
     assert [batch["most"] for batch in batches] == [MOST_UNITS - 7] + [MOST_UNITS] * 999
 
+    # So does each of these changes, and the correction has 1,000 records after it.
+    waste = {"date": past_date(0), "units": 3, "happened_at": long_ago}
+    wasted = call("POST", "/products/tins/waste", waste, 201)
+    assert wasted["batches"][0]["most"] == MOST_UNITS - 10
+    stock = call("POST", f"/products/tins/history/{first}/correct", {"date": past_date(0), "units": 20}, 201)
+    assert stock["batches"][0]["most"] == 10
+    stock = call("POST", f"/products/tins/history/{wasted['record_id']}/cancel", copy=1)
+    assert stock["total"] == 13 + 999 * MOST_UNITS and not stock["needs_full_count"]
+
     counts = [{"date": past_date(day), "units": 1, "wasted": 1} for day in range(500)]
-    stock = call("POST", "/products/tins/checks", {"counts": counts}, 201)
+    check = call("POST", "/products/tins/checks", {"counts": counts}, 201)["record_id"]
+    stock = call("POST", f"/products/tins/history/{check}/correct", {"counts": counts[::-1]}, 201)
     assert stock["total"] == 500 + 500 * MOST_UNITS
     stock = call("POST", "/products/tins/checks", {"counts": counts, "is_full": True}, 201)
     assert stock["total"] == 500 and not stock["needs_full_count"]
-
-
-def latest_changes():
-    add_product("jars", "tins")
-    first = deliver("jars", 0)["record_id"]
-    long_ago = now()
-    for day in range(1, 999):
-        deliver("jars", day)
-    counts = [{"date": past_date(day), "units": 0, "wasted": MOST_UNITS} for day in range(1, 501)]
-    check = call("POST", "/products/jars/checks", {"counts": counts}, 201)["record_id"]
-    call("POST", "/sales", {"receipt": "jars", "lines": [{"sku": "jars", "units": 7}]})
-    call("POST", f"/products/jars/history/{check}/correct", {"counts": counts[::-1]}, 201)
-
-    # 999 records follow this one, and then 1,000 follow the first delivery.
-    late = {"date": past_date(2000), "units": 9, "happened_at": long_ago}
-    assert call("POST", "/products/jars/deliveries", late, 201)["total"] == 499 * MOST_UNITS + 2
-    stock = call("POST", f"/products/jars/history/{first}/correct", {"date": past_date(2001), "units": 5}, 201)
-    assert stock["total"] == 498 * MOST_UNITS + 7
-    stock = call("POST", f"/products/jars/history/{stock['record_id']}/cancel", copy=1)
-    assert stock["total"] == 498 * MOST_UNITS + 2 and not stock["needs_full_count"]
 
 
 def racing_changes(pool):
@@ -157,7 +147,6 @@ if __name__ == "__main__":
             timed("racing changes", lambda: racing_changes(pool))
             timed("longest receipt", lambda: longest_receipt(pool))
         timed("most dates", most_dates)
-        timed("latest changes", latest_changes)
         assert [each["aisle"] for each in call("GET", "/checklist")["aisles"]] == ["fresh", "long", "tins"]
     finally:
         for server in servers:
