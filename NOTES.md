@@ -1,8 +1,7 @@
 # Notes
 
 ## Open questions
-- **Can a check be cancelled once an earlier one has confirmed its batch gone instead?** That happens if a count of 0 is put before it, or the return between two such counts is cancelled. We assume so, since it's judged again, and the earlier check then can't be cancelled. The alternative is that a check that ever confirmed a batch gone stays for good.
-- **Does a correction that repeats its record's time as `happened_at` keep its place?** We assume not: it comes after the other records of that very time, as the last received. A check that confirmed a batch gone may do it, since it isn't "another time", but gets 409 if that would take it past such a record.
+- **Should a retired product leave the check lists while its goods could still be on the shelf?** The ticket that added retiring says that it's left out of them, but SPEC.md and rules 1 and 8 say that such goods are always listed. We keep the rules: it's listed while it has a batch that's due and could remain, or needs a full count, since its limits may then be hiding one. Those are the only reasons to list any product, so retiring takes nothing off a list, and a full check that finds none does. An aisle whose products are all retired keeps its check list until that's empty. The alternative is to exempt retired products from those rules, and let their last goods expire unseen.
 
 ## Rules that must always hold
 1. A batch that could still be on the shelf at its last selling date is on a check list, and stays there until it can't be.
@@ -18,6 +17,8 @@
 11. A product's limits, and its need for a full count, depend only on the records that stand, the sales taken off, and the order they happened in. When they were sent, and what was cancelled, make no difference.
 12. Nothing is erased: history keeps every accepted record as it was sent, with who made it and who cancelled it. A change that's refused changes nothing.
 13. No late record, correction or cancellation loses a sale or takes one off twice.
+14. Retiring or restoring a product never changes its limits, batches or history.
+15. No new delivery is accepted for a retired product, even if the two requests race.
 
 ## Other rules
 - One database is one store.
@@ -27,6 +28,8 @@
 - Only a manager, or the account that made a record, may cancel or correct it, and only once. A correction is a record of whoever sent it, and takes the old one's place unless it gives `happened_at`. The item that says a product was added isn't a record.
 - A record can't be added, cancelled or corrected where more than 1,000 standing records follow, or put before its product was in the catalog, or before the upgrade that gave sales their times. One that's moved has to meet that in both places, and doesn't count itself.
 - A check that confirmed a batch gone can't be cancelled or given another time, and its correction has to confirm that batch gone too. A count of 0 confirms nothing if its date had no batch then, or one that was already gone.
+- A check can be cancelled once an earlier one has confirmed its batch gone instead, and the earlier one then can't be.
+- A correction that repeats its record's time as `happened_at` comes after the other records of that very time. A check that confirmed a batch gone may do that, but gets 409 if it would pass such a record.
 - No change may leave a count above 0 of a batch that was gone by then.
 - A batch stays confirmed gone, as of its check's time, even if all its deliveries are cancelled or moved. One that's emptied and wasn't confirmed gone is no longer shown.
 - A change or a late receipt that's too much work for one request fails whole.
@@ -46,5 +49,7 @@
 - A sale's `sold_at` is optional. It may be any time in the past, or up to 5 minutes ahead. One from before its product was in the catalog is untracked. One that's ahead, or has no `sold_at`, counts from when it's received here, by the database's clock.
 - A sale that was passed over is never taken off later, and explains no shortfall. So a check may then find too few, as it would after a theft.
 - Closing an account puts its aisles on everyone's list. The admin's account can't be closed. Closing a manager's doesn't end the tokens that they made for others, since that would stop the tills.
+- A retired product refuses a delivery even if its `happened_at` is before it was retired. A delivery that was already accepted can still be corrected, to any date or units.
+- An aisle whose products are all retired keeps its stocker, who still gets whatever is left to check there. They can be taken off it, but it can't be given to anyone, and isn't in `GET /aisles`.
 - A SKU or an aisle is 1 to 64 letters, digits, dashes or underscores. A line has up to 100,000 units, a receipt 1,000 lines, and a check 500 dates. A cost is up to 10,000,000 cents, and a notice up to 365 days.
 - Receivers book a delivery whole, and not case by case. Once 1,000 separate arrivals of a product could all still be on the shelf, even with one date, another gets 409 until a check has cleared some. A late record, a correction or a cancellation is judged by the shelf that it leaves now, and not by those on the way.
