@@ -346,5 +346,7 @@ pub Migrations is db.Schema {
         create unique index one_correction on entry (replaces) where replaces is not null
         """,
     ),
+    // An older build would accept deliveries of a retired product.
+    db.step("retire_products", "alter table product add retired_at timestamptz").block_rollback(),
   ]
 }

@@ -1468,6 +1468,116 @@ test "an aisle isn't lost if its stocker leaves just as it's given to them" {
   })
 }
 
+// ## Retired products
+
+fn retire(sku: Str) -> Reply { admin().post("/products/{sku}/retire", "") }
+fn restore(sku: Str) -> Reply { admin().post("/products/{sku}/restore", "") }
+
+fn is_retired(product: Reply) -> Bool {
+  expect product.status() == 200
+  product.json_at("retired_at") != "null"
+}
+
+// Shows one field of each item of a page, as in "eggs milk".
+fn each_in(page: Reply, field: Str) -> Text {
+  List.filled_by(page.int_at("items.size"), i => page.text_at("items.{i}.{field}")).join(" ")
+}
+
+fn catalog(query: Str = "") -> Text { each_in(admin().get("/products?{query}"), "sku") }
+fn aisle_names() -> Text { each_in(admin().get("/aisles"), "aisle") }
+
+// Milk has sold out and been retired, and butter is still in its aisle.
+fn with_retired_milk(scene: fn()) {
+  with_milk(() => {
+    expect post_product(admin(), "butter").json_at("retired_at") == "null"
+    deliver("milk", today, 5)
+    sell("r1", "milk", 5)
+    expect is_retired(retire("milk"))
+    scene()
+  })
+}
+
+test "the catalog gives either the retired products or the rest" {
+  with_retired_milk(() => {
+    expect catalog() == "butter" and catalog("retired=false") == "butter"
+    expect admin().get("/products").json_at("items.0.retired_at") == "null"
+    expect catalog("retired=true") == "milk" and catalog("retired=true&aisle=dairy") == "milk"
+    expect catalog("retired=true&aisle=deli") == ""
+    expect admin().get("/products?retired=maybe").status() == 400
+    expect aisle_names() == "dairy" and dairy_list() == ""
+  })
+}
+
+test "only a manager retires or restores a product, and a repeat changes nothing" {
+  with_retired_milk(() => {
+    retired = admin().get("/products/milk")
+    wait(1m)
+    expect is_retired(retired) and retire("milk").body == retired.body
+    for role in [Role.stocker, Role.receiver, Role.till] {
+      client = add_account(role.name, role).client
+      expect client.post("/products/butter/retire", "").status() == 403
+      expect client.post("/products/milk/restore", "").status() == 403
+    }
+
+    expect retire("ham").status() == 404 and restore("ham").status() == 404
+    expect catalog() == "butter"
+    for _ in 0..2 { expect not is_retired(restore("milk")) }
+    expect catalog() == "butter milk"
+    expect retire("milk").text_at("retired_at") > retired.text_at("retired_at")
+  })
+}
+
+test "a retired product keeps its SKU, and is only restored by its own route" {
+  with_retired_milk(() => {
+    expect is_refused(post_product(admin(), "milk"), "sku_taken")
+    renamed = admin().patch("/products/milk", `{"name":"Old milk"}`)
+    expect is_retired(renamed) and renamed.text_at("name") == "Old milk"
+    expect admin().patch("/products/milk", `{"retired_at":null}`).status() == 400
+  })
+}
+
+test "pages of the catalog are full, whatever is retired, and outlast a restart" {
+  with_server(() => {
+    for sku in ["a", "b", "c", "d", "e"] { _ = post_product(admin(), sku, "tins") }
+    for sku in ["d", "b"] { _ = retire(sku) }
+    for _ in 0..2 {
+      first = admin().get("/products?aisle=tins&limit=2")
+      expect each_in(first, "sku") == "a c"
+      expect catalog("aisle=tins&limit=2&after={first.text_at("next")}") == "e"
+      expect catalog("aisle=tins&limit=2&retired=true") == "b d"
+      after_b = admin().get("/products?retired=true&limit=1").text_at("next")
+      expect catalog("retired=true&limit=1&after={after_b}") == "d"
+      kill()
+      start([])
+    }
+  })
+}
+
+// Milk's stock, batches and history, as they're sent.
+fn all_about_milk() -> List<Text> {
+  ["stock", "batches", "history"].map(path => {
+    reply = admin().get("/products/milk/{path}")
+    expect reply.status() == 200
+    copy reply.body
+  })
+}
+
+test "retiring and restoring leave a product's limits, batches and history alone" {
+  with_old_and_fresh_milk(8, () => {
+    _ = post_check("milk", [(today, 0)])
+    before = all_about_milk()
+    expect is_retired(retire("milk")) and all_about_milk() == before
+    expect not is_retired(restore("milk")) and all_about_milk() == before
+  })
+}
+
+test "a product from before the upgrade isn't retired" {
+  test_db.run(main, database.Migrations.steps[..19], inserts: [old_history], () => {
+    expect catalog() == "milk" and not is_retired(admin().get("/products/milk"))
+    expect is_retired(retire("milk"))
+  })
+}
+
 // ## Who may do what
 
 test "each route lets in just the roles whose job it is" {
@@ -1479,6 +1589,8 @@ test "each route lets in just the roles whose job it is" {
     ("POST", "/accounts/99/token", [:manager]),
     ("POST", "/products", [:manager]),
     ("PATCH", "/products/milk", [:manager]),
+    ("POST", "/products/milk/retire", [:manager]),
+    ("POST", "/products/milk/restore", [:manager]),
     ("PUT", "/aisles/dairy/stocker", [:manager]),
     ("DELETE", "/aisles/dairy/stocker", [:manager]),
     ("POST", "/sales", [:till, :manager]),

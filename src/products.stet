@@ -15,6 +15,8 @@ pub fn add_routes(edit router: http.Router<Text>) {
   router.change("POST /products", add_product)
   router.query("GET /products/:sku", show_product)
   router.change("PATCH /products/:sku", change_product)
+  router.change("POST /products/:sku/retire", retire)
+  router.change("POST /products/:sku/restore", restore)
 }
 
 // SKUs and aisles are used in paths, so they're kept to characters that need no escaping.
@@ -27,19 +29,23 @@ type Name = Text where 1 <= it.char_count() <= 200
 pub type Cents = Int where 0 <= it <= 10_000_000
 pub type NoticeDays = Int where 0 <= it <= 365
 
-pub data Product is Json, Row {
+pub data Product is Row {
   id: Id<Products>,
   sku: Code,
   name: Name,
   aisle: Code,
   cost_cents: Cents,
   notice_days: NoticeDays,  // How long before its last selling date a batch is first listed.
+  retired_at: Moment?,
 }
 
-data Filter is http.Query { aisle: Code? }
+pub Product is Json { writes_null = true }
+
+data Filter is http.Query { aisle: Code?, retired: Bool = false }
 
 fn list_products(_: Employee, filter: Filter, paging: owned.Wanted<200>) -> Page<Product> {
   var rows = access.products()
+    .where(if filter.retired { "retired_at is not null" } else { "retired_at is null" })
   if filter.aisle is some(aisle) { rows = rows.where("aisle = {aisle}") }
   db.page<Product>(rows, "sku", paging.page())
 }
@@ -79,5 +85,20 @@ fn change_product(_: Staff<Text>, edit tx: Tx, sku: Code, patch: http.Patch<Deta
   rows = access.products()
   was = error.found(tx.one<Editable>("select * from {rows} where sku = {sku} for update"))
   tx.save(rows, was, Editable { id: was.id, details: patch.applied_to(was.details) })
+  find(edit tx, sku)
+}
+
+// The time is read once the product is locked, so it's after every delivery that got in first.
+fn retire(_: Staff<Text>, edit tx: Tx, sku: Code) -> Product {
+  id = ledger.lock(edit tx, sku).id
+  tx.execute("""
+    update {access.products()} set retired_at = clock_timestamp()
+    where id = {id} and retired_at is null
+    """)
+  find(edit tx, sku)
+}
+
+fn restore(_: Staff<Text>, edit tx: Tx, sku: Code) -> Product {
+  tx.must_change("update {access.products()} set retired_at = null where sku = {sku}")
   find(edit tx, sku)
 }
