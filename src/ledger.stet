@@ -21,19 +21,20 @@ import ./shelf { Count, Event, Shelf }
 pub type Locked {
   pub readonly id: Id<Products>,
   pub readonly shelf: Shelf,
+  pub readonly is_retired: Bool,
   pub readonly now: Moment,  // When the request was received.
   sales_timed_from: Moment,  // Earlier sales may have been saved without their times.
 }
 
 data Saved is Row { id: Id<Products>, sku: Text, shelf: AsText<Shelf> }
-data LockedRow is Row { product: Saved, sales_timed_from: Moment, now: Moment }
+data LockedRow is Row { product: Saved, retired_at: Moment?, sales_timed_from: Moment, now: Moment }
 
 // Returns those that are in the catalog. They're locked in order, so that two receipts can't
 // deadlock.
 pub fn lock_all(edit tx: Tx, skus: [Text]) -> Map<Text, Locked> {
   rows = tx.all<LockedRow>("""
-    select id, sku, shelf, sales_timed_from, now() from {access.products()} where sku = any({skus})
-    order by id for update
+    select id, sku, shelf, retired_at, sales_timed_from, now() from {access.products()}
+    where sku = any({skus}) order by id for update
     """)
   Map.of(rows, each => {
     (
@@ -41,6 +42,7 @@ pub fn lock_all(edit tx: Tx, skus: [Text]) -> Map<Text, Locked> {
       Locked {
         id: each.product.id,
         shelf: each.product.shelf.value,
+        is_retired: each.retired_at is not none,
         now: each.now,
         sales_timed_from: each.sales_timed_from,
       },

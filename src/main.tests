@@ -1571,6 +1571,84 @@ test "retiring and restoring leave a product's limits, batches and history alone
   })
 }
 
+test "a retired product refuses a delivery until it's restored, and its gone batch stays gone" {
+  with_retired_milk(() => {
+    before = all_about_milk()
+    expect is_refused(post_milk("deliveries", goods(today, 3)), "retired")
+    expect all_about_milk() == before
+    _ = book("checks", count_of(today, 0))
+    expect tallies() == "1:5+0 gone"
+
+    _ = restore("milk")
+    deliver("milk", today, 3)
+    expect dairy_list() == "milk 1:3-3" and tallies() == "1:3+0, 1:5+0 gone"
+  })
+}
+
+test "a delivery from before its product was retired is refused, unless it had been accepted" {
+  with_milk(() => {
+    client = admin().with_header("idempotency-key", "k")
+    accepted = client.post("/products/milk/deliveries", goods(today, 5))
+    at = quiet_moment()
+    _ = retire("milk")
+    expect is_refused(post_milk("deliveries", goods(today, 3), at), "retired")
+    expect client.post("/products/milk/deliveries", goods(today, 5)).body == accepted.body
+    expect tallies() == "1:5+0"
+  })
+}
+
+test "a retired product still takes sales, other records, corrections and cancellations" {
+  with_milk(() => {
+    ids = [today, next_week].map(day => book("deliveries", goods(day, 5)))
+    _ = retire("milk")
+    expect correct(ids[0], goods(today, 9), each(none, Clock.now())).status() == 201
+    expect cancel(ids[1]).status() == 200
+    expect admin().post("/sales", sale("r1", [("milk", 2)])).json_at("untracked") == "[]"
+    _ = book("waste", goods(today, 3))
+    _ = book("returns", goods(today, 1))
+    expect stock_of("milk") == "1:5-5"
+    _ = book("checks", count_of(today, 5))
+    expect is_retired(admin().get("/products/milk"))
+  })
+}
+
+fn moment_in(reply: Reply, path: Str) -> Moment { json.decode<Moment>(reply.json_at(path)) }
+
+test "a delivery that waits behind a retirement is refused, and one that's ahead of it counts" {
+  with_milk(() => {
+    unlocked_at = Clock.now() + 2s
+    if each(false, true) {
+      while_locked("milk", () => deliver("milk", today, 3), () => { _ = retire("milk") })
+      expect stock_of("milk") == "1:3-3"
+    } else {
+      while_locked(
+        "milk",
+        () => { _ = retire("milk") },
+        () => {
+          expect is_refused(post_milk("deliveries", goods(today, 3)), "retired")
+        },
+      )
+      expect stock_of("milk") == ""
+    }
+
+    expect moment_in(admin().get("/products/milk"), "retired_at") >= unlocked_at
+  })
+}
+
+test "retirements that race with deliveries agree on a time, and no delivery comes after it" {
+  with_milk(() => {
+    replies = simulate(only: [], () => tasks.map_index(5, i => {
+      if i % 2 == 1 { retire("milk") } else { post_milk("deliveries", goods(today, 1)) }
+    }))
+
+    accepted = replies.count(reply => reply.status() == 201)
+    expect accepted + replies.count(reply => is_refused(reply, "retired")) == 3
+    history = history_of("milk")
+    expect history.int_at("items.size") == 1 + accepted and replies[1].body == replies[3].body
+    expect moment_in(history, "items.0.at") <= moment_in(replies[1], "retired_at")
+  })
+}
+
 test "a product from before the upgrade isn't retired" {
   test_db.run(main, database.Migrations.steps[..19], inserts: [old_history], () => {
     expect catalog() == "milk" and not is_retired(admin().get("/products/milk"))

@@ -88,7 +88,19 @@ fn record(edit tx: Tx, sku: Code, by: Int, sent: Sent) -> Created<Recorded> {
 }
 
 fn deliver(by: Receiver, edit tx: Tx, sku: Code, sent: SentGoods) -> Created<Recorded> {
-  record(edit tx, sku, by.account_id, sent.as_record(goods => :delivered(goods)))
+  // Nothing is recorded unless the product was found not to be retired, under its lock.
+  claim before batches.record(_, changed, _) {
+    any ledger.lock returned locked { locked.id == changed.id and not locked.is_retired }
+  }
+
+  delivery = sent.as_record(goods => :delivered(goods))
+  var product = ledger.lock(edit tx, sku)
+  if product.is_retired {
+    fail error.conflict("That product has been retired.", code: "retired")
+  }
+
+  plan = product.plan_to_add(edit tx, by.account_id, delivery)
+  add(edit tx, edit product, plan)
 }
 
 fn take_back(by: Employee, edit tx: Tx, sku: Code, sent: SentGoods) -> Created<Recorded> {
