@@ -27,7 +27,7 @@ pub fn add_routes(edit router: http.Router<Text>) {
 }
 
 // ## Aisles
-// An aisle is whatever its products call it.
+// An aisle is whatever its products call it, and exists while any of them isn't retired.
 
 data Aisle is Row { aisle: Text, account_id: Int? }
 Aisle is Json { writes_null = true }
@@ -35,7 +35,7 @@ Aisle is Json { writes_null = true }
 fn aisles() -> sql.Rows<Aisle> {
   """
     select named.aisle, assignment.account_id
-    from (select distinct aisle from {access.products()}) named
+    from (select distinct aisle from {products.current()}) named
     left join {access.assignments()} on assignment.aisle = named.aisle
     """
 }
@@ -45,7 +45,7 @@ fn list_aisles(_: Employee, paging: owned.Wanted<200>) -> Page<Aisle> {
 }
 
 fn check_exists(edit tx: Tx, aisle: Code) {
-  _ = error.found(tx.one<Int>("select id from {access.products()} where aisle = {aisle} limit 1"))
+  _ = error.found(tx.one<Int>("select id from {products.current()} where aisle = {aisle} limit 1"))
 }
 
 data Stocker is Json { account_id: Int }
@@ -93,7 +93,7 @@ fn Candidate.watched(self) -> Watched {
 }
 
 // This only saves reading the shelves that checklist.stet would pass over. It mustn't miss any
-// other.
+// other, even of a retired product, whose last goods can still expire (rules 1 and 8 in NOTES.md).
 fn candidates(today: Date) -> sql.Writable<access.Products, sql.Everyone> {
   access.products().where("needs_full_count or first_date <= {today}::date + notice_days")
 }
@@ -112,8 +112,12 @@ fn aisle_list(edit tx: Tx, aisle: Str, today: Date) -> AisleList {
 }
 
 fn show_aisle_list(_: Employee, edit tx: Tx, aisle: Code) -> AisleList {
-  check_exists(edit tx, aisle)  // A mistyped aisle mustn't look like one with nothing to check.
-  aisle_list(edit tx, aisle, store_date())
+  list = aisle_list(edit tx, aisle, store_date())
+
+  // A mistyped aisle mustn't look like one with nothing to check. One whose products are all
+  // retired keeps its list for as long as there's something on it.
+  if list.products.is_empty() { check_exists(edit tx, aisle) }
+  list
 }
 
 data Lists is Json { aisles: List<AisleList> }

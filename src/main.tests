@@ -1649,6 +1649,73 @@ test "retirements that race with deliveries agree on a time, and no delivery com
   })
 }
 
+// Pudding is alone in its aisle, which the scene's stocker has.
+fn with_christmas_aisle(scene: fn(Account)) {
+  with_milk(() => {
+    ann = add_account("ann", :stocker)
+    _ = post_product(admin(), "pudding", "christmas")
+    expect assign("christmas", ann.id) == 204
+    scene(ann)
+  })
+}
+
+fn christmas_list() -> Reply { admin().get("/aisles/christmas/checklist") }
+
+test "an aisle goes when its last product is retired, and comes back with its stocker" {
+  with_christmas_aisle(ann => {
+    _ = retire("pudding")
+    expect aisle_names() == "dairy" and christmas_list().status() == 404
+    expect assign("christmas", access.admin_id) == 404
+
+    back = each(0..3)
+    reply = match back {
+      0 => restore("pudding")
+      1 => post_product(admin(), "pies", "christmas")
+      else => admin().patch("/products/milk", `{"aisle":"christmas"}`)
+    }
+
+    expect reply.status() < 300 and christmas_list().json_at("products") == "[]"
+    expect admin().get("/aisles").json_at("items.0")
+      == json.object().put("aisle", "christmas").put("account_id", ann.id).finish()
+  })
+}
+
+test "an aisle comes back with no stocker if they were taken off it, or left, while it was gone" {
+  with_christmas_aisle(ann => {
+    _ = retire("pudding")
+    expect admin().delete(each("/accounts/{ann.id}", "/aisles/christmas/stocker")).status() == 204
+    _ = restore("pudding")
+    expect admin().get("/aisles").json_at("items.0") == `{"aisle":"christmas","account_id":null}`
+  })
+}
+
+test "a retired product's goods are listed when they're due, until they can't be there" {
+  with_christmas_aisle(ann => {
+    deliver("pudding", 3, 4)
+    _ = retire("pudding")
+    expect christmas_list().status() == 404 and own_list(ann.client) == ""
+    skip(24h)
+    expect products_in(christmas_list(), "products") == "pudding 3:4-4"
+    expect own_list(ann.client) == "pudding 3:4-4" and aisle_names() == "dairy"
+
+    _ = post_check_with_waste("pudding", [(3, 0, 4)], is_full: false)
+    expect christmas_list().status() == 404 and own_list(ann.client) == ""
+    _ = admin().post("/products/pudding/returns", goods(3, 1))
+    expect own_list(ann.client) == "pudding 3:1-1"
+  })
+}
+
+test "a retired product that needs a full count is listed until it has had one" {
+  with_milk(() => {
+    deliver("milk", next_week, 5)
+    _ = retire("milk")
+    if each(false, true) { sell("r1", "milk", 6) } else { _ = post_check("milk", [(next_week, 0)]) }
+    expect dairy_list() == "milk " and own_list(admin()) == "milk "
+    _ = post_check("milk", [], is_full: true)
+    expect admin().get("/aisles/dairy/checklist").status() == 404 and own_list(admin()) == ""
+  })
+}
+
 test "a product from before the upgrade isn't retired" {
   test_db.run(main, database.Migrations.steps[..19], inserts: [old_history], () => {
     expect catalog() == "milk" and not is_retired(admin().get("/products/milk"))

@@ -41,11 +41,19 @@ pub data Product is Row {
 
 pub Product is Json { writes_null = true }
 
+pub fn current() -> sql.Writable<Products, sql.Everyone> {
+  access.products().where("retired_at is null")
+}
+
 data Filter is http.Query { aisle: Code?, retired: Bool = false }
 
 fn list_products(_: Employee, filter: Filter, paging: owned.Wanted<200>) -> Page<Product> {
-  var rows = access.products()
-    .where(if filter.retired { "retired_at is not null" } else { "retired_at is null" })
+  var rows = if filter.retired {
+    access.products().where("retired_at is not null")
+  } else {
+    current()
+  }
+
   if filter.aisle is some(aisle) { rows = rows.where("aisle = {aisle}") }
   db.page<Product>(rows, "sku", paging.page())
 }
