@@ -1940,6 +1940,8 @@ type Step =
   | next_day
   | change(Sku, AisleName, Notice)
   | assign(AisleName, Stocker?)
+  | retire(Sku)
+  | restore(Sku)
 
 type Steps = List<Step> where it.size <= 16
 
@@ -1957,6 +1959,7 @@ data ModelProduct {
   aisle: AisleName,
   cost_cents: Int,
   notice_days: Int = 1,
+  is_retired: Bool = false,
   units: [Int; 4] = [0; 4],  // What's really there, by Day.
   has_unrecorded_goods: Bool = false,
   happenings: List<Happening> = [],
@@ -2078,6 +2081,14 @@ fn ModelStore.take_step(edit self, step: Step) {
   match step {
     :deliver(sku, day, units) => {
       edit product = @products[Int(sku)]
+      if product.is_retired {
+        expect is_refused(
+          admin().post("/products/{sku}/deliveries", goods(day + 1, units)),
+          "retired",
+        )
+        return
+      }
+
       product.units[day] += units
       product.record("deliveries", day, units, :delivered(dated(day, units)))
       if product.is_gone(day) { product.batches.push(ModelBatch { day }) }
@@ -2127,13 +2138,25 @@ fn ModelStore.take_step(edit self, step: Step) {
       expect admin().patch("/products/{sku}", details).status() == 200
     }
     :assign(aisle, wanted) => if wanted is some(stocker) {
-      exists = @products.any(product => product.aisle == aisle)
+      exists = @has_aisle(aisle)
       expect assign(aisle.name, @accounts[Int(stocker)].id) == if exists { 204 } else { 404 }
       if exists { @stockers[aisle] = stocker }
     } else if @stockers.swap_remove(aisle) is not none {
       expect admin().delete("/aisles/{aisle}/stocker").status() == 204
     }
+    :retire(sku) => {
+      expect is_retired(retire(sku.name))
+      @products[Int(sku)].is_retired = true
+    }
+    :restore(sku) => {
+      expect not is_retired(restore(sku.name))
+      @products[Int(sku)].is_retired = false
+    }
   }
+}
+
+fn ModelStore.has_aisle(self, aisle: AisleName) -> Bool {
+  @products.any(product => product.aisle == aisle and not product.is_retired)
 }
 
 fn ModelStore.shelf_of(self, product: ModelProduct) -> Shelf {
@@ -2245,12 +2268,31 @@ fn ModelStore.expect_lists(self) {
   }
 }
 
+fn ModelStore.expect_catalog(self) {
+  for wanted in [false, true] {
+    skus = @products.filter(each => each.is_retired == wanted).map(each => each.sku.name)
+    expect catalog("retired={wanted}") == skus.join(" ")
+  }
+
+  aisles = AisleName.all.filter(aisle => @has_aisle(aisle))
+  expect aisle_names() == aisles.map(aisle => aisle.name).join(" ")
+  for aisle in AisleName.all {
+    reply = admin().get("/aisles/{aisle}/checklist")
+    if aisles.has(aisle) or not @list_of(aisle).is_empty() {
+      expect items_in(reply, "products") == @list_of(aisle)
+    } else {
+      expect reply.status() == 404
+    }
+  }
+}
+
 fn run_store(steps: [Step]) {
   with_server(() => {
     var store = ModelStore.open()
     for step in steps + [:reconnect_till] {
       store.take_step(step)
       store.expect_lists()
+      store.expect_catalog()
     }
 
     for product in store.products { store.expect_stock(product) }
@@ -2670,6 +2712,8 @@ fn set_up_store(name: Str) -> Customer {
   corrected = ann.client.post("/products/{name}/history/{id}/correct", count_of(3, 2))
   _ = ann.client.post("/products/{name}/history/{corrected.int_at("record_id")}/cancel", "")
   _ = ann.client.post("/products/{name}/checks", count_of(3, 1))
+  _ = retire(name)
+  _ = restore(name)
   Customer { people: [admin(), ann.client] }
 }
 
