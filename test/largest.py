@@ -13,14 +13,19 @@ PORTS = [int(os.environ["PORT"]), int(os.environ["PORT"]) + 1]
 MOST_UNITS, MOST_CENTS = 100_000, 10_000_000
 
 
-def call(method, path, body=None, status=200, copy=0):
+def exchange(method, path, body, copy):
     connection = http.client.HTTPConnection("127.0.0.1", PORTS[copy], timeout=60)
     headers = {"authorization": f"Bearer {TOKEN}", "content-type": "application/json"}
     connection.request(method, path, None if body is None else json.dumps(body), headers)
     response = connection.getresponse()
     text = response.read()
     connection.close()
-    assert response.status == status, (method, path, response.status, text[:300])
+    return response.status, text
+
+
+def call(method, path, body=None, status=200, copy=0):
+    got, text = exchange(method, path, body, copy)
+    assert got == status, (method, path, got, text[:300])
     return json.loads(text)
 
 
@@ -131,6 +136,38 @@ def racing_changes(pool):
     assert len(history) == 182 and sum(item["sold_after"] for item in history) == 60
 
 
+def racing_retirements(pool):
+    def send(turn):  # One copy retires the product, while both take deliveries until one is refused.
+        if turn == 0:
+            time.sleep(0.05)
+            return call("POST", "/products/jam/retire")["retired_at"]
+        delivery = {"date": past_date(0), "units": 1}
+        accepted = 0
+        while (reply := exchange("POST", "/products/jam/deliveries", delivery, turn % 2))[0] == 201:
+            accepted += 1
+        assert reply[0] == 409 and json.loads(reply[1])["code"] == "retired", reply
+        return accepted
+
+    add_product("jam", "jars")
+    for _ in range(10):
+        call("POST", "/products/jam/restore", copy=1)
+        retired_at, *accepted = pool.map(send, range(5))
+        assert call("GET", "/products/jam/stock")["total"] == sum(accepted)
+        latest = call("GET", "/products/jam/history?limit=1")["items"][0]["received_at"]
+        assert datetime.datetime.fromisoformat(latest) <= datetime.datetime.fromisoformat(retired_at)
+        call("POST", "/products/jam/checks", {"counts": [], "is_full": True}, 201)
+
+
+def retired_aisle(pool):
+    skus = [str(number).zfill(64) for number in range(1000)]
+    listed = call("GET", "/aisles/long/checklist")["products"]
+    list(pool.map(lambda sku: call("POST", f"/products/{sku}/retire"), skus))
+    assert call("GET", "/products?aisle=long")["items"] == []
+    assert [each["sku"] for each in call("GET", "/products?retired=true&limit=200")["items"]] == skus[:200]
+    assert "long" not in [each["aisle"] for each in call("GET", "/aisles")["items"]]
+    assert call("GET", "/aisles/long/checklist")["products"] == listed  # Its goods are still there.
+
+
 def timed(name, work):
     began = time.monotonic()
     work()
@@ -146,6 +183,8 @@ if __name__ == "__main__":
             timed("racing tills", lambda: racing_tills(pool))
             timed("racing changes", lambda: racing_changes(pool))
             timed("longest receipt", lambda: longest_receipt(pool))
+            timed("racing retirements", lambda: racing_retirements(pool))
+            timed("retired aisle", lambda: retired_aisle(pool))
         timed("most dates", most_dates)
         assert [each["aisle"] for each in call("GET", "/checklist")["aisles"]] == ["fresh", "long", "tins"]
     finally:
