@@ -348,5 +348,14 @@ pub Migrations is db.Schema {
     ),
     // An older build would accept deliveries of a retired product.
     db.step("retire_products", "alter table product add retired_at timestamptz").block_rollback(),
+    // Until the new column is analyzed, Postgres plans as if nearly every product were retired.
+    db.step(
+      "index_current_products",
+      """
+        create index current_product_by_sku on product (sku) where retired_at is null;
+        create index current_product_by_aisle on product (aisle) where retired_at is null;
+        analyze product (retired_at)
+        """,
+    ),
   ]
 }
