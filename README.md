@@ -17,6 +17,8 @@ An HTTP service on Postgres that works out which of a supermarket's shelves coul
 
 **Before you upgrade from a build that can't cancel records, stop all of its copies.** They'd go on taking sales off without saving their times. The upgrade goes through every saved record once, and an older build won't start afterwards.
 
+**Stop all copies of a build that can't retire products before anyone retires one.** They'd go on accepting its deliveries. Such a build won't start after the upgrade either.
+
 Once it's listening:
 
     api() { path=$1; shift; curl -s "127.0.0.1:8080$path" -H "Authorization: Bearer $ADMIN_TOKEN" "$@"; echo; }
@@ -48,8 +50,9 @@ Bodies are JSON, and a `date` is a last selling date. Each account is a `till`, 
 | `GET /products/:sku/stock` | employee | The `least` and `most` of each batch that could remain. A new record's reply has this too, and its `record_id` |
 | `GET /products/:sku/batches` | employee | Every batch, even those that are gone |
 | `GET /products/:sku/history` | employee | Every record, even those that were cancelled, from the latest to happen: `{id, at, received_at, account_id, events, sold_after, cancelled_at, cancelled_by, replaces}` |
-| `GET /products?aisle=`, `/products/:sku`, `/aisles` | employee | The catalog, and each aisle's stocker |
+| `GET /products?aisle=&retired=`, `/products/:sku`, `/aisles` | employee | The catalog, and each aisle's stocker. `retired=true` gives just the retired products, which are otherwise left out |
 | `POST /products`, `PATCH /products/:sku` | manager | `{sku, name, aisle, cost_cents, notice_days?}`. The SKU can't be changed |
+| `POST /products/:sku/retire`, `/restore` | manager | Retires a product that the store has dropped, or undoes that. Replies with the product, whose `retired_at` is null unless it's retired. A repeat changes nothing |
 | `PUT`, `DELETE /aisles/:aisle/stocker` | manager | `{account_id}` |
 | `GET`, `POST /accounts`, `DELETE /accounts/:id` | manager | `{name, role}` |
 | `POST /accounts/:id/token` | manager | Makes a token, and ends the last one. The admin's is only changed by `ADMIN_TOKEN` |
@@ -59,6 +62,9 @@ Bodies are JSON, and a `date` is a last selling date. Each account is a `till`, 
 - **A product is also listed** with `needs_full_count` if more was sold or seen than the records allow, or a check that isn't full found fewer. A full check clears that, and so does a late sale or a change to the records that explains it.
 - **Stockers should give `wasted` for whatever they take off** during a check. Those units count as found. Without it they seem to be missing, and the product may need a full count.
 - **A new product starts empty.** If some is already in the store, begin with a full check.
+- **A retired product refuses new deliveries,** with 409 `retired`. It keeps its SKU, can still be read and edited, and takes sales, other records, corrections and cancellations as before.
+- **A retired product is still listed while it has something to check:** a batch that's due and could remain, or a need for a full count. Its last goods could otherwise expire unseen. Once they're off the shelf, a full check that finds none takes it off the lists.
+- **An aisle whose products are all retired** is left out of `GET /aisles`, and giving it a stocker gets 404. So does its check list, unless there's something on it. It keeps its stocker for when it comes back.
 - **To retry a write safely,** send an `idempotency-key` header, which is remembered for a day. A sale needs none, since its receipt number only counts once. A till that sends sales late has to give `sold_at`, in RFC 3339, by a clock that agrees with the database's.
 - **A record can say when it happened.** A *record* is a delivery, a return, waste or a check. It counts from its `happened_at`, in RFC 3339, or else from when it's received. A time up to 5 minutes ahead counts as now, and one further ahead gets 400. After a late record, a correction or a cancellation, the limits, lists and batches are as if the records that stand had been sent on time, though batches' ids may differ.
 - **A change to the records can get 409,** and then changes nothing:
@@ -107,6 +113,7 @@ The proofs are about the code that works out limits and lists, for calls that re
 
 **Routes**
 - A sale only takes goods off after its receipt was found to be new. The statement that finds that out is only tested.
+- A new delivery is only recorded after its product was locked and found not to be retired. The statement that locks and reads it is only tested.
 - Every route that writes needs a signed-in caller. Which roles it lets in is only tested.
 
 ### Checked by the database, on each write
@@ -121,6 +128,7 @@ The proofs are about the code that works out limits and lists, for calls that re
 - That the limits are the tightest possible, and that a check asks for a full count just when no possible shelf fits it. A model lists every shelf that could have come about.
 - The SQL: saving shelves and batches, marking a batch gone, placing a late sale, and finding an aisle's products and a stocker's aisles. One test does those for a shelf whose real contents it knows. Another compares the stock and the stockers' lists with a plain model, for a store with several products, aisles, notices, stockers and days.
 - Late records, corrections and cancellations as a whole, with who may make them, what's refused, `last_checked_at` and the history. A third model takes any mix of them and of late sales, and works everything out again from the start. Other tests upgrade an old database.
+- Retiring and restoring: that they leave a product's limits, batches and history alone, which products and aisles are shown, that a retired product's goods stay on the lists, and races with deliveries. The model of a store retires and restores products too.
 - Turning a request into its record, adding up a receipt's lines and taking each product's off, today's date, the order of products whose likely waste is the same, and copying limits into the replies for stock and batches.
 - That a sale and an employee's record count in the order that they came, even if they wait for a lock.
-- The roles, tokens, retries, restarts and races. test/largest.py runs two copies of the built server, with racing tills and corrections, and the largest requests. slow/long_history.py, which is run by hand, sends late sales of a product with about 4,000 records.
+- The roles, tokens, retries, restarts and races. test/largest.py runs two copies of the built server, with racing tills, corrections and retirements, and the largest requests. slow/long_history.py, which is run by hand, sends late sales of a product with about 4,000 records.
