@@ -86,35 +86,46 @@ Bodies are JSON, and a `date` is a last selling date. Each account is a `till`, 
 
 ## What's proved, and what's tested
 ### Proved
-The proofs are about the code that works out limits and lists, for calls that return. They stop at the database: they don't say what a SQL statement reads or writes.
+The proofs are about the code that works out limits and lists, for calls that return. They stop at the database, so whatever a SQL statement finds, locks or saves is only tested. That includes finding a late sale's or record's place in the history, and finding the products for a list.
 
-**One product's limits** (src/shelf.stet, src/replay.stet)
+**One product's limits** (src/shelf.stet, src/replay.stet, src/ledger.stet)
+
+A history is *true* if every delivery and return is in it, its records are right, and its records and sales are in the order that they happened. A till's wrong clock, or a late sale with no `sold_at`, can break that.
 - A batch's lower limit never exceeds its upper limit, and both are whole numbers that aren't negative.
-- If what was recorded is true, and in the order that it happened, there's never more of a date than its upper limit, through a history of any length. That holds whichever packages were bought or stolen, and while some sales haven't arrived. Once all have, and if nothing was stolen, there's never less than its lower limit. A true full count puts both right, whatever came before.
-- If it's all true and in order, every sale was taken off and nothing was stolen, the product never comes to need a full count. Once a record has left it needing one, nothing that follows in the history but a full check ends that. A late sale or a change to the records alters what came before, so it can.
-- A sale is added once, to the entry of the history that it follows, and each later shelf is worked out again. So it leaves the same limits however late it is. Finding that entry, and saving the later ones, are only tested.
-- A late record, a correction or a cancellation leaves the same number of units sold in the part of the history that it read, and each later shelf is worked out again. Two such histories with the same first shelf, and the same records and sales in the same order, have the same limits and the same need for a full count. Finding a record's place, sharing the sales by their times, and saving the later entries, are only tested.
-- From one step of a history to the next, a date's upper limit only rises when its goods are delivered, returned or counted. Once a check has found none, it stays at 0 until one of those happens, whatever sales arrive.
-- A sale or a change to the records saves the shelf that this code worked out (src/ledger.stet). A product's sale is only passed over if the search for its place in the history found none, and then no shelf or entry is saved, so no limit falls. That search, with its limit of 1,000 records, is only tested.
+- In a true history, there's never more of a date than its upper limit. That holds whichever packages were bought or stolen, and even if some sales haven't been taken off.
+- If every sale was also taken off and nothing was stolen, there's never less than the lower limit, and the product never comes to need a full count. A sale that was passed over as `untracked` wasn't taken off.
+- A true full check puts both limits right, whatever came before.
+- Once a record has left a product needing a full count, nothing later in the history ends that but a full check. A late sale or a change to the records alters what came before, so it can.
+- Going forward through a history, a date's upper limit only rises when its goods are delivered, returned or counted. Once a check has found none, it stays at 0 until one of those happens, whatever sales arrive.
+- The same records and sales, in the same order, give the same limits and the same need for a full count, whenever they were sent.
+- A sale is taken off once, and the limits after it are worked out again. It's only passed over if no place was found for it, and then no limit falls. The limit of 1,000 later records is only tested.
+- A late record, a correction or a cancellation keeps the number of units sold, and the limits after it are worked out again. Which sales come before the record, and which after, is only tested.
+- After a sale or a change to the records, the product's limits that are sent to the database are the ones that were worked out.
 
 **One date's batches** (src/tally.stet)
-- Adding a record leaves a batch that's gone as it was, unless it's the latest of its date and goods are returned. A count above 0 is refused just if the latest batch is gone. What a record did to a date can be undone exactly. Reading what a record says of each date, and keeping a batch gone when earlier records change, are only tested.
+
+These are about adding one record to one date. Reading what a record says of each date, and keeping a batch gone when earlier records change, are only tested.
+- A batch that's gone is left as it was, unless it's the latest of its date and goods are returned.
+- A count above 0 is refused if the latest batch is gone, and not otherwise.
+- What the record did can be undone exactly.
 
 **A check** (src/shelf_check.stet)
-- A true check, with any waste and any number of dates, is a true record in the sense above.
-- True or not, a check that's accepted sets both limits of each of its dates to what was counted. A full check sets every other date's upper limit to 0.
-- A check that isn't full asks for a full count if, for any of its dates together, its `units` and `wasted` add up to less than those dates' lower limit together. A full check never leaves the product needing another.
+- A check that gives just what was left and what was wasted keeps a history true, however many dates it has.
+- Right or wrong, a check sets both limits of each of its dates to what was counted, as of its time. A full check sets every other date's upper limit to 0.
+- A check that isn't full asks for a full count if it finds too few: that is, if the `units` and `wasted` of some of its dates add up to less than those dates' lower limit together.
+- A full check never leaves the product needing another.
 
 **One aisle's list,** of the products that were found for it (src/checklist.stet)
 - It has every batch whose upper limit is above 0, and whose date is within its notice or has passed, and each product that needs a full count. It has nothing else, and has each of those once.
-- Each batch has its shelf's limits. A product's likely waste is two thirds of the way from the least to the most of its listed batches together, rounded up and valued at cost. If it has a batch, that's at least one unit, and at least as many as are sure to be there.
-- The most likely waste comes first.
-- A product's earliest date and `needs_full_count` are enough to say whether it belongs on a list. The query that searches by them is only tested.
+- Each batch is shown with its own limits.
+- A product's likely waste is two thirds of the way from the least to the most of its listed batches together, rounded up and valued at cost. If it has a batch, that's at least one unit, and at least as many as are sure to be there.
+- The costliest likely waste comes first.
+- A product's earliest date and `needs_full_count`, which are what the search goes by, are enough to say whether it belongs on a list.
 
 **Routes**
-- A sale only takes goods off after its receipt was found to be new. The statement that finds that out is only tested.
-- A new delivery is only recorded after its product was locked and found not to be retired. The statement that locks and reads it is only tested.
-- Every route that writes needs a signed-in caller. Which roles it lets in is only tested.
+- A sale only takes goods off after its receipt was found to be new.
+- The route for deliveries only records one after its product was locked and found not to be retired. That doesn't cover corrections, which can still give a retired product's earlier delivery any date, units or time.
+- Every route that writes needs a signed-in caller. Checking their token and their role, and who may read, are only tested.
 
 ### Checked by the database, on each write
 - A batch that was confirmed gone only comes back with a return, and its row can only be deleted if a batch of its date has had one. Only a delivery or a return can begin an open batch of a date that has another.
