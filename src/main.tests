@@ -8,7 +8,9 @@ import time
 import server/access_test { Customer }
 import server/db { Schema }
 import server/request_search
-import server/scenarios { Reply, TestClient, anonymous, as_user, kill, move_clock, start, wait }
+import server/scenarios {
+  Reply, TestClient, anonymous, as_user, becomes_true, kill, main_host, move_clock, start, wait,
+}
 import server/test_db
 import ./shelf { Event, FullCount, Goods, Shelf }
 
@@ -1322,6 +1324,73 @@ test "a sale and an employee's record count in the order that they came, whichev
     sold_since = admin().get("/products/milk/history").int_at("items.0.sold_after")
     expect sold_since == if is_sale_first { 0 } else { 2 }
     expect stock_of("milk") == shown_limits(model, possible_days(model))
+  })
+}
+
+// ## A queue of tills
+
+// Has this many tills wait for eggs, and meanwhile sends two requests, half a second apart. Twenty
+// are enough to take all of the server's connections to the database.
+fn during_a_queue(tills: Int, first: concurrent fn(), second: concurrent fn()) {
+  clients = List.filled_by(tills, i => add_account("till {i}", :till).client)
+  _ = tasks.all(
+    () => while_locked("eggs", first, second),
+    () => {
+      _ = tasks.sleep(300ms)
+      tasks.each_index(tills, i => {
+        expect clients[i].post("/sales", sale("queued {i}", [("eggs", 1)])).status() == 200
+      })
+    },
+  )
+}
+
+test "a delivery behind a queue of tills counts before a later sale" {
+  with_eggs_and_milk(() => {
+    deliver("milk", today, 10)
+    during_a_queue(
+      each(20, 100),
+      () => deliver("milk", next_week, 10),
+      () => {
+        sold_at = Clock.now()
+        expect post_sale_at("r1", sold_at, 10).status() == 200
+        expect becomes_true(5s, () => history_of("milk").int_at("items.size") == 3)
+        expect moment_in(history_of("milk"), "items.0.received_at") < sold_at
+      },
+    )
+
+    expect stock_of("milk") == "1:0-10 8:0-10" and dairy_list().contains("milk 1:0-10")
+  })
+}
+
+test "a count behind a queue of tills counts before a later sale" {
+  with_eggs_and_milk(() => {
+    for day in [today, next_week] { deliver("milk", day, 10) }
+    sell("r1", "milk", 10)
+    during_a_queue(
+      20,
+      () => { expect post_check("milk", [(next_week, 9)]).status() == 201 },
+      () => { expect post_sale_at("r2", Clock.now(), 1).status() == 200 },
+    )
+    expect stock_of("milk") == "1:0-1 8:8-9" and not needs_full_count("milk")
+    expect dairy_list().contains("milk 1:0-1")
+  })
+}
+
+test "a sale behind a queue of tills counts before a later count, on either copy of the server" {
+  with_eggs_and_milk(() => {
+    main_host().start_service("PORT=9000")
+    deliver("milk", today, 2)
+    stocker = admin().with_port(each(8090, 9000))
+    during_a_queue(
+      20,
+      () => sell("r1", "milk", 1),
+      () => {
+        expect stocker.post("/products/milk/checks", count_of(today, 1)).status() == 201
+      },
+    )
+
+    expect stock_of("milk") == "1:1-1" and not needs_full_count("milk")
+    expect dairy_list().contains("milk 1:1-1")
   })
 }
 
