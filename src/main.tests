@@ -9,7 +9,8 @@ import server/access_test { Customer }
 import server/db { Schema }
 import server/request_search
 import server/scenarios {
-  Reply, TestClient, anonymous, as_user, becomes_true, kill, main_host, move_clock, start, wait,
+  Reply, TestClient, anonymous, as_user, becomes_true, host, kill, main_host, move_clock, start,
+  wait,
 }
 import server/test_db
 import ./shelf { Event, FullCount, Goods, Shelf }
@@ -1391,6 +1392,96 @@ test "a sale behind a queue of tills counts before a later count, on either copy
 
     expect stock_of("milk") == "1:1-1" and not needs_full_count("milk")
     expect dairy_list().contains("milk 1:1-1")
+  })
+}
+
+// Each place where a request can wait. Enough tills waiting for eggs take every connection.
+type Holdup = sign_in | connection | lock
+
+// Holds up milk's requests until two seconds from now.
+fn hold_up(holdup: Holdup) {
+  tasks.each_index(if holdup == :connection { 21 } else { 1 }, i => {
+    if i > 0 {
+      _ = tasks.sleep(100ms)
+      return sell("queued {i}", "eggs", 1)
+    }
+
+    sku = if holdup == :lock { "milk" } else { "eggs" }
+    with db.Pool = db.new_pool(), db.Db = test_db.of_scene() {
+      db.transaction_no_retry(tx => {
+        if holdup == :sign_in { tx.execute("lock table account") }
+        _ = tx.one<Int>("select id from {access.products()} where sku = {sku} for update")
+        _ = tasks.sleep(2s)
+      })
+    }
+  })
+}
+
+type RequestKind = sale | delivery | giving_back | waste | check | full_check
+data Request { kind: RequestKind, clock: TillClock, is_on_second_copy: Bool }
+type Burst = List<Request> where 1 <= it.size <= 6
+type ClockError = Int where -30 <= it <= 30  // In seconds.
+
+fn Request.send(self, client: TestClient, number: Int) {
+  at: Moment? = match @clock {
+    :unsent => none
+    :accurate => Clock.now()
+    :fast => Clock.now() + 4m
+  }
+
+  (path, body) = match @kind {
+    :sale => ("", sale("r{number}", [("milk", 1)]))
+    :delivery => ("deliveries", goods(today, 2))
+    :giving_back => ("returns", goods(today, 1))
+    :waste => ("waste", goods(today, 1))
+    :check | :full_check => ("checks", count_of(today, 3, is_full: @kind == :full_check))
+  }
+
+  to_copy = if @is_on_second_copy { client.with_host("copy") } else { client }
+  if @kind == :sale {
+    expect to_copy.post("/sales", as_of(body, at).replace("happened_at", "sold_at")).status() == 200
+  } else {
+    expect to_copy.post("/products/milk/{path}", as_of(body, at)).status() == 201
+  }
+}
+
+test "whatever a record or a sale waits for, it counts from when it reached the server" (
+  holdup: Holdup,
+  burst: Burst,
+  second_copy_clock: ClockError,
+) {
+  set_time_limit(5m)
+  with_eggs_and_milk(() => {
+    host("copy").start_service(
+      "HOST=0.0.0.0 HOSTS=copy PORT=8090 DATABASE_URL={test_db.url.replace("127.0.0.1", "server")}"
+    )
+    host("copy").move_clock(1s * second_copy_clock)
+    client = add_account("mia", :manager).client
+    (_, sent_at) = tasks.all(
+      () => hold_up(holdup),
+      () => tasks.map_index(burst.size, i => {
+        _ = tasks.sleep(250ms * (i + 1))
+        at = Clock.now()
+        burst[i].send(client, i)
+        at
+      }),
+    )
+
+    var times = List<(Moment, Moment)>()  // When each counts from, and when it was received.
+    history = history_of("milk")
+    for i in 0..history.int_at("items.size") - 1 {
+      times.push((moment_in(history, "items.{i}.at"), moment_in(history, "items.{i}.received_at")))
+    }
+
+    with db.Pool = db.new_pool(), db.Db = test_db.of_scene() {
+      sales = db.all<Moment>("select at from {access.sales()} where product_id = 2")
+      times.append(sales.map(at => (at, at)))
+    }
+
+    expect times.size == burst.size
+    for i, (at, received_at) in times.sorted() {
+      expect sent_at[i] <= at <= received_at < sent_at[i] + 50ms
+    }
   })
 }
 
