@@ -19,12 +19,13 @@
 13. No late record, correction or cancellation loses a sale or takes one off twice.
 14. Retiring or restoring a product never changes its limits, batches or history.
 15. No new delivery is accepted for a retired product, even if the two requests race.
+16. A record or sale that gives no time never counts later for having waited, or before one that had been answered by the time it arrived.
 
 ## Other rules
 - One database is one store.
 - A batch leaves the list when its upper limit is 0, without anyone looking for it.
 - A unit leaves the shelf when it's scanned. So one that's in a trolley during a count, and is scanned after it, is taken off twice.
-- A *record* is a delivery, a return, waste or a check. It counts from its `happened_at`. One that has none, or is up to 5 minutes ahead, counts from when it's received here, by the database's clock. A sale at that very time comes after it, and records with the same time count in the order received.
+- A *record* is a delivery, a return, waste or a check. It counts from its `happened_at`. One that has none, or is up to 5 minutes ahead, counts from when it reached the server, by the database's clock. A sale at that very time comes after it, and records with the same time count in the order that they were saved.
 - Only a manager, or the account that made a record, may cancel or correct it, and only once. A correction is a record of whoever sent it, and takes the old one's place unless it gives `happened_at`. The item that says a product was added isn't a record.
 - A record can't be added, cancelled or corrected where more than 1,000 standing records follow, or put before its product was in the catalog, or before the upgrade that gave sales their times. One that's moved has to meet that in both places, and doesn't count itself.
 - A check that confirmed a batch gone can't be cancelled or given another time, and its correction has to confirm that batch gone too. A count of 0 confirms nothing if its date had no batch then, or one that was already gone.
@@ -46,7 +47,8 @@
 - Likely waste is a guess, two thirds of the way from the least to the most, and valued at cost. It only orders a list, and never keeps anything off it.
 - Products with the same likely waste are listed by their earliest date, and then by SKU. A stocker's aisles are in order of name, and those with nothing to check are left out.
 - Receipt numbers are unique across the store, for good. The same number on a different sale gets 409. A repeat gets the first reply's `untracked`.
-- A sale's `sold_at` is optional. It may be any time in the past, or up to 5 minutes ahead. One from before its product was in the catalog is untracked. One that's ahead, or has no `sold_at`, counts from when it's received here, by the database's clock.
+- A sale's `sold_at` is optional. It may be any time in the past, or up to 5 minutes ahead. One from before its product was in the catalog is untracked. One that's ahead, or has no `sold_at`, counts from when it reached the server, by the database's clock.
+- A record or a sale that's overtaken while it waits is treated as a late one, and can be refused or passed over as those are.
 - A sale that was passed over is never taken off later, and explains no shortfall. So a check may then find too few, as it would after a theft.
 - Closing an account puts its aisles on everyone's list. The admin's account can't be closed. Closing a manager's doesn't end the tokens that they made for others, since that would stop the tills.
 - A retired product refuses a delivery even if its `happened_at` is before it was retired. A delivery that was already accepted can still be corrected, to any date or units.

@@ -66,7 +66,12 @@ Bodies are JSON, and a `date` is a last selling date. Each account is a `till`, 
 - **A retired product is still listed while it has something to check:** a batch that's due and could remain, or a need for a full count. Its last goods could otherwise expire unseen. Once they're off the shelf, a full check that finds none takes it off the lists.
 - **An aisle whose products are all retired** is left out of `GET /aisles`, and giving it a stocker gets 404. So does its check list, unless there's something on it. It keeps its stocker for when it comes back.
 - **To retry a write safely,** send an `idempotency-key` header, which is remembered for a day. A sale needs none, since its receipt number only counts once. A till that sends sales late has to give `sold_at`, in RFC 3339, by a clock that agrees with the database's.
-- **A record can say when it happened.** A *record* is a delivery, a return, waste or a check. It counts from its `happened_at`, in RFC 3339, or else from when it's received. A time up to 5 minutes ahead counts as now, and one further ahead gets 400. After a late record, a correction or a cancellation, the limits, lists and batches are as if the records that stand had been sent on time, though batches' ids may differ.
+- **A record can say when it happened.** A *record* is a delivery, a return, waste or a check. It counts from its `happened_at`, in RFC 3339, or else from when it reached the server. A time up to 5 minutes ahead counts as now, and one further ahead gets 400. After a late record, a correction or a cancellation, the limits, lists and batches are as if the records that stand had been sent on time, though batches' ids may differ.
+- **A wait doesn't change when a request counts from.** A record or a sale that gives no time, or one that's ahead, counts from when it reached the server, however many tills are waiting. That moment is a record's `received_at`. These limits remain:
+  - Two requests that are in flight together can change places if they arrive within about 10 ms of each other, plus the time that a statement takes to reach the database. One that arrives after the other was answered counts after it, unless the database's clock was set back.
+  - A request has only reached the server once its headers are read, and that's later if the machine is paused or short of CPU. A late receipt for a product with 1,000 arrivals delayed it by 0.01 s on four cores, and 0.3 s on one. A burst of 600 tills delayed it by 0.03 s.
+  - One that waits for over 30 s can fail. A retry counts from its own arrival, so a client that may retry should give the time.
+  - Records that give the same `happened_at` count in the order that they were saved, which a wait can change.
 - **A change to the records can get 409,** and then changes nothing:
   - `cancelled`: the record has already been cancelled or corrected.
   - `confirmed_gone`: it would cancel or move a check that confirmed a batch gone, correct one so that it no longer does, or leave a count above 0 of a batch that was gone by then. If the goods are really there, record them as a return.
@@ -141,5 +146,5 @@ These are about adding one record to one date. Reading what a record says of eac
 - Late records, corrections and cancellations as a whole, with who may make them, what's refused, `last_checked_at` and the history. A third model takes any mix of them and of late sales, and works everything out again from the start. Other tests upgrade an old database.
 - Retiring and restoring: that they leave a product's limits, batches and history alone, which products and aisles are shown, that a retired product's goods stay on the lists, and races with deliveries. The model of a store retires and restores products too.
 - Turning a request into its record, adding up a receipt's lines and taking each product's off, today's date, the order of products whose likely waste is the same, and copying limits into the replies for stock and batches.
-- That a sale and an employee's record count in the order that they came, even if they wait for a lock.
+- That a sale or a record counts from when it reached the server, even if it waits to sign in, for a connection or for a lock, or goes to a copy whose clock is wrong.
 - The roles, tokens, retries, restarts and races. test/largest.py runs two copies of the built server, with racing tills, corrections and retirements, and the largest requests. slow/long_history.py, which is run by hand, sends late sales of a product with about 4,000 records.

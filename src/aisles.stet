@@ -9,12 +9,12 @@ import server/db { Page, Tx }
 import server/http { Staff }
 import server/owned
 import server/verbs { Verbs }
-import ./access { Employee }
+import ./access { Requester, Employee }
 import ./checklist { Item, Watched }
 import ./products { Code }
 import ./shelf { Count, Shelf }
 
-pub fn add_routes(edit router: http.Router<Text>) {
+pub fn add_routes(edit router: http.Router<Requester>) {
   router.read("GET /aisles", list_aisles)
   router.change("PUT /aisles/:aisle/stocker", assign)
   router.change("DELETE /aisles/:aisle/stocker", unassign)
@@ -50,7 +50,7 @@ fn check_exists(edit tx: Tx, aisle: Code) {
 
 data Stocker is Json { account_id: Int }
 
-fn assign(staff: Staff<Text>, edit tx: Tx, aisle: Code, stocker: Stocker) {
+fn assign(staff: Staff<Requester>, edit tx: Tx, aisle: Code, stocker: Stocker) {
   check_exists(edit tx, aisle)
   _ = error.found(
     tx.one<Int>(
@@ -64,7 +64,7 @@ fn assign(staff: Staff<Text>, edit tx: Tx, aisle: Code, stocker: Stocker) {
     """)
 }
 
-fn unassign(staff: Staff<Text>, edit tx: Tx, aisle: Code) {
+fn unassign(staff: Staff<Requester>, edit tx: Tx, aisle: Code) {
   tx.must_change("delete from {access.assignments_for_staff(staff)} where aisle = {aisle}")
 }
 

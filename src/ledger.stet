@@ -5,15 +5,16 @@
 // belongs. Each sale's time is saved too, so that a record can be put among them.
 //
 // Transactions are read committed, so every change to a product's stock begins by locking its row.
-// That can mean a wait, which mustn't put a sale on the wrong side of a count. So the history goes
-// by SQL's `now()`, which is when the transaction began, by the one clock that all copies share.
+// A request may wait for that, and before it for a connection, and neither wait may put a sale on
+// the wrong side of a count. So the history goes by when each request reached the server, and never
+// by SQL's `now()`, which is when its transaction began.
 import error
 import json { AsText, Json }
 import sql { Row }
 import server/db { Page, Tx }
 import server/row
 import server/row_ids { Id }
-import ./access { Employee, Products }
+import ./access { Arrival, Employee, Products }
 import ./replay { Record }
 import ./shelf { Count, Event, Shelf }
 
@@ -22,20 +23,28 @@ pub type Locked {
   pub readonly id: Id<Products>,
   pub readonly shelf: Shelf,
   pub readonly is_retired: Bool,
-  pub readonly now: Moment,  // When the request was received.
+  received_at: Moment,       // When the request reached the server.
   sales_timed_from: Moment,  // Earlier sales may have been saved without their times.
 }
 
 data Saved is Row { id: Id<Products>, sku: Text, shelf: AsText<Shelf> }
-data LockedRow is Row { product: Saved, retired_at: Moment?, sales_timed_from: Moment, now: Moment }
+data LockedRow is Row { product: Saved, retired_at: Moment?, sales_timed_from: Moment }
+
+// Gives an arrival's time by the database's clock, which is the one that all copies share. The
+// result is late by as long as this statement takes to get there, and never early. So call it once
+// the transaction has nothing more to wait for.
+fn time_of(edit tx: Tx, arrival: Arrival) -> Moment {
+  row.required(tx.one<Moment>("select clock_timestamp() - {arrival.time_since()}::interval"))
+}
 
 // Returns those that are in the catalog. They're locked in order, so that two receipts can't
 // deadlock.
-pub fn lock_all(edit tx: Tx, skus: [Text]) -> Map<Text, Locked> {
+pub fn lock_all(edit tx: Tx, skus: [Text], arrival: Arrival) -> Map<Text, Locked> {
   rows = tx.all<LockedRow>("""
-    select id, sku, shelf, retired_at, sales_timed_from, now() from {access.products()}
+    select id, sku, shelf, retired_at, sales_timed_from from {access.products()}
     where sku = any({skus}) order by id for update
     """)
+  received_at = time_of(edit tx, arrival)
   Map.of(rows, each => {
     (
       each.product.sku,
@@ -43,15 +52,15 @@ pub fn lock_all(edit tx: Tx, skus: [Text]) -> Map<Text, Locked> {
         id: each.product.id,
         shelf: each.product.shelf.value,
         is_retired: each.retired_at is not none,
-        now: each.now,
+        received_at,
         sales_timed_from: each.sales_timed_from,
       },
     )
   })
 }
 
-pub fn lock(edit tx: Tx, sku: Text) -> Locked {
-  var found = lock_all(edit tx, [sku])
+pub fn lock(edit tx: Tx, sku: Text, arrival: Arrival) -> Locked {
+  var found = lock_all(edit tx, [sku], arrival)
   error.found(found.swap_remove(sku))
 }
 
@@ -155,10 +164,10 @@ pub fn refuse_if_in_future(moment: Moment?, field: Literal) {
 
 // A sale or a record counts from when it happened, or at the latest from when it came here.
 fn Locked.counts_from(self, happened_at: Moment?) -> Moment {
-  claim result <= @now and (result == @now or happened_at == result)
+  claim result <= @received_at and (result == @received_at or happened_at == result)
   claim if happened_at is some(at) { result <= at }
 
-  if happened_at is some(at) and at < @now { at } else { @now }
+  if happened_at is some(at) and at < @received_at { at } else { @received_at }
 }
 
 // ## Sales
@@ -223,8 +232,11 @@ pub fn Locked.sell(edit self, edit tx: Tx, units: Count, sold_at: Moment?) -> Bo
 // Begins the history of a product that has just been added.
 pub fn Locked.begin(self, edit tx: Tx, account_id: Int) {
   id = next_id(edit tx)
-  position = Position { at: @now, place: id }
+  position = Position { at: @received_at, place: id }
   @add_entry(edit tx, NewRow { id, position, account_id }, replay.next_entry(@shelf, [:added]))
+  tx.must_change(
+    "update {access.products()} set sales_timed_from = {@received_at} where id = {@id}"
+  )
 }
 
 fn next_id(edit tx: Tx) -> Int {
@@ -236,9 +248,10 @@ pub data NewRow { id: Int, position: Position, account_id: Int, replaces: Int? =
 fn Locked.add_entry(self, edit tx: Tx, new: NewRow, entry: replay.Entry) {
   tx.execute("""
     insert into {access.entries()} (
-      id, product_id, at, place, account_id, replaces, events, shelf, sold_after)
+      id, product_id, at, place, received_at, account_id, replaces, events, shelf, sold_after)
     values (
-      {new.id}, {@id}, {new.position.at}, {new.position.place}, {new.account_id}, {new.replaces},
+      {new.id}, {@id}, {new.position.at}, {new.position.place}, {@received_at},
+      {new.account_id}, {new.replaces},
       {AsText(Events { list: entry.events })}, {AsText(entry.shelf)}, {entry.sold_after})
     """)
 }
@@ -279,9 +292,10 @@ pub fn Locked.find_to_cancel(self, edit tx: Tx, caller: Employee, id: Int) -> St
   }
 }
 
-fn save_cancellation(edit tx: Tx, record: Standing) {
+fn Locked.save_cancellation(self, edit tx: Tx, record: Standing) {
   tx.must_change("""
-    update {access.entries()} set cancelled_at = now(), cancelled_by = {record.caller_id}, sold_after = 0
+    update {access.entries()}
+    set cancelled_at = {@received_at}, cancelled_by = {record.caller_id}, sold_after = 0
     where id = {record.id}
     """)
 }
@@ -432,7 +446,7 @@ pub fn Locked.record(edit self, edit tx: Tx, plan: Plan) {
   }
 
   claim if succeeds and plan.after.any(each => plan.is_new(each)) { Locked.add_entry returned _ }
-  claim if succeeds and plan.cancelled is not none { save_cancellation returned _ }
+  claim if succeeds and plan.cancelled is not none { Locked.save_cancellation returned _ }
   claim if succeeds { Locked.save returned _ }
   claim before Locked.save(saved, _) {
     any replay.entries_from returned redone { saved.shelf == redone[redone.size - 1].final_shelf() }
@@ -447,7 +461,7 @@ pub fn Locked.record(edit self, edit tx: Tx, plan: Plan) {
     )
   }
 
-  if plan.cancelled is some(record) { save_cancellation(edit tx, record) }
+  if plan.cancelled is some(record) { @save_cancellation(edit tx, record) }
   for i, record in plan.after {
     if plan.before.find_where(was => was.id == record.id) is some(j) {
       save_entry(edit tx, record.id, plan.saved[j], redone[i])

@@ -11,7 +11,7 @@ import zone { Zone }
 import server/config
 import server/db { Db, Tx }
 import server/http
-import ./access { Role }
+import ./access { Requester, Role }
 import ./accounts
 import ./aisles
 import ./database
@@ -19,7 +19,7 @@ import ./products
 import ./sales
 import ./stock
 
-fn add_routes(edit router: http.Router<Text>) {
+fn add_routes(edit router: http.Router<Requester>) {
   // No route lets a stranger write, including any that's added later.
   claim before http.Router.adds(_, route, _) {
     route.entry is :credential | :staff or not route.writes

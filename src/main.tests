@@ -1395,6 +1395,16 @@ test "a sale behind a queue of tills counts before a later count, on either copy
   })
 }
 
+test "a product that's added behind a queue of tills takes records from when it reached the server" {
+  with_eggs_and_milk(() => {
+    during_a_queue(20, () => { expect post_product(admin(), "ham").status() == 201 }, () => {})
+    added_at = moment_in(history_of("ham"), "items.0.at")
+    expect added_at < Clock.now() - 1s
+    expect admin().post("/products/ham/deliveries", as_of(goods(today, 1), added_at)).status()
+      == 201
+  })
+}
+
 // Each place where a request can wait. Enough tills waiting for eggs take every connection.
 type Holdup = sign_in | connection | lock
 

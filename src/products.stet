@@ -7,10 +7,10 @@ import server/http { Created, Staff }
 import server/owned
 import server/row_ids { Id }
 import server/verbs { Verbs }
-import ./access { Employee, Products }
+import ./access { Requester, Employee, Products }
 import ./ledger
 
-pub fn add_routes(edit router: http.Router<Text>) {
+pub fn add_routes(edit router: http.Router<Requester>) {
   router.read("GET /products", list_products)
   router.change("POST /products", add_product)
   router.query("GET /products/:sku", show_product)
@@ -72,7 +72,7 @@ data NewProduct is Json {
   notice_days: NoticeDays = 1,
 }
 
-fn add_product(staff: Staff<Text>, edit tx: Tx, new: NewProduct) -> Created<Product> {
+fn add_product(staff: Staff<Requester>, edit tx: Tx, new: NewProduct) -> Created<Product> {
   added = tx.execute_one<Product>("""
     insert into {access.products()} (sku, name, aisle, cost_cents, notice_days)
     values ({new.sku}, {new.name}, {new.aisle}, {new.cost_cents}, {new.notice_days})
@@ -80,8 +80,8 @@ fn add_product(staff: Staff<Text>, edit tx: Tx, new: NewProduct) -> Created<Prod
     """)
     else fail error.conflict("A product already has that SKU.", code: "sku_taken")
 
-  product = ledger.lock(edit tx, added.sku)
-  product.begin(edit tx, access.account_number(staff.id))
+  product = ledger.lock(edit tx, added.sku, staff.id.arrival)
+  product.begin(edit tx, staff.id.account_id)
   Created(added)
 }
 
@@ -89,7 +89,12 @@ fn add_product(staff: Staff<Text>, edit tx: Tx, new: NewProduct) -> Created<Prod
 data Details is Json, Row { name: Name, aisle: Code, cost_cents: Cents, notice_days: NoticeDays }
 data Editable is Row { id: Id<Products>, details: Details }
 
-fn change_product(_: Staff<Text>, edit tx: Tx, sku: Code, patch: http.Patch<Details>) -> Product {
+fn change_product(
+  _: Staff<Requester>,
+  edit tx: Tx,
+  sku: Code,
+  patch: http.Patch<Details>,
+) -> Product {
   rows = access.products()
   was = error.found(tx.one<Editable>("select * from {rows} where sku = {sku} for update"))
   tx.save(rows, was, Editable { id: was.id, details: patch.applied_to(was.details) })
@@ -97,8 +102,8 @@ fn change_product(_: Staff<Text>, edit tx: Tx, sku: Code, patch: http.Patch<Deta
 }
 
 // The time is read once the product is locked, so it's after every delivery that got in first.
-fn retire(_: Staff<Text>, edit tx: Tx, sku: Code) -> Product {
-  id = ledger.lock(edit tx, sku).id
+fn retire(staff: Staff<Requester>, edit tx: Tx, sku: Code) -> Product {
+  id = ledger.lock(edit tx, sku, staff.id.arrival).id
   tx.execute("""
     update {access.products()} set retired_at = clock_timestamp()
     where id = {id} and retired_at is null
@@ -106,7 +111,7 @@ fn retire(_: Staff<Text>, edit tx: Tx, sku: Code) -> Product {
   find(edit tx, sku)
 }
 
-fn restore(_: Staff<Text>, edit tx: Tx, sku: Code) -> Product {
+fn restore(_: Staff<Requester>, edit tx: Tx, sku: Code) -> Product {
   tx.must_change("update {access.products()} set retired_at = null where sku = {sku}")
   find(edit tx, sku)
 }

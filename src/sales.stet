@@ -6,11 +6,11 @@ import sql { Row }
 import server/db { Tx }
 import server/http
 import server/verbs { Verbs }
-import ./access { Till }
+import ./access { Requester, Till }
 import ./ledger
 import ./stock { Units }
 
-pub fn add_routes(edit router: http.Router<Text>) {
+pub fn add_routes(edit router: http.Router<Requester>) {
   // A long receipt that comes late has many histories to go through again.
   router.with(http.Options { cpu: 10s }, group => {
     // A receipt's number stops it from counting twice, for longer than an idempotency key would.
@@ -28,7 +28,7 @@ data Sale is Json { receipt: TillCode, sold_at: Moment? = none, lines: Lines }
 // have had too many records since.
 data Recorded is Json { is_repeat: Bool, untracked: List<Int> }
 
-fn record_sale(_: Till, edit tx: Tx, sale: Sale) -> Recorded {
+fn record_sale(till: Till, edit tx: Tx, sale: Sale) -> Recorded {
   // Goods are only taken off for a receipt that's new, and as of when they were sold.
   claim before ledger.Locked.sell(_, _, _, sold_at) {
     sold_at == sale.sold_at and any add_receipt(_, added) returned true { added == sale }
@@ -40,7 +40,7 @@ fn record_sale(_: Till, edit tx: Tx, sale: Sale) -> Recorded {
   var sold = Map<Text, Int>()
   for line in sale.lines { sold.get_or_insert(line.sku, 0) += line.units }
 
-  var tracked = Set<Text>(), products = ledger.lock_all(edit tx, sold.keys())
+  var tracked = Set<Text>(), products = ledger.lock_all(edit tx, sold.keys(), till.arrival)
   for sku, edit product in products {
     units = sold.get(sku) else panic("only these products were locked")
     if product.sell(edit tx, units, sale.sold_at) { tracked.add(sku) }

@@ -7,14 +7,14 @@ import server/http { Created }
 import server/owned
 import server/row_ids { Id }
 import server/verbs { Verbs }
-import ./access { Employee, Products, Receiver }
+import ./access { Requester, Employee, Products, Receiver }
 import ./batches { Batch }
 import ./ledger { Happening, Sent }
 import ./products { Code }
 import ./shelf { Count, DatedLimits, Event, Goods, SellingDate, Shelf }
 import ./shelf_check { Check }
 
-pub fn add_routes(edit router: http.Router<Text>) {
+pub fn add_routes(edit router: http.Router<Requester>) {
   // The work grows with the square of a product's dates, and there may be a thousand.
   router.with(http.Options { cpu: 10s }, group => {
     group.query("GET /products/:sku/stock", show_stock)
@@ -81,9 +81,9 @@ fn add(edit tx: Tx, edit product: ledger.Locked, plan: ledger.Plan) -> Created<R
   Created(Recorded { record_id: added.id, stock: Flat(Stock.of(product.id, product.shelf)) })
 }
 
-fn record(edit tx: Tx, sku: Code, by: Int, sent: Sent) -> Created<Recorded> {
-  var product = ledger.lock(edit tx, sku)
-  plan = product.plan_to_add(edit tx, by, sent)
+fn record(edit tx: Tx, sku: Code, by: Employee, sent: Sent) -> Created<Recorded> {
+  var product = ledger.lock(edit tx, sku, by.arrival)
+  plan = product.plan_to_add(edit tx, by.account_id, sent)
   add(edit tx, edit product, plan)
 }
 
@@ -94,7 +94,7 @@ fn deliver(by: Receiver, edit tx: Tx, sku: Code, sent: SentGoods) -> Created<Rec
   }
 
   delivery = sent.as_record(goods => :delivered(goods))
-  var product = ledger.lock(edit tx, sku)
+  var product = ledger.lock(edit tx, sku, by.arrival)
   if product.is_retired {
     fail error.conflict("That product has been retired.", code: "retired")
   }
@@ -104,19 +104,19 @@ fn deliver(by: Receiver, edit tx: Tx, sku: Code, sent: SentGoods) -> Created<Rec
 }
 
 fn take_back(by: Employee, edit tx: Tx, sku: Code, sent: SentGoods) -> Created<Recorded> {
-  record(edit tx, sku, by.account_id, sent.as_record(goods => :returned(goods)))
+  record(edit tx, sku, by, sent.as_record(goods => :returned(goods)))
 }
 
 fn waste(by: Employee, edit tx: Tx, sku: Code, sent: SentGoods) -> Created<Recorded> {
-  record(edit tx, sku, by.account_id, sent.as_record(goods => :wasted(goods)))
+  record(edit tx, sku, by, sent.as_record(goods => :wasted(goods)))
 }
 
 fn check_shelf(by: Employee, edit tx: Tx, sku: Code, sent: Check) -> Created<Recorded> {
-  record(edit tx, sku, by.account_id, check_as_record(sent))
+  record(edit tx, sku, by, check_as_record(sent))
 }
 
 fn cancel(by: Employee, edit tx: Tx, sku: Code, id: Int) -> Stock {
-  var product = ledger.lock(edit tx, sku)
+  var product = ledger.lock(edit tx, sku, by.arrival)
   plan = product.plan_to_cancel(edit tx, product.find_to_cancel(edit tx, by, id))
   batches.record(edit tx, edit product, plan)
   Stock.of(product.id, product.shelf)
@@ -131,7 +131,7 @@ fn correct(
   as_goods: http.Later<SentGoods>,
   as_check: http.Later<Check>,
 ) -> Created<Recorded> {
-  var product = ledger.lock(edit tx, sku)
+  var product = ledger.lock(edit tx, sku, by.arrival)
   wrong = product.find_to_cancel(edit tx, by, id)
   sent = match wrong.events.last() else panic("a record has events") {
     :delivered(_) => as_goods.read().as_record(goods => :delivered(goods))
