@@ -147,4 +147,4 @@ These are about adding one record to one date. Reading what a record says of eac
 - Retiring and restoring: that they leave a product's limits, batches and history alone, which products and aisles are shown, that a retired product's goods stay on the lists, and races with deliveries. The model of a store retires and restores products too.
 - Turning a request into its record, adding up a receipt's lines and taking each product's off, today's date, the order of products whose likely waste is the same, and copying limits into the replies for stock and batches.
 - That a sale or a record counts from when it reached the server, even if it waits to sign in, for a connection or for a lock, or goes to a copy whose clock is wrong.
-- The roles, tokens, retries, restarts and races. test/largest.py runs two copies of the built server, with racing tills, corrections and retirements, and the largest requests. slow/long_history.py, which is run by hand, sends late sales of a product with about 4,000 records.
+- The roles, tokens, retries, restarts and races. test/largest.py runs two copies of the built server, with racing tills, corrections and retirements, and the largest requests. The scripts in slow/ are run by hand. long_history.py sends late sales of a product with about 4,000 records, and queue_of_tills.py has up to 1,000 tills wait behind a slow receipt.

@@ -13,9 +13,9 @@ PORTS = [int(os.environ["PORT"]), int(os.environ["PORT"]) + 1]
 MOST_UNITS, MOST_CENTS = 100_000, 10_000_000
 
 
-def exchange(method, path, body, copy):
+def exchange(method, path, body, copy, token=TOKEN):
     connection = http.client.HTTPConnection("127.0.0.1", PORTS[copy], timeout=60)
-    headers = {"authorization": f"Bearer {TOKEN}", "content-type": "application/json"}
+    headers = {"authorization": f"Bearer {token}", "content-type": "application/json"}
     connection.request(method, path, None if body is None else json.dumps(body), headers)
     response = connection.getresponse()
     text = response.read()
