@@ -327,6 +327,91 @@ test "tills that sell at once lose no sale, and repeat none" {
   })
 }
 
+// ## Odd lines
+
+// Each line's SKU and units are JSON, as the till wrote them.
+fn post_raw_lines(receipt: Str, lines: [(Str, Str)]) -> Reply {
+  items = lines.map(((sku, units)) => "\{\"sku\":{sku},\"units\":{units}}")
+  admin().post("/sales", "\{\"receipt\":{json.quote(receipt)},\"lines\":[{items.join(",")}]}")
+}
+
+fn post_mixed_basket(apples: Str) -> Reply {
+  post_raw_lines("r1", [
+    (`"milk"`, "1"),
+    (`"apples"`, apples),
+    (`"coupon"`, "-1"),
+    (`"bag"`, "0"),
+    (`"a\u0000b"`, "1"),
+    (`""`, "1"),
+  ])
+}
+
+test "odd lines that aren't in the catalog are passed over, and their receipt counts once" {
+  with_milk(() => {
+    deliver("milk", today, 10)
+    expect post_mixed_basket("0.45").body == `{"is_repeat":false,"untracked":[1,2,3,4,5]}`
+    expect stock_of("milk") == "1:9-9"
+    for apples in ["0.45", "0.450", "45e-2"] {
+      expect post_mixed_basket(apples).body == `{"is_repeat":true,"untracked":[1,2,3,4,5]}`
+    }
+
+    expect is_refused(post_mixed_basket("0.5"), "receipt_reused") and stock_of("milk") == "1:9-9"
+  })
+}
+
+test "an odd line has all of its product's lines passed over, but a malformed one gets 400" {
+  with_server(() => {
+    for sku in ["cream", "butter"] {
+      _ = post_product(admin(), sku)
+      deliver(sku, today, 10)
+    }
+
+    reply = admin().post("/sales", sale("r1", [("cream", 2), ("butter", 1), ("cream", -1)]))
+    expect reply.status() == 200 and reply.json_at("untracked") == "[0,2]"
+    for line in [
+      `{"sku":"cream"}`,
+      `{"sku":"cream","units":"1"}`,
+      `{"sku":"cream","units":null}`,
+      `{"sku":"cream","units":[1]}`,
+      `{"units":1}`,
+      `{"sku":7,"units":1}`,
+      `{"sku":null,"units":1}`,
+    ] {
+      body = "\{\"receipt\":\"r2\",\"lines\":[\{\"sku\":\"butter\",\"units\":1},{line}]}"
+      expect admin().post("/sales", body).status() == 400
+    }
+
+    expect stock_of("cream") == "1:10-10" and stock_of("butter") == "1:9-9"
+  })
+}
+
+test "a receipt needs a number of up to 100 bytes, and 1 to 1,000 lines" {
+  with_milk(() => {
+    for (number, lines, status) in [
+      (0, 1, 400),
+      (101, 1, 400),
+      (1, 0, 400),
+      (1, 1001, 400),
+      (100, 1000, 200),
+    ] {
+      body = sale("r".repeat(number), List.filled(lines, ("bag", 1)))
+      expect admin().post("/sales", body).status() == status
+    }
+  })
+}
+
+test "a receipt that an earlier build saved is still a repeat" {
+  saved: Sql = """
+    insert into receipt (number, digest, untracked) values ('r1', sha256(convert_to(
+      '\{"receipt":"r1","lines":[\{"sku":"milk","units":100000},\{"sku":"é/\\t","units":2}]}', 'UTF8')),
+      '\{1}')
+    """
+  test_db.run(main, database.Migrations.steps, inserts: [saved], () => {
+    reply = post_raw_lines("r1", [(`"milk"`, "100000"), (`"\u00e9\/\u0009"`, "2")])
+    expect reply.body == `{"is_repeat":true,"untracked":[1]}`
+  })
+}
+
 // ## Checks, waste and returns
 
 fn post_check(sku: Str, counts: [(Int, Int)], is_full: Bool = false) -> Reply {
