@@ -385,6 +385,66 @@ test "an odd line has all of its product's lines passed over, but a malformed on
   })
 }
 
+// Each number as a till might write it, and the units that it stands for, if they can be sold.
+table Written      | json: Str                | units: Int? {
+  one              | "1"                      | 1
+  most             | "100000"                 | 100_000
+  with_a_point     | "2.0"                    | 2
+  with_an_exponent | "30e-1"                  | 3
+  zero             | "0"                      | none
+  minus_zero       | "-0.0"                   | none
+  voided           | "-1"                     | none
+  weighed          | "0.45"                   | none
+  nearly_one       | "1.00000000000000000001" | none
+  too_many         | "100001"                 | none
+  beyond_an_int    | "18446744073709551617"   | none
+  beyond_a_float   | "1e99999999999999999999" | none
+}
+
+type Scanned = product(Sku) | with_nul(Sku) | with_half_a_pair(Sku) | very_long | other(Text)
+type ScannedLines = List<(Scanned, Written)> where it.size <= 7
+
+fn Scanned.json(self) -> Text {
+  match self {
+    :product(sku) => json.quote(sku.name)
+    :with_nul(sku) => "\"{sku}\\u0000\""
+    :with_half_a_pair(sku) => "\"{sku}\\ud83d\""
+    :very_long => json.quote("x".repeat(10_000))
+    :other(text) => json.quote(text)
+  }
+}
+
+test "whatever else is on a receipt, a product is taken off just if all its own lines are whole" (
+  between: ScannedLines,
+) {
+  set_time_limit(5m)
+  var lines: List<(Scanned, Written)> = [(:product(:milk), :one), (:product(:eggs), :one)]
+  for line in between { lines.insert(1, line) }
+  with_server(() => {
+    for sku in Sku.all {
+      _ = post_product(admin(), sku.name)
+      for _ in 0..8 { deliver(sku.name, today, 100_000) }
+    }
+
+    var left = List<Int>(), tracked = Set<Text>()
+    for sku in Sku.all {
+      own = lines.filter(line => line.0.json() == json.quote(sku.name))
+      sold = own.filter_map(line => line.1.units)
+      if sold.size == own.size { tracked.add(json.quote(sku.name)) }
+      left.push(800_000 - if sold.size == own.size { sold.sum() } else { 0 })
+    }
+
+    skus = lines.map(line => line.0.json())
+    untracked = List.filled_by(lines.size, at => at).filter(at => not tracked.has(skus[at]))
+    for is_repeat in [false, true] {
+      reply =
+        post_raw_lines("r1", List.filled_by(lines.size, at => (skus[at][..], lines[at].1.json)))
+      expect reply.body == "\{\"is_repeat\":{is_repeat},\"untracked\":{json.encode(untracked)}}"
+      expect Sku.all.map(sku => admin().get("/products/{sku}/stock").int_at("total")) == left
+    }
+  })
+}
+
 test "a receipt needs a number of up to 100 bytes, and 1 to 1,000 lines" {
   with_milk(() => {
     for (number, lines, status) in [
