@@ -20,6 +20,7 @@
 14. Retiring or restoring a product never changes its limits, batches or history.
 15. No new delivery is accepted for a retired product, even if the two requests race.
 16. A record or sale that gives no time never counts later for having waited, or before one that had been answered by the time it arrived.
+17. An odd line on a receipt never lowers an upper limit, or stops another product from being taken off.
 
 ## Other rules
 - One database is one store.
@@ -46,12 +47,12 @@
 - A batch that was checked and is still there stays on the list, which shows when its product was last checked.
 - Likely waste is a guess, two thirds of the way from the least to the most, and valued at cost. It only orders a list, and never keeps anything off it.
 - Products with the same likely waste are listed by their earliest date, and then by SKU. A stocker's aisles are in order of name, and those with nothing to check are left out.
-- Receipt numbers are unique across the store, for good. The same number on a different sale gets 409. A repeat gets the first reply's `untracked`.
+- Receipt numbers are unique across the store, for good. The same number on a different sale gets 409. A repeat gets the first reply's `untracked`. Lines that were passed over are compared too, and numbers by their exact value, so 2.0 and 2 are the same, and both are whole.
 - A sale's `sold_at` is optional. It may be any time in the past, or up to 5 minutes ahead. One from before its product was in the catalog is untracked. One that's ahead, or has no `sold_at`, counts from when it reached the server, by the database's clock.
 - A record or a sale that's overtaken while it waits is treated as a late one, and can be refused or passed over as those are.
 - A sale that was passed over is never taken off later, and explains no shortfall. So a check may then find too few, as it would after a theft.
 - Closing an account puts its aisles on everyone's list. The admin's account can't be closed. Closing a manager's doesn't end the tokens that they made for others, since that would stop the tills.
 - A retired product refuses a delivery even if its `happened_at` is before it was retired. A delivery that was already accepted can still be corrected, to any date or units.
 - An aisle whose products are all retired keeps its stocker, who still gets whatever is left to check there. They can be taken off it, but it can't be given to anyone, and isn't in `GET /aisles`.
-- A SKU or an aisle is 1 to 64 letters, digits, dashes or underscores. A line has up to 100,000 units, a receipt 1,000 lines, and a check 500 dates. A cost is up to 10,000,000 cents, and a notice up to 365 days.
+- A SKU or an aisle is 1 to 64 letters, digits, dashes or underscores. A record has up to 100,000 units of a date, a receipt 1,000 lines, and a check 500 dates. A cost is up to 10,000,000 cents, and a notice up to 365 days.
 - Receivers book a delivery whole, and not case by case. Once 1,000 separate arrivals of a product could all still be on the shelf, even with one date, another gets 409 until a check has cleared some. A late record, a correction or a cancellation is judged by the shelf that it leaves now, and not by those on the way.

@@ -41,7 +41,7 @@ Bodies are JSON, and a `date` is a last selling date. Each account is a `till`, 
 | `GET /checklist` | employee | The lists of your aisles, and of any that have no stocker |
 | `GET /aisles/:aisle/checklist` | employee | One aisle's list |
 | `POST /products/:sku/deliveries` | receiver | `{date, units, happened_at?}` |
-| `POST /sales` | till | `{receipt, sold_at?, lines: [{sku, units}]}`. The reply's `untracked` has the positions of lines that were passed over, because they weren't in the catalog or came too late |
+| `POST /sales` | till | `{receipt, sold_at?, lines: [{sku, units}]}`. The reply's `untracked` has the positions of lines that were passed over, because they weren't in the catalog, were odd or came too late |
 | `POST /products/:sku/checks` | employee | `{counts: [{date, units, wasted?}], is_full?, happened_at?}`. `units` are left after `wasted` were taken off, and 0 confirms the batch gone. A full check also confirms that every other date is gone |
 | `POST /products/:sku/waste` | employee | `{date, units, happened_at?}` that were thrown away, and aren't in a check |
 | `POST /products/:sku/returns` | employee | `{date, units, happened_at?}` that were put back on the shelf |
@@ -65,6 +65,7 @@ Bodies are JSON, and a `date` is a last selling date. Each account is a `till`, 
 - **A retired product refuses new deliveries,** with 409 `retired`. It keeps its SKU, can still be read and edited, and takes sales, other records, corrections and cancellations as before.
 - **A retired product is still listed while it has something to check:** a batch that's due and could remain, or a need for a full count. Its last goods could otherwise expire unseen. Once they're off the shelf, a full check that finds none takes it off the lists.
 - **An aisle whose products are all retired** is left out of `GET /aisles`, and giving it a stocker gets 404. So does its check list, unless there's something on it. It keeps its stocker for when it comes back.
+- **An odd line doesn't lose its receipt.** A line whose SKU isn't in the catalog is passed over, whatever its text and its number. If a product has a line whose `units` aren't a whole number from 1 to 100,000, all of its lines on that receipt are passed over, since that one may be voiding another. A `sku` that isn't a string, `units` that aren't a number, or a line that lacks one gets the receipt a 400.
 - **To retry a write safely,** send an `idempotency-key` header, which is remembered for a day. A sale needs none, since its receipt number only counts once. A till that sends sales late has to give `sold_at`, in RFC 3339, by a clock that agrees with the database's.
 - **A record can say when it happened.** A *record* is a delivery, a return, waste or a check. It counts from its `happened_at`, in RFC 3339, or else from when it reached the server. A time up to 5 minutes ahead counts as now, and one further ahead gets 400. After a late record, a correction or a cancellation, the limits, lists and batches are as if the records that stand had been sent on time, though batches' ids may differ.
 - **A wait doesn't change when a request counts from.** A record or a sale that gives no time, or one that's ahead, counts from when it reached the server, however many tills are waiting. That moment is a record's `received_at`. These limits remain:
@@ -145,6 +146,6 @@ These are about adding one record to one date. Reading what a record says of eac
 - The SQL: saving shelves and batches, marking a batch gone, placing a late sale, and finding an aisle's products and a stocker's aisles. One test does those for a shelf whose real contents it knows. Another compares the stock and the stockers' lists with a plain model, for a store with several products, aisles, notices, stockers and days.
 - Late records, corrections and cancellations as a whole, with who may make them, what's refused, `last_checked_at` and the history. A third model takes any mix of them and of late sales, and works everything out again from the start. Other tests upgrade an old database.
 - Retiring and restoring: that they leave a product's limits, batches and history alone, which products and aisles are shown, that a retired product's goods stay on the lists, and races with deliveries. The model of a store retires and restores products too.
-- Turning a request into its record, adding up a receipt's lines and taking each product's off, today's date, the order of products whose likely waste is the same, and copying limits into the replies for stock and batches.
+- Turning a request into its record, adding up a receipt's lines, passing over the odd ones and taking each product's off, today's date, the order of products whose likely waste is the same, and copying limits into the replies for stock and batches.
 - That a sale or a record counts from when it reached the server, even if it waits to sign in, for a connection or for a lock, or goes to a copy whose clock is wrong.
 - The roles, tokens, retries, restarts and races. test/largest.py runs two copies of the built server, with racing tills, corrections and retirements, and the largest requests. The scripts in slow/ are run by hand. long_history.py sends late sales of a product with about 4,000 records, and queue_of_tills.py has up to 1,000 tills wait behind a slow receipt.

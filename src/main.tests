@@ -261,7 +261,7 @@ test "a receipt's lines are added up, and those that aren't in the catalog are p
     body = sale("r1", [("milk", 3), ("light bulb", 1), ("milk", 1)])
     expect ann.post("/sales", body).status() == 403
     expect till.post("/sales", body).json_at("untracked") == "[1]"
-    expect till.post("/sales", sale("r2", [("milk", -1)])).status() == 400
+    expect till.post("/sales", sale("r2", [("milk", -1)])).json_at("untracked") == "[0]"
     expect stock_of("milk") == "3:6-10 5:6-10"
   })
 }

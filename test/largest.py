@@ -89,6 +89,17 @@ def longest_receipt(pool):
     assert listed[0]["likely_waste_cents"] == (MOST_UNITS - 1) * MOST_CENTS
 
 
+def oddest_receipts():
+    add_product("rye", "fresh")
+    deliver("rye", 0)
+    many = [{"sku": "\0\ud83d" + "x" * 100, "units": -(10**100 + number)} for number in range(999)]
+    for number, odd in enumerate([many, [{"sku": "x" * 260_000, "units": 0.45}]]):
+        sale = {"receipt": f"odd{number}", "lines": odd + [{"sku": "rye", "units": 1}]}
+        for is_repeat in [False, True]:
+            assert call("POST", "/sales", sale) == {"is_repeat": is_repeat, "untracked": list(range(len(odd)))}
+    assert call("GET", "/products/rye/stock")["total"] == MOST_UNITS - 2
+
+
 def most_dates():
     add_product("tins", "tins")
     first = deliver("tins", 0)["record_id"]
@@ -185,6 +196,7 @@ if __name__ == "__main__":
             timed("longest receipt", lambda: longest_receipt(pool))
             timed("racing retirements", lambda: racing_retirements(pool))
             timed("retired aisle", lambda: retired_aisle(pool))
+        timed("oddest receipts", oddest_receipts)
         timed("most dates", most_dates)
         assert [each["aisle"] for each in call("GET", "/checklist")["aisles"]] == ["fresh", "long", "tins"]
     finally:
