@@ -2031,6 +2031,35 @@ test "a retired product that needs a full count is listed until it has had one" 
   })
 }
 
+test "an aisle whose products are all retired is shown and handed over while goods are due" {
+  with_christmas_aisle(ann => {
+    bo = add_account("bo", :stocker)
+    deliver("pudding", today, 12)
+    sell("r1", "pudding", 4)
+    _ = retire("pudding")
+    expect admin().get("/aisles").json_at("items.0")
+      == json.object().put("aisle", "christmas").put("account_id", ann.id).finish()
+    expect assign("christmas", bo.id) == 204
+    expect own_list(bo.client) == "pudding 1:8-8" and own_list(ann.client) == ""
+
+    _ = post_check("pudding", [], is_full: true)
+    expect aisle_names() == "dairy" and christmas_list().status() == 404
+    expect assign("christmas", ann.id) == 404
+  })
+}
+
+test "an aisle whose products are all retired comes back when one needs a full count" {
+  with_server(() => {
+    _ = post_product(admin(), "egg", "easter")
+    deliver("egg", next_week, 12)
+    _ = retire("egg")
+    expect aisle_names() == "" and assign("easter", access.admin_id) == 404
+    _ = post_check("egg", [(next_week, 20)])
+    expect needs_full_count("egg") and aisle_names() == "easter"
+    expect assign("easter", access.admin_id) == 204
+  })
+}
+
 test "a product from before the upgrade isn't retired" {
   test_db.run(main, database.Migrations.steps[..19], inserts: [old_history], () => {
     expect catalog() == "milk" and not is_retired(admin().get("/products/milk"))
