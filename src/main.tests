@@ -2011,7 +2011,7 @@ test "a retired product's goods are listed when they're due, until they can't be
     expect christmas_list().status() == 404 and own_list(ann.client) == ""
     skip(24h)
     expect products_in(christmas_list(), "products") == "pudding 3:4-4"
-    expect own_list(ann.client) == "pudding 3:4-4" and aisle_names() == "dairy"
+    expect own_list(ann.client) == "pudding 3:4-4" and aisle_names() == "christmas dairy"
 
     _ = post_check_with_waste("pudding", [(3, 0, 4)], is_full: false)
     expect christmas_list().status() == 404 and own_list(ann.client) == ""
@@ -2501,6 +2501,7 @@ fn ModelStore.take_step(edit self, step: Step) {
 
 fn ModelStore.has_aisle(self, aisle: AisleName) -> Bool {
   @products.any(product => product.aisle == aisle and not product.is_retired)
+    or not @list_of(aisle).is_empty()
 }
 
 fn ModelStore.shelf_of(self, product: ModelProduct) -> Shelf {
@@ -2596,6 +2597,7 @@ fn ModelStore.expect_lists(self) {
     for i, aisle in aisles {
       items = items_in(reply, "aisles.{i}.products")
       expect reply.text_at("aisles.{i}.aisle") == aisle.name and items == @list_of(aisle)
+      expect aisle_names().contains(aisle.name)  // So a manager can see who has it.
       everyones_items.append(items)
     }
   }
@@ -2622,7 +2624,7 @@ fn ModelStore.expect_catalog(self) {
   expect aisle_names() == aisles.map(aisle => aisle.name).join(" ")
   for aisle in AisleName.all {
     reply = admin().get("/aisles/{aisle}/checklist")
-    if aisles.has(aisle) or not @list_of(aisle).is_empty() {
+    if aisles.has(aisle) {
       expect items_in(reply, "products") == @list_of(aisle)
     } else {
       expect reply.status() == 404
@@ -2646,6 +2648,20 @@ fn run_store(steps: [Step]) {
 test "a whole store's stock and lists agree with a plain model" (steps: Steps) {
   set_time_limit(5m)
   run_store(steps)
+}
+
+type FewSteps = List<Step> where it.size <= 8
+
+// The test above seldom retires all of an aisle.
+test "whatever follows retiring everything, just the aisles with something to check are shown" (
+  steps: FewSteps,
+) {
+  set_time_limit(5m)
+  run_store(
+    Sku.all.map(sku => Step.retire(sku))
+      + steps
+      + AisleName.all.map(aisle => Step.assign(aisle, :bo))
+  )
 }
 
 // Generated steps seldom put this much on one product.
