@@ -21,6 +21,7 @@
 15. No new delivery is accepted for a retired product, even if the two requests race.
 16. A record or sale that gives no time never counts later for having waited, or before one that had been answered by the time it arrived.
 17. An odd line on a receipt never lowers an upper limit, or stops another product from being taken off.
+18. Every aisle with something to check is in `GET /aisles`, and can be given a stocker.
 
 ## Other rules
 - One database is one store.
@@ -53,6 +54,6 @@
 - A sale that was passed over is never taken off later, and explains no shortfall. So a check may then find too few, as it would after a theft.
 - Closing an account puts its aisles on everyone's list. The admin's account can't be closed. Closing a manager's doesn't end the tokens that they made for others, since that would stop the tills.
 - A retired product refuses a delivery even if its `happened_at` is before it was retired. A delivery that was already accepted can still be corrected, to any date or units.
-- An aisle whose products are all retired keeps its stocker, who still gets whatever is left to check there. They can be taken off it, but it can't be given to anyone, and isn't in `GET /aisles`.
+- An aisle whose products are all retired keeps its stocker, who can be taken off it even while it's hidden.
 - A SKU or an aisle is 1 to 64 letters, digits, dashes or underscores. A record has up to 100,000 units of a date, a receipt 1,000 lines, and a check 500 dates. A cost is up to 10,000,000 cents, and a notice up to 365 days.
 - Receivers book a delivery whole, and not case by case. Once 1,000 separate arrivals of a product could all still be on the shelf, even with one date, another gets 409 until a check has cleared some. A late record, a correction or a cancellation is judged by the shelf that it leaves now, and not by those on the way.

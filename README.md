@@ -64,7 +64,7 @@ Bodies are JSON, and a `date` is a last selling date. Each account is a `till`, 
 - **A new product starts empty.** If some is already in the store, begin with a full check.
 - **A retired product refuses new deliveries,** with 409 `retired`. It keeps its SKU, can still be read and edited, and takes sales, other records, corrections and cancellations as before.
 - **A retired product is still listed while it has something to check:** a batch that's due and could remain, or a need for a full count. Its last goods could otherwise expire unseen. Once they're off the shelf, a full check that finds none takes it off the lists.
-- **An aisle whose products are all retired** is left out of `GET /aisles`, and giving it a stocker gets 404. So does its check list, unless there's something on it. It keeps its stocker for when it comes back.
+- **An aisle whose products are all retired** is like any other while its check list has something on it. Otherwise it's left out of `GET /aisles`, and reading its check list or giving it a stocker gets 404. It keeps its stocker for when it comes back.
 - **An odd line doesn't lose its receipt.** A line whose SKU isn't in the catalog is passed over, whatever its text and its number. If a product has a line whose `units` aren't a whole number from 1 to 100,000, all of its lines on that receipt are passed over, since that one may be voiding another. A `sku` that isn't a string, `units` that aren't a number, or a line that lacks one gets the receipt a 400.
 - **To retry a write safely,** send an `idempotency-key` header, which is remembered for a day. A sale needs none, since its receipt number only counts once. A till that sends sales late has to give `sold_at`, in RFC 3339, by a clock that agrees with the database's.
 - **A record can say when it happened.** A *record* is a delivery, a return, waste or a check. It counts from its `happened_at`, in RFC 3339, or else from when it reached the server. A time up to 5 minutes ahead counts as now, and one further ahead gets 400. After a late record, a correction or a cancellation, the limits, lists and batches are as if the records that stand had been sent on time, though batches' ids may differ.

@@ -27,25 +27,28 @@ pub fn add_routes(edit router: http.Router<Requester>) {
 }
 
 // ## Aisles
-// An aisle is whatever its products call it, and exists while any of them isn't retired.
+// An aisle is whatever its products call it, and exists while any of them isn't retired, or is on
+// its check list.
 
 data Aisle is Row { aisle: Text, account_id: Int? }
 Aisle is Json { writes_null = true }
 
-fn aisles() -> sql.Rows<Aisle> {
+fn aisles(today: Date) -> sql.Rows<Aisle> {
   """
     select named.aisle, assignment.account_id
-    from (select distinct aisle from {products.current()}) named
+    from (
+      select distinct aisle from {products.current()}
+      union select aisle from {candidates(today)} where retired_at is not null) named
     left join {access.assignments()} on assignment.aisle = named.aisle
     """
 }
 
 fn list_aisles(_: Employee, paging: owned.Wanted<200>) -> Page<Aisle> {
-  db.page<Aisle>(aisles(), "aisle", paging.page())
+  db.page<Aisle>(aisles(store_date()), "aisle", paging.page())
 }
 
 fn check_exists(edit tx: Tx, aisle: Code) {
-  _ = error.found(tx.one<Int>("select id from {products.current()} where aisle = {aisle} limit 1"))
+  _ = error.found(tx.one<Aisle>("select * from {aisles(store_date())} named where aisle = {aisle}"))
 }
 
 data Stocker is Json { account_id: Int }
@@ -92,8 +95,8 @@ fn Candidate.watched(self) -> Watched {
   }
 }
 
-// This only saves reading the shelves that checklist.stet would pass over. It mustn't miss any
-// other, even of a retired product, whose last goods can still expire (rules 1 and 8 in NOTES.md).
+// Just the products that checklist.stet would list, found without reading their shelves. That
+// includes retired ones, whose last goods can still expire (rules 1 and 8 in NOTES.md).
 fn candidates(today: Date) -> sql.Writable<access.Products, sql.Everyone> {
   access.products().where("needs_full_count or first_date <= {today}::date + notice_days")
 }
@@ -114,8 +117,7 @@ fn aisle_list(edit tx: Tx, aisle: Str, today: Date) -> AisleList {
 fn show_aisle_list(_: Employee, edit tx: Tx, aisle: Code) -> AisleList {
   list = aisle_list(edit tx, aisle, store_date())
 
-  // A mistyped aisle mustn't look like one with nothing to check. One whose products are all
-  // retired keeps its list for as long as there's something on it.
+  // A mistyped aisle mustn't look like one with nothing to check.
   if list.products.is_empty() { check_exists(edit tx, aisle) }
   list
 }

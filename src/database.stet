@@ -357,5 +357,9 @@ pub Migrations is db.Schema {
         analyze product (retired_at)
         """,
     ),
+    db.step(
+      "index_retired_products",
+      "create index retired_product_by_aisle on product (aisle) where retired_at is not null",
+    ),
   ]
 }

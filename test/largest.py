@@ -175,8 +175,9 @@ def retired_aisle(pool):
     list(pool.map(lambda sku: call("POST", f"/products/{sku}/retire"), skus))
     assert call("GET", "/products?aisle=long")["items"] == []
     assert [each["sku"] for each in call("GET", "/products?retired=true&limit=200")["items"]] == skus[:200]
-    assert "long" not in [each["aisle"] for each in call("GET", "/aisles")["items"]]
-    assert call("GET", "/aisles/long/checklist")["products"] == listed  # Its goods are still there.
+    assert "long" in [each["aisle"] for each in call("GET", "/aisles")["items"]]  # Its goods are still there.
+    assert call("GET", "/aisles/long/checklist")["products"] == listed
+    assert exchange("PUT", "/aisles/long/stocker", {"account_id": 1}, 0)[0] == 204
 
 
 def timed(name, work):
