@@ -9,8 +9,8 @@ import server/access_test { Customer }
 import server/db { Schema }
 import server/request_search
 import server/scenarios {
-  Reply, TestClient, anonymous, as_user, becomes_true, host, kill, main_host, move_clock, start,
-  wait,
+  Reply, TestClient, anonymous, as_user, becomes_true, host, kill, main_host, move_clock, set_peer,
+  start, wait,
 }
 import server/test_db
 import ./shelf { Event, FullCount, Goods, Shelf }
@@ -2064,6 +2064,32 @@ test "a product from before the upgrade isn't retired" {
   test_db.run(main, database.Migrations.steps[..19], inserts: [old_history], () => {
     expect catalog() == "milk" and not is_retired(admin().get("/products/milk"))
     expect is_retired(retire("milk"))
+  })
+}
+
+// ## The health check
+
+fn health() -> Int { anonymous().get("/healthz").status() }
+
+// A slow answer counts toward the time.
+fn is_health_within_10s(status: Int) -> Bool {
+  began = Clock.now()
+  becomes_true(10s, () => health() == status) and Clock.now() - began <= 10s
+}
+
+test "the health check fails while the database is cut off, and passes once it's back" {
+  with_milk(() => {
+    expect health() == 200
+    set_peer("sql", :down)
+    expect is_health_within_10s(503)
+    set_peer("sql", :ok)
+    expect is_health_within_10s(200)
+  })
+}
+
+test "a queue of tills doesn't fail the health check" {
+  with_eggs_and_milk(() => {
+    during_a_queue(100, () => { expect health() == 200 }, () => { expect health() == 200 })
   })
 }
 
