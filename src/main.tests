@@ -9,8 +9,8 @@ import server/access_test { Customer }
 import server/db { Schema }
 import server/request_search
 import server/scenarios {
-  Reply, TestClient, anonymous, as_user, becomes_true, host, kill, main_host, move_clock, set_peer,
-  start, wait,
+  Reply, TestClient, anonymous, as_user, becomes_true, consistently, host, kill, main_host,
+  move_clock, set_peer, silence_connections, start, wait,
 }
 import server/test_db
 import ./shelf { Event, FullCount, Goods, Shelf }
@@ -2084,6 +2084,38 @@ test "the health check fails while the database is cut off, and passes once it's
     expect is_health_within_10s(503)
     set_peer("sql", :ok)
     expect is_health_within_10s(200)
+  })
+}
+
+type Outage = refuses | hangs | drops | goes_silent
+type OutageSeconds = Int where 0 <= it <= 20
+type Outages = List<(Outage, OutageSeconds)> where 1 <= it.size <= 3
+
+test "whatever cuts the database off, the health check says whether a list can be read" (
+  outages: Outages,
+  was_busy: Bool,
+) {
+  set_time_limit(5m)
+  with_eggs_and_milk(() => {
+    // So every connection is open.
+    if was_busy {
+      during_a_queue(20, () => {}, () => {})
+    }
+
+    for (outage, seconds) in outages {
+      if outage == :goes_silent { silence_connections("sql") }
+      set_peer("sql", match outage {
+        :refuses => :down
+        :hangs | :goes_silent => :stall
+        :drops => :drop
+      })
+
+      expect is_health_within_10s(503)
+      wait(250ms)  // Another core may reuse its last answer for this long.
+      expect consistently(1s * seconds, () => health() == 503)
+      set_peer("sql", :ok)
+      expect is_health_within_10s(200) and admin().get("/checklist").status() == 200
+    }
   })
 }
 
