@@ -56,7 +56,7 @@ Bodies are JSON, and a `date` is a last selling date. Each account is a `till`, 
 | `PUT`, `DELETE /aisles/:aisle/stocker` | manager | `{account_id}` |
 | `GET`, `POST /accounts`, `DELETE /accounts/:id` | manager | `{name, role}` |
 | `POST /accounts/:id/token` | manager | Makes a token, and ends the last one. The admin's is only changed by `ADMIN_TOKEN` |
-| `GET /healthz` | anyone | |
+| `GET /healthz` | anyone | 200, or 503 if the database doesn't answer within 3 s or the server is stopping. A queue of tills doesn't hold it up, unless `SQL_POOL` is 1 |
 
 - **A batch is listed** from `notice_days` (1 by default) before its date, for as long as any of it could remain.
 - **A product is also listed** with `needs_full_count` if more was sold or seen than the records allow, or a check that isn't full found fewer. A full check clears that, and so does a late sale or a change to the records that explains it.
@@ -148,4 +148,5 @@ These are about adding one record to one date. Reading what a record says of eac
 - Retiring and restoring: that they leave a product's limits, batches and history alone, which products and aisles are shown, that a retired product's goods stay on the lists, and races with deliveries. The model of a store retires and restores products too.
 - Turning a request into its record, adding up a receipt's lines, passing over the odd ones and taking each product's off, today's date, the order of products whose likely waste is the same, and copying limits into the replies for stock and batches.
 - That a sale or a record counts from when it reached the server, even if it waits to sign in, for a connection or for a lock, or goes to a copy whose clock is wrong.
+- The health check, with a database that refuses, hangs or drops its connections, and during a queue of tills.
 - The roles, tokens, retries, restarts and races. test/largest.py runs two copies of the built server, with racing tills, corrections and retirements, and the largest requests. The scripts in slow/ are run by hand. long_history.py sends late sales of a product with about 4,000 records, and queue_of_tills.py has up to 1,000 tills wait behind a slow receipt.

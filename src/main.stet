@@ -6,6 +6,7 @@ import cores
 import keys
 import settings
 import system
+import tasks
 import tzdata
 import zone { Zone }
 import server/config
@@ -30,7 +31,13 @@ fn add_routes(edit router: http.Router<Requester>) {
   stock.add_routes(edit router)
   sales.add_routes(edit router)
   aisles.add_routes(edit router)
-  router.health("/healthz", () => true)
+  router.health("/healthz", can_reach_database)
+}
+
+// This runs outside a transaction, where it has connections that waiting tills can't take.
+fn can_reach_database() -> Bool {
+  _ = tasks.limit_waits(3s, () => db.one<Int>("select 1")) catch _ { return false }
+  true
 }
 
 // HOSTS lists the names that the server answers to, and DATABASE_URL names the database.
