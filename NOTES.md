@@ -1,7 +1,7 @@
 # Notes
 
 ## Open questions
-- **Should a retired product leave the check lists while its goods could still be on the shelf?** The ticket that added retiring says that it's left out of them, but SPEC.md and rules 1 and 8 say that such goods are always listed. We keep the rules: it's listed while it has a batch that's due and could remain, or needs a full count, since its limits may then be hiding one. Those are the only reasons to list any product, so retiring takes nothing off a list, and a full check that finds none does. An aisle whose products are all retired keeps its check list until that's empty. The alternative is to exempt retired products from those rules, and let their last goods expire unseen.
+None.
 
 ## Rules that must always hold
 1. A batch that could still be on the shelf at its last selling date is on a check list, and stays there until it can't be.
@@ -34,13 +34,13 @@
 - A check can be cancelled once an earlier one has confirmed its batch gone instead, and the earlier one then can't be.
 - A correction that repeats its record's time as `happened_at` comes after the other records of that very time. A check that confirmed a batch gone may do that, but gets 409 if it would pass such a record.
 - No change may leave a count above 0 of a batch that was gone by then.
-- A batch stays confirmed gone, as of its check's time, even if all its deliveries are cancelled or moved. One that's emptied and wasn't confirmed gone is no longer shown.
+- A batch stays confirmed gone, as of its check's time, even if all its deliveries are cancelled or moved, and even if they were booked late. One that's emptied and wasn't confirmed gone is no longer shown.
 - A change or a late receipt that's too much work for one request fails whole.
 - The back room is part of the shelf, so a count has to include every unit of its date in the store.
 - Goods of a batch that was confirmed gone need a return before they can be counted. Until then the check gets 409.
 - Deliveries of a product with the same date are one batch. If that batch was confirmed gone, a new delivery begins another, and a return goes to the latest.
 - Only a count of 0, or a full check that leaves the date out, confirms a batch gone. One whose upper limit fell to 0 by sales or waste leaves the list, but a count can still find it.
-- A check is accepted and believed over the records, even if it finds too few or too many. Either way the product then needs a full count, unless the check was full. Theft can set that off.
+- A check is believed over the records, and isn't refused for finding too few or too many. Either way the product then needs a full count, unless the check was full. Theft can set that off.
 - Units given as `wasted` count as found, and finding just the lower limit is enough. A check's dates are judged together, in any order: it finds too few if no way of sharing the sales among the dates fits them all.
 - A late sale, a late record, a correction or a cancellation has each later check judged again, as if what stands had come in time. Nothing else looks at a saved check again.
 - A return, or a count above 0, with a date that was never delivered begins a batch.
@@ -56,4 +56,4 @@
 - A retired product refuses a delivery even if its `happened_at` is before it was retired. A delivery that was already accepted can still be corrected, to any date or units.
 - An aisle whose products are all retired keeps its stocker, who can be taken off it even while it's hidden.
 - A SKU or an aisle is 1 to 64 letters, digits, dashes or underscores. A record has up to 100,000 units of a date, a receipt 1,000 lines, and a check 500 dates. A cost is up to 10,000,000 cents, and a notice up to 365 days.
-- Receivers book a delivery whole, and not case by case. Once 1,000 separate arrivals of a product could all still be on the shelf, even with one date, another gets 409 until a check has cleared some. A late record, a correction or a cancellation is judged by the shelf that it leaves now, and not by those on the way.
+- Receivers book a delivery whole, and not case by case. Once 1,000 separate arrivals of a product could all still be on the shelf, even with one date, another gets 409 until a check has cleared some. So can a return, or a check that isn't full. A late record, a correction or a cancellation is judged by the shelf that it leaves now, and not by those on the way.

@@ -67,7 +67,7 @@ Bodies are JSON, and a `date` is a last selling date. Each account is a `till`, 
 - **An aisle whose products are all retired** is like any other while its check list has something on it. Otherwise it's left out of `GET /aisles`, and reading its check list or giving it a stocker gets 404. It keeps its stocker for when it comes back.
 - **An odd line doesn't lose its receipt.** A line whose SKU isn't in the catalog is passed over, whatever its text and its number. If a product has a line whose `units` aren't a whole number from 1 to 100,000, all of its lines on that receipt are passed over, since that one may be voiding another. A `sku` that isn't a string, `units` that aren't a number, or a line that lacks one gets the receipt a 400.
 - **To retry a write safely,** send an `idempotency-key` header, which is remembered for a day. A sale needs none, since its receipt number only counts once. A till that sends sales late has to give `sold_at`, in RFC 3339, by a clock that agrees with the database's.
-- **A record can say when it happened.** A *record* is a delivery, a return, waste or a check. It counts from its `happened_at`, in RFC 3339, or else from when it reached the server. A time up to 5 minutes ahead counts as now, and one further ahead gets 400. After a late record, a correction or a cancellation, the limits, lists and batches are as if the records that stand had been sent on time, though batches' ids may differ.
+- **A record can say when it happened.** A *record* is a delivery, a return, waste or a check. It counts from its `happened_at`, in RFC 3339, or else from when it reached the server. A time up to 5 minutes ahead counts as now, and one further ahead gets 400. After a late record, a correction or a cancellation, the limits, lists and batches are as if the records that stand had been sent on time, though batches' ids may differ. The exception is a batch that a check confirmed gone, which stays gone even if its only delivery was booked late and then cancelled.
 - **A wait doesn't change when a request counts from.** A record or a sale that gives no time, or one that's ahead, counts from when it reached the server, however many tills are waiting. That moment is a record's `received_at`. These limits remain:
   - Two requests that are in flight together can change places if they arrive within about 10 ms of each other, plus the time that a statement takes to reach the database. One that arrives after the other was answered counts after it, unless the database's clock was set back.
   - A request has only reached the server once its headers are read, and that's later if the machine is paused or short of CPU. A late receipt for a product with 1,000 arrivals delayed it by 0.01 s on four cores, and 0.3 s on one. A burst of 600 tills delayed it by 0.03 s.
@@ -77,7 +77,7 @@ Bodies are JSON, and a `date` is a last selling date. Each account is a `till`, 
   - `cancelled`: the record has already been cancelled or corrected.
   - `confirmed_gone`: it would cancel or move a check that confirmed a batch gone, correct one so that it no longer does, or leave a count above 0 of a batch that was gone by then. If the goods are really there, record them as a return.
   - `too_late`: more than 1,000 standing records follow it, or its `happened_at` is before the product was in the catalog, or before the upgrade that gave sales their times.
-  - `too_many_arrivals`: it would take the shelf past 1,000 arrivals.
+  - `too_many_arrivals`: it would take the shelf past 1,000 arrivals. That can refuse a count, unless it's full.
 - **A change has to fit in one request,** since it goes through the later records again. It gets 3 s of computing, and 256 MiB. Past that it gets 503 or 500, nothing is saved, and retrying is unlikely to help. The product's sales wait for it meanwhile. On four cores, with 1,000 later checks:
   - 3 arrivals on the shelf took 0.03 s, and 100 arrivals with 100 dates in each check took 1.3 s.
   - 1,000 arrivals took 3 s with one date in each check, and 4.5 s with ten.
@@ -88,7 +88,7 @@ Bodies are JSON, and a `date` is a last selling date. Each account is a `till`, 
   - A product with 1,000 arrivals on the shelf and 1,000 later checks took 3.5 s, so a receipt can have about eight of those.
   - Such a product failed if its later checks had 25,000 dates in all, each with waste. 10,000 worked.
 - **When a manager leaves, replace the tokens that they made** for others, by `POST /accounts/:id/token`. Closing their account doesn't end those, since that would stop the tills.
-- **Other lists come in pages,** as `{items, next}`. Pass `next` as `?after=`. A check list is always whole.
+- **Other lists come in pages,** as `{items, next}`. Pass `next` as `?after=`. A check list is never cut short, but one that's far beyond any real aisle can fail whole. 10,000 due products with 365 arrivals each got 507.
 
 ## What's proved, and what's tested
 ### Proved
@@ -145,7 +145,7 @@ These are about adding one record to one date. Reading what a record says of eac
 - That the limits are the tightest possible, and that a check asks for a full count just when no possible shelf fits it. A model lists every shelf that could have come about.
 - The SQL: saving shelves and batches, marking a batch gone, placing a late sale, and finding an aisle's products and a stocker's aisles. One test does those for a shelf whose real contents it knows. Another compares the stock and the stockers' lists with a plain model, for a store with several products, aisles, notices, stockers and days.
 - Late records, corrections and cancellations as a whole, with who may make them, what's refused, `last_checked_at` and the history. A third model takes any mix of them and of late sales, and works everything out again from the start. Other tests upgrade an old database.
-- Retiring and restoring: that they leave a product's limits, batches and history alone, which products and aisles are shown, that a retired product's goods stay on the lists, and races with deliveries. The model of a store retires and restores products too.
+- Retiring and restoring: that they leave a product's limits, batches and history alone, which products and aisles are shown, that an aisle with something to check can be given a stocker, that a retired product's goods stay on the lists, and races with deliveries. The model of a store retires and restores products too.
 - Turning a request into its record, adding up a receipt's lines, passing over the odd ones and taking each product's off, today's date, the order of products whose likely waste is the same, and copying limits into the replies for stock and batches.
 - That a sale or a record counts from when it reached the server, even if it waits to sign in, for a connection or for a lock, or goes to a copy whose clock is wrong.
 - The health check, with a database that refuses, hangs or drops its connections, and during a queue of tills.
