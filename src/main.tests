@@ -9,8 +9,8 @@ import server/access_test { Customer }
 import server/db { Schema }
 import server/request_search
 import server/scenarios {
-  Reply, TestClient, anonymous, as_user, becomes_true, consistently, host, kill, main_host,
-  move_clock, set_peer, silence_connections, start, wait,
+  CommandResult, Reply, TestClient, anonymous, as_user, becomes_true, consistently, host, kill,
+  main_host, move_clock, run_command, set_peer, silence_connections, start, wait,
 }
 import server/test_db
 import ./shelf { Event, FullCount, Goods, Shelf }
@@ -30,6 +30,27 @@ fn with_token(name: Str, token: Str) -> TestClient {
 }
 
 fn admin() -> TestClient { with_token("admin", admin_token) }
+
+// ## Settings
+
+fn fails_naming(setting: Str, ended: CommandResult) -> Bool {
+  ended.exit_code != 0 and ended.stderr.contains(setting)
+}
+
+test "the server only starts with an admin's token of 16 bytes, and a real time zone"
+    with Keys, KeyChecks = FakeKeys.with_keys([("DATABASE_URL", "".bytes)]) {
+  test_db.run(main, database.Migrations.steps, autostart: false, () => {
+    expect fails_naming("ADMIN_TOKEN", run_command(""))
+    Keys.put("ADMIN_TOKEN", "x".repeat(15))
+    expect fails_naming("ADMIN_TOKEN", run_command(""))
+
+    token = "x".repeat(16)
+    Keys.put("ADMIN_TOKEN", token)
+    expect fails_naming("TIME_ZONE", run_command("TIME_ZONE=Europe/Nowhere"))
+    start([])
+    expect becomes_true(10s, () => with_token("admin", token).get("/accounts").end is :status(200))
+  })
+}
 
 // ## Accounts
 
@@ -147,6 +168,30 @@ test "a product needs a SKU of its own, and a cost that isn't negative" {
     expect post_product(admin(), each("", "a/b")).status() == 400
     expect post_product(admin(), "eggs", cost_cents: -1).status() == 400
     expect post_product(anonymous(), "eggs").status() == 401
+  })
+}
+
+// Each field is at its limit, except that the one named is one longer or larger.
+fn post_largest_product(one_over: Str) -> Reply {
+  var product = json.object()
+  for (field, letter, limit) in [("sku", "s", 64), ("aisle", "a", 64), ("name", "é", 200)] {
+    product = product.put(field, letter.repeat(if field == one_over { limit + 1 } else { limit }))
+  }
+
+  for (field, limit) in [("cost_cents", 10_000_000), ("notice_days", 365)] {
+    product = product.put(field, if field == one_over { limit + 1 } else { limit })
+  }
+
+  admin().post("/products", product.finish())
+}
+
+test "a product's fields may be as long or as large as their limits, and no more" {
+  with_server(() => {
+    for field in ["sku", "aisle", "name", "cost_cents", "notice_days"] {
+      expect post_largest_product(one_over: field).status() == 400
+    }
+
+    expect post_largest_product(one_over: "").status() == 201
   })
 }
 
@@ -330,9 +375,11 @@ test "tills that sell at once lose no sale, and repeat none" {
 // ## Odd lines
 
 // Each line's SKU and units are JSON, as the till wrote them.
-fn post_raw_lines(receipt: Str, lines: [(Str, Str)]) -> Reply {
+fn post_raw_lines(receipt: Str, lines: [(Str, Str)], sold_at: Moment? = none) -> Reply {
   items = lines.map(((sku, units)) => "\{\"sku\":{sku},\"units\":{units}}")
-  admin().post("/sales", "\{\"receipt\":{json.quote(receipt)},\"lines\":[{items.join(",")}]}")
+  var body = json.object().put("receipt", receipt).raw_list("lines", items)
+  if sold_at is some(at) { body = body.put("sold_at", at) }
+  admin().post("/sales", body.finish())
 }
 
 fn post_mixed_basket(apples: Str) -> Reply {
@@ -721,6 +768,21 @@ test "a sale can't be in the future, and one from before the product was added i
     expect post_sale_at("r1", Clock.now() - 1h, 1).json_at("untracked") == "[0]"
     expect post_sale_at("r2", Clock.now() + 4m, 2).status() == 200
     expect stock_of("milk") == "3:8-8"
+  })
+}
+
+test "a late receipt passes over a product with an odd line, and its time is part of it" {
+  with_milk(() => {
+    _ = post_product(admin(), "cream")
+    for sku in ["milk", "cream"] { deliver(sku, today, 10) }
+    sold_at = quiet_moment()
+    deliver("milk", next_week, 10)
+
+    lines: List<(Str, Str)> = [(`"milk"`, "4"), (`"cream"`, "2"), (`"cream"`, "0.5")]
+    reply = post_raw_lines("r1", lines, sold_at)
+    expect reply.status() == 200 and reply.json_at("untracked") == "[1,2]"
+    expect is_refused(post_raw_lines("r1", lines, quiet_moment()), "receipt_reused")
+    expect stock_of("milk") == "1:6-6 8:10-10" and stock_of("cream") == "1:10-10"
   })
 }
 
@@ -1199,6 +1261,28 @@ test "a delivery's date is corrected, and the history has both" {
   })
 }
 
+test "a manager corrects the delivery of a receiver who has left, and the history names them both" {
+  with_milk(() => {
+    (rae, mia) = (add_account("rae", :receiver), add_account("mia", :manager))
+    wrong = rae.client.post("/products/milk/deliveries", goods(next_week, 10)).int_at("record_id")
+    sell("r1", "milk", 3)
+    expect admin().delete("/accounts/{rae.id}").status() == 204
+    reply = mia.client.post("/products/milk/history/{wrong}/correct", goods(today, 10))
+    expect reply.status() == 201 and stock_of("milk") == "1:7-7"
+
+    history = history_of("milk")
+    expect history.int_at("items.0.account_id") == mia.id
+    expect history.int_at("items.0.replaces") == wrong and history.int_at("items.1.id") == wrong
+    expect history.int_at("items.1.account_id") == rae.id
+    expect history.int_at("items.1.cancelled_by") == mia.id and sold_after_each() == [0, 0, 3]
+    for i in 0..3 {
+      fields = json.parse(history.json_at("items.{i}")).root().entries().map(field => field.name)
+      expect fields.join(" ")
+        == "id at received_at account_id events sold_after cancelled_at cancelled_by replaces"
+    }
+  })
+}
+
 test "a mistyped count is corrected, and the correction is cancelled" {
   with_old_and_fresh_milk(10, () => {
     wrong = book("checks", count_of(next_week, 10))
@@ -1339,12 +1423,8 @@ test "the quota of arrivals applies to the shelf that a change results in" {
     count = book("checks", count_of(today, 1))
     deliver("milk", today, 1)
     waste = book("waste", goods(today, 1))
-    for from in [0, 500] {
-      dates = List.filled_by(
-        if from == 0 { 500 } else { 499 },
-        i => "\{\"date\":\"{3000 + from + i}-01-01\",\"units\":1}",
-      )
-      _ = book("checks", "\{\"counts\":[{dates.join(",")}]}")
+    for (first_year, dates) in [(3000, 500), (3500, 499)] {
+      _ = book("checks", check_of_far_dates(first_year, dates))
     }
 
     history = history_of("milk").body
@@ -1355,6 +1435,25 @@ test "the quota of arrivals applies to the shelf that a change results in" {
     // The count makes one arrival of this and the first.
     _ = book("deliveries", goods(today, 1), early)
     expect is_refused(cancel(count), "too_many_arrivals")
+  })
+}
+
+// Finds one unit of each of this many dates, which are a year apart.
+fn check_of_far_dates(first_year: Int, dates: Int) -> Text {
+  counts = List.filled_by(dates, i => "\{\"date\":\"{first_year + i}-01-01\",\"units\":1}")
+  "\{\"counts\":[{counts.join(",")}]}"
+}
+
+test "a shelf with 1,000 arrivals refuses a return and a count, but takes a full check" {
+  with_milk(() => {
+    expect post_milk("checks", check_of_far_dates(3000, 501)).status() == 400
+    for first_year in [3000, 3500] { _ = book("checks", check_of_far_dates(first_year, 500)) }
+    expect is_refused(post_milk("returns", goods(today, 1)), "too_many_arrivals")
+    expect is_refused(post_milk("checks", count_of(today, 3)), "too_many_arrivals")
+
+    _ = book("checks", count_of(today, 3, is_full: true))
+    expect stock_of("milk") == "1:3-3" and dairy_list() == "milk 1:3-3"
+    expect not needs_full_count("milk")
   })
 }
 
@@ -2057,6 +2156,20 @@ test "an aisle whose products are all retired comes back when one needs a full c
     _ = post_check("egg", [(next_week, 20)])
     expect needs_full_count("egg") and aisle_names() == "easter"
     expect assign("easter", access.admin_id) == 204
+  })
+}
+
+test "pages of aisles are full, and have a retired product's aisle just if its goods are due" {
+  with_server(() => {
+    for sku in ["a", "b", "c", "d", "e"] { _ = post_product(admin(), sku, aisle: sku) }
+    for (sku, day) in [("b", next_week), ("d", today)] {
+      deliver(sku, day, 1)
+      _ = retire(sku)
+    }
+
+    first = admin().get("/aisles?limit=2")
+    expect each_in(first, "aisle") == "a c"
+    expect each_in(admin().get("/aisles?limit=2&after={first.text_at("next")}"), "aisle") == "d e"
   })
 }
 
