@@ -215,9 +215,11 @@ test "a manager moves a product, and employees find it by its aisle" {
 
 fn march(day: Int) -> Text { "2027-03-{day.zero_pad(2)}" }
 
-fn goods(day: Int, units: Int) -> Text {
-  json.object().put("date", march(day)).put("units", units).finish()
+fn goods_dated(date: Str, units: Int) -> Text {
+  json.object().put("date", date).put("units", units).finish()
 }
+
+fn goods(day: Int, units: Int) -> Text { goods_dated(march(day), units) }
 
 fn deliver(sku: Str, day: Int, units: Int) {
   expect admin().post("/products/{sku}/deliveries", goods(day, units)).status() == 201
@@ -521,18 +523,18 @@ test "a receipt that an earlier build saved is still a repeat" {
 
 // ## Checks, waste and returns
 
-fn post_check(sku: Str, counts: [(Int, Int)], is_full: Bool = false) -> Reply {
-  items = counts.map(((day, units)) => goods(day, units)).join(",")
-  admin().post("/products/{sku}/checks", "\{\"is_full\":{is_full},\"counts\":[{items}]}")
+// What a check says of one date: the units that are left, and any that were wasted.
+fn counted(day: Int, units: Int, wasted: Int? = none) -> Text {
+  count = json.object().put("date", march(day)).put("units", units)
+  if wasted is some(taken_off) { count.put("wasted", taken_off).finish() } else { count.finish() }
 }
 
-// Each count is a day, the units that are left, and the units that were wasted.
-fn post_check_with_waste(sku: Str, counts: [(Int, Int, Int)], is_full: Bool) -> Reply {
-  items = counts.map(((day, units, wasted)) => {
-    json.object().put("date", march(day)).put("units", units).put("wasted", wasted).finish()
-  })
+fn check_of(counts: [Text], is_full: Bool = false) -> Text {
+  json.object().raw_list("counts", counts).put("is_full", is_full).finish()
+}
 
-  admin().post("/products/{sku}/checks", "\{\"is_full\":{is_full},\"counts\":[{items.join(",")}]}")
+fn post_check(sku: Str, counts: [Text], is_full: Bool = false) -> Reply {
+  admin().post("/products/{sku}/checks", check_of(counts, is_full))
 }
 
 fn needs_full_count(sku: Str) -> Bool {
@@ -545,7 +547,7 @@ test "waste and a check tighten the limits of the other dates" {
     for day in [3, 5] { deliver("milk", day, 10) }
     sell("r1", "milk", 8)
     expect limits_in(ann.post("/products/milk/waste", goods(3, 4)), "batches") == "3:0-6 5:2-8"
-    pulled = `{"counts":[{"date":"2027-03-03","units":0,"wasted":5}]}`
+    pulled = `{"counts":[{"date":"2027-03-03","units":0,"wasted":5}]}`  // It needn't say `is_full`.
     expect limits_in(ann.post("/products/milk/checks", pulled), "batches") == "5:3-3"
     expect batches_of("milk") == "5:3-3 3:0-0" and not needs_full_count("milk")
   })
@@ -554,21 +556,21 @@ test "waste and a check tighten the limits of the other dates" {
 test "a batch that's confirmed gone comes back only by a return" {
   with_milk(() => {
     deliver("milk", 3, 10)
-    _ = post_check("milk", [(3, 0)])
-    refused = post_check("milk", [(5, 4), (3, 2)], is_full: each(false, true))
+    _ = post_check("milk", [counted(3, 0)])
+    refused = post_check("milk", [counted(5, 4), counted(3, 2)], is_full: each(false, true))
     expect refused.status() == 409 and refused.text_at("code") == "confirmed_gone"
     expect refused.text_at("field") == "2027-03-03" and batches_of("milk") == "3:0-0"
 
     expect admin().post("/products/milk/returns", goods(3, 2)).status() == 201
     expect batches_of("milk") == "3:2-2"
-    expect post_check("milk", [(3, 2)]).status() == 201
+    expect post_check("milk", [counted(3, 2)]).status() == 201
   })
 }
 
 test "a delivery with the date of a batch that's gone is a new batch, which takes any return" {
   with_milk(() => {
     deliver("milk", 3, 10)
-    _ = post_check("milk", [(3, 0)])
+    _ = post_check("milk", [counted(3, 0)])
     deliver("milk", 3, 6)
     _ = admin().post("/products/milk/returns", goods(3, 1))
     expect batches_of("milk") == "3:7-7 3:0-0"
@@ -578,7 +580,7 @@ test "a delivery with the date of a batch that's gone is a new batch, which take
 test "the database itself refuses to bring a batch back without a return" {
   with_milk(() => {
     deliver("milk", 3, 10)
-    _ = post_check("milk", [(3, 0)])
+    _ = post_check("milk", [counted(3, 0)])
     with db.Pool = db.new_pool(), db.Db = test_db.of_scene() {
       expect db.execute("update {access.batches()} set confirmed_gone_at = null") fails _
       expect db.execute("update {access.batches()} set confirmed_gone_at = null, returned = 1") == 1
@@ -608,7 +610,7 @@ test "the database itself refuses a shelf that holds a batch that's gone" {
       set shelf = (select shelf from {access.entries()} where id = 4), needs_full_count = false
       where sku = 'milk'
       """
-    _ = post_check("milk", [(3, 10), (5, 0)], is_full: each(false, true))
+    _ = post_check("milk", [counted(3, 10), counted(5, 0)], is_full: each(false, true))
     expect not is_allowed(restore) and stock_of("milk") == "3:10-10"
     _ = admin().post("/products/milk/returns", goods(5, 1))
     expect is_allowed(restore) and stock_of("milk") == "3:10-10 5:10-10"
@@ -618,7 +620,7 @@ test "the database itself refuses a shelf that holds a batch that's gone" {
 test "the database itself refuses to replace a batch that's gone, unless by a delivery" {
   with_milk(() => {
     deliver("milk", 3, 10)
-    _ = post_check("milk", [(3, 0)])
+    _ = post_check("milk", [counted(3, 0)])
     batches = access.batches()
     expect not is_allowed("delete from {batches}")
     for delivered in [0, 1] {
@@ -634,7 +636,7 @@ test "the database itself keeps a batch that's on the shelf, and one whose retur
   with_milk(() => {
     deliver("milk", 3, 10)
     expect not is_allowed("delete from {access.batches()}")
-    _ = post_check("milk", [(3, 0)])
+    _ = post_check("milk", [counted(3, 0)])
     expect cancel(book("returns", goods(3, 1))).status() == 200
     expect not is_allowed("update {access.batches()} set confirmed_gone_at = null")
   })
@@ -644,7 +646,7 @@ test "a batch that only seemed sold out can still be found" {
   with_milk(() => {
     deliver("milk", 3, 10)
     sell("r1", "milk", 10)
-    expect post_check("milk", [(3, 2)]).status() == 201
+    expect post_check("milk", [counted(3, 2)]).status() == 201
     expect batches_of("milk") == "3:2-2" and needs_full_count("milk")
   })
 }
@@ -654,9 +656,9 @@ test "a full check finds new dates, and confirms that the rest are gone" {
     deliver("milk", 3, 10)
     _ = admin().post("/products/milk/waste", goods(4, 1))
     expect needs_full_count("milk")
-    _ = post_check("milk", [(5, 7)], is_full: true)
+    _ = post_check("milk", [counted(5, 7)], is_full: true)
     expect batches_of("milk") == "5:7-7 3:0-0" and not needs_full_count("milk")
-    expect post_check("milk", [(3, 1)]).status() == 409
+    expect post_check("milk", [counted(3, 1)]).status() == 409
     expect limits_in(post_check("milk", [], is_full: true), "batches") == ""
   })
 }
@@ -664,8 +666,8 @@ test "a full check finds new dates, and confirms that the rest are gone" {
 test "a check counts some date, and none twice" {
   with_milk(() => {
     expect post_check("milk", []).status() == 400
-    expect post_check("milk", [(3, 1), (3, 2)]).status() == 400
-    expect post_check("milk", [(3, -1)]).status() == 400
+    expect post_check("milk", [counted(3, 1), counted(3, 2)]).status() == 400
+    expect post_check("milk", [counted(3, -1)]).status() == 400
   })
 }
 
@@ -690,7 +692,7 @@ test "a late sale isn't taken off a count that already missed its goods" {
   with_milk(() => {
     deliver("milk", 3, 10)
     before_count = quiet_moment()
-    _ = post_check("milk", [(3, 5)], is_full: each(false, true))
+    _ = post_check("milk", [counted(3, 5)], is_full: each(false, true))
     expect post_sale_at("r1", before_count, 5).json_at("untracked") == "[]"
     expect stock_of("milk") == "3:5-5"
     _ = post_sale_at("r2", quiet_moment(), 1)
@@ -725,7 +727,7 @@ test "late sales that race with a check, a delivery and each other all land wher
     statuses = simulate(only: [], () => tasks.map_index(5, i => {
       reply = match (first + i) % 5 {
         0 => post_sale_at("r1", before_check, 8)
-        1 => post_check_with_waste("milk", [(3, 0, 4)], is_full: false)
+        1 => post_check("milk", [counted(3, 0, wasted: 4)])
         2 => post_sale_at("r2", before_check, 3)
         3 => admin().post("/products/milk/deliveries", goods(7, 6))
         else => post_sale_at("r1", before_check, 8)
@@ -745,7 +747,7 @@ test "a return that races with a check leaves the batch and the shelf in agreeme
     first = each(0, 1)
     _ = simulate(only: [], () => tasks.map_index(2, i => {
       reply = if i == first {
-        post_check("milk", [(2, 0)])
+        post_check("milk", [counted(2, 0)])
       } else {
         admin().post("/products/milk/returns", goods(2, 1))
       }
@@ -821,13 +823,13 @@ fn is_listed_for_a_full_count() -> Bool {
 
 test "a recount that finds too few lists the product until a full check" {
   with_old_and_fresh_milk(10, () => {
-    _ = post_check("milk", [(next_week, 10)])
+    _ = post_check("milk", [counted(next_week, 10)])
     expect not needs_full_count("milk") and dairy_list() == ""
 
-    expect post_check("milk", [(next_week, 1)]).status() == 201
+    expect post_check("milk", [counted(next_week, 1)]).status() == 201
     expect stock_of("milk") == "8:1-1" and is_listed_for_a_full_count()
 
-    _ = post_check("milk", [(today, 9), (next_week, 1)], is_full: true)
+    _ = post_check("milk", [counted(today, 9), counted(next_week, 1)], is_full: true)
     expect not needs_full_count("milk") and dairy_list() == "milk 1:9-9"
   })
 }
@@ -835,14 +837,14 @@ test "a recount that finds too few lists the product until a full check" {
 test "wasted units count as found, and finding just the lower limit is enough" {
   with_old_and_fresh_milk(8, () => {
     expect stock_of("milk") == "1:2-10 8:2-10"
-    _ = post_check_with_waste("milk", [(today, 0, 2)], is_full: false)
+    _ = post_check("milk", [counted(today, 0, wasted: 2)])
     expect stock_of("milk") == "8:10-10" and not needs_full_count("milk") and dairy_list() == ""
   })
 }
 
 test "a check that finds too few is still believed" {
   with_old_and_fresh_milk(8, () => {
-    _ = post_check_with_waste("milk", [(today, 0, 1)], is_full: false)
+    _ = post_check("milk", [counted(today, 0, wasted: 1)])
     expect admin().get("/products/milk/batches").json_at("items.1.confirmed_gone_at") != "null"
     expect batches_of("milk") == "8:10-10 1:0-0" and is_listed_for_a_full_count()
   })
@@ -852,7 +854,7 @@ test "a check's dates are judged together, in either order" {
   with_old_and_fresh_milk(10, () => {
     expect stock_of("milk") == "1:0-10 8:0-10"
     (fresh, is_full, is_short) = each((5, false, true), (6, false, false), (5, true, false))
-    var counts: List<(Int, Int)> = [(today, 4), (next_week, fresh)]
+    var counts: List<Text> = [counted(today, 4), counted(next_week, fresh)]
     if each(false, true) { counts.reverse() }
     expect post_check("milk", counts, is_full).status() == 201
     expect needs_full_count("milk") == is_short and is_listed_for_a_full_count() == is_short
@@ -863,7 +865,7 @@ test "late sales end the need for a full count once they explain all that was mi
   with_milk(() => {
     deliver("milk", next_week, 10)
     before_count = quiet_moment()
-    _ = post_check("milk", [(next_week, 7)])
+    _ = post_check("milk", [counted(next_week, 7)])
     expect is_listed_for_a_full_count()
     _ = post_sale_at("r1", before_count, 2)
     expect is_listed_for_a_full_count()
@@ -881,7 +883,7 @@ test "a product's lines are passed over once more than 1,000 records have follow
     for (sku, units) in [("milk", 50), ("eggs", 5)] { deliver(sku, next_week, units) }
     sold_at = quiet_moment()
     (checks, untracked, milk) = each((1001, "[0]", "8:50-50"), (1000, "[]", "8:49-49"))
-    for _ in 0..checks { expect post_check("milk", [(20, 0)]).status() == 201 }
+    for _ in 0..checks { expect post_check("milk", [counted(20, 0)]).status() == 201 }
 
     for is_repeat in [false, true] {
       reply = post_lines_at("r1", sold_at, [("milk", 1), ("eggs", 1)])
@@ -908,12 +910,12 @@ fn add_empty_checks(sku: Str, checks: Int) {
 type Record = delivery | giving_back | waste | check | full_check
 
 fn send_record(sku: Str, record: Record) {
-  counts: List<(Int, Int, Int)> = [(3, 1, 1), (4, 2, 1)]
+  counts = [counted(3, 1, wasted: 1), counted(4, 2, wasted: 1)]
   reply = match record {
     :delivery => admin().post("/products/{sku}/deliveries", goods(3, 2))
     :giving_back => admin().post("/products/{sku}/returns", goods(3, 2))
     :waste => admin().post("/products/{sku}/waste", goods(3, 1))
-    :check | :full_check => post_check_with_waste(sku, counts, is_full: record == :full_check)
+    :check | :full_check => post_check(sku, counts, is_full: record == :full_check)
   }
 
   expect reply.status() == 201
@@ -986,11 +988,6 @@ fn as_of(body: Str, at: Moment?) -> Text {
   if at is some(moment) { "{body.trim_suffix("}")},\"happened_at\":\"{moment}\"}" } else { body }
 }
 
-fn count_of(day: Int, units: Int, wasted: Int = 0, is_full: Bool = false) -> Text {
-  count = json.object().put("date", march(day)).put("units", units).put("wasted", wasted).finish()
-  "\{\"counts\":[{count}],\"is_full\":{is_full}}"
-}
-
 fn post_milk(path: Str, body: Str, at: Moment? = none) -> Reply {
   admin().post("/products/milk/{path}", as_of(body, at))
 }
@@ -1054,7 +1051,7 @@ test "a late full check says nothing of goods that came after it" {
     at = quiet_moment()
     sell("r1", "milk", 2)
     deliver("milk", next_week, 5)
-    _ = book("checks", count_of(today, 9, is_full: true), at)
+    _ = book("checks", check_of([counted(today, 9)], is_full: true), at)
     expect batches_of("milk") == "8:5-5 1:7-7" and not needs_full_count("milk")
     expect admin().get("/products/milk/batches").json_at("items.0.confirmed_gone_at") == "null"
     expect last_checked_at() == json.encode(at)
@@ -1065,7 +1062,7 @@ test "a late full check says nothing of goods that came after it" {
 test "a record can't be in the future, or from before its product was added" {
   with_milk(() => {
     path = each("deliveries", "returns", "waste", "checks")
-    body = if path == "checks" { count_of(3, 1) } else { goods(3, 1) }
+    body = if path == "checks" { check_of([counted(3, 1)]) } else { goods(3, 1) }
     expect post_milk(path, body, Clock.now() + 6m).text_at("field") == "happened_at"
     expect post_milk(path, body, Clock.now() + 6m).status() == 400
     for at in [Clock.now() - 1h, time.parse("0000-01-01T00:00:00Z") else panic("it's a time")] {
@@ -1083,9 +1080,9 @@ test "a late check can't confirm a batch gone that was counted since" {
   with_milk(() => {
     deliver("milk", today, 10)
     at = quiet_moment()
-    _ = post_check("milk", [(today, 10)])
+    _ = post_check("milk", [counted(today, 10)])
     history = history_of("milk").body
-    body = each(count_of(today, 0), count_of(next_week, 1, is_full: true))
+    body = each(check_of([counted(today, 0)]), check_of([counted(next_week, 1)], is_full: true))
     expect is_refused(post_milk("checks", body, at), "confirmed_gone")
     expect history_of("milk").body == history and batches_of("milk") == "1:10-10"
   })
@@ -1096,7 +1093,7 @@ test "a late check splits a batch, and a return at the same time joins it again"
     deliver("milk", today, 10)
     at = quiet_moment()
     deliver("milk", today, 6)
-    _ = book("checks", count_of(today, 0, wasted: 10), at)
+    _ = book("checks", check_of([counted(today, 0, wasted: 10)]), at)
     expect batches_of("milk") == "1:6-6 1:0-0"
     _ = book("returns", goods(today, 1), at)
     expect batches_of("milk") == "1:7-7"
@@ -1129,9 +1126,9 @@ test "only a manager or its author cancels a record, and the history keeps it" {
       _ => rae.client.post("/products/milk/deliveries", goods(today, 10)).int_at("record_id")
     )
     at = quiet_moment()
-    _ = post_check("milk", [(today, 20)])
+    _ = post_check("milk", [counted(today, 20)])
     history = history_of("milk").body
-    expect is_refused(post_milk("checks", count_of(today, 0), at), "confirmed_gone")
+    expect is_refused(post_milk("checks", check_of([counted(today, 0)]), at), "confirmed_gone")
     for role in [Role.stocker, Role.receiver, Role.till] {
       expect cancel(ids[1], add_account(role.name, role).client).status() == 403
     }
@@ -1175,25 +1172,28 @@ test "a cancellation that's retried under its key is answered again, and keeps t
 
 test "a batch stays gone without its deliveries, and so does the check that confirmed it" {
   with_milk(() => {
-    rounds =
-      [1, 2].map(_ => (book("deliveries", goods(today, 10)), book("checks", count_of(today, 0))))
-    expect cancel(book("checks", count_of(today, 0))).status() == 200  // It confirmed nothing.
+    rounds = [1, 2].map(
+      _ => (book("deliveries", goods(today, 10)), book("checks", check_of([counted(today, 0)])))
+    )
+
+    // It confirmed nothing.
+    expect cancel(book("checks", check_of([counted(today, 0)]))).status() == 200
     for (delivery, _) in each(rounds[..], rounds.reversed()) {
       expect cancel(delivery).status() == 200
     }
 
     expect tallies() == "1:0+0 gone, 1:0+0 gone"
     for (_, check) in rounds { expect is_refused(cancel(check), "confirmed_gone") }
-    expect is_refused(post_check("milk", [(today, 1)]), "confirmed_gone")
+    expect is_refused(post_check("milk", [counted(today, 1)]), "confirmed_gone")
   })
 }
 
 test "goods that were counted after a batch was gone keep the record that brought them" {
   with_milk(() => {
     deliver("milk", today, 10)
-    _ = post_check("milk", [(today, 0)])
+    _ = post_check("milk", [counted(today, 0)])
     id = book(each("deliveries", "returns"), goods(today, 2))
-    check = book("checks", count_of(today, 2))
+    check = book("checks", check_of([counted(today, 2)]))
     expect is_refused(cancel(id), "confirmed_gone") and stock_of("milk") == "1:2-2"
     expect cancel(check).status() == 200 and cancel(id).status() == 200
     expect tallies() == "1:10+0 gone" and stock_of("milk") == ""
@@ -1204,8 +1204,8 @@ test "a check can be cancelled once an earlier one has confirmed its batch gone 
   with_milk(() => {
     deliver("milk", today, 10)
     at = quiet_moment()
-    later = book("checks", count_of(today, 0))
-    earlier = book("checks", count_of(today, 0), at)
+    later = book("checks", check_of([counted(today, 0)]))
+    earlier = book("checks", check_of([counted(today, 0)]), at)
     expect is_refused(cancel(earlier), "confirmed_gone") and cancel(later).status() == 200
     expect tallies() == "1:10+0 gone"
     expect admin().get("/products/milk/batches").json_at("items.0.confirmed_gone_at")
@@ -1218,11 +1218,11 @@ test "a change is too late once more than 1,000 standing records follow it" {
     delivery = book("deliveries", goods(next_week, 50))
     at = quiet_moment()
     add_empty_checks("milk", 999)
-    last = book("checks", count_of(20, 0))
+    last = book("checks", check_of([counted(20, 0)]))
     expect limits_in(post_milk("waste", goods(next_week, 1), at), "batches") == "8:49-49"
     expect is_refused(cancel(delivery), "too_late")
 
-    one_more = book("checks", count_of(20, 0))
+    one_more = book("checks", check_of([counted(20, 0)]))
     expect is_refused(post_milk("waste", goods(next_week, 1), at), "too_late")
     expect post_sale_at("r1", at, 1).json_at("untracked") == "[0]"
     expect cancel(one_more).status() == 200
@@ -1285,9 +1285,9 @@ test "a manager corrects the delivery of a receiver who has left, and the histor
 
 test "a mistyped count is corrected, and the correction is cancelled" {
   with_old_and_fresh_milk(10, () => {
-    wrong = book("checks", count_of(next_week, 10))
+    wrong = book("checks", check_of([counted(next_week, 10)]))
     expect dairy_list() == ""
-    right = correct(wrong, count_of(next_week, 1)).int_at("record_id")
+    right = correct(wrong, check_of([counted(next_week, 1)])).int_at("record_id")
     expect dairy_list() == "milk 1:9-9" and not needs_full_count("milk")
     expect limits_in(cancel(right), "batches") == "1:0-10 8:0-10" and last_checked_at() == "null"
   })
@@ -1296,20 +1296,23 @@ test "a mistyped count is corrected, and the correction is cancelled" {
 test "a check that confirmed a batch gone is only corrected in place, to one that still does" {
   with_milk(() => {
     delivery = book("deliveries", goods(today, 10))
-    check = book("checks", count_of(today, 0, wasted: 1))
+    check = book("checks", check_of([counted(today, 0, wasted: 1)]))
     expect needs_full_count("milk") and is_refused(cancel(check), "confirmed_gone")
-    for body in [count_of(today, 3), count_of(next_week, 0)] {
+    for body in [check_of([counted(today, 3)]), check_of([counted(next_week, 0)])] {
       expect is_refused(correct(check, body), "confirmed_gone")
     }
 
-    expect is_refused(correct(check, count_of(today, 0), quiet_moment()), "confirmed_gone")
-    right = correct(check, count_of(today, 0, wasted: 10)).int_at("record_id")
+    expect is_refused(
+      correct(check, check_of([counted(today, 0)]), quiet_moment()),
+      "confirmed_gone",
+    )
+    right = correct(check, check_of([counted(today, 0, wasted: 10)])).int_at("record_id")
     expect not needs_full_count("milk")
 
     expect cancel(delivery).status() == 200 and needs_full_count("milk")
     expect tallies() == "1:0+0 gone"
-      and is_refused(post_check("milk", [(today, 1)]), "confirmed_gone")
-    expect correct(right, count_of(next_week, 0, is_full: true)).status() == 201
+      and is_refused(post_check("milk", [counted(today, 1)]), "confirmed_gone")
+    expect correct(right, check_of([counted(next_week, 0)], is_full: true)).status() == 201
     expect tallies() == "1:0+0 gone" and not needs_full_count("milk")
   })
 }
@@ -1317,7 +1320,7 @@ test "a check that confirmed a batch gone is only corrected in place, to one tha
 test "a delivery that's moved to after its batch was gone begins another" {
   with_milk(() => {
     delivery = book("deliveries", goods(today, 10))
-    _ = book("checks", count_of(today, 0))
+    _ = book("checks", check_of([counted(today, 0)]))
     at = quiet_moment()
     sell("r1", "milk", 3)
     expect correct(delivery, goods(today, 10), at).status() == 201
@@ -1330,7 +1333,7 @@ test "a correction keeps its place among records of the same time, unless it giv
   with_milk(() => {
     at = quiet_moment()
     delivery = book("deliveries", goods(today, 10), at)
-    _ = book("checks", count_of(today, 4), at)
+    _ = book("checks", check_of([counted(today, 4)]), at)
     in_place = correct(delivery, goods(today, 5)).int_at("record_id")
     expect stock_of("milk") == "1:4-4"
     expect limits_in(correct(in_place, goods(today, 5), at), "batches") == "1:9-9"
@@ -1341,21 +1344,25 @@ test "a check that confirmed a batch gone can repeat its time, unless it would l
   with_milk(() => {
     deliver("milk", today, 10)
     at = quiet_moment()
-    check =
-      correct(book("checks", count_of(today, 0), at), count_of(today, 0), at).int_at("record_id")
+    check = correct(
+      book("checks", check_of([counted(today, 0)]), at),
+      check_of([counted(today, 0)]),
+      at,
+    ).int_at("record_id")
     _ = book("deliveries", goods(today, 5), at)
-    expect is_refused(correct(check, count_of(today, 0), at), "confirmed_gone")
-    expect correct(check, count_of(today, 0)).status() == 201 and stock_of("milk") == "1:5-5"
+    expect is_refused(correct(check, check_of([counted(today, 0)]), at), "confirmed_gone")
+    expect correct(check, check_of([counted(today, 0)])).status() == 201
+      and stock_of("milk") == "1:5-5"
   })
 }
 
 test "a moved delivery leaves its batch's return to the batch before" {
   with_milk(() => {
     deliver("milk", today, 10)
-    _ = book("checks", count_of(today, 0))
+    _ = book("checks", check_of([counted(today, 0)]))
     second = book("deliveries", goods(today, 5))
     _ = book("returns", goods(today, 1))
-    _ = book("checks", count_of(today, 0))
+    _ = book("checks", check_of([counted(today, 0)]))
     expect correct(second, goods(today, 5), quiet_moment()).status() == 201
     expect tallies() == "1:5+0, 1:10+1 gone"
   })
@@ -1380,9 +1387,9 @@ test "a correction has its record's kind, and belongs to whoever sent it" {
     (ann, bo) = (add_account("ann", :stocker).client, add_account("bo", :stocker).client)
     deliver("milk", today, 10)
     (path, body, other_body, left) = each(
-      ("waste", goods(today, 2), count_of(today, 2), "1:8-8"),
-      ("returns", goods(today, 2), count_of(today, 2), "1:12-12"),
-      ("checks", count_of(today, 2, wasted: 8), goods(today, 2), "1:2-2"),
+      ("waste", goods(today, 2), check_of([counted(today, 2)]), "1:8-8"),
+      ("returns", goods(today, 2), check_of([counted(today, 2)]), "1:12-12"),
+      ("checks", check_of([counted(today, 2, wasted: 8)]), goods(today, 2), "1:2-2"),
     )
     id = ann.post("/products/milk/{path}", body).int_at("record_id")
     expect bo.post("/products/milk/history/{id}/correct", body).status() == 403
@@ -1420,7 +1427,7 @@ test "the quota of arrivals applies to the shelf that a change results in" {
   with_milk(() => {
     deliver("milk", today, 1)
     early = quiet_moment()
-    count = book("checks", count_of(today, 1))
+    count = book("checks", check_of([counted(today, 1)]))
     deliver("milk", today, 1)
     waste = book("waste", goods(today, 1))
     for (first_year, dates) in [(3000, 500), (3500, 499)] {
@@ -1440,8 +1447,7 @@ test "the quota of arrivals applies to the shelf that a change results in" {
 
 // Finds one unit of each of this many dates, which are a year apart.
 fn check_of_far_dates(first_year: Int, dates: Int) -> Text {
-  counts = List.filled_by(dates, i => "\{\"date\":\"{first_year + i}-01-01\",\"units\":1}")
-  "\{\"counts\":[{counts.join(",")}]}"
+  check_of(List.filled_by(dates, i => goods_dated("{first_year + i}-01-01", 1)))
 }
 
 test "a shelf with 1,000 arrivals refuses a return and a count, but takes a full check" {
@@ -1449,9 +1455,9 @@ test "a shelf with 1,000 arrivals refuses a return and a count, but takes a full
     expect post_milk("checks", check_of_far_dates(3000, 501)).status() == 400
     for first_year in [3000, 3500] { _ = book("checks", check_of_far_dates(first_year, 500)) }
     expect is_refused(post_milk("returns", goods(today, 1)), "too_many_arrivals")
-    expect is_refused(post_milk("checks", count_of(today, 3)), "too_many_arrivals")
+    expect is_refused(post_milk("checks", check_of([counted(today, 3)])), "too_many_arrivals")
 
-    _ = book("checks", count_of(today, 3, is_full: true))
+    _ = book("checks", check_of([counted(today, 3)], is_full: true))
     expect stock_of("milk") == "1:3-3" and dairy_list() == "milk 1:3-3"
     expect not needs_full_count("milk")
   })
@@ -1494,7 +1500,7 @@ test "a sale that waits isn't taken off a count that came after it" {
       () => {
         expect admin().post("/sales", sale("r1", [("eggs", 1), ("milk", 1)])).status() == 200
       },
-      () => { expect post_check("milk", [(1, 1)]).status() == 201 },
+      () => { expect post_check("milk", [counted(1, 1)]).status() == 201 },
     )
     expect dairy_list() == "milk 1:1-1"
   })
@@ -1506,7 +1512,7 @@ test "a count that waits isn't taken to include a sale that came after it" {
     sell("r1", "milk", 10)
     while_locked(
       "milk",
-      () => { expect post_check("milk", [(20, 9)]).status() == 201 },
+      () => { expect post_check("milk", [counted(20, 9)]).status() == 201 },
       () => { expect post_sale_at("r2", Clock.now(), 1).status() == 200 },
     )
     expect dairy_list() == "milk 1:0-1"
@@ -1518,9 +1524,12 @@ fn record_for_milk(event: Event) {
     :delivered(sent) => admin().post("/products/milk/deliveries", goods(sent.date.day, sent.units))
     :returned(sent) => admin().post("/products/milk/returns", goods(sent.date.day, sent.units))
     :wasted(sent) => admin().post("/products/milk/waste", goods(sent.date.day, sent.units))
-    :counted(found) => post_check("milk", [(found.date.day, found.units)])
-    :fully_counted(full) =>
-      post_check("milk", full.found.map(found => (found.date.day, found.units)), is_full: true)
+    :counted(found) => post_check("milk", [counted(found.date.day, found.units)])
+    :fully_counted(full) => post_check(
+      "milk",
+      full.found.map(found => counted(found.date.day, found.units)),
+      is_full: true,
+    )
     :added => panic("milk is already in the catalog")
   }
 
@@ -1613,7 +1622,9 @@ test "a count behind a queue of tills counts before a later sale" {
     sell("r1", "milk", 10)
     during_a_queue(
       20,
-      () => { expect post_check("milk", [(next_week, 9)]).status() == 201 },
+      () => {
+        expect post_check("milk", [counted(next_week, 9)]).status() == 201
+      },
       () => { expect post_sale_at("r2", Clock.now(), 1).status() == 200 },
     )
     expect stock_of("milk") == "1:0-1 8:8-9" and not needs_full_count("milk")
@@ -1630,7 +1641,7 @@ test "a sale behind a queue of tills counts before a later count, on either copy
       20,
       () => sell("r1", "milk", 1),
       () => {
-        expect stocker.post("/products/milk/checks", count_of(today, 1)).status() == 201
+        expect stocker.post("/products/milk/checks", check_of([counted(today, 1)])).status() == 201
       },
     )
 
@@ -1688,7 +1699,7 @@ fn Request.send(self, client: TestClient, number: Int) {
     :delivery => ("deliveries", goods(today, 2))
     :giving_back => ("returns", goods(today, 1))
     :waste => ("waste", goods(today, 1))
-    :check | :full_check => ("checks", count_of(today, 3, is_full: @kind == :full_check))
+    :check | :full_check => ("checks", check_of([counted(today, 3)], is_full: @kind == :full_check))
   }
 
   to_copy = if @is_on_second_copy { client.with_host("copy") } else { client }
@@ -1781,13 +1792,13 @@ test "a batch is on its aisle's list from the day before its date until it's gon
     skip(24h * 7)
     expect dairy_list() == "cheese 4:2-2, milk 3:0-8"
 
-    _ = post_check("milk", [(3, 1)])
+    _ = post_check("milk", [counted(3, 1)])
     expect dairy_list() == "cheese 4:2-2, milk 3:1-1"
     expect admin()
       .get("/aisles/dairy/checklist")
       .text_at("products.1.last_checked_at")
       .starts_with("2027-03-09")
-    _ = post_check_with_waste("milk", [(3, 0, 1)], is_full: false)
+    _ = post_check("milk", [counted(3, 0, wasted: 1)])
     expect dairy_list() == "cheese 4:2-2"
     expect admin().get("/aisles/diary/checklist").status() == 404
   })
@@ -1796,9 +1807,9 @@ test "a batch is on its aisle's list from the day before its date until it's gon
 test "a product that sold more than was delivered is listed until all of it is counted" {
   with_milk(() => {
     sell("r1", "milk", 1)
-    _ = post_check("milk", [(3, 0)])
+    _ = post_check("milk", [counted(3, 0)])
     expect dairy_list() == "milk "
-    _ = post_check("milk", [(20, 4)], is_full: true)
+    _ = post_check("milk", [counted(20, 4)], is_full: true)
     expect dairy_list() == ""
     _ = admin().patch("/products/milk", `{"notice_days":19}`)
     expect dairy_list() == "milk 20:4-4"
@@ -1978,7 +1989,7 @@ fn all_about_milk() -> List<Text> {
 
 test "retiring and restoring leave a product's limits, batches and history alone" {
   with_old_and_fresh_milk(8, () => {
-    _ = post_check("milk", [(today, 0)])
+    _ = post_check("milk", [counted(today, 0)])
     before = all_about_milk()
     expect is_retired(retire("milk")) and all_about_milk() == before
     expect not is_retired(restore("milk")) and all_about_milk() == before
@@ -1990,7 +2001,7 @@ test "a retired product refuses a delivery until it's restored, and its gone bat
     before = all_about_milk()
     expect is_refused(post_milk("deliveries", goods(today, 3)), "retired")
     expect all_about_milk() == before
-    _ = book("checks", count_of(today, 0))
+    _ = book("checks", check_of([counted(today, 0)]))
     expect tallies() == "1:5+0 gone"
 
     _ = restore("milk")
@@ -2021,7 +2032,7 @@ test "a retired product still takes sales, other records, corrections and cancel
     _ = book("waste", goods(today, 3))
     _ = book("returns", goods(today, 1))
     expect stock_of("milk") == "1:5-5"
-    _ = book("checks", count_of(today, 5))
+    _ = book("checks", check_of([counted(today, 5)]))
     expect is_retired(admin().get("/products/milk"))
   })
 }
@@ -2112,7 +2123,7 @@ test "a retired product's goods are listed when they're due, until they can't be
     expect products_in(christmas_list(), "products") == "pudding 3:4-4"
     expect own_list(ann.client) == "pudding 3:4-4" and aisle_names() == "christmas dairy"
 
-    _ = post_check_with_waste("pudding", [(3, 0, 4)], is_full: false)
+    _ = post_check("pudding", [counted(3, 0, wasted: 4)])
     expect christmas_list().status() == 404 and own_list(ann.client) == ""
     _ = admin().post("/products/pudding/returns", goods(3, 1))
     expect own_list(ann.client) == "pudding 3:1-1"
@@ -2123,7 +2134,12 @@ test "a retired product that needs a full count is listed until it has had one" 
   with_milk(() => {
     deliver("milk", next_week, 5)
     _ = retire("milk")
-    if each(false, true) { sell("r1", "milk", 6) } else { _ = post_check("milk", [(next_week, 0)]) }
+    if each(false, true) {
+      sell("r1", "milk", 6)
+    } else {
+      _ = post_check("milk", [counted(next_week, 0)])
+    }
+
     expect dairy_list() == "milk " and own_list(admin()) == "milk "
     _ = post_check("milk", [], is_full: true)
     expect admin().get("/aisles/dairy/checklist").status() == 404 and own_list(admin()) == ""
@@ -2153,7 +2169,7 @@ test "an aisle whose products are all retired comes back when one needs a full c
     deliver("egg", next_week, 12)
     _ = retire("egg")
     expect aisle_names() == "" and assign("easter", access.admin_id) == 404
-    _ = post_check("egg", [(next_week, 20)])
+    _ = post_check("egg", [counted(next_week, 20)])
     expect needs_full_count("egg") and aisle_names() == "easter"
     expect assign("easter", access.admin_id) == 204
   })
@@ -2369,18 +2385,18 @@ fn Store.act(edit self, action: Action) {
       expect admin().post("/products/milk/returns", goods(day, 1)).status() == 201
     }
     :count(day) => {
-      expect post_check("milk", [(day, @units[day])]).status() == 201
+      expect post_check("milk", [counted(day, @units[day])]).status() == 201
       @since_full_check.push(:check)
     }
     :waste_and_count(day, wanted, other) => {
       wasted = @take_up_to(day, wanted)
-      var counts: List<(Int, Int, Int)> = [(day, @units[day], wasted)]
-      if other != day { counts.insert(0, (other, @units[other], 0)) }
-      expect post_check_with_waste("milk", counts, is_full: false).status() == 201
+      var counts: List<Text> = [counted(day, @units[day], wasted)]
+      if other != day { counts.insert(0, counted(other, @units[other], 0)) }
+      expect post_check("milk", counts).status() == 201
       @since_full_check.push(:check)
     }
     :count_all => {
-      counts = [1, 2, 3].map(day => (day, @units[day])).filter(((_, units)) => units > 0)
+      counts = [1, 2, 3].filter(day => @units[day] > 0).map(day => counted(day, @units[day]))
       expect post_check("milk", counts, is_full: true).status() == 201
       @since_full_check.clear()
     }
@@ -2522,10 +2538,9 @@ fn ModelProduct.check(edit self, looks: [Look; 3], is_full: Bool) {
   }
 
   if counts.is_empty() and not is_full { return }
-  sent: List<(Int, Int, Int)> = counts.map(((day, units, wasted)) => (day + 1, units, wasted))
+  sent = counts.map(((day, units, wasted)) => counted(day + 1, units, wasted))
   is_refused = counts.any(((day, units, _)) => units > 0 and @is_gone(day))
-  expect post_check_with_waste(@sku.name, sent, is_full).status()
-    == if is_refused { 409 } else { 201 }
+  expect post_check(@sku.name, sent, is_full).status() == if is_refused { 409 } else { 201 }
   if is_refused { return }
 
   for (day, _, wasted) in counts { @happenings.push(:recorded(:wasted(dated(day, wasted)))) }
@@ -2890,9 +2905,9 @@ data Kept {
 fn Body.json(self, kind: Kind) -> Text {
   if kind != :checks { return goods(@day + 1, @units) }
   if @finds_some {
-    count_of(@day + 1, @units, 0, @is_full)
+    check_of([counted(@day + 1, @units, wasted: 0)], @is_full)
   } else {
-    count_of(@day + 1, 0, @units, @is_full)
+    check_of([counted(@day + 1, 0, wasted: @units)], @is_full)
   }
 }
 
@@ -3141,8 +3156,9 @@ test "the upgrade finds the effects that old records had on their batches" (send
         :deliver(day) => admin().post("/products/{sku}/deliveries", goods(day, 5))
         :give_back(day) => admin().post("/products/{sku}/returns", goods(day, 2))
         :count(day, is_there, is_full) =>
-          post_check_with_waste(sku, [(day, if is_there { 1 } else { 0 }, 1)], is_full)
-        :count_two(day, is_full) => post_check(sku, [(day, 0), (day % 3 + 1, 1)], is_full)
+          post_check(sku, [counted(day, if is_there { 1 } else { 0 }, wasted: 1)], is_full)
+        :count_two(day, is_full) =>
+          post_check(sku, [counted(day, 0), counted(day % 3 + 1, 1)], is_full)
       }
     }
 
@@ -3203,12 +3219,12 @@ test "records from before the upgrade are cancelled or corrected in place, but n
 test "dates at the ends of the calendar are kept or refused, and never break a list" {
   with_milk(() => {
     for (date, status) in [("0000-01-01", 400), ("0001-01-01", 201), ("9999-12-31", 201)] {
-      body = json.object().put("date", date).put("units", 1).finish()
+      body = goods_dated(date, 1)
       for path in ["deliveries", "returns", "waste"] {
         expect admin().post("/products/milk/{path}", body).status() == status
       }
 
-      expect admin().post("/products/milk/checks", "\{\"counts\":[{body}]}").status() == status
+      expect admin().post("/products/milk/checks", check_of([body])).status() == status
     }
 
     expect dairy_list() == "milk 0001-01-01:1-1"
@@ -3237,12 +3253,12 @@ fn set_up_store(name: Str) -> Customer {
   _ = assign("dairy", ann.id)
   for day in [1, 3] { deliver(name, day, 2) }
   sell(name, name, 1)
-  _ = post_check(name, [(1, 0)])
+  _ = post_check(name, [counted(1, 0)])
   for path in ["returns", "waste"] { _ = ann.client.post("/products/{name}/{path}", goods(1, 1)) }
-  id = ann.client.post("/products/{name}/checks", count_of(3, 1)).int_at("record_id")
-  corrected = ann.client.post("/products/{name}/history/{id}/correct", count_of(3, 2))
+  id = ann.client.post("/products/{name}/checks", check_of([counted(3, 1)])).int_at("record_id")
+  corrected = ann.client.post("/products/{name}/history/{id}/correct", check_of([counted(3, 2)]))
   _ = ann.client.post("/products/{name}/history/{corrected.int_at("record_id")}/cancel", "")
-  _ = ann.client.post("/products/{name}/checks", count_of(3, 1))
+  _ = ann.client.post("/products/{name}/checks", check_of([counted(3, 1)]))
   _ = retire(name)
   _ = restore(name)
   Customer { people: [admin(), ann.client] }
