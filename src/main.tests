@@ -215,14 +215,39 @@ test "a manager moves a product, and employees find it by its aisle" {
 
 fn march(day: Int) -> Text { "2027-03-{day.zero_pad(2)}" }
 
-fn goods_dated(date: Str, units: Int) -> Text {
-  json.object().put("date", date).put("units", units).finish()
+fn goods_dated(date: Str, units: Int) -> json.Writer {
+  json.object().put("date", date).put("units", units)
 }
 
-fn goods(day: Int, units: Int) -> Text { goods_dated(march(day), units) }
+fn goods(day: Int, units: Int) -> json.Writer { goods_dated(march(day), units) }
+
+// The kinds of record. Each is named as its route is.
+type Kind = deliveries | returns | waste | checks
+
+// Finishes a body, and gives it a time if there is one.
+fn timed(body: json.Writer, field: Str, at: Moment?) -> Text {
+  if at is some(moment) { body.put(field, moment).finish() } else { body.finish() }
+}
+
+fn post_record(
+  sku: Str,
+  kind: Kind,
+  body: json.Writer,
+  at: Moment? = none,
+  by: TestClient = admin(),
+) -> Reply {
+  by.post("/products/{sku}/{kind}", timed(body, "happened_at", at))
+}
+
+// A body for a test to which only the record's kind matters. These never rule out their own dates,
+// so they're accepted in any order.
+fn sample_of(kind: Kind, is_full: Bool = false) -> json.Writer {
+  if kind != :checks { return goods(3, 1) }
+  check_of([counted(3, 1, wasted: 1), counted(4, 2, wasted: 1)], is_full)
+}
 
 fn deliver(sku: Str, day: Int, units: Int) {
-  expect admin().post("/products/{sku}/deliveries", goods(day, units)).status() == 201
+  expect post_record(sku, :deliveries, goods(day, units)).status() == 201
 }
 
 // Shows each batch as its day in March and its limits, as in "3:0-10".
@@ -258,18 +283,18 @@ test "deliveries with the same date are one batch, which outlasts a restart" {
 test "a delivery needs a receiver, a product, a real date and whole units" {
   with_milk(() => {
     (ann, rae) = (add_account("ann", :stocker).client, add_account("rae", :receiver).client)
-    expect ann.post("/products/milk/deliveries", goods(3, 1)).status() == 403
-    expect rae.post("/products/ham/deliveries", goods(3, 1)).status() == 404
+    expect post_milk(:deliveries, goods(3, 1), by: ann).status() == 403
+    expect post_record("ham", :deliveries, goods(3, 1), by: rae).status() == 404
     for body in [
       goods(32, 1),
       goods(3, 0),
       goods(3, 100_001),
-      `{"date":"2027-03-03","units":1.5}`,
+      json.object().put("date", march(3)).put("units", 1.5),
     ] {
-      expect rae.post("/products/milk/deliveries", body).status() == 400
+      expect post_milk(:deliveries, body, by: rae).status() == 400
     }
 
-    expect limits_in(rae.post("/products/milk/deliveries", goods(3, 1)), "batches") == "3:1-1"
+    expect limits_in(post_milk(:deliveries, goods(3, 1), by: rae), "batches") == "3:1-1"
   })
 }
 
@@ -284,21 +309,30 @@ test "deliveries that are recorded at once all count" {
 test "a delivery that's retried under its key counts once" {
   with_milk(() => {
     client = admin().with_header("idempotency-key", "k")
-    _ = simulate(only: [:lost_reply], () => client.post("/products/milk/deliveries", goods(3, 5)))
-    expect client.post("/products/milk/deliveries", goods(3, 5)).status() == 201
+    _ = simulate(only: [:lost_reply], () => post_milk(:deliveries, goods(3, 5), by: client))
+    expect post_milk(:deliveries, goods(3, 5), by: client).status() == 201
     expect stock_of("milk") == "3:5-5"
   })
 }
 
 // ## Sales
 
-fn sale(receipt: Str, lines: [(Str, Int)]) -> Text {
-  items = lines.map(((sku, units)) => json.object().put("sku", sku).put("units", units).finish())
-  "\{\"receipt\":{json.quote(receipt)},\"lines\":[{items.join(",")}]}"
+// Each line's SKU and units are JSON, as the till wrote them.
+fn raw_sale(receipt: Str, lines: [(Text, Text)]) -> json.Writer {
+  items = lines.map(((sku, units)) => json.object().raw("sku", sku).raw("units", units).finish())
+  json.object().put("receipt", receipt).raw_list("lines", items)
+}
+
+fn sale(receipt: Str, lines: [(Str, Int)]) -> json.Writer {
+  raw_sale(receipt, lines.map(((sku, units)) => (json.quote(sku), "{units}")))
+}
+
+fn post_sale(body: json.Writer, sold_at: Moment? = none, by: TestClient = admin()) -> Reply {
+  by.post("/sales", timed(body, "sold_at", sold_at))
 }
 
 fn sell(receipt: Str, sku: Str, units: Int) {
-  expect admin().post("/sales", sale(receipt, [(sku, units)])).status() == 200
+  expect post_sale(sale(receipt, [(sku, units)])).status() == 200
 }
 
 test "a receipt's lines are added up, and those that aren't in the catalog are passed over" {
@@ -306,9 +340,9 @@ test "a receipt's lines are added up, and those that aren't in the catalog are p
     (ann, till) = (add_account("ann", :stocker).client, add_account("till", :till).client)
     for day in [3, 5] { deliver("milk", day, 10) }
     body = sale("r1", [("milk", 3), ("light bulb", 1), ("milk", 1)])
-    expect ann.post("/sales", body).status() == 403
-    expect till.post("/sales", body).json_at("untracked") == "[1]"
-    expect till.post("/sales", sale("r2", [("milk", -1)])).json_at("untracked") == "[0]"
+    expect post_sale(body, by: ann).status() == 403
+    expect post_sale(body, by: till).json_at("untracked") == "[1]"
+    expect post_sale(sale("r2", [("milk", -1)]), by: till).json_at("untracked") == "[0]"
     expect stock_of("milk") == "3:6-10 5:6-10"
   })
 }
@@ -316,11 +350,11 @@ test "a receipt's lines are added up, and those that aren't in the catalog are p
 test "a receipt counts once, even if its reply is lost and it's sent again days later" {
   with_milk(() => {
     deliver("milk", 3, 10)
-    _ = simulate(only: [:lost_reply], () => admin().post("/sales", sale("r1", [("milk", 4)])))
+    _ = simulate(only: [:lost_reply], () => post_sale(sale("r1", [("milk", 4)])))
     sell("r1", "milk", 4)
     skip(72h)
-    expect admin().post("/sales", sale("r1", [("milk", 4)])).json_at("is_repeat") == "true"
-    expect admin().post("/sales", sale("r1", [("milk", 5)])).status() == 409
+    expect post_sale(sale("r1", [("milk", 4)])).json_at("is_repeat") == "true"
+    expect post_sale(sale("r1", [("milk", 5)])).status() == 409
     expect stock_of("milk") == "3:6-6"
   })
 }
@@ -328,8 +362,8 @@ test "a receipt counts once, even if its reply is lost and it's sent again days 
 test "a till whose first reply was lost is still told which lines were passed over" {
   with_milk(() => {
     body = sale("r1", [("milk", 1), ("light bulb", 1)])
-    _ = admin().post("/sales", body)
-    expect admin().post("/sales", body).body == `{"is_repeat":true,"untracked":[1]}`
+    _ = post_sale(body)
+    expect post_sale(body).body == `{"is_repeat":true,"untracked":[1]}`
   })
 }
 
@@ -350,9 +384,9 @@ test "each copy of a receipt is told what the first passed over, whatever has be
     }
 
     body = sale("r1", basket.map(sku => (sku.name, 1)))
-    var replies = tasks.map_index(2, _ => admin().post("/sales", body))
+    var replies = tasks.map_index(2, _ => post_sale(body))
     for sku in Sku.all { _ = post_product(admin(), sku.name) }
-    replies.push(admin().post("/sales", body))
+    replies.push(post_sale(body))
 
     expect replies.count(reply => reply.json_at("is_repeat") == "false") == 1
     for reply in replies { expect reply.json_at("untracked") == json.encode(untracked) }
@@ -366,7 +400,7 @@ test "tills that sell at once lose no sale, and repeat none" {
     statuses = tasks.map_index(6, i => {
       number = i / 2  // Each receipt is sent twice.
       lines = if number == 1 { [("eggs", 2), ("milk", 1)] } else { [("milk", 1), ("eggs", 2)] }
-      admin().post("/sales", sale("r{number}", lines)).status()
+      post_sale(sale("r{number}", lines)).status()
     })
 
     expect statuses.all(status => status == 200)
@@ -376,23 +410,15 @@ test "tills that sell at once lose no sale, and repeat none" {
 
 // ## Odd lines
 
-// Each line's SKU and units are JSON, as the till wrote them.
-fn post_raw_lines(receipt: Str, lines: [(Str, Str)], sold_at: Moment? = none) -> Reply {
-  items = lines.map(((sku, units)) => "\{\"sku\":{sku},\"units\":{units}}")
-  var body = json.object().put("receipt", receipt).raw_list("lines", items)
-  if sold_at is some(at) { body = body.put("sold_at", at) }
-  admin().post("/sales", body.finish())
-}
-
 fn post_mixed_basket(apples: Str) -> Reply {
-  post_raw_lines("r1", [
+  post_sale(raw_sale("r1", [
     (`"milk"`, "1"),
     (`"apples"`, apples),
     (`"coupon"`, "-1"),
     (`"bag"`, "0"),
     (`"a\u0000b"`, "1"),
     (`""`, "1"),
-  ])
+  ]))
 }
 
 test "odd lines that aren't in the catalog are passed over, and their receipt counts once" {
@@ -415,7 +441,7 @@ test "an odd line has all of its product's lines passed over, but a malformed on
       deliver(sku, today, 10)
     }
 
-    reply = admin().post("/sales", sale("r1", [("cream", 2), ("butter", 1), ("cream", -1)]))
+    reply = post_sale(sale("r1", [("cream", 2), ("butter", 1), ("cream", -1)]))
     expect reply.status() == 200 and reply.json_at("untracked") == "[0,2]"
     for line in [
       `{"sku":"cream"}`,
@@ -426,8 +452,9 @@ test "an odd line has all of its product's lines passed over, but a malformed on
       `{"sku":7,"units":1}`,
       `{"sku":null,"units":1}`,
     ] {
-      body = "\{\"receipt\":\"r2\",\"lines\":[\{\"sku\":\"butter\",\"units\":1},{line}]}"
-      expect admin().post("/sales", body).status() == 400
+      lines: List<Text> = [`{"sku":"butter","units":1}`, line]
+      body = json.object().put("receipt", "r2").raw_list("lines", lines)
+      expect post_sale(body).status() == 400
     }
 
     expect stock_of("cream") == "1:10-10" and stock_of("butter") == "1:9-9"
@@ -486,8 +513,7 @@ test "whatever else is on a receipt, a product is taken off just if all its own 
     skus = lines.map(line => line.0.json())
     untracked = List.filled_by(lines.size, at => at).filter(at => not tracked.has(skus[at]))
     for is_repeat in [false, true] {
-      reply =
-        post_raw_lines("r1", List.filled_by(lines.size, at => (skus[at][..], lines[at].1.json)))
+      reply = post_sale(raw_sale("r1", lines.map(line => (line.0.json(), copy line.1.json))))
       expect reply.body == "\{\"is_repeat\":{is_repeat},\"untracked\":{json.encode(untracked)}}"
       expect Sku.all.map(sku => admin().get("/products/{sku}/stock").int_at("total")) == left
     }
@@ -504,7 +530,7 @@ test "a receipt needs a number of up to 100 bytes, and 1 to 1,000 lines" {
       (100, 1000, 200),
     ] {
       body = sale("r".repeat(number), List.filled(lines, ("bag", 1)))
-      expect admin().post("/sales", body).status() == status
+      expect post_sale(body).status() == status
     }
   })
 }
@@ -516,7 +542,7 @@ test "a receipt that an earlier build saved is still a repeat" {
       '\{1}')
     """
   test_db.run(main, database.Migrations.steps, inserts: [saved], () => {
-    reply = post_raw_lines("r1", [(`"milk"`, "100000"), (`"\u00e9\/\u0009"`, "2")])
+    reply = post_sale(raw_sale("r1", [(`"milk"`, "100000"), (`"\u00e9\/\u0009"`, "2")]))
     expect reply.body == `{"is_repeat":true,"untracked":[1]}`
   })
 }
@@ -524,17 +550,20 @@ test "a receipt that an earlier build saved is still a repeat" {
 // ## Checks, waste and returns
 
 // What a check says of one date: the units that are left, and any that were wasted.
-fn counted(day: Int, units: Int, wasted: Int? = none) -> Text {
-  count = json.object().put("date", march(day)).put("units", units)
-  if wasted is some(taken_off) { count.put("wasted", taken_off).finish() } else { count.finish() }
+fn counted(day: Int, units: Int, wasted: Int? = none) -> json.Writer {
+  if wasted is some(taken_off) {
+    goods(day, units).put("wasted", taken_off)
+  } else {
+    goods(day, units)
+  }
 }
 
-fn check_of(counts: [Text], is_full: Bool = false) -> Text {
-  json.object().raw_list("counts", counts).put("is_full", is_full).finish()
+fn check_of(counts: [json.Writer], is_full: Bool = false) -> json.Writer {
+  json.object().raw_list("counts", counts.map(count => count.finish())).put("is_full", is_full)
 }
 
-fn post_check(sku: Str, counts: [Text], is_full: Bool = false) -> Reply {
-  admin().post("/products/{sku}/checks", check_of(counts, is_full))
+fn post_check(sku: Str, counts: [json.Writer], is_full: Bool = false) -> Reply {
+  post_record(sku, :checks, check_of(counts, is_full))
 }
 
 fn needs_full_count(sku: Str) -> Bool {
@@ -546,7 +575,7 @@ test "waste and a check tighten the limits of the other dates" {
     ann = add_account("ann", :stocker).client
     for day in [3, 5] { deliver("milk", day, 10) }
     sell("r1", "milk", 8)
-    expect limits_in(ann.post("/products/milk/waste", goods(3, 4)), "batches") == "3:0-6 5:2-8"
+    expect limits_in(post_milk(:waste, goods(3, 4), by: ann), "batches") == "3:0-6 5:2-8"
     pulled = `{"counts":[{"date":"2027-03-03","units":0,"wasted":5}]}`  // It needn't say `is_full`.
     expect limits_in(ann.post("/products/milk/checks", pulled), "batches") == "5:3-3"
     expect batches_of("milk") == "5:3-3 3:0-0" and not needs_full_count("milk")
@@ -561,7 +590,7 @@ test "a batch that's confirmed gone comes back only by a return" {
     expect refused.status() == 409 and refused.text_at("code") == "confirmed_gone"
     expect refused.text_at("field") == "2027-03-03" and batches_of("milk") == "3:0-0"
 
-    expect admin().post("/products/milk/returns", goods(3, 2)).status() == 201
+    expect post_milk(:returns, goods(3, 2)).status() == 201
     expect batches_of("milk") == "3:2-2"
     expect post_check("milk", [counted(3, 2)]).status() == 201
   })
@@ -572,7 +601,7 @@ test "a delivery with the date of a batch that's gone is a new batch, which take
     deliver("milk", 3, 10)
     _ = post_check("milk", [counted(3, 0)])
     deliver("milk", 3, 6)
-    _ = admin().post("/products/milk/returns", goods(3, 1))
+    _ = post_milk(:returns, goods(3, 1))
     expect batches_of("milk") == "3:7-7 3:0-0"
   })
 }
@@ -612,7 +641,7 @@ test "the database itself refuses a shelf that holds a batch that's gone" {
       """
     _ = post_check("milk", [counted(3, 10), counted(5, 0)], is_full: each(false, true))
     expect not is_allowed(restore) and stock_of("milk") == "3:10-10"
-    _ = admin().post("/products/milk/returns", goods(5, 1))
+    _ = post_milk(:returns, goods(5, 1))
     expect is_allowed(restore) and stock_of("milk") == "3:10-10 5:10-10"
   })
 }
@@ -637,7 +666,7 @@ test "the database itself keeps a batch that's on the shelf, and one whose retur
     deliver("milk", 3, 10)
     expect not is_allowed("delete from {access.batches()}")
     _ = post_check("milk", [counted(3, 0)])
-    expect cancel(book("returns", goods(3, 1))).status() == 200
+    expect cancel(book(:returns, goods(3, 1))).status() == 200
     expect not is_allowed("update {access.batches()} set confirmed_gone_at = null")
   })
 }
@@ -654,7 +683,7 @@ test "a batch that only seemed sold out can still be found" {
 test "a full check finds new dates, and confirms that the rest are gone" {
   with_milk(() => {
     deliver("milk", 3, 10)
-    _ = admin().post("/products/milk/waste", goods(4, 1))
+    _ = post_milk(:waste, goods(4, 1))
     expect needs_full_count("milk")
     _ = post_check("milk", [counted(5, 7)], is_full: true)
     expect batches_of("milk") == "5:7-7 3:0-0" and not needs_full_count("milk")
@@ -673,13 +702,8 @@ test "a check counts some date, and none twice" {
 
 // ## Late sales
 
-fn post_lines_at(receipt: Str, sold_at: Moment, lines: [(Str, Int)]) -> Reply {
-  body = sale(receipt, lines).trim_suffix("}")
-  admin().post("/sales", "{body},\"sold_at\":\"{sold_at}\"}")
-}
-
 fn post_sale_at(receipt: Str, sold_at: Moment, units: Int) -> Reply {
-  post_lines_at(receipt, sold_at, [("milk", units)])
+  post_sale(sale(receipt, [("milk", units)]), sold_at)
 }
 
 // A moment that's after all that has been recorded, and before what comes next.
@@ -729,7 +753,7 @@ test "late sales that race with a check, a delivery and each other all land wher
         0 => post_sale_at("r1", before_check, 8)
         1 => post_check("milk", [counted(3, 0, wasted: 4)])
         2 => post_sale_at("r2", before_check, 3)
-        3 => admin().post("/products/milk/deliveries", goods(7, 6))
+        3 => post_milk(:deliveries, goods(7, 6))
         else => post_sale_at("r1", before_check, 8)
       }
 
@@ -749,7 +773,7 @@ test "a return that races with a check leaves the batch and the shelf in agreeme
       reply = if i == first {
         post_check("milk", [counted(2, 0)])
       } else {
-        admin().post("/products/milk/returns", goods(2, 1))
+        post_milk(:returns, goods(2, 1))
       }
 
       expect reply.status() == 201
@@ -780,10 +804,10 @@ test "a late receipt passes over a product with an odd line, and its time is par
     sold_at = quiet_moment()
     deliver("milk", next_week, 10)
 
-    lines: List<(Str, Str)> = [(`"milk"`, "4"), (`"cream"`, "2"), (`"cream"`, "0.5")]
-    reply = post_raw_lines("r1", lines, sold_at)
+    body = raw_sale("r1", [(`"milk"`, "4"), (`"cream"`, "2"), (`"cream"`, "0.5")])
+    reply = post_sale(body, sold_at)
     expect reply.status() == 200 and reply.json_at("untracked") == "[1,2]"
-    expect is_refused(post_raw_lines("r1", lines, quiet_moment()), "receipt_reused")
+    expect is_refused(post_sale(body, quiet_moment()), "receipt_reused")
     expect stock_of("milk") == "1:6-6 8:10-10" and stock_of("cream") == "1:10-10"
   })
 }
@@ -854,7 +878,7 @@ test "a check's dates are judged together, in either order" {
   with_old_and_fresh_milk(10, () => {
     expect stock_of("milk") == "1:0-10 8:0-10"
     (fresh, is_full, is_short) = each((5, false, true), (6, false, false), (5, true, false))
-    var counts: List<Text> = [counted(today, 4), counted(next_week, fresh)]
+    var counts: List<json.Writer> = [counted(today, 4), counted(next_week, fresh)]
     if each(false, true) { counts.reverse() }
     expect post_check("milk", counts, is_full).status() == 201
     expect needs_full_count("milk") == is_short and is_listed_for_a_full_count() == is_short
@@ -886,7 +910,7 @@ test "a product's lines are passed over once more than 1,000 records have follow
     for _ in 0..checks { expect post_check("milk", [counted(20, 0)]).status() == 201 }
 
     for is_repeat in [false, true] {
-      reply = post_lines_at("r1", sold_at, [("milk", 1), ("eggs", 1)])
+      reply = post_sale(sale("r1", [("milk", 1), ("eggs", 1)]), sold_at)
       expect reply.status() == 200
       expect reply.body == "\{\"is_repeat\":{is_repeat},\"untracked\":{untracked}}"
       expect stock_of("milk") == milk and stock_of("eggs") == "8:4-4"
@@ -906,21 +930,6 @@ fn add_empty_checks(sku: Str, checks: Int) {
     """)
 }
 
-// Each is one record, however many dates it has.
-type Record = delivery | giving_back | waste | check | full_check
-
-fn send_record(sku: Str, record: Record) {
-  counts = [counted(3, 1, wasted: 1), counted(4, 2, wasted: 1)]
-  reply = match record {
-    :delivery => admin().post("/products/{sku}/deliveries", goods(3, 2))
-    :giving_back => admin().post("/products/{sku}/returns", goods(3, 2))
-    :waste => admin().post("/products/{sku}/waste", goods(3, 1))
-    :check | :full_check => post_check(sku, counts, is_full: record == :full_check)
-  }
-
-  expect reply.status() == 201
-}
-
 table Backlog | records: Int {
   short       | 1
   just_under  | 999
@@ -930,7 +939,7 @@ table Backlog | records: Int {
 }
 
 test "a late receipt takes off just the products with at most 1,000 later records, of any kind" (
-  backlogs: [(Backlog, Record); 3],
+  backlogs: [(Backlog, Kind, Bool); 3],
   basket: Basket,
 ) {
   set_time_limit(5m)
@@ -943,9 +952,11 @@ test "a late receipt takes off just the products with at most 1,000 later record
 
     sold_at = quiet_moment()
     for sku in Sku.all {
-      (backlog, last) = backlogs[Int(sku)]
+      (backlog, last_kind, is_full) = backlogs[Int(sku)]
       add_empty_checks(sku.name, backlog.records - 1)
-      send_record(sku.name, last)
+
+      // A check is one record, however many dates it has.
+      expect post_record(sku.name, last_kind, sample_of(last_kind, is_full)).status() == 201
       sell("later {sku}", sku.name, 1)
     }
 
@@ -956,7 +967,7 @@ test "a late receipt takes off just the products with at most 1,000 later record
     }
 
     stock_before = too_late.map(sku => stock_of(sku.name))
-    reply = post_lines_at("late", sold_at, basket.map(sku => (sku.name, 1)))
+    reply = post_sale(sale("late", basket.map(sku => (sku.name, 1))), sold_at)
     expect reply.status() == 200 and reply.json_at("untracked") == json.encode(untracked)
     expect too_late.map(sku => stock_of(sku.name)) == stock_before
 
@@ -975,7 +986,7 @@ fn history_of(sku: Str) -> Reply { admin().get("/products/{sku}/history") }
 test "a record's reply has its id in the history, and so does a repeat's" {
   with_milk(() => {
     client = admin().with_header("idempotency-key", "k")
-    ids = [1, 2].map(_ => client.post("/products/milk/deliveries", goods(3, 5)).int_at("record_id"))
+    ids = [1, 2].map(_ => book(:deliveries, goods(3, 5), by: client))
     history = history_of("milk")
     expect history.int_at("items.size") == 2 and ids.all(id => id == history.int_at("items.0.id"))
     expect history.text_at("items.0.received_at") == history.text_at("items.0.at")
@@ -984,17 +995,13 @@ test "a record's reply has its id in the history, and so does a repeat's" {
 
 // ## Late records
 
-fn as_of(body: Str, at: Moment?) -> Text {
-  if at is some(moment) { "{body.trim_suffix("}")},\"happened_at\":\"{moment}\"}" } else { body }
-}
-
-fn post_milk(path: Str, body: Str, at: Moment? = none) -> Reply {
-  admin().post("/products/milk/{path}", as_of(body, at))
+fn post_milk(kind: Kind, body: json.Writer, at: Moment? = none, by: TestClient = admin()) -> Reply {
+  post_record("milk", kind, body, at, by)
 }
 
 // Returns the record's id.
-fn book(path: Str, body: Str, at: Moment? = none) -> Int {
-  reply = post_milk(path, body, at)
+fn book(kind: Kind, body: json.Writer, at: Moment? = none, by: TestClient = admin()) -> Int {
+  reply = post_milk(kind, body, at, by)
   expect reply.status() == 201
   reply.int_at("record_id")
 }
@@ -1021,7 +1028,7 @@ test "a delivery that's booked late puts the older goods back on the list" {
     at = quiet_moment()
     sell("r1", "milk", 10)
     expect dairy_list() == ""
-    reply = post_milk("deliveries", goods(next_week, 20), at)
+    reply = post_milk(:deliveries, goods(next_week, 20), at)
     expect reply.status() == 201 and limits_in(reply, "batches") == "1:0-10 8:10-20"
     expect dairy_list() == "milk 1:0-10"
   })
@@ -1035,7 +1042,7 @@ test "a late record takes over the later sales, and any at its very time" {
     sell("r2", "milk", 4)
     is_sale_first = each(false, true)
     if is_sale_first { _ = post_sale_at("r3", at, 1) }
-    _ = book("deliveries", goods(next_week, 10), at)
+    _ = book(:deliveries, goods(next_week, 10), at)
     if not is_sale_first {
       expect stock_of("milk") == "1:3-7 8:6-10"
       _ = post_sale_at("r3", at, 1)
@@ -1051,7 +1058,7 @@ test "a late full check says nothing of goods that came after it" {
     at = quiet_moment()
     sell("r1", "milk", 2)
     deliver("milk", next_week, 5)
-    _ = book("checks", check_of([counted(today, 9)], is_full: true), at)
+    _ = book(:checks, check_of([counted(today, 9)], is_full: true), at)
     expect batches_of("milk") == "8:5-5 1:7-7" and not needs_full_count("milk")
     expect admin().get("/products/milk/batches").json_at("items.0.confirmed_gone_at") == "null"
     expect last_checked_at() == json.encode(at)
@@ -1061,15 +1068,15 @@ test "a late full check says nothing of goods that came after it" {
 
 test "a record can't be in the future, or from before its product was added" {
   with_milk(() => {
-    path = each("deliveries", "returns", "waste", "checks")
-    body = if path == "checks" { check_of([counted(3, 1)]) } else { goods(3, 1) }
-    expect post_milk(path, body, Clock.now() + 6m).text_at("field") == "happened_at"
-    expect post_milk(path, body, Clock.now() + 6m).status() == 400
+    kind = each(Kind.all)
+    body = sample_of(kind)
+    expect post_milk(kind, body, Clock.now() + 6m).text_at("field") == "happened_at"
+    expect post_milk(kind, body, Clock.now() + 6m).status() == 400
     for at in [Clock.now() - 1h, time.parse("0000-01-01T00:00:00Z") else panic("it's a time")] {
-      expect is_refused(post_milk(path, body, at), "too_late")
+      expect is_refused(post_milk(kind, body, at), "too_late")
     }
 
-    _ = book(path, body, Clock.now() + 4m)
+    _ = book(kind, body, Clock.now() + 4m)
     history = history_of("milk")
     expect history.int_at("items.size") == 2
     expect history.text_at("items.0.at") == history.text_at("items.0.received_at")
@@ -1083,7 +1090,7 @@ test "a late check can't confirm a batch gone that was counted since" {
     _ = post_check("milk", [counted(today, 10)])
     history = history_of("milk").body
     body = each(check_of([counted(today, 0)]), check_of([counted(next_week, 1)], is_full: true))
-    expect is_refused(post_milk("checks", body, at), "confirmed_gone")
+    expect is_refused(post_milk(:checks, body, at), "confirmed_gone")
     expect history_of("milk").body == history and batches_of("milk") == "1:10-10"
   })
 }
@@ -1093,17 +1100,17 @@ test "a late check splits a batch, and a return at the same time joins it again"
     deliver("milk", today, 10)
     at = quiet_moment()
     deliver("milk", today, 6)
-    _ = book("checks", check_of([counted(today, 0, wasted: 10)]), at)
+    _ = book(:checks, check_of([counted(today, 0, wasted: 10)]), at)
     expect batches_of("milk") == "1:6-6 1:0-0"
-    _ = book("returns", goods(today, 1), at)
+    _ = book(:returns, goods(today, 1), at)
     expect batches_of("milk") == "1:7-7"
   })
 }
 
 // ## Cancelling
 
-fn cancel(id: Int, client: TestClient = admin()) -> Reply {
-  client.post("/products/milk/history/{id}/cancel", "")
+fn cancel(id: Int, by: TestClient = admin()) -> Reply {
+  by.post("/products/milk/history/{id}/cancel", "")
 }
 
 // Shows each of milk's batches as its day, what was delivered and returned, and whether it's gone.
@@ -1122,13 +1129,11 @@ fn tallies() -> Text {
 test "only a manager or its author cancels a record, and the history keeps it" {
   with_milk(() => {
     rae = add_account("rae", :receiver)
-    ids = [1, 2].map(
-      _ => rae.client.post("/products/milk/deliveries", goods(today, 10)).int_at("record_id")
-    )
+    ids = [1, 2].map(_ => book(:deliveries, goods(today, 10), by: rae.client))
     at = quiet_moment()
     _ = post_check("milk", [counted(today, 20)])
     history = history_of("milk").body
-    expect is_refused(post_milk("checks", check_of([counted(today, 0)]), at), "confirmed_gone")
+    expect is_refused(post_milk(:checks, check_of([counted(today, 0)]), at), "confirmed_gone")
     for role in [Role.stocker, Role.receiver, Role.till] {
       expect cancel(ids[1], add_account(role.name, role).client).status() == 403
     }
@@ -1161,7 +1166,7 @@ test "only one of the product's own records can be cancelled" {
 test "a cancellation that's retried under its key is answered again, and keeps the later sales" {
   with_milk(() => {
     deliver("milk", today, 10)
-    id = book("deliveries", goods(next_week, 10))
+    id = book(:deliveries, goods(next_week, 10))
     sell("r1", "milk", 4)
     client = admin().with_header("idempotency-key", "k")
     _ = simulate(only: [:lost_reply], () => cancel(id, client))
@@ -1172,12 +1177,9 @@ test "a cancellation that's retried under its key is answered again, and keeps t
 
 test "a batch stays gone without its deliveries, and so does the check that confirmed it" {
   with_milk(() => {
-    rounds = [1, 2].map(
-      _ => (book("deliveries", goods(today, 10)), book("checks", check_of([counted(today, 0)])))
-    )
-
-    // It confirmed nothing.
-    expect cancel(book("checks", check_of([counted(today, 0)]))).status() == 200
+    none_left = check_of([counted(today, 0)])
+    rounds = [1, 2].map(_ => (book(:deliveries, goods(today, 10)), book(:checks, none_left)))
+    expect cancel(book(:checks, none_left)).status() == 200  // It confirmed nothing.
     for (delivery, _) in each(rounds[..], rounds.reversed()) {
       expect cancel(delivery).status() == 200
     }
@@ -1192,8 +1194,8 @@ test "goods that were counted after a batch was gone keep the record that brough
   with_milk(() => {
     deliver("milk", today, 10)
     _ = post_check("milk", [counted(today, 0)])
-    id = book(each("deliveries", "returns"), goods(today, 2))
-    check = book("checks", check_of([counted(today, 2)]))
+    id = book(each(Kind.deliveries, Kind.returns), goods(today, 2))
+    check = book(:checks, check_of([counted(today, 2)]))
     expect is_refused(cancel(id), "confirmed_gone") and stock_of("milk") == "1:2-2"
     expect cancel(check).status() == 200 and cancel(id).status() == 200
     expect tallies() == "1:10+0 gone" and stock_of("milk") == ""
@@ -1204,8 +1206,8 @@ test "a check can be cancelled once an earlier one has confirmed its batch gone 
   with_milk(() => {
     deliver("milk", today, 10)
     at = quiet_moment()
-    later = book("checks", check_of([counted(today, 0)]))
-    earlier = book("checks", check_of([counted(today, 0)]), at)
+    later = book(:checks, check_of([counted(today, 0)]))
+    earlier = book(:checks, check_of([counted(today, 0)]), at)
     expect is_refused(cancel(earlier), "confirmed_gone") and cancel(later).status() == 200
     expect tallies() == "1:10+0 gone"
     expect admin().get("/products/milk/batches").json_at("items.0.confirmed_gone_at")
@@ -1215,15 +1217,15 @@ test "a check can be cancelled once an earlier one has confirmed its batch gone 
 
 test "a change is too late once more than 1,000 standing records follow it" {
   with_milk(() => {
-    delivery = book("deliveries", goods(next_week, 50))
+    delivery = book(:deliveries, goods(next_week, 50))
     at = quiet_moment()
     add_empty_checks("milk", 999)
-    last = book("checks", check_of([counted(20, 0)]))
-    expect limits_in(post_milk("waste", goods(next_week, 1), at), "batches") == "8:49-49"
+    last = book(:checks, check_of([counted(20, 0)]))
+    expect limits_in(post_milk(:waste, goods(next_week, 1), at), "batches") == "8:49-49"
     expect is_refused(cancel(delivery), "too_late")
 
-    one_more = book("checks", check_of([counted(20, 0)]))
-    expect is_refused(post_milk("waste", goods(next_week, 1), at), "too_late")
+    one_more = book(:checks, check_of([counted(20, 0)]))
+    expect is_refused(post_milk(:waste, goods(next_week, 1), at), "too_late")
     expect post_sale_at("r1", at, 1).json_at("untracked") == "[0]"
     expect cancel(one_more).status() == 200
     expect post_sale_at("r2", at, 1).json_at("untracked") == "[]"
@@ -1235,13 +1237,13 @@ test "a change is too late once more than 1,000 standing records follow it" {
 
 // ## Correcting
 
-fn correct(id: Int, body: Str, at: Moment? = none) -> Reply {
-  post_milk("history/{id}/correct", body, at)
+fn correct(id: Int, body: json.Writer, at: Moment? = none, by: TestClient = admin()) -> Reply {
+  by.post("/products/milk/history/{id}/correct", timed(body, "happened_at", at))
 }
 
 test "a delivery's date is corrected, and the history has both" {
   with_milk(() => {
-    wrong = book("deliveries", goods(31, 10))
+    wrong = book(:deliveries, goods(31, 10))
     sell("r1", "milk", 4)
     reply = correct(wrong, goods(today, 10))
     expect reply.status() == 201 and limits_in(reply, "batches") == "1:6-6"
@@ -1264,10 +1266,10 @@ test "a delivery's date is corrected, and the history has both" {
 test "a manager corrects the delivery of a receiver who has left, and the history names them both" {
   with_milk(() => {
     (rae, mia) = (add_account("rae", :receiver), add_account("mia", :manager))
-    wrong = rae.client.post("/products/milk/deliveries", goods(next_week, 10)).int_at("record_id")
+    wrong = book(:deliveries, goods(next_week, 10), by: rae.client)
     sell("r1", "milk", 3)
     expect admin().delete("/accounts/{rae.id}").status() == 204
-    reply = mia.client.post("/products/milk/history/{wrong}/correct", goods(today, 10))
+    reply = correct(wrong, goods(today, 10), by: mia.client)
     expect reply.status() == 201 and stock_of("milk") == "1:7-7"
 
     history = history_of("milk")
@@ -1285,7 +1287,7 @@ test "a manager corrects the delivery of a receiver who has left, and the histor
 
 test "a mistyped count is corrected, and the correction is cancelled" {
   with_old_and_fresh_milk(10, () => {
-    wrong = book("checks", check_of([counted(next_week, 10)]))
+    wrong = book(:checks, check_of([counted(next_week, 10)]))
     expect dairy_list() == ""
     right = correct(wrong, check_of([counted(next_week, 1)])).int_at("record_id")
     expect dairy_list() == "milk 1:9-9" and not needs_full_count("milk")
@@ -1295,8 +1297,8 @@ test "a mistyped count is corrected, and the correction is cancelled" {
 
 test "a check that confirmed a batch gone is only corrected in place, to one that still does" {
   with_milk(() => {
-    delivery = book("deliveries", goods(today, 10))
-    check = book("checks", check_of([counted(today, 0, wasted: 1)]))
+    delivery = book(:deliveries, goods(today, 10))
+    check = book(:checks, check_of([counted(today, 0, wasted: 1)]))
     expect needs_full_count("milk") and is_refused(cancel(check), "confirmed_gone")
     for body in [check_of([counted(today, 3)]), check_of([counted(next_week, 0)])] {
       expect is_refused(correct(check, body), "confirmed_gone")
@@ -1319,8 +1321,8 @@ test "a check that confirmed a batch gone is only corrected in place, to one tha
 
 test "a delivery that's moved to after its batch was gone begins another" {
   with_milk(() => {
-    delivery = book("deliveries", goods(today, 10))
-    _ = book("checks", check_of([counted(today, 0)]))
+    delivery = book(:deliveries, goods(today, 10))
+    _ = book(:checks, check_of([counted(today, 0)]))
     at = quiet_moment()
     sell("r1", "milk", 3)
     expect correct(delivery, goods(today, 10), at).status() == 201
@@ -1332,8 +1334,8 @@ test "a delivery that's moved to after its batch was gone begins another" {
 test "a correction keeps its place among records of the same time, unless it gives that time" {
   with_milk(() => {
     at = quiet_moment()
-    delivery = book("deliveries", goods(today, 10), at)
-    _ = book("checks", check_of([counted(today, 4)]), at)
+    delivery = book(:deliveries, goods(today, 10), at)
+    _ = book(:checks, check_of([counted(today, 4)]), at)
     in_place = correct(delivery, goods(today, 5)).int_at("record_id")
     expect stock_of("milk") == "1:4-4"
     expect limits_in(correct(in_place, goods(today, 5), at), "batches") == "1:9-9"
@@ -1344,25 +1346,21 @@ test "a check that confirmed a batch gone can repeat its time, unless it would l
   with_milk(() => {
     deliver("milk", today, 10)
     at = quiet_moment()
-    check = correct(
-      book("checks", check_of([counted(today, 0)]), at),
-      check_of([counted(today, 0)]),
-      at,
-    ).int_at("record_id")
-    _ = book("deliveries", goods(today, 5), at)
-    expect is_refused(correct(check, check_of([counted(today, 0)]), at), "confirmed_gone")
-    expect correct(check, check_of([counted(today, 0)])).status() == 201
-      and stock_of("milk") == "1:5-5"
+    none_left = check_of([counted(today, 0)])
+    check = correct(book(:checks, none_left, at), none_left, at).int_at("record_id")
+    _ = book(:deliveries, goods(today, 5), at)
+    expect is_refused(correct(check, none_left, at), "confirmed_gone")
+    expect correct(check, none_left).status() == 201 and stock_of("milk") == "1:5-5"
   })
 }
 
 test "a moved delivery leaves its batch's return to the batch before" {
   with_milk(() => {
     deliver("milk", today, 10)
-    _ = book("checks", check_of([counted(today, 0)]))
-    second = book("deliveries", goods(today, 5))
-    _ = book("returns", goods(today, 1))
-    _ = book("checks", check_of([counted(today, 0)]))
+    _ = book(:checks, check_of([counted(today, 0)]))
+    second = book(:deliveries, goods(today, 5))
+    _ = book(:returns, goods(today, 1))
+    _ = book(:checks, check_of([counted(today, 0)]))
     expect correct(second, goods(today, 5), quiet_moment()).status() == 201
     expect tallies() == "1:5+0, 1:10+1 gone"
   })
@@ -1371,7 +1369,7 @@ test "a moved delivery leaves its batch's return to the batch before" {
 test "the history's pages miss nothing that has the same time" {
   with_milk(() => {
     at = quiet_moment()
-    ids = [1, 2].map(units => book("deliveries", goods(today, units), at))
+    ids = [1, 2].map(units => book(:deliveries, goods(today, units), at))
     correction = correct(ids[0], goods(today, 3)).int_at("record_id")
     var after = ""
     for id in [ids[1], correction, ids[0]] {
@@ -1386,21 +1384,19 @@ test "a correction has its record's kind, and belongs to whoever sent it" {
   with_milk(() => {
     (ann, bo) = (add_account("ann", :stocker).client, add_account("bo", :stocker).client)
     deliver("milk", today, 10)
-    (path, body, other_body, left) = each(
-      ("waste", goods(today, 2), check_of([counted(today, 2)]), "1:8-8"),
-      ("returns", goods(today, 2), check_of([counted(today, 2)]), "1:12-12"),
-      ("checks", check_of([counted(today, 2, wasted: 8)]), goods(today, 2), "1:2-2"),
+    (kind, body, other_body, left) = each(
+      (Kind.waste, goods(today, 2), check_of([counted(today, 2)]), "1:8-8"),
+      (Kind.returns, goods(today, 2), check_of([counted(today, 2)]), "1:12-12"),
+      (Kind.checks, check_of([counted(today, 2, wasted: 8)]), goods(today, 2), "1:2-2"),
     )
-    id = ann.post("/products/milk/{path}", body).int_at("record_id")
-    expect bo.post("/products/milk/history/{id}/correct", body).status() == 403
+    id = book(kind, body, by: ann)
+    expect correct(id, body, by: bo).status() == 403
     expect correct(id, other_body).status() == 400
       and correct(id, body, Clock.now() + 6m).status() == 400
     expect is_refused(correct(id, body, Clock.now() - 1h), "too_late")
 
     keyed = ann.with_header("idempotency-key", "k")
-    ids = [1, 2].map(
-      _ => keyed.post("/products/milk/history/{id}/correct", body).int_at("record_id")
-    )
+    ids = [1, 2].map(_ => correct(id, body, by: keyed).int_at("record_id"))
     expect ids[0] == ids[1] and stock_of("milk") == left
     expect cancel(correct(ids[0], body).int_at("record_id"), ann).status() == 403
   })
@@ -1409,10 +1405,10 @@ test "a correction has its record's kind, and belongs to whoever sent it" {
 test "a record is only moved between places that at most 1,000 others follow" {
   with_milk(() => {
     too_early = quiet_moment()
-    first = book("deliveries", goods(next_week, 50))
+    first = book(:deliveries, goods(next_week, 50))
     just_in_time = quiet_moment()
     add_empty_checks("milk", 1000)
-    last = book("waste", goods(next_week, 1))
+    last = book(:waste, goods(next_week, 1))
     expect is_refused(
       correct(first, goods(next_week, 5), each<Moment?>(none, quiet_moment())),
       "too_late",
@@ -1427,37 +1423,37 @@ test "the quota of arrivals applies to the shelf that a change results in" {
   with_milk(() => {
     deliver("milk", today, 1)
     early = quiet_moment()
-    count = book("checks", check_of([counted(today, 1)]))
+    count = book(:checks, check_of([counted(today, 1)]))
     deliver("milk", today, 1)
-    waste = book("waste", goods(today, 1))
+    waste = book(:waste, goods(today, 1))
     for (first_year, dates) in [(3000, 500), (3500, 499)] {
-      _ = book("checks", check_of_far_dates(first_year, dates))
+      _ = book(:checks, check_of_far_dates(first_year, dates))
     }
 
     history = history_of("milk").body
     expect is_refused(cancel(waste), "too_many_arrivals")
-    expect is_refused(post_milk("deliveries", goods(2, 1), early), "too_many_arrivals")
+    expect is_refused(post_milk(:deliveries, goods(2, 1), early), "too_many_arrivals")
     expect history_of("milk").body == history
 
     // The count makes one arrival of this and the first.
-    _ = book("deliveries", goods(today, 1), early)
+    _ = book(:deliveries, goods(today, 1), early)
     expect is_refused(cancel(count), "too_many_arrivals")
   })
 }
 
 // Finds one unit of each of this many dates, which are a year apart.
-fn check_of_far_dates(first_year: Int, dates: Int) -> Text {
+fn check_of_far_dates(first_year: Int, dates: Int) -> json.Writer {
   check_of(List.filled_by(dates, i => goods_dated("{first_year + i}-01-01", 1)))
 }
 
 test "a shelf with 1,000 arrivals refuses a return and a count, but takes a full check" {
   with_milk(() => {
-    expect post_milk("checks", check_of_far_dates(3000, 501)).status() == 400
-    for first_year in [3000, 3500] { _ = book("checks", check_of_far_dates(first_year, 500)) }
-    expect is_refused(post_milk("returns", goods(today, 1)), "too_many_arrivals")
-    expect is_refused(post_milk("checks", check_of([counted(today, 3)])), "too_many_arrivals")
+    expect post_milk(:checks, check_of_far_dates(3000, 501)).status() == 400
+    for first_year in [3000, 3500] { _ = book(:checks, check_of_far_dates(first_year, 500)) }
+    expect is_refused(post_milk(:returns, goods(today, 1)), "too_many_arrivals")
+    expect is_refused(post_milk(:checks, check_of([counted(today, 3)])), "too_many_arrivals")
 
-    _ = book("checks", check_of([counted(today, 3)], is_full: true))
+    _ = book(:checks, check_of([counted(today, 3)], is_full: true))
     expect stock_of("milk") == "1:3-3" and dairy_list() == "milk 1:3-3"
     expect not needs_full_count("milk")
   })
@@ -1498,7 +1494,7 @@ test "a sale that waits isn't taken off a count that came after it" {
     while_locked(
       "eggs",
       () => {
-        expect admin().post("/sales", sale("r1", [("eggs", 1), ("milk", 1)])).status() == 200
+        expect post_sale(sale("r1", [("eggs", 1), ("milk", 1)])).status() == 200
       },
       () => { expect post_check("milk", [counted(1, 1)]).status() == 201 },
     )
@@ -1519,34 +1515,19 @@ test "a count that waits isn't taken to include a sale that came after it" {
   })
 }
 
-fn record_for_milk(event: Event) {
-  reply = match event {
-    :delivered(sent) => admin().post("/products/milk/deliveries", goods(sent.date.day, sent.units))
-    :returned(sent) => admin().post("/products/milk/returns", goods(sent.date.day, sent.units))
-    :wasted(sent) => admin().post("/products/milk/waste", goods(sent.date.day, sent.units))
-    :counted(found) => post_check("milk", [counted(found.date.day, found.units)])
-    :fully_counted(full) => post_check(
-      "milk",
-      full.found.map(found => counted(found.date.day, found.units)),
-      is_full: true,
-    )
-    :added => panic("milk is already in the catalog")
-  }
+// What a client says of when something happened.
+type ClientClock = unsent | accurate | fast
 
-  expect reply.status() == 201
+fn ClientClock.read(self) -> Moment? {
+  match self {
+    :unsent => none
+    :accurate => Clock.now()
+    :fast => Clock.now() + 4m
+  }
 }
 
-type TillClock = unsent | accurate | fast
-
-fn sell_eggs_and_milk(clock: TillClock) {
-  lines: List<(Str, Int)> = [("eggs", 1), ("milk", 2)]
-  reply = match clock {
-    :unsent => admin().post("/sales", sale("both", lines))
-    :accurate => post_lines_at("both", Clock.now(), lines)
-    :fast => post_lines_at("both", Clock.now() + 4m, lines)
-  }
-
-  expect reply.status() == 200
+fn sell_eggs_and_milk(clock: ClientClock) {
+  expect post_sale(sale("both", [("eggs", 1), ("milk", 2)]), clock.read()).status() == 200
 }
 
 test "a sale and an employee's record count in the order that they came, whichever has to wait" {
@@ -1558,20 +1539,24 @@ test "a sale and an employee's record count in the order that they came, whichev
       model.apply(:delivered(dated(day, 4)))
     }
 
-    event: Event = each(
-      Event.delivered(dated(3, 2)),
-      Event.returned(dated(1, 2)),
-      Event.wasted(dated(1, 3)),
-      Event.counted(dated(2, 3)),
-      Event.fully_counted(FullCount { found: [dated(1, 3), dated(2, 3)] }),
+    (kind, body, event) = each(
+      (Kind.deliveries, goods(4, 2), Event.delivered(dated(3, 2))),
+      (Kind.returns, goods(2, 2), Event.returned(dated(1, 2))),
+      (Kind.waste, goods(2, 3), Event.wasted(dated(1, 3))),
+      (Kind.checks, check_of([counted(3, 3)]), Event.counted(dated(2, 3))),
+      (
+        Kind.checks,
+        check_of([counted(2, 3), counted(3, 3)], is_full: true),
+        Event.fully_counted(FullCount { found: [dated(1, 3), dated(2, 3)] }),
+      ),
     )
-    (clock, locked) = (each(TillClock.all), each("eggs", "milk"))
+    (clock, locked) = (each(ClientClock.all), each("eggs", "milk"))
     is_sale_first = each(false, true)
     if is_sale_first {
-      while_locked(locked, () => sell_eggs_and_milk(clock), () => record_for_milk(event))
+      while_locked(locked, () => sell_eggs_and_milk(clock), () => { _ = book(kind, body) })
       model = model.after_sale(2).after_events([event])
     } else {
-      while_locked(locked, () => record_for_milk(event), () => sell_eggs_and_milk(clock))
+      while_locked(locked, () => { _ = book(kind, body) }, () => sell_eggs_and_milk(clock))
       model = model.after_events([event]).after_sale(2)
     }
 
@@ -1592,7 +1577,7 @@ fn during_a_queue(tills: Int, first: concurrent fn(), second: concurrent fn()) {
     () => {
       _ = tasks.sleep(300ms)
       tasks.each_index(tills, i => {
-        expect clients[i].post("/sales", sale("queued {i}", [("eggs", 1)])).status() == 200
+        expect post_sale(sale("queued {i}", [("eggs", 1)]), by: clients[i]).status() == 200
       })
     },
   )
@@ -1641,7 +1626,7 @@ test "a sale behind a queue of tills counts before a later count, on either copy
       20,
       () => sell("r1", "milk", 1),
       () => {
-        expect stocker.post("/products/milk/checks", check_of([counted(today, 1)])).status() == 201
+        expect post_milk(:checks, check_of([counted(today, 1)]), by: stocker).status() == 201
       },
     )
 
@@ -1655,8 +1640,7 @@ test "a product that's added behind a queue of tills takes records from when it 
     during_a_queue(20, () => { expect post_product(admin(), "ham").status() == 201 }, () => {})
     added_at = moment_in(history_of("ham"), "items.0.at")
     expect added_at < Clock.now() - 1s
-    expect admin().post("/products/ham/deliveries", as_of(goods(today, 1), added_at)).status()
-      == 201
+    expect post_record("ham", :deliveries, goods(today, 1), added_at).status() == 201
   })
 }
 
@@ -1682,31 +1666,16 @@ fn hold_up(holdup: Holdup) {
   })
 }
 
-type RequestKind = sale | delivery | giving_back | waste | check | full_check
-data Request { kind: RequestKind, clock: TillClock, is_on_second_copy: Bool }
+type Errand = sale | record(Kind, is_full: Bool)
+data Request { errand: Errand, clock: ClientClock, is_on_second_copy: Bool }
 type Burst = List<Request> where 1 <= it.size <= 6
 type ClockError = Int where -30 <= it <= 30  // In seconds.
 
 fn Request.send(self, client: TestClient, number: Int) {
-  at: Moment? = match @clock {
-    :unsent => none
-    :accurate => Clock.now()
-    :fast => Clock.now() + 4m
-  }
-
-  (path, body) = match @kind {
-    :sale => ("", sale("r{number}", [("milk", 1)]))
-    :delivery => ("deliveries", goods(today, 2))
-    :giving_back => ("returns", goods(today, 1))
-    :waste => ("waste", goods(today, 1))
-    :check | :full_check => ("checks", check_of([counted(today, 3)], is_full: @kind == :full_check))
-  }
-
-  to_copy = if @is_on_second_copy { client.with_host("copy") } else { client }
-  if @kind == :sale {
-    expect to_copy.post("/sales", as_of(body, at).replace("happened_at", "sold_at")).status() == 200
-  } else {
-    expect to_copy.post("/products/milk/{path}", as_of(body, at)).status() == 201
+  by = if @is_on_second_copy { client.with_host("copy") } else { client }
+  match @errand {
+    :sale => expect post_sale(sale("r{number}", [("milk", 1)]), @clock.read(), by).status() == 200
+    :record(kind, is_full) => _ = book(kind, sample_of(kind, is_full), @clock.read(), by)
   }
 }
 
@@ -1819,7 +1788,7 @@ test "a product that sold more than was delivered is listed until all of it is c
 test "the database itself refuses a summary that would keep a product off its list" {
   with_milk(() => {
     for day in [20, 3] { deliver("milk", day, 10) }
-    _ = admin().post("/products/milk/waste", goods(4, 1))
+    _ = post_milk(:waste, goods(4, 1))
     products = access.products()
     expect not is_allowed("update {products} set first_date = '2027-03-04'")
     expect not is_allowed("update {products} set first_date = null")
@@ -1999,9 +1968,9 @@ test "retiring and restoring leave a product's limits, batches and history alone
 test "a retired product refuses a delivery until it's restored, and its gone batch stays gone" {
   with_retired_milk(() => {
     before = all_about_milk()
-    expect is_refused(post_milk("deliveries", goods(today, 3)), "retired")
+    expect is_refused(post_milk(:deliveries, goods(today, 3)), "retired")
     expect all_about_milk() == before
-    _ = book("checks", check_of([counted(today, 0)]))
+    _ = book(:checks, check_of([counted(today, 0)]))
     expect tallies() == "1:5+0 gone"
 
     _ = restore("milk")
@@ -2013,26 +1982,26 @@ test "a retired product refuses a delivery until it's restored, and its gone bat
 test "a delivery from before its product was retired is refused, unless it had been accepted" {
   with_milk(() => {
     client = admin().with_header("idempotency-key", "k")
-    accepted = client.post("/products/milk/deliveries", goods(today, 5))
+    accepted = post_milk(:deliveries, goods(today, 5), by: client)
     at = quiet_moment()
     _ = retire("milk")
-    expect is_refused(post_milk("deliveries", goods(today, 3), at), "retired")
-    expect client.post("/products/milk/deliveries", goods(today, 5)).body == accepted.body
+    expect is_refused(post_milk(:deliveries, goods(today, 3), at), "retired")
+    expect post_milk(:deliveries, goods(today, 5), by: client).body == accepted.body
     expect tallies() == "1:5+0"
   })
 }
 
 test "a retired product still takes sales, other records, corrections and cancellations" {
   with_milk(() => {
-    ids = [today, next_week].map(day => book("deliveries", goods(day, 5)))
+    ids = [today, next_week].map(day => book(:deliveries, goods(day, 5)))
     _ = retire("milk")
     expect correct(ids[0], goods(today, 9), each(none, Clock.now())).status() == 201
     expect cancel(ids[1]).status() == 200
-    expect admin().post("/sales", sale("r1", [("milk", 2)])).json_at("untracked") == "[]"
-    _ = book("waste", goods(today, 3))
-    _ = book("returns", goods(today, 1))
+    expect post_sale(sale("r1", [("milk", 2)])).json_at("untracked") == "[]"
+    _ = book(:waste, goods(today, 3))
+    _ = book(:returns, goods(today, 1))
     expect stock_of("milk") == "1:5-5"
-    _ = book("checks", check_of([counted(today, 5)]))
+    _ = book(:checks, check_of([counted(today, 5)]))
     expect is_retired(admin().get("/products/milk"))
   })
 }
@@ -2050,7 +2019,7 @@ test "a delivery that waits behind a retirement is refused, and one that's ahead
         "milk",
         () => { _ = retire("milk") },
         () => {
-          expect is_refused(post_milk("deliveries", goods(today, 3)), "retired")
+          expect is_refused(post_milk(:deliveries, goods(today, 3)), "retired")
         },
       )
       expect stock_of("milk") == ""
@@ -2063,7 +2032,7 @@ test "a delivery that waits behind a retirement is refused, and one that's ahead
 test "retirements that race with deliveries agree on a time, and no delivery comes after it" {
   with_milk(() => {
     replies = simulate(only: [], () => tasks.map_index(5, i => {
-      if i % 2 == 1 { retire("milk") } else { post_milk("deliveries", goods(today, 1)) }
+      if i % 2 == 1 { retire("milk") } else { post_milk(:deliveries, goods(today, 1)) }
     }))
 
     accepted = replies.count(reply => reply.status() == 201)
@@ -2125,7 +2094,7 @@ test "a retired product's goods are listed when they're due, until they can't be
 
     _ = post_check("pudding", [counted(3, 0, wasted: 4)])
     expect christmas_list().status() == 404 and own_list(ann.client) == ""
-    _ = admin().post("/products/pudding/returns", goods(3, 1))
+    _ = post_record("pudding", :returns, goods(3, 1))
     expect own_list(ann.client) == "pudding 3:1-1"
   })
 }
@@ -2376,13 +2345,11 @@ fn Store.act(edit self, action: Action) {
     }
     :waste(day, wanted) => {
       units = @take_up_to(day, wanted)
-      if units > 0 {
-        expect admin().post("/products/milk/waste", goods(day, units)).status() == 201
-      }
+      if units > 0 { expect post_milk(:waste, goods(day, units)).status() == 201 }
     }
     :give_back(day) => {
       @units[day] += 1
-      expect admin().post("/products/milk/returns", goods(day, 1)).status() == 201
+      expect post_milk(:returns, goods(day, 1)).status() == 201
     }
     :count(day) => {
       expect post_check("milk", [counted(day, @units[day])]).status() == 201
@@ -2390,7 +2357,7 @@ fn Store.act(edit self, action: Action) {
     }
     :waste_and_count(day, wanted, other) => {
       wasted = @take_up_to(day, wanted)
-      var counts: List<Text> = [counted(day, @units[day], wasted)]
+      var counts: List<json.Writer> = [counted(day, @units[day], wasted)]
       if other != day { counts.insert(0, counted(other, @units[other], 0)) }
       expect post_check("milk", counts).status() == 201
       @since_full_check.push(:check)
@@ -2519,8 +2486,8 @@ fn ModelProduct.set_gone(edit self, day: Day, is_gone: Bool) {
   }
 }
 
-fn ModelProduct.record(edit self, path: Str, day: Day, units: Int, event: Event) {
-  expect admin().post("/products/{@sku}/{path}", goods(day + 1, units)).status() == 201
+fn ModelProduct.record(edit self, kind: Kind, day: Day, units: Int, event: Event) {
+  expect post_record(@sku.name, kind, goods(day + 1, units)).status() == 201
   @happenings.push(:recorded(event))
 }
 
@@ -2612,15 +2579,12 @@ fn ModelStore.take_step(edit self, step: Step) {
     :deliver(sku, day, units) => {
       edit product = @products[Int(sku)]
       if product.is_retired {
-        expect is_refused(
-          admin().post("/products/{sku}/deliveries", goods(day + 1, units)),
-          "retired",
-        )
+        expect is_refused(post_record(sku.name, :deliveries, goods(day + 1, units)), "retired")
         return
       }
 
       product.units[day] += units
-      product.record("deliveries", day, units, :delivered(dated(day, units)))
+      product.record(:deliveries, day, units, :delivered(dated(day, units)))
       if product.is_gone(day) { product.batches.push(ModelBatch { day }) }
       product.set_gone(day, false)
     }
@@ -2640,20 +2604,21 @@ fn ModelStore.take_step(edit self, step: Step) {
     :reconnect_till => while not @unsent.is_empty() {
       receipt = @unsent.swap_remove(0)  // They arrive neither in order nor in reverse.
       lines = receipt.lines.map(((sku, units)) => (sku[..], units))
-      expect post_lines_at("r{receipt.number}", receipt.sold_at, lines).json_at("untracked") == "[]"
+      reply = post_sale(sale("r{receipt.number}", lines), receipt.sold_at)
+      expect reply.json_at("untracked") == "[]"
     }
     :steal(sku, day) => _ = @products[Int(sku)].take_up_to(day, 1)
     :waste(sku, day, wanted) => {
       edit product = @products[Int(sku)]
       units = product.take_up_to(day, wanted)
       if units > 0 {
-        product.record("waste", day, units, :wasted(dated(day, units)))
+        product.record(:waste, day, units, :wasted(dated(day, units)))
       }
     }
     :give_back(sku, day) => {
       edit product = @products[Int(sku)]
       product.units[day] += 1
-      product.record("returns", day, 1, :returned(dated(day, 1)))
+      product.record(:returns, day, 1, :returned(dated(day, 1)))
       product.set_gone(day, false)
     }
     :check(sku, looks, is_full) => @products[Int(sku)].check(looks, is_full)
@@ -2883,7 +2848,6 @@ test "late sales on both sides of checks, waste and a return agree with the mode
 type Slot = Int where 0 <= it <= 3
 type TwoDays = Int where 1 <= it <= 2
 type Pick = Int where 0 <= it <= 7
-type Kind = deliveries | returns | waste | checks
 
 // A check finds `units` if it `finds_some`, and otherwise wastes them.
 data Body { day: TwoDays, units: Few, finds_some: Bool, is_full: Bool }
@@ -2902,7 +2866,7 @@ data Kept {
   emptied: List<Day> = [],    // Those of them that nothing else is left of.
 }
 
-fn Body.json(self, kind: Kind) -> Text {
+fn Body.json(self, kind: Kind) -> json.Writer {
   if kind != :checks { return goods(@day + 1, @units) }
   if @finds_some {
     check_of([counted(@day + 1, @units, wasted: 0)], @is_full)
@@ -3076,7 +3040,7 @@ fn run_edits(edits: [Edit]) {
       now = slots.size + place
       match change {
         :add(kind, body, slot) => {
-          reply = post_milk(kind.name, body.json(kind), slot.map(i => slots[i]))
+          reply = post_milk(kind, body.json(kind), slot.map(i => slots[i]))
           books.take_reply(reply, none, Kept { id: 0, time: slot else now, place, kind, body })
         }
         :sell(units, slot) => {
@@ -3119,8 +3083,8 @@ test "whatever is sent late, corrected or cancelled, it's as if what stands had 
 
 test "changes that race with each other and with sales all land where they belong" {
   with_milk(() => {
-    wrong = book("deliveries", goods(31, 10))
-    waste = book("waste", goods(today, 1))
+    wrong = book(:deliveries, goods(31, 10))
+    waste = book(:waste, goods(today, 1))
     sell("r1", "milk", 3)
     at = quiet_moment()
     first = each(0..6)
@@ -3128,9 +3092,9 @@ test "changes that race with each other and with sales all land where they belon
       reply = match (first + i) % 6 {
         0 | 3 => correct(wrong, goods(today, 10))
         1 => post_sale_at("r2", at, 1)
-        2 => post_milk("deliveries", goods(next_week, 10), at)
+        2 => post_milk(:deliveries, goods(next_week, 10), at)
         4 => cancel(waste)
-        else => admin().post("/sales", sale("r3", [("milk", 4)]))
+        else => post_sale(sale("r3", [("milk", 4)]))
       }
 
       reply.status()
@@ -3153,8 +3117,8 @@ test "the upgrade finds the effects that old records had on their batches" (send
     for (sent, is_milk) in sendings {
       sku = if is_milk { "milk" } else { "eggs" }
       _ = match sent {
-        :deliver(day) => admin().post("/products/{sku}/deliveries", goods(day, 5))
-        :give_back(day) => admin().post("/products/{sku}/returns", goods(day, 2))
+        :deliver(day) => post_record(sku, :deliveries, goods(day, 5))
+        :give_back(day) => post_record(sku, :returns, goods(day, 2))
         :count(day, is_there, is_full) =>
           post_check(sku, [counted(day, if is_there { 1 } else { 0 }, wasted: 1)], is_full)
         :count_two(day, is_full) =>
@@ -3199,14 +3163,14 @@ test "records from before the upgrade are cancelled or corrected in place, but n
     expect history.text_at("items.1.at") < history.text_at("items.1.received_at")
 
     before_upgrade = Clock.now() - 10m
-    expect is_refused(post_milk("waste", goods(next_week, 1), before_upgrade), "too_late")
+    expect is_refused(post_milk(:waste, goods(next_week, 1), before_upgrade), "too_late")
     expect is_refused(correct(3, goods(next_week, 5), before_upgrade), "too_late")
     expect is_refused(cancel(4), "confirmed_gone")
     expect post_sale_at("r1", before_upgrade, 1).json_at("untracked") == "[]"
 
     at = quiet_moment()
     sell("r2", "milk", 2)
-    _ = book("deliveries", goods(3, 2), at)
+    _ = book(:deliveries, goods(3, 2), at)
     expect cancel(2).status() == 200 and correct(3, goods(next_week, 6)).status() == 201
     expect cancel(5).status() == 200 and last_checked_at() == history.json_at("items.1.at")
     expect tallies() == "8:6+0, 3:2+0, 1:0+0 gone" and stock_of("milk") == "3:0-2 8:1-3"
@@ -3219,12 +3183,11 @@ test "records from before the upgrade are cancelled or corrected in place, but n
 test "dates at the ends of the calendar are kept or refused, and never break a list" {
   with_milk(() => {
     for (date, status) in [("0000-01-01", 400), ("0001-01-01", 201), ("9999-12-31", 201)] {
-      body = goods_dated(date, 1)
-      for path in ["deliveries", "returns", "waste"] {
-        expect admin().post("/products/milk/{path}", body).status() == status
+      one = goods_dated(date, 1)
+      for kind in Kind.all {
+        expect post_milk(kind, if kind == :checks { check_of([one]) } else { one }).status()
+          == status
       }
-
-      expect admin().post("/products/milk/checks", check_of([body])).status() == status
     }
 
     expect dairy_list() == "milk 0001-01-01:1-1"
@@ -3239,8 +3202,7 @@ test "a sale from the start of the calendar is passed over, and one from its end
       ("0001-01-01T00:00:00+14:00", 200),
       ("9999-12-31T23:59:59Z", 400),
     ] {
-      body = sale(sold_at, [("milk", 1)]).trim_suffix("}")
-      expect admin().post("/sales", "{body},\"sold_at\":\"{sold_at}\"}").status() == status
+      expect post_sale(sale(sold_at, [("milk", 1)]).put("sold_at", sold_at)).status() == status
     }
 
     expect stock_of("milk") == "3:10-10"
@@ -3254,11 +3216,15 @@ fn set_up_store(name: Str) -> Customer {
   for day in [1, 3] { deliver(name, day, 2) }
   sell(name, name, 1)
   _ = post_check(name, [counted(1, 0)])
-  for path in ["returns", "waste"] { _ = ann.client.post("/products/{name}/{path}", goods(1, 1)) }
-  id = ann.client.post("/products/{name}/checks", check_of([counted(3, 1)])).int_at("record_id")
-  corrected = ann.client.post("/products/{name}/history/{id}/correct", check_of([counted(3, 2)]))
+  for kind in [Kind.returns, Kind.waste] {
+    _ = post_record(name, kind, goods(1, 1), by: ann.client)
+  }
+
+  (one, two) = (check_of([counted(3, 1)]), check_of([counted(3, 2)]))
+  id = post_record(name, :checks, one, by: ann.client).int_at("record_id")
+  corrected = ann.client.post("/products/{name}/history/{id}/correct", two.finish())
   _ = ann.client.post("/products/{name}/history/{corrected.int_at("record_id")}/cancel", "")
-  _ = ann.client.post("/products/{name}/checks", check_of([counted(3, 1)]))
+  _ = post_record(name, :checks, one, by: ann.client)
   _ = retire(name)
   _ = restore(name)
   Customer { people: [admin(), ann.client] }
