@@ -1461,18 +1461,24 @@ test "a shelf with 1,000 arrivals refuses a return and a count, but takes a full
 
 // ## Requests that wait
 
-// Holds a product's lock for two seconds, as a long receipt might, and meanwhile sends two
-// requests, half a second apart.
+// Holds a product's lock for two seconds, as a long receipt might. If `stops_sign_in`, the accounts
+// can't be read meanwhile either.
+fn hold_lock(sku: Str, stops_sign_in: Bool = false) {
+  with db.Pool = db.new_pool(), db.Db = test_db.of_scene() {
+    db.transaction_no_retry(tx => {
+      if stops_sign_in { tx.execute("lock table account") }
+      _ = tx.one<Int>("select id from {access.products()} where sku = {sku} for update")
+      _ = tasks.sleep(2s)
+    })
+  }
+}
+
+// Sends two requests, half a second apart, while a product's lock is held.
 fn while_locked(sku: Text, first: concurrent fn(), second: concurrent fn()) {
-  _ = tasks.map_index(3, i => {
+  tasks.each_index(3, i => {
     _ = tasks.sleep(500ms * i)
     match i {
-      0 => with db.Pool = db.new_pool(), db.Db = test_db.of_scene() {
-        db.transaction_no_retry(tx => {
-          _ = tx.one<Int>("select id from {access.products()} where sku = {sku} for update")
-          _ = tasks.sleep(2s)
-        })
-      }
+      0 => hold_lock(sku)
       1 => first()
       else => second()
     }
@@ -1649,21 +1655,15 @@ type Holdup = sign_in | connection | lock
 
 // Holds up milk's requests until two seconds from now.
 fn hold_up(holdup: Holdup) {
-  tasks.each_index(if holdup == :connection { 21 } else { 1 }, i => {
-    if i > 0 {
+  match holdup {
+    :sign_in => hold_lock("eggs", stops_sign_in: true)
+    :lock => hold_lock("milk")
+    :connection => tasks.each_index(21, i => {
+      if i == 0 { return hold_lock("eggs") }
       _ = tasks.sleep(100ms)
-      return sell("queued {i}", "eggs", 1)
-    }
-
-    sku = if holdup == :lock { "milk" } else { "eggs" }
-    with db.Pool = db.new_pool(), db.Db = test_db.of_scene() {
-      db.transaction_no_retry(tx => {
-        if holdup == :sign_in { tx.execute("lock table account") }
-        _ = tx.one<Int>("select id from {access.products()} where sku = {sku} for update")
-        _ = tasks.sleep(2s)
-      })
-    }
-  })
+      sell("queued {i}", "eggs", 1)
+    })
+  }
 }
 
 type Errand = sale | record(Kind, is_full: Bool)
