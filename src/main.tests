@@ -25,6 +25,20 @@ with Keys, KeyChecks =
 
 fn with_server(scene: fn()) { test_db.run(main, database.Migrations.steps, scene) }
 
+// Builds whose databases the tests upgrade, and how many migrations each had run.
+table OldBuild       | migrations: Int {
+  // It could store a token for the admin. The next migration is admin_has_no_stored_token.
+  with_admin_tokens  | 17
+
+  // It couldn't cancel a record or retire a product. The next migration is create_sale.
+  without_sale_times | 19
+}
+
+// Starts the server on a database in which an old build saved these rows.
+fn with_upgrade_from(build: OldBuild, rows: Sql, scene: fn()) {
+  test_db.run(main, database.Migrations.steps[..build.migrations], inserts: [rows], scene)
+}
+
 fn with_token(name: Str, token: Str) -> TestClient {
   as_user(name).with_header("authorization", "Bearer {token}")
 }
@@ -101,7 +115,7 @@ test "the database drops a token that was stored for the admin, and refuses anot
     update account set token_hash = 'one';
     insert into account (name, role, token_hash) values ('mia', 'manager', 'two')
     """
-  test_db.run(main, database.Migrations.steps[..17], inserts: [old_tokens], () => {
+  with_upgrade_from(:with_admin_tokens, old_tokens, () => {
     expect test_db.rows("select name from account where token_hash is not null") == [["mia"]]
     expect not is_allowed("update account set token_hash = 'three' where id = 1")
   })
@@ -2159,7 +2173,7 @@ test "pages of aisles are full, and have a retired product's aisle just if its g
 }
 
 test "a product from before the upgrade isn't retired" {
-  test_db.run(main, database.Migrations.steps[..19], inserts: [old_history], () => {
+  with_upgrade_from(:without_sale_times, old_history, () => {
     expect catalog() == "milk" and not is_retired(admin().get("/products/milk"))
     expect is_retired(retire("milk"))
   })
@@ -3157,7 +3171,7 @@ const old_history: Sql = """
   """
 
 test "records from before the upgrade are cancelled or corrected in place, but none is put among them" {
-  test_db.run(main, database.Migrations.steps[..19], inserts: [old_history], () => {
+  with_upgrade_from(:without_sale_times, old_history, () => {
     history = history_of("milk")
     expect List.filled_by(5, i => history.int_at("items.{i}.id")) == [5, 4, 3, 2, 1]
     expect history.text_at("items.1.at") < history.text_at("items.1.received_at")
