@@ -1554,20 +1554,20 @@ test "a sale and an employee's record count in the order that they came, whichev
   set_time_limit(5m)
   with_eggs_and_milk(() => {
     var model = Shelf()
-    for day in [1, 2] {
-      deliver("milk", day + 1, 4)
+    for day in [2, 3] {
+      deliver("milk", day, 4)
       model.apply(:delivered(dated(day, 4)))
     }
 
     (kind, body, event) = each(
-      (Kind.deliveries, goods(4, 2), Event.delivered(dated(3, 2))),
-      (Kind.returns, goods(2, 2), Event.returned(dated(1, 2))),
-      (Kind.waste, goods(2, 3), Event.wasted(dated(1, 3))),
-      (Kind.checks, check_of([counted(3, 3)]), Event.counted(dated(2, 3))),
+      (Kind.deliveries, goods(4, 2), Event.delivered(dated(4, 2))),
+      (Kind.returns, goods(2, 2), Event.returned(dated(2, 2))),
+      (Kind.waste, goods(2, 3), Event.wasted(dated(2, 3))),
+      (Kind.checks, check_of([counted(3, 3)]), Event.counted(dated(3, 3))),
       (
         Kind.checks,
         check_of([counted(2, 3), counted(3, 3)], is_full: true),
-        Event.fully_counted(FullCount { found: [dated(1, 3), dated(2, 3)] }),
+        Event.fully_counted(FullCount { found: [dated(2, 3), dated(3, 3)] }),
       ),
     )
     (clock, locked) = (each(ClientClock.all), each("eggs", "milk"))
@@ -2288,7 +2288,7 @@ test "each route lets in just the roles whose job it is" {
 // ## A real shelf
 // The test knows what's really on the shelf, and tells the server only what a store would.
 
-type Day = Int where 1 <= it <= 3
+type Day = Int where 1 <= it <= 3  // Of March.
 type Few = Int where 1 <= it <= 4
 
 type Action =
@@ -2430,24 +2430,28 @@ test "the limits hold what's really there, and what's due is listed" (actions: A
 // Several products, aisles, stockers and days. The model gives a Shelf each thing in the order that
 // it really happened, and works out the batches and the lists from that, with no SQL or history.
 
+// A day of March. These come after today, so none is due at first without notice.
+type LaterDay = Int where 2 <= it <= 4
+
 type Sku = eggs | ham | milk
 type AisleName = dairy | deli
 type Stocker = ann | bo
 type Notice = Int where 0 <= it <= 2
 
-// What a check does about one date. A full check counts those that it would skip, if any are there.
+// What a check does about each date in turn. A full check counts one that it would skip, if it's
+// there.
 type Look = skip | count | waste_one | waste_all
 
 type Step =
-  | deliver(Sku, Day, Few)
-  | deliver_unrecorded(Sku, Day)
-  | buy(Sku, Day, Few)
-  | buy_at_offline_till(Sku, Day, Few)
-  | buy_each_at_offline_till(Day)
+  | deliver(Sku, LaterDay, Few)
+  | deliver_unrecorded(Sku, LaterDay)
+  | buy(Sku, LaterDay, Few)
+  | buy_at_offline_till(Sku, LaterDay, Few)
+  | buy_each_at_offline_till(LaterDay)
   | reconnect_till
-  | steal(Sku, Day)
-  | waste(Sku, Day, Few)
-  | give_back(Sku, Day)
+  | steal(Sku, LaterDay)
+  | waste(Sku, LaterDay, Few)
+  | give_back(Sku, LaterDay)
   | check(Sku, [Look; 3], Bool)
   | next_day
   | change(Sku, AisleName, Notice)
@@ -2460,11 +2464,10 @@ type Steps = List<Step> where it.size <= 16
 // A sale has the number of its receipt.
 type Happening = recorded(Event) | sold(Int, shelf.Count)
 
-// The model's dates are the 2nd to the 4th of March, so none is due at first without notice.
-fn march_date(day: Day) -> time.Date { time.Date { year: 2027, month: 3, day: day + 1 } }
-fn dated(day: Day, units: shelf.Count) -> Goods { Goods { date: march_date(day), units } }
+fn march_date(day: time.Day) -> time.Date { time.Date { year: 2027, month: 3, day } }
+fn dated(day: time.Day, units: shelf.Count) -> Goods { Goods { date: march_date(day), units } }
 
-data ModelBatch { day: Day, is_gone: Bool = false }
+data ModelBatch { day: LaterDay, is_gone: Bool = false }
 
 data ModelProduct {
   sku: Sku,
@@ -2472,27 +2475,27 @@ data ModelProduct {
   cost_cents: Int,
   notice_days: Int = 1,
   is_retired: Bool = false,
-  units: [Int; 4] = [0; 4],  // What's really there, by Day.
+  units: [Int; 5] = [0; 5],  // What's really there, by day.
   has_unrecorded_goods: Bool = false,
   happenings: List<Happening> = [],
   batches: List<ModelBatch> = [],
 }
 
-fn ModelProduct.take_up_to(edit self, day: Day, wanted: Int) -> shelf.Count {
+fn ModelProduct.take_up_to(edit self, day: LaterDay, wanted: Int) -> shelf.Count {
   taken = min(wanted, @units[day])
   @units[day] -= taken
   taken
 }
 
-fn ModelProduct.latest_batch(self, day: Day) -> Int? {
+fn ModelProduct.latest_batch(self, day: LaterDay) -> Int? {
   @batches.find_last_where(batch => batch.day == day)
 }
 
-fn ModelProduct.is_gone(self, day: Day) -> Bool {
+fn ModelProduct.is_gone(self, day: LaterDay) -> Bool {
   @latest_batch(day) is some(at) and @batches[at].is_gone
 }
 
-fn ModelProduct.set_gone(edit self, day: Day, is_gone: Bool) {
+fn ModelProduct.set_gone(edit self, day: LaterDay, is_gone: Bool) {
   if @latest_batch(day) is some(at) {
     @batches[at].is_gone = is_gone
   } else if not is_gone {
@@ -2500,15 +2503,15 @@ fn ModelProduct.set_gone(edit self, day: Day, is_gone: Bool) {
   }
 }
 
-fn ModelProduct.record(edit self, kind: Kind, day: Day, units: Int, event: Event) {
-  expect post_record(@sku.name, kind, goods(day + 1, units)).status() == 201
+fn ModelProduct.record(edit self, kind: Kind, day: LaterDay, units: Int, event: Event) {
+  expect post_record(@sku.name, kind, goods(day, units)).status() == 201
   @happenings.push(:recorded(event))
 }
 
 fn ModelProduct.check(edit self, looks: [Look; 3], is_full: Bool) {
-  var counts = List<(Day, shelf.Count, shelf.Count)>()
-  for day in 1..=3 {
-    look = looks[day - 1]
+  var counts = List<(LaterDay, shelf.Count, shelf.Count)>()
+  for day in 2..=4 {
+    look = looks[day - 2]
     wasted = @take_up_to(day, match look {
       :skip | :count => 0
       :waste_one => 1
@@ -2519,7 +2522,7 @@ fn ModelProduct.check(edit self, looks: [Look; 3], is_full: Bool) {
   }
 
   if counts.is_empty() and not is_full { return }
-  sent = counts.map(((day, units, wasted)) => counted(day + 1, units, wasted))
+  sent = counts.map(((day, units, wasted)) => counted(day, units, wasted))
   is_refused = counts.any(((day, units, _)) => units > 0 and @is_gone(day))
   expect post_check(@sku.name, sent, is_full).status() == if is_refused { 409 } else { 201 }
   if is_refused { return }
@@ -2533,8 +2536,8 @@ fn ModelProduct.check(edit self, looks: [Look; 3], is_full: Bool) {
     for each in found { @happenings.push(:recorded(:counted(each))) }
   }
 
-  for day in 1..=3 {
-    if is_full or looks[day - 1] != :skip { @set_gone(day, @units[day] == 0) }
+  for day in 2..=4 {
+    if is_full or looks[day - 2] != :skip { @set_gone(day, @units[day] == 0) }
   }
 }
 
@@ -2563,19 +2566,19 @@ fn ModelStore.open() -> ModelStore {
     _ = post_product(admin(), each.sku.name, each.aisle.name, each.cost_cents)
   }
 
-  deliveries: List<(Sku, Day)> = [
+  deliveries: List<(Sku, LaterDay)> = [
+    (:eggs, 4),
     (:eggs, 3),
-    (:eggs, 2),
-    (:ham, 2),
     (:ham, 3),
-    (:milk, 1),
+    (:ham, 4),
     (:milk, 2),
+    (:milk, 3),
   ]
   for (sku, day) in deliveries { store.take_step(:deliver(sku, day, 3)) }
   store
 }
 
-fn ModelStore.check_out(edit self, skus: [Sku], day: Day, wanted: Int) -> Receipt? {
+fn ModelStore.check_out(edit self, skus: [Sku], day: LaterDay, wanted: Int) -> Receipt? {
   @receipts += 1
   var receipt = Receipt { number: @receipts, sold_at: quiet_moment(), lines: [] }
   for sku in skus {
@@ -2593,7 +2596,7 @@ fn ModelStore.take_step(edit self, step: Step) {
     :deliver(sku, day, units) => {
       edit product = @products[Int(sku)]
       if product.is_retired {
-        expect is_refused(post_record(sku.name, :deliveries, goods(day + 1, units)), "retired")
+        expect is_refused(post_record(sku.name, :deliveries, goods(day, units)), "retired")
         return
       }
 
@@ -2683,17 +2686,18 @@ fn ModelStore.shelf_of(self, product: ModelProduct) -> Shelf {
   stock
 }
 
-fn possible_days(stock: Shelf) -> List<Day> {
-  days: List<Day> = [1, 2, 3]
+// The days of March that could be on the shelf. No model goes past the 4th.
+fn possible_days(stock: Shelf) -> List<time.Day> {
+  days: List<time.Day> = [1, 2, 3, 4]
   days.filter(day => stock.limits(march_date(day)).most > 0)
 }
 
 // As `limits_in` shows them.
-fn shown_limits(stock: Shelf, days: [Day]) -> Text {
+fn shown_limits(stock: Shelf, days: [time.Day]) -> Text {
   days
     .map(day => {
       limits = stock.limits(march_date(day))
-      "{day + 1}:{limits.least}-{limits.most}"
+      "{day}:{limits.least}-{limits.most}"
     })
     .join(" ")
 }
@@ -2714,15 +2718,15 @@ fn ModelStore.expect_stock(self, product: ModelProduct) {
     expect (listed.json_at("items.{i}.confirmed_gone_at") != "null") == batch.is_gone
   }
 
-  for day in 1..=3 {
+  for day in 2..=4 {
     most = stock.limits(march_date(day)).most
     if product.is_gone(day) { expect most == 0 }
     if not product.has_unrecorded_goods { expect product.units[day] <= most }
   }
 }
 
-fn ModelStore.is_due(self, product: ModelProduct, day: Day) -> Bool {
-  day + 1 - product.notice_days <= @today
+fn ModelStore.is_due(self, product: ModelProduct, day: Int) -> Bool {
+  day - product.notice_days <= @today
 }
 
 fn ModelStore.list_of(self, aisle: AisleName) -> List<Text> {
@@ -2769,10 +2773,10 @@ fn ModelStore.expect_lists(self) {
 
   // Whatever the model makes of the limits, someone is sent to look for goods that are really due.
   for product in @products {
-    for day in 1..=3 {
+    for day in 2..=4 {
       if product.units[day] > 0 and @is_due(product, day) and not product.has_unrecorded_goods {
         expect everyones_items.any(
-          item => item.starts_with(product.sku.name) and item.contains(" {day + 1}:")
+          item => item.starts_with(product.sku.name) and item.contains(" {day}:")
         )
       }
     }
@@ -2834,23 +2838,23 @@ test "late sales on both sides of checks, waste and a return agree with the mode
   run_store([
     :assign(:dairy, :ann),
     :assign(:deli, :bo),
-    :buy_each_at_offline_till(2),
-    :deliver(:milk, 3, 4),
-    :buy_at_offline_till(:milk, 1, 1),
+    :buy_each_at_offline_till(3),
+    :deliver(:milk, 4, 4),
+    :buy_at_offline_till(:milk, 2, 1),
     :check(:milk, [:waste_all, :count, :skip], false),
-    :buy_at_offline_till(:milk, 3, 2),
+    :buy_at_offline_till(:milk, 4, 2),
     :next_day,
-    :buy(:milk, 3, 1),
-    :give_back(:milk, 1),
-    :buy_at_offline_till(:ham, 3, 1),
-    :waste(:ham, 2, 1),
+    :buy(:milk, 4, 1),
+    :give_back(:milk, 2),
+    :buy_at_offline_till(:ham, 4, 1),
+    :waste(:ham, 3, 1),
     :reconnect_till,
-    :buy(:milk, 2, 1),
+    :buy(:milk, 3, 1),
     :change(:eggs, :deli, 2),
-    :deliver_unrecorded(:ham, 1),
-    :buy(:ham, 1, 4),
+    :deliver_unrecorded(:ham, 2),
+    :buy(:ham, 2, 4),
     :check(:eggs, [:skip, :waste_all, :waste_one], true),
-    :deliver(:eggs, 2, 1),
+    :deliver(:eggs, 3, 1),
     :assign(:deli, none),
   ])
 }
@@ -2860,7 +2864,7 @@ test "late sales on both sides of checks, waste and a return agree with the mode
 
 // One of four times that were noted at the start. Without one, it happens as it's sent.
 type Slot = Int where 0 <= it <= 3
-type TwoDays = Int where 1 <= it <= 2
+type TwoDays = Int where 2 <= it <= 3  // Of March.
 type Pick = Int where 0 <= it <= 7
 
 // A check finds `units` if it `finds_some`, and otherwise wastes them.
@@ -2876,16 +2880,16 @@ data Kept {
   kind: Kind,
   body: Body,
   is_cancelled: Bool = false,
-  confirmed: List<Day> = [],  // The days of the batches that it confirmed gone.
-  emptied: List<Day> = [],    // Those of them that nothing else is left of.
+  confirmed: List<TwoDays> = [],  // The days of the batches that it confirmed gone.
+  emptied: List<TwoDays> = [],    // Those of them that nothing else is left of.
 }
 
 fn Body.json(self, kind: Kind) -> json.Writer {
-  if kind != :checks { return goods(@day + 1, @units) }
+  if kind != :checks { return goods(@day, @units) }
   if @finds_some {
-    check_of([counted(@day + 1, @units, wasted: 0)], @is_full)
+    check_of([counted(@day, @units, wasted: 0)], @is_full)
   } else {
-    check_of([counted(@day + 1, 0, wasted: @units)], @is_full)
+    check_of([counted(@day, 0, wasted: @units)], @is_full)
   }
 }
 
@@ -2906,9 +2910,11 @@ fn Kept.events(self) -> List<Event> {
   }
 }
 
-fn Kept.finds(self, day: Day) -> Bool { @kind == :checks and @body.day == day and @body.finds_some }
+fn Kept.finds(self, day: TwoDays) -> Bool {
+  @kind == :checks and @body.day == day and @body.finds_some
+}
 
-fn Kept.finds_none(self, day: Day) -> Bool {
+fn Kept.finds_none(self, day: TwoDays) -> Bool {
   @kind == :checks and not @finds(day) and (@body.day == day or @body.is_full)
 }
 
@@ -2925,11 +2931,11 @@ fn Books.standing(self) -> List<Int> {
 }
 
 // Returns false if a batch is counted after it was gone. A delivery of `lost_day` was cancelled.
-fn Books.redo_batches(edit self, lost_day: Day?) -> Bool {
+fn Books.redo_batches(edit self, lost_day: TwoDays?) -> Bool {
   earlier = copy @records
   for edit record in @records { (record.confirmed, record.emptied) = ([], []) }
   @batches.clear()
-  for day in 1..=2 {
+  for day in 2..=3 {
     var batches = List<Counted>()
     for i in @standing() {
       edit record = @records[i]
@@ -2963,7 +2969,7 @@ fn Books.redo_batches(edit self, lost_day: Day?) -> Bool {
     for batch in batches {
       @batches.insert(
         0,
-        "{day + 1}:{batch.delivered}+{batch.returned}" + if batch.is_gone { " gone" } else { "" },
+        "{day}:{batch.delivered}+{batch.returned}" + if batch.is_gone { " gone" } else { "" },
       )
     }
   }
@@ -2973,7 +2979,7 @@ fn Books.redo_batches(edit self, lost_day: Day?) -> Bool {
 
 // Returns the books once a record is cancelled, added or both, or none if gone wouldn't stay gone.
 fn Books.changed(self, cancelled: Int?, added: Kept?) -> Books? {
-  var next = copy self, lost_day: Day? = none
+  var next = copy self, lost_day: TwoDays? = none
   if added is some(new) { next.records.push(new) }
   if cancelled is some(i) {
     was = @records[i]
@@ -3090,7 +3096,7 @@ test "whatever is sent late, corrected or cancelled, it's as if what stands had 
   edits: Edits,
 ) {
   set_time_limit(10m)
-  body = Body { day: 1, units: 4, finds_some: false, is_full: false }
+  body = Body { day: 2, units: 4, finds_some: false, is_full: false }
   start: List<Edit> = [:add(:deliveries, body, 0), :add(:checks, body, 2)]
   run_edits(start + first.map(((kind, each, slot)) => Edit.add(kind, each, slot)) + edits)
 }
