@@ -1,5 +1,4 @@
-// These tests run the real server beside an empty database, on a simulated network and clock.
-// The clock starts on 2027-03-01, just after 09:00 UTC.
+// These tests run the real server, with the helpers in tests/helpers.
 import json
 import keys { FakeKeys }
 import sql
@@ -9,41 +8,29 @@ import server/access_test { Customer }
 import server/db { Schema }
 import server/request_search
 import server/scenarios {
-  CommandResult, Reply, TestClient, anonymous, as_user, becomes_true, consistently, host, kill,
-  main_host, move_clock, run_command, set_peer, silence_connections, start, wait,
+  CommandResult, Reply, TestClient, anonymous, becomes_true, consistently, host, kill, main_host,
+  move_clock, run_command, set_peer, silence_connections, start, wait,
 }
 import server/test_db
-import ./shelf { Event, FullCount, Goods, Shelf }
-
-with scenarios
-
-const admin_token: Str = "the admin's token for tests"
-
-// The test database accepts any client, so its password is empty.
-with Keys, KeyChecks =
-  FakeKeys.with_keys([("DATABASE_URL", "".bytes), ("ADMIN_TOKEN", admin_token.bytes)])
-
-fn with_server(scene: fn()) { test_db.run(main, database.Migrations.steps, scene) }
-
-// Builds whose databases the tests upgrade, and how many migrations each had run.
-table OldBuild       | migrations: Int {
-  // It could store a token for the admin. The next migration is admin_has_no_stored_token.
-  with_admin_tokens  | 17
-
-  // It couldn't cancel a record or retire a product. The next migration is create_sale.
-  without_sale_times | 19
+import ./shelf { Event, FullCount, Shelf }
+import ./tests/helpers/locks { during_a_queue, hold_lock, while_locked }
+import ./tests/helpers/model_shelves { Few, dated, march_date, possible_days, shown_limits }
+import ./tests/helpers/replies {
+  aisle_names, batches_of, catalog, dairy_list, each_in, history_of, is_refused, is_retired,
+  last_checked_at, limits_in, moment_in, needs_full_count, own_list, products_in, sold_after_each,
+  stock_of, tallies,
+}
+import ./tests/helpers/requests {
+  Account, Kind, add_account, admin, assign, book, cancel, check_of, correct, counted, deliver,
+  goods, goods_dated, post_check, post_milk, post_product, post_record, post_sale, post_sale_at,
+  raw_sale, restore, retire, sale, sample_of, sell, with_token,
+}
+import ./tests/helpers/scenes {
+  Basket, Sku, add_empty_checks, fake_keys, is_allowed, march, next_week, quiet_moment, skip, today,
+  with_eggs_and_milk, with_milk, with_old_and_fresh_milk, with_server, with_upgrade_from,
 }
 
-// Starts the server on a database in which an old build saved these rows.
-fn with_upgrade_from(build: OldBuild, rows: Sql, scene: fn()) {
-  test_db.run(main, database.Migrations.steps[..build.migrations], inserts: [rows], scene)
-}
-
-fn with_token(name: Str, token: Str) -> TestClient {
-  as_user(name).with_header("authorization", "Bearer {token}")
-}
-
-fn admin() -> TestClient { with_token("admin", admin_token) }
+with scenarios, Keys, KeyChecks = fake_keys()
 
 // ## Settings
 
@@ -67,18 +54,6 @@ test "the server only starts with an admin's token of 16 bytes, and a real time 
 }
 
 // ## Accounts
-
-data Account { id: Int, client: TestClient }
-
-fn add_account(name: Str, role: Role) -> Account {
-  id = admin()
-    .post("/accounts", json.object().put("name", name).put("role", role).finish())
-    .int_at("id")
-  Account {
-    id,
-    client: with_token(name, admin().post("/accounts/{id}/token", "").text_at("token")),
-  }
-}
 
 test "only a manager hands out tokens, and a new token ends the last one" {
   with_server(() => {
@@ -165,16 +140,6 @@ test "an open account has just one token that works, and a closed one has none" 
 
 // ## Products
 
-fn post_product(
-  client: TestClient,
-  sku: Str,
-  aisle: Str = "dairy",
-  cost_cents: Int = 100,
-) -> Reply {
-  product = json.object().put("sku", sku).put("name", "Some {sku}").put("aisle", aisle)
-  client.post("/products", product.put("cost_cents", cost_cents).finish())
-}
-
 test "a product needs a SKU of its own, and a cost that isn't negative" {
   with_server(() => {
     expect post_product(admin(), "milk").int_at("notice_days") == 1
@@ -227,63 +192,6 @@ test "a manager moves a product, and employees find it by its aisle" {
 
 // ## Deliveries
 
-fn march(day: Int) -> Text { "2027-03-{day.zero_pad(2)}" }
-
-fn goods_dated(date: Str, units: Int) -> json.Writer {
-  json.object().put("date", date).put("units", units)
-}
-
-fn goods(day: Int, units: Int) -> json.Writer { goods_dated(march(day), units) }
-
-// The kinds of record. Each is named as its route is.
-type Kind = deliveries | returns | waste | checks
-
-// Finishes a body, and gives it a time if there is one.
-fn timed(body: json.Writer, field: Str, at: Moment?) -> Text {
-  if at is some(moment) { body.put(field, moment).finish() } else { body.finish() }
-}
-
-fn post_record(
-  sku: Str,
-  kind: Kind,
-  body: json.Writer,
-  at: Moment? = none,
-  by: TestClient = admin(),
-) -> Reply {
-  by.post("/products/{sku}/{kind}", timed(body, "happened_at", at))
-}
-
-// A body for a test to which only the record's kind matters. These never rule out their own dates,
-// so they're accepted in any order.
-fn sample_of(kind: Kind, is_full: Bool = false) -> json.Writer {
-  if kind != :checks { return goods(3, 1) }
-  check_of([counted(3, 1, wasted: 1), counted(4, 2, wasted: 1)], is_full)
-}
-
-fn deliver(sku: Str, day: Int, units: Int) {
-  expect post_record(sku, :deliveries, goods(day, units)).status() == 201
-}
-
-// Shows each batch as its day in March and its limits, as in "3:0-10".
-fn limits_in(reply: Reply, path: Str) -> Text {
-  List
-    .filled_by(reply.int_at("{path}.size"), i => {
-      day = reply.text_at("{path}.{i}.date").trim_prefix("2027-03-0").trim_prefix("2027-03-")
-      "{day}:{reply.int_at("{path}.{i}.least")}-{reply.int_at("{path}.{i}.most")}"
-    })
-    .join(" ")
-}
-
-fn stock_of(sku: Str) -> Text { limits_in(admin().get("/products/{sku}/stock"), "batches") }
-fn batches_of(sku: Str) -> Text { limits_in(admin().get("/products/{sku}/batches"), "items") }
-
-fn with_milk(scene: fn()) {
-  with_server(() => {
-    expect post_product(admin(), "milk").status() == 201
-    scene()
-  })
-}
-
 test "deliveries with the same date are one batch, which outlasts a restart" {
   with_milk(() => {
     for (day, units) in [(5, 10), (3, 6), (5, 2)] { deliver("milk", day, units) }
@@ -331,24 +239,6 @@ test "a delivery that's retried under its key counts once" {
 
 // ## Sales
 
-// Each line's SKU and units are JSON, as the till wrote them.
-fn raw_sale(receipt: Str, lines: [(Text, Text)]) -> json.Writer {
-  items = lines.map(((sku, units)) => json.object().raw("sku", sku).raw("units", units).finish())
-  json.object().put("receipt", receipt).raw_list("lines", items)
-}
-
-fn sale(receipt: Str, lines: [(Str, Int)]) -> json.Writer {
-  raw_sale(receipt, lines.map(((sku, units)) => (json.quote(sku), "{units}")))
-}
-
-fn post_sale(body: json.Writer, sold_at: Moment? = none, by: TestClient = admin()) -> Reply {
-  by.post("/sales", timed(body, "sold_at", sold_at))
-}
-
-fn sell(receipt: Str, sku: Str, units: Int) {
-  expect post_sale(sale(receipt, [(sku, units)])).status() == 200
-}
-
 test "a receipt's lines are added up, and those that aren't in the catalog are passed over" {
   with_milk(() => {
     (ann, till) = (add_account("ann", :stocker).client, add_account("till", :till).client)
@@ -380,8 +270,6 @@ test "a till whose first reply was lost is still told which lines were passed ov
     expect post_sale(body).body == `{"is_repeat":true,"untracked":[1]}`
   })
 }
-
-type Basket = List<Sku> where 1 <= it.size <= 5
 
 test "each copy of a receipt is told what the first passed over, whatever has been added since" (
   basket: Basket,
@@ -563,27 +451,6 @@ test "a receipt that an earlier build saved is still a repeat" {
 
 // ## Checks, waste and returns
 
-// What a check says of one date: the units that are left, and any that were wasted.
-fn counted(day: Int, units: Int, wasted: Int? = none) -> json.Writer {
-  if wasted is some(taken_off) {
-    goods(day, units).put("wasted", taken_off)
-  } else {
-    goods(day, units)
-  }
-}
-
-fn check_of(counts: [json.Writer], is_full: Bool = false) -> json.Writer {
-  json.object().raw_list("counts", counts.map(count => count.finish())).put("is_full", is_full)
-}
-
-fn post_check(sku: Str, counts: [json.Writer], is_full: Bool = false) -> Reply {
-  post_record(sku, :checks, check_of(counts, is_full))
-}
-
-fn needs_full_count(sku: Str) -> Bool {
-  admin().get("/products/{sku}/stock").json_at("needs_full_count") == "true"
-}
-
 test "waste and a check tighten the limits of the other dates" {
   with_milk(() => {
     ann = add_account("ann", :stocker).client
@@ -629,15 +496,6 @@ test "the database itself refuses to bring a batch back without a return" {
       expect db.execute("update {access.batches()} set confirmed_gone_at = null, returned = 1") == 1
     }
   })
-}
-
-// Says whether the database lets a statement through, as a faulty route might send it.
-fn is_allowed(statement: sql.Statement) -> Bool {
-  with db.Pool = db.new_pool(), db.Db = test_db.of_scene() {
-    _ = db.execute(statement) catch _ { return false }
-  }
-
-  true
 }
 
 test "the database itself refuses a shelf that holds a batch that's gone" {
@@ -715,16 +573,6 @@ test "a check counts some date, and none twice" {
 }
 
 // ## Late sales
-
-fn post_sale_at(receipt: Str, sold_at: Moment, units: Int) -> Reply {
-  post_sale(sale(receipt, [("milk", units)]), sold_at)
-}
-
-// A moment that's after all that has been recorded, and before what comes next.
-fn quiet_moment() -> Moment {
-  wait(2s)
-  Clock.now() - 1s
-}
 
 test "a late sale isn't taken off a count that already missed its goods" {
   with_milk(() => {
@@ -843,17 +691,6 @@ test "a sale that's taken off is saved once, with the time that it counts from" 
 
 // ## Checks that find too few
 
-const today = 1
-const next_week = 8
-
-fn with_old_and_fresh_milk(sold: Int, scene: fn()) {
-  with_milk(() => {
-    for day in [today, next_week] { deliver("milk", day, 10) }
-    sell("r1", "milk", sold)
-    scene()
-  })
-}
-
 fn is_listed_for_a_full_count() -> Bool {
   list = admin().get("/aisles/dairy/checklist")
   list.int_at("products.size") == 1 and list.json_at("products.0.needs_full_count") == "true"
@@ -933,17 +770,6 @@ test "a product's lines are passed over once more than 1,000 records have follow
   })
 }
 
-// Saves checks that count 0 of a date that was never delivered. It's quicker than sending them.
-fn add_empty_checks(sku: Str, checks: Int) {
-  events = `{"list":[{"kind":"counted","date":"2027-03-20","units":0}]}`
-  expect is_allowed("""
-    insert into {access.entries()} (product_id, at, place, account_id, events, shelf)
-    select product.id, now(), nextval('entry_id_seq'), {access.admin_id},
-      {events}::text::jsonb, product.shelf
-    from {access.products()}, generate_series(1, {checks}::int) where sku = {sku}
-    """)
-}
-
 table Backlog | records: Int {
   short       | 1
   just_under  | 999
@@ -995,8 +821,6 @@ test "a late receipt takes off just the products with at most 1,000 later record
 
 // ## History
 
-fn history_of(sku: Str) -> Reply { admin().get("/products/{sku}/history") }
-
 test "a record's reply has its id in the history, and so does a repeat's" {
   with_milk(() => {
     client = admin().with_header("idempotency-key", "k")
@@ -1008,33 +832,6 @@ test "a record's reply has its id in the history, and so does a repeat's" {
 }
 
 // ## Late records
-
-fn post_milk(kind: Kind, body: json.Writer, at: Moment? = none, by: TestClient = admin()) -> Reply {
-  post_record("milk", kind, body, at, by)
-}
-
-// Returns the record's id.
-fn book(kind: Kind, body: json.Writer, at: Moment? = none, by: TestClient = admin()) -> Int {
-  reply = post_milk(kind, body, at, by)
-  expect reply.status() == 201
-  reply.int_at("record_id")
-}
-
-fn is_refused(reply: Reply, code: Str) -> Bool {
-  reply.status() == 409 and reply.text_at("code") == code
-}
-
-// From the earliest item of milk's history.
-fn sold_after_each() -> List<Int> {
-  history = history_of("milk")
-  List
-    .filled_by(history.int_at("items.size"), i => history.int_at("items.{i}.sold_after"))
-    .reversed()
-}
-
-fn last_checked_at() -> Text {
-  admin().get("/aisles/dairy/checklist").json_at("products.0.last_checked_at")
-}
 
 test "a delivery that's booked late puts the older goods back on the list" {
   with_milk(() => {
@@ -1122,23 +919,6 @@ test "a late check splits a batch, and a return at the same time joins it again"
 }
 
 // ## Cancelling
-
-fn cancel(id: Int, by: TestClient = admin()) -> Reply {
-  by.post("/products/milk/history/{id}/cancel", "")
-}
-
-// Shows each of milk's batches as its day, what was delivered and returned, and whether it's gone.
-fn tallies() -> Text {
-  reply = admin().get("/products/milk/batches")
-  List
-    .filled_by(reply.int_at("items.size"), i => {
-      day = reply.text_at("items.{i}.date").last_bytes(2).trim_prefix("0")
-      is_gone = reply.json_at("items.{i}.confirmed_gone_at") != "null"
-      "{day}:{reply.int_at("items.{i}.delivered")}+{reply.int_at("items.{i}.returned")}"
-        + if is_gone { " gone" } else { "" }
-    })
-    .join(", ")
-}
 
 test "only a manager or its author cancels a record, and the history keeps it" {
   with_milk(() => {
@@ -1250,10 +1030,6 @@ test "a change is too late once more than 1,000 standing records follow it" {
 }
 
 // ## Correcting
-
-fn correct(id: Int, body: json.Writer, at: Moment? = none, by: TestClient = admin()) -> Reply {
-  by.post("/products/milk/history/{id}/correct", timed(body, "happened_at", at))
-}
 
 test "a delivery's date is corrected, and the history has both" {
   with_milk(() => {
@@ -1475,39 +1251,6 @@ test "a shelf with 1,000 arrivals refuses a return and a count, but takes a full
 
 // ## Requests that wait
 
-// Holds a product's lock for two seconds, as a long receipt might. If `stops_sign_in`, the accounts
-// can't be read meanwhile either.
-fn hold_lock(sku: Str, stops_sign_in: Bool = false) {
-  with db.Pool = db.new_pool(), db.Db = test_db.of_scene() {
-    db.transaction_no_retry(tx => {
-      if stops_sign_in { tx.execute("lock table account") }
-      _ = tx.one<Int>("select id from {access.products()} where sku = {sku} for update")
-      _ = tasks.sleep(2s)
-    })
-  }
-}
-
-// Sends two requests, half a second apart, while a product's lock is held.
-fn while_locked(sku: Text, first: concurrent fn(), second: concurrent fn()) {
-  tasks.each_index(3, i => {
-    _ = tasks.sleep(500ms * i)
-    match i {
-      0 => hold_lock(sku)
-      1 => first()
-      else => second()
-    }
-  })
-}
-
-// A receipt locks its products in the order that they were added, so it gets to eggs first.
-fn with_eggs_and_milk(scene: fn()) {
-  with_server(() => {
-    for sku in ["eggs", "milk"] { _ = post_product(admin(), sku) }
-    deliver("eggs", 20, 10)
-    scene()
-  })
-}
-
 test "a sale that waits isn't taken off a count that came after it" {
   with_eggs_and_milk(() => {
     deliver("milk", 1, 2)
@@ -1587,21 +1330,6 @@ test "a sale and an employee's record count in the order that they came, whichev
 }
 
 // ## A queue of tills
-
-// Has this many tills wait for eggs, and meanwhile sends two requests, half a second apart. Twenty
-// are enough to take all of the server's connections to the database.
-fn during_a_queue(tills: Int, first: concurrent fn(), second: concurrent fn()) {
-  clients = List.filled_by(tills, i => add_account("till {i}", :till).client)
-  _ = tasks.all(
-    () => while_locked("eggs", first, second),
-    () => {
-      _ = tasks.sleep(300ms)
-      tasks.each_index(tills, i => {
-        expect post_sale(sale("queued {i}", [("eggs", 1)]), by: clients[i]).status() == 200
-      })
-    },
-  )
-}
 
 test "a delivery behind a queue of tills counts before a later sale" {
   with_eggs_and_milk(() => {
@@ -1735,26 +1463,6 @@ test "whatever a record or a sale waits for, it counts from when it reached the 
 
 // ## Check lists
 
-// Shows each product and its batches, as in "milk 3:0-10, eggs 2:4-4".
-fn products_in(reply: Reply, path: Str) -> Text {
-  List
-    .filled_by(reply.int_at("{path}.size"), i => {
-      "{reply.text_at("{path}.{i}.sku")} {limits_in(reply, "{path}.{i}.batches")}"
-    })
-    .join(", ")
-}
-
-fn dairy_list() -> Text {
-  products_in(admin().get("/aisles/dairy/checklist"), "products")
-}
-
-// Time passes quickest while the server is off.
-fn skip(time: Duration) {
-  kill()
-  wait(time)
-  start([])
-}
-
 test "a batch is on its aisle's list from the day before its date until it's gone" {
   with_milk(() => {
     _ = post_product(admin(), "cheese", cost_cents: 900)
@@ -1823,19 +1531,6 @@ test "today is the store's date" {
 
 // ## Aisles
 
-fn assign(aisle: Str, account_id: Int) -> Int {
-  admin()
-    .put("/aisles/{aisle}/stocker", json.object().put("account_id", account_id).finish())
-    .status()
-}
-
-fn own_list(client: TestClient) -> Text {
-  reply = client.get("/checklist")
-  List
-    .filled_by(reply.int_at("aisles.size"), i => products_in(reply, "aisles.{i}.products"))
-    .join("; ")
-}
-
 test "a stocker's list has their own aisles, and any that nobody has" {
   with_milk(() => {
     (ann, bo) = (add_account("ann", :stocker), add_account("bo", :stocker))
@@ -1877,22 +1572,6 @@ test "an aisle isn't lost if its stocker leaves just as it's given to them" {
 }
 
 // ## Retired products
-
-fn retire(sku: Str) -> Reply { admin().post("/products/{sku}/retire", "") }
-fn restore(sku: Str) -> Reply { admin().post("/products/{sku}/restore", "") }
-
-fn is_retired(product: Reply) -> Bool {
-  expect product.status() == 200
-  product.json_at("retired_at") != "null"
-}
-
-// Shows one field of each item of a page, as in "eggs milk".
-fn each_in(page: Reply, field: Str) -> Text {
-  List.filled_by(page.int_at("items.size"), i => page.text_at("items.{i}.{field}")).join(" ")
-}
-
-fn catalog(query: Str = "") -> Text { each_in(admin().get("/products?{query}"), "sku") }
-fn aisle_names() -> Text { each_in(admin().get("/aisles"), "aisle") }
 
 // Milk has sold out and been retired, and butter is still in its aisle.
 fn with_retired_milk(scene: fn()) {
@@ -2019,8 +1698,6 @@ test "a retired product still takes sales, other records, corrections and cancel
     expect is_retired(admin().get("/products/milk"))
   })
 }
-
-fn moment_in(reply: Reply, path: Str) -> Moment { json.decode<Moment>(reply.json_at(path)) }
 
 test "a delivery that waits behind a retirement is refused, and one that's ahead of it counts" {
   with_milk(() => {
@@ -2289,7 +1966,6 @@ test "each route lets in just the roles whose job it is" {
 // The test knows what's really on the shelf, and tells the server only what a store would.
 
 type Day = Int where 1 <= it <= 3  // Of March.
-type Few = Int where 1 <= it <= 4
 
 type Action =
   | deliver(Day, Few)
@@ -2432,8 +2108,6 @@ test "the limits hold what's really there, and what's due is listed" (actions: A
 
 // A day of March. These come after today, so none is due at first without notice.
 type LaterDay = Int where 2 <= it <= 4
-
-type Sku = eggs | ham | milk
 type AisleName = dairy | deli
 type Stocker = ann | bo
 type Notice = Int where 0 <= it <= 2
@@ -2463,10 +2137,6 @@ type Steps = List<Step> where it.size <= 16
 
 // A sale has the number of its receipt.
 type Happening = recorded(Event) | sold(Int, shelf.Count)
-
-fn march_date(day: time.Day) -> time.Date { time.Date { year: 2027, month: 3, day } }
-fn dated(day: time.Day, units: shelf.Count) -> Goods { Goods { date: march_date(day), units } }
-
 data ModelBatch { day: LaterDay, is_gone: Bool = false }
 
 data ModelProduct {
@@ -2686,22 +2356,6 @@ fn ModelStore.shelf_of(self, product: ModelProduct) -> Shelf {
   stock
 }
 
-// The days of March that could be on the shelf. No model goes past the 4th.
-fn possible_days(stock: Shelf) -> List<time.Day> {
-  days: List<time.Day> = [1, 2, 3, 4]
-  days.filter(day => stock.limits(march_date(day)).most > 0)
-}
-
-// As `limits_in` shows them.
-fn shown_limits(stock: Shelf, days: [time.Day]) -> Text {
-  days
-    .map(day => {
-      limits = stock.limits(march_date(day))
-      "{day}:{limits.least}-{limits.most}"
-    })
-    .join(" ")
-}
-
 fn ModelStore.expect_stock(self, product: ModelProduct) {
   stock = @shelf_of(product)
   reply = admin().get("/products/{product.sku}/stock")
@@ -2869,7 +2523,6 @@ type Pick = Int where 0 <= it <= 7
 
 // A check finds `units` if it `finds_some`, and otherwise wastes them.
 data Body { day: TwoDays, units: Few, finds_some: Bool, is_full: Bool }
-
 type Edit = add(Kind, Body, Slot?) | sell(Few, Slot?) | cancel(Pick) | correct(Pick, Body, Slot?)
 type Edits = List<Edit> where it.size <= 16
 
@@ -2919,7 +2572,6 @@ fn Kept.finds_none(self, day: TwoDays) -> Bool {
 }
 
 data Counted { delivered: Int = 0, returned: Int = 0, is_gone: Bool = false }
-
 data Books { records: List<Kept> = [], sales: List<(Int, Few)> = [], batches: List<Text> = [] }
 
 // The positions of the standing records, in the order that they happened.
