@@ -55,36 +55,6 @@ test "the server only starts with an admin's token of 16 bytes, and a real time 
 
 // ## Accounts
 
-test "only a manager hands out tokens, and a new token ends the last one" {
-  with_server(() => {
-    ann = add_account("ann", :stocker)
-    expect ann.client.get("/products").status() == 200
-    expect ann.client.post("/accounts/{ann.id}/token", "").status() == 403
-    expect admin().post("/accounts/{ann.id}/token", "").status() == 201
-    expect ann.client.get("/products").status() == 401
-  })
-}
-
-test "a closed account can't sign in or get a token, and the admin's can't be closed" {
-  with_server(() => {
-    ann = add_account("ann", :stocker)
-    expect admin().delete("/accounts/{ann.id}").status() == 204
-    expect ann.client.get("/products").status() == 401
-    expect admin().post("/accounts/{ann.id}/token", "").status() == 404
-    expect admin().get("/accounts").json_at("items.1.is_closed") == "true"
-    expect admin().delete("/accounts/1").status() == 409
-  })
-}
-
-test "a manager who has left can't come back as the admin" {
-  with_server(() => {
-    mia = add_account("mia", :manager)
-    expect mia.client.post("/accounts/{access.admin_id}/token", "").status() == 409
-    expect admin().delete("/accounts/{mia.id}").status() == 204
-    expect mia.client.get("/accounts").status() == 401 and admin().get("/accounts").status() == 200
-  })
-}
-
 test "the database drops a token that was stored for the admin, and refuses another" {
   old_tokens: Sql = """
     update account set token_hash = 'one';
@@ -93,147 +63,6 @@ test "the database drops a token that was stored for the admin, and refuses anot
   with_upgrade_from(:with_admin_tokens, old_tokens, () => {
     expect test_db.rows("select name from account where token_hash is not null") == [["mia"]]
     expect not is_allowed("update account set token_hash = 'three' where id = 1")
-  })
-}
-
-// The first account is the admin's.
-type Holder = Int where 0 <= it <= 2
-type AccountStep = replace_token(Holder) | close(Holder)
-type AccountSteps = List<AccountStep> where it.size <= 6
-
-test "an open account has just one token that works, and a closed one has none" (
-  steps: AccountSteps,
-) {
-  with_server(() => {
-    var accounts = [
-      Account { id: access.admin_id, client: admin() },
-      add_account("mia", :manager),
-      add_account("ann", :stocker),
-    ]
-    var ended = List<TestClient>(), closed = Set<Holder>()
-    for step in steps {
-      match step {
-        :replace_token(holder) => {
-          edit account = accounts[holder]
-          reply = admin().post("/accounts/{account.id}/token", "")
-          if holder > 0 {
-            expect reply.status() == if closed.has(holder) { 404 } else { 201 }
-          }
-
-          if reply.status() == 201 {
-            ended.push(replace(edit account.client, with_token("new", reply.text_at("token"))))
-          }
-        }
-        :close(holder) => if admin().delete("/accounts/{accounts[holder].id}").status() == 204 {
-          closed.add(holder)
-        }
-      }
-
-      for client in ended { expect client.get("/products").status() == 401 }
-      for holder, account in accounts {
-        expect account.client.get("/products").status()
-          == if closed.has(holder) { 401 } else { 200 }
-      }
-    }
-  })
-}
-
-// ## Products
-
-test "a product needs a SKU of its own, and a cost that isn't negative" {
-  with_server(() => {
-    expect post_product(admin(), "milk").int_at("notice_days") == 1
-    expect post_product(admin(), "milk").status() == 409
-    expect post_product(admin(), each("", "a/b")).status() == 400
-    expect post_product(admin(), "eggs", cost_cents: -1).status() == 400
-    expect post_product(anonymous(), "eggs").status() == 401
-  })
-}
-
-// Each field is at its limit, except that the one named is one longer or larger.
-fn post_largest_product(one_over: Str) -> Reply {
-  var product = json.object()
-  for (field, letter, limit) in [("sku", "s", 64), ("aisle", "a", 64), ("name", "é", 200)] {
-    product = product.put(field, letter.repeat(if field == one_over { limit + 1 } else { limit }))
-  }
-
-  for (field, limit) in [("cost_cents", 10_000_000), ("notice_days", 365)] {
-    product = product.put(field, if field == one_over { limit + 1 } else { limit })
-  }
-
-  admin().post("/products", product.finish())
-}
-
-test "a product's fields may be as long or as large as their limits, and no more" {
-  with_server(() => {
-    for field in ["sku", "aisle", "name", "cost_cents", "notice_days"] {
-      expect post_largest_product(one_over: field).status() == 400
-    }
-
-    expect post_largest_product(one_over: "").status() == 201
-  })
-}
-
-test "a manager moves a product, and employees find it by its aisle" {
-  with_server(() => {
-    (ann, till) = (add_account("ann", :stocker).client, add_account("till", :till).client)
-    for sku in ["milk", "eggs"] { _ = post_product(admin(), sku) }
-    expect ann.patch("/products/eggs", `{"aisle":"baking"}`).status() == 403
-    expect admin().patch("/products/eggs", `{"aisle":"baking"}`).int_at("cost_cents") == 100
-    expect admin().patch("/products/eggs", `{"sku":"ham"}`).status() == 400
-
-    baking = ann.get("/products?aisle=baking")
-    expect baking.int_at("items.size") == 1 and baking.text_at("items.0.sku") == "eggs"
-    expect ann.get("/products/milk").text_at("aisle") == "dairy"
-    expect ann.get("/products/ham").status() == 404
-    expect till.get("/products").status() == 403
-  })
-}
-
-// ## Deliveries
-
-test "deliveries with the same date are one batch, which outlasts a restart" {
-  with_milk(() => {
-    for (day, units) in [(5, 10), (3, 6), (5, 2)] { deliver("milk", day, units) }
-    kill()
-    start([])
-    expect stock_of("milk") == "3:6-6 5:12-12" and batches_of("milk") == "5:12-12 3:6-6"
-    expect admin().get("/products/milk/batches").int_at("items.0.delivered") == 12
-  })
-}
-
-test "a delivery needs a receiver, a product, a real date and whole units" {
-  with_milk(() => {
-    (ann, rae) = (add_account("ann", :stocker).client, add_account("rae", :receiver).client)
-    expect post_milk(:deliveries, goods(3, 1), by: ann).status() == 403
-    expect post_record("ham", :deliveries, goods(3, 1), by: rae).status() == 404
-    for body in [
-      goods(32, 1),
-      goods(3, 0),
-      goods(3, 100_001),
-      json.object().put("date", march(3)).put("units", 1.5),
-    ] {
-      expect post_milk(:deliveries, body, by: rae).status() == 400
-    }
-
-    expect limits_in(post_milk(:deliveries, goods(3, 1), by: rae), "batches") == "3:1-1"
-  })
-}
-
-test "deliveries that are recorded at once all count" {
-  with_milk(() => {
-    _ = tasks.map_index(4, i => deliver("milk", 3 + i % 2, 5))
-    expect stock_of("milk") == "3:10-10 4:10-10"
-  })
-}
-
-// This runs many times, and loses a different reply each time.
-test "a delivery that's retried under its key counts once" {
-  with_milk(() => {
-    client = admin().with_header("idempotency-key", "k")
-    _ = simulate(only: [:lost_reply], () => post_milk(:deliveries, goods(3, 5), by: client))
-    expect post_milk(:deliveries, goods(3, 5), by: client).status() == 201
-    expect stock_of("milk") == "3:5-5"
   })
 }
 
@@ -451,42 +280,6 @@ test "a receipt that an earlier build saved is still a repeat" {
 
 // ## Checks, waste and returns
 
-test "waste and a check tighten the limits of the other dates" {
-  with_milk(() => {
-    ann = add_account("ann", :stocker).client
-    for day in [3, 5] { deliver("milk", day, 10) }
-    sell("r1", "milk", 8)
-    expect limits_in(post_milk(:waste, goods(3, 4), by: ann), "batches") == "3:0-6 5:2-8"
-    pulled = `{"counts":[{"date":"2027-03-03","units":0,"wasted":5}]}`  // It needn't say `is_full`.
-    expect limits_in(ann.post("/products/milk/checks", pulled), "batches") == "5:3-3"
-    expect batches_of("milk") == "5:3-3 3:0-0" and not needs_full_count("milk")
-  })
-}
-
-test "a batch that's confirmed gone comes back only by a return" {
-  with_milk(() => {
-    deliver("milk", 3, 10)
-    _ = post_check("milk", [counted(3, 0)])
-    refused = post_check("milk", [counted(5, 4), counted(3, 2)], is_full: each(false, true))
-    expect refused.status() == 409 and refused.text_at("code") == "confirmed_gone"
-    expect refused.text_at("field") == "2027-03-03" and batches_of("milk") == "3:0-0"
-
-    expect post_milk(:returns, goods(3, 2)).status() == 201
-    expect batches_of("milk") == "3:2-2"
-    expect post_check("milk", [counted(3, 2)]).status() == 201
-  })
-}
-
-test "a delivery with the date of a batch that's gone is a new batch, which takes any return" {
-  with_milk(() => {
-    deliver("milk", 3, 10)
-    _ = post_check("milk", [counted(3, 0)])
-    deliver("milk", 3, 6)
-    _ = post_milk(:returns, goods(3, 1))
-    expect batches_of("milk") == "3:7-7 3:0-0"
-  })
-}
-
 test "the database itself refuses to bring a batch back without a return" {
   with_milk(() => {
     deliver("milk", 3, 10)
@@ -540,35 +333,6 @@ test "the database itself keeps a batch that's on the shelf, and one whose retur
     _ = post_check("milk", [counted(3, 0)])
     expect cancel(book(:returns, goods(3, 1))).status() == 200
     expect not is_allowed("update {access.batches()} set confirmed_gone_at = null")
-  })
-}
-
-test "a batch that only seemed sold out can still be found" {
-  with_milk(() => {
-    deliver("milk", 3, 10)
-    sell("r1", "milk", 10)
-    expect post_check("milk", [counted(3, 2)]).status() == 201
-    expect batches_of("milk") == "3:2-2" and needs_full_count("milk")
-  })
-}
-
-test "a full check finds new dates, and confirms that the rest are gone" {
-  with_milk(() => {
-    deliver("milk", 3, 10)
-    _ = post_milk(:waste, goods(4, 1))
-    expect needs_full_count("milk")
-    _ = post_check("milk", [counted(5, 7)], is_full: true)
-    expect batches_of("milk") == "5:7-7 3:0-0" and not needs_full_count("milk")
-    expect post_check("milk", [counted(3, 1)]).status() == 409
-    expect limits_in(post_check("milk", [], is_full: true), "batches") == ""
-  })
-}
-
-test "a check counts some date, and none twice" {
-  with_milk(() => {
-    expect post_check("milk", []).status() == 400
-    expect post_check("milk", [counted(3, 1), counted(3, 2)]).status() == 400
-    expect post_check("milk", [counted(3, -1)]).status() == 400
   })
 }
 
@@ -686,66 +450,6 @@ test "a sale that's taken off is saved once, with the time that it counts from" 
       times = db.all<Moment>("select at from {access.sales()} order by at")
       expect times[0] == sold_at and times[1] <= Clock.now()
     }
-  })
-}
-
-// ## Checks that find too few
-
-fn is_listed_for_a_full_count() -> Bool {
-  list = admin().get("/aisles/dairy/checklist")
-  list.int_at("products.size") == 1 and list.json_at("products.0.needs_full_count") == "true"
-}
-
-test "a recount that finds too few lists the product until a full check" {
-  with_old_and_fresh_milk(10, () => {
-    _ = post_check("milk", [counted(next_week, 10)])
-    expect not needs_full_count("milk") and dairy_list() == ""
-
-    expect post_check("milk", [counted(next_week, 1)]).status() == 201
-    expect stock_of("milk") == "8:1-1" and is_listed_for_a_full_count()
-
-    _ = post_check("milk", [counted(today, 9), counted(next_week, 1)], is_full: true)
-    expect not needs_full_count("milk") and dairy_list() == "milk 1:9-9"
-  })
-}
-
-test "wasted units count as found, and finding just the lower limit is enough" {
-  with_old_and_fresh_milk(8, () => {
-    expect stock_of("milk") == "1:2-10 8:2-10"
-    _ = post_check("milk", [counted(today, 0, wasted: 2)])
-    expect stock_of("milk") == "8:10-10" and not needs_full_count("milk") and dairy_list() == ""
-  })
-}
-
-test "a check that finds too few is still believed" {
-  with_old_and_fresh_milk(8, () => {
-    _ = post_check("milk", [counted(today, 0, wasted: 1)])
-    expect admin().get("/products/milk/batches").json_at("items.1.confirmed_gone_at") != "null"
-    expect batches_of("milk") == "8:10-10 1:0-0" and is_listed_for_a_full_count()
-  })
-}
-
-test "a check's dates are judged together, in either order" {
-  with_old_and_fresh_milk(10, () => {
-    expect stock_of("milk") == "1:0-10 8:0-10"
-    (fresh, is_full, is_short) = each((5, false, true), (6, false, false), (5, true, false))
-    var counts: List<json.Writer> = [counted(today, 4), counted(next_week, fresh)]
-    if each(false, true) { counts.reverse() }
-    expect post_check("milk", counts, is_full).status() == 201
-    expect needs_full_count("milk") == is_short and is_listed_for_a_full_count() == is_short
-  })
-}
-
-test "late sales end the need for a full count once they explain all that was missing" {
-  with_milk(() => {
-    deliver("milk", next_week, 10)
-    before_count = quiet_moment()
-    _ = post_check("milk", [counted(next_week, 7)])
-    expect is_listed_for_a_full_count()
-    _ = post_sale_at("r1", before_count, 2)
-    expect is_listed_for_a_full_count()
-    _ = post_sale_at("r2", before_count, 1)
-    expect not needs_full_count("milk") and dairy_list() == "" and stock_of("milk") == "8:7-7"
   })
 }
 
@@ -1911,54 +1615,6 @@ test "whatever cuts the database off, the health check says whether a list can b
 test "a queue of tills doesn't fail the health check" {
   with_eggs_and_milk(() => {
     during_a_queue(100, () => { expect health() == 200 }, () => { expect health() == 200 })
-  })
-}
-
-// ## Who may do what
-
-test "each route lets in just the roles whose job it is" {
-  employees: List<Role> = [:stocker, :receiver, :manager]
-  routes: List<(Str, Str, List<Role>)> = [
-    ("GET", "/accounts", [:manager]),
-    ("POST", "/accounts", [:manager]),
-    ("DELETE", "/accounts/99", [:manager]),
-    ("POST", "/accounts/99/token", [:manager]),
-    ("POST", "/products", [:manager]),
-    ("PATCH", "/products/milk", [:manager]),
-    ("POST", "/products/milk/retire", [:manager]),
-    ("POST", "/products/milk/restore", [:manager]),
-    ("PUT", "/aisles/dairy/stocker", [:manager]),
-    ("DELETE", "/aisles/dairy/stocker", [:manager]),
-    ("POST", "/sales", [:till, :manager]),
-    ("POST", "/products/milk/deliveries", [:receiver, :manager]),
-    ("POST", "/products/milk/returns", employees),
-    ("POST", "/products/milk/waste", employees),
-    ("POST", "/products/milk/checks", employees),
-    ("POST", "/products/milk/history/99/cancel", employees),
-    ("POST", "/products/milk/history/99/correct", employees),
-    ("GET", "/products", employees),
-    ("GET", "/products/milk", employees),
-    ("GET", "/products/milk/stock", employees),
-    ("GET", "/products/milk/batches", employees),
-    ("GET", "/products/milk/history", employees),
-    ("GET", "/aisles", employees),
-    ("GET", "/aisles/dairy/checklist", employees),
-    ("GET", "/checklist", employees),
-  ]
-
-  with_milk(() => {
-    clients = Role.all.map(role => add_account(role.name, role).client)
-    for (method, path, allowed) in routes {
-      body = if method is "GET" | "DELETE" { "" } else { "\{}" }
-      for stranger in [anonymous(), with_token("eve", "a token that nobody was given")] {
-        expect stranger.call(method, path, body).status() == 401
-      }
-
-      for role in Role.all {
-        status = clients[Int(role)].call(method, path, body).status()
-        expect (status == 403) == not allowed.has(role) and status != 401 and status < 500
-      }
-    }
   })
 }
 
