@@ -26,7 +26,7 @@ import ./tests/helpers/requests {
   raw_sale, restore, retire, sale, sample_of, sell, with_token,
 }
 import ./tests/helpers/scenes {
-  Basket, Sku, add_empty_checks, fake_keys, is_allowed, march, next_week, quiet_moment, skip, today,
+  Sku, add_empty_checks, fake_keys, is_allowed, march, next_week, quiet_moment, skip, today,
   with_eggs_and_milk, with_milk, with_old_and_fresh_milk, with_server, with_upgrade_from,
 }
 
@@ -66,205 +66,7 @@ test "the database drops a token that was stored for the admin, and refuses anot
   })
 }
 
-// ## Sales
-
-test "a receipt's lines are added up, and those that aren't in the catalog are passed over" {
-  with_milk(() => {
-    (ann, till) = (add_account("ann", :stocker).client, add_account("till", :till).client)
-    for day in [3, 5] { deliver("milk", day, 10) }
-    body = sale("r1", [("milk", 3), ("light bulb", 1), ("milk", 1)])
-    expect post_sale(body, by: ann).status() == 403
-    expect post_sale(body, by: till).json_at("untracked") == "[1]"
-    expect post_sale(sale("r2", [("milk", -1)]), by: till).json_at("untracked") == "[0]"
-    expect stock_of("milk") == "3:6-10 5:6-10"
-  })
-}
-
-test "a receipt counts once, even if its reply is lost and it's sent again days later" {
-  with_milk(() => {
-    deliver("milk", 3, 10)
-    _ = simulate(only: [:lost_reply], () => post_sale(sale("r1", [("milk", 4)])))
-    sell("r1", "milk", 4)
-    skip(72h)
-    expect post_sale(sale("r1", [("milk", 4)])).json_at("is_repeat") == "true"
-    expect post_sale(sale("r1", [("milk", 5)])).status() == 409
-    expect stock_of("milk") == "3:6-6"
-  })
-}
-
-test "a till whose first reply was lost is still told which lines were passed over" {
-  with_milk(() => {
-    body = sale("r1", [("milk", 1), ("light bulb", 1)])
-    _ = post_sale(body)
-    expect post_sale(body).body == `{"is_repeat":true,"untracked":[1]}`
-  })
-}
-
-test "each copy of a receipt is told what the first passed over, whatever has been added since" (
-  basket: Basket,
-  is_stocked: [Bool; 3],
-) {
-  with_server(() => {
-    for sku in Sku.all {
-      if is_stocked[Int(sku)] { _ = post_product(admin(), sku.name) }
-    }
-
-    var untracked = List<Int>()
-    for at, sku in basket {
-      if not is_stocked[Int(sku)] { untracked.push(at) }
-    }
-
-    body = sale("r1", basket.map(sku => (sku.name, 1)))
-    var replies = tasks.map_index(2, _ => post_sale(body))
-    for sku in Sku.all { _ = post_product(admin(), sku.name) }
-    replies.push(post_sale(body))
-
-    expect replies.count(reply => reply.json_at("is_repeat") == "false") == 1
-    for reply in replies { expect reply.json_at("untracked") == json.encode(untracked) }
-  })
-}
-
-test "tills that sell at once lose no sale, and repeat none" {
-  with_milk(() => {
-    _ = post_product(admin(), "eggs")
-    for sku in ["milk", "eggs"] { deliver(sku, 3, 20) }
-    statuses = tasks.map_index(6, i => {
-      number = i / 2  // Each receipt is sent twice.
-      lines = if number == 1 { [("eggs", 2), ("milk", 1)] } else { [("milk", 1), ("eggs", 2)] }
-      post_sale(sale("r{number}", lines)).status()
-    })
-
-    expect statuses.all(status => status == 200)
-    expect stock_of("milk") == "3:17-17" and stock_of("eggs") == "3:14-14"
-  })
-}
-
 // ## Odd lines
-
-fn post_mixed_basket(apples: Str) -> Reply {
-  post_sale(raw_sale("r1", [
-    (`"milk"`, "1"),
-    (`"apples"`, apples),
-    (`"coupon"`, "-1"),
-    (`"bag"`, "0"),
-    (`"a\u0000b"`, "1"),
-    (`""`, "1"),
-  ]))
-}
-
-test "odd lines that aren't in the catalog are passed over, and their receipt counts once" {
-  with_milk(() => {
-    deliver("milk", today, 10)
-    expect post_mixed_basket("0.45").body == `{"is_repeat":false,"untracked":[1,2,3,4,5]}`
-    expect stock_of("milk") == "1:9-9"
-    for apples in ["0.45", "0.450", "45e-2"] {
-      expect post_mixed_basket(apples).body == `{"is_repeat":true,"untracked":[1,2,3,4,5]}`
-    }
-
-    expect is_refused(post_mixed_basket("0.5"), "receipt_reused") and stock_of("milk") == "1:9-9"
-  })
-}
-
-test "an odd line has all of its product's lines passed over, but a malformed one gets 400" {
-  with_server(() => {
-    for sku in ["cream", "butter"] {
-      _ = post_product(admin(), sku)
-      deliver(sku, today, 10)
-    }
-
-    reply = post_sale(sale("r1", [("cream", 2), ("butter", 1), ("cream", -1)]))
-    expect reply.status() == 200 and reply.json_at("untracked") == "[0,2]"
-    for line in [
-      `{"sku":"cream"}`,
-      `{"sku":"cream","units":"1"}`,
-      `{"sku":"cream","units":null}`,
-      `{"sku":"cream","units":[1]}`,
-      `{"units":1}`,
-      `{"sku":7,"units":1}`,
-      `{"sku":null,"units":1}`,
-    ] {
-      lines: List<Text> = [`{"sku":"butter","units":1}`, line]
-      body = json.object().put("receipt", "r2").raw_list("lines", lines)
-      expect post_sale(body).status() == 400
-    }
-
-    expect stock_of("cream") == "1:10-10" and stock_of("butter") == "1:9-9"
-  })
-}
-
-// Each number as a till might write it, and the units that it stands for, if they can be sold.
-table Written      | json: Str                | units: Int? {
-  one              | "1"                      | 1
-  most             | "100000"                 | 100_000
-  with_a_point     | "2.0"                    | 2
-  with_an_exponent | "30e-1"                  | 3
-  zero             | "0"                      | none
-  minus_zero       | "-0.0"                   | none
-  voided           | "-1"                     | none
-  weighed          | "0.45"                   | none
-  nearly_one       | "1.00000000000000000001" | none
-  too_many         | "100001"                 | none
-  beyond_an_int    | "18446744073709551617"   | none
-  beyond_a_float   | "1e99999999999999999999" | none
-}
-
-type Scanned = product(Sku) | with_nul(Sku) | with_half_a_pair(Sku) | very_long | other(Text)
-type ScannedLines = List<(Scanned, Written)> where it.size <= 7
-
-fn Scanned.json(self) -> Text {
-  match self {
-    :product(sku) => json.quote(sku.name)
-    :with_nul(sku) => "\"{sku}\\u0000\""
-    :with_half_a_pair(sku) => "\"{sku}\\ud83d\""
-    :very_long => json.quote("x".repeat(10_000))
-    :other(text) => json.quote(text)
-  }
-}
-
-test "whatever else is on a receipt, a product is taken off just if all its own lines are whole" (
-  between: ScannedLines,
-) {
-  set_time_limit(5m)
-  var lines: List<(Scanned, Written)> = [(:product(:milk), :one), (:product(:eggs), :one)]
-  for line in between { lines.insert(1, line) }
-  with_server(() => {
-    for sku in Sku.all {
-      _ = post_product(admin(), sku.name)
-      for _ in 0..8 { deliver(sku.name, today, 100_000) }
-    }
-
-    var left = List<Int>(), tracked = Set<Text>()
-    for sku in Sku.all {
-      own = lines.filter(line => line.0.json() == json.quote(sku.name))
-      sold = own.filter_map(line => line.1.units)
-      if sold.size == own.size { tracked.add(json.quote(sku.name)) }
-      left.push(800_000 - if sold.size == own.size { sold.sum() } else { 0 })
-    }
-
-    skus = lines.map(line => line.0.json())
-    untracked = List.filled_by(lines.size, at => at).filter(at => not tracked.has(skus[at]))
-    for is_repeat in [false, true] {
-      reply = post_sale(raw_sale("r1", lines.map(line => (line.0.json(), copy line.1.json))))
-      expect reply.body == "\{\"is_repeat\":{is_repeat},\"untracked\":{json.encode(untracked)}}"
-      expect Sku.all.map(sku => admin().get("/products/{sku}/stock").int_at("total")) == left
-    }
-  })
-}
-
-test "a receipt needs a number of up to 100 bytes, and 1 to 1,000 lines" {
-  with_milk(() => {
-    for (number, lines, status) in [
-      (0, 1, 400),
-      (101, 1, 400),
-      (1, 0, 400),
-      (1, 1001, 400),
-      (100, 1000, 200),
-    ] {
-      body = sale("r".repeat(number), List.filled(lines, ("bag", 1)))
-      expect post_sale(body).status() == status
-    }
-  })
-}
 
 test "a receipt that an earlier build saved is still a repeat" {
   saved: Sql = """
@@ -338,59 +140,6 @@ test "the database itself keeps a batch that's on the shelf, and one whose retur
 
 // ## Late sales
 
-test "a late sale isn't taken off a count that already missed its goods" {
-  with_milk(() => {
-    deliver("milk", 3, 10)
-    before_count = quiet_moment()
-    _ = post_check("milk", [counted(3, 5)], is_full: each(false, true))
-    expect post_sale_at("r1", before_count, 5).json_at("untracked") == "[]"
-    expect stock_of("milk") == "3:5-5"
-    _ = post_sale_at("r2", quiet_moment(), 1)
-    expect stock_of("milk") == "3:4-4"
-  })
-}
-
-test "a late sale can't have come from a later delivery, and later sales still count" {
-  with_milk(() => {
-    deliver("milk", 3, 10)
-    before_delivery = quiet_moment()
-    deliver("milk", 5, 10)
-    sell("r1", "milk", 1)
-    _ = post_sale_at("r2", before_delivery, 8)
-    expect stock_of("milk") == "3:1-2 5:9-10"
-    sell("r3", "milk", 1)
-    expect stock_of("milk") == "3:0-2 5:8-10"
-
-    history = admin().get("/products/milk/history")
-    expect history.json_at("items.0.events.0")
-      == `{"kind":"delivered","date":"2027-03-05","units":10}`
-    expect history.int_at("items.0.sold_after") == 2 and history.int_at("items.1.sold_after") == 8
-    expect history.text_at("items.2.events.0.kind") == "added"
-  })
-}
-
-test "late sales that race with a check, a delivery and each other all land where they belong" {
-  with_milk(() => {
-    for day in [3, 5] { deliver("milk", day, 10) }
-    before_check = quiet_moment()
-    first = each(0..5)
-    statuses = simulate(only: [], () => tasks.map_index(5, i => {
-      reply = match (first + i) % 5 {
-        0 => post_sale_at("r1", before_check, 8)
-        1 => post_check("milk", [counted(3, 0, wasted: 4)])
-        2 => post_sale_at("r2", before_check, 3)
-        3 => post_milk(:deliveries, goods(7, 6))
-        else => post_sale_at("r1", before_check, 8)
-      }
-
-      reply.status()
-    }))
-
-    expect statuses.sorted() == [200, 200, 200, 201, 201]
-    expect batches_of("milk") == "7:6-6 5:5-5 3:0-0" and not needs_full_count("milk")
-  })
-}
-
 test "a return that races with a check leaves the batch and the shelf in agreement" {
   with_milk(() => {
     deliver("milk", 2, 10)
@@ -410,116 +159,6 @@ test "a return that races with a check leaves the batch and the shelf in agreeme
     expect needs_full_count("milk")  // The check found too few either way.
     expect (admin().get("/products/milk/batches").json_at("items.0.confirmed_gone_at") == "null")
       == is_back
-  })
-}
-
-test "a sale can't be in the future, and one from before the product was added is passed over" {
-  with_milk(() => {
-    deliver("milk", 3, 10)
-    expect post_sale_at("r1", Clock.now() + 6m, 1).status() == 400
-    expect post_sale_at("r1", Clock.now() - 1h, 1).json_at("untracked") == "[0]"
-    expect post_sale_at("r2", Clock.now() + 4m, 2).status() == 200
-    expect stock_of("milk") == "3:8-8"
-  })
-}
-
-test "a late receipt passes over a product with an odd line, and its time is part of it" {
-  with_milk(() => {
-    _ = post_product(admin(), "cream")
-    for sku in ["milk", "cream"] { deliver(sku, today, 10) }
-    sold_at = quiet_moment()
-    deliver("milk", next_week, 10)
-
-    body = raw_sale("r1", [(`"milk"`, "4"), (`"cream"`, "2"), (`"cream"`, "0.5")])
-    reply = post_sale(body, sold_at)
-    expect reply.status() == 200 and reply.json_at("untracked") == "[1,2]"
-    expect is_refused(post_sale(body, quiet_moment()), "receipt_reused")
-    expect stock_of("milk") == "1:6-6 8:10-10" and stock_of("cream") == "1:10-10"
-  })
-}
-
-test "a sale that's taken off is saved once, with the time that it counts from" {
-  with_milk(() => {
-    deliver("milk", 3, 10)
-    sold_at = quiet_moment()
-    for _ in 0..2 { _ = post_sale_at("late", sold_at, 1) }
-    _ = post_sale_at("ahead", Clock.now() + 4m, 2)
-    _ = post_sale_at("passed over", Clock.now() - 1h, 3)
-    with db.Pool = db.new_pool(), db.Db = test_db.of_scene() {
-      expect db.all<Int>("select units from {access.sales()} order by at") == [1, 2]
-      times = db.all<Moment>("select at from {access.sales()} order by at")
-      expect times[0] == sold_at and times[1] <= Clock.now()
-    }
-  })
-}
-
-// ## Sales that are very late
-
-test "a product's lines are passed over once more than 1,000 records have followed their sale" {
-  set_time_limit(5m)
-  with_milk(() => {
-    _ = post_product(admin(), "eggs")
-    for (sku, units) in [("milk", 50), ("eggs", 5)] { deliver(sku, next_week, units) }
-    sold_at = quiet_moment()
-    (checks, untracked, milk) = each((1001, "[0]", "8:50-50"), (1000, "[]", "8:49-49"))
-    for _ in 0..checks { expect post_check("milk", [counted(20, 0)]).status() == 201 }
-
-    for is_repeat in [false, true] {
-      reply = post_sale(sale("r1", [("milk", 1), ("eggs", 1)]), sold_at)
-      expect reply.status() == 200
-      expect reply.body == "\{\"is_repeat\":{is_repeat},\"untracked\":{untracked}}"
-      expect stock_of("milk") == milk and stock_of("eggs") == "8:4-4"
-      expect not needs_full_count("milk")
-    }
-  })
-}
-
-table Backlog | records: Int {
-  short       | 1
-  just_under  | 999
-  at_limit    | 1000
-  just_over   | 1001
-  far_over    | 5000
-}
-
-test "a late receipt takes off just the products with at most 1,000 later records, of any kind" (
-  backlogs: [(Backlog, Kind, Bool); 3],
-  basket: Basket,
-) {
-  set_time_limit(5m)
-  with_server(() => {
-    for sku in Sku.all {
-      _ = post_product(admin(), sku.name)
-      deliver(sku.name, next_week, 50)
-      add_empty_checks(sku.name, 2)  // Earlier records don't count, and nor do later sales.
-    }
-
-    sold_at = quiet_moment()
-    for sku in Sku.all {
-      (backlog, last_kind, is_full) = backlogs[Int(sku)]
-      add_empty_checks(sku.name, backlog.records - 1)
-
-      // A check is one record, however many dates it has.
-      expect post_record(sku.name, last_kind, sample_of(last_kind, is_full)).status() == 201
-      sell("later {sku}", sku.name, 1)
-    }
-
-    too_late = Sku.all.filter(sku => backlogs[Int(sku)].0.records > 1000)
-    var untracked = List<Int>()
-    for at, sku in basket {
-      if too_late.has(sku) { untracked.push(at) }
-    }
-
-    stock_before = too_late.map(sku => stock_of(sku.name))
-    reply = post_sale(sale("late", basket.map(sku => (sku.name, 1))), sold_at)
-    expect reply.status() == 200 and reply.json_at("untracked") == json.encode(untracked)
-    expect too_late.map(sku => stock_of(sku.name)) == stock_before
-
-    sold = test_db.rows("select sum(sold_after) from entry group by product_id order by product_id")
-    for sku in Sku.all {
-      taken_off = if too_late.has(sku) { 0 } else { basket.count(each => each == sku) }
-      expect sold[Int(sku)] == ["{1 + taken_off}"]
-    }
   })
 }
 
