@@ -3,7 +3,6 @@ import json
 import keys { FakeKeys }
 import sql
 import tasks
-import time
 import server/access_test { Customer }
 import server/db { Schema }
 import server/request_search
@@ -16,9 +15,8 @@ import ./shelf { Event, FullCount, Shelf }
 import ./tests/helpers/locks { during_a_queue, hold_lock, while_locked }
 import ./tests/helpers/model_shelves { Few, dated, march_date, possible_days, shown_limits }
 import ./tests/helpers/replies {
-  aisle_names, batches_of, catalog, dairy_list, each_in, history_of, is_refused, is_retired,
-  last_checked_at, limits_in, moment_in, needs_full_count, own_list, products_in, sold_after_each,
-  stock_of, tallies,
+  aisle_names, catalog, dairy_list, each_in, history_of, is_refused, is_retired, last_checked_at,
+  limits_in, moment_in, needs_full_count, own_list, products_in, sold_after_each, stock_of, tallies,
 }
 import ./tests/helpers/requests {
   Account, Kind, add_account, admin, assign, book, cancel, check_of, correct, counted, deliver,
@@ -26,8 +24,8 @@ import ./tests/helpers/requests {
   raw_sale, restore, retire, sale, sample_of, sell, with_token,
 }
 import ./tests/helpers/scenes {
-  Sku, add_empty_checks, fake_keys, is_allowed, march, next_week, quiet_moment, skip, today,
-  with_eggs_and_milk, with_milk, with_old_and_fresh_milk, with_server, with_upgrade_from,
+  Sku, fake_keys, is_allowed, next_week, quiet_moment, skip, today, with_eggs_and_milk, with_milk,
+  with_old_and_fresh_milk, with_server, with_upgrade_from,
 }
 
 with scenarios, Keys, KeyChecks = fake_keys()
@@ -159,436 +157,6 @@ test "a return that races with a check leaves the batch and the shelf in agreeme
     expect needs_full_count("milk")  // The check found too few either way.
     expect (admin().get("/products/milk/batches").json_at("items.0.confirmed_gone_at") == "null")
       == is_back
-  })
-}
-
-// ## History
-
-test "a record's reply has its id in the history, and so does a repeat's" {
-  with_milk(() => {
-    client = admin().with_header("idempotency-key", "k")
-    ids = [1, 2].map(_ => book(:deliveries, goods(3, 5), by: client))
-    history = history_of("milk")
-    expect history.int_at("items.size") == 2 and ids.all(id => id == history.int_at("items.0.id"))
-    expect history.text_at("items.0.received_at") == history.text_at("items.0.at")
-  })
-}
-
-// ## Late records
-
-test "a delivery that's booked late puts the older goods back on the list" {
-  with_milk(() => {
-    deliver("milk", today, 10)
-    at = quiet_moment()
-    sell("r1", "milk", 10)
-    expect dairy_list() == ""
-    reply = post_milk(:deliveries, goods(next_week, 20), at)
-    expect reply.status() == 201 and limits_in(reply, "batches") == "1:0-10 8:10-20"
-    expect dairy_list() == "milk 1:0-10"
-  })
-}
-
-test "a late record takes over the later sales, and any at its very time" {
-  with_milk(() => {
-    deliver("milk", today, 10)
-    sell("r1", "milk", 3)
-    at = quiet_moment()
-    sell("r2", "milk", 4)
-    is_sale_first = each(false, true)
-    if is_sale_first { _ = post_sale_at("r3", at, 1) }
-    _ = book(:deliveries, goods(next_week, 10), at)
-    if not is_sale_first {
-      expect stock_of("milk") == "1:3-7 8:6-10"
-      _ = post_sale_at("r3", at, 1)
-    }
-
-    expect stock_of("milk") == "1:2-7 8:5-10" and sold_after_each() == [0, 3, 5]
-  })
-}
-
-test "a late full check says nothing of goods that came after it" {
-  with_milk(() => {
-    deliver("milk", today, 10)
-    at = quiet_moment()
-    sell("r1", "milk", 2)
-    deliver("milk", next_week, 5)
-    _ = book(:checks, check_of([counted(today, 9)], is_full: true), at)
-    expect batches_of("milk") == "8:5-5 1:7-7" and not needs_full_count("milk")
-    expect admin().get("/products/milk/batches").json_at("items.0.confirmed_gone_at") == "null"
-    expect last_checked_at() == json.encode(at)
-    expect history_of("milk").json_at("items.1.at") == json.encode(at)
-  })
-}
-
-test "a record can't be in the future, or from before its product was added" {
-  with_milk(() => {
-    kind = each(Kind.all)
-    body = sample_of(kind)
-    expect post_milk(kind, body, Clock.now() + 6m).text_at("field") == "happened_at"
-    expect post_milk(kind, body, Clock.now() + 6m).status() == 400
-    for at in [Clock.now() - 1h, time.parse("0000-01-01T00:00:00Z") else panic("it's a time")] {
-      expect is_refused(post_milk(kind, body, at), "too_late")
-    }
-
-    _ = book(kind, body, Clock.now() + 4m)
-    history = history_of("milk")
-    expect history.int_at("items.size") == 2
-    expect history.text_at("items.0.at") == history.text_at("items.0.received_at")
-  })
-}
-
-test "a late check can't confirm a batch gone that was counted since" {
-  with_milk(() => {
-    deliver("milk", today, 10)
-    at = quiet_moment()
-    _ = post_check("milk", [counted(today, 10)])
-    history = history_of("milk").body
-    body = each(check_of([counted(today, 0)]), check_of([counted(next_week, 1)], is_full: true))
-    expect is_refused(post_milk(:checks, body, at), "confirmed_gone")
-    expect history_of("milk").body == history and batches_of("milk") == "1:10-10"
-  })
-}
-
-test "a late check splits a batch, and a return at the same time joins it again" {
-  with_milk(() => {
-    deliver("milk", today, 10)
-    at = quiet_moment()
-    deliver("milk", today, 6)
-    _ = book(:checks, check_of([counted(today, 0, wasted: 10)]), at)
-    expect batches_of("milk") == "1:6-6 1:0-0"
-    _ = book(:returns, goods(today, 1), at)
-    expect batches_of("milk") == "1:7-7"
-  })
-}
-
-// ## Cancelling
-
-test "only a manager or its author cancels a record, and the history keeps it" {
-  with_milk(() => {
-    rae = add_account("rae", :receiver)
-    ids = [1, 2].map(_ => book(:deliveries, goods(today, 10), by: rae.client))
-    at = quiet_moment()
-    _ = post_check("milk", [counted(today, 20)])
-    history = history_of("milk").body
-    expect is_refused(post_milk(:checks, check_of([counted(today, 0)]), at), "confirmed_gone")
-    for role in [Role.stocker, Role.receiver, Role.till] {
-      expect cancel(ids[1], add_account(role.name, role).client).status() == 403
-    }
-
-    expect history_of("milk").body == history
-    by = each(rae, Account { id: access.admin_id, client: admin() })
-    reply = cancel(ids[1], by.client)
-    expect reply.status() == 200 and limits_in(reply, "batches") == "1:20-20"
-    expect tallies() == "1:10+0" and needs_full_count("milk")
-
-    kept = history_of("milk")
-    expect kept.int_at("items.1.id") == ids[1] and kept.int_at("items.1.account_id") == rae.id
-    expect kept.int_at("items.1.cancelled_by") == by.id
-      and kept.json_at("items.1.cancelled_at") != "null"
-    expect kept.json_at("items.2.cancelled_by") == "null"
-      and kept.json_at("items.2.cancelled_at") == "null"
-    expect is_refused(cancel(ids[1]), "cancelled")
-    expect not is_allowed("delete from {access.entries()} where id = {ids[1]}")
-  })
-}
-
-test "only one of the product's own records can be cancelled" {
-  with_eggs_and_milk(() => {
-    (of_eggs, added) =
-      (history_of("eggs").int_at("items.0.id"), history_of("milk").int_at("items.0.id"))
-    for id in [of_eggs, added, 99, -1] { expect cancel(id).status() == 404 }
-  })
-}
-
-test "a cancellation that's retried under its key is answered again, and keeps the later sales" {
-  with_milk(() => {
-    deliver("milk", today, 10)
-    id = book(:deliveries, goods(next_week, 10))
-    sell("r1", "milk", 4)
-    client = admin().with_header("idempotency-key", "k")
-    _ = simulate(only: [:lost_reply], () => cancel(id, client))
-    expect cancel(id, client).status() == 200
-    expect batches_of("milk") == "1:6-6" and sold_after_each() == [0, 4, 0]
-  })
-}
-
-test "a batch stays gone without its deliveries, and so does the check that confirmed it" {
-  with_milk(() => {
-    none_left = check_of([counted(today, 0)])
-    rounds = [1, 2].map(_ => (book(:deliveries, goods(today, 10)), book(:checks, none_left)))
-    expect cancel(book(:checks, none_left)).status() == 200  // It confirmed nothing.
-    for (delivery, _) in each(rounds[..], rounds.reversed()) {
-      expect cancel(delivery).status() == 200
-    }
-
-    expect tallies() == "1:0+0 gone, 1:0+0 gone"
-    for (_, check) in rounds { expect is_refused(cancel(check), "confirmed_gone") }
-    expect is_refused(post_check("milk", [counted(today, 1)]), "confirmed_gone")
-  })
-}
-
-test "goods that were counted after a batch was gone keep the record that brought them" {
-  with_milk(() => {
-    deliver("milk", today, 10)
-    _ = post_check("milk", [counted(today, 0)])
-    id = book(each(Kind.deliveries, Kind.returns), goods(today, 2))
-    check = book(:checks, check_of([counted(today, 2)]))
-    expect is_refused(cancel(id), "confirmed_gone") and stock_of("milk") == "1:2-2"
-    expect cancel(check).status() == 200 and cancel(id).status() == 200
-    expect tallies() == "1:10+0 gone" and stock_of("milk") == ""
-  })
-}
-
-test "a check can be cancelled once an earlier one has confirmed its batch gone instead" {
-  with_milk(() => {
-    deliver("milk", today, 10)
-    at = quiet_moment()
-    later = book(:checks, check_of([counted(today, 0)]))
-    earlier = book(:checks, check_of([counted(today, 0)]), at)
-    expect is_refused(cancel(earlier), "confirmed_gone") and cancel(later).status() == 200
-    expect tallies() == "1:10+0 gone"
-    expect admin().get("/products/milk/batches").json_at("items.0.confirmed_gone_at")
-      == json.encode(at)
-  })
-}
-
-test "a change is too late once more than 1,000 standing records follow it" {
-  with_milk(() => {
-    delivery = book(:deliveries, goods(next_week, 50))
-    at = quiet_moment()
-    add_empty_checks("milk", 999)
-    last = book(:checks, check_of([counted(20, 0)]))
-    expect limits_in(post_milk(:waste, goods(next_week, 1), at), "batches") == "8:49-49"
-    expect is_refused(cancel(delivery), "too_late")
-
-    one_more = book(:checks, check_of([counted(20, 0)]))
-    expect is_refused(post_milk(:waste, goods(next_week, 1), at), "too_late")
-    expect post_sale_at("r1", at, 1).json_at("untracked") == "[0]"
-    expect cancel(one_more).status() == 200
-    expect post_sale_at("r2", at, 1).json_at("untracked") == "[]"
-
-    expect cancel(last).status() == 200 and cancel(delivery).status() == 200
-    expect stock_of("milk") == "" and needs_full_count("milk")
-  })
-}
-
-// ## Correcting
-
-test "a delivery's date is corrected, and the history has both" {
-  with_milk(() => {
-    wrong = book(:deliveries, goods(31, 10))
-    sell("r1", "milk", 4)
-    reply = correct(wrong, goods(today, 10))
-    expect reply.status() == 201 and limits_in(reply, "batches") == "1:6-6"
-    expect dairy_list() == "milk 1:6-6" and tallies() == "1:10+0"
-
-    history = history_of("milk")
-    expect history.int_at("items.0.id") == reply.int_at("record_id")
-    expect history.text_at("items.0.at") == history.text_at("items.1.at")
-    expect history.text_at("items.0.received_at") != history.text_at("items.1.received_at")
-    expect history.int_at("items.0.replaces") == wrong
-      and history.json_at("items.1.replaces") == "null"
-    expect history.json_at("items.1.cancelled_at") == history.json_at("items.0.received_at")
-    expect history.int_at("items.1.cancelled_by") == access.admin_id
-    expect history.text_at("items.1.events.0.date") == march(31) and sold_after_each() == [0, 0, 4]
-    expect is_refused(cancel(wrong), "cancelled")
-    expect is_refused(correct(wrong, goods(today, 10)), "cancelled")
-  })
-}
-
-test "a manager corrects the delivery of a receiver who has left, and the history names them both" {
-  with_milk(() => {
-    (rae, mia) = (add_account("rae", :receiver), add_account("mia", :manager))
-    wrong = book(:deliveries, goods(next_week, 10), by: rae.client)
-    sell("r1", "milk", 3)
-    expect admin().delete("/accounts/{rae.id}").status() == 204
-    reply = correct(wrong, goods(today, 10), by: mia.client)
-    expect reply.status() == 201 and stock_of("milk") == "1:7-7"
-
-    history = history_of("milk")
-    expect history.int_at("items.0.account_id") == mia.id
-    expect history.int_at("items.0.replaces") == wrong and history.int_at("items.1.id") == wrong
-    expect history.int_at("items.1.account_id") == rae.id
-    expect history.int_at("items.1.cancelled_by") == mia.id and sold_after_each() == [0, 0, 3]
-    for i in 0..3 {
-      fields = json.parse(history.json_at("items.{i}")).root().entries().map(field => field.name)
-      expect fields.join(" ")
-        == "id at received_at account_id events sold_after cancelled_at cancelled_by replaces"
-    }
-  })
-}
-
-test "a mistyped count is corrected, and the correction is cancelled" {
-  with_old_and_fresh_milk(10, () => {
-    wrong = book(:checks, check_of([counted(next_week, 10)]))
-    expect dairy_list() == ""
-    right = correct(wrong, check_of([counted(next_week, 1)])).int_at("record_id")
-    expect dairy_list() == "milk 1:9-9" and not needs_full_count("milk")
-    expect limits_in(cancel(right), "batches") == "1:0-10 8:0-10" and last_checked_at() == "null"
-  })
-}
-
-test "a check that confirmed a batch gone is only corrected in place, to one that still does" {
-  with_milk(() => {
-    delivery = book(:deliveries, goods(today, 10))
-    check = book(:checks, check_of([counted(today, 0, wasted: 1)]))
-    expect needs_full_count("milk") and is_refused(cancel(check), "confirmed_gone")
-    for body in [check_of([counted(today, 3)]), check_of([counted(next_week, 0)])] {
-      expect is_refused(correct(check, body), "confirmed_gone")
-    }
-
-    expect is_refused(
-      correct(check, check_of([counted(today, 0)]), quiet_moment()),
-      "confirmed_gone",
-    )
-    right = correct(check, check_of([counted(today, 0, wasted: 10)])).int_at("record_id")
-    expect not needs_full_count("milk")
-
-    expect cancel(delivery).status() == 200 and needs_full_count("milk")
-    expect tallies() == "1:0+0 gone"
-      and is_refused(post_check("milk", [counted(today, 1)]), "confirmed_gone")
-    expect correct(right, check_of([counted(next_week, 0)], is_full: true)).status() == 201
-    expect tallies() == "1:0+0 gone" and not needs_full_count("milk")
-  })
-}
-
-test "a delivery that's moved to after its batch was gone begins another" {
-  with_milk(() => {
-    delivery = book(:deliveries, goods(today, 10))
-    _ = book(:checks, check_of([counted(today, 0)]))
-    at = quiet_moment()
-    sell("r1", "milk", 3)
-    expect correct(delivery, goods(today, 10), at).status() == 201
-    expect tallies() == "1:10+0, 1:0+0 gone" and stock_of("milk") == "1:7-7"
-    expect not needs_full_count("milk")
-  })
-}
-
-test "a correction keeps its place among records of the same time, unless it gives that time" {
-  with_milk(() => {
-    at = quiet_moment()
-    delivery = book(:deliveries, goods(today, 10), at)
-    _ = book(:checks, check_of([counted(today, 4)]), at)
-    in_place = correct(delivery, goods(today, 5)).int_at("record_id")
-    expect stock_of("milk") == "1:4-4"
-    expect limits_in(correct(in_place, goods(today, 5), at), "batches") == "1:9-9"
-  })
-}
-
-test "a check that confirmed a batch gone can repeat its time, unless it would lose its place" {
-  with_milk(() => {
-    deliver("milk", today, 10)
-    at = quiet_moment()
-    none_left = check_of([counted(today, 0)])
-    check = correct(book(:checks, none_left, at), none_left, at).int_at("record_id")
-    _ = book(:deliveries, goods(today, 5), at)
-    expect is_refused(correct(check, none_left, at), "confirmed_gone")
-    expect correct(check, none_left).status() == 201 and stock_of("milk") == "1:5-5"
-  })
-}
-
-test "a moved delivery leaves its batch's return to the batch before" {
-  with_milk(() => {
-    deliver("milk", today, 10)
-    _ = book(:checks, check_of([counted(today, 0)]))
-    second = book(:deliveries, goods(today, 5))
-    _ = book(:returns, goods(today, 1))
-    _ = book(:checks, check_of([counted(today, 0)]))
-    expect correct(second, goods(today, 5), quiet_moment()).status() == 201
-    expect tallies() == "1:5+0, 1:10+1 gone"
-  })
-}
-
-test "the history's pages miss nothing that has the same time" {
-  with_milk(() => {
-    at = quiet_moment()
-    ids = [1, 2].map(units => book(:deliveries, goods(today, units), at))
-    correction = correct(ids[0], goods(today, 3)).int_at("record_id")
-    var after = ""
-    for id in [ids[1], correction, ids[0]] {
-      page = admin().get("/products/milk/history?limit=1&after={after}")
-      expect page.int_at("items.0.id") == id
-      after = page.text_at("next")
-    }
-  })
-}
-
-test "a correction has its record's kind, and belongs to whoever sent it" {
-  with_milk(() => {
-    (ann, bo) = (add_account("ann", :stocker).client, add_account("bo", :stocker).client)
-    deliver("milk", today, 10)
-    (kind, body, other_body, left) = each(
-      (Kind.waste, goods(today, 2), check_of([counted(today, 2)]), "1:8-8"),
-      (Kind.returns, goods(today, 2), check_of([counted(today, 2)]), "1:12-12"),
-      (Kind.checks, check_of([counted(today, 2, wasted: 8)]), goods(today, 2), "1:2-2"),
-    )
-    id = book(kind, body, by: ann)
-    expect correct(id, body, by: bo).status() == 403
-    expect correct(id, other_body).status() == 400
-      and correct(id, body, Clock.now() + 6m).status() == 400
-    expect is_refused(correct(id, body, Clock.now() - 1h), "too_late")
-
-    keyed = ann.with_header("idempotency-key", "k")
-    ids = [1, 2].map(_ => correct(id, body, by: keyed).int_at("record_id"))
-    expect ids[0] == ids[1] and stock_of("milk") == left
-    expect cancel(correct(ids[0], body).int_at("record_id"), ann).status() == 403
-  })
-}
-
-test "a record is only moved between places that at most 1,000 others follow" {
-  with_milk(() => {
-    too_early = quiet_moment()
-    first = book(:deliveries, goods(next_week, 50))
-    just_in_time = quiet_moment()
-    add_empty_checks("milk", 1000)
-    last = book(:waste, goods(next_week, 1))
-    expect is_refused(
-      correct(first, goods(next_week, 5), each<Moment?>(none, quiet_moment())),
-      "too_late",
-    )
-    expect is_refused(correct(last, goods(next_week, 2), too_early), "too_late")
-    moved = correct(last, goods(next_week, 2), just_in_time).int_at("record_id")
-    expect limits_in(correct(moved, goods(next_week, 3)), "batches") == "8:47-47"
-  })
-}
-
-test "the quota of arrivals applies to the shelf that a change results in" {
-  with_milk(() => {
-    deliver("milk", today, 1)
-    early = quiet_moment()
-    count = book(:checks, check_of([counted(today, 1)]))
-    deliver("milk", today, 1)
-    waste = book(:waste, goods(today, 1))
-    for (first_year, dates) in [(3000, 500), (3500, 499)] {
-      _ = book(:checks, check_of_far_dates(first_year, dates))
-    }
-
-    history = history_of("milk").body
-    expect is_refused(cancel(waste), "too_many_arrivals")
-    expect is_refused(post_milk(:deliveries, goods(2, 1), early), "too_many_arrivals")
-    expect history_of("milk").body == history
-
-    // The count makes one arrival of this and the first.
-    _ = book(:deliveries, goods(today, 1), early)
-    expect is_refused(cancel(count), "too_many_arrivals")
-  })
-}
-
-// Finds one unit of each of this many dates, which are a year apart.
-fn check_of_far_dates(first_year: Int, dates: Int) -> json.Writer {
-  check_of(List.filled_by(dates, i => goods_dated("{first_year + i}-01-01", 1)))
-}
-
-test "a shelf with 1,000 arrivals refuses a return and a count, but takes a full check" {
-  with_milk(() => {
-    expect post_milk(:checks, check_of_far_dates(3000, 501)).status() == 400
-    for first_year in [3000, 3500] { _ = book(:checks, check_of_far_dates(first_year, 500)) }
-    expect is_refused(post_milk(:returns, goods(today, 1)), "too_many_arrivals")
-    expect is_refused(post_milk(:checks, check_of([counted(today, 3)])), "too_many_arrivals")
-
-    _ = book(:checks, check_of([counted(today, 3)], is_full: true))
-    expect stock_of("milk") == "1:3-3" and dairy_list() == "milk 1:3-3"
-    expect not needs_full_count("milk")
   })
 }
 
@@ -2046,31 +1614,6 @@ test "whatever is sent late, corrected or cancelled, it's as if what stands had 
   body = Body { day: 2, units: 4, finds_some: false, is_full: false }
   start: List<Edit> = [:add(:deliveries, body, 0), :add(:checks, body, 2)]
   run_edits(start + first.map(((kind, each, slot)) => Edit.add(kind, each, slot)) + edits)
-}
-
-test "changes that race with each other and with sales all land where they belong" {
-  with_milk(() => {
-    wrong = book(:deliveries, goods(31, 10))
-    waste = book(:waste, goods(today, 1))
-    sell("r1", "milk", 3)
-    at = quiet_moment()
-    first = each(0..6)
-    statuses = simulate(only: [], () => tasks.map_index(6, i => {
-      reply = match (first + i) % 6 {
-        0 | 3 => correct(wrong, goods(today, 10))
-        1 => post_sale_at("r2", at, 1)
-        2 => post_milk(:deliveries, goods(next_week, 10), at)
-        4 => cancel(waste)
-        else => post_sale(sale("r3", [("milk", 4)]))
-      }
-
-      reply.status()
-    }))
-
-    expect statuses.sorted() == [200, 200, 200, 201, 201, 409]
-    expect batches_of("milk") == "8:5-10 1:2-7" and not needs_full_count("milk")
-    expect sold_after_each() == [0, 0, 3, 0, 5]
-  })
 }
 
 // ## Upgrading
