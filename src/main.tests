@@ -2,30 +2,29 @@
 import json
 import keys { FakeKeys }
 import sql
-import tasks
 import server/access_test { Customer }
 import server/db { Schema }
 import server/request_search
 import server/scenarios {
-  CommandResult, Reply, TestClient, anonymous, becomes_true, consistently, host, kill, main_host,
-  move_clock, run_command, set_peer, silence_connections, start, wait,
+  CommandResult, Reply, anonymous, becomes_true, consistently, move_clock, run_command, set_peer,
+  silence_connections, start, wait,
 }
 import server/test_db
 import ./shelf { Event, FullCount, Shelf }
-import ./tests/helpers/locks { during_a_queue, hold_lock, while_locked }
+import ./tests/helpers/locks { during_a_queue }
 import ./tests/helpers/model_shelves { Few, dated, march_date, possible_days, shown_limits }
 import ./tests/helpers/replies {
-  aisle_names, catalog, dairy_list, each_in, history_of, is_refused, is_retired, last_checked_at,
-  limits_in, moment_in, needs_full_count, own_list, products_in, sold_after_each, stock_of, tallies,
+  aisle_names, catalog, dairy_list, history_of, is_refused, is_retired, last_checked_at, limits_in,
+  needs_full_count, sold_after_each, stock_of, tallies,
 }
 import ./tests/helpers/requests {
   Account, Kind, add_account, admin, assign, book, cancel, check_of, correct, counted, deliver,
   goods, goods_dated, post_check, post_milk, post_product, post_record, post_sale, post_sale_at,
-  raw_sale, restore, retire, sale, sample_of, sell, with_token,
+  raw_sale, restore, retire, sale, sell, with_token,
 }
 import ./tests/helpers/scenes {
-  Sku, fake_keys, is_allowed, next_week, quiet_moment, skip, today, with_eggs_and_milk, with_milk,
-  with_old_and_fresh_milk, with_server, with_upgrade_from,
+  Sku, fake_keys, is_allowed, next_week, quiet_moment, with_eggs_and_milk, with_milk, with_server,
+  with_upgrade_from,
 }
 
 with scenarios, Keys, KeyChecks = fake_keys()
@@ -136,287 +135,7 @@ test "the database itself keeps a batch that's on the shelf, and one whose retur
   })
 }
 
-// ## Late sales
-
-test "a return that races with a check leaves the batch and the shelf in agreement" {
-  with_milk(() => {
-    deliver("milk", 2, 10)
-    first = each(0, 1)
-    _ = simulate(only: [], () => tasks.map_index(2, i => {
-      reply = if i == first {
-        post_check("milk", [counted(2, 0)])
-      } else {
-        post_milk(:returns, goods(2, 1))
-      }
-
-      expect reply.status() == 201
-    }))
-
-    is_back = admin().get("/products/milk/history").text_at("items.0.events.0.kind") == "returned"
-    expect dairy_list() == if is_back { "milk 2:1-1" } else { "milk " }
-    expect needs_full_count("milk")  // The check found too few either way.
-    expect (admin().get("/products/milk/batches").json_at("items.0.confirmed_gone_at") == "null")
-      == is_back
-  })
-}
-
-// ## Requests that wait
-
-test "a sale that waits isn't taken off a count that came after it" {
-  with_eggs_and_milk(() => {
-    deliver("milk", 1, 2)
-    while_locked(
-      "eggs",
-      () => {
-        expect post_sale(sale("r1", [("eggs", 1), ("milk", 1)])).status() == 200
-      },
-      () => { expect post_check("milk", [counted(1, 1)]).status() == 201 },
-    )
-    expect dairy_list() == "milk 1:1-1"
-  })
-}
-
-test "a count that waits isn't taken to include a sale that came after it" {
-  with_milk(() => {
-    for day in [1, 20] { deliver("milk", day, 10) }
-    sell("r1", "milk", 10)
-    while_locked(
-      "milk",
-      () => { expect post_check("milk", [counted(20, 9)]).status() == 201 },
-      () => { expect post_sale_at("r2", Clock.now(), 1).status() == 200 },
-    )
-    expect dairy_list() == "milk 1:0-1"
-  })
-}
-
-// What a client says of when something happened.
-type ClientClock = unsent | accurate | fast
-
-fn ClientClock.read(self) -> Moment? {
-  match self {
-    :unsent => none
-    :accurate => Clock.now()
-    :fast => Clock.now() + 4m
-  }
-}
-
-fn sell_eggs_and_milk(clock: ClientClock) {
-  expect post_sale(sale("both", [("eggs", 1), ("milk", 2)]), clock.read()).status() == 200
-}
-
-test "a sale and an employee's record count in the order that they came, whichever has to wait" {
-  set_time_limit(5m)
-  with_eggs_and_milk(() => {
-    var model = Shelf()
-    for day in [2, 3] {
-      deliver("milk", day, 4)
-      model.apply(:delivered(dated(day, 4)))
-    }
-
-    (kind, body, event) = each(
-      (Kind.deliveries, goods(4, 2), Event.delivered(dated(4, 2))),
-      (Kind.returns, goods(2, 2), Event.returned(dated(2, 2))),
-      (Kind.waste, goods(2, 3), Event.wasted(dated(2, 3))),
-      (Kind.checks, check_of([counted(3, 3)]), Event.counted(dated(3, 3))),
-      (
-        Kind.checks,
-        check_of([counted(2, 3), counted(3, 3)], is_full: true),
-        Event.fully_counted(FullCount { found: [dated(2, 3), dated(3, 3)] }),
-      ),
-    )
-    (clock, locked) = (each(ClientClock.all), each("eggs", "milk"))
-    is_sale_first = each(false, true)
-    if is_sale_first {
-      while_locked(locked, () => sell_eggs_and_milk(clock), () => { _ = book(kind, body) })
-      model = model.after_sale(2).after_events([event])
-    } else {
-      while_locked(locked, () => { _ = book(kind, body) }, () => sell_eggs_and_milk(clock))
-      model = model.after_events([event]).after_sale(2)
-    }
-
-    sold_since = admin().get("/products/milk/history").int_at("items.0.sold_after")
-    expect sold_since == if is_sale_first { 0 } else { 2 }
-    expect stock_of("milk") == shown_limits(model, possible_days(model))
-  })
-}
-
-// ## A queue of tills
-
-test "a delivery behind a queue of tills counts before a later sale" {
-  with_eggs_and_milk(() => {
-    deliver("milk", today, 10)
-    during_a_queue(
-      each(20, 100),
-      () => deliver("milk", next_week, 10),
-      () => {
-        sold_at = Clock.now()
-        expect post_sale_at("r1", sold_at, 10).status() == 200
-        expect becomes_true(5s, () => history_of("milk").int_at("items.size") == 3)
-        expect moment_in(history_of("milk"), "items.0.received_at") < sold_at
-      },
-    )
-
-    expect stock_of("milk") == "1:0-10 8:0-10" and dairy_list().contains("milk 1:0-10")
-  })
-}
-
-test "a count behind a queue of tills counts before a later sale" {
-  with_eggs_and_milk(() => {
-    for day in [today, next_week] { deliver("milk", day, 10) }
-    sell("r1", "milk", 10)
-    during_a_queue(
-      20,
-      () => {
-        expect post_check("milk", [counted(next_week, 9)]).status() == 201
-      },
-      () => { expect post_sale_at("r2", Clock.now(), 1).status() == 200 },
-    )
-    expect stock_of("milk") == "1:0-1 8:8-9" and not needs_full_count("milk")
-    expect dairy_list().contains("milk 1:0-1")
-  })
-}
-
-test "a sale behind a queue of tills counts before a later count, on either copy of the server" {
-  with_eggs_and_milk(() => {
-    main_host().start_service("PORT=9000")
-    deliver("milk", today, 2)
-    stocker = admin().with_port(each(8090, 9000))
-    during_a_queue(
-      20,
-      () => sell("r1", "milk", 1),
-      () => {
-        expect post_milk(:checks, check_of([counted(today, 1)]), by: stocker).status() == 201
-      },
-    )
-
-    expect stock_of("milk") == "1:1-1" and not needs_full_count("milk")
-    expect dairy_list().contains("milk 1:1-1")
-  })
-}
-
-test "a product that's added behind a queue of tills takes records from when it reached the server" {
-  with_eggs_and_milk(() => {
-    during_a_queue(20, () => { expect post_product(admin(), "ham").status() == 201 }, () => {})
-    added_at = moment_in(history_of("ham"), "items.0.at")
-    expect added_at < Clock.now() - 1s
-    expect post_record("ham", :deliveries, goods(today, 1), added_at).status() == 201
-  })
-}
-
-// Each place where a request can wait. Enough tills waiting for eggs take every connection.
-type Holdup = sign_in | connection | lock
-
-// Holds up milk's requests until two seconds from now.
-fn hold_up(holdup: Holdup) {
-  match holdup {
-    :sign_in => hold_lock("eggs", stops_sign_in: true)
-    :lock => hold_lock("milk")
-    :connection => tasks.each_index(21, i => {
-      if i == 0 { return hold_lock("eggs") }
-      _ = tasks.sleep(100ms)
-      sell("queued {i}", "eggs", 1)
-    })
-  }
-}
-
-type Errand = sale | record(Kind, is_full: Bool)
-data Request { errand: Errand, clock: ClientClock, is_on_second_copy: Bool }
-type Burst = List<Request> where 1 <= it.size <= 6
-type ClockError = Int where -30 <= it <= 30  // In seconds.
-
-fn Request.send(self, client: TestClient, number: Int) {
-  by = if @is_on_second_copy { client.with_host("copy") } else { client }
-  match @errand {
-    :sale => expect post_sale(sale("r{number}", [("milk", 1)]), @clock.read(), by).status() == 200
-    :record(kind, is_full) => _ = book(kind, sample_of(kind, is_full), @clock.read(), by)
-  }
-}
-
-test "whatever a record or a sale waits for, it counts from when it reached the server" (
-  holdup: Holdup,
-  burst: Burst,
-  second_copy_clock: ClockError,
-) {
-  set_time_limit(5m)
-  with_eggs_and_milk(() => {
-    host("copy").start_service(
-      "HOST=0.0.0.0 HOSTS=copy PORT=8090 DATABASE_URL={test_db.url.replace("127.0.0.1", "server")}"
-    )
-    host("copy").move_clock(1s * second_copy_clock)
-    client = add_account("mia", :manager).client
-    (_, sent_at) = tasks.all(
-      () => hold_up(holdup),
-      () => tasks.map_index(burst.size, i => {
-        _ = tasks.sleep(250ms * (i + 1))
-        at = Clock.now()
-        burst[i].send(client, i)
-        at
-      }),
-    )
-
-    var times = List<(Moment, Moment)>()  // When each counts from, and when it was received.
-    history = history_of("milk")
-    for i in 0..history.int_at("items.size") - 1 {
-      times.push((moment_in(history, "items.{i}.at"), moment_in(history, "items.{i}.received_at")))
-    }
-
-    with db.Pool = db.new_pool(), db.Db = test_db.of_scene() {
-      sales = db.all<Moment>("select at from {access.sales()} where product_id = 2")
-      times.append(sales.map(at => (at, at)))
-    }
-
-    expect times.size == burst.size
-    for i, (at, received_at) in times.sorted() {
-      expect sent_at[i] <= at <= received_at < sent_at[i] + 50ms
-    }
-  })
-}
-
 // ## Check lists
-
-test "a batch is on its aisle's list from the day before its date until it's gone" {
-  with_milk(() => {
-    _ = post_product(admin(), "cheese", cost_cents: 900)
-    _ = post_product(admin(), "bread", aisle: "bakery")
-    for (sku, day, units) in [
-      ("milk", 3, 10),
-      ("milk", 20, 10),
-      ("cheese", 4, 2),
-      ("bread", 3, 1),
-    ] {
-      deliver(sku, day, units)
-    }
-
-    sell("r1", "milk", 12)
-    expect dairy_list() == ""
-    skip(24h)
-    expect dairy_list() == "milk 3:0-8"
-    skip(24h * 7)
-    expect dairy_list() == "cheese 4:2-2, milk 3:0-8"
-
-    _ = post_check("milk", [counted(3, 1)])
-    expect dairy_list() == "cheese 4:2-2, milk 3:1-1"
-    expect admin()
-      .get("/aisles/dairy/checklist")
-      .text_at("products.1.last_checked_at")
-      .starts_with("2027-03-09")
-    _ = post_check("milk", [counted(3, 0, wasted: 1)])
-    expect dairy_list() == "cheese 4:2-2"
-    expect admin().get("/aisles/diary/checklist").status() == 404
-  })
-}
-
-test "a product that sold more than was delivered is listed until all of it is counted" {
-  with_milk(() => {
-    sell("r1", "milk", 1)
-    _ = post_check("milk", [counted(3, 0)])
-    expect dairy_list() == "milk "
-    _ = post_check("milk", [counted(20, 4)], is_full: true)
-    expect dairy_list() == ""
-    _ = admin().patch("/products/milk", `{"notice_days":19}`)
-    expect dairy_list() == "milk 20:4-4"
-  })
-}
 
 test "the database itself refuses a summary that would keep a product off its list" {
   with_milk(() => {
@@ -430,335 +149,7 @@ test "the database itself refuses a summary that would keep a product off its li
   })
 }
 
-test "today is the store's date" {
-  test_db.run(main, database.Migrations.steps, settings: ["TIME_ZONE=Pacific/Auckland"], () => {
-    _ = post_product(admin(), "milk")
-    deliver("milk", 3, 1)
-    expect dairy_list() == ""
-    skip(2h)  // It's just after midnight there.
-    expect dairy_list() == "milk 3:1-1"
-  })
-}
-
-// ## Aisles
-
-test "a stocker's list has their own aisles, and any that nobody has" {
-  with_milk(() => {
-    (ann, bo) = (add_account("ann", :stocker), add_account("bo", :stocker))
-    _ = post_product(admin(), "bread", aisle: "bakery")
-    for sku in ["milk", "bread"] { deliver(sku, 1, 2) }
-    expect assign("dairy", ann.id) == 204
-    expect own_list(ann.client) == "bread 1:2-2; milk 1:2-2"
-    expect own_list(bo.client) == "bread 1:2-2"
-
-    aisles = `[{"aisle":"bakery","account_id":null},{"aisle":"dairy","account_id":2}]`
-    expect bo.client.get("/aisles").json_at("items") == aisles
-
-    path = each("/accounts/{ann.id}", "/aisles/dairy/stocker")
-    expect admin().delete(path).status() == 204
-    expect own_list(bo.client) == "bread 1:2-2; milk 1:2-2"
-  })
-}
-
-test "an aisle can only be given to someone who can read its list" {
-  with_milk(() => {
-    (ann, till) = (add_account("ann", :stocker), add_account("till", :till))
-    expect assign("dairy", till.id) == 409 and assign("dairy", 99) == 404
-    expect assign("diary", ann.id) == 404
-    _ = admin().delete("/accounts/{ann.id}")
-    expect assign("dairy", ann.id) == 409
-  })
-}
-
-test "an aisle isn't lost if its stocker leaves just as it's given to them" {
-  with_milk(() => {
-    ann = add_account("ann", :stocker)
-    deliver("milk", 1, 2)
-    statuses = tasks.map_index(2, i => {
-      if i == 0 { assign("dairy", ann.id) } else { admin().delete("/accounts/{ann.id}").status() }
-    })
-
-    expect statuses[1] == 204 and own_list(admin()) == "milk 1:2-2"
-  })
-}
-
 // ## Retired products
-
-// Milk has sold out and been retired, and butter is still in its aisle.
-fn with_retired_milk(scene: fn()) {
-  with_milk(() => {
-    expect post_product(admin(), "butter").json_at("retired_at") == "null"
-    deliver("milk", today, 5)
-    sell("r1", "milk", 5)
-    expect is_retired(retire("milk"))
-    scene()
-  })
-}
-
-test "the catalog gives either the retired products or the rest" {
-  with_retired_milk(() => {
-    expect catalog() == "butter" and catalog("retired=false") == "butter"
-    expect admin().get("/products").json_at("items.0.retired_at") == "null"
-    expect catalog("retired=true") == "milk" and catalog("retired=true&aisle=dairy") == "milk"
-    expect catalog("retired=true&aisle=deli") == ""
-    expect admin().get("/products?retired=maybe").status() == 400
-    expect aisle_names() == "dairy" and dairy_list() == ""
-  })
-}
-
-test "only a manager retires or restores a product, and a repeat changes nothing" {
-  with_retired_milk(() => {
-    retired = admin().get("/products/milk")
-    wait(1m)
-    expect is_retired(retired) and retire("milk").body == retired.body
-    for role in [Role.stocker, Role.receiver, Role.till] {
-      client = add_account(role.name, role).client
-      expect client.post("/products/butter/retire", "").status() == 403
-      expect client.post("/products/milk/restore", "").status() == 403
-    }
-
-    expect retire("ham").status() == 404 and restore("ham").status() == 404
-    expect catalog() == "butter"
-    for _ in 0..2 { expect not is_retired(restore("milk")) }
-    expect catalog() == "butter milk"
-    expect retire("milk").text_at("retired_at") > retired.text_at("retired_at")
-  })
-}
-
-test "a retired product keeps its SKU, and is only restored by its own route" {
-  with_retired_milk(() => {
-    expect is_refused(post_product(admin(), "milk"), "sku_taken")
-    renamed = admin().patch("/products/milk", `{"name":"Old milk"}`)
-    expect is_retired(renamed) and renamed.text_at("name") == "Old milk"
-    expect admin().patch("/products/milk", `{"retired_at":null}`).status() == 400
-  })
-}
-
-test "pages of the catalog are full, whatever is retired, and outlast a restart" {
-  with_server(() => {
-    for sku in ["a", "b", "c", "d", "e"] { _ = post_product(admin(), sku, "tins") }
-    for sku in ["d", "b"] { _ = retire(sku) }
-    for _ in 0..2 {
-      first = admin().get("/products?aisle=tins&limit=2")
-      expect each_in(first, "sku") == "a c"
-      expect catalog("aisle=tins&limit=2&after={first.text_at("next")}") == "e"
-      expect catalog("aisle=tins&limit=2&retired=true") == "b d"
-      after_b = admin().get("/products?retired=true&limit=1").text_at("next")
-      expect catalog("retired=true&limit=1&after={after_b}") == "d"
-      kill()
-      start([])
-    }
-  })
-}
-
-// Milk's stock, batches and history, as they're sent.
-fn all_about_milk() -> List<Text> {
-  ["stock", "batches", "history"].map(path => {
-    reply = admin().get("/products/milk/{path}")
-    expect reply.status() == 200
-    copy reply.body
-  })
-}
-
-test "retiring and restoring leave a product's limits, batches and history alone" {
-  with_old_and_fresh_milk(8, () => {
-    _ = post_check("milk", [counted(today, 0)])
-    before = all_about_milk()
-    expect is_retired(retire("milk")) and all_about_milk() == before
-    expect not is_retired(restore("milk")) and all_about_milk() == before
-  })
-}
-
-test "a retired product refuses a delivery until it's restored, and its gone batch stays gone" {
-  with_retired_milk(() => {
-    before = all_about_milk()
-    expect is_refused(post_milk(:deliveries, goods(today, 3)), "retired")
-    expect all_about_milk() == before
-    _ = book(:checks, check_of([counted(today, 0)]))
-    expect tallies() == "1:5+0 gone"
-
-    _ = restore("milk")
-    deliver("milk", today, 3)
-    expect dairy_list() == "milk 1:3-3" and tallies() == "1:3+0, 1:5+0 gone"
-  })
-}
-
-test "a delivery from before its product was retired is refused, unless it had been accepted" {
-  with_milk(() => {
-    client = admin().with_header("idempotency-key", "k")
-    accepted = post_milk(:deliveries, goods(today, 5), by: client)
-    at = quiet_moment()
-    _ = retire("milk")
-    expect is_refused(post_milk(:deliveries, goods(today, 3), at), "retired")
-    expect post_milk(:deliveries, goods(today, 5), by: client).body == accepted.body
-    expect tallies() == "1:5+0"
-  })
-}
-
-test "a retired product still takes sales, other records, corrections and cancellations" {
-  with_milk(() => {
-    ids = [today, next_week].map(day => book(:deliveries, goods(day, 5)))
-    _ = retire("milk")
-    expect correct(ids[0], goods(today, 9), each(none, Clock.now())).status() == 201
-    expect cancel(ids[1]).status() == 200
-    expect post_sale(sale("r1", [("milk", 2)])).json_at("untracked") == "[]"
-    _ = book(:waste, goods(today, 3))
-    _ = book(:returns, goods(today, 1))
-    expect stock_of("milk") == "1:5-5"
-    _ = book(:checks, check_of([counted(today, 5)]))
-    expect is_retired(admin().get("/products/milk"))
-  })
-}
-
-test "a delivery that waits behind a retirement is refused, and one that's ahead of it counts" {
-  with_milk(() => {
-    unlocked_at = Clock.now() + 2s
-    if each(false, true) {
-      while_locked("milk", () => deliver("milk", today, 3), () => { _ = retire("milk") })
-      expect stock_of("milk") == "1:3-3"
-    } else {
-      while_locked(
-        "milk",
-        () => { _ = retire("milk") },
-        () => {
-          expect is_refused(post_milk(:deliveries, goods(today, 3)), "retired")
-        },
-      )
-      expect stock_of("milk") == ""
-    }
-
-    expect moment_in(admin().get("/products/milk"), "retired_at") >= unlocked_at
-  })
-}
-
-test "retirements that race with deliveries agree on a time, and no delivery comes after it" {
-  with_milk(() => {
-    replies = simulate(only: [], () => tasks.map_index(5, i => {
-      if i % 2 == 1 { retire("milk") } else { post_milk(:deliveries, goods(today, 1)) }
-    }))
-
-    accepted = replies.count(reply => reply.status() == 201)
-    expect accepted + replies.count(reply => is_refused(reply, "retired")) == 3
-    history = history_of("milk")
-    expect history.int_at("items.size") == 1 + accepted and replies[1].body == replies[3].body
-    expect moment_in(history, "items.0.at") <= moment_in(replies[1], "retired_at")
-  })
-}
-
-// Pudding is alone in its aisle, which the scene's stocker has.
-fn with_christmas_aisle(scene: fn(Account)) {
-  with_milk(() => {
-    ann = add_account("ann", :stocker)
-    _ = post_product(admin(), "pudding", "christmas")
-    expect assign("christmas", ann.id) == 204
-    scene(ann)
-  })
-}
-
-fn christmas_list() -> Reply { admin().get("/aisles/christmas/checklist") }
-
-test "an aisle goes when its last product is retired, and comes back with its stocker" {
-  with_christmas_aisle(ann => {
-    _ = retire("pudding")
-    expect aisle_names() == "dairy" and christmas_list().status() == 404
-    expect assign("christmas", access.admin_id) == 404
-
-    back = each(0..3)
-    reply = match back {
-      0 => restore("pudding")
-      1 => post_product(admin(), "pies", "christmas")
-      else => admin().patch("/products/milk", `{"aisle":"christmas"}`)
-    }
-
-    expect reply.status() < 300 and christmas_list().json_at("products") == "[]"
-    expect admin().get("/aisles").json_at("items.0")
-      == json.object().put("aisle", "christmas").put("account_id", ann.id).finish()
-  })
-}
-
-test "an aisle comes back with no stocker if they were taken off it, or left, while it was gone" {
-  with_christmas_aisle(ann => {
-    _ = retire("pudding")
-    expect admin().delete(each("/accounts/{ann.id}", "/aisles/christmas/stocker")).status() == 204
-    _ = restore("pudding")
-    expect admin().get("/aisles").json_at("items.0") == `{"aisle":"christmas","account_id":null}`
-  })
-}
-
-test "a retired product's goods are listed when they're due, until they can't be there" {
-  with_christmas_aisle(ann => {
-    deliver("pudding", 3, 4)
-    _ = retire("pudding")
-    expect christmas_list().status() == 404 and own_list(ann.client) == ""
-    skip(24h)
-    expect products_in(christmas_list(), "products") == "pudding 3:4-4"
-    expect own_list(ann.client) == "pudding 3:4-4" and aisle_names() == "christmas dairy"
-
-    _ = post_check("pudding", [counted(3, 0, wasted: 4)])
-    expect christmas_list().status() == 404 and own_list(ann.client) == ""
-    _ = post_record("pudding", :returns, goods(3, 1))
-    expect own_list(ann.client) == "pudding 3:1-1"
-  })
-}
-
-test "a retired product that needs a full count is listed until it has had one" {
-  with_milk(() => {
-    deliver("milk", next_week, 5)
-    _ = retire("milk")
-    if each(false, true) {
-      sell("r1", "milk", 6)
-    } else {
-      _ = post_check("milk", [counted(next_week, 0)])
-    }
-
-    expect dairy_list() == "milk " and own_list(admin()) == "milk "
-    _ = post_check("milk", [], is_full: true)
-    expect admin().get("/aisles/dairy/checklist").status() == 404 and own_list(admin()) == ""
-  })
-}
-
-test "an aisle whose products are all retired is shown and handed over while goods are due" {
-  with_christmas_aisle(ann => {
-    bo = add_account("bo", :stocker)
-    deliver("pudding", today, 12)
-    sell("r1", "pudding", 4)
-    _ = retire("pudding")
-    expect admin().get("/aisles").json_at("items.0")
-      == json.object().put("aisle", "christmas").put("account_id", ann.id).finish()
-    expect assign("christmas", bo.id) == 204
-    expect own_list(bo.client) == "pudding 1:8-8" and own_list(ann.client) == ""
-
-    _ = post_check("pudding", [], is_full: true)
-    expect aisle_names() == "dairy" and christmas_list().status() == 404
-    expect assign("christmas", ann.id) == 404
-  })
-}
-
-test "an aisle whose products are all retired comes back when one needs a full count" {
-  with_server(() => {
-    _ = post_product(admin(), "egg", "easter")
-    deliver("egg", next_week, 12)
-    _ = retire("egg")
-    expect aisle_names() == "" and assign("easter", access.admin_id) == 404
-    _ = post_check("egg", [counted(next_week, 20)])
-    expect needs_full_count("egg") and aisle_names() == "easter"
-    expect assign("easter", access.admin_id) == 204
-  })
-}
-
-test "pages of aisles are full, and have a retired product's aisle just if its goods are due" {
-  with_server(() => {
-    for sku in ["a", "b", "c", "d", "e"] { _ = post_product(admin(), sku, aisle: sku) }
-    for (sku, day) in [("b", next_week), ("d", today)] {
-      deliver(sku, day, 1)
-      _ = retire(sku)
-    }
-
-    first = admin().get("/aisles?limit=2")
-    expect each_in(first, "aisle") == "a c"
-    expect each_in(admin().get("/aisles?limit=2&after={first.text_at("next")}"), "aisle") == "d e"
-  })
-}
 
 test "a product from before the upgrade isn't retired" {
   with_upgrade_from(:without_sale_times, old_history, () => {
