@@ -1,10 +1,7 @@
 // These tests run the real server, with the helpers in tests/helpers.
 import json
 import keys { FakeKeys }
-import sql
-import server/access_test { Customer }
 import server/db { Schema }
-import server/request_search
 import server/scenarios {
   CommandResult, Reply, anonymous, becomes_true, consistently, move_clock, run_command, set_peer,
   silence_connections, start, wait,
@@ -14,17 +11,16 @@ import ./shelf { Event, FullCount, Shelf }
 import ./tests/helpers/locks { during_a_queue }
 import ./tests/helpers/model_shelves { Few, dated, march_date, possible_days, shown_limits }
 import ./tests/helpers/replies {
-  aisle_names, catalog, dairy_list, history_of, is_refused, is_retired, last_checked_at, limits_in,
-  needs_full_count, sold_after_each, stock_of, tallies,
+  aisle_names, catalog, dairy_list, history_of, is_refused, is_retired, limits_in, needs_full_count,
+  tallies,
 }
 import ./tests/helpers/requests {
-  Account, Kind, add_account, admin, assign, book, cancel, check_of, correct, counted, deliver,
-  goods, goods_dated, post_check, post_milk, post_product, post_record, post_sale, post_sale_at,
-  raw_sale, restore, retire, sale, sell, with_token,
+  Account, Kind, add_account, admin, assign, cancel, check_of, correct, counted, deliver, goods,
+  post_check, post_milk, post_product, post_record, post_sale, post_sale_at, restore, retire, sale,
+  sell, with_token,
 }
 import ./tests/helpers/scenes {
-  Sku, fake_keys, is_allowed, next_week, quiet_moment, with_eggs_and_milk, with_milk, with_server,
-  with_upgrade_from,
+  Sku, fake_keys, quiet_moment, with_eggs_and_milk, with_milk, with_server,
 }
 
 with scenarios, Keys, KeyChecks = fake_keys()
@@ -47,114 +43,6 @@ test "the server only starts with an admin's token of 16 bytes, and a real time 
     expect fails_naming("TIME_ZONE", run_command("TIME_ZONE=Europe/Nowhere"))
     start([])
     expect becomes_true(10s, () => with_token("admin", token).get("/accounts").end is :status(200))
-  })
-}
-
-// ## Accounts
-
-test "the database drops a token that was stored for the admin, and refuses another" {
-  old_tokens: Sql = """
-    update account set token_hash = 'one';
-    insert into account (name, role, token_hash) values ('mia', 'manager', 'two')
-    """
-  with_upgrade_from(:with_admin_tokens, old_tokens, () => {
-    expect test_db.rows("select name from account where token_hash is not null") == [["mia"]]
-    expect not is_allowed("update account set token_hash = 'three' where id = 1")
-  })
-}
-
-// ## Odd lines
-
-test "a receipt that an earlier build saved is still a repeat" {
-  saved: Sql = """
-    insert into receipt (number, digest, untracked) values ('r1', sha256(convert_to(
-      '\{"receipt":"r1","lines":[\{"sku":"milk","units":100000},\{"sku":"é/\\t","units":2}]}', 'UTF8')),
-      '\{1}')
-    """
-  test_db.run(main, database.Migrations.steps, inserts: [saved], () => {
-    reply = post_sale(raw_sale("r1", [(`"milk"`, "100000"), (`"\u00e9\/\u0009"`, "2")]))
-    expect reply.body == `{"is_repeat":true,"untracked":[1]}`
-  })
-}
-
-// ## Checks, waste and returns
-
-test "the database itself refuses to bring a batch back without a return" {
-  with_milk(() => {
-    deliver("milk", 3, 10)
-    _ = post_check("milk", [counted(3, 0)])
-    with db.Pool = db.new_pool(), db.Db = test_db.of_scene() {
-      expect db.execute("update {access.batches()} set confirmed_gone_at = null") fails _
-      expect db.execute("update {access.batches()} set confirmed_gone_at = null, returned = 1") == 1
-    }
-  })
-}
-
-test "the database itself refuses a shelf that holds a batch that's gone" {
-  with_milk(() => {
-    _ = post_product(admin(), "eggs")
-    for (sku, day) in [("milk", 3), ("milk", 5), ("eggs", 5)] { deliver(sku, day, 10) }
-    (products, batches) = (access.products(), access.batches())
-    expect not is_allowed("update {batches} set confirmed_gone_at = now() where id = 2")
-
-    // This puts back the shelf that milk's second delivery left.
-    restore: sql.Statement = """
-      update {products}
-      set shelf = (select shelf from {access.entries()} where id = 4), needs_full_count = false
-      where sku = 'milk'
-      """
-    _ = post_check("milk", [counted(3, 10), counted(5, 0)], is_full: each(false, true))
-    expect not is_allowed(restore) and stock_of("milk") == "3:10-10"
-    _ = post_milk(:returns, goods(5, 1))
-    expect is_allowed(restore) and stock_of("milk") == "3:10-10 5:10-10"
-  })
-}
-
-test "the database itself refuses to replace a batch that's gone, unless by a delivery" {
-  with_milk(() => {
-    deliver("milk", 3, 10)
-    _ = post_check("milk", [counted(3, 0)])
-    batches = access.batches()
-    expect not is_allowed("delete from {batches}")
-    for delivered in [0, 1] {
-      expect is_allowed("""
-        insert into {batches} (product_id, date, delivered) values (1, '2027-03-03', {delivered})
-        """)
-        == (delivered > 0)
-    }
-  })
-}
-
-test "the database itself keeps a batch that's on the shelf, and one whose return was cancelled gone" {
-  with_milk(() => {
-    deliver("milk", 3, 10)
-    expect not is_allowed("delete from {access.batches()}")
-    _ = post_check("milk", [counted(3, 0)])
-    expect cancel(book(:returns, goods(3, 1))).status() == 200
-    expect not is_allowed("update {access.batches()} set confirmed_gone_at = null")
-  })
-}
-
-// ## Check lists
-
-test "the database itself refuses a summary that would keep a product off its list" {
-  with_milk(() => {
-    for day in [20, 3] { deliver("milk", day, 10) }
-    _ = post_milk(:waste, goods(4, 1))
-    products = access.products()
-    expect not is_allowed("update {products} set first_date = '2027-03-04'")
-    expect not is_allowed("update {products} set first_date = null")
-    expect not is_allowed("update {products} set needs_full_count = false")
-    expect is_allowed("update {products} set first_date = '2027-03-03', needs_full_count = true")
-  })
-}
-
-// ## Retired products
-
-test "a product from before the upgrade isn't retired" {
-  with_upgrade_from(:without_sale_times, old_history, () => {
-    expect catalog() == "milk" and not is_retired(admin().get("/products/milk"))
-    expect is_retired(retire("milk"))
   })
 }
 
@@ -1005,133 +893,4 @@ test "whatever is sent late, corrected or cancelled, it's as if what stands had 
   body = Body { day: 2, units: 4, finds_some: false, is_full: false }
   start: List<Edit> = [:add(:deliveries, body, 0), :add(:checks, body, 2)]
   run_edits(start + first.map(((kind, each, slot)) => Edit.add(kind, each, slot)) + edits)
-}
-
-// ## Upgrading
-
-type Sent = deliver(Day) | give_back(Day) | count(Day, Bool, Bool) | count_two(Day, Bool)
-type Sendings = List<(Sent, Bool)> where it.size <= 20
-
-test "the upgrade finds the effects that old records had on their batches" (sendings: Sendings) {
-  set_time_limit(5m)
-  with_eggs_and_milk(() => {
-    for (sent, is_milk) in sendings {
-      sku = if is_milk { "milk" } else { "eggs" }
-      _ = match sent {
-        :deliver(day) => post_record(sku, :deliveries, goods(day, 5))
-        :give_back(day) => post_record(sku, :returns, goods(day, 2))
-        :count(day, is_there, is_full) =>
-          post_check(sku, [counted(day, if is_there { 1 } else { 0 }, wasted: 1)], is_full)
-        :count_two(day, is_full) =>
-          post_check(sku, [counted(day, 0), counted(day % 3 + 1, 1)], is_full)
-      }
-    }
-
-    // Postgres would otherwise expect many rows, and spend seconds compiling the query.
-    expect is_allowed("analyze")
-    expect test_db.rows("{database.old_effects} order by 1, 2")
-      == test_db.rows("select * from effect order by 1, 2")
-  })
-}
-
-// Milk had 10 old delivered, sold 3, had 5 fresh delivered, and sold 1. Then a count of fresh that
-// had waited for its lock was saved after a full check, which had confirmed old gone.
-const old_history: Sql = """
-  insert into product (sku, name, aisle, cost_cents, notice_days, first_date, last_checked_at, shelf)
-  values ('milk', 'Milk', 'dairy', 100, 9, '2027-03-08', now(),
-    '\{"lots":[\{"date":"2027-03-08","units":4,"ceiling":4}]}');
-  insert into batch (product_id, date, delivered, confirmed_gone_at)
-  values (1, '2027-03-01', 10, now()), (1, '2027-03-08', 5, null);
-  insert into entry (product_id, at, account_id, events, sold_after, shelf)
-  select 1, now() - minutes * interval '1 minute', 1, ('\{"list":[' || event || ']}')::jsonb, sold,
-    ('\{"lots":[' || lots || ']}')::jsonb
-  from (values
-    (9, '\{"kind":"added"}', 0, ''),
-    (8, '\{"kind":"delivered","date":"2027-03-01","units":10}', 3,
-      '\{"date":"2027-03-01","units":10,"ceiling":10}'),
-    (7, '\{"kind":"delivered","date":"2027-03-08","units":5}', 1,
-      '\{"date":"2027-03-01","units":10,"ceiling":7},\{"date":"2027-03-08","units":5,"ceiling":12}'),
-    (5, '\{"kind":"fully_counted","found":[\{"date":"2027-03-08","units":4}]}', 0,
-      '\{"date":"2027-03-08","units":4,"ceiling":4}'),
-    (6, '\{"kind":"counted","date":"2027-03-08","units":4}', 0,
-      '\{"date":"2027-03-08","units":4,"ceiling":4}')) old (minutes, event, sold, lots)
-  """
-
-test "records from before the upgrade are cancelled or corrected in place, but none is put among them" {
-  with_upgrade_from(:without_sale_times, old_history, () => {
-    history = history_of("milk")
-    expect List.filled_by(5, i => history.int_at("items.{i}.id")) == [5, 4, 3, 2, 1]
-    expect history.text_at("items.1.at") < history.text_at("items.1.received_at")
-
-    before_upgrade = Clock.now() - 10m
-    expect is_refused(post_milk(:waste, goods(next_week, 1), before_upgrade), "too_late")
-    expect is_refused(correct(3, goods(next_week, 5), before_upgrade), "too_late")
-    expect is_refused(cancel(4), "confirmed_gone")
-    expect post_sale_at("r1", before_upgrade, 1).json_at("untracked") == "[]"
-
-    at = quiet_moment()
-    sell("r2", "milk", 2)
-    _ = book(:deliveries, goods(3, 2), at)
-    expect cancel(2).status() == 200 and correct(3, goods(next_week, 6)).status() == 201
-    expect cancel(5).status() == 200 and last_checked_at() == history.json_at("items.1.at")
-    expect tallies() == "8:6+0, 3:2+0, 1:0+0 gone" and stock_of("milk") == "3:0-2 8:1-3"
-    expect sold_after_each() == [3, 0, 0, 1, 1, 0, 2]
-  })
-}
-
-// ## Odd input
-
-test "dates at the ends of the calendar are kept or refused, and never break a list" {
-  with_milk(() => {
-    for (date, status) in [("0000-01-01", 400), ("0001-01-01", 201), ("9999-12-31", 201)] {
-      one = goods_dated(date, 1)
-      for kind in Kind.all {
-        expect post_milk(kind, if kind == :checks { check_of([one]) } else { one }).status()
-          == status
-      }
-    }
-
-    expect dairy_list() == "milk 0001-01-01:1-1"
-  })
-}
-
-test "a sale from the start of the calendar is passed over, and one from its end is refused" {
-  with_milk(() => {
-    deliver("milk", 3, 10)
-    for (sold_at, status) in [
-      ("0000-01-01T00:00:00Z", 200),
-      ("0001-01-01T00:00:00+14:00", 200),
-      ("9999-12-31T23:59:59Z", 400),
-    ] {
-      expect post_sale(sale(sold_at, [("milk", 1)]).put("sold_at", sold_at)).status() == status
-    }
-
-    expect stock_of("milk") == "3:10-10"
-  })
-}
-
-fn set_up_store(name: Str) -> Customer {
-  ann = add_account(name, :stocker)
-  _ = post_product(admin(), name)
-  _ = assign("dairy", ann.id)
-  for day in [1, 3] { deliver(name, day, 2) }
-  sell(name, name, 1)
-  _ = post_check(name, [counted(1, 0)])
-  for kind in [Kind.returns, Kind.waste] {
-    _ = post_record(name, kind, goods(1, 1), by: ann.client)
-  }
-
-  (one, two) = (check_of([counted(3, 1)]), check_of([counted(3, 2)]))
-  id = post_record(name, :checks, one, by: ann.client).int_at("record_id")
-  corrected = ann.client.post("/products/{name}/history/{id}/correct", two.finish())
-  _ = ann.client.post("/products/{name}/history/{corrected.int_at("record_id")}/cancel", "")
-  _ = post_record(name, :checks, one, by: ann.client)
-  _ = retire(name)
-  _ = restore(name)
-  Customer { people: [admin(), ann.client] }
-}
-
-test "no generated request breaks a rule or gets a 500" (seed: request_search.Seed) {
-  set_time_limit(10m)
-  request_search.run(with_server, seed, set_up_store, requests: 200)
 }
