@@ -1,6 +1,7 @@
 // Checks, waste and returns that are recorded on time.
 import json
 import keys
+import tasks
 import server/scenarios
 import ./helpers/replies { batches_of, dairy_list, limits_in, needs_full_count, stock_of }
 import ./helpers/requests {
@@ -67,6 +68,28 @@ test "a delivery with the date of a batch that's gone is a new batch, which take
     deliver("milk", 3, 6)
     _ = post_milk(:returns, goods(3, 1))
     expect batches_of("milk") == "3:7-7 3:0-0"
+  })
+}
+
+test "a return that races with a check leaves the batch and the shelf in agreement" {
+  with_milk(() => {
+    deliver("milk", 2, 10)
+    first = each(0, 1)
+    _ = simulate(only: [], () => tasks.map_index(2, i => {
+      reply = if i == first {
+        post_check("milk", [counted(2, 0)])
+      } else {
+        post_milk(:returns, goods(2, 1))
+      }
+
+      expect reply.status() == 201
+    }))
+
+    is_back = admin().get("/products/milk/history").text_at("items.0.events.0.kind") == "returned"
+    expect dairy_list() == if is_back { "milk 2:1-1" } else { "milk " }
+    expect needs_full_count("milk")  // The check found too few either way.
+    expect (admin().get("/products/milk/batches").json_at("items.0.confirmed_gone_at") == "null")
+      == is_back
   })
 }
 

@@ -97,28 +97,6 @@ test "a sale and an employee's record count in the order that they came, whichev
   })
 }
 
-test "a return that races with a check leaves the batch and the shelf in agreement" {
-  with_milk(() => {
-    deliver("milk", 2, 10)
-    first = each(0, 1)
-    _ = simulate(only: [], () => tasks.map_index(2, i => {
-      reply = if i == first {
-        post_check("milk", [counted(2, 0)])
-      } else {
-        post_milk(:returns, goods(2, 1))
-      }
-
-      expect reply.status() == 201
-    }))
-
-    is_back = admin().get("/products/milk/history").text_at("items.0.events.0.kind") == "returned"
-    expect dairy_list() == if is_back { "milk 2:1-1" } else { "milk " }
-    expect needs_full_count("milk")  // The check found too few either way.
-    expect (admin().get("/products/milk/batches").json_at("items.0.confirmed_gone_at") == "null")
-      == is_back
-  })
-}
-
 // ## A queue of tills
 
 test "a delivery behind a queue of tills counts before a later sale" {
