@@ -11,7 +11,7 @@
 import error
 import json { AsText, Json }
 import sql { Row }
-import server/db { Page, Tx }
+import server/db { Tx }
 import server/row
 import server/row_ids { Id }
 import ./access { Arrival, Employee, Products }
@@ -81,8 +81,8 @@ fn Locked.save(self, edit tx: Tx) {
 // ## Entries
 
 // The events of one entry happen at one moment, so no sale comes between them.
-data Events { list: List<Event> }
-Events is Json { is_saved = true }
+pub data Events { list: List<Event> }
+pub Events is Json { is_saved = true }
 
 // Entries are in order of time, and then of `place`. That's an entry's id, unless it has taken the
 // place of another.
@@ -489,55 +489,4 @@ fn Locked.save_last_check(self, edit tx: Tx) {
       order by entry.at desc, entry.place desc limit 1)
     where id = {@id}
     """)
-}
-
-// ## Reading
-
-data SavedHappening is Row {
-  id: Int,
-  at: Moment,
-  place: Int,
-  received_at: Moment,
-  account_id: Int,
-  events: AsText<Events>,
-  sold_after: Count,
-  cancelled_at: Moment?,
-  cancelled_by: Int?,
-  replaces: Int?,
-}
-
-pub data Happening {
-  id: Int,
-  at: Moment,
-  received_at: Moment,
-  account_id: Int,
-  events: List<Event>,
-  sold_after: Count,
-  cancelled_at: Moment?,
-  cancelled_by: Int?,
-  replaces: Int?,
-}
-
-pub Happening is Json { writes_null = true }
-
-// The latest come first.
-pub fn history(edit tx: Tx, id: Id<Products>, wanted: db.PageRequest) -> Page<Happening> {
-  saved = tx.page<SavedHappening>(
-    access.entries().where("product_id = {id}"),
-    "at desc, place desc, id desc",
-    wanted,
-  )
-  items = saved.items.map(each => Happening {
-    id: each.id,
-    at: each.at,
-    received_at: each.received_at,
-    account_id: each.account_id,
-    events: each.events.value.list,
-    sold_after: each.sold_after,
-    cancelled_at: each.cancelled_at,
-    cancelled_by: each.cancelled_by,
-    replaces: each.replaces,
-  })
-
-  Page { items, next: saved.next }
 }

@@ -9,7 +9,8 @@ import server/row_ids { Id }
 import server/verbs { Verbs }
 import ./access { Requester, Employee, Products, Receiver }
 import ./batches { Batch }
-import ./ledger { Happening, Sent }
+import ./history { Happening }
+import ./ledger { Sent }
 import ./products { Code }
 import ./shelf { Count, DatedLimits, Event, Goods, SellingDate, Shelf }
 import ./shelf_check { Check }
@@ -55,7 +56,7 @@ fn list_batches(_: Employee, edit tx: Tx, sku: Code, paging: owned.Wanted<200>) 
 }
 
 fn show_history(_: Employee, edit tx: Tx, sku: Code, paging: owned.Wanted<200>) -> Page<Happening> {
-  ledger.history(edit tx, products.find(edit tx, sku).id, paging.page())
+  history.page(edit tx, products.find(edit tx, sku).id, paging.page())
 }
 
 pub type Units = Int where 1 <= it <= 100_000
