@@ -5,9 +5,6 @@
 // belongs. Each sale's time is saved too, so that a record can be put among them.
 //
 // Transactions are read committed, so every change to a product's stock begins by locking its row.
-// A request may wait for that, and before it for a connection, and neither wait may put a sale on
-// the wrong side of a count. So the history goes by when each request reached the server, and never
-// by SQL's `now()`, which is when its transaction began.
 import error
 import json { AsText, Json }
 import sql { Row }
@@ -15,8 +12,10 @@ import server/db { Tx }
 import server/row
 import server/row_ids { Id }
 import ./access { Arrival, Employee, Products }
+import ./quota
 import ./replay { Record }
 import ./shelf { Count, Event, Shelf }
+import ./timing
 
 // A product whose row this transaction has locked.
 pub type Locked {
@@ -30,13 +29,6 @@ pub type Locked {
 data Saved is Row { id: Id<Products>, sku: Text, shelf: AsText<Shelf> }
 data LockedRow is Row { product: Saved, retired_at: Moment?, sales_timed_from: Moment }
 
-// Gives an arrival's time by the database's clock, which is the one that all copies share. The
-// result is late by as long as this statement takes to get there, and never early. So call it once
-// the transaction has nothing more to wait for.
-fn time_of(edit tx: Tx, arrival: Arrival) -> Moment {
-  row.required(tx.one<Moment>("select clock_timestamp() - {arrival.time_since()}::interval"))
-}
-
 // Returns those that are in the catalog. They're locked in order, so that two receipts can't
 // deadlock.
 pub fn lock_all(edit tx: Tx, skus: [Text], arrival: Arrival) -> Map<Text, Locked> {
@@ -44,7 +36,7 @@ pub fn lock_all(edit tx: Tx, skus: [Text], arrival: Arrival) -> Map<Text, Locked
     select id, sku, shelf, retired_at, sales_timed_from from {access.products()}
     where sku = any({skus}) order by id for update
     """)
-  received_at = time_of(edit tx, arrival)
+  received_at = timing.time_of(edit tx, arrival)
   Map.of(rows, each => {
     (
       each.product.sku,
@@ -153,23 +145,6 @@ fn save_entry(edit tx: Tx, id: Int, was: replay.Entry, now: replay.Entry) {
   }
 }
 
-// How far ahead a client's clock may be.
-const clock_tolerance = 5m
-
-pub fn refuse_if_in_future(moment: Moment?, field: Literal) {
-  if moment is some(at) and at > Clock.now() + clock_tolerance {
-    fail error.with_field(error.bad_request("is in the future"), field)
-  }
-}
-
-// A sale or a record counts from when it happened, or at the latest from when it came here.
-fn Locked.counts_from(self, happened_at: Moment?) -> Moment {
-  claim result <= @received_at and (result == @received_at or happened_at == result)
-  claim if happened_at is some(at) { result <= at }
-
-  if happened_at is some(at) and at < @received_at { at } else { @received_at }
-}
-
 // ## Sales
 
 fn Locked.add_sale(self, edit tx: Tx, units: Count, at: Moment) {
@@ -180,7 +155,7 @@ fn Locked.add_sale(self, edit tx: Tx, units: Count, at: Moment) {
 // through what has happened since again. Returns false if the product wasn't in the catalog then,
 // or has had too many records since.
 pub fn Locked.sell(edit self, edit tx: Tx, units: Count, sold_at: Moment?) -> Bool {
-  spec position = Position.at_end_of((old self).counts_from(sold_at))
+  spec position = Position.at_end_of(timing.counts_from(sold_at, old @received_at))
 
   // The whole sale is added to the entries that were read, once.
   claim replay.with_sale.calls.size <= 1
@@ -215,7 +190,7 @@ pub fn Locked.sell(edit self, edit tx: Tx, units: Count, sold_at: Moment?) -> Bo
     any replay.with_sale returned redone { saved.shelf == redone[redone.size - 1].final_shelf() }
   }
 
-  at = @counts_from(sold_at)
+  at = timing.counts_from(sold_at, @received_at)
   recent = @entries_since(edit tx, Position.at_end_of(at), max_later_entries)
   if recent.entries.is_empty() { return false }
 
@@ -374,7 +349,7 @@ fn Plan.replace(edit self, record: Standing, id: Int, events: [Event]) {
 
 // Puts the record after all those that happened by its time.
 fn Locked.add_to(self, edit tx: Tx, edit plan: Plan, account_id: Int, sent: Sent) {
-  at = @counts_from(sent.happened_at)
+  at = timing.counts_from(sent.happened_at, @received_at)
   if sent.happened_at is not none and at < @sales_timed_from { fail too_late() }
 
   id = next_id(edit tx)
@@ -393,7 +368,7 @@ fn Locked.add_to(self, edit tx: Tx, edit plan: Plan, account_id: Int, sent: Sent
 pub fn Locked.plan_to_add(self, edit tx: Tx, account_id: Int, sent: Sent) -> Plan {
   claim if succeeds { result.adds(sent.events) and result.cancelled is none }
 
-  position = Position.at_end_of(@counts_from(sent.happened_at))
+  position = Position.at_end_of(timing.counts_from(sent.happened_at, @received_at))
   var plan = @plan_from(edit tx, position, max_later_entries)
   @add_to(edit tx, edit plan, account_id, sent)
   plan
@@ -410,7 +385,12 @@ pub fn Locked.plan_to_cancel(self, edit tx: Tx, record: Standing) -> Plan {
 pub fn Locked.plan_to_correct(self, edit tx: Tx, record: Standing, sent: Sent) -> Plan {
   claim if succeeds { result.adds(sent.events) and result.cancelled == record }
 
-  at = if sent.happened_at is none { record.position.at } else { @counts_from(sent.happened_at) }
+  at = if sent.happened_at is none {
+    record.position.at
+  } else {
+    timing.counts_from(sent.happened_at, @received_at)
+  }
+
   start = if at < record.position.at { Position.at_end_of(at) } else { record.position }
   var plan = @plan_from(edit tx, start, max_later_entries + 1)  // It's read too.
   if sent.happened_at is none {
@@ -422,9 +402,6 @@ pub fn Locked.plan_to_correct(self, edit tx: Tx, record: Standing, sent: Sent) -
 
   plan
 }
-
-// A quota, which a daily delivery would take years to reach even if nobody ever checked the shelf.
-const max_lots = 1000
 
 // Works out each shelf from the change on, and saves them.
 pub fn Locked.record(edit self, edit tx: Tx, plan: Plan) {
@@ -454,12 +431,7 @@ pub fn Locked.record(edit self, edit tx: Tx, plan: Plan) {
 
   redone = replay.entries_from(plan.saved[0].shelf, plan.after)
   result_shelf = redone[redone.size - 1].final_shelf()
-  if result_shelf.lot_count() > max(max_lots, @shelf.lot_count()) {
-    fail error.conflict(
-      "Too many arrivals of this product could still be on the shelf. Count all of it first.",
-      code: "too_many_arrivals",
-    )
-  }
+  quota.refuse_if_exceeded(@shelf, result_shelf)
 
   if plan.cancelled is some(record) { @save_cancellation(edit tx, record) }
   for i, record in plan.after {

@@ -10,6 +10,7 @@ import ./access { Requester, Till }
 import ./ledger
 import ./products { Code }
 import ./stock { Units }
+import ./timing
 
 pub fn add_routes(edit router: http.Router<Requester>) {
   // A long receipt that comes late has many histories to go through again.
@@ -64,7 +65,7 @@ fn record_sale(till: Till, edit tx: Tx, sale: Sale) -> Recorded {
     sold_at == sale.sold_at and any add_receipt(_, added) returned true { added == sale }
   }
 
-  ledger.refuse_if_in_future(sale.sold_at, "sold_at")
+  timing.refuse_if_in_future(sale.sold_at, "sold_at")
   if not add_receipt(edit tx, sale) { return reply_to_repeat(edit tx, sale) }
 
   sold = units_by_sku(sale.lines)

@@ -149,7 +149,7 @@ fn capped(lots: [Lot], limit: Count) -> List<Lot> {
   last = lots.last() else return []
   ceiling = min(last.ceiling, limit)
 
-  // allow(deep-input): It goes one deep for each lot, and the ledger has a quota on those.
+  // allow(deep-input): It goes one deep for each lot, and quota.stet limits those.
   var kept = capped(lots[..lots.size - 1], ceiling)
   if last.units > 0 and ceiling > 0 { kept.push(Lot { ..last, ceiling }) }
   kept
@@ -168,7 +168,7 @@ fn set_aside(lots: [Lot], date: Date, units: Count) -> List<Lot> {
   proof plus_grows(lots[..lots.size - 1], date)
   taken = if last.date == date { min(units, last.units) } else { 0 }
 
-  // allow(deep-input): It goes one deep for each lot, and the ledger has a quota on those.
+  // allow(deep-input): It goes one deep for each lot, and quota.stet limits those.
   var kept = set_aside(lots[..lots.size - 1], date, units - taken)
   kept.push(Lot { date: last.date, units: last.units - taken, ceiling: last.ceiling - units })
   kept

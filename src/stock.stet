@@ -14,6 +14,7 @@ import ./ledger { Sent }
 import ./products { Code }
 import ./shelf { Count, DatedLimits, Event, Goods, SellingDate, Shelf }
 import ./shelf_check { Check }
+import ./timing
 
 pub fn add_routes(edit router: http.Router<Requester>) {
   // The work grows with the square of a product's dates, and there may be a thousand.
@@ -63,14 +64,14 @@ pub type Units = Int where 1 <= it <= 100_000
 data SentGoods is Json { date: SellingDate, units: Units, happened_at: Moment? = none }
 
 fn SentGoods.as_record(self, event: fn(Goods) -> Event) -> Sent {
-  ledger.refuse_if_in_future(@happened_at, "happened_at")
+  timing.refuse_if_in_future(@happened_at, "happened_at")
   Sent { events: [event(Goods { date: @date, units: @units })], happened_at: @happened_at }
 }
 
 fn check_as_record(check: Check) -> Sent {
   error.check(check.is_full or not check.counts.is_empty(), "A check has to count some date.")
   error.check(not check.repeats_a_date(), "A check can only count each date once.")
-  ledger.refuse_if_in_future(check.happened_at, "happened_at")
+  timing.refuse_if_in_future(check.happened_at, "happened_at")
   Sent { events: check.events(), happened_at: check.happened_at }
 }
 
