@@ -44,7 +44,7 @@ fn SavedEffect.effect(self) -> Effect {
 
 // Saves a change to the records, to the batches and to the shelf.
 pub fn record(edit tx: Tx, edit product: Locked, plan: Plan) {
-  (before, after) = (plan.before[1..], plan.after[1..])
+  (before, after) = (plan.before.later.map(each => each.record.id), plan.after.later)
   undone = effects_of(edit tx, before)
   if plan.cancelled is some(cancelled) {
     refuse_to_undo_gone(plan, undone.get(cancelled.id) else [])
@@ -54,7 +54,7 @@ pub fn record(edit tx: Tx, edit product: Locked, plan: Plan) {
 
   var tallies = Tallies {}
   for date, rows in saved { tallies.by_date[date] = rows.map(each => each.tally) }
-  for each in reverse before { tallies.undo(undone.get(each.id) else []) }
+  for id in reverse before { tallies.undo(undone.get(id) else []) }
 
   var effects = List<SavedEffect>()
   for each in after {
@@ -99,11 +99,10 @@ fn refuse_to_undo_gone(plan: Plan, did: [Effect]) {
 }
 
 // By the id of each record that had any.
-fn effects_of(edit tx: Tx, records: [Record]) -> Map<Int, List<Effect>> {
+fn effects_of(edit tx: Tx, ids: [Int]) -> Map<Int, List<Effect>> {
   var effects = Map<Int, List<Effect>>()
-  if records.is_empty() { return effects }
+  if ids.is_empty() { return effects }
 
-  ids = records.map(each => each.id)
   for row in tx.all<SavedEffect>("select * from {access.effects()} where entry_id = any({ids})") {
     effects.get_or_insert(row.entry_id, []).push(row.effect())
   }

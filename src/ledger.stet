@@ -13,7 +13,7 @@ import server/row
 import server/row_ids { Id }
 import ./access { Arrival, Employee, Products }
 import ./quota
-import ./replay { Record }
+import ./replay { Draft, Record, Tail }
 import ./shelf { Count, Event, Shelf }
 import ./timing
 
@@ -91,24 +91,19 @@ data Entry is Row {
   sold_after: Count,
 }
 
-// The end of a product's history, with the id and the time of each entry's row.
-data Recent { ids: List<Int> = [], times: List<Moment> = [], entries: List<replay.Entry> = [] }
-
-fn Recent.records(self) -> List<Record> {
-  List.filled_by(@entries.size, i => Record {
-    id: @ids[i],
-    at: @times[i],
-    events: @entries[i].events,
-    sold_after: @entries[i].sold_after,
-  })
+fn Entry.replayable(take self) -> replay.Entry {
+  replay.Entry {
+    record: Record { id: @id, at: @at, events: take @events.value.list, sold_after: @sold_after },
+    shelf: take @shelf.value,
+  }
 }
 
 // Whatever comes late has to go through each later entry again, within one request.
 const max_later_entries = 1000
 
-// The last standing entry before `position`, and all that came after it. Returns no entries if
-// there's no such one, or if more than `most` came after it.
-fn Locked.entries_since(self, edit tx: Tx, position: Position, most: Int) -> Recent {
+// Starts at the last standing entry before `position`. Returns none if there's no such one, or if
+// more than `most` came after it.
+fn Locked.read_tail(self, edit tx: Tx, position: Position, most: Int) -> Tail? {
   entries = access.entries().where("product_id = {@id} and cancelled_at is null")
   rows = tx.all<Entry>("""
     select * from {entries} where (at, place) >= (
@@ -120,24 +115,18 @@ fn Locked.entries_since(self, edit tx: Tx, position: Position, most: Int) -> Rec
     order by at, place
     """)
 
-  var recent = Recent {}
-  for row in take rows {
-    recent.ids.push(row.id)
-    recent.times.push(row.at)
-    recent.entries.push(replay.Entry {
-      events: take row.events.value.list,
-      shelf: take row.shelf.value,
-      sold_after: row.sold_after,
-    })
-  }
+  var read = List<replay.Entry>()
+  for row in take rows { read.push(row.replayable()) }
+  if read.is_empty() { return none }
 
-  recent
+  start = read.remove(0)
+  Tail { start, later: read }
 }
 
-fn save_entry(edit tx: Tx, id: Int, was: replay.Entry, now: replay.Entry) {
-  entries = access.entries()
-  if now.sold_after != was.sold_after {
-    tx.must_change("update {entries} set sold_after = {now.sold_after} where id = {id}")
+fn update_entry(edit tx: Tx, was: replay.Entry, now: replay.Entry) {
+  (entries, id) = (access.entries(), now.record.id)
+  if now.record.sold_after != was.record.sold_after {
+    tx.must_change("update {entries} set sold_after = {now.record.sold_after} where id = {id}")
   }
 
   if now.shelf != was.shelf {
@@ -158,23 +147,21 @@ pub fn Locked.sell(edit self, edit tx: Tx, units: Count, sold_at: Moment?) -> Bo
   spec position = Position.at_end_of(timing.counts_from(sold_at, old @received_at))
 
   // The whole sale is added to the entries that were read, once.
-  claim replay.with_sale.calls.size <= 1
-  claim before replay.with_sale(entries, sold) {
-    any Locked.entries_since(_, _, since, _) returned recent {
-      since == position and entries == recent.entries and sold == units
+  claim Tail.with_sale.calls.size <= 1
+  claim before Tail.with_sale(tail, sold) {
+    any Locked.read_tail(_, _, since, _) returned found {
+      since == position and found == tail and sold == units
     }
   }
 
   // It's only passed over if none were read.
   claim if succeeds and not result {
-    any Locked.entries_since(_, _, since, _) returned recent {
-      since == position and recent.entries.is_empty()
-    }
+    any Locked.read_tail(_, _, since, _) returned found { since == position and found is none }
   }
 
   // Then nothing is saved, so no limit falls.
   claim if succeeds and not result {
-    save_entry never called and Locked.save never called and @shelf == old @shelf
+    update_entry never called and Locked.save never called and @shelf == old @shelf
   }
 
   // Its time is saved once, and just if it's taken off.
@@ -187,17 +174,16 @@ pub fn Locked.sell(edit self, edit tx: Tx, units: Count, sold_at: Moment?) -> Bo
   // The product is saved with the shelf that they end in.
   claim if succeeds and result { Locked.save returned _ }
   claim before Locked.save(saved, _) {
-    any replay.with_sale returned redone { saved.shelf == redone[redone.size - 1].final_shelf() }
+    any Tail.with_sale returned redone { saved.shelf == redone.final_shelf() }
   }
 
   at = timing.counts_from(sold_at, @received_at)
-  recent = @entries_since(edit tx, Position.at_end_of(at), max_later_entries)
-  if recent.entries.is_empty() { return false }
-
-  redone = replay.with_sale(recent.entries, units)
-  for i, id in recent.ids { save_entry(edit tx, id, recent.entries[i], redone[i]) }
+  saved = @read_tail(edit tx, Position.at_end_of(at), max_later_entries) else return false
+  redone = saved.with_sale(units)
+  update_entry(edit tx, saved.start, redone.start)
+  for i, entry in redone.later { update_entry(edit tx, saved.later[i], entry) }
   @add_sale(edit tx, units, at)
-  @shelf = redone[redone.size - 1].final_shelf()
+  @shelf = redone.final_shelf()
   @save(edit tx)
   true
 }
@@ -208,7 +194,8 @@ pub fn Locked.sell(edit self, edit tx: Tx, units: Count, sold_at: Moment?) -> Bo
 pub fn Locked.begin(self, edit tx: Tx, account_id: Int) {
   id = next_id(edit tx)
   position = Position { at: @received_at, place: id }
-  @add_entry(edit tx, NewRow { id, position, account_id }, replay.next_entry(@shelf, [:added]))
+  record = Record { id, at: @received_at, events: [:added], sold_after: 0 }
+  @add_entry(edit tx, NewRow { id, position, account_id }, replay.Entry { record, shelf: @shelf })
   tx.must_change(
     "update {access.products()} set sales_timed_from = {@received_at} where id = {@id}"
   )
@@ -227,7 +214,8 @@ fn Locked.add_entry(self, edit tx: Tx, new: NewRow, entry: replay.Entry) {
     values (
       {new.id}, {@id}, {new.position.at}, {new.position.place}, {@received_at},
       {new.account_id}, {new.replaces},
-      {AsText(Events { list: entry.events })}, {AsText(entry.shelf)}, {entry.sold_after})
+      {AsText(Events { list: entry.record.events })}, {AsText(entry.shelf)},
+      {entry.record.sold_after})
     """)
 }
 
@@ -275,34 +263,32 @@ fn Locked.save_cancellation(self, edit tx: Tx, record: Standing) {
     """)
 }
 
-// A change to the end of a product's history, which hasn't been saved yet. The first record of each
-// list is the last one that the change comes after.
+// A change to the end of a product's history, which hasn't been saved yet.
 pub type Plan {
-  pub readonly before: List<Record>,
-  pub readonly after: List<Record>,
+  pub readonly before: Tail,
+  pub readonly after: Draft,
   pub readonly cancelled: Standing?,
   pub readonly added: NewRow?,
-  saved: List<replay.Entry>,  // The entries of `before`.
 }
   // No sale is lost, or taken off twice.
-  claim replay.units_sold(@after) == replay.units_sold(@before)
+  claim @after.units_sold() == @before.units_sold()
 
-  // The entry that it starts from keeps its events, and so its shelf.
-  claim @before.size > 0 and @after.size > 0 and @after[0].alone() == @before[0].alone()
+  // The entry that it starts from keeps its events, and its shelf.
+  claim @after.start.alone() == @before.start.alone()
 
 spec fn Plan.is_new(self, record: Record) -> Bool {
-  every each in @before { each.id != record.id }
+  every each in @before.later { each.record.id != record.id }
 }
 
 spec fn Plan.adds(self, events: [Event]) -> Bool {
-  @added is some(new) and any each in @after { each.id == new.id and each.events == events }
+  @added is some(new) and any each in @after.later { each.id == new.id and each.events == events }
 }
 
 // The new record's events, if it has the cancelled one's time and comes between the same records.
 pub fn Plan.events_in_place(self) -> [Event] {
-  index = @before.find_where(each => each.id == @cancelled?.id) else return []
-  new = @after.get(index) else return []
-  if new.id == @added?.id and new.at == @before[index].at { new.events } else { [] }
+  index = @before.later.find_where(each => each.record.id == @cancelled?.id) else return []
+  new = @after.later.get(index) else return []
+  if new.id == @added?.id and new.at == @before.later[index].record.at { new.events } else { [] }
 }
 
 fn too_late() -> error.Error {
@@ -318,26 +304,24 @@ fn Locked.units_sold(self, edit tx: Tx, from: Moment, until: Moment?) -> Count {
 
 // A plan that changes nothing yet, and starts at the last entry before `position`.
 fn Locked.plan_from(self, edit tx: Tx, position: Position, most: Int) -> Plan {
-  recent = @entries_since(edit tx, position, most)
-  if recent.entries.is_empty() { fail too_late() }
-
-  records = recent.records()
-  Plan { before: records, after: records, cancelled: none, added: none, saved: recent.entries }
+  before = @read_tail(edit tx, position, most) else fail too_late()
+  after = before.draft()
+  Plan { before, after, cancelled: none, added: none }
 }
 
 fn Plan.index_of(self, record: Standing) -> Int {
-  1 + (@after[1..].find_where(each => each.id == record.id) else panic("the plan starts before it"))
+  @after.later.find_where(each => each.id == record.id) else panic("the plan starts before it")
 }
 
 fn Plan.cancel(edit self, record: Standing) {
-  @after = replay.without_record(@after, @index_of(record))
+  @after.remove(@index_of(record))
   @cancelled = record
 }
 
 // The new record gets the old one's position, and all of its sales.
 fn Plan.replace(edit self, record: Standing, id: Int, events: [Event]) {
   index = @index_of(record)
-  @after[index] = Record { ..@after[index], id, events }
+  @after.later[index] = Record { ..@after.later[index], id, events }
   @cancelled = record
   @added = NewRow {
     id,
@@ -353,10 +337,9 @@ fn Locked.add_to(self, edit tx: Tx, edit plan: Plan, account_id: Int, sent: Sent
   if sent.happened_at is not none and at < @sales_timed_from { fail too_late() }
 
   id = next_id(edit tx)
-  index = plan.after.count(each => each.at <= at)
-  sold_after = @units_sold(edit tx, at, plan.after.get(index)?.at)
-  plan.after =
-    replay.with_record(plan.after, index, Record { id, at, events: sent.events, sold_after })
+  index = plan.after.later.count(each => each.at <= at)
+  sold_after = @units_sold(edit tx, at, plan.after.later.get(index)?.at)
+  plan.after.insert(index, Record { id, at, events: sent.events, sold_after })
   plan.added = NewRow {
     id,
     position: Position { at, place: id },
@@ -406,46 +389,43 @@ pub fn Locked.plan_to_correct(self, edit tx: Tx, record: Standing, sent: Sent) -
 // Works out each shelf from the change on, and saves them.
 pub fn Locked.record(edit self, edit tx: Tx, plan: Plan) {
   // The entries and the product all get the shelves that the planned records lead to.
-  claim before replay.entries_from(first, records) {
-    first == plan.saved[0].shelf and records == plan.after
-  }
-
+  claim before Draft.replayed(draft) { draft == plan.after }
   claim before Locked.add_entry(_, _, _, entry) {
-    any replay.entries_from returned redone {
-      any i in 0..redone.size { plan.is_new(plan.after[i]) and entry == redone[i] }
-    }
+    any Draft.replayed returned redone { redone.later.has(entry) and plan.is_new(entry.record) }
   }
 
-  claim before save_entry(_, id, _, entry) {
-    any replay.entries_from returned redone {
-      any i in 0..redone.size { plan.after[i].id == id and entry == redone[i] }
-    }
+  claim before update_entry(_, _, entry) {
+    any Draft.replayed returned redone { entry == redone.start or redone.later.has(entry) }
   }
 
-  claim if succeeds and plan.after.any(each => plan.is_new(each)) { Locked.add_entry returned _ }
+  claim if succeeds and plan.after.later.any(each => plan.is_new(each)) {
+    Locked.add_entry returned _
+  }
+
   claim if succeeds and plan.cancelled is not none { Locked.save_cancellation returned _ }
   claim if succeeds { Locked.save returned _ }
   claim before Locked.save(saved, _) {
-    any replay.entries_from returned redone { saved.shelf == redone[redone.size - 1].final_shelf() }
+    any Draft.replayed returned redone { saved.shelf == redone.final_shelf() }
   }
 
-  redone = replay.entries_from(plan.saved[0].shelf, plan.after)
-  result_shelf = redone[redone.size - 1].final_shelf()
+  redone = (copy plan.after).replayed()
+  result_shelf = redone.final_shelf()
   quota.refuse_if_exceeded(@shelf, result_shelf)
 
   if plan.cancelled is some(record) { @save_cancellation(edit tx, record) }
-  for i, record in plan.after {
-    if plan.before.find_where(was => was.id == record.id) is some(j) {
-      save_entry(edit tx, record.id, plan.saved[j], redone[i])
+  update_entry(edit tx, plan.before.start, redone.start)
+  for entry in redone.later {
+    if plan.before.later.first_where(each => each.record.id == entry.record.id) is some(was) {
+      update_entry(edit tx, was, entry)
     } else {
-      @add_entry(edit tx, plan.added else panic("only it is new"), redone[i])
+      @add_entry(edit tx, plan.added else panic("only it is new"), entry)
     }
   }
 
   @shelf = result_shelf
   @save(edit tx)
-  if plan.before[1..].any(each => is_check(each.events))
-      or plan.after[1..].any(each => is_check(each.events)) {
+  if plan.before.later.any(each => is_check(each.record.events))
+      or plan.after.later.any(each => is_check(each.events)) {
     @save_last_check(edit tx)
   }
 }

@@ -5,22 +5,19 @@ import ./shelf { Count, Event, Shelf }
 
 part proofs/history
 
-// One thing that an employee recorded, the shelf as that left it, and the units that were sold
-// before the next.
-pub data Entry { events: List<Event>, shelf: Shelf, sold_after: Count }
+// One thing that an employee recorded, and the units that were sold before the next.
+pub data Record { id: Int, at: Moment, events: List<Event>, sold_after: Count }
 
-// The shelf once the entry's sales are taken off. The latest entry's is the product's shelf.
-pub fn Entry.final_shelf(self) -> Shelf { @shelf.after_sale(@sold_after) }
+// A record, and the shelf as its events left it.
+pub data Entry { record: Record, shelf: Shelf }
 
-// The entry that comes after one whose final shelf is `before`.
-pub fn next_entry(before: Shelf, events: [Event], sold_after: Count = 0) -> Entry {
-  Entry { events, shelf: before.after_events(events), sold_after }
-}
+// The shelf once the entry's sales are taken off.
+pub fn Entry.final_shelf(self) -> Shelf { @shelf.after_sale(@record.sold_after) }
 
 pub spec fn Entry.follows(self, previous: Entry) -> Bool {
   previous.final_shelf() returns _
-    and previous.final_shelf().after_events(@events) returns _
-    and @shelf == previous.final_shelf().after_events(@events)
+    and previous.final_shelf().after_events(@record.events) returns _
+    and @shelf == previous.final_shelf().after_events(@record.events)
 }
 
 // No shelf is out of date. So each depends on what happened before it, and not on when it was told.
@@ -28,81 +25,103 @@ pub spec fn is_in_step(entries: [Entry]) -> Bool {
   every i in 1..entries.size { entries[i].follows(entries[i - 1]) }
 }
 
-// Returns the entries once a sale that came between the first and the second is added.
-pub fn with_sale(entries: [Entry], units: Count) -> List<Entry> {
-  require not entries.is_empty()
-  claim result.size == entries.size and result[0].shelf == entries[0].shelf
-  claim every i in 0..entries.size {
-    result[i].events == entries[i].events
-      and result[i].sold_after == entries[i].sold_after + if i == 0 { units } else { 0 }
+// The end of a history, in the order that it happened. Whatever changes comes after `start`, so
+// that entry can only gain or lose sales.
+pub data Tail { start: Entry, later: List<Entry> }
+
+pub spec fn Tail.entries(self) -> [Entry] { [@start] + @later }
+
+// The product's shelf now.
+pub fn Tail.final_shelf(self) -> Shelf {
+  if @later.last() is some(latest) { latest.final_shelf() } else { @start.final_shelf() }
+}
+
+// A tail that's being changed. Its later records have no shelves until it's replayed.
+pub data Draft { start: Entry, later: List<Record> }
+
+pub fn Tail.draft(self) -> Draft {
+  Draft { start: @start, later: @later.map(entry => entry.record) }
+}
+
+// Works out each record's shelf from the one before. Every sale and every record comes through
+// here.
+pub fn Draft.replayed(take self) -> Tail {
+  claim result.start == @start and result.later.size == @later.size
+  claim every i in 0..@later.size { result.later[i].record == @later[i] }
+  claim is_in_step(result.entries())
+
+  var tail = Tail { start: take @start, later: [] }
+  for record in take @later {
+    after = tail.final_shelf().after_events(record.events)
+    tail.later.push(Entry { record, shelf: after })
   }
 
-  claim is_in_step(result)
+  tail
+}
 
-  var redone: List<Entry> = [Entry { ..entries[0], sold_after: entries[0].sold_after + units }]
-  for i in 1..entries.size {
-    redone.push(next_entry(redone[i - 1].final_shelf(), entries[i].events, entries[i].sold_after))
-  }
+// ## Adding a sale
 
-  redone
+// The entry without its sales.
+pub spec fn Entry.alone(self) -> Entry { Entry { ..self, record: @record.alone() } }
+pub spec fn Record.alone(self) -> Record { Record { ..self, sold_after: 0 } }
+
+// Returns the tail once a sale that came just after its start is added.
+pub fn Tail.with_sale(self, units: Count) -> Tail {
+  claim result.start.alone() == @start.alone()
+  claim result.start.record.sold_after == @start.record.sold_after + units
+  claim result.later.size == @later.size
+  claim every i in 0..@later.size { result.later[i].record == @later[i].record }
+  claim is_in_step(result.entries())
+
+  var draft = @draft()
+  draft.start.record.sold_after += units
+  draft.replayed()
 }
 
 // ## Changing the records
 
-// An entry without its shelf. A list of these is in the order that they happened.
-pub data Record { id: Int, at: Moment, events: List<Event>, sold_after: Count }
+pub spec fn Tail.units_sold(self) -> Int {
+  @start.record.sold_after + @later.sum(entry => entry.record.sold_after)
+}
 
-pub spec fn units_sold(records: [Record]) -> Int { records.sum(record => record.sold_after) }
+pub spec fn Draft.units_sold(self) -> Int {
+  @start.record.sold_after + @later.sum(record => record.sold_after)
+}
 
-// The record without its sales.
-pub spec fn Record.alone(self) -> Record { Record { ..self, sold_after: 0 } }
+// The record just before `later[index]`.
+fn Draft.previous(self, index: Int) -> edit Record {
+  if index == 0 { @start.record } else { @later[index - 1] }
+}
 
 // The new record takes over some of the sales that followed the one before it.
-pub fn with_record(records: [Record], position: Int, new: Record) -> List<Record> {
-  require 1 <= position <= records.size, new.sold_after <= records[position - 1].sold_after
-  claim units_sold(result) == units_sold(records)
-  claim result.size == records.size + 1 and result[position] == new
-  claim result[position - 1].alone() == records[position - 1].alone()
-  claim result[..position - 1] == records[..position - 1]
-    and result[position + 1..] == records[position..]
+pub fn Draft.insert(edit self, index: Int, new: Record) {
+  require 0 <= index <= @later.size, new.sold_after <= @previous(index).sold_after
+  claim @units_sold() == (old self).units_sold() and @start.alone() == (old @start).alone()
+  claim @later.size == (old @later).size + 1 and @later[index] == new
+  claim @later[index + 1..] == (old @later)[index..]
+  claim @keeps_all_before(old self, index)
 
-  var changed = copy records
-  changed[position - 1].sold_after -= new.sold_after
-  changed.insert(position, new)
-  changed
+  @previous(index).sold_after -= new.sold_after
+  @later.insert(index, new)
 }
 
 // The sales that followed the record then follow the one before it.
-pub fn without_record(records: [Record], position: Int) -> List<Record> {
-  require 1 <= position < records.size
-  claim units_sold(result) == units_sold(records)
-  claim result.size == records.size - 1
-  claim result[position - 1].alone() == records[position - 1].alone()
-  claim result[..position - 1] == records[..position - 1]
-    and result[position..] == records[position + 1..]
+pub fn Draft.remove(edit self, index: Int) {
+  require 0 <= index < @later.size
+  claim @units_sold() == (old self).units_sold() and @start.alone() == (old @start).alone()
+  claim @later.size == (old @later).size - 1
+  claim @later[index..] == (old @later)[index + 1..]
+  claim @keeps_all_before(old self, index)
 
-  var changed = copy records
-  changed[position - 1].sold_after += records[position].sold_after
-  _ = changed.remove(position)
-  changed
+  removed = @later.remove(index)
+  @previous(index).sold_after += removed.sold_after
 }
 
-// Returns the entries of these records, where `first` is the shelf that the first one left.
-pub fn entries_from(first: Shelf, records: [Record]) -> List<Entry> {
-  require not records.is_empty()
-  claim result.size == records.size and result[0].shelf == first
-  claim every i in 0..records.size {
-    result[i].events == records[i].events and result[i].sold_after == records[i].sold_after
+// The records before `index` are as they were, except for the sales that follow the last of them.
+spec fn Draft.keeps_all_before(self, was: Draft, index: Int) -> Bool {
+  if index > 0 {
+    @start == was.start
+      and @later[..index - 1] == was.later[..index - 1]
+      and @later[index - 1].alone() == was.later[index - 1].alone()
   }
-
-  claim is_in_step(result)
-
-  var entries: List<Entry> = [
-    Entry { events: records[0].events, shelf: first, sold_after: records[0].sold_after },
-  ]
-  for i in 1..records.size {
-    entries.push(next_entry(entries[i - 1].final_shelf(), records[i].events, records[i].sold_after))
-  }
-
-  entries
 }

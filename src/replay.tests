@@ -10,20 +10,31 @@ fn goods(day: Day, units: Few) -> shelf.Goods { shelf.Goods { date: march(day), 
 
 data History { entries: List<Entry> }
 
-fn History.shelf(self) -> Shelf { @entries[@entries.size - 1].final_shelf() }
+// The entries from this one on.
+fn History.tail(self, at: Int) -> Tail { Tail { start: @entries[at], later: @entries[at + 1..] } }
 
-fn History.sell(edit self, at: Int, units: Count) {
-  @entries = @entries[..at] + with_sale(@entries[at..], units)
+fn History.save(edit self, at: Int, tail: Tail) {
+  @entries = @entries[..at] + [tail.start] + tail.later
 }
 
+fn History.sell(edit self, at: Int, units: Count) { @save(at, @tail(at).with_sale(units)) }
+
+fn record_of(event: Event) -> Record {
+  Record { id: 0, at: Moment.epoch(), events: [event], sold_after: 0 }
+}
+
+// Adds a record at the end, as the ledger does.
 fn History.record(edit self, edit in_order: Shelf, event: Event) {
   in_order.apply(event)
-  @entries.push(next_entry(@shelf(), [event]))
+  last = @entries.size - 1
+  var draft = @tail(last).draft()
+  draft.insert(0, record_of(event))
+  @save(last, draft.replayed())
 }
 
 test "late sales leave the limits that they would have left on time" (actions: Actions) {
   var in_order = Shelf(), unsent = List<(Int, Count)>()
-  var history = History { entries: [next_entry(Shelf(), [:added])] }
+  var history = History { entries: [Entry { record: record_of(:added), shelf: Shelf() }] }
   for action in actions {
     match action {
       :deliver(day, units) => history.record(edit in_order, :delivered(goods(day, units)))
@@ -43,7 +54,7 @@ test "late sales leave the limits that they would have left on time" (actions: A
   if each(false, true) { unsent.reverse() }
   for (at, units) in unsent { history.sell(at, units) }
 
-  replayed = history.shelf()
+  replayed = history.tail(0).final_shelf()
   expect replayed.needs_full_count == in_order.needs_full_count
   expect replayed.total() == in_order.total()
   for day in 1..=3 {

@@ -8,9 +8,9 @@ pub spec data Period { start: List<Date>, end: List<Date> }
 // have been stolen.
 spec fn is_true_of(entries: [Entry], periods: [Period]) -> Bool {
   periods.size == entries.size and every i in 0..entries.size {
-    shelf.lost_at_least(periods[i].start, periods[i].end, entries[i].sold_after)
+    shelf.lost_at_least(periods[i].start, periods[i].end, entries[i].record.sold_after)
       and if i > 0 {
-        shelf.leads_to(entries[i].events, periods[i - 1].end, periods[i].start)
+        shelf.leads_to(entries[i].record.events, periods[i - 1].end, periods[i].start)
       }
   }
 }
@@ -18,7 +18,7 @@ spec fn is_true_of(entries: [Entry], periods: [Period]) -> Bool {
 // Every sale has arrived, and nothing was stolen.
 spec fn is_complete(entries: [Entry], periods: [Period]) -> Bool {
   periods.size == entries.size and every i in 0..entries.size {
-    periods[i].start.size - periods[i].end.size == entries[i].sold_after
+    periods[i].start.size - periods[i].end.size == entries[i].record.sold_after
   }
 }
 
@@ -56,7 +56,7 @@ proof fn an_entry_keeps_the_truth(entries: [Entry], periods: [Period], at: Int) 
 spec fn is_gone_by(entries: [Entry], at: Int, date: Date) -> Bool {
   if not 0 <= at < entries.size { return false }
   if at == 0 { return entries[0].shelf.most(date) == 0 }
-  shelf.is_gone_after(entries[at].events, date, is_gone_by(entries, at - 1, date))
+  shelf.is_gone_after(entries[at].record.events, date, is_gone_by(entries, at - 1, date))
 }
 
 pub proof fn no_sale_brings_a_date_back(entries: [Entry], at: Int, date: Date) {
@@ -72,7 +72,7 @@ proof fn an_entry_keeps_it_gone(entries: [Entry], at: Int, date: Date) {
 
   if at > 0 {
     an_entry_keeps_it_gone(entries, at - 1, date)
-    being_gone_before_only_helps(entries[at].events, date)
+    being_gone_before_only_helps(entries[at].record.events, date)
   }
 }
 
@@ -86,7 +86,7 @@ proof fn being_gone_before_only_helps(events: [Event], date: Date) {
 pub proof fn only_a_full_count_ends_the_need(entries: [Entry], from: Int, at: Int) {
   require is_in_step(entries), 0 <= from <= at < entries.size
   require entries[from].shelf.needs_full_count
-  require every i in from + 1..=at { not shelf.has_full_count(entries[i].events) }
+  require every i in from + 1..=at { not shelf.has_full_count(entries[i].record.events) }
   claim entries[at].final_shelf().needs_full_count
 
   an_entry_keeps_the_need(entries, from, at)
@@ -95,7 +95,7 @@ pub proof fn only_a_full_count_ends_the_need(entries: [Entry], from: Int, at: In
 proof fn an_entry_keeps_the_need(entries: [Entry], from: Int, at: Int) {
   require is_in_step(entries), 0 <= from <= at < entries.size
   require entries[from].shelf.needs_full_count
-  require every i in from + 1..=at { not shelf.has_full_count(entries[i].events) }
+  require every i in from + 1..=at { not shelf.has_full_count(entries[i].record.events) }
   claim entries[at].shelf.needs_full_count
 
   if at > from { an_entry_keeps_the_need(entries, from, at - 1) }
@@ -103,23 +103,20 @@ proof fn an_entry_keeps_the_need(entries: [Entry], from: Int, at: Int) {
 
 // ## Staying in step
 
-// The sale leaves the earlier entries alone, so it's enough to read and save the later ones.
-pub proof fn a_sale_keeps_it_in_step(entries: [Entry], at: Int, units: Count) {
-  require is_in_step(entries), 0 <= at < entries.size
-  require entries[at].sold_after + units <= Int.max_value()
-  claim is_in_step(entries[..at] + with_sale(entries[at..], units))
+// The sale leaves the earlier entries alone, so it's enough to read and save the tail.
+pub proof fn a_sale_keeps_it_in_step(earlier: [Entry], tail: Tail, units: Count) {
+  require is_in_step(earlier + tail.entries())
+  require tail.start.record.sold_after + units <= Int.max_value()
+  claim is_in_step(earlier + tail.with_sale(units).entries())
 }
 
-pub proof fn an_entry_keeps_it_in_step(entries: [Entry], events: [Event]) {
-  require is_in_step(entries), not entries.is_empty()
-  claim is_in_step(entries + [next_entry(entries[entries.size - 1].final_shelf(), events)])
-}
-
-// So does a change to the records, which starts from an entry whose events it leaves alone.
-pub proof fn a_change_keeps_it_in_step(entries: [Entry], at: Int, records: [Record]) {
-  require is_in_step(entries), 0 <= at < entries.size
-  require not records.is_empty(), records[0].events == entries[at].events
-  claim is_in_step(entries[..at] + entries_from(entries[at].shelf, records))
+// So does any change to the records, which starts from an entry whose events and shelf it leaves
+// alone. That includes adding a record at the end.
+pub proof fn a_change_keeps_it_in_step(earlier: [Entry], tail: Tail, draft: Draft) {
+  require is_in_step(earlier + tail.entries())
+  require draft.start.record.events == tail.start.record.events
+  require draft.start.shelf == tail.start.shelf
+  claim is_in_step(earlier + draft.replayed().entries())
 }
 
 // Two histories with the same records and sales have the same shelves, however each was arrived at.
@@ -127,10 +124,11 @@ pub proof fn only_what_stands_matters(one: [Entry], other: [Entry], at: Int) {
   require is_in_step(one), is_in_step(other), one.size == other.size, 0 <= at < one.size
   require one[0].shelf == other[0].shelf
   require every i in 0..one.size {
-    one[i].events == other[i].events and one[i].sold_after == other[i].sold_after
+    one[i].record.events == other[i].record.events
+      and one[i].record.sold_after == other[i].record.sold_after
   }
 
-  claim one[at] == other[at]
+  claim one[at].shelf == other[at].shelf
 
   if at > 0 { only_what_stands_matters(one, other, at - 1) }
 }
