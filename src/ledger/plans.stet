@@ -4,7 +4,8 @@ part of ledger
 // A record as an employee sent it.
 pub data Sent { events: List<Event>, happened_at: Moment? }
 
-// A change to the end of a product's history, which hasn't been saved yet.
+// A change to the end of a product's history, which hasn't been saved yet. A correction both
+// cancels a record and adds one.
 pub type Plan {
   pub readonly before: Tail,
   pub readonly after: Draft,
@@ -41,6 +42,19 @@ fn Locked.plan_from(self, edit tx: Tx, position: Position, most: Int) -> Plan {
   before = @read_tail(edit tx, position, most) else fail too_late()
   after = before.draft()
   Plan { before, after, cancelled: none, added: none }
+}
+
+// Like `plan_from`, but starts before both the record and `new_time`, which it may be moved to.
+fn Locked.plan_around(self, edit tx: Tx, record: Standing, new_time: Moment? = none) -> Plan {
+  position = if new_time is some(at) and at < record.position.at {
+    Position.at_end_of(at)
+  } else {
+    record.position
+  }
+
+  // The limit is on the other records that follow. This one also comes after the plan's start, so
+  // there's room for one more.
+  @plan_from(edit tx, position, max_later_entries + 1)
 }
 
 fn Plan.index_of(self, record: Standing) -> Int {
@@ -94,7 +108,7 @@ pub fn Locked.plan_to_add(self, edit tx: Tx, account_id: Int, sent: Sent) -> Pla
 pub fn Locked.plan_to_cancel(self, edit tx: Tx, record: Standing) -> Plan {
   claim if succeeds { result.added is none and result.cancelled == record }
 
-  var plan = @plan_from(edit tx, record.position, max_later_entries + 1)  // It's read too.
+  var plan = @plan_around(edit tx, record)
   plan.cancel(record)
   plan
 }
@@ -102,15 +116,9 @@ pub fn Locked.plan_to_cancel(self, edit tx: Tx, record: Standing) -> Plan {
 pub fn Locked.plan_to_correct(self, edit tx: Tx, record: Standing, sent: Sent) -> Plan {
   claim if succeeds { result.adds(sent.events) and result.cancelled == record }
 
-  at = if sent.happened_at is none {
-    record.position.at
-  } else {
-    timing.counts_from(sent.happened_at, @received_at)
-  }
-
-  start = if at < record.position.at { Position.at_end_of(at) } else { record.position }
-  var plan = @plan_from(edit tx, start, max_later_entries + 1)  // It's read too.
-  if sent.happened_at is none {
+  new_time = sent.happened_at.map(at => timing.counts_from(at, @received_at))
+  var plan = @plan_around(edit tx, record, new_time)
+  if new_time is none {
     plan.replace(record, next_id(edit tx), sent.events)
   } else {
     plan.cancel(record)
