@@ -7,6 +7,6 @@ limits src/main.stet
 
   // One file says which rows a statement can reach. Plain SQL can reach any.
   only src/access may use server/tables
-  only src/batches may use src/ledger.Locked.record
+  only src/changes may use src/ledger.Locked.save_history, src/batches.Revision.save
   only src/sales may use src/ledger.Locked.sell
   nobody may use db.unchecked

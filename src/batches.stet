@@ -7,7 +7,7 @@ import time { Date }
 import server/db { Page, Tx }
 import server/row_ids { Id }
 import ./access { Products }
-import ./ledger { Locked, Plan }
+import ./ledger { Plan }
 import ./replay { Record }
 import ./shelf { Count, Shelf }
 import ./tally { Effect, Tallies, Tally }
@@ -40,51 +40,46 @@ fn SavedEffect.effect(self) -> Effect {
   }
 }
 
-// ## Recording
+// ## Revising
 
-// Saves a change to the records, to the batches and to the shelf.
-pub fn record(edit tx: Tx, edit product: Locked, plan: Plan) {
-  (before, after) = (plan.before.later.map(each => each.record.id), plan.after.later)
-  undone = effects_of(edit tx, before)
-  if plan.cancelled is some(cancelled) {
-    refuse_to_undo_gone(plan, undone.get(cancelled.id) else [])
-  }
+// What a plan does to a product's batches.
+pub type Revision {
+  product_id: Id<Products>,
+  old_rows: Map<Date, List<Saved>>,
+  new_batches: Tallies,
+  stale_record_ids: List<Int>,  // The records whose saved effects no longer hold.
+  new_effects: List<SavedEffect>,
+}
 
-  saved = within_reach(edit tx, product.id, undone, after)
+// By the id of each record that had any.
+type EffectsByRecord = Map<Int, List<Effect>>
 
+// Takes the batches back to the plan's start, and then forward through the planned records. Fails
+// with 409 if a batch that was confirmed gone wouldn't stay gone.
+pub fn revise(edit tx: Tx, product_id: Id<Products>, plan: Plan) -> Revision {
+  old_ids = plan.before.later.map(entry => entry.record.id)
+  old_effects = effects_of(edit tx, old_ids)
+  refuse_to_undo_gone(plan, old_effects)
+
+  old_rows = within_reach(edit tx, product_id, old_effects, plan.after.later)
   var tallies = Tallies {}
-  for date, rows in saved { tallies.by_date[date] = rows.map(each => each.tally) }
-  for id in reverse before { tallies.undo(undone.get(id) else []) }
+  for date, rows in old_rows { tallies.by_date[date] = rows.map(each => each.tally) }
+  for id in reverse old_ids { tallies.undo(old_effects.get(id) else []) }
 
-  var effects = List<SavedEffect>()
-  for each in after {
-    // A correction answers for the batches that the record it replaces confirmed gone.
-    is_new = each.id == plan.added?.id
-    did = undone.get(if is_new { plan.cancelled?.id else each.id } else { each.id }) else []
-    kept_gone = tallies.dates_to_keep_gone(did, plan.cancelled?.events else [])
-    done = tallies.add(each.events, each.at, kept_gone) catch e {
-      message: error.Sentence = if is_new {
-        "That batch was confirmed gone. Record these goods as a return, and send the check again."
-      } else {
-        "A later check counted goods of a batch that would be gone by then."
-      }
-
-      fail confirmed_gone(message, e.date)
+  var new_effects = List<SavedEffect>()
+  for record in plan.after.later {
+    for effect in add_planned(edit tallies, plan, record, old_effects) {
+      new_effects.push(SavedEffect.of(record.id, effect))
     }
-
-    for effect in done { effects.push(SavedEffect.of(each.id, effect)) }
   }
 
-  product.record(edit tx, plan)
-  for date, batches in tallies.by_date {
-    save_date(edit tx, product.id, date, saved.get(date) else [], batches)
+  Revision {
+    product_id,
+    old_rows,
+    new_batches: tallies,
+    stale_record_ids: old_effects.keys(),
+    new_effects,
   }
-
-  if not undone.is_empty() {
-    tx.execute("delete from {access.effects()} where entry_id = any({undone.keys()})")
-  }
-
-  _ = tx.insert_all(access.effects(), effects)
 }
 
 fn confirmed_gone(message: error.Sentence, date: Date) -> error.Error {
@@ -92,21 +87,45 @@ fn confirmed_gone(message: error.Sentence, date: Date) -> error.Error {
 }
 
 // A check that confirmed a batch gone can only give its place to one that does too.
-fn refuse_to_undo_gone(plan: Plan, did: [Effect]) {
-  if tally.first_unconfirmed(did, plan.events_in_place()) is some(date) {
+fn refuse_to_undo_gone(plan: Plan, old_effects: EffectsByRecord) {
+  cancelled = plan.cancelled else return
+  unconfirmed =
+    tally.first_unconfirmed(old_effects.get(cancelled.id) else [], plan.events_in_place())
+  if unconfirmed is some(date) {
     fail confirmed_gone("That check confirmed a batch gone, which can't be taken back.", date)
   }
 }
 
-// By the id of each record that had any.
-fn effects_of(edit tx: Tx, ids: [Int]) -> Map<Int, List<Effect>> {
-  var effects = Map<Int, List<Effect>>()
-  if ids.is_empty() { return effects }
+// Adds one of the plan's records, and returns its new effects.
+fn add_planned(
+  edit tallies: Tallies,
+  plan: Plan,
+  record: Record,
+  old_effects: EffectsByRecord,
+) -> List<Effect> {
+  // A correction answers for the batches that the record it replaces confirmed gone.
+  is_new = record.id == plan.added?.id
+  answers_for = if is_new { plan.cancelled?.id else record.id } else { record.id }
+  kept_gone =
+    tallies.dates_to_keep_gone(old_effects.get(answers_for) else [], plan.cancelled?.events else [])
 
-  for row in tx.all<SavedEffect>("select * from {access.effects()} where entry_id = any({ids})") {
-    effects.get_or_insert(row.entry_id, []).push(row.effect())
+  tallies.add(record.events, record.at, kept_gone) catch e {
+    message: error.Sentence = if is_new {
+      "That batch was confirmed gone. Record these goods as a return, and send the check again."
+    } else {
+      "A later check counted goods of a batch that would be gone by then."
+    }
+
+    fail confirmed_gone(message, e.date)
   }
+}
 
+fn effects_of(edit tx: Tx, record_ids: [Int]) -> EffectsByRecord {
+  var effects = EffectsByRecord()
+  if record_ids.is_empty() { return effects }
+
+  rows = tx.all<SavedEffect>("select * from {access.effects()} where entry_id = any({record_ids})")
+  for row in rows { effects.get_or_insert(row.entry_id, []).push(row.effect()) }
   effects
 }
 
@@ -114,18 +133,18 @@ fn effects_of(edit tx: Tx, ids: [Int]) -> Map<Int, List<Effect>> {
 fn within_reach(
   edit tx: Tx,
   product_id: Id<Products>,
-  undone: Map<Int, List<Effect>>,
+  old_effects: EffectsByRecord,
   records: [Record],
 ) -> Map<Date, List<Saved>> {
   var dates = Set<Date>()
-  for _, effects in undone { dates.extend(effects.map(effect => effect.date)) }
+  for _, effects in old_effects { dates.extend(effects.map(effect => effect.date)) }
   for each in records { dates.extend(tally.dates_in(each.events)) }
   if records.any(each => each.events.any(event => event is :fully_counted(_))) {
     dates.extend(open_dates(edit tx, product_id))
   }
 
   // Each record that's undone takes at most one batch from a date.
-  latest_batches(edit tx, product_id, dates.keys(), undone.size + 1)
+  latest_batches(edit tx, product_id, dates.keys(), old_effects.size + 1)
 }
 
 fn open_dates(edit tx: Tx, product_id: Id<Products>) -> List<Date> {
@@ -148,6 +167,20 @@ fn latest_batches(
     order by latest.id
     """)
   rows.group_by(each => each.date)
+}
+
+// ## Saving
+
+pub fn Revision.save(self, edit tx: Tx) {
+  for date, batches in @new_batches.by_date {
+    save_date(edit tx, @product_id, date, @old_rows.get(date) else [], batches)
+  }
+
+  if not @stale_record_ids.is_empty() {
+    tx.execute("delete from {access.effects()} where entry_id = any({@stale_record_ids})")
+  }
+
+  _ = tx.insert_all(access.effects(), @new_effects)
 }
 
 // A date's rows are in the order of its batches.

@@ -9,6 +9,7 @@ import server/row_ids { Id }
 import server/verbs { Verbs }
 import ./access { Requester, Employee, Products, Receiver }
 import ./batches { Batch }
+import ./changes
 import ./history { Happening }
 import ./ledger { Sent }
 import ./products { Code }
@@ -78,7 +79,7 @@ fn check_as_record(check: Check) -> Sent {
 data Recorded is Json { record_id: Int, stock: Flat<Stock> }
 
 fn add(edit tx: Tx, edit product: ledger.Locked, plan: ledger.Plan) -> Created<Recorded> {
-  batches.record(edit tx, edit product, plan)
+  changes.save(edit tx, edit product, plan)
   added = plan.added else panic("the plan adds a record")
   Created(Recorded { record_id: added.id, stock: Flat(Stock.of(product.id, product.shelf)) })
 }
@@ -91,7 +92,7 @@ fn record(edit tx: Tx, sku: Code, by: Employee, sent: Sent) -> Created<Recorded>
 
 fn deliver(by: Receiver, edit tx: Tx, sku: Code, sent: SentGoods) -> Created<Recorded> {
   // Nothing is recorded unless the product was found not to be retired, under its lock.
-  claim before batches.record(_, changed, _) {
+  claim before changes.save(_, changed, _) {
     any ledger.lock returned locked { locked.id == changed.id and not locked.is_retired }
   }
 
@@ -120,7 +121,7 @@ fn check_shelf(by: Employee, edit tx: Tx, sku: Code, sent: Check) -> Created<Rec
 fn cancel(by: Employee, edit tx: Tx, sku: Code, id: Int) -> Stock {
   var product = ledger.lock(edit tx, sku, by.arrival)
   plan = product.plan_to_cancel(edit tx, product.find_to_cancel(edit tx, by, id))
-  batches.record(edit tx, edit product, plan)
+  changes.save(edit tx, edit product, plan)
   Stock.of(product.id, product.shelf)
 }
 

@@ -2,7 +2,7 @@
 part of ledger
 
 // Works out each shelf from the change on, and saves them.
-pub fn Locked.record(edit self, edit tx: Tx, plan: Plan) {
+pub fn Locked.save_history(edit self, edit tx: Tx, plan: Plan) {
   // The entries and the product all get the shelves that the planned records lead to.
   claim before Draft.replayed(draft) { draft == plan.after }
   claim before Locked.add_entry(_, _, _, entry) {
