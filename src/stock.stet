@@ -7,7 +7,7 @@ import server/http { Created }
 import server/owned
 import server/row_ids { Id }
 import server/verbs { Verbs }
-import ./access { Requester, Employee, Products, Receiver }
+import ./access { Arrival, Requester, Employee, Products, Receiver }
 import ./batches { Batch }
 import ./changes
 import ./history { Happening }
@@ -78,16 +78,26 @@ fn check_as_record(check: Check) -> Sent {
 
 data Recorded is Json { record_id: Int, stock: Flat<Stock> }
 
-fn add(edit tx: Tx, edit product: ledger.Locked, plan: ledger.Plan) -> Created<Recorded> {
-  changes.save(edit tx, edit product, plan)
+fn reply_with_record(plan: ledger.Plan, product: ledger.Locked) -> Created<Recorded> {
   added = plan.added else panic("the plan adds a record")
   Created(Recorded { record_id: added.id, stock: Flat(Stock.of(product.id, product.shelf)) })
 }
 
-fn record(edit tx: Tx, sku: Code, by: Employee, sent: Sent) -> Created<Recorded> {
-  var product = ledger.lock(edit tx, sku, by.arrival)
-  plan = product.plan_to_add(edit tx, by.account_id, sent)
-  add(edit tx, edit product, plan)
+fn add_record(
+  edit tx: Tx,
+  sku: Code,
+  account_id: Int,
+  arrival: Arrival,
+  sent: Sent,
+) -> Created<Recorded> {
+  var product = ledger.lock(edit tx, sku, arrival)
+  if product.is_retired and sent.events.last() is some(:delivered(_)) {
+    fail error.conflict("That product has been retired.", code: "retired")
+  }
+
+  plan = product.plan_to_add(edit tx, account_id, sent)
+  changes.save(edit tx, edit product, plan)
+  reply_with_record(plan, product)
 }
 
 fn deliver(by: Receiver, edit tx: Tx, sku: Code, sent: SentGoods) -> Created<Recorded> {
@@ -96,26 +106,19 @@ fn deliver(by: Receiver, edit tx: Tx, sku: Code, sent: SentGoods) -> Created<Rec
     any ledger.lock returned locked { locked.id == changed.id and not locked.is_retired }
   }
 
-  delivery = sent.as_record(goods => :delivered(goods))
-  var product = ledger.lock(edit tx, sku, by.arrival)
-  if product.is_retired {
-    fail error.conflict("That product has been retired.", code: "retired")
-  }
-
-  plan = product.plan_to_add(edit tx, by.account_id, delivery)
-  add(edit tx, edit product, plan)
+  add_record(edit tx, sku, by.account_id, by.arrival, sent.as_record(goods => :delivered(goods)))
 }
 
 fn take_back(by: Employee, edit tx: Tx, sku: Code, sent: SentGoods) -> Created<Recorded> {
-  record(edit tx, sku, by, sent.as_record(goods => :returned(goods)))
+  add_record(edit tx, sku, by.account_id, by.arrival, sent.as_record(goods => :returned(goods)))
 }
 
 fn waste(by: Employee, edit tx: Tx, sku: Code, sent: SentGoods) -> Created<Recorded> {
-  record(edit tx, sku, by, sent.as_record(goods => :wasted(goods)))
+  add_record(edit tx, sku, by.account_id, by.arrival, sent.as_record(goods => :wasted(goods)))
 }
 
 fn check_shelf(by: Employee, edit tx: Tx, sku: Code, sent: Check) -> Created<Recorded> {
-  record(edit tx, sku, by, check_as_record(sent))
+  add_record(edit tx, sku, by.account_id, by.arrival, check_as_record(sent))
 }
 
 fn cancel(by: Employee, edit tx: Tx, sku: Code, id: Int) -> Stock {
@@ -145,5 +148,6 @@ fn correct(
   }
 
   plan = product.plan_to_correct(edit tx, wrong, sent)
-  add(edit tx, edit product, plan)
+  changes.save(edit tx, edit product, plan)
+  reply_with_record(plan, product)
 }
