@@ -139,7 +139,7 @@ fn within_reach(
   var dates = Set<Date>()
   for _, effects in old_effects { dates.extend(effects.map(effect => effect.date)) }
   for each in records { dates.extend(tally.dates_in(each.events)) }
-  if records.any(each => each.events.any(event => event is :fully_counted(_))) {
+  if records.any(each => tally.is_full_check(each.events)) {
     dates.extend(open_dates(edit tx, product_id))
   }
 

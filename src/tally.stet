@@ -97,7 +97,8 @@ fn counted(found: Goods) -> Sighting {
   if found.units > 0 { :found } else { :ruled_out }
 }
 
-fn Tallies.sightings(self, events: [Event]) -> Map<Date, Sighting> {
+// What a record says of each date that it names.
+fn sightings(events: [Event]) -> Map<Date, Sighting> {
   var seen = Map<Date, Sighting>()
   for event in events {
     match event {
@@ -105,30 +106,37 @@ fn Tallies.sightings(self, events: [Event]) -> Map<Date, Sighting> {
       :delivered(goods) => seen[goods.date] = :delivered(goods.units)
       :returned(goods) => seen[goods.date] = :returned(goods.units)
       :counted(found) => seen[found.date] = counted(found)
-      :fully_counted(full) => {
-        for found in full.found { seen[found.date] = counted(found) }
-        for date, _ in @by_date { _ = seen.get_or_insert(date, :ruled_out) }
-      }
+      :fully_counted(full) => for found in full.found { seen[found.date] = counted(found) }
     }
   }
 
   seen
 }
 
-// The dates that a record delivers, returns or counts.
-pub fn dates_in(events: [Event]) -> List<Date> { Tallies {}.sightings(events).keys() }
+// A full check also rules out every date that it doesn't name.
+pub fn is_full_check(events: [Event]) -> Bool { events.any(event => event is :fully_counted(_)) }
 
-// The first batch that a check confirmed gone, by what it `did`, and that these events wouldn't.
-pub fn first_unconfirmed(did: [Effect], events: [Event]) -> Date? {
-  dates = did.filter(effect => effect.has_confirmed_gone).map(effect => effect.date).sorted()
-  seen = Tallies { by_date: Map.of(dates, date => (date, List<Tally>())) }.sightings(events)
-  dates.first_where(date => seen.get(date) is not some(:ruled_out))
+// The dates that a record delivers, returns or counts.
+pub fn dates_in(events: [Event]) -> List<Date> { sightings(events).keys() }
+
+// The earliest date of which a check confirmed a batch gone, and that these events don't rule out.
+pub fn first_unconfirmed(old_effects: [Effect], events: [Event]) -> Date? {
+  (seen, is_full) = (sightings(events), is_full_check(events))
+  old_effects
+    .filter(effect => effect.has_confirmed_gone)
+    .map(effect => effect.date)
+    .filter(date => if seen.get(date) is some(said) { said != :ruled_out } else { not is_full })
+    .min()
 }
 
-// Adds one record, which says at most one thing of each date. Returns what it did. A check
+// Adds one record, which says at most one thing of each date. Returns its effects. A check
 // confirms a batch of each date in `kept_gone` gone, whatever came before it.
 pub fn Tallies.add(edit self, events: [Event], at: Moment, kept_gone: [Date] = []) -> List<Effect> {
-  var seen = @sightings(events), effects = List<Effect>()
+  var seen = sightings(events), effects = List<Effect>()
+  if is_full_check(events) {
+    for date, _ in @by_date { _ = seen.get_or_insert(date, :ruled_out) }
+  }
+
   for date in kept_gone { seen[date] = :kept_gone }
   for date, sighting in seen {
     edit batches = @by_date.get_or_insert(date, [])
@@ -138,11 +146,11 @@ pub fn Tallies.add(edit self, events: [Event], at: Moment, kept_gone: [Date] = [
   effects
 }
 
-// The dates of which a check has to confirm a batch gone again, given what it `did` before a change
+// The dates of which a check has to confirm a batch gone again, given its effects before a change
 // that cancelled these events. Those are the batches that may have been left empty. Any other is
 // either still open, or has been confirmed gone by an earlier check.
-pub fn Tallies.dates_to_keep_gone(self, did: [Effect], cancelled: [Event]) -> List<Date> {
-  did
+pub fn Tallies.dates_to_keep_gone(self, old_effects: [Effect], cancelled: [Event]) -> List<Date> {
+  old_effects
     .filter(effect => {
       was_empty = effect.before is none
       has_batch = @by_date.get(effect.date) is some(batches) and not batches.is_empty()
