@@ -44,6 +44,20 @@ test "a receipt that an earlier build saved is still a repeat" {
   })
 }
 
+test "a receipt with a time and odd lines that an earlier build saved is still a repeat" {
+  saved: Sql = """
+    insert into receipt (number, digest, untracked) values ('r1', sha256(convert_to(
+      '\{"receipt":"r1","sold_at":"2027-03-01T07:30:00.250Z",'
+        '"lines":[\{"sku":"a\\u0000","units":0.45},\{"sku":"b\u{FFFD}","units":-1e+21}]}', 'UTF8')),
+      '\{0,1}')
+    """
+  test_db.run(main.main, database.Migrations.steps, inserts: [saved], () => {
+    body = raw_sale("r1", [(`"a\u0000"`, "0.450"), (`"b\ud83d"`, "-10E20")])
+    reply = post_sale(body.put("sold_at", "2027-03-01T08:30:00.25+01:00"))
+    expect reply.body == `{"is_repeat":true,"untracked":[0,1]}`
+  })
+}
+
 // ## Histories
 
 // Milk had 10 old delivered, sold 3, had 5 fresh delivered, and sold 1. Then a count of fresh that
