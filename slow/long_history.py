@@ -10,7 +10,7 @@ import pathlib
 import sys
 
 sys.path.append(str(pathlib.Path(__file__).resolve().parent.parent / "test"))
-from largest import MOST_UNITS, add_product, call, deliver, now, past_date, start, wait_for
+from harness import MOST_UNITS, add_product, call, deliver, now, past_date, running
 
 SKUS = ["rice", "salt"]
 
@@ -29,17 +29,13 @@ def totals():
     return [call("GET", f"/products/{sku}/stock")["total"] for sku in SKUS]
 
 
-os.environ["PROGRAM"] = os.path.abspath(os.environ["PROGRAM"])
-os.chdir(os.environ["DATA"])  # The server's log goes here.
-server = start(0)
-try:
-    wait_for(0)
+with running(copies=1, log_folder=os.environ["DATA"]):
     for sku in SKUS:
         add_product(sku, "dry")
-        deliver(sku, 0)
+        deliver(sku)
     too_long_ago = now()
     for _ in range(998):
-        deliver("rice", 0)
+        deliver("rice")
     check_rice(2000)
     just_in_time = now()
     check_rice(1000)
@@ -48,6 +44,3 @@ try:
     assert totals() == [999 * MOST_UNITS, MOST_UNITS - 1]
     assert sell_both(just_in_time) == []
     assert totals() == [999 * MOST_UNITS - 1, MOST_UNITS - 2]
-finally:
-    server.terminate()
-    server.wait()

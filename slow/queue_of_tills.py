@@ -13,7 +13,7 @@ import time
 from concurrent.futures import ThreadPoolExecutor
 
 sys.path.append(str(pathlib.Path(__file__).resolve().parent.parent / "test"))
-from largest import add_product, call, deliver, exchange, now, past_date, start, wait_for
+from harness import add_product, call, deliver, exchange, now, past_date, running
 
 OTHERS = [f"other{number}" for number in range(100)]
 OLD, FRESH = past_date(0), "2999-01-01"
@@ -27,10 +27,6 @@ def add_till():
 def waste_500_times(sku):
     for _ in range(500):
         call("POST", f"/products/{sku}/waste", {"date": OLD, "units": 1}, 201)
-
-
-def book(sku, date, units):
-    call("POST", f"/products/{sku}/deliveries", {"date": date, "units": units}, 201)
 
 
 def count(sku, date, units, copy=0):
@@ -52,8 +48,8 @@ def run_queue(tills, long_ago):
     milk, ham, eggs, jam = (f"{name}{size}" for name in ["milk", "ham", "eggs", "jam"])
     for sku, units in [(milk, 10), (ham, 10), (eggs, 2), (jam, 2)]:
         add_product(sku, "fresh")
-        book(sku, OLD, units)
-    book(ham, FRESH, 10)
+        deliver(sku, OLD, units)
+    deliver(ham, FRESH, 10)
     sell(ham, 10)
 
     def queue_up(token):
@@ -66,7 +62,7 @@ def run_queue(tills, long_ago):
         time.sleep(0.1)
         sent += [pool.submit(queue_up, token) for token in tills]
         time.sleep(0.2)
-        sent += [pool.submit(book, milk, FRESH, 10), pool.submit(count, ham, FRESH, 9)]
+        sent += [pool.submit(deliver, milk, FRESH, 10), pool.submit(count, ham, FRESH, 9)]
         sent += [pool.submit(sell, sku, 1) for sku in (eggs, jam)]
         time.sleep(0.5)
         assert not sent[0].done(), "the late receipt was too quick to make a queue"
@@ -80,15 +76,10 @@ def run_queue(tills, long_ago):
 
 
 resource.setrlimit(resource.RLIMIT_NOFILE, (resource.getrlimit(resource.RLIMIT_NOFILE)[1],) * 2)
-os.environ["PROGRAM"] = os.path.abspath(os.environ["PROGRAM"])
-os.chdir(os.environ["DATA"])  # The servers' logs go here.
-servers = [start(0), start(1)]
-try:
-    wait_for(0)
-    wait_for(1)
+with running(copies=2, log_folder=os.environ["DATA"]):
     for sku in OTHERS:
         add_product(sku, "dry")
-        deliver(sku, 0)
+        deliver(sku)
     long_ago = now()
     with ThreadPoolExecutor(8) as pool:
         list(pool.map(waste_500_times, OTHERS))
@@ -96,7 +87,3 @@ try:
     # The server only runs 512 requests at once, so the last queue also waits for a turn.
     for size in [20, 100, 1000]:
         run_queue([add_till() for _ in range(size)], long_ago)
-finally:
-    for server in servers:
-        server.terminate()
-        server.wait()

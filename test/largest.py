@@ -1,73 +1,18 @@
 #!/usr/bin/env python3
 """Runs two copies of the built server on one database, with racing tills and the largest requests."""
 import datetime
-import http.client
 import json
-import os
-import subprocess
 import time
 from concurrent.futures import ThreadPoolExecutor
 
-TOKEN = "the admin's token for this script"
-PORTS = [int(os.environ["PORT"]), int(os.environ["PORT"]) + 1]
-MOST_UNITS, MOST_CENTS = 100_000, 10_000_000
-
-
-def exchange(method, path, body, copy, token=TOKEN):
-    connection = http.client.HTTPConnection("127.0.0.1", PORTS[copy], timeout=60)
-    headers = {"authorization": f"Bearer {token}", "content-type": "application/json"}
-    connection.request(method, path, None if body is None else json.dumps(body), headers)
-    response = connection.getresponse()
-    text = response.read()
-    connection.close()
-    return response.status, text
-
-
-def call(method, path, body=None, status=200, copy=0):
-    got, text = exchange(method, path, body, copy)
-    assert got == status, (method, path, got, text[:300])
-    return json.loads(text)
-
-
-def start(copy):
-    settings = {**os.environ, "PORT": str(PORTS[copy]), "ADMIN_TOKEN": TOKEN}
-    return subprocess.Popen([os.environ["PROGRAM"]], env=settings, stderr=open(f"log{copy}", "w"))
-
-
-def wait_for(copy):
-    for _ in range(600):
-        try:
-            return call("GET", "/products", copy=copy)
-        except ConnectionRefusedError:
-            time.sleep(0.1)
-    raise SystemExit(open(f"log{copy}").read())
-
-
-def past_date(number):
-    return str(datetime.date(2020, 1, 1) + datetime.timedelta(days=number))
-
-
-def now():
-    time.sleep(0.01)
-    moment = datetime.datetime.now(datetime.timezone.utc).isoformat(timespec="milliseconds")
-    time.sleep(0.01)
-    return moment
-
-
-def add_product(sku, aisle):
-    product = {"sku": sku, "name": "é" * 200, "aisle": aisle, "cost_cents": MOST_CENTS}
-    call("POST", "/products", product, 201)
-
-
-def deliver(sku, day, status=201):
-    return call("POST", f"/products/{sku}/deliveries", {"date": past_date(day), "units": MOST_UNITS}, status)
+from harness import MOST_CENTS, MOST_UNITS, add_product, call, deliver, exchange, now, past_date, running
 
 
 def racing_tills(pool):
     skus = ["milk", "eggs", "bread"]
     for sku in skus:
         add_product(sku, "fresh")
-        deliver(sku, 0)
+        deliver(sku)
 
     def send(turn):  # Each receipt goes to both copies.
         lines = [{"sku": sku, "units": 1} for sku in (skus if turn % 4 < 2 else skus[::-1])]
@@ -78,9 +23,14 @@ def racing_tills(pool):
         assert call("GET", f"/products/{sku}/stock")["total"] == MOST_UNITS - 200
 
 
-def longest_receipt(pool):
+def fill_long_aisle(pool):
+    """Puts 1,000 products that are due in the aisle "long", and returns their SKUs in order."""
     skus = [str(number).zfill(64) for number in range(1000)]
-    list(pool.map(lambda sku: (add_product(sku, "long"), deliver(sku, 0)), skus))
+    list(pool.map(lambda sku: (add_product(sku, "long"), deliver(sku)), skus))
+    return skus
+
+
+def longest_receipt(skus):
     lines = [{"sku": sku, "units": number + 1} for number, sku in enumerate(skus)]
     assert call("POST", "/sales", {"receipt": "long", "lines": lines})["untracked"] == []
 
@@ -91,7 +41,7 @@ def longest_receipt(pool):
 
 def oddest_receipts():
     add_product("rye", "fresh")
-    deliver("rye", 0)
+    deliver("rye")
     many = [{"sku": "\0\ud83d" + "x" * 100, "units": -(10**100 + number)} for number in range(999)]
     for number, odd in enumerate([many, [{"sku": "x" * 260_000, "units": 0.45}]]):
         sale = {"receipt": f"odd{number}", "lines": odd + [{"sku": "rye", "units": 1}]}
@@ -102,11 +52,11 @@ def oddest_receipts():
 
 def most_dates():
     add_product("tins", "tins")
-    first = deliver("tins", 0)["record_id"]
+    first = deliver("tins")["record_id"]
     long_ago = now()
     for day in range(1, 1000):
-        deliver("tins", day)
-    assert deliver("tins", 1000, 409)["code"] == "too_many_arrivals"
+        deliver("tins", past_date(day))
+    assert deliver("tins", past_date(1000), status=409)["code"] == "too_many_arrivals"
 
     # Every later entry has to be worked out again.
     call("POST", "/sales", {"receipt": "late", "sold_at": long_ago, "lines": [{"sku": "tins", "units": 7}]})
@@ -132,7 +82,7 @@ def most_dates():
 
 def racing_changes(pool):
     add_product("ham", "fresh")
-    deliver("ham", 0)
+    deliver("ham")
 
     def send(turn):  # Each turn leaves one sale, and one unit of waste that was put among earlier sales.
         waste = {"date": past_date(0), "units": 5, "happened_at": now()}
@@ -169,8 +119,7 @@ def racing_retirements(pool):
         call("POST", "/products/jam/checks", {"counts": [], "is_full": True}, 201)
 
 
-def retired_aisle(pool):
-    skus = [str(number).zfill(64) for number in range(1000)]
+def retired_aisle(pool, skus):
     listed = call("GET", "/aisles/long/checklist")["products"]
     list(pool.map(lambda sku: call("POST", f"/products/{sku}/retire"), skus))
     assert call("GET", "/products?aisle=long")["items"] == []
@@ -180,27 +129,26 @@ def retired_aisle(pool):
     assert exchange("PUT", "/aisles/long/stocker", {"account_id": 1}, 0)[0] == 204
 
 
-def timed(name, work):
+def timed(case, *arguments):
     began = time.monotonic()
-    work()
-    print(f"{name}: {time.monotonic() - began:.1f} s")
+    result = case(*arguments)
+    print(f"{case.__name__}: {time.monotonic() - began:.1f} s")
+    return result
 
 
-if __name__ == "__main__":
-    servers = [start(0), start(1)]
-    try:
-        wait_for(0)
-        wait_for(1)
-        with ThreadPoolExecutor(8) as pool:
-            timed("racing tills", lambda: racing_tills(pool))
-            timed("racing changes", lambda: racing_changes(pool))
-            timed("longest receipt", lambda: longest_receipt(pool))
-            timed("racing retirements", lambda: racing_retirements(pool))
-            timed("retired aisle", lambda: retired_aisle(pool))
-        timed("oddest receipts", oddest_receipts)
-        timed("most dates", most_dates)
+def main():
+    with running(copies=2), ThreadPoolExecutor(8) as pool:
+        timed(racing_tills, pool)
+        timed(racing_changes, pool)
+        long_aisle = timed(fill_long_aisle, pool)
+        timed(longest_receipt, long_aisle)
+        timed(racing_retirements, pool)
+        timed(retired_aisle, pool, long_aisle)
+        timed(oddest_receipts)
+        timed(most_dates)
+
+        # These are the aisles in which the cases above left goods that are due.
         assert [each["aisle"] for each in call("GET", "/checklist")["aisles"]] == ["fresh", "long", "tins"]
-    finally:
-        for server in servers:
-            server.terminate()
-            server.wait()
+
+
+main()
