@@ -33,6 +33,8 @@ pub spec fn Tail.entries(self) -> [Entry] { [@start] + @later }
 
 // The product's shelf now.
 pub fn Tail.final_shelf(self) -> Shelf {
+  claim result == @entries()[@later.size].final_shelf()
+
   if @later.last() is some(latest) { latest.final_shelf() } else { @start.final_shelf() }
 }
 
