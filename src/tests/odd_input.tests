@@ -52,7 +52,7 @@ fn set_up_store(name: Str) -> Customer {
     _ = post_record(name, kind, goods(1, 1), by: ann.client)
   }
 
-  (one, two) = (check_of([counted(3, 1)]), check_of([counted(3, 2)]))
+  (one, two) = (check_of([counted(3, 1, wasted: 0)]), check_of([counted(3, 2, wasted: 0)]))
   id = post_record(name, :checks, one, by: ann.client).int_at("record_id")
   corrected = ann.client.post("/products/{name}/history/{id}/correct", two.finish())
   _ = ann.client.post("/products/{name}/history/{corrected.int_at("record_id")}/cancel", "")
